@@ -1,0 +1,32 @@
+// A media playlist with its tags resolved. Each segment holds all that applies to it, so it can be
+// moved next to any other without changing its meaning.
+import ./seconds { Time }
+
+// Where a segment came from. Pieces and breaks are numbered from 1, in the order of the plan.
+pub type Part = piece(Int) | ad_break(Int)
+
+// A run of segments whose timestamps continue from one to the next. `index` counts the
+// discontinuities before it in its own playlist.
+pub data Timeline { part: Part, index: Int }
+
+pub data ByteRange { length: u64, offset: u64 }
+
+pub data Segment {
+  timeline: Timeline,
+  uri: Text,
+  duration: Time,
+  info: Text,  // The value of #EXTINF as written, since `duration` may be rounded.
+  range: ByteRange? = none,
+  tags: List<Text> = [],  // Other tags before the segment, which are passed on unread.
+  // Such tags at the end of the playlist, if this segment is its last.
+  tags_after: List<Text> = [],
+}
+
+// What a playlist says about all of its segments.
+pub data Header {
+  version: u64 = 1,
+  has_independent_segments: Bool = false,
+  is_i_frames_only: Bool = false,
+}
+
+pub data Playlist { header: Header, segments: List<Segment> }

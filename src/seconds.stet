@@ -1,0 +1,42 @@
+// Lengths of time, in decimal so that adding up thousands of segments loses nothing.
+
+// This is about 31 years. It keeps the sum of any two times far from overflowing.
+pub const max_seconds = 1_000_000_000
+
+pub type Seconds = Decimal(9)
+pub type Time = Seconds where 0 <= it <= 1_000_000_000
+
+const places = 9
+
+// Reads a playlist's decimal number, rounded to the nearest nanosecond. Encoders that print a float
+// may write many more places than that.
+pub fn parse(text: Str) -> Time? {
+  (whole, rest) = text.cut('.')
+  fraction = rest else ""
+  if whole.is_empty() and fraction.is_empty() { return none }
+  if not is_digits(whole) or not is_digits(fraction) { return none }
+
+  kept = try Time.of(try Seconds.read("0{whole}.{fraction.first_bytes(places)}"))
+  rounds_up = fraction.get(places) is some('5'..='9')
+  if rounds_up { Time.of(kept + Seconds.units(1)) } else { kept }
+}
+
+fn is_digits(text: Str) -> Bool { text.bytes.all(byte => byte.is_digit()) }
+
+pub fn show(time: Seconds) -> Text { time.text().without_trailing_zeros() }
+
+test "a number is read to the nearest nanosecond" {
+  expect parse("6") == 6
+  expect parse("6.006000") == 6.006
+  expect parse(".5") == 0.5
+  expect parse("4.170833333333333") == 4.170833333
+  expect parse("5.9999999995") == 6
+  expect parse("{max_seconds}") == 1_000_000_000
+}
+
+test "anything but a plain number in range is refused" {
+  expect parse(each("", ".", "-1", "+1", "1e3", "1.2.3", " 1", "1000000000.1", "9".repeat(30)))
+    is none
+}
+
+test "a time reads back" (time: Time) { expect parse(show(time)) == time }
