@@ -11,12 +11,22 @@ pub data Timeline { part: Part, index: Int }
 
 pub data ByteRange { length: u64, offset: u64 }
 
+// The attributes of each #EXT-X-KEY in force, by its KEYFORMAT. It's empty for clear media.
+pub type Keys = Map<Text, Text>
+
+// An initialization section: the attributes of its #EXT-X-MAP, and the keys in force at that tag,
+// which may differ from those of its segments.
+pub data Init { attributes: Text, keys: Keys }
+
 pub data Segment {
   timeline: Timeline,
   uri: Text,
   duration: Time,
   info: Text,  // The value of #EXTINF as written, since `duration` may be rounded.
   range: ByteRange? = none,
+  keys: Frozen<Keys>,
+  init: Frozen<Init>?,
+  bitrate: u64?,
   tags: List<Text> = [],  // Other tags before the segment, which are passed on unread.
   // Such tags at the end of the playlist, if this segment is its last.
   tags_after: List<Text> = [],

@@ -1,21 +1,27 @@
 // Reads the media playlist that a job left (RFC 8216).
-import ./playlist { ByteRange, Header, Part, Playlist, Segment, Timeline }
+import ./attributes { Attributes }
+import ./playlist { ByteRange, Header, Init, Keys, Part, Playlist, Segment, Timeline }
 import ./seconds { Time }
+import ./uris
 
-pub table Problem    | message: Str {
-  not_a_playlist     | "it doesn't begin with #EXTM3U"
-  second_playlist    | "another playlist begins here"
-  multivariant       | "this is a multivariant playlist, and not a list of segments"
-  unsupported        | "variables and skipped segments aren't supported"
-  bad_number         | "expected a whole number"
-  bad_duration       | "expected a duration in seconds"
-  bad_range          | "expected a byte range, such as 1000@0"
-  range_has_no_start | "the byte range has no offset, and doesn't follow a range of the same file"
-  repeated_tag       | "the segment already has this tag"
-  no_duration        | "the segment has no #EXTINF"
-  no_uri             | "the last segment has no URI"
-  unfinished         | "it has no #EXT-X-ENDLIST, so its job hasn't finished"
-  empty              | "it has no segments"
+pub table Problem      | message: Str {
+  not_a_playlist       | "it doesn't begin with #EXTM3U"
+  second_playlist      | "another playlist begins here"
+  multivariant         | "this is a multivariant playlist, and not a list of segments"
+  unsupported          | "variables and skipped segments aren't supported"
+  bad_number           | "expected a whole number"
+  bad_duration         | "expected a duration in seconds"
+  bad_range            | "expected a byte range, such as 1000@0"
+  range_has_no_start   | "the byte range has no offset, and doesn't follow a range of the same file"
+  bad_attributes       | "expected a list of NAME=VALUE attributes"
+  missing_attribute    | "the tag needs a URI, and a key needs a METHOD"
+  init_has_no_iv       | "the key of an initialization section needs an IV"
+  repeated_tag         | "the segment already has this tag"
+  late_sequence_number | "#EXT-X-MEDIA-SEQUENCE has to come before the first segment"
+  no_duration          | "the segment has no #EXTINF"
+  no_uri               | "the last segment has no URI"
+  unfinished           | "it has no #EXT-X-ENDLIST, so its job hasn't finished"
+  empty                | "it has no segments"
 }
 
 // `line` is none if the problem is with the playlist as a whole.
@@ -29,19 +35,29 @@ data Pending {
   tags: List<Text> = [],
 }
 
+// The format of a key that doesn't name one.
+const identity = "identity"
+
 type Reader {
+  folder: Text,
   timeline: Timeline,
+  first_sequence_number: u64 = 0,
+  keys: Frozen<Keys> = Frozen.of(Keys()),
+  method_without_iv: Text? = none,  // The identity key's METHOD, if that key leaves out its IV.
+  init: Frozen<Init>? = none,
+  bitrate: u64? = none,
   header: Header = Header {},
   segments: List<Segment> = [],
   pending: Pending = Pending {},
   has_ended: Bool = false,
 }
 
-pub fn parse(text: Str, part: Part) -> Playlist {
+// `folder` is the route from the joined playlist to this one, which goes before relative URIs.
+pub fn parse(text: Str, part: Part, folder: Str) -> Playlist {
   lines = text.trim_prefix("\u{feff}").lines()
   if lines.first()?.trim() != "#EXTM3U" { fail Invalid { line: none, problem: :not_a_playlist } }
 
-  var reader = Reader { timeline: Timeline { part, index: 0 } }
+  var reader = Reader { folder, timeline: Timeline { part, index: 0 } }
   for index in 1..lines.size {
     reader.read_line(lines[index].trim()) catch problem {
       fail Invalid { line: index + 1, problem }
@@ -55,7 +71,7 @@ fn Reader.read_line(edit self, line: Str) {
   if line.starts_with("#EXT") {
     @read_tag(line)
   } else if not line.is_empty() and not line.starts_with("#") {
-    @add_segment(line)
+    @add_segment(uris.rebase(line, @folder))
   }
 }
 
@@ -73,13 +89,20 @@ fn Reader.read_tag(edit self, line: Str) {
       @pending.range = parse_range(value) else fail Problem.bad_range
     }
     "#EXT-X-DISCONTINUITY" => @pending.is_discontinuity = true
+    "#EXT-X-KEY" => @read_key(attributes.parse(value) else fail Problem.bad_attributes)
+    "#EXT-X-MAP" => @read_map(attributes.parse(value) else fail Problem.bad_attributes)
+    "#EXT-X-BITRATE" => @bitrate = some(value.to_u64() else fail Problem.bad_number)
+    "#EXT-X-MEDIA-SEQUENCE" => {
+      if not @segments.is_empty() { fail Problem.late_sequence_number }
+      @first_sequence_number = value.to_u64() else fail Problem.bad_number
+    }
     "#EXT-X-VERSION" => @header.version = value.to_u64() else fail Problem.bad_number
     "#EXT-X-INDEPENDENT-SEGMENTS" => @header.has_independent_segments = true
     "#EXT-X-I-FRAMES-ONLY" => @header.is_i_frames_only = true
     "#EXT-X-ENDLIST" => @has_ended = true
 
     // These describe the job's playlist, and would be wrong for the joined one.
-    "#EXT-X-TARGETDURATION" | "#EXT-X-MEDIA-SEQUENCE" | "#EXT-X-DISCONTINUITY-SEQUENCE" => {}
+    "#EXT-X-TARGETDURATION" | "#EXT-X-DISCONTINUITY-SEQUENCE" => {}
     "#EXT-X-PLAYLIST-TYPE" | "#EXT-X-START" | "#EXT-X-ALLOW-CACHE" => {}
 
     // These only serve a live stream. Whole segments cover the same media as its partial ones.
@@ -91,6 +114,46 @@ fn Reader.read_tag(edit self, line: Str) {
     "#EXT-X-DEFINE" | "#EXT-X-SKIP" => fail Problem.unsupported
     else => @pending.tags.push(line)
   }
+}
+
+fn Reader.read_key(edit self, take key: Attributes) {
+  method = key.get("METHOD") else fail Problem.missing_attribute
+  if method == "NONE" {
+    @keys = Frozen.of(Keys())
+    @method_without_iv = none
+    return
+  }
+
+  format = Text(key.get("KEYFORMAT") else identity)
+  if format == identity {
+    @method_without_iv = if key.get("IV") is none { Text(method) } else { none }
+  }
+
+  text = @rebased(key)
+  @keys.edit_value(keys => keys[format] = text)
+}
+
+fn Reader.read_map(edit self, take map: Attributes) {
+  // The section has no sequence number of its own, so RFC 8216 requires an IV.
+  if @method_without_iv == "AES-128" { fail Problem.init_has_no_iv }
+
+  @init = Frozen.of(Init { attributes: @rebased(map), keys: @keys.value })
+}
+
+fn Reader.rebased(self, take tag: Attributes) -> Text {
+  uri = uris.rebase(tag.get("URI") else fail Problem.missing_attribute, @folder)
+  tag.set_quoted("URI", uri)
+  tag.text()
+}
+
+// Joining renumbers the segments, so an IV that was implied by the number has to be spelled out.
+fn Reader.keys_for_next_segment(self) -> Frozen<Keys> {
+  if @method_without_iv != "AES-128" and @method_without_iv != "SAMPLE-AES" { return @keys }
+
+  number = i128(@first_sequence_number) + @segments.size
+  var keys = copy @keys.value
+  keys[identity].add(",IV=0x{u64(number >> 64).hex(16)}{u64.wrap(number).hex(16)}")
+  Frozen.of(keys)
 }
 
 fn parse_range(value: Str) -> (u64, u64?)? {
@@ -106,7 +169,17 @@ fn Reader.add_segment(edit self, uri: Str) {
   // A playlist's first segment begins a timeline whether or not it says so.
   if is_discontinuity and not @segments.is_empty() { @timeline.index += 1 }
 
-  var segment = Segment { timeline: @timeline, uri, duration, info: text, tags }
+  var segment = Segment {
+    timeline: @timeline,
+    uri,
+    duration,
+    info: text,
+    keys: @keys_for_next_segment(),
+    init: @init,
+    bitrate: @bitrate,
+    tags,
+  }
+
   if range is some((length, offset)) {
     start = offset else @end_of_last_range(uri) else fail Problem.range_has_no_start
     if start.checked_add(length) is none { fail Problem.bad_range }

@@ -1,4 +1,4 @@
-fn read_body(body: Str) -> Playlist { parse("#EXTM3U\n{body}\n#EXT-X-ENDLIST\n", :piece(1)) }
+fn read_body(body: Str) -> Playlist { parse("#EXTM3U\n{body}\n#EXT-X-ENDLIST\n", :piece(1), "") }
 
 fn problem_in(body: Str) -> Problem? {
   _ = read_body(body) catch e { return e.problem }
@@ -14,7 +14,7 @@ test "a duration is kept as it was written, with its title" {
 
 test "a byte-order mark, CR LF, blank lines and comments are skipped" {
   text = "\u{feff}#EXTM3U\r\n\r\n# a comment\r\n#EXTINF:6,\r\na.ts\r\n#EXT-X-ENDLIST"
-  expect parse(text, :piece(1)) == read_body("#EXTINF:6,\na.ts")
+  expect parse(text, :piece(1), "") == read_body("#EXTINF:6,\na.ts")
 }
 
 test "a byte range with no offset starts where the previous one ended" {
@@ -70,7 +70,7 @@ test "the header's tags are read" {
 
 test "a playlist that's cut short anywhere is refused" {
   text = "#EXTM3U\n#EXTINF:6,\na.ts\n#EXTINF:6,\nb.ts\n#EXT-X-ENDLIST"
-  expect parse(text.first_bytes(each(0..text.size)), :piece(1)) fails Invalid { .. }
+  expect parse(text.first_bytes(each(0..text.size)), :piece(1), "") fails Invalid { .. }
 }
 
 test "a malformed playlist is refused" {
@@ -86,4 +86,80 @@ test "a malformed playlist is refused" {
   expect problem_in("#EXTM3U") == :second_playlist
   expect problem_in("#EXT-X-STREAM-INF:BANDWIDTH=1\nlow.m3u8") == :multivariant
   expect problem_in("#EXT-X-SKIP:SKIPPED-SEGMENTS=3") == :unsupported
+}
+
+test "relative URIs are rebased in segments, keys and initialization sections" {
+  text = """
+    #EXTM3U
+    #EXT-X-MAP:URI="init.mp4",BYTERANGE="700@0"
+    #EXT-X-KEY:METHOD=AES-128,URI="a.key",IV=0x07
+    #EXTINF:6,
+    a.m4s
+    #EXT-X-ENDLIST
+    """
+  segment = parse(text, :piece(1), "../1/").segments[0]
+  expect segment.uri == "../1/a.m4s"
+  expect segment.init?.attributes == `URI="../1/init.mp4",BYTERANGE="700@0"`
+  expect segment.keys.values() == [`METHOD=AES-128,URI="../1/a.key",IV=0x07`]
+}
+
+test "a key lasts until one of its own format replaces it, or all are cleared" {
+  playlist = read_body("""
+    #EXT-X-KEY:METHOD=SAMPLE-AES,URI="a",KEYFORMAT="one"
+    #EXT-X-KEY:METHOD=SAMPLE-AES,URI="b",KEYFORMAT="two"
+    #EXTINF:6,
+    a.ts
+    #EXT-X-KEY:METHOD=SAMPLE-AES,URI="c",KEYFORMAT="one"
+    #EXTINF:6,
+    b.ts
+    #EXT-X-KEY:METHOD=NONE
+    #EXTINF:6,
+    c.ts
+    """)
+  expect playlist.segments[1].keys.values()
+    == [`METHOD=SAMPLE-AES,URI="c",KEYFORMAT="one"`, `METHOD=SAMPLE-AES,URI="b",KEYFORMAT="two"`]
+  expect playlist.segments[2].keys.is_empty()
+}
+
+test "an implied IV is the segment's original sequence number" {
+  key = `METHOD=AES-128,URI="k"`
+  playlist = read_body("""
+    #EXT-X-MEDIA-SEQUENCE:18446744073709551615
+    #EXT-X-KEY:{key}
+    #EXTINF:6,
+    a.ts
+    #EXTINF:6,
+    b.ts
+    """)
+  expect playlist.segments[0].keys.values() == ["{key},IV=0x0000000000000000ffffffffffffffff"]
+  expect playlist.segments[1].keys.values() == ["{key},IV=0x00000000000000010000000000000000"]
+}
+
+test "a method that takes no IV isn't given one" {
+  key = `METHOD=SAMPLE-AES-CTR,URI="k"`
+  expect read_body("#EXT-X-KEY:{key}\n#EXTINF:6,\na.ts").segments[0].keys.values() == [key]
+}
+
+test "an initialization section keeps the keys that were in force at its tag" {
+  playlist = read_body("""
+    #EXT-X-KEY:METHOD=AES-128,URI="k",IV=0x01
+    #EXT-X-MAP:URI="init.mp4"
+    #EXT-X-KEY:METHOD=NONE
+    #EXT-X-BITRATE:800
+    #EXTINF:6,
+    a.m4s
+    #EXTINF:6,
+    b.m4s
+    """)
+  segment = playlist.segments[1]
+  expect segment.init?.keys.values() == some([`METHOD=AES-128,URI="k",IV=0x01`])
+  expect segment.keys.is_empty()
+  expect segment.bitrate == 800
+}
+
+test "a malformed persistent tag is refused" {
+  expect problem_in(`#EXT-X-MAP:URI="a`) == :bad_attributes
+  expect problem_in(each(`#EXT-X-KEY:URI="k"`, "#EXT-X-KEY:METHOD=AES-128")) == :missing_attribute
+  expect problem_in("#EXT-X-KEY:METHOD=AES-128,URI=\"k\"\n#EXT-X-MAP:URI=\"i\"") == :init_has_no_iv
+  expect problem_in("#EXTINF:6,\na.ts\n#EXT-X-MEDIA-SEQUENCE:4") == :late_sequence_number
 }
