@@ -14,6 +14,9 @@ pub data ByteRange { length: u64, offset: u64 }
 // The attributes of each #EXT-X-KEY in force, by its KEYFORMAT. It's empty for clear media.
 pub type Keys = Map<Text, Text>
 
+// The format of a key that doesn't name one.
+pub const identity_format = "identity"
+
 // An initialization section: the attributes of its #EXT-X-MAP, and the keys in force at that tag,
 // which may differ from those of its segments.
 pub data Init { attributes: Text, keys: Keys }

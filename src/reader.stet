@@ -1,6 +1,8 @@
 // Reads the media playlist that a job left (RFC 8216).
 import ./attributes { Attributes }
-import ./playlist { ByteRange, Header, Init, Keys, Part, Playlist, Segment, Timeline }
+import ./playlist {
+  ByteRange, Header, Init, Keys, Part, Playlist, Segment, Timeline, identity_format,
+}
 import ./seconds { Time }
 import ./uris
 
@@ -34,9 +36,6 @@ data Pending {
   is_discontinuity: Bool = false,
   tags: List<Text> = [],
 }
-
-// The format of a key that doesn't name one.
-const identity = "identity"
 
 type Reader {
   folder: Text,
@@ -124,8 +123,8 @@ fn Reader.read_key(edit self, take key: Attributes) {
     return
   }
 
-  format = Text(key.get("KEYFORMAT") else identity)
-  if format == identity {
+  format = Text(key.get("KEYFORMAT") else identity_format)
+  if format == identity_format {
     @method_without_iv = if key.get("IV") is none { Text(method) } else { none }
   }
 
@@ -152,7 +151,7 @@ fn Reader.keys_for_next_segment(self) -> Frozen<Keys> {
 
   number = i128(@first_sequence_number) + @segments.size
   var keys = copy @keys.value
-  keys[identity].add(",IV=0x{u64(number >> 64).hex(16)}{u64.wrap(number).hex(16)}")
+  keys[identity_format].add(",IV=0x{u64(number >> 64).hex(16)}{u64.wrap(number).hex(16)}")
   Frozen.of(keys)
 }
 
