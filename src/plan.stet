@@ -1,0 +1,60 @@
+// The plan: a JSON file that lists the quality levels and what to join.
+import json { Json }
+
+// A level's name is also the name of its joined playlist.
+type LevelName = Text where is_level_name(it), "has to be letters, digits, and . - _ or @"
+type Levels = List<LevelName> where it.size > 0, "can't be empty"
+type Pieces = List<Playlists> where it.size > 0, "can't be empty"
+
+// Where each level's playlist is: a path with {level} in it, or a path for each level by name.
+pub type Playlists = pattern(Text) | by_level(Map<Text, Text>)
+
+pub data Plan { levels: Levels, pieces: Pieces }
+
+pub Playlists is Json { tag = :untagged }
+pub Plan is Json
+
+pub data Invalid { message: Text }
+
+const placeholder = "\{level}"
+const name_chars = ascii_set_where(c => c.is_letter() or c.is_digit() or c is '.' | '-' | '_' | '@')
+
+fn is_level_name(name: Str) -> Bool {
+  not name.is_empty() and name.bytes.skip(0, name_chars) == name.size
+}
+
+pub fn parse(source: [u8]) -> Plan {
+  plan = json.decode_strict<Plan>(source) catch e { fail Invalid { message: "{e}" } }
+
+  // Some disks ignore case, and would take two such names for the same file.
+  var seen = Set<Text>()
+  for level in plan.levels {
+    if not seen.add(level.lower_ascii()) {
+      fail Invalid { message: "level {level} is listed twice" }
+    }
+  }
+
+  for at, piece in plan.pieces { piece.check("piece {at + 1}", plan.levels) }
+  plan
+}
+
+fn Playlists.check(self, label: Str, levels: [LevelName]) {
+  match self {
+    :pattern(path) => if levels.size > 1 and not path.contains(placeholder) {
+      fail Invalid { message: "{label} needs {placeholder} in its path, or a path for each level" }
+    }
+    :by_level(paths) => for name, _ in paths {
+      if not levels.any(level => level == name) {
+        fail Invalid { message: "{label} names {name}, which isn't a level" }
+      }
+    }
+  }
+}
+
+// Returns none if the plan has no playlist for this level.
+pub fn Playlists.path_for(self, level: Str) -> Text? {
+  match self {
+    :pattern(path) => path.replace(placeholder, level)
+    :by_level(paths) => paths.get(level)
+  }
+}

@@ -1,0 +1,25 @@
+fn message_for(source: Str) -> Text {
+  _ = parse(source) catch e { return e.message }
+  "it's valid"
+}
+
+test "a piece is a pattern, or a path for each level" {
+  plan =
+    parse(`{"levels": ["lo", "hi"], "pieces": ["1/{level}/{level}.m3u8", {"hi": "job-7.m3u8"}]}`)
+  expect plan.pieces[0].path_for("lo") == "1/lo/lo.m3u8"
+  expect plan.pieces[1].path_for("hi") == "job-7.m3u8"
+  expect plan.pieces[1].path_for("lo") is none
+}
+
+test "a mistake in the plan is named" {
+  expect message_for(`{"levels": [], "pieces": ["a"]}`) == `"levels": can't be empty`
+  expect message_for(`{"levels": ["lo"], "pieces": []}`) == `"pieces": can't be empty`
+  expect message_for(`{"levels": ["../lo"], "pieces": ["a"]}`).contains("has to be letters")
+  expect message_for(`{"levels": ["lo", "LO"], "pieces": ["a"]}`) == "level LO is listed twice"
+  expect message_for(`{"levels": ["lo"], "pieces": ["a"], "brakes": []}`)
+    == "line 1: the name at column 37 isn't allowed here"
+  expect message_for(`{"levels": ["lo"], "pieces": [{"hi": "a"}]}`)
+    == "piece 1 names hi, which isn't a level"
+  expect message_for(`{"levels": ["lo", "hi"], "pieces": ["a"]}`)
+    == `piece 1 needs {level} in its path, or a path for each level`
+}
