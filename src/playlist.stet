@@ -5,6 +5,15 @@ import ./seconds { Time }
 // Where a segment came from. Pieces and breaks are numbered from 1, in the order of the plan.
 pub type Part = piece(Int) | ad_break(Int)
 
+pub Part is Shown {
+  fn text(self) -> Text {
+    match self {
+      :piece(number) => "piece {number}"
+      :ad_break(number) => "break {number}"
+    }
+  }
+}
+
 // A run of segments whose timestamps continue from one to the next. `index` counts the
 // discontinuities before it in its own playlist.
 pub data Timeline { part: Part, index: Int }
@@ -42,4 +51,8 @@ pub data Header {
   is_i_frames_only: Bool = false,
 }
 
-pub data Playlist { header: Header, segments: List<Segment> }
+pub data Playlist { header: Header, segments: List<Segment> } where segments.size > 0
+
+// These two are for a job's playlist, whose segments are all of one part.
+pub fn Playlist.part(self) -> Part { @segments[0].timeline.part }
+pub fn Playlist.timeline_count(self) -> Int { @segments[@segments.size - 1].timeline.index + 1 }
