@@ -1,0 +1,73 @@
+// Reads the plan and the playlists that it names. No other input is ever opened.
+import io
+import system
+import ./join { Level }
+import ./plan { Plan, Playlists }
+import ./playlist { Part, Playlist }
+import ./reader
+import ./uris
+
+// Has a line for each problem, so that one run shows every job that has to be redone.
+pub data Unusable { problems: List<Text> }
+
+fn unusable(problem: Str) -> Unusable { Unusable { problems: [problem] } }
+
+pub fn read_plan(file: Path) -> Plan {
+  source = io.read(file) catch e { fail unusable(e.unquoted()) }
+  plan.parse(source) catch e { fail unusable("{file.display()}: {e.message}") }
+}
+
+// `plan` is the folder that the plan's paths start from, and `output` is the absolute path of the
+// folder that the joined playlists will be in.
+pub data Folders { plan: Text, output: Text }
+
+// Fails unless every part can be read at every level.
+pub fn read_levels(listed: Plan, folders: Folders) -> List<Level> {
+  var levels = List<Level>(), problems = List<Text>()
+  for name in listed.levels {
+    var level = Level { name, pieces: [] }
+    for at, piece in listed.pieces {
+      level.pieces.push(read_part(piece, :piece(at + 1), name, folders) catch e {
+        problems.extend(e.problems)
+        continue
+      })
+    }
+
+    levels.push(level)
+  }
+
+  if not problems.is_empty() { fail Unusable { problems } }
+  levels
+}
+
+fn read_part(playlists: Playlists, part: Part, level: Str, folders: Folders) -> Playlist {
+  label = "{part} at {level}"
+  listed = playlists.path_for(level) else fail unusable("{label}: the plan has no playlist for it")
+  path = if listed.starts_with("/") or folders.plan == "." {
+    listed
+  } else {
+    "{folders.plan}/{listed}"
+  }
+
+  read_playlist(path, part, folders.output) catch e {
+    fail unusable(match e {
+      io.Error(failure) => "{label}: {failure.unquoted()}"
+      reader.Invalid { line: some(line), problem } => "{label}: {path}:{line}: {problem.message}"
+      reader.Invalid { line: none, problem } => "{label}: {path}: {problem.message}"
+    })
+  }
+}
+
+// Whoever runs the command wrote the plan, so it may name a playlist anywhere, as an argument
+// could.
+fn read_playlist(path: Str, part: Part, output: Str) -> Playlist {
+  text = io.read_text(system.any_path(path))
+  folder = io.real_path(system.any_path(folder_of(path)))
+  route = uris.route(system.raw_name_bytes(output), system.raw_name_bytes(folder))
+  reader.parse(text, part, route)
+}
+
+fn folder_of(path: Str) -> Str {
+  slash = path.find_last('/') else return "."
+  path[..=slash]
+}
