@@ -23,6 +23,12 @@ pub fn parse(text: Str) -> Time? {
 
 fn is_digits(text: Str) -> Bool { text.bytes.all(byte => byte.is_digit()) }
 
+// Returns how far apart the earliest and the latest are.
+pub fn spread(times: [Seconds]) -> Seconds {
+  (some(low), some(high)) = (times.min(), times.max()) else return 0
+  high - low
+}
+
 pub fn show(time: Seconds) -> Text { time.text().without_trailing_zeros() }
 
 test "a number is read to the nearest nanosecond" {

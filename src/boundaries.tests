@@ -1,0 +1,89 @@
+import ./reader
+import ./samples { playlist_text }
+
+fn level(words: Str) -> List<Boundary> {
+  list(reader.parse(playlist_text(words), :piece(1), "").segments)
+}
+
+fn cut(levels: [Str], wanted: Time, tolerance: Time, previous: Cut? = none) -> Cut {
+  find_cut(levels.map(words => level(words)), wanted, tolerance, previous) else []
+}
+
+test "a boundary has the time and the stage that its level has reached" {
+  expect level("1 2 | 3").map(boundary => "{seconds.show(boundary.time)}/{boundary.stage}")
+    == ["0/0", "1/1", "3/2", "6/4"]
+}
+
+test "levels with different segments share some boundaries" {
+  expect cut(["4 4 4 4", "6 6 4"], 12, 0) == [3, 2]
+  expect cut(["4 4 4 4", "6 6 4"], each(4, 6, 8), 0.1) == []
+}
+
+test "the start and the end are boundaries" {
+  expect cut(["6 6", "12"], 0, 0) == [0, 0]
+  expect cut(["6 6", "12"], 12, 0) == [2, 1]
+  expect cut(["6 6", "12"], 1_000_000_000, 0.1) == []
+}
+
+test "the tolerance is inclusive, and holds from the wanted time and between levels" {
+  expect cut(["6 6", "6.1 5.9"], 6, 0.1) == [1, 1]
+  expect cut(["6 6", "6.100000001 6"], 6, 0.1) == []
+  expect cut(["5.94 6", "6.06 6"], 6, 0.1) == []
+  expect cut(["6.11 6", "6.11 6"], 6, 0.1) == []
+}
+
+test "a wide tolerance still pairs boundaries that match, and a tie goes to the earlier" {
+  expect cut(["10.001 2 9", "9.999 2 9"], 11, 3) == [1, 1]
+}
+
+test "a break isn't between pieces at one level and inside a piece at another" {
+  expect cut(["6 | 6", "6 0.2 | 6"], 6, 0.1) == []
+  expect cut(["6 | 6", "6 0.05 | 6"], 6, 0.1) == [1, 2]
+}
+
+test "a second break follows the first directly in every level or in none" {
+  expect cut(["6 6", "6 0.05 6"], 6.05, 0.1, [1, 1]) == [1, 1]
+  expect cut(["6 6", "6 0.05 6"], 6.05, 0.1, [1, 2]) == [1, 2]
+}
+
+type Tenths = Int where 0 <= it <= 6
+type Wanted = Int where 0 <= it <= 20
+type Steps = List<(Tenths, Bool)> where 1 <= it.size <= 5
+
+fn tenths(count: Int) -> Time { Seconds.units(count * 100_000_000) }
+
+fn generated(steps: Steps) -> List<Boundary> {
+  level(steps.map(((length, is_last)) => "0.{length} {if is_last { "|" } else { "" }}").join(" "))
+}
+
+test "the search finds a cut as good as the best of all cuts" (
+  steps: [Steps; 3],
+  wanted_tenths: Wanted,
+  tolerance_tenths: Tenths,
+  previous: [Tenths; 3]?,
+) {
+  levels = steps.map(one => generated(one))
+  (wanted, tolerance) = (tenths(wanted_tenths), tenths(tolerance_tenths))
+  taken: Cut? =
+    previous.map(numbers => List.filled_by(3, at => Size(numbers[at] % levels[at].size)))
+
+  var allowed = Map<Cut, Seconds>()
+  for i, a in levels[0] {
+    for j, b in levels[1] {
+      for k, c in levels[2] {
+        if taken is some(t) and t != [i, j, k] and not (i > t[0] and j > t[1] and k > t[2]) {
+          continue
+        }
+
+        (low, high) = (min(a.time, min(b.time, c.time)), max(a.time, max(b.time, c.time)))
+        distance = max(wanted - low, high - wanted)
+        if a.stage == b.stage == c.stage and distance <= tolerance and high - low <= tolerance {
+          allowed[[i, j, k]] = distance + high - low
+        }
+      }
+    }
+  }
+
+  found = find_cut(levels, wanted, tolerance, taken)
+  expect found.map(one => allowed[one]) == allowed.values().min()
+}
