@@ -1,14 +1,4 @@
-import ./reader
-import ./samples { playlist_text }
-
-fn level(name: Str, pieces: [Str]) -> Level {
-  var parsed = List<Playlist>()
-  for at, words in pieces {
-    parsed.push(reader.parse(playlist_text(words), :piece(at + 1), "p{at + 1}/"))
-  }
-
-  Level { name, pieces: parsed }
-}
+import ./samples { level }
 
 fn uris(joined: Joined, at: Size) -> Text {
   joined.levels[at].playlist.segments.map(segment => segment.uri).join(" ")

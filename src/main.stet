@@ -4,6 +4,7 @@ import system
 import ./input
 import ./join { Joined }
 import ./output
+import ./report { Report }
 import ./writer
 
 // Joins the HLS playlists that PLAN lists, and writes one for each quality level to the folder OUT.
@@ -14,6 +15,9 @@ data Options {
 
 Options is cli.Cli { plan as "PLAN", out as "OUT" }
 
+const report_name = "report.txt"
+
+const exit_findings = 1
 const exit_stopped = 2
 const exit_not_saved = 3
 
@@ -25,8 +29,14 @@ fn run(options: Options) -> u8 {
   }
 
   joined = join.join(input.read_levels(plan, folders))
-  output.save(options.out.path(), playlist_files(joined))
-  0
+  findings = Report(joined, plan.tolerance)
+
+  var files = playlist_files(joined)
+  files.push(output.File { name: report_name, text: findings.text() })
+  output.save(options.out.path(), files)
+
+  Console.print("{findings.summary()}. See {options.out.text().trim_suffix("/")}/{report_name}")
+  if findings.is_clean() { 0 } else { exit_findings }
 }
 
 fn playlist_files(joined: Joined) -> List<output.File> {

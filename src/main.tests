@@ -29,7 +29,8 @@ fn has_no_output() -> Bool {
 test "each level gets a playlist whose URIs lead back to its jobs" with scenarios {
   with_jobs(() => {
     write_job("2/hi", "12.0")
-    expect stitch().exit_code == 0
+    expect stitch()
+      == CommandResult { stdout: "2 levels joined, 0 mismatches. See show/report.txt\n" }
     expect read_file("show/hi.m3u8") == """
       #EXTM3U
       # Joined by stitch
@@ -107,5 +108,32 @@ test "a bad plan or output folder is reported" with scenarios {
       exit_code: 2,
       stderr: "stitch: jobs/plan.json: \"levels\": can't be empty\n",
     }
+  })
+}
+
+test "a mismatch is reported, and the playlists are still written" with scenarios {
+  with_jobs(() => {
+    write_job("1/hi", "6 6.25")
+    write_job("2/hi", "6 5.75")
+    expect stitch() == CommandResult {
+      exit_code: 1,
+      stdout: "2 levels joined, 3 mismatches. See show/report.txt\n",
+    }
+
+    expect read_file("show/hi.m3u8") is not none
+    expect read_file("show/report.txt") == """
+      Report by stitch
+      2 levels joined, 3 mismatches.
+      Times are in seconds, and the tolerance is 0.1.
+
+      Duration      lo      hi  apart
+      piece 1   12.000  12.250  0.250  MISMATCH
+      piece 2   12.000  11.750  0.250  MISMATCH
+      total     24.000  24.000  0.000  ok
+
+      Change of timeline      lo      hi  apart
+      piece 1 to piece 2  12.000  12.250  0.250  MISMATCH
+
+      """
   })
 }

@@ -1,5 +1,6 @@
 // The plan: a JSON file that lists the quality levels and what to join.
 import json { Json }
+import ./seconds { Time }
 
 // A level's name is also the name of its joined playlist.
 type LevelName = Text where is_level_name(it), "has to be letters, digits, and . - _ or @"
@@ -9,7 +10,8 @@ type Pieces = List<Playlists> where it.size > 0, "can't be empty"
 // Where each level's playlist is: a path with {level} in it, or a path for each level by name.
 pub type Playlists = pattern(Text) | by_level(Map<Text, Text>)
 
-pub data Plan { levels: Levels, pieces: Pieces }
+// The default tolerance allows for a frame or two of video or audio.
+pub data Plan { levels: Levels, pieces: Pieces, tolerance: Time = 0.1 }
 
 pub Playlists is Json { tag = :untagged }
 pub Plan is Json

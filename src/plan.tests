@@ -23,3 +23,10 @@ test "a mistake in the plan is named" {
   expect message_for(`{"levels": ["lo", "hi"], "pieces": ["a"]}`)
     == `piece 1 needs {level} in its path, or a path for each level`
 }
+
+test "the tolerance is exact, and can't be negative" {
+  start = `{"levels": ["lo"], "pieces": ["a"]`
+  expect parse(start + "}").tolerance == 0.1
+  expect parse(start + `, "tolerance": 0.033}`).tolerance == 0.033
+  expect message_for(start + `, "tolerance": -1}`).starts_with(`"tolerance": `)
+}

@@ -31,6 +31,15 @@ pub fn spread(times: [Seconds]) -> Seconds {
 
 pub fn show(time: Seconds) -> Text { time.text().without_trailing_zeros() }
 
+pub fn places_needed(time: Seconds) -> Int { show(time).cut('.').1?.size else 0 }
+
+pub fn show_fixed(time: Seconds, shown_places: Int) -> Text {
+  require max(places_needed(time), 1) <= shown_places <= places
+
+  text = time.text()
+  text[..text.size - (places - shown_places)]
+}
+
 test "a number is read to the nearest nanosecond" {
   expect parse("6") == 6
   expect parse("6.006000") == 6.006

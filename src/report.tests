@@ -1,0 +1,33 @@
+import ./samples { level }
+
+fn report_on(low: [Str], high: [Str]) -> Report {
+  Report(join.join([level("lo", low), level("hi", high)]), 0.1)
+}
+
+fn mismatches(low: [Str], high: [Str]) -> List<Text> {
+  text = report_on(low, high).text()
+  text.lines().filter(line => line.ends_with("MISMATCH")).map(line => Text(line.cut_text("  ").0))
+}
+
+test "a difference of exactly the tolerance isn't a mismatch" {
+  expect report_on(["6"], ["3 3.1"]).is_clean()
+  expect not report_on(["6"], ["3 3.100000001"]).is_clean()
+  expect report_on(["6"], ["3 3.100000001"])
+    .text()
+    .contains("6.000000000  6.100000001  0.100000001")
+}
+
+test "small differences are reported where they add up" {
+  expect mismatches(["6", "6", "6", "6"], ["6.08", "6.08", "5.92", "5.92"])
+    == ["piece 2 to piece 3"]
+  expect mismatches(["6", "6"], ["6.08", "6.08"]) == ["total"]
+}
+
+test "a piece's own discontinuity has to come at matching times" {
+  expect mismatches(["4 | 8"], ["8 | 4"]) == ["within piece 1"]
+}
+
+test "dropped bitrates are noted" {
+  text = report_on(["#EXT-X-BITRATE:800 6", "6"], ["6", "6"]).text()
+  expect text.contains("\nlo has no #EXT-X-BITRATE tags") and not text.contains("\nhi has no")
+}
