@@ -23,21 +23,34 @@ pub data Folders { plan: Text, output: Text }
 
 // Fails unless every part can be read at every level.
 pub fn read_levels(listed: Plan, folders: Folders) -> List<Level> {
+  break_playlists = listed.breaks.map(entry => entry.playlists)
   var levels = List<Level>(), problems = List<Text>()
   for name in listed.levels {
-    var level = Level { name, pieces: [] }
-    for at, piece in listed.pieces {
-      level.pieces.push(read_part(piece, :piece(at + 1), name, folders) catch e {
-        problems.extend(e.problems)
-        continue
-      })
-    }
-
-    levels.push(level)
+    pieces = read_parts(listed.pieces, number => :piece(number), name, folders, edit problems)
+    breaks = read_parts(break_playlists, number => :ad_break(number), name, folders, edit problems)
+    levels.push(Level { name, pieces, breaks })
   }
 
   if not problems.is_empty() { fail Unusable { problems } }
   levels
+}
+
+fn read_parts(
+  listed: [Playlists],
+  part_of: fn(Int) -> Part,
+  level: Str,
+  folders: Folders,
+  edit problems: List<Text>,
+) -> List<Playlist> {
+  var parts = List<Playlist>()
+  for at, playlists in listed {
+    parts.push(read_part(playlists, part_of(at + 1), level, folders) catch e {
+      problems.extend(e.problems)
+      continue
+    })
+  }
+
+  parts
 }
 
 fn read_part(playlists: Playlists, part: Part, level: Str, folders: Folders) -> Playlist {

@@ -1,13 +1,19 @@
-// Joins the pieces of every level, or refuses to if the result wouldn't play correctly.
+// Joins the pieces and breaks of every level, or refuses to if the result wouldn't play correctly.
+import ./boundaries { Boundary, Cut }
 import ./playlist { Header, Part, Playlist, Segment }
-import ./seconds { Seconds, max_seconds }
+import ./seconds { Seconds, Time, max_seconds }
+import ./splice { Insert }
 import ./writer
 
 // The playlists of one quality level, in the order of the plan. Every level has the same parts.
-pub data Level { name: Text, pieces: List<Playlist> }
+pub data Level { name: Text, pieces: List<Playlist>, breaks: List<Playlist> = [] }
+
+// What became of the break at `index` in the plan. It was left out if it has no cut. `times` has
+// each level's chosen boundary, or else its nearest.
+pub data Placement { index: Size, wanted: Time, cut: Cut?, times: List<Seconds> }
 
 pub data JoinedLevel { name: Text, playlist: Playlist }
-pub data Joined { levels: List<JoinedLevel> }
+pub data Joined { levels: List<JoinedLevel>, placements: List<Placement> }
 
 pub type Refusal =
   | too_long(level: Text)
@@ -27,43 +33,84 @@ pub fn Refusal.message(self) -> Text {
   }
 }
 
-pub fn join(levels: [Level]) -> Joined {
+// A break's time is measured in the program alone, so earlier breaks don't move it.
+pub fn join(levels: [Level], break_times: [Time], tolerance: Time) -> Joined {
   require levels.size > 0
 
   for level in levels {
     check_length(level)
-    check_timelines(level, levels[0])
+    check_timelines(level.pieces, levels[0].pieces, level.name, levels[0].name)
+    check_timelines(level.breaks, levels[0].breaks, level.name, levels[0].name)
   }
 
-  Joined { levels: levels.map(level => join_level(level)) }
+  programs = levels.map(level => splice.concatenate(level.pieces))
+  placements =
+    place_breaks(programs.map(program => boundaries.list(program)), break_times, tolerance)
+
+  var joined = List<JoinedLevel>()
+  for at, level in levels { joined.push(join_level(level, at, programs[at], placements)) }
+  Joined { levels: joined, placements }
 }
 
 // Once this has passed, no sum of the level's durations can overflow.
 fn check_length(level: Level) {
   var total: Seconds = 0
-  for part in level.pieces {
-    for segment in part.segments {
-      total += segment.duration
-      if total > Seconds(max_seconds) { fail Refusal.too_long(level.name) }
+  for parts in [level.pieces[..], level.breaks[..]] {
+    for part in parts {
+      for segment in part.segments {
+        total += segment.duration
+        if total > Seconds(max_seconds) { fail Refusal.too_long(level.name) }
+      }
     }
   }
 }
 
 // A player that switches levels finds its place by counting discontinuities, so one extra would
 // misplace it for the rest of the program.
-fn check_timelines(level: Level, other: Level) {
-  for at, piece in level.pieces {
-    if piece.timeline_count() != other.pieces[at].timeline_count() {
-      fail Refusal.unequal_timelines(piece.part(), level.name, other.name)
+fn check_timelines(parts: [Playlist], others: [Playlist], level: Str, other_level: Str) {
+  for at, part in parts {
+    if part.timeline_count() != others[at].timeline_count() {
+      fail Refusal.unequal_timelines(part.part(), level, other_level)
     }
   }
 }
 
-fn join_level(level: Level) -> JoinedLevel {
+// Returns the breaks in order of time. Those with the same time stay in the order of the plan.
+fn place_breaks(levels: [List<Boundary>], break_times: [Time], tolerance: Time) -> List<Placement> {
+  var placements = List<Placement>(), previous: Cut? = none
+  for index in List.filled_by(break_times.size, at => at).sorted_by(at => break_times[at]) {
+    wanted = break_times[index]
+    cut = boundaries.find_cut(levels, wanted, tolerance, previous)
+    times = match cut {
+      some(found) => boundaries.chosen_by(levels, found).map(boundary => boundary.time)
+      none => levels.map(level => boundaries.nearest_time(level, wanted))
+    }
+
+    placements.push(Placement { index, wanted, cut, times })
+    previous = cut else previous
+  }
+
+  placements
+}
+
+fn join_level(
+  level: Level,
+  level_index: Size,
+  program: [Segment],
+  placements: [Placement],
+) -> JoinedLevel {
   var header = level.pieces[0].header
   for piece in level.pieces { header = merge(header, piece, level.name) }
 
-  segments = concatenate(level.pieces)
+  var inserts = List<Insert>()
+  for placement in placements {
+    cut = placement.cut else continue
+    inserted = level.breaks[placement.index]
+    header = merge(header, inserted, level.name)
+    inserts.push(Insert { position: cut[level_index], segments: inserted.segments })
+  }
+
+  segments = splice.splice(program, inserts)
   if writer.find_inherited_init(segments) is some(at) {
     fail Refusal.inherited_init(
       segments[at].timeline.part,
@@ -73,12 +120,6 @@ fn join_level(level: Level) -> JoinedLevel {
   }
 
   JoinedLevel { name: level.name, playlist: Playlist { header, segments } }
-}
-
-fn concatenate(pieces: [Playlist]) -> List<Segment> {
-  var segments = List<Segment>()
-  for piece in pieces { segments.extend(piece.segments) }
-  segments
 }
 
 // Returns a header that's also true of `part`.

@@ -1,29 +1,31 @@
 import ./samples { level }
 
+fn join_pieces(levels: [Level]) -> Joined { join(levels, [], 0.1) }
+
 fn uris(joined: Joined, at: Size) -> Text {
   joined.levels[at].playlist.segments.map(segment => segment.uri).join(" ")
 }
 
-fn refusal(levels: [Level]) -> Text {
-  _ = join(levels) catch e { return e.message() }
+fn refusal(levels: [Level], break_times: [Time] = []) -> Text {
+  _ = join(levels, break_times, 0.1) catch e { return e.message() }
   "it was joined"
 }
 
 test "each level gets its own segments, in order" {
-  joined = join([level("lo", ["6 6", "6"]), level("hi", ["12", "3 3"])])
+  joined = join_pieces([level("lo", ["6 6", "6"]), level("hi", ["12", "3 3"])])
   expect uris(joined, 0) == "p1/0.ts p1/1.ts p2/0.ts"
   expect uris(joined, 1) == "p1/0.ts p2/0.ts p2/1.ts"
 }
 
 test "the target duration covers the longest segment of any level" {
-  expect join([level("lo", ["6"]), level("hi", ["6.499"])]).target_duration() == 6
-  expect join([level("lo", ["6"]), level("hi", ["6.5"])]).target_duration() == 7
-  expect join([level("lo", ["0.2"])]).target_duration() == 1
+  expect join_pieces([level("lo", ["6"]), level("hi", ["6.499"])]).target_duration() == 6
+  expect join_pieces([level("lo", ["6"]), level("hi", ["6.5"])]).target_duration() == 7
+  expect join_pieces([level("lo", ["0.2"])]).target_duration() == 1
 }
 
 test "the header says only what's true of every piece" {
   independent = "#EXT-X-INDEPENDENT-SEGMENTS 6"
-  joined = join([
+  joined = join_pieces([
     level("lo", [independent, independent]),
     level("hi", [independent, "#EXT-X-VERSION:7 6"]),
   ])
@@ -40,4 +42,26 @@ test "pieces that can't play together are refused" {
     == "piece 2 at lo: a playlist of I-frames can't be joined to one of whole segments"
   expect refusal([level("lo", ["1000000000", "1"])])
     == "level lo lasts more than 1,000,000,000 seconds"
+}
+
+test "breaks go in by program time, and then in the order of the plan" {
+  joined = join([level("lo", ["6 6", "6"], ["30", "30", "30", "30", "30"])], [18, 6, 0, 6, 12], 0)
+  expect uris(joined, 0) == "b3/0.ts p1/0.ts b2/0.ts b4/0.ts p1/1.ts b5/0.ts p2/0.ts b1/0.ts"
+}
+
+test "a break that one level has no boundary for is left out of all" {
+  joined =
+    join([level("lo", ["4 4 4 4"], ["9", "9"]), level("hi", ["8 8"], ["9", "9"])], [4, 8], 0.1)
+  expect uris(joined, 0) == "p1/0.ts p1/1.ts b2/0.ts p1/2.ts p1/3.ts"
+  expect uris(joined, 1) == "p1/0.ts b2/0.ts p1/1.ts"
+}
+
+test "a break has to be able to play with the program" {
+  expect refusal([level("lo", ["6 6"], [`#EXT-X-MAP:URI="i" 6`])], [6])
+    == "piece 1 at lo has no #EXT-X-MAP, so it would be played with that of break 1"
+  expect refusal([level("lo", ["6 6"], ["3 3"]), level("hi", ["6 6"], ["3 | 3"])], [6])
+    == "break 1 has a different number of discontinuities at hi than at lo"
+  expect refusal([level("lo", ["6 6"], ["#EXT-X-I-FRAMES-ONLY 6"])], [6])
+    .starts_with("break 1 at lo: ")
+  expect refusal([level("lo", ["6"], ["1000000000"])], [6]).starts_with("level lo lasts more")
 }

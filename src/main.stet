@@ -9,7 +9,7 @@ import ./writer
 
 // Joins the HLS playlists that PLAN lists, and writes one for each quality level to the folder OUT.
 data Options {
-  plan: cli.File,  // a JSON file that lists the levels and the pieces
+  plan: cli.File,  // a JSON file that lists the levels, the pieces and any breaks
   out: cli.File,   // the folder to write
 }
 
@@ -28,7 +28,8 @@ fn run(options: Options) -> u8 {
     output: output.locate(options.out),
   }
 
-  joined = join.join(input.read_levels(plan, folders))
+  joined =
+    join.join(input.read_levels(plan, folders), plan.breaks.map(entry => entry.at), plan.tolerance)
   findings = Report(joined, plan.tolerance)
 
   var files = playlist_files(joined)

@@ -137,3 +137,108 @@ test "a mismatch is reported, and the playlists are still written" with scenario
       """
   })
 }
+
+fn breaks_at(times: [Str]) -> Text {
+  entries = times.map(time => `{"playlists": "ad/{level}.m3u8", "at": ` + time + "}")
+  ", \"breaks\": [{entries.join(", ")}]"
+}
+
+test "a piece resumes after a break with its own range, section and key" with scenarios {
+  with_jobs(() => {
+    write_plan(breaks_at(["6"]))
+    for level in ["lo", "hi"] {
+      write_file(
+        "jobs/1/{level}.m3u8",
+        """
+          #EXTM3U
+          #EXT-X-MEDIA-SEQUENCE:7
+          #EXT-X-MAP:URI="all.mp4",BYTERANGE="700@0"
+          #EXT-X-KEY:METHOD=AES-128,URI="https://keys.example/1"
+          #EXTINF:6.000,
+          #EXT-X-BYTERANGE:1000@700
+          all.mp4
+          #EXTINF:6.000,
+          #EXT-X-BYTERANGE:900
+          all.mp4
+          #EXT-X-ENDLIST
+          """,
+      )
+      write_job("2/{level}", `#EXT-X-MAP:URI="init.mp4" 6`)
+      write_job("ad/{level}", `#EXT-X-MAP:URI="init.mp4" 5`)
+    }
+
+    expect stitch().exit_code == 0
+    expect read_file("show/lo.m3u8")?.cut_text("VOD\n").1 == """
+      #EXT-X-MAP:URI="../jobs/1/all.mp4",BYTERANGE="700@0"
+      #EXT-X-KEY:METHOD=AES-128,URI="https://keys.example/1",IV=0x00000000000000000000000000000007
+      #EXTINF:6.000,
+      #EXT-X-BYTERANGE:1000@700
+      ../jobs/1/all.mp4
+      #EXT-X-DISCONTINUITY
+      #EXT-X-KEY:METHOD=NONE
+      #EXT-X-MAP:URI="../jobs/ad/init.mp4"
+      #EXTINF:5,
+      ../jobs/ad/0.ts
+      #EXT-X-DISCONTINUITY
+      #EXT-X-MAP:URI="../jobs/1/all.mp4",BYTERANGE="700@0"
+      #EXT-X-KEY:METHOD=AES-128,URI="https://keys.example/1",IV=0x00000000000000000000000000000008
+      #EXTINF:6.000,
+      #EXT-X-BYTERANGE:900@1700
+      ../jobs/1/all.mp4
+      #EXT-X-DISCONTINUITY
+      #EXT-X-KEY:METHOD=NONE
+      #EXT-X-MAP:URI="../jobs/2/init.mp4"
+      #EXTINF:6,
+      ../jobs/2/0.ts
+      #EXT-X-ENDLIST
+
+      """
+  })
+}
+
+test "the report says where each break went, or how near it came" with scenarios {
+  with_jobs(() => {
+    write_plan(breaks_at(["18", "6"]))
+    write_job("1/hi", "6.02 5.98")
+    write_job("2/hi", "5 7")
+    for level in ["lo", "hi"] { write_job("ad/{level}", "15") }
+
+    expect stitch().exit_code == 1
+    expect read_file("show/report.txt") == """
+      Report by stitch
+      2 levels joined, 1 of 2 breaks inserted, 0 mismatches.
+      Times are in seconds, and the tolerance is 0.1.
+
+      Duration      lo      hi  apart
+      piece 1   12.000  12.000  0.000  ok
+      break 2   15.000  15.000  0.000  ok
+      piece 2   12.000  12.000  0.000  ok
+      total     39.000  39.000  0.000  ok
+
+      Change of timeline      lo      hi  apart
+      piece 1 to break 2   6.000   6.020  0.020  ok
+      break 2 to piece 1  21.000  21.020  0.020  ok
+      piece 1 to piece 2  27.000  27.000  0.000  ok
+
+      Break, in program time      lo      hi  apart
+      break 2 at 6             6.000   6.020  0.020  inserted
+      break 1 at 18           18.000  17.000  1.000  LEFT OUT
+
+      A break is left out if the levels share no boundary there. Its row has their nearest.
+
+      """
+  })
+}
+
+test "a break's missing playlist stops the join" with scenarios {
+  with_jobs(() => {
+    write_plan(breaks_at(["6"]))
+    write_job("ad/lo", "15")
+    expect stitch() == CommandResult {
+      exit_code: 2,
+      stderr: "stitch: break 1 at hi: jobs/ad/hi.m3u8: no such file or folder\n",
+    }
+
+    expect has_no_output()
+  })
+}

@@ -10,8 +10,10 @@ type Pieces = List<Playlists> where it.size > 0, "can't be empty"
 // Where each level's playlist is: a path with {level} in it, or a path for each level by name.
 pub type Playlists = pattern(Text) | by_level(Map<Text, Text>)
 
+pub data Break { at: Time, playlists: Playlists }
+
 // The default tolerance allows for a frame or two of video or audio.
-pub data Plan { levels: Levels, pieces: Pieces, tolerance: Time = 0.1 }
+pub data Plan { levels: Levels, pieces: Pieces, breaks: List<Break> = [], tolerance: Time = 0.1 }
 
 pub Playlists is Json { tag = :untagged }
 pub Plan is Json
@@ -37,6 +39,7 @@ pub fn parse(source: [u8]) -> Plan {
   }
 
   for at, piece in plan.pieces { piece.check("piece {at + 1}", plan.levels) }
+  for at, entry in plan.breaks { entry.playlists.check("break {at + 1}", plan.levels) }
   plan
 }
 

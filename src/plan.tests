@@ -30,3 +30,11 @@ test "the tolerance is exact, and can't be negative" {
   expect parse(start + `, "tolerance": 0.033}`).tolerance == 0.033
   expect message_for(start + `, "tolerance": -1}`).starts_with(`"tolerance": `)
 }
+
+test "a break has a time and playlists, which are checked like a piece's" {
+  start = `{"levels": ["lo"], "pieces": ["a"], "breaks": `
+  expect parse(start + `[{"at": 600.6, "playlists": "ad"}]}`).breaks
+    == [Break { at: 600.6, playlists: :pattern("ad") }]
+  expect message_for(start + `[{"at": 1, "playlists": {"hi": "ad"}}]}`)
+    == "break 1 names hi, which isn't a level"
+}

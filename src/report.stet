@@ -1,18 +1,26 @@
 // Compares the joined levels: how long each part lasts, and when each timeline begins.
 import unicode
-import ./join { Joined }
+import ./join { Joined, Placement }
 import ./playlist { Part, Segment }
 import ./seconds { Seconds, Time }
 import ./writer
 
 // One length or moment, with its value at each level.
-data Row { label: Text, times: List<Seconds> }
+data Row { label: Text, times: List<Seconds>, verdict: Verdict }
+
+table Verdict | text: Str {
+  ok          | "ok"
+  mismatch    | "MISMATCH"
+  inserted    | "inserted"
+  left_out    | "LEFT OUT"
+}
 
 pub type Report {
   levels: List<Text>,
   tolerance: Time,
   durations: List<Row>,
   changes: List<Row>,
+  breaks: List<Row>,
   notes: List<Text>,
 }
 
@@ -23,28 +31,31 @@ pub fn Report.new(joined: Joined, tolerance: Time) -> Report {
   Report {
     levels: joined.levels.map(level => level.name),
     tolerance,
-    durations: compare(joined, durations_of),
-    changes: compare(joined, changes_in),
-    notes: joined.levels.filter_map(level => if writer.must_drop_bitrates(level.playlist.segments) {
-      some(
-        "{level.name} has no #EXT-X-BITRATE tags, since one would have applied to a part that has none."
-      )
-    } else {
-      none
-    }),
+    durations: compare(joined, tolerance, durations_of),
+    changes: compare(joined, tolerance, changes_in),
+    breaks: joined.placements.map(break_row),
+    notes: notes_on(joined),
   }
 }
 
-fn compare(joined: Joined, measure: fn([Segment]) -> List<(Text, Seconds)>) -> List<Row> {
+fn verdict_on(times: [Seconds], tolerance: Time) -> Verdict {
+  if seconds.spread(times) > tolerance { :mismatch } else { :ok }
+}
+
+fn compare(
+  joined: Joined,
+  tolerance: Time,
+  measure: fn([Segment]) -> List<(Text, Seconds)>,
+) -> List<Row> {
   columns = joined.levels.map(level => measure(level.playlist.segments))
   labels = columns[0].map(((label, _)) => label)
   if columns.any(column => column.map(((label, _)) => label) != labels) {
     panic("the join gives every level the same timelines")
   }
 
-  List.filled_by(labels.size, at => Row {
-    label: labels[at],
-    times: columns.map(column => column[at].1),
+  List.filled_by(labels.size, at => {
+    times = columns.map(column => column[at].1)
+    Row { label: labels[at], times, verdict: verdict_on(times, tolerance) }
   })
 }
 
@@ -78,33 +89,57 @@ fn changes_in(segments: [Segment]) -> List<(Text, Seconds)> {
   changes
 }
 
-fn Row.is_mismatch(self, tolerance: Time) -> Bool { seconds.spread(@times) > tolerance }
-
-fn Report.mismatch_count(self) -> Int {
-  @durations.count(row => row.is_mismatch(@tolerance))
-    + @changes.count(row => row.is_mismatch(@tolerance))
+fn break_row(placement: Placement) -> Row {
+  Row {
+    label: "break {placement.index + 1} at {seconds.show(placement.wanted)}",
+    times: placement.times,
+    verdict: if placement.cut is none { :left_out } else { :inserted },
+  }
 }
 
-pub fn Report.is_clean(self) -> Bool { @mismatch_count() == 0 }
+fn notes_on(joined: Joined) -> List<Text> {
+  var notes = List<Text>()
+  if joined.placements.any(placement => placement.cut is none) {
+    notes.push(
+      "A break is left out if the levels share no boundary there. Its row has their nearest."
+    )
+  }
+
+  for level in joined.levels {
+    if writer.must_drop_bitrates(level.playlist.segments) {
+      notes.push("{level.name} has no #EXT-X-BITRATE tags, since some of its parts have none.")
+    }
+  }
+
+  notes
+}
+
+fn Report.count(self, verdict: Verdict) -> Int {
+  (@durations + @changes + @breaks).count(row => row.verdict == verdict)
+}
+
+pub fn Report.is_clean(self) -> Bool { @count(:mismatch) == 0 and @count(:left_out) == 0 }
 
 pub fn Report.summary(self) -> Text {
-  "{@levels.size.with_noun("level", "levels")} joined, {@mismatch_count().with_noun("mismatch", "mismatches")}"
+  var out = "{@levels.size.with_noun("level", "levels")} joined, "
+  if not @breaks.is_empty() {
+    out.add("{@count(:inserted)} of {@breaks.size.with_noun("break", "breaks")} inserted, ")
+  }
+
+  out + @count(:mismatch).with_noun("mismatch", "mismatches")
 }
 
 pub fn Report.text(self) -> Text {
   var out = "{signature}{@summary()}.\n"
   out.add("Times are in seconds, and the tolerance is {seconds.show(@tolerance)}.\n")
-  out.add(@section("Duration", @durations, row => @verdict(row)))
-  out.add(@section("Change of timeline", @changes, row => @verdict(row)))
+  out.add(@section("Duration", @durations))
+  out.add(@section("Change of timeline", @changes))
+  out.add(@section("Break, in program time", @breaks))
   for note in @notes { out.add("\n{note}\n") }
   out
 }
 
-fn Report.verdict(self, row: Row) -> Text {
-  if row.is_mismatch(@tolerance) { "MISMATCH" } else { "ok" }
-}
-
-fn Report.section(self, title: Str, rows: [Row], verdict: fn(Row) -> Text) -> Text {
+fn Report.section(self, title: Str, rows: [Row]) -> Text {
   if rows.is_empty() { return "" }
 
   // Every number gets the same places, so that the points line up and nothing is rounded.
@@ -117,7 +152,7 @@ fn Report.section(self, title: Str, rows: [Row], verdict: fn(Row) -> Text) -> Te
   for row in rows {
     numbers =
       (row.times + [seconds.spread(row.times)]).map(time => seconds.show_fixed(time, places))
-    cells.push([row.label] + numbers + [verdict(row)])
+    cells.push([row.label] + numbers + [Text(row.verdict.text)])
   }
 
   alignments = [unicode.Align.left] + List.filled(@levels.size + 1, unicode.Align.right)

@@ -1,7 +1,7 @@
 import ./samples { level }
 
 fn report_on(low: [Str], high: [Str]) -> Report {
-  Report(join.join([level("lo", low), level("hi", high)]), 0.1)
+  Report(join.join([level("lo", low), level("hi", high)], [], 0.1), 0.1)
 }
 
 fn mismatches(low: [Str], high: [Str]) -> List<Text> {

@@ -1,6 +1,6 @@
 // Small playlists for the tests of other modules.
 import ./join { Level }
-import ./playlist { Playlist }
+import ./playlist { Part, Playlist }
 import ./reader
 
 // Builds a playlist from words. A number is a segment of that duration, named after its position,
@@ -21,12 +21,15 @@ pub fn playlist_text(words: Str) -> Text {
   text + "#EXT-X-ENDLIST\n"
 }
 
-// Each piece is given as words, and is in a folder named p1, p2 and so on.
-pub fn level(name: Str, pieces: [Str]) -> Level {
-  var parsed = List<Playlist>()
-  for at, words in pieces {
-    parsed.push(reader.parse(playlist_text(words), :piece(at + 1), "p{at + 1}/"))
+// Each part is given as words. Pieces are in the folders p1, p2 and so on, and breaks in b1, b2.
+pub fn level(name: Str, pieces: [Str], breaks: [Str] = []) -> Level {
+  Level {
+    name,
+    pieces: List.filled_by(pieces.size, at => parsed(pieces[at], :piece(at + 1), "p{at + 1}/")),
+    breaks: List.filled_by(breaks.size, at => parsed(breaks[at], :ad_break(at + 1), "b{at + 1}/")),
   }
+}
 
-  Level { name, pieces: parsed }
+fn parsed(words: Str, part: Part, folder: Str) -> Playlist {
+  reader.parse(playlist_text(words), part, folder) catch _ { panic("a sample is valid") }
 }
