@@ -242,3 +242,19 @@ test "a break's missing playlist stops the join" with scenarios {
     expect has_no_output()
   })
 }
+
+test "a piece resumes after a break with its own date" with scenarios {
+  with_jobs(() => {
+    write_plan(breaks_at(["6"]))
+    for level in ["lo", "hi"] {
+      write_job("1/{level}", "#EXT-X-PROGRAM-DATE-TIME:2027-01-07T20:00:00+01:00 6 3 3")
+      write_job("ad/{level}", "15")
+    }
+
+    expect stitch().exit_code == 0
+    text = read_file("show/lo.m3u8") else panic("it was written")
+    expect text.contains("DATE-TIME:2027-01-07T20:00:00+01:00\n#EXTINF:6,\n../jobs/1/0.ts")
+    expect text.contains("DATE-TIME:2027-01-07T19:00:06.000Z\n#EXTINF:3,\n../jobs/1/1.ts")
+    expect text.count("DATE-TIME") == 2
+  })
+}

@@ -1,5 +1,6 @@
 // Reads the media playlist that a job left (RFC 8216).
 import ./attributes { Attributes }
+import ./dates { Date }
 import ./playlist {
   ByteRange, Header, Init, Keys, Part, Playlist, Segment, Timeline, identity_format,
 }
@@ -15,6 +16,7 @@ pub table Problem      | message: Str {
   bad_duration         | "expected a duration in seconds"
   bad_range            | "expected a byte range, such as 1000@0"
   range_has_no_start   | "the byte range has no offset, and doesn't follow a range of the same file"
+  bad_date             | "expected a date and time before the year 10000"
   bad_attributes       | "expected a list of NAME=VALUE attributes"
   missing_attribute    | "the tag needs a URI, and a key needs a METHOD"
   init_has_no_iv       | "the key of an initialization section needs an IV"
@@ -33,6 +35,7 @@ pub data Invalid { line: Int?, problem: Problem }
 data Pending {
   info: (Text, Time)? = none,
   range: (u64, u64?)? = none,  // The length, and the offset if it's given.
+  date: Date? = none,
   is_discontinuity: Bool = false,
   tags: List<Text> = [],
 }
@@ -45,6 +48,7 @@ type Reader {
   method_without_iv: Text? = none,  // The identity key's METHOD, if that key leaves out its IV.
   init: Frozen<Init>? = none,
   bitrate: u64? = none,
+  next_date: Date? = none,
   header: Header = Header {},
   segments: List<Segment> = [],
   pending: Pending = Pending {},
@@ -88,6 +92,10 @@ fn Reader.read_tag(edit self, line: Str) {
       @pending.range = parse_range(value) else fail Problem.bad_range
     }
     "#EXT-X-DISCONTINUITY" => @pending.is_discontinuity = true
+    "#EXT-X-PROGRAM-DATE-TIME" => {
+      @pending.date = some(dates.parse(value) else fail Problem.bad_date)
+      @pending.tags.push(line)
+    }
     "#EXT-X-KEY" => @read_key(attributes.parse(value) else fail Problem.bad_attributes)
     "#EXT-X-MAP" => @read_map(attributes.parse(value) else fail Problem.bad_attributes)
     "#EXT-X-BITRATE" => @bitrate = some(value.to_u64() else fail Problem.bad_number)
@@ -162,12 +170,16 @@ fn parse_range(value: Str) -> (u64, u64?)? {
 }
 
 fn Reader.add_segment(edit self, uri: Str) {
-  Pending { info, range, is_discontinuity, tags } = replace(edit @pending, Pending {})
+  Pending { info, range, date, is_discontinuity, tags } = replace(edit @pending, Pending {})
   (text, duration) = info else fail Problem.no_duration
 
   // A playlist's first segment begins a timeline whether or not it says so.
-  if is_discontinuity and not @segments.is_empty() { @timeline.index += 1 }
+  if is_discontinuity and not @segments.is_empty() {
+    @timeline.index += 1
+    @next_date = none
+  }
 
+  implied_date = @advance_date(date, duration)
   var segment = Segment {
     timeline: @timeline,
     uri,
@@ -176,6 +188,7 @@ fn Reader.add_segment(edit self, uri: Str) {
     keys: @keys_for_next_segment(),
     init: @init,
     bitrate: @bitrate,
+    implied_date,
     tags,
   }
 
@@ -186,6 +199,14 @@ fn Reader.add_segment(edit self, uri: Str) {
   }
 
   @segments.push(segment)
+}
+
+// Moves the date past a segment. Returns the segment's date, if that's known but wasn't stated.
+fn Reader.advance_date(edit self, stated: Date?, duration: Time) -> Moment? {
+  start = stated else @next_date else return none
+  @next_date = start.plus(duration)
+  if stated is not none { return none }
+  some(start.moment() else fail Problem.bad_date)
 }
 
 // Returns where the previous segment ended, if it was a range of this file.

@@ -1,3 +1,5 @@
+import time
+
 fn read_body(body: Str) -> Playlist { parse("#EXTM3U\n{body}\n#EXT-X-ENDLIST\n", :piece(1), "") }
 
 fn problem_in(body: Str) -> Problem? {
@@ -162,4 +164,25 @@ test "a malformed persistent tag is refused" {
   expect problem_in(each(`#EXT-X-KEY:URI="k"`, "#EXT-X-KEY:METHOD=AES-128")) == :missing_attribute
   expect problem_in("#EXT-X-KEY:METHOD=AES-128,URI=\"k\"\n#EXT-X-MAP:URI=\"i\"") == :init_has_no_iv
   expect problem_in("#EXTINF:6,\na.ts\n#EXT-X-MEDIA-SEQUENCE:4") == :late_sequence_number
+}
+
+test "a date carries to the end of its timeline" {
+  playlist = read_body("""
+    #EXT-X-PROGRAM-DATE-TIME:2027-01-07T23:59:58.000+0000
+    #EXTINF:6.006,
+    a.ts
+    #EXTINF:6,
+    b.ts
+    #EXT-X-DISCONTINUITY
+    #EXTINF:6,
+    c.ts
+    """)
+  expect playlist.segments.map(segment => segment.implied_date)
+    == [none, time.parse("2027-01-08T00:00:04.006Z"), none]
+}
+
+test "a date that can't be carried is refused" {
+  date = each("today", "9999-12-31T23:59:59Z")
+  expect problem_in("#EXT-X-PROGRAM-DATE-TIME:{date}\n#EXTINF:6,\na.ts\n#EXTINF:6,\nb.ts")
+    == :bad_date
 }

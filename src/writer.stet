@@ -1,4 +1,5 @@
 // Writes segments as one playlist, restating each persistent tag wherever its value changes.
+import time
 import ./playlist { Header, Init, Keys, Segment }
 
 // What goes in the playlist after its header. A segment stands for its own tags and its URI.
@@ -28,12 +29,16 @@ pub fn must_drop_bitrates(segments: [Segment]) -> Bool {
   segments[first..].any(segment => segment.bitrate is none)
 }
 
+fn begins_timeline(segments: [Segment], at: Size) -> Bool {
+  at > 0 and segments[at].timeline != segments[at - 1].timeline
+}
+
 fn lay_out(segments: [Segment]) -> List<Line> {
   require find_inherited_init(segments) is none
 
   var body = Body {}
   for at, segment in segments {
-    if at > 0 and segment.timeline != segments[at - 1].timeline { body.lines.push(:discontinuity) }
+    if begins_timeline(segments, at) { body.lines.push(:discontinuity) }
     if segment.init is some(init) and segment.init != body.init { body.set_init(init) }
     body.set_keys(segment.keys)
     body.lines.push(:segment(at))
@@ -93,6 +98,7 @@ pub fn write(header: Header, target_duration: Int, segments: [Segment]) -> Text 
       :map(attributes) => out.add("#EXT-X-MAP:{attributes}\n")
       :segment(at) => {
         if has_bitrates { write_bitrate(edit out, segments, at) }
+        if begins_timeline(segments, at) { write_date(edit out, segments[at]) }
         write_segment(edit out, segments[at])
       }
     }
@@ -105,6 +111,13 @@ pub fn write(header: Header, target_duration: Int, segments: [Segment]) -> Text 
 fn write_bitrate(edit out: Text, segments: [Segment], at: Size) {
   bitrate = segments[at].bitrate else return
   if at == 0 or segments[at - 1].bitrate != bitrate { out.add("#EXT-X-BITRATE:{bitrate}\n") }
+}
+
+// After a break, a player would otherwise count the break's length into the program's dates.
+fn write_date(edit out: Text, segment: Segment) {
+  if segment.implied_date is some(date) {
+    out.add("#EXT-X-PROGRAM-DATE-TIME:{time.format_ms(date)}\n")
+  }
 }
 
 fn write_segment(edit out: Text, segment: Segment) {
