@@ -10,6 +10,8 @@ import ./uris
 // Has a line for each problem, so that one run shows every job that has to be redone.
 pub data Unusable { problems: List<Text> }
 
+data InOutputFolder {}
+
 fn unusable(problem: Str) -> Unusable { Unusable { problems: [problem] } }
 
 pub fn read_plan(file: Path) -> Plan {
@@ -65,6 +67,7 @@ fn read_part(playlists: Playlists, part: Part, level: Str, folders: Folders) -> 
   read_playlist(path, part, folders.output) catch e {
     fail unusable(match e {
       io.Error(failure) => "{label}: {failure.unquoted()}"
+      InOutputFolder(_) => "{label}: {path} is in the output folder, which would be replaced"
       reader.Invalid { line: some(line), problem } => "{label}: {path}:{line}: {problem.message}"
       reader.Invalid { line: none, problem } => "{label}: {path}: {problem.message}"
     })
@@ -74,7 +77,10 @@ fn read_part(playlists: Playlists, part: Part, level: Str, folders: Folders) -> 
 // Whoever runs the command wrote the plan, so it may name a playlist anywhere, as an argument
 // could.
 fn read_playlist(path: Str, part: Part, output: Str) -> Playlist {
-  text = io.read_text(system.any_path(path))
+  file = system.any_path(path)
+  text = io.read_text(file)
+  if io.is_within(file, system.any_path(output)) { fail InOutputFolder {} }
+
   folder = io.real_path(system.any_path(folder_of(path)))
   route = uris.route(system.raw_name_bytes(output), system.raw_name_bytes(folder))
   reader.parse(text, part, route)

@@ -10,12 +10,10 @@ import ./writer
 // Joins the HLS playlists that PLAN lists, and writes one for each quality level to the folder OUT.
 data Options {
   plan: cli.File,  // a JSON file that lists the levels, the pieces and any breaks
-  out: cli.File,   // the folder to write
+  out: cli.File,   // the folder to write, which replaces an earlier run's
 }
 
 Options is cli.Cli { plan as "PLAN", out as "OUT" }
-
-const report_name = "report.txt"
 
 const exit_findings = 1
 const exit_stopped = 2
@@ -31,19 +29,18 @@ fn run(options: Options) -> u8 {
   joined =
     join.join(input.read_levels(plan, folders), plan.breaks.map(entry => entry.at), plan.tolerance)
   findings = Report(joined, plan.tolerance)
+  output.save(options.out.path(), write_levels(joined), findings.text())
 
-  var files = playlist_files(joined)
-  files.push(output.File { name: report_name, text: findings.text() })
-  output.save(options.out.path(), files)
-
-  Console.print("{findings.summary()}. See {options.out.text().trim_suffix("/")}/{report_name}")
+  Console.print(
+    "{findings.summary()}. See {options.out.text().trim_suffix("/")}/{output.report_name}"
+  )
   if findings.is_clean() { 0 } else { exit_findings }
 }
 
-fn playlist_files(joined: Joined) -> List<output.File> {
+fn write_levels(joined: Joined) -> List<output.Playlist> {
   target_duration = joined.target_duration()
-  joined.levels.map(level => output.File {
-    name: "{level.name}.m3u8",
+  joined.levels.map(level => output.Playlist {
+    level: level.name,
     text: writer.write(level.playlist.header, target_duration, level.playlist.segments),
   })
 }

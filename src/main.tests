@@ -1,5 +1,8 @@
 // These tests run the real main on a simulated machine, which has no media files at all.
-import server/scenarios { CommandResult, read_file, remove_file, run_command, write_file }
+import server/scenarios {
+  CommandResult, check_all_or_nothing, check_concurrent, read_file, remove_file, run_command,
+  write_file,
+}
 import ./samples { playlist_text }
 
 // Two pieces of 12 seconds, at two levels.
@@ -256,5 +259,71 @@ test "a piece resumes after a break with its own date" with scenarios {
     expect text.contains("DATE-TIME:2027-01-07T20:00:00+01:00\n#EXTINF:6,\n../jobs/1/0.ts")
     expect text.contains("DATE-TIME:2027-01-07T19:00:06.000Z\n#EXTINF:3,\n../jobs/1/1.ts")
     expect text.count("DATE-TIME") == 2
+  })
+}
+
+const one_level = `{"levels": ["lo"], "pieces": ["2/lo.m3u8"]}`
+
+test "a second run replaces the first, and leaves no level of it behind" with scenarios {
+  with_jobs(() => {
+    expect stitch().exit_code == 0
+    write_file("jobs/plan.json", one_level)
+    expect stitch().exit_code == 0
+    expect read_file("show/lo.m3u8")?.count("#EXTINF") == 2
+    expect read_file("show/hi.m3u8") is none
+  })
+}
+
+test "a run that's stopped leaves the earlier output alone" with scenarios {
+  with_jobs(() => {
+    expect stitch().exit_code == 0
+    before = read_file("show/lo.m3u8")
+    write_job("2/lo", "3 9")
+    remove_file("jobs/2/hi.m3u8")
+    expect stitch().exit_code == 2
+    expect read_file("show/lo.m3u8") == before
+  })
+}
+
+test "a folder with anyone else's file isn't replaced" with scenarios {
+  with_jobs(() => {
+    expect stitch().exit_code == 0
+    path = each("master.m3u8", "lo.m3u8", "report.txt", "0.ts", "more.m3u8/a")
+    write_file("show/{path}", playlist_text("6"))
+    expect stitch() == CommandResult {
+      exit_code: 3,
+      stderr: "stitch: show wasn't replaced, since it holds {path.cut('/').0}, which stitch didn't write\n",
+    }
+
+    expect read_file("show/{path}") == playlist_text("6")
+  })
+}
+
+test "an earlier output that's a piece isn't replaced" with scenarios {
+  with_jobs(() => {
+    expect stitch().exit_code == 0
+    write_file("jobs/plan.json", `{"levels": ["lo"], "pieces": ["../show/lo.m3u8"]}`)
+    expect stitch() == CommandResult {
+      exit_code: 2,
+      stderr: "stitch: piece 1 at lo: jobs/../show/lo.m3u8 is in the output folder, which would be replaced\n",
+    }
+
+    expect read_file("show/hi.m3u8") is not none
+  })
+}
+
+test "whatever fails, the levels are all old or all new" with scenarios {
+  with_jobs(() => {
+    if each(false, true) { expect stitch().exit_code == 0 }
+    for level in ["lo", "hi"] { write_job("2/{level}", "3 9") }
+    check_all_or_nothing("jobs/plan.json show")
+  })
+}
+
+test "two runs at once act as if one ran after the other" with scenarios {
+  with_jobs(() => {
+    write_file("jobs/other.json", one_level)
+    if each(false, true) { expect stitch().exit_code == 0 }
+    check_concurrent("jobs/plan.json show", "jobs/other.json show", busy: ["it's busy"])
   })
 }

@@ -1,10 +1,16 @@
 // Saves the joined playlists as one folder, which appears whole or not at all.
 import cli
+import error
 import file_trees
 import io
 import system
+import ./report
+import ./writer
 
-pub data File { name: Text, text: Text }
+pub const report_name = "report.txt"
+const extension = ".m3u8"
+
+pub data Playlist { level: Text, text: Text }
 pub data NotSaved { message: Text }
 
 // Returns the absolute path that the folder will have, though it may not exist yet.
@@ -18,16 +24,48 @@ pub fn locate(folder: cli.File) -> Text {
   "{parent}/{system.decode_file_name(name.bytes)}"
 }
 
-pub fn save(folder: Path, files: [File]) {
+// Replaces the folder only if it's empty or holds an earlier run's output.
+pub fn save(folder: Path, playlists: [Playlist], report_text: Str) {
   options = system.TreeOptions {
     max_total_bytes: system.no_limit,
     mode: 0o666,
-    allow_empty_target: true,
+    replace_target: true,
   }
 
   file_trees.save_tree_with(folder, options, tree => {
-    for file in files { tree.add_file(file.name, add => add(file.text)) }
+    for playlist in playlists {
+      tree.add_file(playlist.level + extension, add => add(playlist.text))
+    }
+
+    tree.add_file(report_name, add => add(report_text))
+
+    // This comes last, to leave the least time for the folder to change before it's replaced.
+    check_replaceable(folder)
   }) catch e {
-    fail NotSaved { message: e.operator_message() }
+    fail match e {
+      NotSaved(refusal) => refusal
+      io.Error(failure) => NotSaved { message: failure.unquoted() }
+      error.Error(failure) => NotSaved { message: failure.operator_message() }
+    }
   }
+}
+
+fn check_replaceable(folder: Path) {
+  entries = io.list(folder) catch io.Error { reason: :missing, .. } { return }
+  for entry in entries {
+    if not is_own_file(folder, entry) {
+      fail NotSaved {
+        message: "{folder.display()} wasn't replaced, since it holds {entry.name}, which stitch didn't write",
+      }
+    }
+  }
+}
+
+fn is_own_file(folder: Path, entry: io.Entry) -> Bool {
+  is_playlist = entry.name.ends_with(extension)
+  if entry.stat.kind != :file or not (is_playlist or entry.name == report_name) { return false }
+
+  signature = if is_playlist { writer.signature } else { report.signature }
+  start = io.open("{folder}/{entry.name}").read_exact(0, signature.size) else return false
+  start == signature.bytes
 }

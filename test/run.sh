@@ -40,6 +40,12 @@ grep -v '^#' public/show/hi.m3u8 > uris
 printf '../../../../jobs/1/hi.ts\n../../../second/hi.ts\n' | diff - uris
 while read -r uri; do test -f "public/show/$uri"; done < uris
 
+# A second run replaces the first, but not once the folder holds a link that it didn't make.
+expect_exit 0 "$PROGRAM" jobs/plan.json public/show
+ln -s hi.m3u8 public/show/best.m3u8
+expect_exit 3 "$PROGRAM" jobs/plan.json public/show
+test -L public/show/best.m3u8
+
 rm jobs/2/hi.m3u8
 expect_exit 2 "$PROGRAM" jobs/plan.json other
 expect_text err 'piece 2 at hi'
