@@ -3,6 +3,7 @@ import server/scenarios {
   CommandResult, check_all_or_nothing, check_concurrent, read_file, remove_file, run_command,
   write_file,
 }
+import ./player { Played }
 import ./samples { playlist_text }
 
 // Two pieces of 12 seconds, at two levels.
@@ -325,5 +326,128 @@ test "two runs at once act as if one ran after the other" with scenarios {
     write_file("jobs/other.json", one_level)
     if each(false, true) { expect stitch().exit_code == 0 }
     check_concurrent("jobs/plan.json show", "jobs/other.json show", busy: ["it's busy"])
+  })
+}
+
+table KeyChange | tag: Str {
+  same          | ""
+  clear         | `#EXT-X-KEY:METHOD=NONE`
+  implied_iv    | `#EXT-X-KEY:METHOD=AES-128,URI="../a.key"`
+  stated_iv     | `#EXT-X-KEY:METHOD=AES-128,URI="b.key",IV=0x0b`
+  fairplay      | `#EXT-X-KEY:METHOD=SAMPLE-AES,URI="skd://c",KEYFORMAT="fairplay"`
+  widevine      | `#EXT-X-KEY:METHOD=SAMPLE-AES,URI="d.key",KEYFORMAT="widevine"`
+}
+
+table MapChange | tag: Str {
+  same          | ""
+  whole         | `#EXT-X-MAP:URI="init.mp4"`
+  ranged        | `#EXT-X-MAP:URI="init.mp4",BYTERANGE="9@1"`
+  shared        | `#EXT-X-MAP:URI="../init.mp4"`
+}
+
+// The lengths are whole seconds and the tolerance is less, so a boundary is shared or it isn't.
+type Length = Int where 1 <= it <= 3
+type BreakTime = Int where 0 <= it <= 12
+data Step { keys: [KeyChange; 2], map: MapChange, length: Length, bytes: u8? }
+type Run = List<Step> where 1 <= it.size <= 3
+
+// Each level has its own steps. If `second` is there, a discontinuity comes before it.
+data Job { sequence: u8, first: [Run; 2], second: [Run; 2]? }
+type Jobs = List<Job> where 1 <= it.size <= 3
+type Breaks = List<(BreakTime, Job)> where it.size <= 3
+
+fn job_text(job: Job, level: Size, has_maps: Bool) -> Text {
+  var lines: List<Text> = ["#EXTM3U", "#EXT-X-MEDIA-SEQUENCE:{job.sequence}"]
+  if has_maps { lines.push(`#EXT-X-MAP:URI="first.mp4"`) }
+
+  var follows_range = false, lacks_iv = false
+  for at, step in job.first[level] + (job.second.map(runs => List<Step>() + runs[level]) else []) {
+    if at == job.first[level].size { lines.push("#EXT-X-DISCONTINUITY") }
+    for index, key in step.keys {
+      // A map goes between the two keys. RFC 8216 forbids one under a key that has no IV.
+      if index == 1 and has_maps and not lacks_iv { lines.push(step.map.tag) }
+      lines.push(key.tag)
+      if key is :clear | :implied_iv | :stated_iv { lacks_iv = key is :implied_iv }
+    }
+
+    lines.push("#EXTINF:{step.length}.0,step {at}")
+    if step.bytes is some(size) {
+      lines.push("#EXT-X-BYTERANGE:{size}{if follows_range { "" } else { "@5" }}")
+    }
+
+    follows_range = step.bytes is not none
+    lines.push(if follows_range { "{level}.mp4" } else { "{level}-{at}.mp4" })
+  }
+
+  lines.filter(line => not line.is_empty()).join("\n") + "\n#EXT-X-ENDLIST\n"
+}
+
+// Saves a job's playlist, and returns what it plays by itself, as a new timeline.
+fn add_job(folder: Str, job: Job, level: Size, has_maps: Bool) -> List<Played> {
+  text = job_text(job, level, has_maps)
+  write_file("{folder}/{level}.m3u8", text)
+  var played = player.play(text, folder)
+  played[0].is_after_discontinuity = true
+  played
+}
+
+// Returns the number of segments before this time, if it's a boundary, and then the number of
+// timelines begun before it, and whether one begins or ends there.
+fn boundary_at(program: [Played], wanted: Int) -> (Int, (Int, Bool))? {
+  for count in 0..=program.size {
+    before = program[..count]
+    if before.sum(segment => Int(segment.extinf["#EXTINF:".size] - '0')) == wanted {
+      is_edge = count == program.size or program[count].is_after_discontinuity
+      return (count, (before.count(segment => segment.is_after_discontinuity), is_edge))
+    }
+  }
+
+  none
+}
+
+test "a player gets from the joined playlists just what it got from the jobs'" (
+  pieces: Jobs,
+  breaks: Breaks,
+  has_maps: Bool,
+) with scenarios {
+  scenarios.run(main, autostart: false, () => {
+    listed_pieces = List.filled_by(pieces.size, at => "\"p{at}/\{level}.m3u8\"")
+    listed_breaks = List.filled_by(
+      breaks.size,
+      at => "\{\"at\": {breaks[at].0}, \"playlists\": \"b{at}/\{level}.m3u8\"}",
+    )
+    write_file(
+      "jobs/plan.json",
+      "\{\"levels\": [\"0\", \"1\"], \"pieces\": [{listed_pieces.join(",")}], \"breaks\": [{listed_breaks.join(",")}]}",
+    )
+
+    var programs: [List<Played>; 2] = [[], []]
+    for level in 0..2 {
+      for at, job in pieces {
+        programs[level].append(add_job("jobs/p{at}", job, level, has_maps))
+      }
+    }
+
+    // The last break goes in first, so that the positions of the others stay as they were.
+    var expected = copy programs
+    for at in reverse List.filled_by(breaks.size, at => at).sorted_by(at => breaks[at].0) {
+      (wanted, job) = breaks[at]
+      ads = [0, 1].map(level => add_job("jobs/b{at}", job, level, has_maps))
+      [some(low), some(high)] =
+        programs.map(program => boundary_at(program, wanted))[..] else continue
+      if low.1 != high.1 { continue }
+
+      for level, count in [low.0, high.0] {
+        var rest = expected[level].split_off(count)
+        if not rest.is_empty() { rest[0].is_after_discontinuity = true }
+        expected[level].append(ads[level] + rest)
+      }
+    }
+
+    expect stitch().stderr == ""
+    for level in 0..2 {
+      expected[level][0].is_after_discontinuity = false
+      expect player.play(read_file("show/{level}.m3u8") else "", "show") == expected[level]
+    }
   })
 }

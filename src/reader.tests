@@ -186,3 +186,31 @@ test "a date that can't be carried is refused" {
   expect problem_in("#EXT-X-PROGRAM-DATE-TIME:{date}\n#EXTINF:6,\na.ts\n#EXTINF:6,\nb.ts")
     == :bad_date
 }
+
+const every_tag = """
+  #EXTM3U
+  #EXT-X-MEDIA-SEQUENCE:7
+  #EXT-X-MAP:URI="é.mp4",BYTERANGE="7@0"
+  #EXT-X-KEY:METHOD=AES-128,URI="k"
+  #EXT-X-PROGRAM-DATE-TIME:2027-01-07T20:00:00+0100
+  #EXT-X-BITRATE:800
+  #EXTINF:6.006,é
+  #EXT-X-BYTERANGE:10@7
+  é.mp4
+  #EXTINF:6,
+  #EXT-X-BYTERANGE:9
+  é.mp4
+  #EXT-X-ENDLIST
+  """
+
+test "a damaged playlist is read or refused, and never crashes" (changes: List<(u16, Char?)>) {
+  var chars = every_tag.char_list()
+  for (position, char) in changes.first_items(3) {
+    at = Int(position) % chars.size
+    if char is some(new) { chars[at] = new } else { _ = chars.remove(at) }
+  }
+
+  var text = ""
+  for char in chars { text.push_char(char) }
+  _ = parse(text, :piece(1), "../") catch _ { return }
+}
