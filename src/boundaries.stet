@@ -10,6 +10,11 @@ pub data Boundary { time: Seconds, stage: Int }
 pub type Cut = List<Size>
 
 pub fn list(segments: [Segment]) -> List<Boundary> {
+  claim result.size == segments.size + 1
+  claim every n in 0..result.size {
+    result[n].time.units == segments[..n].sum(segment => segment.duration.units)
+  }
+
   var boundaries: List<Boundary> = [Boundary { time: 0, stage: 0 }]
   var time: Seconds = 0, finished_timelines = 0
   for at, segment in segments {
@@ -30,6 +35,16 @@ pub fn list(segments: [Segment]) -> List<Boundary> {
 // `previous` is the cut of the break before. This one has to follow it directly in all levels or in
 // none, or they would have different numbers of discontinuities.
 pub fn find_cut(levels: [List<Boundary>], wanted: Time, tolerance: Time, previous: Cut?) -> Cut? {
+  // Every level breaks within the tolerance of the wanted time and of every other level.
+  claim if result is some(cut) {
+    every i in 0..levels.size {
+      one = levels[i][cut[i]]
+      wanted - tolerance <= one.time <= wanted + tolerance and every j in 0..levels.size {
+        one.time - levels[j][cut[j]].time <= tolerance and one.stage == levels[j][cut[j]].stage
+      }
+    }
+  }
+
   var best: (Seconds, Cut)? = none
   for cut in candidates(levels, wanted, tolerance, previous) {
     if not is_shared(levels, cut, wanted, tolerance) { continue }

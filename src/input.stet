@@ -10,6 +10,7 @@ import ./uris
 // Has a line for each problem, so that one run shows every job that has to be redone.
 pub data Unusable { problems: List<Text> }
 
+data BadPart { problem: Text }
 data InOutputFolder {}
 
 fn unusable(problem: Str) -> Unusable { Unusable { problems: [problem] } }
@@ -25,6 +26,14 @@ pub data Folders { plan: Text, output: Text }
 
 // Fails unless every part can be read at every level.
 pub fn read_levels(listed: Plan, folders: Folders) -> List<Level> {
+  // No level and no part is ever skipped.
+  claim if succeeds { result.size == listed.levels.size }
+  claim if succeeds {
+    every level in result {
+      level.pieces.size == listed.pieces.size and level.breaks.size == listed.breaks.size
+    }
+  }
+
   break_playlists = listed.breaks.map(entry => entry.playlists)
   var levels = List<Level>(), problems = List<Text>()
   for name in listed.levels {
@@ -44,10 +53,13 @@ fn read_parts(
   folders: Folders,
   edit problems: List<Text>,
 ) -> List<Playlist> {
+  claim result.size <= listed.size
+  claim problems.size == (old problems).size + listed.size - result.size
+
   var parts = List<Playlist>()
   for at, playlists in listed {
     parts.push(read_part(playlists, part_of(at + 1), level, folders) catch e {
-      problems.extend(e.problems)
+      problems.push(e.problem)
       continue
     })
   }
@@ -57,7 +69,8 @@ fn read_parts(
 
 fn read_part(playlists: Playlists, part: Part, level: Str, folders: Folders) -> Playlist {
   label = "{part} at {level}"
-  listed = playlists.path_for(level) else fail unusable("{label}: the plan has no playlist for it")
+  listed = playlists.path_for(level)
+    else fail BadPart { problem: "{label}: the plan has no playlist for it" }
   path = if listed.starts_with("/") or folders.plan == "." {
     listed
   } else {
@@ -65,12 +78,15 @@ fn read_part(playlists: Playlists, part: Part, level: Str, folders: Folders) -> 
   }
 
   read_playlist(path, part, folders.output) catch e {
-    fail unusable(match e {
+    problem = match e {
       io.Error(failure) => "{label}: {failure.unquoted()}"
       InOutputFolder(_) => "{label}: {path} is in the output folder, which would be replaced"
-      reader.Invalid { line: some(line), problem } => "{label}: {path}:{line}: {problem.message}"
-      reader.Invalid { line: none, problem } => "{label}: {path}: {problem.message}"
-    })
+      reader.Invalid { line: some(line), problem: cause } =>
+        "{label}: {path}:{line}: {cause.message}"
+      reader.Invalid { line: none, problem: cause } => "{label}: {path}: {cause.message}"
+    }
+
+    fail BadPart { problem }
   }
 }
 

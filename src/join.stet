@@ -33,9 +33,25 @@ pub fn Refusal.message(self) -> Text {
   }
 }
 
+// Says that the joined level, less its breaks, is the pieces' segments in order and unchanged.
+pub spec fn keeps_program(level: Level, joined: JoinedLevel) -> Bool {
+  if every part in level.breaks { splice.is_break(part.segments) } {
+    identical(
+      splice.program_in(joined.playlist.segments),
+      splice.program_in(level.pieces.flat_map(piece => piece.segments)),
+    )
+  } else {
+    true
+  }
+}
+
 // A break's time is measured in the program alone, so earlier breaks don't move it.
 pub fn join(levels: [Level], break_times: [Time], tolerance: Time) -> Joined {
   require levels.size > 0
+  claim if succeeds {
+    result.levels.size == levels.size
+      and every i in 0..levels.size { keeps_program(levels[i], result.levels[i]) }
+  }
 
   for level in levels {
     check_length(level)
@@ -99,11 +115,19 @@ fn join_level(
   program: [Segment],
   placements: [Placement],
 ) -> JoinedLevel {
+  claim if succeeds and every part in level.breaks { splice.is_break(part.segments) } {
+    identical(splice.program_in(result.playlist.segments), splice.program_in(program))
+  }
+
   var header = level.pieces[0].header
   for piece in level.pieces { header = merge(header, piece, level.name) }
 
   var inserts = List<Insert>()
   for placement in placements {
+    invariant if every part in level.breaks { splice.is_break(part.segments) } {
+      every insert in inserts { splice.is_break(insert.segments) }
+    }
+
     cut = placement.cut else continue
     inserted = level.breaks[placement.index]
     header = merge(header, inserted, level.name)

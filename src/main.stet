@@ -19,6 +19,10 @@ const exit_findings = 1
 const exit_stopped = 2
 const exit_not_saved = 3
 
+// Nothing is written until every playlist has been read, and every level has been joined.
+claim before output.save(_, _, _) { input.read_levels returned _ and join.join returned _ }
+claim never uses files except [files.read, output.save]
+
 fn run(options: Options) -> u8 {
   plan = input.read_plan(options.plan.path())
   folders = input.Folders {

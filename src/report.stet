@@ -39,6 +39,12 @@ pub fn Report.new(joined: Joined, tolerance: Time) -> Report {
 }
 
 fn verdict_on(times: [Seconds], tolerance: Time) -> Verdict {
+  claim (result is :ok) == every one in times {
+    every other in times { one - other <= tolerance }
+  }
+
+  claim result is :ok | :mismatch
+
   if seconds.spread(times) > tolerance { :mismatch } else { :ok }
 }
 

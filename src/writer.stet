@@ -1,4 +1,6 @@
 // Writes segments as one playlist, restating each persistent tag wherever its value changes.
+part writer_terms
+
 import time
 import ./playlist { Header, Init, Keys, Segment }
 
@@ -16,6 +18,10 @@ type Body { lines: List<Line> = [], keys: Keys = Keys(), init: Frozen<Init>? = n
 // HLS has no tag that ends an initialization section. Returns the first segment that has none, and
 // would be played with the previous segment's.
 pub fn find_inherited_init(segments: [Segment]) -> Size? {
+  claim (result is none) == every at in 1..segments.size {
+    segments[at].init is not none or segments[at - 1].init is none
+  }
+
   for at in 1..segments.size {
     if segments[at].init is none and segments[at - 1].init is not none { return at }
   }
@@ -36,11 +42,21 @@ fn begins_timeline(segments: [Segment], at: Size) -> Bool {
 fn lay_out(segments: [Segment]) -> List<Line> {
   require find_inherited_init(segments) is none
 
+  // A player gets each segment once and in order, with its own keys and initialization section.
+  claim plays(result, segments, segments.size)
+
   var body = Body {}
   for at, segment in segments {
+    invariant plays(body.lines, segments, at) and marks_after(body.lines) == 0
+    invariant has_keys(body.lines, body.keys) and has_init(body.lines, body.init)
+    invariant body.init is none or (at > 0 and segments[at - 1].init is not none)
+
     if begins_timeline(segments, at) { body.lines.push(:discontinuity) }
+    proof later_tags_play_nothing(body.lines, segments, at)
     if segment.init is some(init) and segment.init != body.init { body.set_init(init) }
     body.set_keys(segment.keys)
+    proof later_tags_play_nothing(body.lines, segments, at)
+    prove has_init(body.lines, segment.init)
     body.lines.push(:segment(at))
   }
 
@@ -48,12 +64,21 @@ fn lay_out(segments: [Segment]) -> List<Line> {
 }
 
 fn Body.set_init(edit self, init: Frozen<Init>) {
+  proved require has_keys(@lines, @keys)
+  claim has_keys(@lines, @keys) and has_init(@lines, init) and identical(@init, some(init))
+  claim adds_no_segment(old @lines, @lines)
+
   @set_keys(init.keys)
   @lines.push(:map(init.attributes))
   @init = init
 }
 
 fn Body.set_keys(edit self, wanted: Keys) {
+  proved require has_keys(@lines, @keys)
+  claim has_keys(@lines, @keys) and has_keys(@lines, wanted)
+  claim identical(@init, old @init) and has_same_map(old @lines, @lines)
+  claim adds_no_segment(old @lines, @lines)
+
   // A key can be replaced by one of its own format, but the only way to remove it is to clear all.
   if @keys.any((format, _) => not wanted.has(format)) {
     @lines.push(:clear_keys)
@@ -61,6 +86,16 @@ fn Body.set_keys(edit self, wanted: Keys) {
   }
 
   for format, attributes in wanted {
+    invariant has_keys(@lines, @keys) and has_same_map(old @lines, @lines)
+    invariant adds_no_segment(old @lines, @lines)
+    invariant every other: Text {
+      if @keys.has(other) { wanted.has(other) }
+    }
+
+    invariant every other: Text {
+      if wanted.has(other) and not _rest.has(other) { @keys.get(other) == wanted.get(other) }
+    }
+
     if @keys.get(format) == attributes { continue }
     @lines.push(:key(format, attributes))
     @keys[format] = attributes
