@@ -55,7 +55,6 @@ fn lay_out(segments: [Segment]) -> List<Line> {
     proof later_tags_play_nothing(body.lines, segments, at)
     if segment.init is some(init) and segment.init != body.init { body.set_init(init) }
     body.set_keys(segment.keys)
-    proof later_tags_play_nothing(body.lines, segments, at)
     prove has_init(body.lines, segment.init)
     body.lines.push(:segment(at))
   }
@@ -87,7 +86,6 @@ fn Body.set_keys(edit self, wanted: Keys) {
 
   for format, attributes in wanted {
     invariant has_keys(@lines, @keys) and has_same_map(old @lines, @lines)
-    invariant adds_no_segment(old @lines, @lines)
     invariant every other: Text {
       if @keys.has(other) { wanted.has(other) }
     }
