@@ -105,6 +105,7 @@ test "a bad plan or output folder is reported" with scenarios {
       == CommandResult { exit_code: 2, stderr: "stitch: none.json: no such file or folder\n" }
     expect run_command("jobs/plan.json none/show")
       == CommandResult { exit_code: 3, stderr: "stitch: none: no such file or folder\n" }
+    expect run_command("jobs/plan.json jobs/plan.json/show").exit_code == 3
     expect run_command("jobs/plan.json .")
       == CommandResult { exit_code: 3, stderr: "stitch: .: name a folder for the output alone\n" }
     write_file("jobs/plan.json", `{"levels": []}`)

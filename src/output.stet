@@ -17,9 +17,12 @@ pub data NotSaved { message: Text }
 pub fn locate(folder: cli.File) -> Text {
   name = folder.path().name()
     else fail NotSaved { message: "{folder.text()}: name a folder for the output alone" }
-  parent = io.real_path("{folder.setting().parent_folder()}") catch e {
-    fail NotSaved { message: e.unquoted() }
-  }
+
+  parent_path: Path = "{folder.setting().parent_folder()}"
+  parent = io.real_path(parent_path) catch e { fail NotSaved { message: e.unquoted() } }
+
+  // Each input is compared with the folder like this. If that can't be done, no input is to blame.
+  _ = io.is_within(parent_path, folder.path()) catch e { fail NotSaved { message: e.unquoted() } }
 
   "{parent}/{system.decode_file_name(name.bytes)}"
 }
