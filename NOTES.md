@@ -19,3 +19,38 @@
 5. If a piece is missing at any level, nothing is written for any level.
 6. No difference in duration beyond the tolerance goes unreported.
 7. No media is opened, and no file of mine is overwritten or removed.
+
+## Other rules
+- A playlist with no `#EXT-X-ENDLIST` or no segments counts as missing, since its job may not have
+  finished. One run names every playlist that's missing or malformed.
+- Every piece and break begins a new timeline, since only the media could show that its timestamps
+  continue from the one before.
+- The join is refused if a piece or a break has more discontinuities at one level than at another,
+  if a segment with no `#EXT-X-MAP` would follow one that has one, or if a level mixes I-frame
+  playlists with others. HLS can't express these so that they play correctly.
+- A break can't be at a change of timeline in one level and inside a timeline in another.
+- Of several places for a break, it takes the one with the least sum of its furthest level's
+  distance from `at` and the distance between its levels. A tie goes to the earlier.
+- Breaks are placed in order of `at`, and then of the plan. Several may share a boundary, and one
+  may be at the very start or end. A later break never goes before an earlier one.
+- The report compares each piece, each inserted break, the total, and the time of each change of
+  timeline. One fault can therefore count as several mismatches.
+- `#EXTINF` is copied as it was written. For comparisons it's rounded to the nanosecond. A level,
+  with all the plan's breaks, can last up to 1,000,000,000 seconds.
+- Every segment's byte range is written with its offset, and an IV that the sequence number implied
+  is written out, since the joined playlist is numbered from 0.
+- `METHOD=NONE` ends the keys of every format.
+- Where a dated piece resumes after a break, its date is restated in UTC, to the millisecond. A date
+  with no offset is taken as UTC.
+- If an `#EXT-X-BITRATE` would spill onto segments that had none, that level loses all of those
+  tags. The report says so, and the exit code isn't affected.
+- All levels get the same target duration. `#EXT-X-INDEPENDENT-SEGMENTS` is kept only if every part
+  of the level has it.
+- Comments, `#EXT-X-START`, `#EXT-X-ALLOW-CACHE` and low-latency tags are dropped. `#EXT-X-DEFINE`
+  and `#EXT-X-SKIP` are refused. Any other tag stays with its segment unread, so a URI in it isn't
+  rewritten.
+- URIs are rewritten between the folders' real locations, with symbolic links resolved. One that has
+  a scheme or begins with a slash is left alone.
+- A level's name has only ASCII letters, digits and `. - _ @`, and no two may differ only in case.
+- The folder that holds the output folder has to exist. Of two runs that save to the same folder at
+  once, one may stop with exit code 3.
