@@ -49,6 +49,8 @@
 - Comments, `#EXT-X-START`, `#EXT-X-ALLOW-CACHE` and low-latency tags are dropped. `#EXT-X-DEFINE`
   and `#EXT-X-SKIP` are refused. Any other tag stays with its segment unread, so a URI in it isn't
   rewritten.
+- A date or an `#EXT-X-GAP` after a job's last segment is dropped, since it would otherwise apply to
+  the next part's first segment.
 - URIs are rewritten between the folders' real locations, with symbolic links resolved. One that has
   a scheme or begins with a slash is left alone.
 - A level's name has only ASCII letters, digits and `. - _ @`, and no two may differ only in case.

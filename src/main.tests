@@ -264,6 +264,15 @@ test "a piece resumes after a break with its own date" with scenarios {
   })
 }
 
+test "a gap or a date after a job's last segment doesn't fall on the next piece" with scenarios {
+  with_jobs(() => {
+    write_job("1/lo", "6 6 #EXT-X-PROGRAM-DATE-TIME:2027-01-07T20:00:00Z #EXT-X-GAP #EXT-X-CUE-IN")
+    expect stitch().exit_code == 0
+    text = read_file("show/lo.m3u8") else panic("it was written")
+    expect text.contains("1/1.ts\n#EXT-X-CUE-IN\n#EXT-X-DISCONTINUITY\n#EXTINF:6,\n../jobs/2/0.ts")
+  })
+}
+
 const one_level = `{"levels": ["lo"], "pieces": ["2/lo.m3u8"]}`
 
 test "a second run replaces the first, and leaves no level of it behind" with scenarios {

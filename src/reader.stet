@@ -221,6 +221,11 @@ fn Reader.finish(take self) -> Playlist {
   if @pending.info is not none or @pending.range is not none { fail Problem.no_uri }
 
   edit last = @segments.last() else fail Problem.empty
-  last.tags_after = @pending.tags
+  last.tags_after = @pending.tags.filter(tag => not describes_next_segment(tag))
   Playlist { header: @header, segments: @segments }
+}
+
+// After a job's last segment these mean nothing, but once joined they would fall on another's.
+fn describes_next_segment(tag: Str) -> Bool {
+  tag.cut(':').0 is "#EXT-X-GAP" | "#EXT-X-PROGRAM-DATE-TIME"
 }
