@@ -54,5 +54,7 @@
 - URIs are rewritten between the folders' real locations, with symbolic links resolved. One that has
   a scheme or begins with a slash is left alone.
 - A level's name has only ASCII letters, digits and `. - _ @`, and no two may differ only in case.
+- A playlist in the output folder counts as an earlier run's if it begins with stitch's own comment,
+  and is named for a level of this plan or of the report beside it. Edits to such a file are lost.
 - The folder that holds the output folder has to exist. Of two runs that save to the same folder at
   once, one may stop with exit code 3.

@@ -310,6 +310,41 @@ test "a folder with anyone else's file isn't replaced" with scenarios {
   })
 }
 
+test "someone's copy of an earlier playlist isn't removed" with scenarios {
+  with_jobs(() => {
+    expect stitch().exit_code == 0
+    kept = read_file("show/lo.m3u8") else panic("it was written")
+    write_file("show/kept.m3u8", kept)
+    expect stitch() == CommandResult {
+      exit_code: 3,
+      stderr: "stitch: show wasn't replaced, since it holds kept.m3u8, which stitch didn't write\n",
+    }
+
+    expect read_file("show/kept.m3u8") == kept
+  })
+}
+
+test "a file that's too short to have a signature isn't replaced" with scenarios {
+  with_jobs(() => {
+    path = each("show/lo.m3u8", "show/report.txt")
+    write_file(path, "mine")
+    expect stitch().exit_code == 3
+    expect read_file(path) == "mine"
+  })
+}
+
+test "without its report, an earlier output is replaced only by the same levels" with scenarios {
+  with_jobs(() => {
+    expect stitch().exit_code == 0
+    remove_file("show/report.txt")
+    expect stitch().exit_code == 0
+    remove_file("show/report.txt")
+    write_file("jobs/plan.json", one_level)
+    expect stitch().exit_code == 3
+    expect read_file("show/hi.m3u8") is not none
+  })
+}
+
 test "an earlier output that's a piece isn't replaced" with scenarios {
   with_jobs(() => {
     expect stitch().exit_code == 0

@@ -43,7 +43,7 @@ pub fn save(folder: Path, playlists: [Playlist], report_text: Str) {
     tree.add_file(report_name, add => add(report_text))
 
     // This comes last, to leave the least time for the folder to change before it's replaced.
-    check_replaceable(folder)
+    check_replaceable(folder, playlists.map(playlist => playlist.level))
   }) catch e {
     fail match e {
       NotSaved(refusal) => refusal
@@ -53,10 +53,13 @@ pub fn save(folder: Path, playlists: [Playlist], report_text: Str) {
   }
 }
 
-fn check_replaceable(folder: Path) {
+fn check_replaceable(folder: Path, levels: [Text]) {
   entries = io.list(folder) catch io.Error { reason: :missing, .. } { return }
+
+  // Someone's copy of a playlist has the signature too, so its name has to be a level's as well.
+  known_levels = earlier_levels(folder, entries) + levels
   for entry in entries {
-    if not is_own_file(folder, entry) {
+    if not is_own_report(folder, entry) and not is_own_playlist(folder, entry, known_levels) {
       fail NotSaved {
         message: "{folder.display()} wasn't replaced, since it holds {entry.name}, which stitch didn't write",
       }
@@ -64,11 +67,22 @@ fn check_replaceable(folder: Path) {
   }
 }
 
-fn is_own_file(folder: Path, entry: io.Entry) -> Bool {
-  is_playlist = entry.name.ends_with(extension)
-  if entry.stat.kind != :file or not (is_playlist or entry.name == report_name) { return false }
+fn earlier_levels(folder: Path, entries: [io.Entry]) -> List<Text> {
+  if not entries.any(entry => is_own_report(folder, entry)) { return [] }
+  report.levels_in(io.read("{folder}/{report_name}").utf8_lossy())
+}
 
-  signature = if is_playlist { writer.signature } else { report.signature }
+fn is_own_report(folder: Path, entry: io.Entry) -> Bool {
+  entry.name == report_name and is_signed(folder, entry, report.signature)
+}
+
+fn is_own_playlist(folder: Path, entry: io.Entry, levels: [Text]) -> Bool {
+  levels.any(level => entry.name == level + extension)
+    and is_signed(folder, entry, writer.signature)
+}
+
+fn is_signed(folder: Path, entry: io.Entry, signature: Str) -> Bool {
+  if entry.stat.kind != :file { return false }
   start = io.open("{folder}/{entry.name}").read_exact(0, signature.size) else return false
   start == signature.bytes
 }

@@ -27,6 +27,8 @@ pub type Report {
 // Marks a report as this program's own.
 pub const signature = "Report by stitch\n"
 
+const durations_title = "Duration"
+
 pub fn Report.new(joined: Joined, tolerance: Time) -> Report {
   Report {
     levels: joined.levels.map(level => level.name),
@@ -138,11 +140,21 @@ pub fn Report.summary(self) -> Text {
 pub fn Report.text(self) -> Text {
   var out = "{signature}{@summary()}.\n"
   out.add("Times are in seconds, and the tolerance is {seconds.show(@tolerance)}.\n")
-  out.add(@section("Duration", @durations))
+  out.add(@section(durations_title, @durations))
   out.add(@section("Change of timeline", @changes))
   out.add(@section("Break, in program time", @breaks))
   for note in @notes { out.add("\n{note}\n") }
   out
+}
+
+// Returns the levels that a report's text is about, from the heading of its first table.
+pub fn levels_in(text: Str) -> List<Text> {
+  for line in text.lines() {
+    words = line.words().map(word => Text(word))
+    if words.size > 2 and words[0] == durations_title { return words[1..words.size - 1] }
+  }
+
+  []
 }
 
 fn Report.section(self, title: Str, rows: [Row]) -> Text {

@@ -31,3 +31,10 @@ test "dropped bitrates are noted" {
   text = report_on(["#EXT-X-BITRATE:800 6", "6"], ["6", "6"]).text()
   expect text.contains("\nlo has no #EXT-X-BITRATE tags") and not text.contains("\nhi has no")
 }
+
+test "a report's levels can be read back from its text" {
+  names: List<Text> = each(["lo"], ["apart", "Duration", "720p@2.5"])
+  report = Report(join.join(names.map(name => level(name, ["6", "6"])), [], 0.1), 0.1)
+  expect levels_in(report.text()) == names
+  expect levels_in(signature).is_empty()
+}

@@ -46,6 +46,17 @@ ln -s hi.m3u8 public/show/best.m3u8
 expect_exit 3 "$PROGRAM" jobs/plan.json public/show
 test -L public/show/best.m3u8
 
+# An output that's itself a link, or a file, is left as it is.
+mkdir empty
+ln -s empty to_folder
+ln -s nowhere to_nothing
+for link in to_folder to_nothing; do
+  expect_exit 3 "$PROGRAM" jobs/plan.json $link
+  test -L $link
+done
+expect_exit 3 "$PROGRAM" jobs/plan.json jobs/1/lo.ts
+test -f jobs/1/lo.ts
+
 rm jobs/2/hi.m3u8
 expect_exit 2 "$PROGRAM" jobs/plan.json other
 expect_text err 'piece 2 at hi'
