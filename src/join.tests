@@ -56,6 +56,15 @@ test "a break that one level has no boundary for is left out of all" {
   expect uris(joined, 1) == "p1/0.ts b2/0.ts p1/1.ts"
 }
 
+test "a break that's left out doesn't hide the one before it from the next" {
+  // The later two could only share the first one's boundary at lo, and come a segment later at hi.
+  ads: List<Str> = ["9", "9", "9"]
+  joined =
+    join([level("lo", ["6.1 6"], ads), level("hi", ["6 0.2 5.9"], ads)], [6, 6.15, 6.15], 0.1)
+  expect uris(joined, 0) == "p1/0.ts b1/0.ts p1/1.ts"
+  expect uris(joined, 1) == "p1/0.ts b1/0.ts p1/1.ts p1/2.ts"
+}
+
 test "a break has to be able to play with the program" {
   expect refusal([level("lo", ["6 6"], [`#EXT-X-MAP:URI="i" 6`])], [6])
     == "piece 1 at lo has no #EXT-X-MAP, so it would be played with that of break 1"

@@ -235,6 +235,28 @@ test "the report says where each break went, or how near it came" with scenarios
   })
 }
 
+test "the report goes by the plan's tolerance" with scenarios {
+  with_jobs(() => {
+    (tolerance, length, exit_code) = each(("0.01", "6.05", 1), ("0.5", "6.3", 0))
+    write_plan(", \"tolerance\": {tolerance}")
+    write_job("2/hi", "6 {length}")
+    expect stitch().exit_code == exit_code
+    expect read_file("show/report.txt")?.contains("the tolerance is {tolerance}.\n") == true
+  })
+}
+
+test "breaks are placed by the plan's tolerance" with scenarios {
+  with_jobs(() => {
+    (tolerance, wanted, inserted) = each(("0.01", "6.05", 0), ("0.5", "6.3", 1))
+    write_plan("{breaks_at([wanted])}, \"tolerance\": {tolerance}")
+    for level in ["lo", "hi"] { write_job("ad/{level}", "15") }
+    expect stitch().exit_code == 1 - inserted
+    for level in ["lo", "hi"] {
+      expect read_file("show/{level}.m3u8")?.count("ad/0.ts") == inserted
+    }
+  })
+}
+
 test "a break's missing playlist stops the join" with scenarios {
   with_jobs(() => {
     write_plan(breaks_at(["6"]))

@@ -85,6 +85,8 @@ test "a malformed playlist is refused" {
   expect problem_in("#EXT-X-BYTERANGE:1@") == :bad_range
   expect problem_in("#EXT-X-BYTERANGE:1@18446744073709551615\n#EXTINF:6,\na.ts") == :bad_range
   expect problem_in("#EXT-X-VERSION:new") == :bad_number
+  expect problem_in("#EXT-X-BITRATE:high") == :bad_number
+  expect problem_in("#EXT-X-MEDIA-SEQUENCE:-1") == :bad_number
   expect problem_in("#EXTM3U") == :second_playlist
   expect problem_in("#EXT-X-STREAM-INF:BANDWIDTH=1\nlow.m3u8") == :multivariant
   expect problem_in("#EXT-X-SKIP:SKIPPED-SEGMENTS=3") == :unsupported

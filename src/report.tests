@@ -17,6 +17,12 @@ test "a difference of exactly the tolerance isn't a mismatch" {
     .contains("6.000000000  6.100000001  0.100000001")
 }
 
+test "a mismatch is found whichever level has it" {
+  odd_one = each(0..4)
+  levels = List.filled_by(4, at => level("{at}", [if at == odd_one { "6.2" } else { "6" }]))
+  expect Report(join.join(levels, [], 0.1), 0.1).summary() == "4 levels joined, 2 mismatches"
+}
+
 test "small differences are reported where they add up" {
   expect mismatches(["6", "6", "6", "6"], ["6.08", "6.08", "5.92", "5.92"])
     == ["piece 2 to piece 3"]

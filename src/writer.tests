@@ -49,6 +49,12 @@ test "a whole playlist" {
     """
 }
 
+test "a playlist of I-frames says so" {
+  is_i_frames_only = each(false, true)
+  expect write(Header { is_i_frames_only }, 6, pieces([""])).contains("\n#EXT-X-I-FRAMES-ONLY\n")
+    == is_i_frames_only
+}
+
 test "a key doesn't leak into a clear piece" {
   expect tags_of([key, "", key]) == [key, "0.ts", mark, no_key, "1.ts", mark, key, "2.ts"]
 }

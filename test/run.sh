@@ -40,6 +40,16 @@ grep -v '^#' public/show/hi.m3u8 > uris
 printf '../../../../jobs/1/hi.ts\n../../../second/hi.ts\n' | diff - uris
 while read -r uri; do test -f "public/show/$uri"; done < uris
 
+# A plan in the working folder can name a playlist beside it, or one by its absolute path.
+job . here
+echo '{"levels": ["lo"], "pieces": ["here.m3u8", "'"$PWD"'/jobs/1/lo.m3u8"]}' > near.json
+echo '{"levels": ["lo"], "pieces": ["../here.m3u8", "'"$PWD"'/jobs/1/lo.m3u8"]}' > jobs/far.json
+for plan in near.json jobs/far.json; do
+  expect_exit 0 "$PROGRAM" $plan paths
+  grep -v '^#' paths/lo.m3u8 > uris
+  printf '../here.ts\n../jobs/1/lo.ts\n' | diff - uris
+done
+
 # A second run replaces the first, but not once the folder holds a link that it didn't make.
 expect_exit 0 "$PROGRAM" jobs/plan.json public/show
 ln -s hi.m3u8 public/show/best.m3u8
