@@ -415,7 +415,18 @@ table MapChange | tag: Str {
 // The lengths are whole seconds and the tolerance is less, so a boundary is shared or it isn't.
 type Length = Int where 1 <= it <= 3
 type BreakTime = Int where 0 <= it <= 12
-data Step { keys: [KeyChange; 2], map: MapChange, length: Length, bytes: u8? }
+type Minute = Int where 0 <= it <= 59
+type Bitrate = Int where 1 <= it <= 3
+
+data Step {
+  keys: [KeyChange; 2],
+  map: MapChange,
+  length: Length,
+  bytes: u8?,
+  date: Minute?,
+  bitrate: Bitrate?,
+}
+
 type Run = List<Step> where 1 <= it.size <= 3
 
 // Each level has its own steps. If `second` is there, a discontinuity comes before it.
@@ -437,6 +448,11 @@ fn job_text(job: Job, level: Size, has_maps: Bool) -> Text {
       if key is :clear | :implied_iv | :stated_iv { lacks_iv = key is :implied_iv }
     }
 
+    if step.date is some(minute) {
+      lines.push("#EXT-X-PROGRAM-DATE-TIME:2027-01-07T23:{minute.zero_pad(2)}:58.250+01:00")
+    }
+
+    if step.bitrate is some(bitrate) { lines.push("#EXT-X-BITRATE:{bitrate}") }
     lines.push("#EXTINF:{step.length}.0,step {at}")
     if step.bytes is some(size) {
       lines.push("#EXT-X-BYTERANGE:{size}{if follows_range { "" } else { "@5" }}")
@@ -512,8 +528,18 @@ test "a player gets from the joined playlists just what it got from the jobs'" (
     }
 
     expect stitch().stderr == ""
+    report_text = read_file("show/report.txt") else panic("it was written")
     for level in 0..2 {
       expected[level][0].is_after_discontinuity = false
+
+      // No tag ends a bitrate, so a level in which one would have to end has none.
+      rates = expected[level].map(segment => segment.bitrate)
+      loses_rates = any at in 1..rates.size { rates[at] is none and rates[at - 1] is not none }
+      if loses_rates {
+        for edit segment in expected[level] { segment.bitrate = none }
+      }
+
+      expect report_text.contains("\n{level} has no #EXT-X-BITRATE tags") == loses_rates
       expect player.play(read_file("show/{level}.m3u8") else "", "show") == expected[level]
     }
   })

@@ -1,4 +1,5 @@
 // A model of a player, written from RFC 8216. It shares no code with the program.
+import time
 
 // What a player would fetch and how it would decode it, with every URI made absolute.
 pub data Played {
@@ -9,6 +10,8 @@ pub data Played {
   init: Text?,
   init_keys: List<Text>,
   is_after_discontinuity: Bool,
+  date: Moment?,  // It's only known from a date in the segment's own timeline.
+  bitrate: Int?,
 }
 
 fn attribute(line: Str, name: Str) -> Text? {
@@ -34,6 +37,11 @@ fn uri_in(line: Str, folder: Str) -> Text {
 
 fn number(text: Str) -> Int { text.to_int() else panic("not a number") }
 
+fn length_of(extinf: Str) -> Duration {
+  seconds = extinf.trim_prefix("#EXTINF:").cut(',').0.to_float() else panic("not a duration")
+  Duration.from_ms((seconds * 1000.0).round().to_int() else panic("too long"))
+}
+
 fn format_of(key: Str) -> Text { attribute(key, "KEYFORMAT") else "identity" }
 
 fn describe_keys(keys: [Text], folder: Str, sequence: Int) -> List<Text> {
@@ -49,6 +57,7 @@ pub fn play(text: Str, folder: Str) -> List<Played> {
   var played = List<Played>(), sequence = 0, keys = List<Text>()
   var init: Text? = none, init_keys = List<Text>()
   var extinf = "", range: (Int, Int)? = none, is_after_discontinuity = false
+  var date: Moment? = none, bitrate: Int? = none
   for line in text.lines() {
     if line.strip_prefix("#EXT-X-MEDIA-SEQUENCE:") is some(value) {
       sequence = number(value)
@@ -70,6 +79,11 @@ pub fn play(text: Str, folder: Str) -> List<Played> {
       }
     } else if line == "#EXT-X-DISCONTINUITY" {
       is_after_discontinuity = true
+      date = none
+    } else if line.strip_prefix("#EXT-X-PROGRAM-DATE-TIME:") is some(value) {
+      date = some(time.parse(value) else panic("not a date"))
+    } else if line.strip_prefix("#EXT-X-BITRATE:") is some(value) {
+      bitrate = number(value)
     } else if line.starts_with("#EXTINF:") {
       extinf = line
     } else if not line.starts_with("#") {
@@ -81,8 +95,11 @@ pub fn play(text: Str, folder: Str) -> List<Played> {
         init,
         init_keys,
         is_after_discontinuity,
+        date,
+        bitrate,
       })
 
+      date = date.map(start => start + length_of(extinf))
       sequence += 1
       range = none
       is_after_discontinuity = false
