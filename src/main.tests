@@ -5,6 +5,7 @@ import server/scenarios {
 }
 import ./player { Played }
 import ./samples { playlist_text }
+import ./timing { Clip, Show }
 
 // Two pieces of 12 seconds, at two levels.
 fn with_jobs(scene: fn()) {
@@ -542,5 +543,67 @@ test "a player gets from the joined playlists just what it got from the jobs'" (
       expect report_text.contains("\n{level} has no #EXT-X-BITRATE tags") == loses_rates
       expect player.play(read_file("show/{level}.m3u8") else "", "show") == expected[level]
     }
+  })
+}
+
+fn folder_of(part: Str) -> Text { part.replace(" ", "") }
+
+// Saves a job's playlist at each level, and returns how the plan lists them.
+fn add_timed_job(job: timing.Job, part: Str, level_count: Size) -> Text {
+  for level in 0..level_count {
+    write_job("{folder_of(part)}/{level}/list", timing.words_of(job, level))
+  }
+
+  "\"{folder_of(part)}/\{level}/list.m3u8\""
+}
+
+fn write_show(show: Show) {
+  levels = List.filled_by(show.level_count, level => "\"{level}\"")
+  pieces = List.filled_by(
+    show.pieces.size,
+    at => add_timed_job(show.pieces[at], "piece {at + 1}", show.level_count),
+  )
+  breaks = List.filled_by(show.breaks.size, at => {
+    playlists = add_timed_job(show.breaks[at].job, "break {at + 1}", show.level_count)
+    "\{\"at\": {timing.decimal(show.breaks[at].at())}, \"playlists\": {playlists}}"
+  })
+
+  var plan = "\{\"levels\": [{levels.join(",")}], \"pieces\": [{pieces.join(",")}]"
+  plan.add(", \"breaks\": [{breaks.join(",")}]")
+  if show.tolerance is not :usual {
+    plan.add(", \"tolerance\": {timing.decimal(show.tolerance.ms)}")
+  }
+
+  write_file("jobs/plan.json", plan + "}")
+}
+
+// Returns each segment's URI and duration, and whether a discontinuity comes before it.
+fn as_played(clips: [Clip], level: Size) -> List<(Text, Text, Bool)> {
+  List.filled_by(clips.size, at => {
+    uri = "jobs/{folder_of(clips[at].part)}/{level}/{clips[at].number}.ts"
+    (uri, "#EXTINF:{timing.decimal(clips[at].ms)},", timing.begins_run(clips, at))
+  })
+}
+
+test "breaks, the report and the exit code agree with a slow model" (show: Show) with scenarios {
+  scenarios.run(main, autostart: false, () => {
+    write_show(show)
+    expected = show.outcome()
+    expect stitch() == CommandResult {
+      exit_code: expected.exit_code,
+      stdout: "{expected.summary}. See show/report.txt\n",
+    }
+
+    for level, clips in expected.levels {
+      played = player.play(read_file("show/{level}.m3u8") else panic("it was written"), "show")
+      expect played.map(segment => (segment.uri, segment.extinf, segment.is_after_discontinuity))
+        == as_played(clips, level)
+    }
+
+    report_text = read_file("show/report.txt") else panic("it was written")
+    rows = report_text.lines()
+      .filter(line => line.cut(' ').0 is "piece" | "break" | "total" | "within")
+      .map(line => line.words().list().join(" "))
+    expect rows == expected.rows
   })
 }

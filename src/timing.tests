@@ -1,0 +1,197 @@
+// A slow model of where breaks go and what the report says, written from NOTES.md. It shares no
+// code with the program. Its times are in milliseconds.
+
+// How a level's segment differs from the whole seconds that were asked for.
+pub type Wobble = exact | longer(Slip) | shorter(Slip) | split(Slip) | merged_with_next
+
+pub table Slip | ms: Int {
+  nothing      | 0
+  small        | 50
+  usual        | 100
+  just_over    | 101
+}
+
+pub table Tolerance | ms: Int {
+  usual             | 100
+  zero              | 0
+  tight             | 50
+  loose             | 250
+  whole_segments    | 1500
+}
+
+pub const max_levels = 4
+pub type LevelCount = Int where 1 <= it <= max_levels
+pub type Length = Int where 1 <= it <= 2
+pub data Step { seconds: Length, wobbles: [Wobble; max_levels] }
+pub type Run = List<Step> where 1 <= it.size <= 3
+
+// A discontinuity comes between a job's runs.
+pub type Job = List<Run> where 1 <= it.size <= 2
+pub type Pieces = List<Job> where 1 <= it.size <= 3
+
+pub type Second = Int where 0 <= it <= 5
+pub type Twentieths = Int where -3 <= it <= 3
+pub data Break { second: Second, offset: Twentieths, job: Job }
+pub type Breaks = List<Break> where it.size <= 4
+
+pub data Show { level_count: LevelCount, pieces: Pieces, breaks: Breaks, tolerance: Tolerance }
+
+pub fn Break.at(self) -> Int { max(@second * 1000 + @offset * 50, 0) }
+
+pub fn decimal(ms: Int) -> Text { "{ms / 1000}.{(ms % 1000).zero_pad(3)}" }
+
+// A segment, with its part's name and its place in its job's playlist.
+pub data Clip { part: Text, run: Int, number: Int, ms: Int }
+
+pub fn clips_of(job: Job, part: Str, level: Size) -> List<Clip> {
+  var clips = List<Clip>()
+  for run, steps in job {
+    var lengths = List<Int>(), carried = 0
+    for at, step in steps {
+      ms = replace(edit carried, 0) + step.seconds * 1000
+      match step.wobbles[level] {
+        :merged_with_next if at + 1 < steps.size => carried = ms
+        :merged_with_next | :exact => lengths.push(ms)
+        :longer(slip) => lengths.push(ms + slip.ms)
+        :shorter(slip) => lengths.push(ms - slip.ms)
+        :split(slip) => lengths.append([ms - slip.ms, slip.ms])
+      }
+    }
+
+    for ms in lengths { clips.push(Clip { part, run, number: clips.size, ms }) }
+  }
+
+  clips
+}
+
+pub fn begins_run(clips: [Clip], at: Size) -> Bool {
+  at > 0 and (clips[at].part != clips[at - 1].part or clips[at].run != clips[at - 1].run)
+}
+
+// Returns a job's playlist at one level, in the words that samples.tests takes.
+pub fn words_of(job: Job, level: Size) -> Text {
+  clips = clips_of(job, "", level)
+  var words = ""
+  for at, clip in clips {
+    if begins_run(clips, at) { words.add("| ") }
+    words.add("{decimal(clip.ms)} ")
+  }
+
+  words
+}
+
+fn length(clips: [Clip]) -> Int { clips.sum(clip => clip.ms) }
+
+fn program_time(clips: [Clip]) -> Int {
+  length(clips.filter(clip => clip.part.starts_with("piece")))
+}
+
+fn spread(times: [Int]) -> Int { (times.max() else 0) - (times.min() else 0) }
+
+// A way to put a break into one level, and the program time that it would be at.
+data Choice { clips: List<Clip>, time: Int, runs: List<(Text, Int)> }
+
+// A break never goes before one that's already in.
+fn choices(clips: [Clip], ad: [Clip]) -> List<Choice> {
+  first = clips.find_last_where(clip => clip.part.starts_with("break")).map(at => at + 1) else 0
+  List.filled_by(clips.size + 1 - first, step => {
+    with_ad = List<Clip>() + clips[..first + step] + ad + clips[first + step..]
+    var runs = with_ad.map(clip => (clip.part, clip.run))
+    runs.dedup()
+    Choice { clips: with_ad, time: program_time(clips[..first + step]), runs }
+  })
+}
+
+// Tries every combination of boundaries, earliest first. Whether the levels still match is judged
+// by the runs that result.
+fn best_choices(by_level: [List<Choice>], wanted: Int, tolerance: Int) -> List<Choice>? {
+  var combinations: List<List<Choice>> = [[]]
+  for level in by_level {
+    near = level.filter(choice => (choice.time - wanted).abs() <= tolerance)
+    combinations = combinations
+      .flat_map(chosen => near.map(choice => chosen + [choice]))
+      .filter(chosen => chosen.all(choice => choice.runs == chosen[0].runs))
+      .filter(chosen => spread(chosen.map(choice => choice.time)) <= tolerance)
+  }
+
+  combinations.min_by(chosen => {
+    times = chosen.map(choice => choice.time)
+    (times.map(time => (time - wanted).abs()).max() else 0) + spread(times)
+  })
+}
+
+// `rows` are the rows of the report's tables, with one space between their cells.
+pub data Outcome { levels: List<List<Clip>>, rows: List<Text>, summary: Text, exit_code: Int }
+
+fn row(label: Str, times: [Int], verdict: Str) -> Text {
+  "{label} {times.map(decimal).join(" ")} {decimal(spread(times))} {verdict}"
+}
+
+fn comparisons(levels: [List<Clip>]) -> List<(Text, List<Int>)> {
+  var parts = List<Text>()
+  for clip in levels[0] { parts.push_unique(clip.part) }
+
+  var found =
+    parts.map(part => (part, levels.map(clips => length(clips.filter(clip => clip.part == part)))))
+  found.push(("total", levels.map(clips => length(clips))))
+
+  changes =
+    levels.map(clips => List.filled_by(clips.size, at => at).filter(at => begins_run(clips, at)))
+  for nth, at in changes[0] {
+    (from, to) = (levels[0][at - 1].part, levels[0][at].part)
+    times = List.filled_by(levels.size, level => length(levels[level][..changes[level][nth]]))
+    found.push((if from == to { "within {to}" } else { "{from} to {to}" }, times))
+  }
+
+  found
+}
+
+pub fn Show.outcome(self) -> Outcome {
+  programs = List.filled_by(@level_count, level => {
+    List
+      .filled_by(@pieces.size, at => clips_of(@pieces[at], "piece {at + 1}", level))
+      .flat_map(clips => clips)
+  })
+
+  var levels = copy programs, break_rows = List<Text>(), inserted = 0
+  for index in List.filled_by(@breaks.size, at => at).sorted_by(at => (@breaks[at].at(), at)) {
+    (part, wanted) = ("break {index + 1}", @breaks[index].at())
+    label = "{part} at {decimal(wanted).without_trailing_zeros()}"
+    by_level = List.filled_by(
+      @level_count,
+      level => choices(levels[level], clips_of(@breaks[index].job, part, level)),
+    )
+
+    if best_choices(by_level, wanted, @tolerance.ms) is some(chosen) {
+      levels = chosen.map(choice => choice.clips)
+      break_rows.push(row(label, chosen.map(choice => choice.time), "inserted"))
+      inserted += 1
+    } else {
+      break_rows.push(row(label, programs.map(clips => nearest(clips, wanted)), "LEFT OUT"))
+    }
+  }
+
+  var rows = List<Text>(), mismatches = 0
+  for (label, times) in comparisons(levels) {
+    is_mismatch = spread(times) > @tolerance.ms
+    if is_mismatch { mismatches += 1 }
+    rows.push(row(label, times, if is_mismatch { "MISMATCH" } else { "ok" }))
+  }
+
+  var summary = "{@level_count.with_noun("level", "levels")} joined, "
+  if not @breaks.is_empty() {
+    summary.add("{inserted} of {@breaks.size.with_noun("break", "breaks")} inserted, ")
+  }
+
+  Outcome {
+    levels,
+    rows: rows + break_rows,
+    summary: summary + mismatches.with_noun("mismatch", "mismatches"),
+    exit_code: if mismatches > 0 or inserted < @breaks.size { 1 } else { 0 },
+  }
+}
+
+fn nearest(clips: [Clip], wanted: Int) -> Int {
+  times = List.filled_by(clips.size + 1, count => length(clips[..count]))
+  times.min_by(time => (time - wanted).abs()) else panic("there's a start")
+}
