@@ -1,4 +1,5 @@
 import ./samples { level }
+import ./timing { Break, Show, Step, Wobble }
 
 fn join_pieces(levels: [Level]) -> Joined { join(levels, [], 0.1) }
 
@@ -73,4 +74,41 @@ test "a break has to be able to play with the program" {
   expect refusal([level("lo", ["6 6"], ["#EXT-X-I-FRAMES-ONLY 6"])], [6])
     .starts_with("break 1 at lo: ")
   expect refusal([level("lo", ["6"], ["1000000000"])], [6]).starts_with("level lo lasts more")
+}
+
+const wobbles: List<Wobble> = [
+  :exact,
+  :longer(:small),
+  :shorter(:small),
+  :shorter(:usual),
+  :split(:small),
+  :split(:usual),
+]
+
+// Generated plans seldom put three breaks at one boundary, so this tries every such crowd.
+test "breaks that crowd one boundary agree with a slow model" {
+  first = Step { seconds: 1, wobbles: [wobbles[each(0..6)], wobbles[each(0..6)], :exact, :exact] }
+  plain = Step { seconds: 1, wobbles: [:exact; 4] }
+  second = Step {
+    seconds: 1,
+    wobbles: [:exact, each(:exact, :split_early(:small)), :exact, :exact],
+  }
+
+  piece: timing.Job = if each(false, true) { [[first], [second]] } else { [[first, second]] }
+  levels = List.filled_by(2, at => level("{at}", [timing.words_of(piece, at)], ["1", "1", "1"]))
+
+  for early in -3..=3 {
+    for middle in early..=3 {
+      for late in middle..=3 {
+        breaks = [middle, late, early].map(offset => Break { second: 1, offset, job: [[plain]] })
+        times = breaks.map(entry => Time(Seconds.units(entry.at() * 1_000_000)))
+        joined = join(levels, times, 0.1)
+        show = Show { level_count: 2, pieces: [piece], breaks, tolerance: :usual }
+        for at, clips in show.outcome().levels {
+          expect joined.levels[at].playlist.segments.map(segment => "{segment.timeline.part}")
+            == clips.map(clip => clip.part)
+        }
+      }
+    }
+  }
 }

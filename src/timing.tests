@@ -2,7 +2,13 @@
 // code with the program. Its times are in milliseconds.
 
 // How a level's segment differs from the whole seconds that were asked for.
-pub type Wobble = exact | longer(Slip) | shorter(Slip) | split(Slip) | merged_with_next
+pub type Wobble =
+  | exact
+  | longer(Slip)
+  | shorter(Slip)
+  | split(Slip)
+  | split_early(Slip)
+  | merged_with_next
 
 pub table Slip | ms: Int {
   nothing      | 0
@@ -55,6 +61,7 @@ pub fn clips_of(job: Job, part: Str, level: Size) -> List<Clip> {
         :longer(slip) => lengths.push(ms + slip.ms)
         :shorter(slip) => lengths.push(ms - slip.ms)
         :split(slip) => lengths.append([ms - slip.ms, slip.ms])
+        :split_early(slip) => lengths.append([slip.ms, ms - slip.ms])
       }
     }
 
