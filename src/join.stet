@@ -1,4 +1,6 @@
 // Joins the pieces and breaks of every level, or refuses to if the result wouldn't play correctly.
+part join_terms
+
 import ./boundaries { Boundary, Cut }
 import ./playlist { Header, Part, Playlist, Segment }
 import ./seconds { Seconds, Time, max_seconds }
@@ -33,24 +35,24 @@ pub fn Refusal.message(self) -> Text {
   }
 }
 
-// Says that the joined level, less its breaks, is the pieces' segments in order and unchanged.
-pub spec fn keeps_program(level: Level, joined: JoinedLevel) -> Bool {
-  if every part in level.breaks { splice.is_break(part.segments) } {
-    identical(
-      splice.program_in(joined.playlist.segments),
-      splice.program_in(level.pieces.flat_map(piece => piece.segments)),
-    )
-  } else {
-    true
-  }
-}
-
 // A break's time is measured in the program alone, so earlier breaks don't move it.
 pub fn join(levels: [Level], break_times: [Time], tolerance: Time) -> Joined {
   require levels.size > 0
   claim if succeeds {
     result.levels.size == levels.size
       and every i in 0..levels.size { keeps_program(levels[i], result.levels[i]) }
+  }
+
+  // Each level is its own pieces and the breaks that have a cut, whole and unchanged. One list of
+  // placements serves every level, so a break is in all of them or in none.
+  claim if succeeds {
+    every i in 0..levels.size {
+      result.levels[i].name == levels[i].name
+        and identical(
+          result.levels[i].playlist.segments[..],
+          splice.spliced(program_of(levels[i]), inserts_for(levels[i], i, result.placements)),
+        )
+    }
   }
 
   for level in levels {
@@ -119,11 +121,20 @@ fn join_level(
     identical(splice.program_in(result.playlist.segments), splice.program_in(program))
   }
 
+  claim if succeeds {
+    result.name == level.name
+      and identical(
+        result.playlist.segments[..],
+        splice.spliced(program, inserts_for(level, level_index, placements)),
+      )
+  }
+
   var header = level.pieces[0].header
   for piece in level.pieces { header = merge(header, piece, level.name) }
 
   var inserts = List<Insert>()
-  for placement in placements {
+  for at, placement in placements {
+    invariant identical(inserts[..], inserts_for(level, level_index, placements[..at]))
     invariant if every part in level.breaks { splice.is_break(part.segments) } {
       every insert in inserts { splice.is_break(insert.segments) }
     }

@@ -32,8 +32,17 @@ spec fn is_at(whole: [Segment], part: [Segment], start: Int) -> Bool {
     and identical(whole[start..start + part.size], part)
 }
 
+// The program with each insert put in at its position. It doesn't go by the segments' labels.
+pub spec fn spliced(program: [Segment], inserts: [Insert]) -> [Segment] {
+  last = inserts.last() else return program
+  position = min(last.position, program.size)
+  spliced(program[..position], inserts[..inserts.size - 1]) + last.segments + program[position..]
+}
+
 // The inserts have to be in order of position.
 pub fn splice(program: [Segment], inserts: [Insert]) -> List<Segment> {
+  claim identical(result[..], spliced(program, inserts))
+
   // Take the breaks out again, and what's left is the program.
   claim if every insert in inserts { is_break(insert.segments) } {
     identical(program_in(result), program_in(program))
@@ -45,6 +54,11 @@ pub fn splice(program: [Segment], inserts: [Insert]) -> List<Segment> {
 
   var segments = List<Segment>(), done = 0
   for at, insert in inserts {
+    invariant done <= program.size
+    invariant every end in done..=program.size {
+      identical(segments + program[done..end], spliced(program[..end], inserts[..at]))
+    }
+
     invariant segments.size == done + inserts[..at].sum(each => each.segments.size)
     invariant every i in 0..at { is_at(segments, inserts[i].segments, start_of(inserts, i)) }
 
