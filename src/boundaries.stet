@@ -9,11 +9,41 @@ pub data Boundary { time: Seconds, stage: Int }
 // The number of a boundary in each level.
 pub type Cut = List<Size>
 
+// The time of boundary number n, in nanoseconds.
+pub spec fn time_at(segments: [Segment], n: Int) -> Int {
+  require 0 <= n <= segments.size
+
+  segments[..n].sum(segment => segment.duration.units)
+}
+
+pub spec fn is_cut(levels: [List<Boundary>], cut: [Size]) -> Bool {
+  cut.size == levels.size and every i in 0..levels.size { cut[i] < levels[i].size }
+}
+
+pub spec fn is_cut_or_none(levels: [List<Boundary>], cut: Cut?) -> Bool {
+  cut is not some(numbers) or is_cut(levels, numbers)
+}
+
+// Says that every level breaks at the same stage, within the tolerance of the wanted time and of
+// every other level.
+pub spec fn fits(levels: [List<Boundary>], cut: [Size], wanted: Time, tolerance: Time) -> Bool {
+  is_cut(levels, cut) and every i in 0..levels.size {
+    one = levels[i][cut[i]]
+    wanted - tolerance <= one.time <= wanted + tolerance and every j in 0..levels.size {
+      one.time - levels[j][cut[j]].time <= tolerance and one.stage == levels[j][cut[j]].stage
+    }
+  }
+}
+
+// Says that a cut is the same as an earlier one, or else comes after it in every level.
+pub spec fn may_follow(cut: [Size], previous: Cut?) -> Bool {
+  earlier = previous else return true
+  cut == earlier or (cut.size == earlier.size and every i in 0..cut.size { cut[i] > earlier[i] })
+}
+
 pub fn list(segments: [Segment]) -> List<Boundary> {
   claim result.size == segments.size + 1
-  claim every n in 0..result.size {
-    result[n].time.units == segments[..n].sum(segment => segment.duration.units)
-  }
+  claim every n in 0..result.size { result[n].time.units == time_at(segments, n) }
 
   var boundaries: List<Boundary> = [Boundary { time: 0, stage: 0 }]
   var time: Seconds = 0, finished_timelines = 0
@@ -35,18 +65,17 @@ pub fn list(segments: [Segment]) -> List<Boundary> {
 // `previous` is the cut of the break before. This one has to follow it directly in all levels or in
 // none, or they would have different numbers of discontinuities.
 pub fn find_cut(levels: [List<Boundary>], wanted: Time, tolerance: Time, previous: Cut?) -> Cut? {
-  // Every level breaks within the tolerance of the wanted time and of every other level.
+  proved require is_cut_or_none(levels, previous)
   claim if result is some(cut) {
-    every i in 0..levels.size {
-      one = levels[i][cut[i]]
-      wanted - tolerance <= one.time <= wanted + tolerance and every j in 0..levels.size {
-        one.time - levels[j][cut[j]].time <= tolerance and one.stage == levels[j][cut[j]].stage
-      }
-    }
+    fits(levels, cut, wanted, tolerance) and may_follow(cut, previous)
   }
 
   var best: (Seconds, Cut)? = none
   for cut in candidates(levels, wanted, tolerance, previous) {
+    invariant if best is some((_, found)) {
+      fits(levels, found, wanted, tolerance) and may_follow(found, previous)
+    }
+
     if not is_shared(levels, cut, wanted, tolerance) { continue }
     rank = (cost(levels, cut, wanted), cut)
     if best is not some(least) or rank < least { best = rank }
@@ -63,6 +92,9 @@ fn candidates(
   tolerance: Time,
   previous: Cut?,
 ) -> List<Cut> {
+  proved require is_cut_or_none(levels, previous)
+  claim every cut in result { is_cut(levels, cut) and may_follow(cut, previous) }
+
   var cuts = List<Cut>()
   if previous is some(cut) { cuts.push(cut) }
   for level in levels {
@@ -78,6 +110,9 @@ fn candidates(
 
 // Takes each level's first boundary that's after `previous`, and isn't before `earliest`.
 fn cut_from(levels: [List<Boundary>], earliest: Boundary, previous: Cut?) -> Cut? {
+  proved require is_cut_or_none(levels, previous)
+  claim if result is some(cut) { is_cut(levels, cut) and may_follow(cut, previous) }
+
   var cut = Cut()
   for at, level in levels {
     var number =

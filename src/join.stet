@@ -55,6 +55,16 @@ pub fn join(levels: [Level], break_times: [Time], tolerance: Time) -> Joined {
     }
   }
 
+  // Each break of the plan is placed or left out once.
+  claim if succeeds { covers_plan(result.placements, break_times) }
+
+  // A break goes only where all levels have a boundary within the tolerance.
+  claim if succeeds {
+    every placement in result.placements { is_within(levels, placement, tolerance) }
+  }
+
+  claim if succeeds { is_in_order(result.placements) }
+
   for level in levels {
     check_length(level)
     check_timelines(level.pieces, levels[0].pieces, level.name, levels[0].name)
@@ -93,10 +103,53 @@ fn check_timelines(parts: [Playlist], others: [Playlist], level: Str, other_leve
   }
 }
 
-// Returns the breaks in order of time. Those with the same time stay in the order of the plan.
+// Returns the breaks' indexes in order of time. Those with the same time stay in the order of the
+// plan.
+fn order_by_time(break_times: [Time]) -> List<Int> {
+  claim is_permutation(result, range_list(0, break_times.size))
+  claim every index in result { 0 <= index < break_times.size }
+  claim every b in 0..result.size {
+    every a in 0..b {
+      (first, second) = (break_times[result[a]], break_times[result[b]])
+      first < second or (first == second and result[a] < result[b])
+    }
+  }
+
+  indexes = List.filled_by(break_times.size, at => Int(at))
+  prove indexes == range_list(0, break_times.size)
+  indexes.sorted_by(at => break_times[at])
+}
+
 fn place_breaks(levels: [List<Boundary>], break_times: [Time], tolerance: Time) -> List<Placement> {
+  claim covers_plan(result, break_times)
+  claim is_in_order(result)
+  claim every placement in result {
+    if placement.cut is some(cut) {
+      boundaries.fits(levels, cut, placement.wanted, tolerance)
+        and placement.times.size == levels.size
+        and every i in 0..levels.size { placement.times[i] == levels[i][cut[i]].time }
+    }
+  }
+
+  order = order_by_time(break_times)
   var placements = List<Placement>(), previous: Cut? = none
-  for index in List.filled_by(break_times.size, at => at).sorted_by(at => break_times[at]) {
+  for done, index in order {
+    invariant placements.size == done
+    invariant every a in 0..done {
+      placements[a].index == order[a] and placements[a].wanted == break_times[order[a]]
+    }
+
+    invariant boundaries.is_cut_or_none(levels, previous)
+    invariant every a in 0..done {
+      if previous is some(latest) {
+        boundaries.may_follow(latest, placements[a].cut)
+      } else {
+        placements[a].cut is none
+      }
+    }
+
+    invariant is_in_order(placements)
+
     wanted = break_times[index]
     cut = boundaries.find_cut(levels, wanted, tolerance, previous)
     times = match cut {
@@ -108,6 +161,7 @@ fn place_breaks(levels: [List<Boundary>], break_times: [Time], tolerance: Time) 
     previous = cut else previous
   }
 
+  prove placements.map(placement => Int(placement.index)) == order
   placements
 }
 

@@ -20,3 +20,35 @@ pub spec fn inserts_for(level: Level, level_index: Int, placements: [Placement])
   inserted = level.breaks.get(last.index) else return earlier
   earlier + [Insert { position, segments: inserted.segments }]
 }
+
+// Says that there's one placement for each break of the plan, and that it has that break's time.
+pub spec fn covers_plan(placements: [Placement], break_times: [Time]) -> Bool {
+  is_permutation(placements.map(placement => Int(placement.index)), range_list(0, break_times.size))
+    and every placement in placements { break_times.get(placement.index) == placement.wanted }
+}
+
+// Says that a break that has a cut is at a boundary of every level, whose time is the one in
+// `times`, and is within the tolerance of the wanted time and of every other level's.
+pub spec fn is_within(levels: [Level], placement: Placement, tolerance: Time) -> Bool {
+  cut = placement.cut else return true
+  times = placement.times
+  cut.size == levels.size and times.size == levels.size and every i in 0..levels.size {
+    cut[i] <= program_of(levels[i]).size
+      and times[i].units == boundaries.time_at(program_of(levels[i]), cut[i])
+      and placement.wanted - tolerance <= times[i] <= placement.wanted + tolerance
+      and every j in 0..levels.size { times[i] - times[j] <= tolerance }
+  }
+}
+
+// Says that the breaks are in order of time and then of the plan, and that any two which have cuts
+// are together in every level or apart in every level.
+pub spec fn is_in_order(placements: [Placement]) -> Bool {
+  every b in 0..placements.size {
+    every a in 0..b {
+      (first, second) = (placements[a], placements[b])
+      (first.wanted < second.wanted
+          or (first.wanted == second.wanted and first.index < second.index))
+        and (second.cut is not some(cut) or boundaries.may_follow(cut, first.cut))
+    }
+  }
+}
