@@ -1,4 +1,6 @@
 // Finds where a break can go: a segment boundary that every level shares.
+part boundaries_terms
+
 import ./playlist { Segment }
 import ./seconds { Seconds, Time }
 
@@ -9,45 +11,23 @@ pub data Boundary { time: Seconds, stage: Int }
 // The number of a boundary in each level.
 pub type Cut = List<Size>
 
-// The time of boundary number n, in nanoseconds.
-pub spec fn time_at(segments: [Segment], n: Int) -> Int {
-  require 0 <= n <= segments.size
-
-  segments[..n].sum(segment => segment.duration.units)
-}
-
-pub spec fn is_cut(levels: [List<Boundary>], cut: [Size]) -> Bool {
-  cut.size == levels.size and every i in 0..levels.size { cut[i] < levels[i].size }
-}
-
-pub spec fn is_cut_or_none(levels: [List<Boundary>], cut: Cut?) -> Bool {
-  cut is not some(numbers) or is_cut(levels, numbers)
-}
-
-// Says that every level breaks at the same stage, within the tolerance of the wanted time and of
-// every other level.
-pub spec fn fits(levels: [List<Boundary>], cut: [Size], wanted: Time, tolerance: Time) -> Bool {
-  is_cut(levels, cut) and every i in 0..levels.size {
-    one = levels[i][cut[i]]
-    wanted - tolerance <= one.time <= wanted + tolerance and every j in 0..levels.size {
-      one.time - levels[j][cut[j]].time <= tolerance and one.stage == levels[j][cut[j]].stage
-    }
-  }
-}
-
-// Says that a cut is the same as an earlier one, or else comes after it in every level.
-pub spec fn may_follow(cut: [Size], previous: Cut?) -> Bool {
-  earlier = previous else return true
-  cut == earlier or (cut.size == earlier.size and every i in 0..cut.size { cut[i] > earlier[i] })
-}
-
 pub fn list(segments: [Segment]) -> List<Boundary> {
-  claim result.size == segments.size + 1
-  claim every n in 0..result.size { result[n].time.units == time_at(segments, n) }
+  claim are_boundaries_of(result, segments)
+  claim is_rising(result)
 
   var boundaries: List<Boundary> = [Boundary { time: 0, stage: 0 }]
   var time: Seconds = 0, finished_timelines = 0
   for at, segment in segments {
+    invariant boundaries.size == at + 1 and time.units == time_at(segments, at)
+    invariant 2 * finished_timelines
+      == stage_at(segments, at) - if playlist.is_inside_timeline(segments, at) { 1 } else { 0 }
+    invariant every n in 0..=at {
+      boundaries[n].time.units == time_at(segments, n)
+        and boundaries[n].stage == stage_at(segments, n)
+    }
+
+    invariant is_rising(boundaries)
+
     time += segment.duration
     ends_timeline = at + 1 == segments.size or segments[at + 1].timeline != segment.timeline
     if ends_timeline { finished_timelines += 1 }
@@ -65,16 +45,21 @@ pub fn list(segments: [Segment]) -> List<Boundary> {
 // `previous` is the cut of the break before. This one has to follow it directly in all levels or in
 // none, or they would have different numbers of discontinuities.
 pub fn find_cut(levels: [List<Boundary>], wanted: Time, tolerance: Time, previous: Cut?) -> Cut? {
+  proved require levels.size > 0 and every level in levels { is_rising(level) }
   proved require is_cut_or_none(levels, previous)
-  claim if result is some(cut) {
-    fits(levels, cut, wanted, tolerance) and may_follow(cut, previous)
+  claim if result is some(cut) { is_allowed(levels, cut, wanted, tolerance, previous) }
+
+  // The search misses no place.
+  claim every cut: Cut {
+    if is_allowed(levels, cut, wanted, tolerance, previous) { result is not none }
   }
 
   var best: (Seconds, Cut)? = none
-  for cut in candidates(levels, wanted, tolerance, previous) {
-    invariant if best is some((_, found)) {
-      fits(levels, found, wanted, tolerance) and may_follow(found, previous)
-    }
+  cuts = candidates(levels, wanted, tolerance, previous)
+  for done, cut in cuts {
+    invariant if best is some((_, found)) { is_allowed(levels, found, wanted, tolerance, previous) }
+    invariant best is not none
+      or every i in 0..done { not fits(levels, cuts[i], wanted, tolerance) }
 
     if not is_shared(levels, cut, wanted, tolerance) { continue }
     rank = (cost(levels, cut, wanted), cut)
@@ -92,17 +77,57 @@ fn candidates(
   tolerance: Time,
   previous: Cut?,
 ) -> List<Cut> {
+  proved require levels.size > 0 and every level in levels { is_rising(level) }
   proved require is_cut_or_none(levels, previous)
   claim every cut in result { is_cut(levels, cut) and may_follow(cut, previous) }
+  claim every other: Cut {
+    if is_allowed(levels, other, wanted, tolerance, previous) {
+      any cut in result { fits(levels, cut, wanted, tolerance) }
+    }
+  }
 
   var cuts = List<Cut>()
   if previous is some(cut) { cuts.push(cut) }
-  for level in levels {
-    first = level.partition_point(boundary => boundary.time < wanted - tolerance)
-    for earliest in level[first..] {
-      if earliest.time > wanted + tolerance { break }
-      if cut_from(levels, earliest, previous) is some(cut) { cuts.push(cut) }
+  for at, level in levels {
+    invariant if previous is some(cut) { cuts.size > 0 and cuts[0] == cut }
+    invariant (any cut in cuts { fits(levels, cut, wanted, tolerance) }) or every other: Cut {
+      if is_allowed(levels, other, wanted, tolerance, previous) {
+        every leader in 0..at { not is_led_by(levels, other, leader) }
+      }
     }
+
+    first = level.partition_point(boundary => boundary.time < wanted - tolerance)
+    for number in first..level.size {
+      invariant if previous is some(cut) { cuts.size > 0 and cuts[0] == cut }
+      invariant (any cut in cuts { fits(levels, cut, wanted, tolerance) }) or every other: Cut {
+        if is_allowed(levels, other, wanted, tolerance, previous) {
+          (every leader in 0..at { not is_led_by(levels, other, leader) })
+            and (other[at] >= number or not is_led_by(levels, other, at))
+        }
+      }
+
+      earliest = level[number]
+      if earliest.time > wanted + tolerance { break }
+      found = cut_from(levels, earliest, previous)
+      prove every other: Cut {
+        if is_allowed(levels, other, wanted, tolerance, previous)
+            and other != previous
+            and is_led_by(levels, other, at)
+            and other[at] == number {
+          found is some(cut) and fits(levels, cut, wanted, tolerance)
+        }
+      }
+
+      if found is some(cut) { cuts.push(cut) }
+    }
+  }
+
+  prove every other: Cut {
+    if fits(levels, other, wanted, tolerance) {
+      any leader in 0..levels.size { is_led_by(levels, other, leader) }
+    }
+  } by {
+    some_level_leads(levels, other, wanted, tolerance)
   }
 
   cuts
@@ -110,8 +135,16 @@ fn candidates(
 
 // Takes each level's first boundary that's after `previous`, and isn't before `earliest`.
 fn cut_from(levels: [List<Boundary>], earliest: Boundary, previous: Cut?) -> Cut? {
-  proved require is_cut_or_none(levels, previous)
-  claim if result is some(cut) { is_cut(levels, cut) and may_follow(cut, previous) }
+  proved require is_cut_or_none(levels, previous) and every level in levels { is_rising(level) }
+  claim if result is some(cut) {
+    starts_from(levels, cut, earliest) and may_follow(cut, previous)
+  }
+
+  claim every other: Cut {
+    if starts_from(levels, other, earliest) and may_follow(other, previous) and other != previous {
+      result is some(cut) and every i in 0..levels.size { cut[i] <= other[i] }
+    }
+  }
 
   var cut = Cut()
   for at, level in levels {

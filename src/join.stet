@@ -60,7 +60,27 @@ pub fn join(levels: [Level], break_times: [Time], tolerance: Time) -> Joined {
 
   // A break goes only where all levels have a boundary within the tolerance.
   claim if succeeds {
-    every placement in result.placements { is_within(levels, placement, tolerance) }
+    every placement in result.placements {
+      if placement.cut is some(cut) {
+        can_break(levels, cut, placement.wanted, tolerance)
+          and placement.times.size == levels.size
+          and every i in 0..levels.size {
+            placement.times[i].units == boundaries.time_at(program_of(levels[i]), cut[i])
+          }
+      }
+    }
+  }
+
+  // It's left out only if there's no such place that may follow the breaks before it.
+  claim if succeeds {
+    every at, placement in result.placements {
+      every cut: Cut {
+        if can_break(levels, cut, placement.wanted, tolerance)
+            and may_follow_all(cut, result.placements[..at]) {
+          placement.cut is not none
+        }
+      }
+    }
   }
 
   claim if succeeds { is_in_order(result.placements) }
@@ -72,8 +92,18 @@ pub fn join(levels: [Level], break_times: [Time], tolerance: Time) -> Joined {
   }
 
   programs = levels.map(level => splice.concatenate(level.pieces))
-  placements =
-    place_breaks(programs.map(program => boundaries.list(program)), break_times, tolerance)
+  by_level = programs.map(program => boundaries.list(program))
+  prove every i in 0..levels.size {
+    boundaries.are_boundaries_of(by_level[i], program_of(levels[i]))
+  }
+
+  prove every cut: Cut {
+    every wanted: Time {
+      can_break(levels, cut, wanted, tolerance) == boundaries.fits(by_level, cut, wanted, tolerance)
+    }
+  }
+
+  placements = place_breaks(by_level, break_times, tolerance)
 
   var joined = List<JoinedLevel>()
   for at, level in levels { joined.push(join_level(level, at, programs[at], placements)) }
@@ -121,7 +151,17 @@ fn order_by_time(break_times: [Time]) -> List<Int> {
 }
 
 fn place_breaks(levels: [List<Boundary>], break_times: [Time], tolerance: Time) -> List<Placement> {
+  proved require levels.size > 0 and every level in levels { boundaries.is_rising(level) }
   claim covers_plan(result, break_times)
+  claim every at, placement in result {
+    every cut: Cut {
+      if boundaries.fits(levels, cut, placement.wanted, tolerance)
+          and may_follow_all(cut, result[..at]) {
+        placement.cut is not none
+      }
+    }
+  }
+
   claim is_in_order(result)
   claim every placement in result {
     if placement.cut is some(cut) {
@@ -149,6 +189,15 @@ fn place_breaks(levels: [List<Boundary>], break_times: [Time], tolerance: Time) 
     }
 
     invariant is_in_order(placements)
+    invariant previous is none or any a in 0..done { placements[a].cut == previous }
+    invariant every at, placement in placements {
+      every cut: Cut {
+        if boundaries.fits(levels, cut, placement.wanted, tolerance)
+            and may_follow_all(cut, placements[..at]) {
+          placement.cut is not none
+        }
+      }
+    }
 
     wanted = break_times[index]
     cut = boundaries.find_cut(levels, wanted, tolerance, previous)

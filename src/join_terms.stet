@@ -27,17 +27,24 @@ pub spec fn covers_plan(placements: [Placement], break_times: [Time]) -> Bool {
     and every placement in placements { break_times.get(placement.index) == placement.wanted }
 }
 
-// Says that a break that has a cut is at a boundary of every level, whose time is the one in
-// `times`, and is within the tolerance of the wanted time and of every other level's.
-pub spec fn is_within(levels: [Level], placement: Placement, tolerance: Time) -> Bool {
-  cut = placement.cut else return true
-  times = placement.times
-  cut.size == levels.size and times.size == levels.size and every i in 0..levels.size {
-    cut[i] <= program_of(levels[i]).size
-      and times[i].units == boundaries.time_at(program_of(levels[i]), cut[i])
-      and placement.wanted - tolerance <= times[i] <= placement.wanted + tolerance
-      and every j in 0..levels.size { times[i] - times[j] <= tolerance }
-  }
+// Says that every level has the cut's boundary, within the tolerance of the wanted time and of
+// every other level's, and at the same stage of its timelines.
+pub spec fn can_break(levels: [Level], cut: [Size], wanted: Time, tolerance: Time) -> Bool {
+  cut.size == levels.size
+    and (every i in 0..levels.size { cut[i] <= program_of(levels[i]).size })
+    and every i in 0..levels.size {
+      time = boundaries.time_at(program_of(levels[i]), cut[i])
+      wanted.units - tolerance.units <= time <= wanted.units + tolerance.units
+        and every j in 0..levels.size {
+          time - boundaries.time_at(program_of(levels[j]), cut[j]) <= tolerance.units
+            and boundaries.stage_at(program_of(levels[i]), cut[i])
+              == boundaries.stage_at(program_of(levels[j]), cut[j])
+        }
+    }
+}
+
+pub spec fn may_follow_all(cut: [Size], earlier: [Placement]) -> Bool {
+  every placement in earlier { boundaries.may_follow(cut, placement.cut) }
 }
 
 // Says that the breaks are in order of time and then of the plan, and that any two which have cuts

@@ -45,6 +45,18 @@ pub data Segment {
   tags_after: List<Text> = [],
 }
 
+// The timelines that these segments pass through, in order.
+pub spec fn timelines_in(segments: [Segment]) -> [Timeline] {
+  last = segments.last() else return []
+  before = timelines_in(segments[..segments.size - 1])
+  if is_inside_timeline(segments, segments.size - 1) { before } else { before + [last.timeline] }
+}
+
+// Says that the boundary before segment n has one timeline on both sides.
+pub spec fn is_inside_timeline(segments: [Segment], n: Int) -> Bool {
+  0 < n < segments.size and segments[n - 1].timeline == segments[n].timeline
+}
+
 // What a playlist says about all of its segments.
 pub data Header {
   version: u64 = 1,

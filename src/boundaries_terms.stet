@@ -1,0 +1,97 @@
+// What makes a cut a place for a break. Only claims use these terms.
+part of boundaries
+
+// The time of boundary number n, in nanoseconds.
+pub spec fn time_at(segments: [Segment], n: Int) -> Int {
+  require 0 <= n <= segments.size
+
+  segments[..n].sum(segment => segment.duration.units)
+}
+
+pub spec fn stage_at(segments: [Segment], n: Int) -> Int {
+  require 0 <= n <= segments.size
+
+  2 * playlist.timelines_in(segments[..n]).size
+    - if playlist.is_inside_timeline(segments, n) { 1 } else { 0 }
+}
+
+pub spec fn are_boundaries_of(level: [Boundary], segments: [Segment]) -> Bool {
+  level.size == segments.size + 1 and every n in 0..level.size {
+    level[n].time.units == time_at(segments, n) and level[n].stage == stage_at(segments, n)
+  }
+}
+
+pub spec fn is_cut(levels: [List<Boundary>], cut: [Size]) -> Bool {
+  cut.size == levels.size and every i in 0..levels.size { cut[i] < levels[i].size }
+}
+
+pub spec fn is_cut_or_none(levels: [List<Boundary>], cut: Cut?) -> Bool {
+  cut is not some(numbers) or is_cut(levels, numbers)
+}
+
+// Says that every level breaks at the same stage, within the tolerance of the wanted time and of
+// every other level.
+pub spec fn fits(levels: [List<Boundary>], cut: [Size], wanted: Time, tolerance: Time) -> Bool {
+  is_cut(levels, cut) and every i in 0..levels.size {
+    one = levels[i][cut[i]]
+    wanted - tolerance <= one.time <= wanted + tolerance and every j in 0..levels.size {
+      one.time - levels[j][cut[j]].time <= tolerance and one.stage == levels[j][cut[j]].stage
+    }
+  }
+}
+
+// Says that a cut is the same as an earlier one, or else comes after it in every level.
+pub spec fn may_follow(cut: [Size], previous: Cut?) -> Bool {
+  earlier = previous else return true
+  cut == earlier or (cut.size == earlier.size and every i in 0..cut.size { cut[i] > earlier[i] })
+}
+
+// Says that the boundaries' times and stages never go down.
+pub spec fn is_rising(level: [Boundary]) -> Bool {
+  every b in 0..level.size {
+    every a in 0..b {
+      level[a].time <= level[b].time and level[a].stage <= level[b].stage
+    }
+  }
+}
+
+pub spec fn is_allowed(
+  levels: [List<Boundary>],
+  cut: [Size],
+  wanted: Time,
+  tolerance: Time,
+  previous: Cut?,
+) -> Bool {
+  fits(levels, cut, wanted, tolerance) and may_follow(cut, previous)
+}
+
+// Says that no level's boundary in the cut is before this one.
+spec fn starts_from(levels: [List<Boundary>], cut: [Size], earliest: Boundary) -> Bool {
+  is_cut(levels, cut) and every i in 0..levels.size {
+    levels[i][cut[i]].time >= earliest.time and levels[i][cut[i]].stage >= earliest.stage
+  }
+}
+
+spec fn is_led_by(levels: [List<Boundary>], cut: [Size], leader: Int) -> Bool {
+  0 <= leader < levels.size
+    and is_cut(levels, cut)
+    and starts_from(levels, cut, levels[leader][cut[leader]])
+}
+
+proof fn some_level_leads(levels: [List<Boundary>], cut: [Size], wanted: Time, tolerance: Time) {
+  require levels.size > 0, fits(levels, cut, wanted, tolerance)
+  claim any leader in 0..levels.size { is_led_by(levels, cut, leader) }
+
+  prove is_led_by(levels, cut, earliest_of(levels, cut, levels.size))
+}
+
+// Of the first `count` levels, the one whose boundary in the cut is earliest.
+spec fn earliest_of(levels: [List<Boundary>], cut: [Size], count: Int) -> Int {
+  require is_cut(levels, cut), 1 <= count <= levels.size
+  claim 0 <= result < count
+  claim every i in 0..count { levels[result][cut[result]].time <= levels[i][cut[i]].time }
+
+  if count == 1 { return 0 }
+  (best, last) = (earliest_of(levels, cut, count - 1), count - 1)
+  if levels[last][cut[last]].time < levels[best][cut[best]].time { last } else { best }
+}
