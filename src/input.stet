@@ -34,6 +34,10 @@ pub fn read_levels(listed: Plan, folders: Folders) -> List<Level> {
     }
   }
 
+  claim if succeeds {
+    every level in result { join.is_labeled(level) }
+  }
+
   break_playlists = listed.breaks.map(entry => entry.playlists)
   var levels = List<Level>(), problems = List<Text>()
   for name in listed.levels {
@@ -55,6 +59,9 @@ fn read_parts(
 ) -> List<Playlist> {
   claim result.size <= listed.size
   claim problems.size == (old problems).size + listed.size - result.size
+  claim if result.size == listed.size {
+    every at, found in result { playlist.is_labeled(found.segments, part_of(at + 1)) }
+  }
 
   var parts = List<Playlist>()
   for at, playlists in listed {

@@ -38,6 +38,11 @@ pub fn Refusal.message(self) -> Text {
 // A break's time is measured in the program alone, so earlier breaks don't move it.
 pub fn join(levels: [Level], break_times: [Time], tolerance: Time) -> Joined {
   require levels.size > 0
+  proved require every level in levels { is_labeled(level) }
+  proved require every level in levels {
+    level.pieces.size == levels[0].pieces.size and level.breaks.size == break_times.size
+  }
+
   claim if succeeds {
     result.levels.size == levels.size
       and every i in 0..levels.size { keeps_program(levels[i], result.levels[i]) }
@@ -104,6 +109,18 @@ pub fn join(levels: [Level], break_times: [Time], tolerance: Time) -> Joined {
   }
 
   placements = place_breaks(by_level, break_times, tolerance)
+
+  prove every level in levels {
+    every segment in program_of(level) { segment.timeline.part is :piece(_) }
+  }
+
+  prove every level in levels {
+    identical(splice.program_in(program_of(level)), program_of(level))
+  }
+
+  prove every level in levels {
+    every part in level.breaks { splice.is_break(part.segments) }
+  }
 
   var joined = List<JoinedLevel>()
   for at, level in levels { joined.push(join_level(level, at, programs[at], placements)) }

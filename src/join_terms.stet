@@ -3,13 +3,17 @@ part of join
 
 pub spec fn program_of(level: Level) -> [Segment] { level.pieces.flat_map(piece => piece.segments) }
 
+// Says that each playlist is labeled with its own place in the plan.
+pub spec fn is_labeled(level: Level) -> Bool {
+  (every at, piece in level.pieces { playlist.is_labeled(piece.segments, :piece(at + 1)) })
+    and every at, inserted in level.breaks {
+      playlist.is_labeled(inserted.segments, :ad_break(at + 1))
+    }
+}
+
 // Says that the joined level, less its breaks, is the pieces' segments in order and unchanged.
 pub spec fn keeps_program(level: Level, joined: JoinedLevel) -> Bool {
-  if every part in level.breaks { splice.is_break(part.segments) } {
-    identical(splice.program_in(joined.playlist.segments), splice.program_in(program_of(level)))
-  } else {
-    true
-  }
+  identical(splice.program_in(joined.playlist.segments), program_of(level))
 }
 
 // This level's own playlist for each break that has a cut, at this level's place in that cut.

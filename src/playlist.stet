@@ -57,6 +57,18 @@ pub spec fn is_inside_timeline(segments: [Segment], n: Int) -> Bool {
   0 < n < segments.size and segments[n - 1].timeline == segments[n].timeline
 }
 
+// Says that every segment is labeled as this part's, with its timelines numbered in order from 0.
+pub spec fn is_labeled(segments: [Segment], part: Part) -> Bool {
+  every at, segment in segments {
+    segment.timeline.part == part
+      and if at == 0 {
+        segment.timeline.index == 0
+      } else {
+        0 <= segment.timeline.index - segments[at - 1].timeline.index <= 1
+      }
+  }
+}
+
 // What a playlist says about all of its segments.
 pub data Header {
   version: u64 = 1,

@@ -57,17 +57,27 @@ type Reader {
 
 // `folder` is the route from the joined playlist to this one, which goes before relative URIs.
 pub fn parse(text: Str, part: Part, folder: Str) -> Playlist {
+  claim if succeeds { playlist.is_labeled(result.segments, part) }
+
   lines = text.trim_prefix("\u{feff}").lines()
   if lines.first()?.trim() != "#EXTM3U" { fail Invalid { line: none, problem: :not_a_playlist } }
 
   var reader = Reader { folder, timeline: Timeline { part, index: 0 } }
   for index in 1..lines.size {
+    invariant reader.is_labeled(part)
+
     reader.read_line(lines[index].trim()) catch problem {
       fail Invalid { line: index + 1, problem }
     }
   }
 
   reader.finish() catch problem { fail Invalid { line: none, problem } }
+}
+
+spec fn Reader.is_labeled(self, part: Part) -> Bool {
+  playlist.is_labeled(@segments, part)
+    and @timeline.part == part
+    and @timeline.index == (@segments.last()?.timeline.index else 0)
 }
 
 fn Reader.read_line(edit self, line: Str) {
@@ -79,6 +89,8 @@ fn Reader.read_line(edit self, line: Str) {
 }
 
 fn Reader.read_tag(edit self, line: Str) {
+  claim identical(@segments, old @segments) and @timeline == old @timeline
+
   (name, rest) = line.cut(':')
   value = rest else ""
   match name {
@@ -170,6 +182,9 @@ fn parse_range(value: Str) -> (u64, u64?)? {
 }
 
 fn Reader.add_segment(edit self, uri: Str) {
+  claim if succeeds and (old self).is_labeled(@timeline.part) { @is_labeled(@timeline.part) }
+  claim @timeline.part == old @timeline.part
+
   Pending { info, range, date, is_discontinuity, tags } = replace(edit @pending, Pending {})
   (text, duration) = info else fail Problem.no_duration
 
