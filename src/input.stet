@@ -24,6 +24,36 @@ pub fn read_plan(file: Path) -> Plan {
 // folder that the joined playlists will be in.
 pub data Folders { plan: Text, output: Text }
 
+// Says that this is what was read from the path that the plan lists for a part at this level.
+spec fn comes_from(found: Playlist, playlists: Playlists, level: Str, folders: Folders) -> Bool {
+  any read_playlist(path, _, output) returned contents {
+    identical(contents, found)
+      and output == folders.output
+      and playlists.path_for(level) is some(listed)
+      and is_path_of(path, listed, folders.plan)
+  }
+}
+
+// The plan's relative paths start from its folder.
+spec fn is_path_of(path: [u8], listed: [u8], folder: [u8]) -> Bool {
+  if listed.first() == '/' or folder == "." {
+    path == listed
+  } else {
+    path == folder + "/" + listed
+  }
+}
+
+spec fn is_as_listed(level: Level, level_index: Int, listed: Plan, folders: Folders) -> Bool {
+  listed.levels.get(level_index) is some(name)
+    and level.name == name
+    and level.pieces.size == listed.pieces.size
+    and level.breaks.size == listed.breaks.size
+    and (every at, piece in level.pieces { comes_from(piece, listed.pieces[at], name, folders) })
+    and every at, inserted in level.breaks {
+      comes_from(inserted, listed.breaks[at].playlists, name, folders)
+    }
+}
+
 // Fails unless every part can be read at every level.
 pub fn read_levels(listed: Plan, folders: Folders) -> List<Level> {
   // No level and no part is ever skipped.
@@ -38,9 +68,19 @@ pub fn read_levels(listed: Plan, folders: Folders) -> List<Level> {
     every level in result { join.is_labeled(level) }
   }
 
+  // Each is in its own place, and comes from the file that the plan lists for it.
+  claim if succeeds {
+    every at, level in result { is_as_listed(level, at, listed, folders) }
+  }
+
   break_playlists = listed.breaks.map(entry => entry.playlists)
   var levels = List<Level>(), problems = List<Text>()
-  for name in listed.levels {
+  for done, name in listed.levels {
+    invariant levels.size == done
+    invariant if problems.is_empty() {
+      every at, level in levels { is_as_listed(level, at, listed, folders) }
+    }
+
     pieces = read_parts(listed.pieces, number => :piece(number), name, folders, edit problems)
     breaks = read_parts(break_playlists, number => :ad_break(number), name, folders, edit problems)
     levels.push(Level { name, pieces, breaks })
@@ -60,7 +100,10 @@ fn read_parts(
   claim result.size <= listed.size
   claim problems.size == (old problems).size + listed.size - result.size
   claim if result.size == listed.size {
-    every at, found in result { playlist.is_labeled(found.segments, part_of(at + 1)) }
+    every at, found in result {
+      playlist.is_labeled(found.segments, part_of(at + 1))
+        and comes_from(found, listed[at], level, folders)
+    }
   }
 
   var parts = List<Playlist>()
@@ -75,6 +118,10 @@ fn read_parts(
 }
 
 fn read_part(playlists: Playlists, part: Part, level: Str, folders: Folders) -> Playlist {
+  claim if succeeds {
+    playlist.is_labeled(result.segments, part) and comes_from(result, playlists, level, folders)
+  }
+
   label = "{part} at {level}"
   listed = playlists.path_for(level)
     else fail BadPart { problem: "{label}: the plan has no playlist for it" }
@@ -100,6 +147,15 @@ fn read_part(playlists: Playlists, part: Part, level: Str, folders: Folders) -> 
 // Whoever runs the command wrote the plan, so it may name a playlist anywhere, as an argument
 // could.
 fn read_playlist(path: Str, part: Part, output: Str) -> Playlist {
+  // The result is the text of the file at `path`, as the reader takes it.
+  claim if succeeds {
+    any io.read_text(file, _) returned text {
+      file == system.any_path(path) and any reader.parse(source, _, _) returned parsed {
+        source == text and identical(parsed, result)
+      }
+    }
+  }
+
   file = system.any_path(path)
   text = io.read_text(file)
   if io.is_within(file, system.any_path(output)) { fail InOutputFolder {} }
