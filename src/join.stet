@@ -1,8 +1,8 @@
 // Joins the pieces and breaks of every level, or refuses to if the result wouldn't play correctly.
-part join_terms
+part join_terms, join_timelines
 
-import ./boundaries { Boundary, Cut }
-import ./playlist { Header, Part, Playlist, Segment }
+import ./boundaries { Boundary, Cut, stage_at }
+import ./playlist { Header, Part, Playlist, Segment, Timeline, timelines_in }
 import ./seconds { Seconds, Time, max_seconds }
 import ./splice { Insert }
 import ./writer
@@ -90,10 +90,32 @@ pub fn join(levels: [Level], break_times: [Time], tolerance: Time) -> Joined {
 
   claim if succeeds { is_in_order(result.placements) }
 
-  for level in levels {
+  // All levels pass through the same timelines in the same order.
+  claim if succeeds {
+    every level in result.levels {
+      timelines_in(level.playlist.segments) == timelines_in(result.levels[0].playlist.segments)
+    }
+  }
+
+  for at, level in levels {
+    invariant every checked in levels[..at] {
+      are_alike(checked.pieces, levels[0].pieces) and are_alike(checked.breaks, levels[0].breaks)
+    }
+
     check_length(level)
     check_timelines(level.pieces, levels[0].pieces, level.name, levels[0].name)
     check_timelines(level.breaks, levels[0].breaks, level.name, levels[0].name)
+    prove every k, piece in level.pieces {
+      have_same_timelines(piece.segments, levels[0].pieces[k].segments)
+    } by {
+      jobs_match(piece, levels[0].pieces[k], :piece(k + 1))
+    }
+
+    prove every k, inserted in level.breaks {
+      have_same_timelines(inserted.segments, levels[0].breaks[k].segments)
+    } by {
+      jobs_match(inserted, levels[0].breaks[k], :ad_break(k + 1))
+    }
   }
 
   programs = levels.map(level => splice.concatenate(level.pieces))
@@ -124,6 +146,12 @@ pub fn join(levels: [Level], break_times: [Time], tolerance: Time) -> Joined {
 
   var joined = List<JoinedLevel>()
   for at, level in levels { joined.push(join_level(level, at, programs[at], placements)) }
+  prove every i in 0..levels.size {
+    have_same_timelines(joined[i].playlist.segments, joined[0].playlist.segments)
+  } by {
+    joins_match(levels, i, 0, placements, tolerance)
+  }
+
   Joined { levels: joined, placements }
 }
 

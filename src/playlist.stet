@@ -47,6 +47,12 @@ pub data Segment {
 
 // The timelines that these segments pass through, in order.
 pub spec fn timelines_in(segments: [Segment]) -> [Timeline] {
+  claim (result.size == 0) == (segments.size == 0)
+  claim if segments.size > 0 {
+    result[0] == segments[0].timeline
+      and result[result.size - 1] == segments[segments.size - 1].timeline
+  }
+
   last = segments.last() else return []
   before = timelines_in(segments[..segments.size - 1])
   if is_inside_timeline(segments, segments.size - 1) { before } else { before + [last.timeline] }

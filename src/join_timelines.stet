@@ -1,0 +1,226 @@
+// The proof that all levels of a join pass through the same timelines. Nothing here runs.
+part of join
+
+spec fn have_same_timelines(a: [Segment], b: [Segment]) -> Bool {
+  timelines_in(a) == timelines_in(b)
+}
+
+spec fn are_alike(a: [Playlist], b: [Playlist]) -> Bool {
+  a.size == b.size and every at in 0..a.size { have_same_timelines(a[at].segments, b[at].segments) }
+}
+
+// A timeline that runs across the seam is listed once.
+spec fn chained(a: [Timeline], b: [Timeline]) -> [Timeline] {
+  if a.size > 0 and b.size > 0 and a[a.size - 1] == b[0] { a + b[1..] } else { a + b }
+}
+
+proof fn timelines_of_both(a: [Segment], b: [Segment]) {
+  claim timelines_in(a + b) == chained(timelines_in(a), timelines_in(b))
+
+  if b.size > 0 {
+    timelines_of_both(a, b[..b.size - 1])
+    prove identical((a + b)[..a.size + b.size - 1], a + b[..b.size - 1])
+  }
+}
+
+proof fn timelines_of_job(segments: [Segment], part: Part) {
+  require playlist.is_labeled(segments, part)
+  claim timelines_in(segments).size
+    == if segments.size == 0 { 0 } else { segments[segments.size - 1].timeline.index + 1 }
+  claim every at, timeline in timelines_in(segments) {
+    timeline.part == part and timeline.index == at
+  }
+
+  if segments.size > 0 { timelines_of_job(segments[..segments.size - 1], part) }
+}
+
+proof fn jobs_match(a: Playlist, b: Playlist, part: Part) {
+  require playlist.is_labeled(a.segments, part), playlist.is_labeled(b.segments, part)
+  require a.segments[a.segments.size - 1].timeline.index
+    == b.segments[b.segments.size - 1].timeline.index
+  claim have_same_timelines(a.segments, b.segments)
+
+  timelines_of_job(a.segments, part)
+  timelines_of_job(b.segments, part)
+}
+
+proof fn programs_match(a: [Playlist], b: [Playlist]) {
+  require are_alike(a, b)
+  claim have_same_timelines(
+    a.flat_map(piece => piece.segments),
+    b.flat_map(piece => piece.segments),
+  )
+
+  if a.size > 0 {
+    last = a.size - 1
+    programs_match(a[..last], b[..last])
+    timelines_of_both(a[..last].flat_map(piece => piece.segments), a[last].segments)
+    timelines_of_both(b[..last].flat_map(piece => piece.segments), b[last].segments)
+  }
+}
+
+// The stages at the ends of a stretch of the program say which timelines it passes through.
+proof fn timelines_of_stretch(program: [Segment], start: Int, end: Int) {
+  require 0 <= start < end <= program.size
+  claim 0
+    <= stage_at(program, start) / 2
+    <= (stage_at(program, end) + 1) / 2
+    <= timelines_in(program).size
+  claim timelines_in(program[start..end])
+    == timelines_in(program)[stage_at(program, start) / 2..(stage_at(program, end) + 1) / 2]
+
+  timelines_of_both(program[..end], program[end..])
+  timelines_of_both(program[..start], program[start..end])
+  prove identical(program[..end] + program[end..], program)
+  prove identical(program[..start] + program[start..end], program[..end])
+}
+
+// Only a program's start has the first stage, and only its end has the last.
+proof fn stage_shows_edges(program: [Segment], n: Int) {
+  require 0 <= n <= program.size
+  claim (n == 0) == (stage_at(program, n) == 0)
+  claim (n == program.size) == (stage_at(program, n) == 2 * timelines_in(program).size)
+
+  timelines_of_both(program[..n], program[n..])
+  prove identical(program[..n] + program[n..], program)
+}
+
+spec fn are_same_stage(a: [Segment], b: [Segment], in_a: Int, in_b: Int) -> Bool {
+  0 <= in_a <= a.size and 0 <= in_b <= b.size and stage_at(a, in_a) == stage_at(b, in_b)
+}
+
+proof fn stretches_match(
+  a: [Segment],
+  b: [Segment],
+  start_a: Int,
+  start_b: Int,
+  end_a: Int,
+  end_b: Int,
+) {
+  require have_same_timelines(a, b),
+    are_same_stage(a, b, start_a, start_b),
+    are_same_stage(a, b, end_a, end_b)
+  require (start_a == end_a and start_b == end_b) or (start_a < end_a and start_b < end_b)
+  claim have_same_timelines(a[start_a..end_a], b[start_b..end_b])
+
+  if start_a < end_a {
+    timelines_of_stretch(a, start_a, end_a)
+    timelines_of_stretch(b, start_b, end_b)
+  }
+}
+
+// Says that levels i and j take each cut at the same stage, and that both or neither have some of
+// the program between it and the given ends.
+spec fn cut_alike(
+  levels: [Level],
+  i: Int,
+  j: Int,
+  placement: Placement,
+  end_i: Int,
+  end_j: Int,
+) -> Bool {
+  require 0 <= i < levels.size, 0 <= j < levels.size
+
+  cut = placement.cut else return true
+  cut.size == levels.size
+    and are_same_stage(program_of(levels[i]), program_of(levels[j]), cut[i], cut[j])
+    and ((cut[i] == end_i and cut[j] == end_j) or (cut[i] < end_i and cut[j] < end_j))
+}
+
+spec fn joined_up_to(levels: [Level], i: Int, placements: [Placement], end: Int) -> [Segment] {
+  require 0 <= i < levels.size, 0 <= end <= program_of(levels[i]).size
+
+  splice.spliced(program_of(levels[i])[..end], inserts_for(levels[i], i, placements))
+}
+
+proof fn joins_match_up_to(
+  levels: [Level],
+  i: Int,
+  j: Int,
+  placements: [Placement],
+  end_i: Int,
+  end_j: Int,
+) {
+  require 0 <= i < levels.size, 0 <= j < levels.size
+  require have_same_timelines(program_of(levels[i]), program_of(levels[j]))
+  require are_alike(levels[i].breaks, levels[j].breaks)
+  require are_same_stage(program_of(levels[i]), program_of(levels[j]), end_i, end_j)
+  require is_in_order(placements)
+  require every placement in placements { cut_alike(levels, i, j, placement, end_i, end_j) }
+  claim have_same_timelines(
+    joined_up_to(levels, i, placements, end_i),
+    joined_up_to(levels, j, placements, end_j),
+  )
+  decreases placements.size
+
+  (a, b) = (program_of(levels[i]), program_of(levels[j]))
+  if placements.last() is some(last) {
+    earlier = placements[..placements.size - 1]
+    if last.cut is some(cut) and last.index < levels[i].breaks.size {
+      joins_match_up_to(levels, i, j, earlier, cut[i], cut[j])
+      stretches_match(a, b, cut[i], cut[j], end_i, end_j)
+      last_break_chains(levels, i, placements, end_i, cut[i])
+      last_break_chains(levels, j, placements, end_j, cut[j])
+    } else {
+      joins_match_up_to(levels, i, j, earlier, end_i, end_j)
+    }
+  } else {
+    stage_shows_edges(a, end_i)
+    stage_shows_edges(b, end_j)
+    stretches_match(a, b, 0, 0, end_i, end_j)
+  }
+}
+
+proof fn last_break_chains(
+  levels: [Level],
+  i: Int,
+  placements: [Placement],
+  end: Int,
+  position: Int,
+) {
+  require 0 <= i < levels.size,
+    0 <= position <= end <= program_of(levels[i]).size,
+    placements.size > 0
+  require placements[placements.size - 1].cut is some(cut) and i < cut.size and cut[i] == position
+  require placements[placements.size - 1].index < levels[i].breaks.size
+  claim timelines_in(joined_up_to(levels, i, placements, end)) == chained(
+    chained(
+      timelines_in(joined_up_to(levels, i, placements[..placements.size - 1], position)),
+      timelines_in(levels[i].breaks[placements[placements.size - 1].index].segments),
+    ),
+    timelines_in(program_of(levels[i])[position..end]),
+  )
+
+  before = joined_up_to(levels, i, placements[..placements.size - 1], position)
+  inserted = levels[i].breaks[placements[placements.size - 1].index].segments
+  rest = program_of(levels[i])[position..end]
+  prove identical(joined_up_to(levels, i, placements, end), before + inserted + rest)
+  timelines_of_both(before, inserted)
+  timelines_of_both(before + inserted, rest)
+}
+
+proof fn joins_match(levels: [Level], i: Int, j: Int, placements: [Placement], tolerance: Time) {
+  require 0 <= i < levels.size, 0 <= j < levels.size
+  require are_alike(levels[i].pieces, levels[j].pieces),
+    are_alike(levels[i].breaks, levels[j].breaks)
+  require is_in_order(placements)
+  require every placement in placements {
+    if placement.cut is some(cut) { can_break(levels, cut, placement.wanted, tolerance) }
+  }
+
+  claim have_same_timelines(
+    splice.spliced(program_of(levels[i]), inserts_for(levels[i], i, placements)),
+    splice.spliced(program_of(levels[j]), inserts_for(levels[j], j, placements)),
+  )
+
+  (a, b) = (program_of(levels[i]), program_of(levels[j]))
+  programs_match(levels[i].pieces, levels[j].pieces)
+  prove every placement in placements { cut_alike(levels, i, j, placement, a.size, b.size) } by {
+    if placement.cut is some(cut) {
+      stage_shows_edges(a, cut[i])
+      stage_shows_edges(b, cut[j])
+    }
+  }
+
+  joins_match_up_to(levels, i, j, placements, a.size, b.size)
+}
