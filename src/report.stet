@@ -5,8 +5,23 @@ import ./playlist { Part, Segment }
 import ./seconds { Seconds, Time }
 import ./writer
 
+// What a row is about.
+type Subject = part(Part) | total | change(from: Part, to: Part) | place(Part, wanted: Time)
+
+fn Subject.label(self) -> Text {
+  match self {
+    :part(part) => "{part}"
+    :total => "total"
+    :change(from, to) => if from == to { "within {to}" } else { "{from} to {to}" }
+    :place(part, wanted) => "{part} at {seconds.show(wanted)}"
+  }
+}
+
+// One level's lengths or moments.
+type Column = List<(Subject, Seconds)>
+
 // One length or moment, with its value at each level.
-data Row { label: Text, times: List<Seconds>, verdict: Verdict }
+data Row { subject: Subject, times: List<Seconds>, verdict: Verdict }
 
 table Verdict | text: Str {
   ok          | "ok"
@@ -33,8 +48,11 @@ pub fn Report.new(joined: Joined, tolerance: Time) -> Report {
   Report {
     levels: joined.levels.map(level => level.name),
     tolerance,
-    durations: compare(joined, tolerance, durations_of),
-    changes: compare(joined, tolerance, changes_in),
+    durations: compare(
+      joined.levels.map(level => durations_of(level.playlist.segments)),
+      tolerance,
+    ),
+    changes: compare(joined.levels.map(level => changes_in(level.playlist.segments)), tolerance),
     breaks: joined.placements.map(break_row),
     notes: notes_on(joined),
   }
@@ -50,48 +68,36 @@ fn verdict_on(times: [Seconds], tolerance: Time) -> Verdict {
   if seconds.spread(times) > tolerance { :mismatch } else { :ok }
 }
 
-fn compare(
-  joined: Joined,
-  tolerance: Time,
-  measure: fn([Segment]) -> List<(Text, Seconds)>,
-) -> List<Row> {
-  columns = joined.levels.map(level => measure(level.playlist.segments))
-  labels = columns[0].map(((label, _)) => label)
-  if columns.any(column => column.map(((label, _)) => label) != labels) {
+fn compare(columns: [Column], tolerance: Time) -> List<Row> {
+  subjects = columns[0].map(((subject, _)) => subject)
+  if columns.any(column => column.map(((subject, _)) => subject) != subjects) {
     panic("the join gives every level the same timelines")
   }
 
-  List.filled_by(labels.size, at => {
+  List.filled_by(subjects.size, at => {
     times = columns.map(column => column[at].1)
-    Row { label: labels[at], times, verdict: verdict_on(times, tolerance) }
+    Row { subject: subjects[at], times, verdict: verdict_on(times, tolerance) }
   })
 }
 
-fn durations_of(segments: [Segment]) -> List<(Text, Seconds)> {
+fn durations_of(segments: [Segment]) -> Column {
   var by_part = Map<Part, Seconds>()
   for segment in segments {
     by_part.get_or_insert(segment.timeline.part, 0) += segment.duration
   }
 
-  var durations = by_part.map((part, duration) => ("{part}", duration))
-  durations.push(("total", segments.sum(segment => Seconds(segment.duration))))
+  var durations = by_part.map((part, duration) => (Subject.part(part), duration))
+  durations.push((:total, segments.sum(segment => Seconds(segment.duration))))
   durations
 }
 
 // Differences that are each within the tolerance can add up, which only these times show.
-fn changes_in(segments: [Segment]) -> List<(Text, Seconds)> {
-  var changes = List<(Text, Seconds)>(), time: Seconds = 0
+fn changes_in(segments: [Segment]) -> Column {
+  var changes = Column(), time: Seconds = 0
   for at in 1..segments.size {
     time += segments[at - 1].duration
     (before, after) = (segments[at - 1].timeline, segments[at].timeline)
-    if before == after { continue }
-    label = if before.part == after.part {
-      "within {after.part}"
-    } else {
-      "{before.part} to {after.part}"
-    }
-
-    changes.push((label, time))
+    if before != after { changes.push((:change(before.part, after.part), time)) }
   }
 
   changes
@@ -99,7 +105,7 @@ fn changes_in(segments: [Segment]) -> List<(Text, Seconds)> {
 
 fn break_row(placement: Placement) -> Row {
   Row {
-    label: "break {placement.index + 1} at {seconds.show(placement.wanted)}",
+    subject: :place(:ad_break(placement.index + 1), placement.wanted),
     times: placement.times,
     verdict: if placement.cut is none { :left_out } else { :inserted },
   }
@@ -170,7 +176,7 @@ fn Report.section(self, title: Str, rows: [Row]) -> Text {
   for row in rows {
     numbers =
       (row.times + [seconds.spread(row.times)]).map(time => seconds.show_fixed(time, places))
-    cells.push([row.label] + numbers + [Text(row.verdict.text)])
+    cells.push([row.subject.label()] + numbers + [Text(row.verdict.text)])
   }
 
   alignments = [unicode.Align.left] + List.filled(@levels.size + 1, unicode.Align.right)
