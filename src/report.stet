@@ -1,4 +1,6 @@
 // Compares the joined levels: how long each part lasts, and when each timeline begins.
+part report_terms
+
 import unicode
 import ./join { Joined, Placement }
 import ./playlist { Part, Segment }
@@ -45,14 +47,19 @@ pub const signature = "Report by stitch\n"
 const durations_title = "Duration"
 
 pub fn Report.new(joined: Joined, tolerance: Time) -> Report {
+  claim are_true(result.durations, result.changes, joined, tolerance)
+
+  // No difference beyond the tolerance goes unreported, and nor does a break that's left out.
+  claim result.is_clean() == is_flawless(joined, tolerance)
+
+  durations = compare(joined.levels.map(level => durations_of(level.playlist.segments)), tolerance)
+  changes = compare(joined.levels.map(level => changes_in(level.playlist.segments)), tolerance)
+  proof verdicts_are_exact(durations, changes, joined, tolerance)
   Report {
     levels: joined.levels.map(level => level.name),
     tolerance,
-    durations: compare(
-      joined.levels.map(level => durations_of(level.playlist.segments)),
-      tolerance,
-    ),
-    changes: compare(joined.levels.map(level => changes_in(level.playlist.segments)), tolerance),
+    durations,
+    changes,
     breaks: joined.placements.map(break_row),
     notes: notes_on(joined),
   }
@@ -69,6 +76,12 @@ fn verdict_on(times: [Seconds], tolerance: Time) -> Verdict {
 }
 
 fn compare(columns: [Column], tolerance: Time) -> List<Row> {
+  claim every row in result { row.times.size == columns.size and is_judged(row, tolerance) }
+  claim every i, column in columns {
+    column.size == result.size
+      and every at, row in result { row.subject == column[at].0 and row.times[i] == column[at].1 }
+  }
+
   subjects = columns[0].map(((subject, _)) => subject)
   if columns.any(column => column.map(((subject, _)) => subject) != subjects) {
     panic("the join gives every level the same timelines")
@@ -81,8 +94,20 @@ fn compare(columns: [Column], tolerance: Time) -> List<Row> {
 }
 
 fn durations_of(segments: [Segment]) -> Column {
+  claim every entry in result { is_length(segments, entry.0, entry.1) }
+  claim any entry in result { entry.0 is :total }
+  claim every segment in segments {
+    any entry in result { entry.0 == :part(segment.timeline.part) }
+  }
+
   var by_part = Map<Part, Seconds>()
-  for segment in segments {
+  for at, segment in segments {
+    invariant every part: Part {
+      (by_part.get(part) else 0).units == length_of(segments[..at], part)
+    }
+
+    invariant every done in segments[..at] { by_part.has(done.timeline.part) }
+
     by_part.get_or_insert(segment.timeline.part, 0) += segment.duration
   }
 
@@ -93,8 +118,17 @@ fn durations_of(segments: [Segment]) -> Column {
 
 // Differences that are each within the tolerance can add up, which only these times show.
 fn changes_in(segments: [Segment]) -> Column {
+  claim result.size == change_times(segments).size
+  claim every at, entry in result { entry.1.units == change_times(segments)[at] }
+
   var changes = Column(), time: Seconds = 0
   for at in 1..segments.size {
+    invariant at <= segments.size or changes.size == 0
+    invariant if at <= segments.size {
+      time.units == total_length(segments[..at - 1])
+        and changes.map(entry => entry.1.units) == change_times(segments[..at])
+    }
+
     time += segments[at - 1].duration
     (before, after) = (segments[at - 1].timeline, segments[at].timeline)
     if before != after { changes.push((:change(before.part, after.part), time)) }
@@ -132,7 +166,11 @@ fn Report.count(self, verdict: Verdict) -> Int {
   (@durations + @changes + @breaks).count(row => row.verdict == verdict)
 }
 
-pub fn Report.is_clean(self) -> Bool { @count(:mismatch) == 0 and @count(:left_out) == 0 }
+pub fn Report.is_clean(self) -> Bool {
+  claim result == (has_no_flaw(@durations) and has_no_flaw(@changes) and has_no_flaw(@breaks))
+
+  @count(:mismatch) == 0 and @count(:left_out) == 0
+}
 
 pub fn Report.summary(self) -> Text {
   var out = "{@levels.size.with_noun("level", "levels")} joined, "
