@@ -23,7 +23,43 @@ const exit_not_saved = 3
 claim before output.save(_, _, _) { input.read_levels returned _ and join.join returned _ }
 claim never uses files except [files.read, output.save]
 
+// The other modules' claims are about their arguments. These say that each gets the plan's own
+// times and tolerance, and what the step before it returned.
+claim before input.read_levels(listed, _) {
+  last input.read_plan returned plan and identical(listed, plan)
+}
+
+claim before join.join(levels, break_times, tolerance) {
+  last input.read_plan returned plan
+    and last input.read_levels returned as_read
+    and identical(levels, as_read[..])
+    and break_times == plan.breaks.map(entry => entry.at)
+    and tolerance == plan.tolerance
+}
+
+claim before Report.new(compared, tolerance) {
+  last input.read_plan returned plan
+    and last join.join returned joined
+    and identical(compared, joined)
+    and tolerance == plan.tolerance
+}
+
+claim before output.save(_, playlists, report_text) {
+  last join.join returned joined
+    and last Report.new returned findings
+    and identical(playlists, write_levels(joined)[..])
+    and report_text == findings.text()
+}
+
 fn run(options: Options) -> u8 {
+  // The exit code is 0 exactly when every break went in and the levels match.
+  claim if succeeds {
+    last input.read_plan returned plan
+      and last join.join returned joined
+      and output.save returned _
+      and result == if report.is_flawless(joined, plan.tolerance) { 0 } else { 1 }
+  }
+
   plan = input.read_plan(options.plan.path())
   folders = input.Folders {
     plan: "{options.plan.setting().parent_folder()}",
@@ -42,6 +78,13 @@ fn run(options: Options) -> u8 {
 }
 
 fn write_levels(joined: Joined) -> List<output.Playlist> {
+  // Each level's file is written from that level's own segments.
+  claim result.size == joined.levels.size and every at, level in joined.levels {
+    result[at].level == level.name
+      and result[at].text
+        == writer.write(level.playlist.header, joined.target_duration(), level.playlist.segments)
+  }
+
   target_duration = joined.target_duration()
   joined.levels.map(level => output.Playlist {
     level: level.name,
