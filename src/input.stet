@@ -16,6 +16,9 @@ data InOutputFolder {}
 fn unusable(problem: Str) -> Unusable { Unusable { problems: [problem] } }
 
 pub fn read_plan(file: Path) -> Plan {
+  claim never uses files except [io.read]
+  claim before io.read(opened, _) { opened == file }
+
   source = io.read(file) catch e { fail unusable(e.unquoted()) }
   plan.parse(source) catch e { fail unusable("{file.display()}: {e.message}") }
 }
@@ -29,17 +32,18 @@ spec fn comes_from(found: Playlist, playlists: Playlists, level: Str, folders: F
   any read_playlist(path, _, output) returned contents {
     identical(contents, found)
       and output == folders.output
-      and playlists.path_for(level) is some(listed)
-      and is_path_of(path, listed, folders.plan)
+      and names_path(playlists, level, folders, path)
   }
 }
 
-// The plan's relative paths start from its folder.
-spec fn is_path_of(path: [u8], listed: [u8], folder: [u8]) -> Bool {
-  if listed.first() == '/' or folder == "." {
+// Says that the plan lists this path for a part at this level. A relative one starts from its
+// folder.
+spec fn names_path(playlists: Playlists, level: Str, folders: Folders, path: [u8]) -> Bool {
+  listed = playlists.path_for(level) else return false
+  if listed.bytes.first() == '/' or folders.plan == "." {
     path == listed
   } else {
-    path == folder + "/" + listed
+    path == folders.plan + "/" + listed
   }
 }
 
@@ -71,6 +75,14 @@ pub fn read_levels(listed: Plan, folders: Folders) -> List<Level> {
   // Each is in its own place, and comes from the file that the plan lists for it.
   claim if succeeds {
     every at, level in result { is_as_listed(level, at, listed, folders) }
+  }
+
+  // It opens nothing but the playlists that the plan lists.
+  claim before read_playlist(path, _, _) {
+    any name in listed.levels {
+      (any playlists in listed.pieces { names_path(playlists, name, folders, path) })
+        or any entry in listed.breaks { names_path(entry.playlists, name, folders, path) }
+    }
   }
 
   break_playlists = listed.breaks.map(entry => entry.playlists)
@@ -147,6 +159,9 @@ fn read_part(playlists: Playlists, part: Part, level: Str, folders: Folders) -> 
 // Whoever runs the command wrote the plan, so it may name a playlist anywhere, as an argument
 // could.
 fn read_playlist(path: Str, part: Part, output: Str) -> Playlist {
+  claim never uses files except [io.read_text, io.is_within, io.real_path]
+  claim before io.read_text(file, _) { file == system.any_path(path) }
+
   // The result is the text of the file at `path`, as the reader takes it.
   claim if succeeds {
     any io.read_text(file, _) returned text {

@@ -23,6 +23,10 @@ const exit_not_saved = 3
 claim before output.save(_, _, _) { input.read_levels returned _ and join.join returned _ }
 claim never uses files except [files.read, output.save]
 
+// No media is opened: these are the only ways to a file, and the two that read inputs have claims.
+claim never uses files except [input.read_plan, input.read_playlist, output.locate, output.save]
+claim never uses input.read_playlist except [input.read_levels]
+
 // The other modules' claims are about their arguments. These say that each gets the plan's own
 // times and tolerance, and what the step before it returned.
 claim before input.read_levels(listed, _) {

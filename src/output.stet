@@ -15,6 +15,8 @@ pub data NotSaved { message: Text }
 
 // Returns the absolute path that the folder will have, though it may not exist yet.
 pub fn locate(folder: cli.File) -> Text {
+  claim never uses files except [io.real_path, io.is_within]
+
   name = folder.path().name()
     else fail NotSaved { message: "{folder.text()}: name a folder for the output alone" }
 
@@ -29,6 +31,9 @@ pub fn locate(folder: cli.File) -> Text {
 
 // Replaces the folder only if it's empty or holds an earlier run's output.
 pub fn save(folder: Path, playlists: [Playlist], report_text: Str) {
+  // That the check is right, and that the folder is left alone if it fails, is only tested.
+  claim if succeeds { check_replaceable(folder) returned _ }
+
   options = system.TreeOptions {
     max_total_bytes: system.no_limit,
     mode: 0o666,
