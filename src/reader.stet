@@ -59,12 +59,19 @@ type Reader {
 pub fn parse(text: Str, part: Part, folder: Str) -> Playlist {
   claim if succeeds { playlist.is_labeled(result.segments, part) }
 
+  // Every line that's a URI becomes one segment, in order.
+  claim if succeeds {
+    has_uris(result.segments, uris_in(text.trim_prefix("\u{feff}").lines()[1..]), folder)
+  }
+
   lines = text.trim_prefix("\u{feff}").lines()
   if lines.first()?.trim() != "#EXTM3U" { fail Invalid { line: none, problem: :not_a_playlist } }
 
   var reader = Reader { folder, timeline: Timeline { part, index: 0 } }
   for index in 1..lines.size {
     invariant reader.is_labeled(part)
+    invariant reader.folder == folder
+      and has_uris(reader.segments, uris_in(lines[1..index]), folder)
 
     reader.read_line(lines[index].trim()) catch problem {
       fail Invalid { line: index + 1, problem }
@@ -72,6 +79,16 @@ pub fn parse(text: Str, part: Part, folder: Str) -> Playlist {
   }
 
   reader.finish() catch problem { fail Invalid { line: none, problem } }
+}
+
+// RFC 8216, section 4.1: a line is a URI unless it's blank or begins with #.
+spec fn uris_in(lines: [Str]) -> [Str] {
+  lines.filter(line => line.trim().size > 0 and line.trim()[0] != '#')
+}
+
+spec fn has_uris(segments: [Segment], lines: [Str], folder: Str) -> Bool {
+  segments.size == lines.size
+    and every at, segment in segments { segment.uri == uris.rebase(lines[at].trim(), folder) }
 }
 
 spec fn Reader.is_labeled(self, part: Part) -> Bool {
@@ -89,7 +106,9 @@ fn Reader.read_line(edit self, line: Str) {
 }
 
 fn Reader.read_tag(edit self, line: Str) {
-  claim identical(@segments, old @segments) and @timeline == old @timeline
+  claim identical(@segments, old @segments)
+    and @timeline == old @timeline
+    and @folder == old @folder
 
   (name, rest) = line.cut(':')
   value = rest else ""
@@ -183,7 +202,12 @@ fn parse_range(value: Str) -> (u64, u64?)? {
 
 fn Reader.add_segment(edit self, uri: Str) {
   claim if succeeds and (old self).is_labeled(@timeline.part) { @is_labeled(@timeline.part) }
-  claim @timeline.part == old @timeline.part
+  claim @timeline.part == old @timeline.part and @folder == old @folder
+  claim if succeeds {
+    @segments.size == (old @segments).size + 1
+      and identical(@segments[..@segments.size - 1], (old @segments)[..])
+      and @segments[@segments.size - 1].uri == uri
+  }
 
   Pending { info, range, date, is_discontinuity, tags } = replace(edit @pending, Pending {})
   (text, duration) = info else fail Problem.no_duration
