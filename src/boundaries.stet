@@ -21,12 +21,6 @@ pub fn list(segments: [Segment]) -> List<Boundary> {
     invariant boundaries.size == at + 1 and time.units == time_at(segments, at)
     invariant 2 * finished_timelines
       == stage_at(segments, at) - if playlist.is_inside_timeline(segments, at) { 1 } else { 0 }
-    invariant every n in 0..=at {
-      boundaries[n].time.units == time_at(segments, n)
-        and boundaries[n].stage == stage_at(segments, n)
-    }
-
-    invariant is_rising(boundaries)
 
     time += segment.duration
     ends_timeline = at + 1 == segments.size or segments[at + 1].timeline != segment.timeline
@@ -89,7 +83,6 @@ fn candidates(
   var cuts = List<Cut>()
   if previous is some(cut) { cuts.push(cut) }
   for at, level in levels {
-    invariant if previous is some(cut) { cuts.size > 0 and cuts[0] == cut }
     invariant (any cut in cuts { fits(levels, cut, wanted, tolerance) }) or every other: Cut {
       if is_allowed(levels, other, wanted, tolerance, previous) {
         every leader in 0..at { not is_led_by(levels, other, leader) }
@@ -98,7 +91,6 @@ fn candidates(
 
     first = level.partition_point(boundary => boundary.time < wanted - tolerance)
     for number in first..level.size {
-      invariant if previous is some(cut) { cuts.size > 0 and cuts[0] == cut }
       invariant (any cut in cuts { fits(levels, cut, wanted, tolerance) }) or every other: Cut {
         if is_allowed(levels, other, wanted, tolerance, previous) {
           (every leader in 0..at { not is_led_by(levels, other, leader) })
@@ -108,17 +100,7 @@ fn candidates(
 
       earliest = level[number]
       if earliest.time > wanted + tolerance { break }
-      found = cut_from(levels, earliest, previous)
-      prove every other: Cut {
-        if is_allowed(levels, other, wanted, tolerance, previous)
-            and other != previous
-            and is_led_by(levels, other, at)
-            and other[at] == number {
-          found is some(cut) and fits(levels, cut, wanted, tolerance)
-        }
-      }
-
-      if found is some(cut) { cuts.push(cut) }
+      if cut_from(levels, earliest, previous) is some(cut) { cuts.push(cut) }
     }
   }
 

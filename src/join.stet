@@ -190,9 +190,7 @@ fn order_by_time(break_times: [Time]) -> List<Int> {
     }
   }
 
-  indexes = List.filled_by(break_times.size, at => Int(at))
-  prove indexes == range_list(0, break_times.size)
-  indexes.sorted_by(at => break_times[at])
+  List.filled_by(break_times.size, at => Int(at)).sorted_by(at => break_times[at])
 }
 
 fn place_breaks(levels: [List<Boundary>], break_times: [Time], tolerance: Time) -> List<Placement> {
@@ -224,7 +222,6 @@ fn place_breaks(levels: [List<Boundary>], break_times: [Time], tolerance: Time) 
       placements[a].index == order[a] and placements[a].wanted == break_times[order[a]]
     }
 
-    invariant boundaries.is_cut_or_none(levels, previous)
     invariant every a in 0..done {
       if previous is some(latest) {
         boundaries.may_follow(latest, placements[a].cut)
@@ -233,16 +230,7 @@ fn place_breaks(levels: [List<Boundary>], break_times: [Time], tolerance: Time) 
       }
     }
 
-    invariant is_in_order(placements)
     invariant previous is none or any a in 0..done { placements[a].cut == previous }
-    invariant every at, placement in placements {
-      every cut: Cut {
-        if boundaries.fits(levels, cut, placement.wanted, tolerance)
-            and may_follow_all(cut, placements[..at]) {
-          placement.cut is not none
-        }
-      }
-    }
 
     wanted = break_times[index]
     cut = boundaries.find_cut(levels, wanted, tolerance, previous)

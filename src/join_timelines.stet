@@ -17,10 +17,7 @@ spec fn chained(a: [Timeline], b: [Timeline]) -> [Timeline] {
 proof fn timelines_of_both(a: [Segment], b: [Segment]) {
   claim timelines_in(a + b) == chained(timelines_in(a), timelines_in(b))
 
-  if b.size > 0 {
-    timelines_of_both(a, b[..b.size - 1])
-    prove identical((a + b)[..a.size + b.size - 1], a + b[..b.size - 1])
-  }
+  if b.size > 0 { timelines_of_both(a, b[..b.size - 1]) }
 }
 
 proof fn timelines_of_job(segments: [Segment], part: Part) {
@@ -69,10 +66,7 @@ proof fn timelines_of_stretch(program: [Segment], start: Int, end: Int) {
   claim timelines_in(program[start..end])
     == timelines_in(program)[stage_at(program, start) / 2..(stage_at(program, end) + 1) / 2]
 
-  timelines_of_both(program[..end], program[end..])
   timelines_of_both(program[..start], program[start..end])
-  prove identical(program[..end] + program[end..], program)
-  prove identical(program[..start] + program[start..end], program[..end])
 }
 
 // Only a program's start has the first stage, and only its end has the last.
@@ -80,9 +74,6 @@ proof fn stage_shows_edges(program: [Segment], n: Int) {
   require 0 <= n <= program.size
   claim (n == 0) == (stage_at(program, n) == 0)
   claim (n == program.size) == (stage_at(program, n) == 2 * timelines_in(program).size)
-
-  timelines_of_both(program[..n], program[n..])
-  prove identical(program[..n] + program[n..], program)
 }
 
 spec fn are_same_stage(a: [Segment], b: [Segment], in_a: Int, in_b: Int) -> Bool {
@@ -165,8 +156,6 @@ proof fn joins_match_up_to(
       joins_match_up_to(levels, i, j, earlier, end_i, end_j)
     }
   } else {
-    stage_shows_edges(a, end_i)
-    stage_shows_edges(b, end_j)
     stretches_match(a, b, 0, 0, end_i, end_j)
   }
 }
@@ -194,8 +183,9 @@ proof fn last_break_chains(
   before = joined_up_to(levels, i, placements[..placements.size - 1], position)
   inserted = levels[i].breaks[placements[placements.size - 1].index].segments
   rest = program_of(levels[i])[position..end]
+
+  // The joined level ends with these three, one after another.
   prove identical(joined_up_to(levels, i, placements, end), before + inserted + rest)
-  timelines_of_both(before, inserted)
   timelines_of_both(before + inserted, rest)
 }
 

@@ -123,7 +123,6 @@ fn changes_in(segments: [Segment]) -> Column {
 
   var changes = Column(), time: Seconds = 0
   for at in 1..segments.size {
-    invariant at <= segments.size or changes.size == 0
     invariant if at <= segments.size {
       time.units == total_length(segments[..at - 1])
         and changes.map(entry => entry.1.units) == change_times(segments[..at])

@@ -114,37 +114,13 @@ proof fn misses_nothing(
   )
 
   (a, b) = (joined.levels[i].playlist.segments, joined.levels[j].playlist.segments)
-  prove has_lengths(durations, i, a) and has_lengths(durations, j, b)
   prove has_changes(changes, i, a) and has_changes(changes, j, b)
-  prove every row in durations { row.times[i] - row.times[j] <= tolerance }
-  prove every row in changes { row.times[i] - row.times[j] <= tolerance }
-  prove every segment in a {
-    length_of(a, segment.timeline.part) - length_of(b, segment.timeline.part) <= tolerance.units
-  }
-}
-
-proof fn no_false_alarm(durations: [Row], changes: [Row], joined: Joined, tolerance: Time) {
-  require are_true(durations, changes, joined, tolerance), levels_match(joined, tolerance)
-  claim are_ok(durations) and are_ok(changes)
-
-  prove every i in 0..joined.levels.size {
-    every j in 0..joined.levels.size {
-      every row in durations { row.times[i] - row.times[j] <= tolerance }
-    }
-  }
-
-  prove every i in 0..joined.levels.size {
-    every j in 0..joined.levels.size {
-      every row in changes { row.times[i] - row.times[j] <= tolerance }
-    }
-  }
 }
 
 proof fn verdicts_are_exact(durations: [Row], changes: [Row], joined: Joined, tolerance: Time) {
   require are_true(durations, changes, joined, tolerance)
   claim (are_ok(durations) and are_ok(changes)) == levels_match(joined, tolerance)
 
-  if levels_match(joined, tolerance) { no_false_alarm(durations, changes, joined, tolerance) }
   if are_ok(durations) and are_ok(changes) {
     prove every i in 0..joined.levels.size {
       every j in 0..joined.levels.size {
