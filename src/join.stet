@@ -1,5 +1,5 @@
 // Joins the pieces and breaks of every level, or refuses to if the result wouldn't play correctly.
-part join_terms, join_timelines
+part join_terms, join_lemmas
 
 import ./boundaries { Boundary, Cut, stage_at }
 import ./playlist { Header, Part, Playlist, Segment, Timeline, timelines_in }
@@ -105,45 +105,15 @@ pub fn join(levels: [Level], break_times: [Time], tolerance: Time) -> Joined {
     check_length(level)
     check_timelines(level.pieces, levels[0].pieces, level.name, levels[0].name)
     check_timelines(level.breaks, levels[0].breaks, level.name, levels[0].name)
-    prove every k, piece in level.pieces {
-      have_same_timelines(piece.segments, levels[0].pieces[k].segments)
-    } by {
-      jobs_match(piece, levels[0].pieces[k], :piece(k + 1))
-    }
-
-    prove every k, inserted in level.breaks {
-      have_same_timelines(inserted.segments, levels[0].breaks[k].segments)
-    } by {
-      jobs_match(inserted, levels[0].breaks[k], :ad_break(k + 1))
-    }
+    proof levels_are_alike(level, levels[0])
   }
 
   programs = levels.map(level => splice.concatenate(level.pieces))
   by_level = programs.map(program => boundaries.list(program))
-  prove every i in 0..levels.size {
-    boundaries.are_boundaries_of(by_level[i], program_of(levels[i]))
-  }
-
-  prove every cut: Cut {
-    every wanted: Time {
-      can_break(levels, cut, wanted, tolerance) == boundaries.fits(by_level, cut, wanted, tolerance)
-    }
-  }
-
+  proof boundaries_stand_for_levels(by_level, levels, tolerance)
   placements = place_breaks(by_level, break_times, tolerance)
 
-  prove every level in levels {
-    every segment in program_of(level) { segment.timeline.part is :piece(_) }
-  }
-
-  prove every level in levels {
-    identical(splice.program_in(program_of(level)), program_of(level))
-  }
-
-  prove every level in levels {
-    every part in level.breaks { splice.is_break(part.segments) }
-  }
-
+  proof labels_tell_program_from_breaks(levels)
   var joined = List<JoinedLevel>()
   for at, level in levels { joined.push(join_level(level, at, programs[at], placements)) }
   prove every i in 0..levels.size {

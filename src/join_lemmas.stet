@@ -1,5 +1,35 @@
-// The proof that all levels of a join pass through the same timelines. Nothing here runs.
+// The lemmas behind the join's claims. Nothing here runs.
 part of join
+
+proof fn boundaries_stand_for_levels(by_level: [List<Boundary>], levels: [Level], tolerance: Time) {
+  require by_level.size == levels.size
+  require every i in 0..levels.size {
+    boundaries.are_boundaries_of(by_level[i], program_of(levels[i]))
+  }
+
+  claim every cut: Cut {
+    every wanted: Time {
+      can_break(levels, cut, wanted, tolerance) == boundaries.fits(by_level, cut, wanted, tolerance)
+    }
+  }
+}
+
+proof fn labels_tell_program_from_breaks(levels: [Level]) {
+  require every level in levels { is_labeled(level) }
+  claim every level in levels {
+    identical(splice.program_in(program_of(level)), program_of(level))
+  }
+
+  claim every level in levels {
+    every part in level.breaks { splice.is_break(part.segments) }
+  }
+
+  prove every level in levels {
+    every segment in program_of(level) { segment.timeline.part is :piece(_) }
+  }
+}
+
+// The rest of this file proves that all levels pass through the same timelines.
 
 spec fn have_same_timelines(a: [Segment], b: [Segment]) -> Bool {
   timelines_in(a) == timelines_in(b)
@@ -39,6 +69,29 @@ proof fn jobs_match(a: Playlist, b: Playlist, part: Part) {
 
   timelines_of_job(a.segments, part)
   timelines_of_job(b.segments, part)
+}
+
+spec fn end_alike(a: [Playlist], b: [Playlist]) -> Bool {
+  a.size == b.size and every at in 0..a.size {
+    a[at].segments.last()?.timeline.index == b[at].segments.last()?.timeline.index
+  }
+}
+
+proof fn levels_are_alike(a: Level, b: Level) {
+  require is_labeled(a), is_labeled(b), end_alike(a.pieces, b.pieces), end_alike(a.breaks, b.breaks)
+  claim are_alike(a.pieces, b.pieces) and are_alike(a.breaks, b.breaks)
+
+  prove every at, piece in a.pieces {
+    have_same_timelines(piece.segments, b.pieces[at].segments)
+  } by {
+    jobs_match(piece, b.pieces[at], :piece(at + 1))
+  }
+
+  prove every at, inserted in a.breaks {
+    have_same_timelines(inserted.segments, b.breaks[at].segments)
+  } by {
+    jobs_match(inserted, b.breaks[at], :ad_break(at + 1))
+  }
 }
 
 proof fn programs_match(a: [Playlist], b: [Playlist]) {
