@@ -6,6 +6,9 @@
 - **Does a break with no shared boundary stop the join?** Breaks are optional, so it doesn't. The
   break is left out of every level, and the report and the exit code say so.
 - **Does a duration mismatch stop the join?** The spec only asks for a report, so it doesn't.
+- **Which durations have to match?** Those of each piece, each inserted break and the total, and the
+  time of each change of timeline. A stretch between two changes isn't compared by itself, so it can
+  differ by up to twice the tolerance while both its ends are within it.
 - **Is a break's missing playlist a missing piece?** It's treated as one, and stops the join.
 
 ## Rules that must always hold
@@ -33,8 +36,7 @@
   distance from `at` and the distance between its levels. A tie goes to the earlier.
 - Breaks are placed in order of `at`, and then of the plan. Several may share a boundary, and one
   may be at the very start or end. A later break never goes before an earlier one.
-- The report compares each piece, each inserted break, the total, and the time of each change of
-  timeline. One fault can therefore count as several mismatches.
+- One fault can show in several rows of the report, and so count as several mismatches.
 - `#EXTINF` is copied as it was written. For comparisons it's rounded to the nanosecond. A level,
   with all the plan's breaks, can last up to 1,000,000,000 seconds.
 - Every segment's byte range is written with its offset, and an IV that the sequence number implied

@@ -46,26 +46,39 @@ nothing but an earlier run's files. So keep your multivariant playlist beside it
 A day of two-second segments at ten levels takes about a second and 450 MB.
 
 ## What's proved
-These are about playlists once they've been read. Reading and printing their text is only tested.
-- With its breaks taken out, each joined level is exactly its pieces' segments, in order, with their
-  durations, byte ranges and initialization references unchanged.
-- The key and map tags that are chosen give each segment its own keys and initialization section,
-  and give that section its own keys. There's one discontinuity wherever the timeline changes, and
-  none elsewhere.
-- The search for a break's place only returns boundaries that are within the tolerance of the
-  requested time and of each other, since it checks each candidate on every call. A boundary's time
-  is the sum of the durations before it. That the search finds the best place if there is one, and
-  that the break is then put there in every level, is only tested.
-- Nothing is written unless every piece and break was read at every level.
-- A row of the report is a mismatch exactly when two of its times are further apart than the
-  tolerance. Working out those times is only tested.
+These are about runs that get as far as saving. That a valid plan isn't refused is only tested.
+- **Reading.** Nothing is written unless every piece and break was read at every level, each from
+  the path that the plan lists for it. No other input is opened but the plan. Each URI line of a
+  playlist becomes one segment, in order, labeled with its own piece or break. Parsing the plan,
+  filling in `{level}`, rewriting URIs and reading a segment's tags are only tested.
+- **The program.** With its breaks taken out, each joined level is exactly its pieces' segments, in
+  order, with the durations, byte ranges and initialization references that were read.
+- **Breaks.** Each break is in every level or in none, once, whole and unchanged. It's at boundaries
+  within the plan's tolerance of its `at` and of each other, which the search checks on every call.
+  It's left out only if there's no such place that keeps the levels' timelines in step and follows
+  the breaks before it. That it takes the best of several places is only tested.
+- **Timelines.** All levels pass through the same timelines in the same order.
+- **Tags.** The tags that are chosen give each segment its own keys and initialization section, and
+  give that section its own keys. There's one discontinuity wherever the timeline changes, and none
+  elsewhere. Printing those tags and the segments as text is only tested.
+- **The report.** It has each level's true length for every piece, every inserted break and the
+  total, and its true time for every change of timeline. Such a row is a mismatch exactly when two
+  of its times are further apart than the plan's tolerance. Printing the rows is only tested.
+- **The exit code** is 0 if there's no such difference and every break went in, and otherwise 1.
+- **Saving.** What's handed over to be saved is that report, and for each level the text of its own
+  joined segments. No other code can change a file. The saving itself is only tested.
 
 ## What's only tested
-- A model of a player gets the same URIs, durations, byte ranges, keys, IVs and initialization
-  sections from the joined text as from the jobs', on generated jobs and breaks.
-- Dates, bitrates, headers, and the wording of the report and the errors, by examples.
+- A model of a player gets the same URIs, durations, byte ranges, keys, IVs, initialization
+  sections, dates and bitrates from the joined text as from the jobs', on generated jobs and breaks.
+- The places of breaks, the report's rows, the summary and the exit code agree with a slow model, on
+  generated plans of one to four levels, with durations in milliseconds and five tolerances.
+- Headers, refusals, exit codes 2 and 3, and the wording of the report and the errors, by examples.
 - After a kill, a power cut, a failing disk or a second run at the same time, the output is all old
-  or all new. Other people's files aren't replaced, and the join needs no media to be there.
-- That all levels have the same changes of timeline, which is also checked on every run.
+  or all new.
+- Other people's files, links and copies of earlier playlists aren't replaced. To tell, stitch reads
+  an earlier report and the first bytes of its playlists. The folder is checked just before it's
+  replaced, so a file that's put there in that last moment would be lost.
+- That no input crashes it, on damaged plans and playlists.
 
 It hasn't been tried with a real player.
