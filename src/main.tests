@@ -296,6 +296,18 @@ test "a gap or a date after a job's last segment doesn't fall on the next piece"
   })
 }
 
+test "an AES-128 key of another format keeps the IV that its job implied" with scenarios {
+  with_jobs(() => {
+    key = `#EXT-X-KEY:METHOD=AES-128,URI="/k",KEYFORMAT="com.example"`
+    write_job("2/lo", "{key} 6 6")
+    expect stitch().exit_code == 0
+    text = read_file("show/lo.m3u8") else panic("it was written")
+    for number in 0..2 {
+      expect text.contains("{key},IV=0x{number.hex(32)}\n#EXTINF:6,\n../jobs/2/{number}.ts")
+    }
+  })
+}
+
 const one_level = `{"levels": ["lo"], "pieces": ["2/lo.m3u8"]}`
 
 test "a second run replaces the first, and leaves no level of it behind" with scenarios {
