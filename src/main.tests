@@ -409,13 +409,31 @@ test "two runs at once act as if one ran after the other" with scenarios {
   })
 }
 
-table KeyChange | tag: Str {
-  same          | ""
-  clear         | `#EXT-X-KEY:METHOD=NONE`
-  implied_iv    | `#EXT-X-KEY:METHOD=AES-128,URI="../a.key"`
-  stated_iv     | `#EXT-X-KEY:METHOD=AES-128,URI="b.key",IV=0x0b`
-  fairplay      | `#EXT-X-KEY:METHOD=SAMPLE-AES,URI="skd://c",KEYFORMAT="fairplay"`
-  widevine      | `#EXT-X-KEY:METHOD=SAMPLE-AES,URI="d.key",KEYFORMAT="widevine"`
+table Method | text: Str {
+  whole      | "AES-128"
+  samples    | "SAMPLE-AES"
+  counter    | "SAMPLE-AES-CTR"
+}
+
+table KeySource | attributes: Str {
+  unnamed       | `URI="../a.key"`
+  identity      | `URI="b.key",KEYFORMAT="identity"`
+  fairplay      | `URI="skd://c",KEYFORMAT="fairplay"`
+  widevine      | `URI="d.key",KEYFORMAT="widevine"`
+}
+
+data NewKey { method: Method, source: KeySource, has_iv: Bool }
+type KeyChange = same | clear | set(NewKey)
+
+fn KeyChange.tag(self) -> Text {
+  match self {
+    :same => ""
+    :clear => "#EXT-X-KEY:METHOD=NONE"
+    :set(key) => {
+      iv = if key.has_iv { ",IV=0x0b" } else { "" }
+      "#EXT-X-KEY:METHOD={key.method.text},{key.source.attributes}{iv}"
+    }
+  }
 }
 
 table MapChange | tag: Str {
@@ -457,8 +475,11 @@ fn job_text(job: Job, level: Size, has_maps: Bool) -> Text {
     for index, key in step.keys {
       // A map goes between the two keys. RFC 8216 forbids one under a key that has no IV.
       if index == 1 and has_maps and not lacks_iv { lines.push(step.map.tag) }
-      lines.push(key.tag)
-      if key is :clear | :implied_iv | :stated_iv { lacks_iv = key is :implied_iv }
+      lines.push(key.tag())
+      if key is :clear { lacks_iv = false }
+      if key is :set(new) and new.source is :unnamed | :identity {
+        lacks_iv = new.method is :whole and not new.has_iv
+      }
     }
 
     if step.date is some(minute) {

@@ -44,11 +44,20 @@ fn length_of(extinf: Str) -> Duration {
 
 fn format_of(key: Str) -> Text { attribute(key, "KEYFORMAT") else "identity" }
 
-fn describe_keys(keys: [Text], folder: Str, sequence: Int) -> List<Text> {
+// AES-128 always falls back on the sequence number (section 4.3.2.4). SAMPLE-AES does only with an
+// identity key (section 5.2), since other formats bring their own IVs.
+fn uses_sequence_number(key: Str) -> Bool {
+  method = attribute(key, "METHOD")
+  method == "AES-128" or (method == "SAMPLE-AES" and format_of(key) == "identity")
+}
+
+// An initialization section has no sequence number.
+fn describe_keys(keys: [Text], folder: Str, sequence: Int?) -> List<Text> {
   keys
     .map(key => {
-      implied = if format_of(key) == "identity" { "0x{sequence.hex(32)}" } else { "" }
-      "{format_of(key)} {uri_in(key, folder)} {attribute(key, "IV") else implied}"
+      method = attribute(key, "METHOD") else panic("no METHOD")
+      implied = if uses_sequence_number(key) and sequence is some(n) { "0x{n.hex(32)}" } else { "" }
+      "{format_of(key)} {method} {uri_in(key, folder)} {attribute(key, "IV") else implied}"
     })
     .sorted()
 }
@@ -68,7 +77,7 @@ pub fn play(text: Str, folder: Str) -> List<Played> {
       keys.push(line)
     } else if line.starts_with("#EXT-X-MAP:") {
       init = "{uri_in(line, folder)} {attribute(line, "BYTERANGE") else ""}"
-      init_keys = describe_keys(keys, folder, sequence)
+      init_keys = describe_keys(keys, folder, none)
     } else if line.strip_prefix("#EXT-X-BYTERANGE:") is some(value) {
       range = match value.cut('@') {
         (length, some(offset)) => (number(length), number(offset))
