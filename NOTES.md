@@ -40,7 +40,8 @@
 - `#EXTINF` is copied as it was written. For comparisons it's rounded to the nanosecond. A level,
   with all the plan's breaks, can last up to 1,000,000,000 seconds.
 - Every segment's byte range is written with its offset, and an IV that the sequence number implied
-  is written out, since the joined playlist is numbered from 0.
+  is written out, since the joined playlist is numbered from 0. An IV is implied by an `AES-128` key
+  of any format, and by a `SAMPLE-AES` key of the identity format.
 - `METHOD=NONE` ends the keys of every format.
 - Where a dated piece resumes after a break, its date is restated in UTC, to the millisecond. A date
   with no offset is taken as UTC.

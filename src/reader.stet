@@ -45,7 +45,8 @@ type Reader {
   timeline: Timeline,
   first_sequence_number: u64 = 0,
   keys: Frozen<Keys> = Frozen.of(Keys()),
-  method_without_iv: Text? = none,  // The identity key's METHOD, if that key leaves out its IV.
+  // The METHOD of each key in force whose IV is the sequence number, by its KEYFORMAT.
+  implied_ivs: Map<Text, Text> = Map(),
   init: Frozen<Init>? = none,
   bitrate: u64? = none,
   next_date: Date? = none,
@@ -158,22 +159,30 @@ fn Reader.read_key(edit self, take key: Attributes) {
   method = key.get("METHOD") else fail Problem.missing_attribute
   if method == "NONE" {
     @keys = Frozen.of(Keys())
-    @method_without_iv = none
+    @implied_ivs.clear()
     return
   }
 
   format = Text(key.get("KEYFORMAT") else identity_format)
-  if format == identity_format {
-    @method_without_iv = if key.get("IV") is none { Text(method) } else { none }
+  if key.get("IV") is none and implies_iv(method, format) {
+    @implied_ivs[format] = method
+  } else {
+    _ = @implied_ivs.swap_remove(format)
   }
 
   text = @rebased(key)
   @keys.edit_value(keys => keys[format] = text)
 }
 
+// Says whether a key with no IV uses each segment's sequence number. With SAMPLE-AES, other formats
+// deliver the IV along with the key.
+fn implies_iv(method: Str, format: Str) -> Bool {
+  method == "AES-128" or (method == "SAMPLE-AES" and format == identity_format)
+}
+
 fn Reader.read_map(edit self, take map: Attributes) {
   // The section has no sequence number of its own, so RFC 8216 requires an IV.
-  if @method_without_iv == "AES-128" { fail Problem.init_has_no_iv }
+  if @implied_ivs.get(identity_format) == "AES-128" { fail Problem.init_has_no_iv }
 
   @init = Frozen.of(Init { attributes: @rebased(map), keys: @keys.value })
 }
@@ -186,11 +195,12 @@ fn Reader.rebased(self, take tag: Attributes) -> Text {
 
 // Joining renumbers the segments, so an IV that was implied by the number has to be spelled out.
 fn Reader.keys_for_next_segment(self) -> Frozen<Keys> {
-  if @method_without_iv != "AES-128" and @method_without_iv != "SAMPLE-AES" { return @keys }
+  if @implied_ivs.is_empty() { return @keys }
 
   number = i128(@first_sequence_number) + @segments.size
+  iv = ",IV=0x{u64(number >> 64).hex(16)}{u64.wrap(number).hex(16)}"
   var keys = copy @keys.value
-  keys[identity_format].add(",IV=0x{u64(number >> 64).hex(16)}{u64.wrap(number).hex(16)}")
+  for format, _ in @implied_ivs { keys[format].add(iv) }
   Frozen.of(keys)
 }
 
