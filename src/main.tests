@@ -308,6 +308,30 @@ test "an AES-128 key of another format keeps the IV that its job implied" with s
   })
 }
 
+test "a segment before its job's first date isn't dated from the piece before" with scenarios {
+  with_jobs(() => {
+    write_job("1/lo", "#EXT-X-PROGRAM-DATE-TIME:2027-01-07T10:00:00Z 6 6")
+    write_job("2/lo", "6 #EXT-X-PROGRAM-DATE-TIME:2027-01-07T20:00:06Z 6")
+    expect stitch().exit_code == 0
+    text = read_file("show/lo.m3u8") else panic("it was written")
+    expect text.contains("DATE-TIME:2027-01-07T20:00:00.000Z\n#EXTINF:6,\n../jobs/2/0.ts")
+  })
+}
+
+test "a break doesn't shift the dates after a job's own discontinuity" with scenarios {
+  with_jobs(() => {
+    write_plan(breaks_at(["9"]))
+    for level in ["lo", "hi"] {
+      write_job("1/{level}", "#EXT-X-PROGRAM-DATE-TIME:2027-01-07T20:00:00Z 6 | 3 3")
+      write_job("ad/{level}", "15")
+    }
+
+    expect stitch().exit_code == 0
+    text = read_file("show/lo.m3u8") else panic("it was written")
+    expect text.contains("DATE-TIME:2027-01-07T20:00:09.000Z\n#EXTINF:3,\n../jobs/1/2.ts")
+  })
+}
+
 const one_level = `{"levels": ["lo"], "pieces": ["2/lo.m3u8"]}`
 
 test "a second run replaces the first, and leaves no level of it behind" with scenarios {
