@@ -598,7 +598,21 @@ test "a player gets from the joined playlists just what it got from the jobs'" (
       }
 
       expect report_text.contains("\n{level} has no #EXT-X-BITRATE tags") == loses_rates
-      expect player.play(read_file("show/{level}.m3u8") else "", "show") == expected[level]
+
+      var played = player.play(read_file("show/{level}.m3u8") else "", "show")
+      expect played.size == expected[level].size
+
+      // A dated job's segment may have its date restated. An undated job's mustn't be given a tag,
+      // though nothing can stop a player from counting on into it.
+      for at, wanted in expected[level] {
+        if wanted.date is none {
+          played[at].date = none
+        } else if not wanted.has_date_tag {
+          played[at].has_date_tag = false
+        }
+      }
+
+      expect played == expected[level]
     }
   })
 }

@@ -10,7 +10,8 @@ pub data Played {
   init: Text?,
   init_keys: List<Text>,
   is_after_discontinuity: Bool,
-  date: Moment?,  // It's only known from a date in the segment's own timeline.
+  date: Moment?,  // It's none only if the whole playlist has no date.
+  has_date_tag: Bool,
   bitrate: Int?,
 }
 
@@ -66,7 +67,7 @@ pub fn play(text: Str, folder: Str) -> List<Played> {
   var played = List<Played>(), sequence = 0, keys = List<Text>()
   var init: Text? = none, init_keys = List<Text>()
   var extinf = "", range: (Int, Int)? = none, is_after_discontinuity = false
-  var date: Moment? = none, bitrate: Int? = none
+  var date: Moment? = none, has_date_tag = false, bitrate: Int? = none
   for line in text.lines() {
     if line.strip_prefix("#EXT-X-MEDIA-SEQUENCE:") is some(value) {
       sequence = number(value)
@@ -88,9 +89,9 @@ pub fn play(text: Str, folder: Str) -> List<Played> {
       }
     } else if line == "#EXT-X-DISCONTINUITY" {
       is_after_discontinuity = true
-      date = none
     } else if line.strip_prefix("#EXT-X-PROGRAM-DATE-TIME:") is some(value) {
       date = some(time.parse(value) else panic("not a date"))
+      has_date_tag = true
     } else if line.strip_prefix("#EXT-X-BITRATE:") is some(value) {
       bitrate = number(value)
     } else if line.starts_with("#EXTINF:") {
@@ -105,6 +106,7 @@ pub fn play(text: Str, folder: Str) -> List<Played> {
         init_keys,
         is_after_discontinuity,
         date,
+        has_date_tag,
         bitrate,
       })
 
@@ -112,6 +114,14 @@ pub fn play(text: Str, folder: Str) -> List<Played> {
       sequence += 1
       range = none
       is_after_discontinuity = false
+      has_date_tag = false
+    }
+  }
+
+  // Segments before the first date count back from it (section 6.3.3).
+  for at in reverse 1..played.size {
+    if played[at - 1].date is none and played[at].date is some(end) {
+      played[at - 1].date = end - length_of(played[at - 1].extinf)
     }
   }
 
