@@ -43,8 +43,9 @@
   is written out, since the joined playlist is numbered from 0. An IV is implied by an `AES-128` key
   of any format, and by a `SAMPLE-AES` key of the identity format.
 - `METHOD=NONE` ends the keys of every format.
-- Where a dated piece resumes after a break, its date is restated in UTC, to the millisecond. A date
-  with no offset is taken as UTC.
+- A job's dates run on across its own discontinuities, and back from its first date. Where a dated
+  job begins or resumes with no date tag, one is written in UTC, to the millisecond. A date with no
+  offset is taken as UTC. An undated job gets no tag, so a player dates it from its neighbors.
 - If an `#EXT-X-BITRATE` would spill onto segments that had none, that level loses all of those
   tags. The report says so, and the exit code isn't affected.
 - All levels get the same target duration. `#EXT-X-INDEPENDENT-SEGMENTS` is kept only if every part

@@ -1,5 +1,6 @@
-// The wall-clock time of segments. #EXT-X-PROGRAM-DATE-TIME dates one segment, and players add up
-// durations to date the rest of its timeline.
+// The wall-clock time of segments. #EXT-X-PROGRAM-DATE-TIME dates one segment, and players date
+// the rest by their durations: on from the last date, or back from the first (RFC 8216, section
+// 6.3.3).
 import time
 import ./seconds { Time }
 
@@ -18,11 +19,12 @@ pub fn parse(text: Str) -> Date? {
 }
 
 pub fn Date.plus(self, duration: Time) -> Date { Date { nanos: @nanos + duration.units } }
+pub fn Date.minus(self, duration: Time) -> Date { Date { nanos: @nanos - duration.units } }
 
-// Returns none after the year 9999.
+// Returns none outside the years 0 to 9999.
 pub fn Date.moment(self) -> Moment? {
   moment = try Moment.checked_from_micros(try Int.of(@nanos / 1000))
-  if moment.ms() <= time.max_millis { moment } else { none }
+  if time.min_millis <= moment.ms() <= time.max_millis { moment } else { none }
 }
 
 test "each way to write an offset is read" {

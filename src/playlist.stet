@@ -39,7 +39,7 @@ pub data Segment {
   keys: Frozen<Keys>,
   init: Frozen<Init>?,
   bitrate: u64?,
-  implied_date: Moment?,  // Set if it has no date among its tags, but follows a segment that does.
+  implied_date: Moment?,  // Set if it has no date among its tags, but its playlist has one.
   tags: List<Text> = [],  // Other tags before the segment, which are passed on unread.
   // Such tags at the end of the playlist, if this segment is its last.
   tags_after: List<Text> = [],

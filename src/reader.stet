@@ -16,7 +16,7 @@ pub table Problem      | message: Str {
   bad_duration         | "expected a duration in seconds"
   bad_range            | "expected a byte range, such as 1000@0"
   range_has_no_start   | "the byte range has no offset, and doesn't follow a range of the same file"
-  bad_date             | "expected a date and time before the year 10000"
+  bad_date             | "expected a date and time in the years 0 to 9999"
   bad_attributes       | "expected a list of NAME=VALUE attributes"
   missing_attribute    | "the tag needs a URI, and a key needs a METHOD"
   init_has_no_iv       | "the key of an initialization section needs an IV"
@@ -49,6 +49,7 @@ type Reader {
   implied_ivs: Map<Text, Text> = Map(),
   init: Frozen<Init>? = none,
   bitrate: u64? = none,
+  first_date: (Size, Date)? = none,  // The first segment that states its date, and that date.
   next_date: Date? = none,
   header: Header = Header {},
   segments: List<Segment> = [],
@@ -223,10 +224,7 @@ fn Reader.add_segment(edit self, uri: Str) {
   (text, duration) = info else fail Problem.no_duration
 
   // A playlist's first segment begins a timeline whether or not it says so.
-  if is_discontinuity and not @segments.is_empty() {
-    @timeline.index += 1
-    @next_date = none
-  }
+  if is_discontinuity and not @segments.is_empty() { @timeline.index += 1 }
 
   implied_date = @advance_date(date, duration)
   var segment = Segment {
@@ -253,9 +251,19 @@ fn Reader.add_segment(edit self, uri: Str) {
 // Moves the date past a segment. Returns the segment's date, if that's known but wasn't stated.
 fn Reader.advance_date(edit self, stated: Date?, duration: Time) -> Moment? {
   start = stated else @next_date else return none
+  if @first_date is none { @first_date = (@segments.size, start) }
   @next_date = start.plus(duration)
   if stated is not none { return none }
   some(start.moment() else fail Problem.bad_date)
+}
+
+// Dates the segments that come before a playlist's first date, which is when they end.
+fn date_backward(edit segments: [Segment], end: Date) {
+  var start = end
+  for at in reverse 0..segments.size {
+    start = start.minus(segments[at].duration)
+    segments[at].implied_date = some(start.moment() else fail Problem.bad_date)
+  }
 }
 
 // Returns where the previous segment ended, if it was a range of this file.
@@ -268,6 +276,8 @@ fn Reader.end_of_last_range(self, uri: Str) -> u64? {
 fn Reader.finish(take self) -> Playlist {
   if not @has_ended { fail Problem.unfinished }
   if @pending.info is not none or @pending.range is not none { fail Problem.no_uri }
+
+  if @first_date is some((at, date)) { date_backward(edit @segments[..at], date) }
 
   edit last = @segments.last() else fail Problem.empty
   last.tags_after = @pending.tags.filter(tag => not describes_next_segment(tag))

@@ -168,8 +168,10 @@ test "a malformed persistent tag is refused" {
   expect problem_in("#EXTINF:6,\na.ts\n#EXT-X-MEDIA-SEQUENCE:4") == :late_sequence_number
 }
 
-test "a date carries to the end of its timeline" {
+test "a date carries to both ends of its playlist" {
   playlist = read_body("""
+    #EXTINF:2.5,
+    first.ts
     #EXT-X-PROGRAM-DATE-TIME:2027-01-07T23:59:58.000+0000
     #EXTINF:6.006,
     a.ts
@@ -179,14 +181,21 @@ test "a date carries to the end of its timeline" {
     #EXTINF:6,
     c.ts
     """)
-  expect playlist.segments.map(segment => segment.implied_date)
-    == [none, time.parse("2027-01-08T00:00:04.006Z"), none]
+  expect playlist.segments.map(segment => segment.implied_date) == [
+    time.parse("2027-01-07T23:59:55.500Z"),
+    none,
+    time.parse("2027-01-08T00:00:04.006Z"),
+    time.parse("2027-01-08T00:00:10.006Z"),
+  ]
 }
 
 test "a date that can't be carried is refused" {
   date = each("today", "9999-12-31T23:59:59Z")
   expect problem_in("#EXT-X-PROGRAM-DATE-TIME:{date}\n#EXTINF:6,\na.ts\n#EXTINF:6,\nb.ts")
     == :bad_date
+
+  earliest = "#EXT-X-PROGRAM-DATE-TIME:0000-01-01T00:00:00Z"
+  expect problem_in("#EXTINF:6,\na.ts\n{earliest}\n#EXTINF:6,\nb.ts") == :bad_date
 }
 
 const every_tag = """

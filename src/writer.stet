@@ -131,7 +131,7 @@ pub fn write(header: Header, target_duration: Int, segments: [Segment]) -> Text 
       :map(attributes) => out.add("#EXT-X-MAP:{attributes}\n")
       :segment(at) => {
         if has_bitrates { write_bitrate(edit out, segments, at) }
-        if begins_timeline(segments, at) { write_date(edit out, segments[at]) }
+        write_date(edit out, segments, at)
         write_segment(edit out, segments[at])
       }
     }
@@ -146,9 +146,10 @@ fn write_bitrate(edit out: Text, segments: [Segment], at: Size) {
   if at == 0 or segments[at - 1].bitrate != bitrate { out.add("#EXT-X-BITRATE:{bitrate}\n") }
 }
 
-// After a break, a player would otherwise count the break's length into the program's dates.
-fn write_date(edit out: Text, segment: Segment) {
-  if segment.implied_date is some(date) {
+// Where a part begins or resumes, a player would otherwise work out its dates from another part's.
+fn write_date(edit out: Text, segments: [Segment], at: Size) {
+  date = segments[at].implied_date else return
+  if at == 0 or segments[at - 1].timeline.part != segments[at].timeline.part {
     out.add("#EXT-X-PROGRAM-DATE-TIME:{time.format_ms(date)}\n")
   }
 }
