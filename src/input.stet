@@ -13,14 +13,33 @@ pub data Unusable { problems: List<Text> }
 data BadPart { problem: Text }
 data InOutputFolder {}
 
+const sample_bytes = 4096
+
 fn unusable(problem: Str) -> Unusable { Unusable { problems: [problem] } }
 
 pub fn read_plan(file: Path) -> Plan {
-  claim never uses files except [io.read]
+  claim never uses files except [io.read, looks_binary]
   claim before io.read(opened, _) { opened == file }
+  claim before looks_binary(opened) { opened == file }
+
+  is_binary = looks_binary(file) catch e { fail unusable(e.unquoted()) }
+  if is_binary {
+    fail unusable("{file.display()}: it has a zero byte, so it isn't a plan")
+  }
 
   source = io.read(file) catch e { fail unusable(e.unquoted()) }
   plan.parse(source) catch e { fail unusable("{file.display()}: {e.message}") }
+}
+
+// Media that's named by mistake may be larger than memory. Unlike text, it soon has a zero byte.
+fn looks_binary(file: Path) -> Bool {
+  claim never uses files except [io.stat, io.open, io.File.read_exact]
+  claim before io.open(opened) { opened == file }
+
+  // A pipe can only be read once, and a short file costs nothing to read whole.
+  if io.stat(file)?.kind != :file { return false }
+  start = io.open(file).read_exact(0, sample_bytes) else return false
+  start.has(0)
 }
 
 // `plan` is the folder that the plan's paths start from, and `output` is the absolute path of the
@@ -159,7 +178,8 @@ fn read_part(playlists: Playlists, part: Part, level: Str, folders: Folders) -> 
 // Whoever runs the command wrote the plan, so it may name a playlist anywhere, as an argument
 // could.
 fn read_playlist(path: Str, part: Part, output: Str) -> Playlist {
-  claim never uses files except [io.read_text, io.is_within, io.real_path]
+  claim never uses files except [looks_binary, io.read_text, io.is_within, io.real_path]
+  claim before looks_binary(file) { file == system.any_path(path) }
   claim before io.read_text(file, _) { file == system.any_path(path) }
 
   // The result is the text of the file at `path`, as the reader takes it.
@@ -172,6 +192,8 @@ fn read_playlist(path: Str, part: Part, output: Str) -> Playlist {
   }
 
   file = system.any_path(path)
+  if looks_binary(file) { fail reader.Invalid { line: none, problem: :zero_byte } }
+
   text = io.read_text(file)
   if io.is_within(file, system.any_path(output)) { fail InOutputFolder {} }
 

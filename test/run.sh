@@ -50,6 +50,10 @@ for plan in near.json jobs/far.json; do
   printf '../here.ts\n../jobs/1/lo.ts\n' | diff - uris
 done
 
+# A plan can come through a pipe, which can only be read once.
+echo '{"levels": ["lo"], "pieces": ["'"$PWD"'/here.m3u8"]}' | expect_exit 0 "$PROGRAM" /dev/stdin piped
+expect_text piped/lo.m3u8 ../here.ts
+
 # A second run replaces the first, but not once the folder holds a link that it didn't make.
 expect_exit 0 "$PROGRAM" jobs/plan.json public/show
 ln -s hi.m3u8 public/show/best.m3u8
