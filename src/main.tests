@@ -332,6 +332,20 @@ test "a break doesn't shift the dates after a job's own discontinuity" with scen
   })
 }
 
+test "a playlist with a block of zeros in it stops the join" with scenarios {
+  with_jobs(() => {
+    text = playlist_text("4 4 4")
+    lost = "ts\n#EXTINF:4,\n1."
+    write_file("jobs/2/lo.m3u8", text.replace(lost, "\u{0}".repeat(lost.size)))
+    expect stitch() == CommandResult {
+      exit_code: 2,
+      stderr: "stitch: piece 2 at lo: jobs/2/lo.m3u8:3: it has a zero byte, so it's damaged or isn't a playlist\n",
+    }
+
+    expect has_no_output()
+  })
+}
+
 const one_level = `{"levels": ["lo"], "pieces": ["2/lo.m3u8"]}`
 
 test "a second run replaces the first, and leaves no level of it behind" with scenarios {
