@@ -225,3 +225,15 @@ test "a damaged playlist is read or refused, and never crashes" (changes: List<(
   for char in chars { text.push_char(char) }
   _ = parse(text, :piece(1), "../") catch _ { return }
 }
+
+test "a playlist with zeros over any stretch of it is refused" (from: u16, length: u8) {
+  chars = every_tag.char_list()
+  start = Int(from) % chars.size
+
+  var text = ""
+  for at, char in chars {
+    text.push_char(if start <= at <= start + length { '\u{0}' } else { char })
+  }
+
+  expect parse(text, :piece(1), "../") fails Invalid { .. }
+}
