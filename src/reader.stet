@@ -101,6 +101,9 @@ spec fn Reader.is_labeled(self, part: Part) -> Bool {
 }
 
 fn Reader.read_line(edit self, line: Str) {
+  // A crash can leave a block of zeros, which hides the segments that were there in one line.
+  if line.has(0) { fail Problem.zero_byte }
+
   if line.starts_with("#EXT") {
     @read_tag(line)
   } else if not line.is_empty() and not line.starts_with("#") {
