@@ -346,6 +346,23 @@ test "a playlist with a block of zeros in it stops the join" with scenarios {
   })
 }
 
+test "two jobs that give one ID to different date ranges stop the join" with scenarios {
+  with_jobs(() => {
+    for piece in 1..=2 {
+      date = "2027-01-07T1{piece}:00:00Z"
+      range = "#EXT-X-DATERANGE:ID=\"1\",START-DATE=\"{date}\""
+      write_job("{piece}/hi", "#EXT-X-PROGRAM-DATE-TIME:{date} {range} 6 6")
+    }
+
+    expect stitch() == CommandResult {
+      exit_code: 2,
+      stderr: "stitch: piece 2 at hi gives the #EXT-X-DATERANGE with ID \"1\" a different START-DATE than piece 1 does\n",
+    }
+
+    expect has_no_output()
+  })
+}
+
 const one_level = `{"levels": ["lo"], "pieces": ["2/lo.m3u8"]}`
 
 test "a second run replaces the first, and leaves no level of it behind" with scenarios {
