@@ -112,3 +112,33 @@ test "breaks that crowd one boundary agree with a slow model" {
     }
   }
 }
+
+type Bit = Int where 0 <= it <= 1
+
+// A job's date range, before or after its one segment.
+data Cue { id: Bit, start: Bit, duration: Bit?, is_after: Bool }
+
+fn Cue.job(self) -> Text {
+  var tag = "#EXT-X-DATERANGE:ID=\"{@id}\",START-DATE=\"2027-01-07T20:00:0{@start}Z\""
+  if @duration is some(duration) { tag.add(",DURATION={duration}") }
+  if @is_after { "6 {tag}" } else { "{tag} 6" }
+}
+
+fn Cue.contradicts(self, other: Cue) -> Bool {
+  durations_differ = @duration is some(mine) and other.duration is some(theirs) and mine != theirs
+  @id == other.id and (@start != other.start or durations_differ)
+}
+
+test "a join is refused exactly when date ranges in it would contradict each other" (
+  pieces: [Cue; 2],
+  ad: Cue,
+  has_place: Bool,
+) {
+  jobs = level("lo", [pieces[0].job(), pieces[1].job()], [ad.job()])
+  outcome = refusal([jobs], [if has_place { 6 } else { 3 }])
+
+  var joined = List<Cue>() + pieces
+  if has_place { joined.push(ad) }
+  is_valid = joined.all(one => not joined.any(other => one.contradicts(other)))
+  expect (outcome == "it was joined") == is_valid
+}
