@@ -10,6 +10,8 @@
   time of each change of timeline. A stretch between two changes isn't compared by itself, so it can
   differ by up to twice the tolerance while both its ends are within it.
 - **Is a break's missing playlist a missing piece?** It's treated as one, and stops the join.
+- **Should clashing `#EXT-X-DATERANGE` IDs be renamed?** The join is refused, since other systems may
+  know a cue by its ID. Renaming would let jobs that each number their cues from 1 be joined.
 
 ## Rules that must always hold
 1. Viewers get every segment of the program, once and in order, with the exact duration and byte
@@ -32,6 +34,8 @@
 - The join is refused if a piece or a break has more discontinuities at one level than at another,
   if a segment with no `#EXT-X-MAP` would follow one that has one, or if a level mixes I-frame
   playlists with others. HLS can't express these so that they play correctly.
+- The join is also refused if two of a level's parts have an `#EXT-X-DATERANGE` with the same ID, and
+  write an attribute of it differently. Those that agree are kept, so a range can span pieces.
 - A break can't be at a change of timeline in one level and inside a timeline in another.
 - Of several places for a break, it takes the one with the least sum of its furthest level's
   distance from `at` and the distance between its levels. A tie goes to the earlier.

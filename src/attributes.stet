@@ -39,6 +39,11 @@ fn unquoted(value: Str) -> Str {
 // Returns the value without its quotes.
 pub fn Attributes.get(self, name: Str) -> Str? { unquoted(try @values.get(name)) }
 
+// Returns each name with its value, without quotes.
+pub fn Attributes.pairs(self) -> List<(Text, Text)> {
+  @values.map((name, value) => (name, Text(unquoted(value))))
+}
+
 pub fn Attributes.set_quoted(edit self, name: Str, value: Str) { @values[name] = "\"{value}\"" }
 
 pub fn Attributes.text(self) -> Text { @values.map((name, value) => "{name}={value}").join(",") }

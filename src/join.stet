@@ -2,6 +2,7 @@
 part join_terms, join_lemmas
 
 import ./boundaries { Boundary, Cut, stage_at }
+import ./date_ranges
 import ./playlist { Header, Part, Playlist, Segment, Timeline, timelines_in }
 import ./seconds { Seconds, Time, max_seconds }
 import ./splice { Insert }
@@ -22,6 +23,7 @@ pub type Refusal =
   | unequal_timelines(part: Part, level: Text, other_level: Text)
   | mixed_i_frames(part: Part, level: Text)
   | inherited_init(part: Part, level: Text, follows: Part)
+  | date_range_conflict(conflict: date_ranges.Conflict, level: Text)
 
 pub fn Refusal.message(self) -> Text {
   match self {
@@ -32,6 +34,9 @@ pub fn Refusal.message(self) -> Text {
       "{part} at {level}: a playlist of I-frames can't be joined to one of whole segments"
     :inherited_init(part, level, follows) =>
       "{part} at {level} has no #EXT-X-MAP, so it would be played with that of {follows}"
+    :date_range_conflict(conflict, level) =>
+      "{conflict.part} at {level} gives the #EXT-X-DATERANGE with ID \"{conflict.id}\""
+        + " a different {conflict.attribute} than {conflict.earlier_part} does"
   }
 }
 
@@ -258,6 +263,10 @@ fn join_level(
       level.name,
       segments[at - 1].timeline.part,
     )
+  }
+
+  if date_ranges.find_conflict(segments) is some(conflict) {
+    fail Refusal.date_range_conflict(conflict, level.name)
   }
 
   JoinedLevel { name: level.name, playlist: Playlist { header, segments } }
