@@ -8,10 +8,17 @@
 - **Does a duration mismatch stop the join?** The spec only asks for a report, so it doesn't.
 - **Which durations have to match?** Those of each piece, each inserted break and the total, and the
   time of each change of timeline. A stretch between two changes isn't compared by itself, so it can
-  differ by up to twice the tolerance while both its ends are within it.
+  differ by up to twice the tolerance while both its ends are within it. Timelines of 6, 6 and 6
+  seconds pass against 5.9, 6.2 and 5.9. Comparing them would also flag two well-placed breaks.
 - **Is a break's missing playlist a missing piece?** It's treated as one, and stops the join.
 - **Should clashing `#EXT-X-DATERANGE` IDs be renamed?** The join is refused, since other systems may
   know a cue by its ID. Renaming would let jobs that each number their cues from 1 be joined.
+- **May a run discard changes made by hand to its earlier output?** It does, as a build would: edits
+  are lost, and the files' permissions come from the umask again. A checksum in each file would let
+  it refuse an edited one, which would then have to be moved away before every run.
+- **Does anything else write to the output folder during a run?** It's assumed not to. A file that
+  arrives while the new folder is being synced is lost. Preventing that would take the right to
+  write beside the output folder, to keep the old one there.
 
 ## Rules that must always hold
 1. Viewers get every segment of the program, once and in order, with the exact duration and byte
@@ -22,13 +29,15 @@
    tolerance.
 4. Every change of timeline is marked, and all levels have the same changes in the same order.
 5. If a piece is missing at any level, nothing is written for any level.
-6. No difference in duration beyond the tolerance goes unreported.
-7. No media is opened, and no file of mine is overwritten or removed.
+6. No difference beyond the tolerance goes unreported, in the duration of a piece, an inserted break
+   or the whole, or in the time of a change of timeline.
+7. No media is opened, and no file of mine is overwritten or removed. See the last two questions.
 
 ## Other rules
 - A playlist with no `#EXT-X-ENDLIST` or no segments counts as missing, since its job may not have
   finished. One run names every playlist that's missing or malformed.
-- A playlist with a zero byte anywhere is refused as damaged.
+- A playlist with a zero byte anywhere is refused as damaged. Media that's named by mistake, as a
+  playlist or as the plan, is refused by a zero in its first 4 KB, and isn't read further.
 - Every piece and break begins a new timeline, since only the media could show that its timestamps
   continue from the one before.
 - The join is refused if a piece or a break has more discontinuities at one level than at another,
@@ -43,7 +52,8 @@
   may be at the very start or end. A later break never goes before an earlier one.
 - One fault can show in several rows of the report, and so count as several mismatches.
 - `#EXTINF` is copied as it was written. For comparisons it's rounded to the nanosecond. A level,
-  with all the plan's breaks, can last up to 1,000,000,000 seconds.
+  with all the plan's breaks, can last up to 1,000,000,000 seconds. A time in the plan is refused if
+  it has more than nine decimal places.
 - Every segment's byte range is written with its offset, and an IV that the sequence number implied
   is written out, since the joined playlist is numbered from 0. An IV is implied by an `AES-128` key
   of any format, and by a `SAMPLE-AES` key of the identity format.
@@ -61,7 +71,8 @@
 - A date or an `#EXT-X-GAP` after a job's last segment is dropped, since it would otherwise apply to
   the next part's first segment.
 - URIs are rewritten between the folders' real locations, with symbolic links resolved. One that has
-  a scheme or begins with a slash is left alone.
+  a scheme or begins with a slash is left alone. If a playlist is itself a link, its URIs start from
+  the link's folder.
 - A level's name has only ASCII letters, digits and `. - _ @`, and no two may differ only in case.
 - A playlist in the output folder counts as an earlier run's if it begins with stitch's own comment,
   and is named for a level of this plan or of the report beside it. Edits to such a file are lost.

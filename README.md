@@ -43,14 +43,19 @@ nothing but an earlier run's files. So keep your multivariant playlist beside it
 | 2 | Nothing written: a bad plan, or playlists that are missing, unfinished or can't play together |
 | 3 | The output couldn't be saved |
 
-A day of two-second segments at ten levels takes about a second and 450 MB.
+If the files are saved but the summary can't be printed, the code is 101, or 141 for a closed pipe.
+
+A day of two-second segments at ten levels takes about a second and 450 MB. Each break is tried at
+every boundary within the tolerance, so with 143 breaks that's 2 seconds at a tolerance of 1,000,
+and 40 seconds at one that spans the day.
 
 ## What's proved
 These are about runs that get as far as saving. That a valid plan isn't refused is only tested.
 - **Reading.** Nothing is written unless every piece and break was read at every level, each from
   the path that the plan lists for it. No other input is opened but the plan. Each URI line of a
   playlist becomes one segment, in order, labeled with its own piece or break. Parsing the plan,
-  filling in `{level}`, rewriting URIs and reading a segment's tags are only tested.
+  finding its folder, filling in `{level}`, rewriting URIs and reading a segment's tags are only
+  tested.
 - **The program.** With its breaks taken out, each joined level is exactly its pieces' segments, in
   order, with the durations, byte ranges and initialization references that were read.
 - **Breaks.** Each break is in every level or in none, once, whole and unchanged. It's at boundaries
@@ -65,6 +70,7 @@ These are about runs that get as far as saving. That a valid plan isn't refused 
   total, and its true time for every change of timeline. Such a row is a mismatch exactly when two
   of its times are further apart than the plan's tolerance. Printing the rows is only tested.
 - **The exit code** is 0 if there's no such difference and every break went in, and otherwise 1.
+  That the process then exits with it is only tested.
 - **Saving.** What's handed over to be saved is that report, and for each level the text of its own
   joined segments. No other code can change a file. The saving itself is only tested.
 
@@ -77,8 +83,11 @@ These are about runs that get as far as saving. That a valid plan isn't refused 
 - After a kill, a power cut, a failing disk or a second run at the same time, the output is all old
   or all new.
 - Other people's files, links and copies of earlier playlists aren't replaced. To tell, stitch reads
-  an earlier report and the first bytes of its playlists. The folder is checked just before it's
-  replaced, so a file that's put there in that last moment would be lost.
+  an earlier report and the first bytes of its playlists. The folder is checked before the new one
+  is synced and swapped in, so a file that's put there meanwhile is lost. For a day's program that's
+  about 50 ms, and longer on a slow disk.
+- That clashing date ranges, zeroed playlists and media named by mistake are refused, on generated
+  cases.
 - That no input crashes it, on damaged plans and playlists.
 
 It hasn't been tried with a real player.
