@@ -34,6 +34,18 @@ test "of a file that isn't a plan or a playlist, only the start is read" (start:
   expect 0 < bytes_read() <= 4096
 }
 
+test "raw video with no zero in it is refused without being loaded" {
+  Fs.files["act1.y4m"] = concat(["YUV4MPEG2 W1920 H1080\nFRAME\n", List.filled(1 << 20, u8(16))])
+  expect read_playlist("act1.y4m", :piece(1), "/show") fails reader.Invalid { .. }
+  expect bytes_read() == 4096
+}
+
+test "a file that only begins like a playlist isn't read far past its first zero" {
+  add_large_file("media", concat(["#EXTM3U\n", List.filled(4088, u8(1))]))
+  expect read_playlist("media", :piece(1), "/show") fails reader.Invalid { .. }
+  expect bytes_read() == 8192
+}
+
 test "a large plan or playlist is still read, however it begins" {
   start = each("", "\u{feff}") + " ".repeat(each(0, 1, 4090, 4095, 5000))
   padding = " ".repeat(5000)
