@@ -37,7 +37,7 @@
 - A playlist with no `#EXT-X-ENDLIST` or no segments counts as missing, since its job may not have
   finished. One run names every playlist that's missing or malformed.
 - A playlist with a zero byte anywhere is refused as damaged. Media that's named by mistake, as a
-  playlist or as the plan, is refused by a zero in its first 4 KB, and isn't read further.
+  playlist or as the plan, is refused by how it begins, and isn't loaded unless it comes by a pipe.
 - Every piece and break begins a new timeline, since only the media could show that its timestamps
   continue from the one before.
 - The join is refused if a piece or a break has more discontinuities at one level than at another,

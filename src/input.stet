@@ -13,33 +13,47 @@ pub data Unusable { problems: List<Text> }
 data BadPart { problem: Text }
 data InOutputFolder {}
 
-const sample_bytes = 4096
+const block_bytes = 4096
 
 fn unusable(problem: Str) -> Unusable { Unusable { problems: [problem] } }
 
 pub fn read_plan(file: Path) -> Plan {
-  claim never uses files except [io.read, looks_binary]
+  claim never uses files except [io.read, is_other_data]
   claim before io.read(opened, _) { opened == file }
-  claim before looks_binary(opened) { opened == file }
+  claim before is_other_data(opened, _) { opened == file }
 
-  is_binary = looks_binary(file) catch e { fail unusable(e.unquoted()) }
-  if is_binary {
-    fail unusable("{file.display()}: it has a zero byte, so it isn't a plan")
+  is_other = is_other_data(file, '{') catch e { fail unusable(e.unquoted()) }
+  if is_other {
+    fail unusable("{file.display()}: it's damaged, or isn't a plan")
   }
 
   source = io.read(file) catch e { fail unusable(e.unquoted()) }
   plan.parse(source) catch e { fail unusable("{file.display()}: {e.message}") }
 }
 
-// Media that's named by mistake may be larger than memory. Unlike text, it soon has a zero byte.
-fn looks_binary(file: Path) -> Bool {
+// Media that's named by mistake may be larger than memory, so this looks a block at a time. It says
+// whether the file has a zero byte, or begins with something other than `opening`.
+fn is_other_data(file: Path, opening: u8) -> Bool {
   claim never uses files except [io.stat, io.open, io.File.read_exact]
   claim before io.open(opened) { opened == file }
 
-  // A pipe can only be read once, and a short file costs nothing to read whole.
+  // A pipe can only be read once.
   if io.stat(file)?.kind != :file { return false }
-  start = io.open(file).read_exact(0, sample_bytes) else return false
-  start.has(0)
+
+  // What's left after the last whole block is for the parser to judge.
+  source = io.open(file)
+  var at = 0
+  while source.read_exact(at, block_bytes) is some(block) {
+    if block.has(0) or (at == 0 and not may_open_with(block, opening)) { return true }
+    at += block_bytes
+  }
+
+  false
+}
+
+fn may_open_with(block: [u8], opening: u8) -> Bool {
+  text = (block.strip_prefix("\u{feff}") else block).trim_start()
+  text.is_empty() or text[0] == opening
 }
 
 // `plan` is the folder that the plan's paths start from, and `output` is the absolute path of the
@@ -178,8 +192,8 @@ fn read_part(playlists: Playlists, part: Part, level: Str, folders: Folders) -> 
 // Whoever runs the command wrote the plan, so it may name a playlist anywhere, as an argument
 // could.
 fn read_playlist(path: Str, part: Part, output: Str) -> Playlist {
-  claim never uses files except [looks_binary, io.read_text, io.is_within, io.real_path]
-  claim before looks_binary(file) { file == system.any_path(path) }
+  claim never uses files except [is_other_data, io.read_text, io.is_within, io.real_path]
+  claim before is_other_data(file, _) { file == system.any_path(path) }
   claim before io.read_text(file, _) { file == system.any_path(path) }
 
   // The result is the text of the file at `path`, as the reader takes it.
@@ -192,7 +206,7 @@ fn read_playlist(path: Str, part: Part, output: Str) -> Playlist {
   }
 
   file = system.any_path(path)
-  if looks_binary(file) { fail reader.Invalid { line: none, problem: :zero_byte } }
+  if is_other_data(file, '#') { fail reader.Invalid { line: none, problem: :other_data } }
 
   text = io.read_text(file)
   if io.is_within(file, system.any_path(output)) { fail InOutputFolder {} }

@@ -21,7 +21,8 @@ fn bytes_read() -> Int {
 }
 
 test "of a file that isn't a plan or a playlist, only the start is read" (start: List<u8>) {
-  add_large_file("media", concat([each("", "\u{feff}", " ", "#", "\{", "#EXTM3U\n"), start]))
+  head = concat([each("", "\u{feff}", " ", "#", "\{", "#EXTM3U\n"), start])
+  add_large_file("media", head)
   if each(false, true) {
     expect read_plan("media") fails Unusable { .. }
   } else {
@@ -31,7 +32,8 @@ test "of a file that isn't a plan or a playlist, only the start is read" (start:
     }) fails BadPart { .. }
   }
 
-  expect 0 < bytes_read() <= 4096
+  // Reading stops with the block that has the first zero, at the latest.
+  expect 0 < bytes_read() <= (head.find_or_end(0) + 1).round_up(4096)
 }
 
 test "raw video with no zero in it is refused without being loaded" {

@@ -9,6 +9,7 @@ import ./uris
 
 pub table Problem      | message: Str {
   not_a_playlist       | "it doesn't begin with #EXTM3U"
+  other_data           | "it's damaged, or isn't a playlist"
   zero_byte            | "it has a zero byte, so it's damaged or isn't a playlist"
   second_playlist      | "another playlist begins here"
   multivariant         | "this is a multivariant playlist, and not a list of segments"
