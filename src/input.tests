@@ -2,9 +2,9 @@ import system { FakeDisk }
 
 with Fs, Disk, FileInfo, FileControl = FakeDisk.new()
 
-// A file of a megabyte, which begins with these bytes and goes on with zeros.
+// A file of several blocks, which begins with these bytes and goes on with zeros.
 fn add_large_file(name: Str, start: [u8]) {
-  Fs.files[name] = concat([start, List.filled(1 << 20, u8(0))])
+  Fs.files[name] = concat([start, List.filled(4 * 4096, u8(0))])
 }
 
 test "media that's listed as a piece is refused without being loaded" {
