@@ -258,6 +258,83 @@ test "breaks are placed by the plan's tolerance" with scenarios {
   })
 }
 
+// One piece of four 2.002-second segments, which no float holds exactly, and a break's job.
+fn with_script_plan(times: [Str], tolerance: Str, scene: fn()) {
+  scenarios.run(main, autostart: false, () => {
+    start = `{"levels": ["lo", "hi"], "pieces": ["act/{level}.m3u8"], "tolerance": `
+    write_file("jobs/plan.json", start + tolerance + breaks_at(times) + "}")
+    for level in ["lo", "hi"] {
+      write_job("act/{level}", "2.002 2.002 2.002 2.002")
+      write_job("ad/{level}", "5")
+    }
+
+    scene()
+  })
+}
+
+test "a break goes in at the time that a script's float stands for" with scenarios {
+  with_script_plan(["6.005999999999999"], "0", () => {
+    expect stitch() == CommandResult {
+      stdout: "2 levels joined, 1 of 1 break inserted, 0 mismatches. See show/report.txt\n",
+    }
+
+    text = read_file("show/lo.m3u8") else panic("it was written")
+    expect text.contains("act/2.ts\n#EXT-X-DISCONTINUITY\n#EXTINF:5,\n../jobs/ad/0.ts")
+    expect read_file("show/report.txt")?.contains("\nbreak 1 at 6.006 ") == true
+  })
+}
+
+test "levels are compared by the rounded tolerance" with scenarios {
+  with_script_plan([], "0.03336666666666667", () => {
+    write_job("act/hi", "2.002 2.002 2.002 2.035366667")
+    expect stitch()
+      == CommandResult { stdout: "2 levels joined, 0 mismatches. See show/report.txt\n" }
+    write_job("act/hi", "2.002 2.002 2.002 2.035366668")
+    expect stitch().exit_code == 1
+  })
+}
+
+test "half a nanosecond rounds up, and anything less rounds down" with scenarios {
+  with_script_plan(["2.0019999995", "4.0040000004999999999999"], "0", () => {
+    expect stitch() == CommandResult {
+      stdout: "2 levels joined, 2 of 2 breaks inserted, 0 mismatches. See show/report.txt\n",
+    }
+  })
+}
+
+test "a break that rounds to a nanosecond past its boundary is left out" with scenarios {
+  with_script_plan(["2.0020000005"], "0", () => {
+    expect stitch() == CommandResult {
+      exit_code: 1,
+      stdout: "2 levels joined, 0 of 1 break inserted, 0 mismatches. See show/report.txt\n",
+    }
+  })
+}
+
+test "breaks that round to the same time go in the plan's order" with scenarios {
+  times: List<Str> = ["5.551115123125783e-17", "-2.7755575615628914e-17", "200.20000000000002E-2"]
+  with_script_plan(times, "1e-10", () => {
+    expect stitch() == CommandResult {
+      stdout: "2 levels joined, 3 of 3 breaks inserted, 0 mismatches. See show/report.txt\n",
+    }
+
+    expect read_file("show/report.txt")?.contains("\nbreak 1 to break 2 ") == true
+  })
+}
+
+test "a time that's out of range once it's rounded stops the join" with scenarios {
+  (at, tolerance, place) =
+    each(("-0.0000000005", "0", "breaks[1].at"), ("0", "1000000000.0000000005", "tolerance"))
+  with_script_plan(["6.005999999999999", at], tolerance, () => {
+    expect stitch() == CommandResult {
+      exit_code: 2,
+      stderr: "stitch: jobs/plan.json: \"{place}\": must be 0 to 1000000000\n",
+    }
+
+    expect has_no_output()
+  })
+}
+
 test "a break's missing playlist stops the join" with scenarios {
   with_jobs(() => {
     write_plan(breaks_at(["6"]))
