@@ -5,6 +5,7 @@ import server/scenarios {
 }
 import ./player { Played }
 import ./samples { playlist_text }
+import ./spellings { Spelling }
 import ./timing { Clip, Show }
 
 // Two pieces of 12 seconds, at two levels.
@@ -736,7 +737,9 @@ fn add_timed_job(job: timing.Job, part: Str, level_count: Size) -> Text {
   "\"{folder_of(part)}/\{level}/list.m3u8\""
 }
 
-fn write_show(show: Show) {
+// `spell` writes a time in milliseconds. It's also given the break's number, or 0 for the
+// tolerance.
+fn write_show(show: Show, spell: fn(Int, Int) -> Text) {
   levels = List.filled_by(show.level_count, level => "\"{level}\"")
   pieces = List.filled_by(
     show.pieces.size,
@@ -744,14 +747,12 @@ fn write_show(show: Show) {
   )
   breaks = List.filled_by(show.breaks.size, at => {
     playlists = add_timed_job(show.breaks[at].job, "break {at + 1}", show.level_count)
-    "\{\"at\": {timing.decimal(show.breaks[at].at())}, \"playlists\": {playlists}}"
+    "\{\"at\": {spell(show.breaks[at].at(), at + 1)}, \"playlists\": {playlists}}"
   })
 
   var plan = "\{\"levels\": [{levels.join(",")}], \"pieces\": [{pieces.join(",")}]"
   plan.add(", \"breaks\": [{breaks.join(",")}]")
-  if show.tolerance is not :usual {
-    plan.add(", \"tolerance\": {timing.decimal(show.tolerance.ms)}")
-  }
+  if show.tolerance is not :usual { plan.add(", \"tolerance\": {spell(show.tolerance.ms, 0)}") }
 
   write_file("jobs/plan.json", plan + "}")
 }
@@ -766,7 +767,7 @@ fn as_played(clips: [Clip], level: Size) -> List<(Text, Text, Bool)> {
 
 test "breaks, the report and the exit code agree with a slow model" (show: Show) with scenarios {
   scenarios.run(main, autostart: false, () => {
-    write_show(show)
+    write_show(show, (ms, _) => timing.decimal(ms))
     expected = show.outcome()
     expect stitch() == CommandResult {
       exit_code: expected.exit_code,
@@ -784,5 +785,22 @@ test "breaks, the report and the exit code agree with a slow model" (show: Show)
       .filter(line => line.cut(' ').0 is "piece" | "break" | "total" | "within")
       .map(line => line.words().list().join(" "))
     expect rows == expected.rows
+  })
+}
+
+test "a plan gives just what it would with its times rounded by hand" (
+  show: Show,
+  spelled: [Spelling; 5],
+) with scenarios {
+  scenarios.run(main, autostart: false, () => {
+    paths = List.filled_by(show.level_count, level => "show/{level}.m3u8") + ["show/report.txt"]
+    write_show(show, (ms, _) => timing.decimal(ms))
+    expected = stitch()
+    expected_files = paths.map(path => read_file(path) else panic("it was written"))
+    for path in paths { remove_file(path) }
+
+    write_show(show, (ms, number) => spelled[number].of(ms * 1_000_000))
+    expect stitch() == expected
+    for at, path in paths { expect read_file(path) == expected_files[at] }
   })
 }

@@ -1,3 +1,5 @@
+import ./spellings { Spelling }
+
 fn message_for(source: Str) -> Text {
   _ = parse(source) catch e { return e.message }
   "it's valid"
@@ -37,4 +39,36 @@ test "a break has a time and playlists, which are checked like a piece's" {
     == [Break { at: 600.6, playlists: :pattern("ad") }]
   expect message_for(start + `[{"at": 1, "playlists": {"hi": "ad"}}]}`)
     == "break 1 names hi, which isn't a level"
+}
+
+fn with_times(at: Str, tolerance: Str) -> Text {
+  start = `{"levels": ["lo"], "pieces": ["a"], "breaks": [{"playlists": "ad", "at": `
+  start + at + `}], "tolerance": ` + tolerance + "}"
+}
+
+const max_nanoseconds = 1_000_000_000_000_000_000
+
+type Nanoseconds = Int where 0 <= it <= max_nanoseconds
+
+test "a time is read to the nearest nanosecond, however it's written" (
+  drawn: Nanoseconds,
+  spelling: Spelling,
+) {
+  for nanoseconds in [drawn, max_nanoseconds - drawn, 0, 1, max_nanoseconds] {
+    written = spelling.of(nanoseconds)
+    plan = parse(with_times(written, written))
+    expect plan.breaks[0].at.units == nanoseconds
+    expect plan.tolerance.units == nanoseconds
+  }
+}
+
+test "a time that rounds to outside the range is refused, with its place" (
+  excess: Nanoseconds,
+  spelling: Spelling,
+) {
+  for nanoseconds in [-1, -1 - excess, max_nanoseconds + 1, max_nanoseconds + 1 + excess] {
+    written = spelling.of(nanoseconds)
+    expect message_for(with_times(written, "0")) == `"breaks[0].at": must be 0 to 1000000000`
+    expect message_for(with_times("0", written)) == `"tolerance": must be 0 to 1000000000`
+  }
 }
