@@ -32,6 +32,8 @@
 6. No difference beyond the tolerance goes unreported, in the duration of a piece, an inserted break
    or the whole, or in the time of a change of timeline.
 7. No media is opened, and no file of mine is overwritten or removed. See the last two questions.
+8. A plan gives just the files, summary and exit code that it would give with each of its times
+   rounded to the nanosecond by hand. No time with nine places or fewer is changed, however large.
 
 ## Other rules
 - A playlist with no `#EXT-X-ENDLIST` or no segments counts as missing, since its job may not have
@@ -52,8 +54,8 @@
   may be at the very start or end. A later break never goes before an earlier one.
 - One fault can show in several rows of the report, and so count as several mismatches.
 - `#EXTINF` is copied as it was written. For comparisons it's rounded to the nanosecond. A level,
-  with all the plan's breaks, can last up to 1,000,000,000 seconds. A time in the plan is refused if
-  it has more than nine decimal places.
+  with all the plan's breaks, can last up to 1,000,000,000 seconds.
+- A time in the plan may be in quotes, and is then read like the same JSON number without them.
 - Every segment's byte range is written with its offset, and an IV that the sequence number implied
   is written out, since the joined playlist is numbered from 0. An IV is implied by an `AES-128` key
   of any format, and by a `SAMPLE-AES` key of the identity format.

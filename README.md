@@ -31,6 +31,9 @@ The plan is a JSON file:
 - `breaks` is optional. `at` counts seconds of the program, without any breaks.
 - `tolerance` is in seconds, and is 0.1 if it's left out. It's how far a break may be from `at`, and
   how far levels may be from each other.
+- A time may have any number of digits, and an exponent. It's rounded to the nearest nanosecond from
+  the digits as written, with a half going away from zero, so a script's `6.005999999999999` is
+  6.006. Only the rounded time is used, and it has to be from 0 to 1,000,000,000.
 
 Relative URIs are rewritten to lead from the output folder to the jobs' files, so publish the
 folders in the same arrangement. The output folder is replaced as a whole, and only if it holds
@@ -79,6 +82,8 @@ These are about runs that get as far as saving. That a valid plan isn't refused 
   sections, dates and bitrates from the joined text as from the jobs', on generated jobs and breaks.
 - The places of breaks, the report's rows, the summary and the exit code agree with a slow model, on
   generated plans of one to four levels, with durations in milliseconds and five tolerances.
+- A plan's times are rounded to the right nanosecond, on generated numbers across the whole range,
+  and generated plans give the same output as they do when they're rounded by hand.
 - Headers, refusals, exit codes 2 and 3, and the wording of the report and the errors, by examples.
 - After a kill, a power cut, a failing disk or a second run at the same time, the output is all old
   or all new.

@@ -37,15 +37,15 @@ claim before join.join(levels, break_times, tolerance) {
   last input.read_plan returned plan
     and last input.read_levels returned as_read
     and identical(levels, as_read[..])
-    and break_times == plan.breaks.map(entry => entry.at)
-    and tolerance == plan.tolerance
+    and break_times == plan.breaks.map(entry => entry.at.time)
+    and tolerance == plan.tolerance.time
 }
 
 claim before Report.new(compared, tolerance) {
   last input.read_plan returned plan
     and last join.join returned joined
     and identical(compared, joined)
-    and tolerance == plan.tolerance
+    and tolerance == plan.tolerance.time
 }
 
 claim before output.save(_, playlists, report_text) {
@@ -61,7 +61,7 @@ fn run(options: Options) -> u8 {
     last input.read_plan returned plan
       and last join.join returned joined
       and output.save returned _
-      and result == if report.is_flawless(joined, plan.tolerance) { 0 } else { 1 }
+      and result == if report.is_flawless(joined, plan.tolerance.time) { 0 } else { 1 }
   }
 
   plan = input.read_plan(options.plan.path())
@@ -70,9 +70,12 @@ fn run(options: Options) -> u8 {
     output: output.locate(options.out),
   }
 
-  joined =
-    join.join(input.read_levels(plan, folders), plan.breaks.map(entry => entry.at), plan.tolerance)
-  findings = Report(joined, plan.tolerance)
+  joined = join.join(
+    input.read_levels(plan, folders),
+    plan.breaks.map(entry => entry.at.time),
+    plan.tolerance.time,
+  )
+  findings = Report(joined, plan.tolerance.time)
   output.save(options.out.path(), write_levels(joined), findings.text())
 
   Console.print(

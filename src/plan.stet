@@ -1,6 +1,7 @@
 // The plan: a JSON file that lists the quality levels and what to join.
+import format
 import json { Json }
-import ./seconds { Time }
+import ./seconds { Time, max_seconds }
 
 // A level's name is also the name of its joined playlist.
 type LevelName = Text where is_level_name(it), "has to be letters, digits, and . - _ or @"
@@ -10,16 +11,39 @@ type Pieces = List<Playlists> where it.size > 0, "can't be empty"
 // Where each level's playlist is: a path with {level} in it, or a path for each level by name.
 pub type Playlists = pattern(Text) | by_level(Map<Text, Text>)
 
-pub data Break { at: Time, playlists: Playlists }
+// A time that may be written with any number of places, as a script's floats are. A plain Time's
+// reader would refuse more than nine.
+pub data Rounded { time: Time }
+
+pub Rounded is Json {
+  fn put_to(self, edit out: json.Out, _: format.Levels) {
+    out.put_json((edit text) => text.add(seconds.show(@time)))
+  }
+
+  fn get_from<I: format.Reader of json.In>(edit input: I, _: format.Levels) -> Rounded? {
+    // The number may be in quotes.
+    text = try input.json(value => some(json.unquote(value) else Text(value)))
+    number = try input.read_or_unfit(json.Number.of(text), "must be a number")
+    Rounded { time: try input.read_or_unfit(seconds.rounded(number.source), out_of_range) }
+  }
+}
+
+pub data Break { at: Rounded, playlists: Playlists }
 
 // The default tolerance allows for a frame or two of video or audio.
-pub data Plan { levels: Levels, pieces: Pieces, breaks: List<Break> = [], tolerance: Time = 0.1 }
+pub data Plan {
+  levels: Levels,
+  pieces: Pieces,
+  breaks: List<Break> = [],
+  tolerance: Rounded = Rounded { time: 0.1 },
+}
 
 pub Playlists is Json { tag = :untagged }
 pub Plan is Json
 
 pub data Invalid { message: Text }
 
+const out_of_range = "must be 0 to {max_seconds}"
 const placeholder = "\{level}"
 const name_chars = ascii_set_where(c => c.is_letter() or c.is_digit() or c is '.' | '-' | '_' | '@')
 

@@ -28,15 +28,15 @@ test "a mistake in the plan is named" {
 
 test "the tolerance is exact, and can't be negative" {
   start = `{"levels": ["lo"], "pieces": ["a"]`
-  expect parse(start + "}").tolerance == 0.1
-  expect parse(start + `, "tolerance": 0.033}`).tolerance == 0.033
+  expect parse(start + "}").tolerance.time == 0.1
+  expect parse(start + `, "tolerance": 0.033}`).tolerance.time == 0.033
   expect message_for(start + `, "tolerance": -1}`).starts_with(`"tolerance": `)
 }
 
 test "a break has a time and playlists, which are checked like a piece's" {
   start = `{"levels": ["lo"], "pieces": ["a"], "breaks": `
   expect parse(start + `[{"at": 600.6, "playlists": "ad"}]}`).breaks
-    == [Break { at: 600.6, playlists: :pattern("ad") }]
+    == [Break { at: Rounded { time: 600.6 }, playlists: :pattern("ad") }]
   expect message_for(start + `[{"at": 1, "playlists": {"hi": "ad"}}]}`)
     == "break 1 names hi, which isn't a level"
 }
@@ -44,6 +44,31 @@ test "a break has a time and playlists, which are checked like a piece's" {
 fn with_times(at: Str, tolerance: Str) -> Text {
   start = `{"levels": ["lo"], "pieces": ["a"], "breaks": [{"playlists": "ad", "at": `
   start + at + `}], "tolerance": ` + tolerance + "}"
+}
+
+test "a time may have any number of digits, and any exponent" {
+  zeros = "0".repeat(5000)
+  (written, expected) = each(
+    ("0.{"9".repeat(5000)}", "1"),
+    ("1.0000000004{"9".repeat(5000)}", "1"),
+    ("0.{zeros}25e5001", "2.5"),
+    ("25{zeros}e-5001", "2.5"),
+    ("9e-1{zeros}", "0"),
+    ("0e1{zeros}", "0"),
+  )
+  expect seconds.show(parse(with_times("0", written)).tolerance.time) == expected
+}
+
+test "a time that's too large to count in nanoseconds is out of range" {
+  huge = each("1e10", "1e999", "1e{"9".repeat(30)}", "9".repeat(30), "9223372036.8547758075")
+  expect message_for(with_times("0", each("", "-") + huge))
+    == `"tolerance": must be 0 to 1000000000`
+}
+
+test "a time that isn't a number is refused, with its place" {
+  value = each("null", "true", "[1]", `{}`, `""`, `"six"`, `"NaN"`, `"+1"`, `".5"`, `"01"`, `" 1"`)
+  expect message_for(with_times(value, "0")) == `"breaks[0].at": must be a number`
+  expect message_for(with_times("0", value)) == `"tolerance": must be a number`
 }
 
 const max_nanoseconds = 1_000_000_000_000_000_000
@@ -57,8 +82,8 @@ test "a time is read to the nearest nanosecond, however it's written" (
   for nanoseconds in [drawn, max_nanoseconds - drawn, 0, 1, max_nanoseconds] {
     written = spelling.of(nanoseconds)
     plan = parse(with_times(written, written))
-    expect plan.breaks[0].at.units == nanoseconds
-    expect plan.tolerance.units == nanoseconds
+    expect plan.breaks[0].at.time.units == nanoseconds
+    expect plan.tolerance.time.units == nanoseconds
   }
 }
 

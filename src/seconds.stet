@@ -1,4 +1,5 @@
 // Lengths of time, in decimal so that adding up thousands of segments loses nothing.
+import decimal
 
 // This is about 31 years. It keeps the sum of any two times far from overflowing.
 pub const max_seconds = 1_000_000_000
@@ -11,17 +12,24 @@ const places = 9
 // Reads a playlist's decimal number, rounded to the nearest nanosecond. Encoders that print a float
 // may write many more places than that.
 pub fn parse(text: Str) -> Time? {
-  (whole, rest) = text.cut('.')
-  fraction = rest else ""
-  if whole.is_empty() and fraction.is_empty() { return none }
-  if not is_digits(whole) or not is_digits(fraction) { return none }
-
-  kept = try Time.of(try Seconds.read("0{whole}.{fraction.first_bytes(places)}"))
-  rounds_up = fraction.get(places) is some('5'..='9')
-  if rounds_up { Time.of(kept + Seconds.units(1)) } else { kept }
+  if not text.bytes.all(byte => byte.is_digit() or byte == '.') { return none }
+  rounded(text)
 }
 
-fn is_digits(text: Str) -> Bool { text.bytes.all(byte => byte.is_digit()) }
+// Reads a number that may have a sign or an exponent, to the nearest nanosecond. A half goes away
+// from zero, and it's the result that has to be in range. A float has too few digits to do this.
+pub fn rounded(text: Str) -> Time? {
+  number = try decimal.split(text)
+  (digits, scale) = number.significant()
+  extra_places = max(-scale - places, 0)
+  if extra_places > digits.size { return 0 }  // It's less than a tenth of a nanosecond.
+
+  kept = digits[..digits.size - extra_places]
+  truncated = try decimal.from_digits(try "0{kept}".to_int(), scale + extra_places, places)
+  carry = if digits.get(kept.size) is some('5'..='9') { 1 } else { 0 }
+  nanoseconds = try truncated.checked_add(carry)
+  Time.of(Seconds.units(if number.is_negative { -nanoseconds } else { nanoseconds }))
+}
 
 // Returns how far apart the earliest and the latest are.
 pub fn spread(times: [Seconds]) -> Seconds {
