@@ -46,7 +46,9 @@
   if a segment with no `#EXT-X-MAP` would follow one that has one, or if a level mixes I-frame
   playlists with others. HLS can't express these so that they play correctly.
 - The join is also refused if two of a level's parts have an `#EXT-X-DATERANGE` with the same ID, and
-  write an attribute of it differently. Those that agree are kept, so a range can span pieces.
+  one writes an attribute differently from its first value, which the other gave. Those that agree
+  are kept, so a range can span pieces.
+- A job that contradicts only its own date range is joined, and both tags are kept as written.
 - A break can't be at a change of timeline in one level and inside a timeline in another.
 - Of several places for a break, it takes the one with the least sum of its furthest level's
   distance from `at` and the distance between its levels. A tie goes to the earlier.

@@ -142,3 +142,19 @@ test "a join is refused exactly when date ranges in it would contradict each oth
   is_valid = joined.all(one => not joined.any(other => one.contradicts(other)))
   expect (outcome == "it was joined") == is_valid
 }
+
+test "date ranges stop a join only if two different parts contradict each other" (
+  piece: [Cue; 2],
+  ad: [Cue; 2],
+) {
+  (piece_job, ad_job) = (piece.map(cue => cue.job()).join(" "), ad.map(cue => cue.job()).join(" "))
+  jobs = level("lo", [piece_job], [ad_job])
+
+  // There's no boundary at 3, so the piece is alone.
+  expect refusal([jobs], [3]) == "it was joined"
+
+  // A piece is still one part when the break splits it in two.
+  if not piece.any(one => ad.any(other => one.contradicts(other))) {
+    expect refusal([jobs], [each(0, 6, 12)]) == "it was joined"
+  }
+}

@@ -441,6 +441,33 @@ test "two jobs that give one ID to different date ranges stop the join" with sce
   })
 }
 
+test "a job that contradicts only its own date range is joined with both tags" with scenarios {
+  with_jobs(() => {
+    write_file("jobs/plan.json", `{"levels": ["lo"], "pieces": ["1/lo.m3u8", "2/lo.m3u8"]}`)
+    date = "#EXT-X-PROGRAM-DATE-TIME:2026-01-01T00:00:00Z"
+    range = `#EXT-X-DATERANGE:ID="1",START-DATE="2026-01-01T00:00:00Z"`
+    write_job("1/lo", "{date} {range},DURATION=4 2 {range},DURATION=3 2")
+    write_job("2/lo", "2")
+
+    expect stitch()
+      == CommandResult { stdout: "1 level joined, 0 mismatches. See show/report.txt\n" }
+    expect read_file("show/lo.m3u8")?.cut_text("VOD\n").1 == """
+      {date}
+      {range},DURATION=4
+      #EXTINF:2,
+      ../jobs/1/0.ts
+      {range},DURATION=3
+      #EXTINF:2,
+      ../jobs/1/1.ts
+      #EXT-X-DISCONTINUITY
+      #EXTINF:2,
+      ../jobs/2/0.ts
+      #EXT-X-ENDLIST
+
+      """
+  })
+}
+
 const one_level = `{"levels": ["lo"], "pieces": ["2/lo.m3u8"]}`
 
 test "a second run replaces the first, and leaves no level of it behind" with scenarios {
