@@ -1,24 +1,9 @@
 # Notes
 
 ## Open questions
-- **What is the tolerance measured between?** The spec doesn't say, so both readings are enforced:
-  each level's boundary is within it of the requested time, and of every other level's boundary.
-- **Does a break with no shared boundary stop the join?** Breaks are optional, so it doesn't. The
-  break is left out of every level, and the report and the exit code say so.
-- **Does a duration mismatch stop the join?** The spec only asks for a report, so it doesn't.
-- **Which durations have to match?** Those of each piece, each inserted break and the total, and the
-  time of each change of timeline. A stretch between two changes isn't compared by itself, so it can
-  differ by up to twice the tolerance while both its ends are within it. Timelines of 6, 6 and 6
-  seconds pass against 5.9, 6.2 and 5.9. Comparing them would also flag two well-placed breaks.
-- **Is a break's missing playlist a missing piece?** It's treated as one, and stops the join.
-- **Should clashing `#EXT-X-DATERANGE` IDs be renamed?** The join is refused, since other systems may
-  know a cue by its ID. Renaming would let jobs that each number their cues from 1 be joined.
-- **May a run discard changes made by hand to its earlier output?** It does, as a build would: edits
-  are lost, and the files' permissions come from the umask again. A checksum in each file would let
-  it refuse an edited one, which would then have to be moved away before every run.
-- **Does anything else write to the output folder during a run?** It's assumed not to. A file that
-  arrives while the new folder is being synced is lost. Preventing that would take the right to
-  write beside the output folder, to keep the old one there.
+- **If a job corrects its own date range, which value does another part have to match?** Today it's
+  the first. After a piece that gives `DURATION=4` and then 3, a piece that gives 4 is joined, and
+  one that gives 3 is refused. Asking for the last, or for both, would refuse plans that join today.
 
 ## Rules that must always hold
 1. Viewers get every segment of the program, once and in order, with the exact duration and byte
@@ -26,16 +11,21 @@
 2. Every segment is played with its own initialization section and keys, and never with those of
    the piece or the break before it.
 3. A break is in every level or in none, and only where all levels have a boundary within the
-   tolerance.
+   tolerance, both of its `at` and of every other level's boundary.
 4. Every change of timeline is marked, and all levels have the same changes in the same order.
 5. If a piece is missing at any level, nothing is written for any level.
 6. No difference beyond the tolerance goes unreported, in the duration of a piece, an inserted break
    or the whole, or in the time of a change of timeline.
-7. No media is opened, and no file of mine is overwritten or removed. See the last two questions.
+7. No media is opened, and no file of mine is overwritten or removed. But the output folder belongs
+   to stitch: edits by hand to its own files are lost, and nothing else may write there during a run.
 8. A plan gives just the files, summary and exit code that it would give with each of its times
    rounded to the nanosecond by hand. No time with nine places or fewer is changed, however large.
 
 ## Other rules
+- A break with no shared boundary is left out of every level, and a mismatch is only reported.
+  Neither stops the join, but a break's missing playlist does.
+- A stretch between two changes of timeline isn't compared by itself, so it can differ by up to twice
+  the tolerance. Timelines of 6, 6 and 6 seconds pass against 5.9, 6.2 and 5.9.
 - A playlist with no `#EXT-X-ENDLIST` or no segments counts as missing, since its job may not have
   finished. One run names every playlist that's missing or malformed.
 - A playlist with a zero byte anywhere is refused as damaged. Media that's named by mistake, as a
@@ -47,7 +37,7 @@
   playlists with others. HLS can't express these so that they play correctly.
 - The join is also refused if two of a level's parts have an `#EXT-X-DATERANGE` with the same ID, and
   one writes an attribute differently from its first value, which the other gave. Those that agree
-  are kept, so a range can span pieces.
+  are kept, so a range can span pieces. An ID is never renamed.
 - A job that contradicts only its own date range is joined, and both tags are kept as written.
 - A break can't be at a change of timeline in one level and inside a timeline in another.
 - Of several places for a break, it takes the one with the least sum of its furthest level's
@@ -79,6 +69,7 @@
   the link's folder.
 - A level's name has only ASCII letters, digits and `. - _ @`, and no two may differ only in case.
 - A playlist in the output folder counts as an earlier run's if it begins with stitch's own comment,
-  and is named for a level of this plan or of the report beside it. Edits to such a file are lost.
+  and is named for a level of this plan or of the report beside it. Its replacement's permissions
+  come from the umask.
 - The folder that holds the output folder has to exist. Of two runs that save to the same folder at
   once, one may stop with exit code 3.

@@ -36,8 +36,11 @@ The plan is a JSON file:
   6.006. Only the rounded time is used, and it has to be from 0 to 1,000,000,000.
 
 Relative URIs are rewritten to lead from the output folder to the jobs' files, so publish the
-folders in the same arrangement. The output folder is replaced as a whole, and only if it holds
-nothing but an earlier run's files. So keep your multivariant playlist beside it, and not in it.
+folders in the same arrangement.
+
+The output folder belongs to stitch. It's replaced as a whole, and only if it holds nothing but an
+earlier run's files. So keep your multivariant playlist beside it, and not in it. Edits by hand to
+stitch's own files are lost, and nothing else may write there during a run.
 
 | Exit code | Meaning |
 |-|-|
@@ -92,7 +95,7 @@ These are about runs that get as far as saving. That a valid plan isn't refused 
   is synced and swapped in, so a file that's put there meanwhile is lost. For a day's program that's
   about 50 ms, and longer on a slow disk.
 - That clashing date ranges, zeroed playlists and media named by mistake are refused, on generated
-  cases.
+  cases, and that a job which contradicts only its own date range isn't.
 - That no input crashes it, on damaged plans and playlists.
 
 It hasn't been tried with a real player.
