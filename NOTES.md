@@ -1,17 +1,16 @@
 # Notes
 
 ## Open questions
-- **If a job corrects its own date range, which value does another part have to match?** Today it's
-  the first. After a piece that gives `DURATION=4` and then 3, a piece that gives 4 is joined, and
-  one that gives 3 is refused. Asking for the last, or for both, would refuse plans that join today.
+None.
 
 ## Rules that must always hold
 1. Viewers get every segment of the program, once and in order, with the exact duration and byte
    range that its job gave it.
 2. Every segment is played with its own initialization section and keys, and never with those of
    the piece or the break before it.
-3. A break is in every level or in none, and only where all levels have a boundary within the
-   tolerance, both of its `at` and of every other level's boundary.
+3. A break is in every level or in none. It's inside its window, or at its piece's end, in every
+   level, with the levels within the tolerance of each other and the order and spacing kept. None is
+   left out while such a place remains at its turn.
 4. Every change of timeline is marked, and all levels have the same changes in the same order.
 5. If a piece is missing at any level, nothing is written for any level.
 6. No difference beyond the tolerance goes unreported, in the duration of a piece, an inserted break
@@ -20,9 +19,13 @@
    to stitch: edits by hand to its own files are lost, and nothing else may write there during a run.
 8. A plan gives just the files, summary and exit code that it would give with each of its times
    rounded to the nanosecond by hand. No time with nine places or fewer is changed, however large.
+9. If anything is written, every required break is in it, at just the place in the program that it
+   would have without the optional breaks.
+10. A plan with no `early`, `late`, `after`, `spacing` or `required` gives the same playlists,
+    summary and exit code as it did before there were such fields.
 
 ## Other rules
-- A break with no shared boundary is left out of every level, and a mismatch is only reported.
+- An optional break with no place is left out of every level, and a mismatch is only reported.
   Neither stops the join, but a break's missing playlist does.
 - A stretch between two changes of timeline isn't compared by itself, so it can differ by up to twice
   the tolerance. Timelines of 6, 6 and 6 seconds pass against 5.9, 6.2 and 5.9.
@@ -39,15 +42,25 @@
   one writes an attribute differently from its first value, which the other gave. Those that agree
   are kept, so a range can span pieces. An ID is never renamed.
 - A job that contradicts only its own date range is joined, and both tags are kept as written.
+  Its first value counts: after `DURATION=4` and then 3, another part may give 4, and not 3.
 - A break can't be at a change of timeline in one level and inside a timeline in another.
 - Of several places for a break, it takes the one with the least sum of its furthest level's
   distance from `at` and the distance between its levels. A tie goes to the earlier.
-- Breaks are placed in order of `at`, and then of the plan. Several may share a boundary, and one
-  may be at the very start or end. A later break never goes before an earlier one.
+- Several breaks may share a boundary, and one may be at the very start or end, whatever the spacing.
+  Two that share a boundary in one level share it in all. The two ends of a segment of no length are
+  different boundaries.
+- The order of breaks goes by the times that they ask for, and not by where they land. So a break
+  that lands late can crowd out the next, even if that one has a free boundary before it.
+- A required break with no place takes no room from those after it. The error has a line for each
+  that has none.
+- The report lists breaks in order of time, and then of the plan. The row of one with `at` that's
+  left out or crowded out has each level's boundary nearest to `at`, even outside its window.
 - One fault can show in several rows of the report, and so count as several mismatches.
 - `#EXTINF` is copied as it was written. For comparisons it's rounded to the nanosecond. A level,
   with all the plan's breaks, can last up to 1,000,000,000 seconds.
 - A time in the plan may be in quotes, and is then read like the same JSON number without them.
+- `after` may be any JSON number that's exactly whole, such as `2.0`, but can't be in quotes. No
+  field of the plan may be `null`.
 - Every segment's byte range is written with its offset, and an IV that the sequence number implied
   is written out, since the joined playlist is numbered from 0. An IV is implied by an `AES-128` key
   of any format, and by a `SAMPLE-AES` key of the identity format.
