@@ -29,8 +29,11 @@ The plan is a JSON file:
 - Paths start from the plan's folder. In place of a path with `{level}` in it, a piece or a break
   can name each file: `{"360p": "act1/360p.m3u8", "720p": "act1/720p.m3u8"}`.
 - `breaks` is optional. `at` counts seconds of the program, without any breaks.
-- `tolerance` is in seconds, and is 0.1 if it's left out. It's how far a break may be from `at`, and
-  how far levels may be from each other.
+- `tolerance` is in seconds, and is 0.1 if it's left out. It's how far levels may be from each other.
+- A break's `early` and `late` are its window: how many seconds before and after `at` every level's
+  boundary may be, ends included. Each defaults to the plan's field of that name, and else to the
+  tolerance. `"early": 0, "late": 100000` asks for the next shared boundary. Moving within the window
+  doesn't affect the exit code.
 - A time may have any number of digits, and an exponent. It's rounded to the nearest nanosecond from
   the digits as written, with a half going away from zero, so a script's `6.005999999999999` is
   6.006. Only the rounded time is used, and it has to be from 0 to 1,000,000,000.

@@ -11,6 +11,9 @@ pub data Boundary { time: Seconds, stage: Int }
 // The number of a boundary in each level.
 pub type Cut = List<Size>
 
+// The time that a break asks for, and how long before and after it the break may be.
+pub data Window { wanted: Time, early: Time, late: Time }
+
 pub fn list(segments: [Segment]) -> List<Boundary> {
   claim are_boundaries_of(result, segments)
   claim is_rising(result)
@@ -34,29 +37,29 @@ pub fn list(segments: [Segment]) -> List<Boundary> {
   boundaries
 }
 
-// Returns the best cut for a break at `wanted`, or none if the levels share no boundary there.
+// Returns the best cut for a break, or none if the levels share no boundary in its window.
 //
 // `previous` is the cut of the break before. This one has to follow it directly in all levels or in
 // none, or they would have different numbers of discontinuities.
-pub fn find_cut(levels: [List<Boundary>], wanted: Time, tolerance: Time, previous: Cut?) -> Cut? {
+pub fn find_cut(levels: [List<Boundary>], window: Window, tolerance: Time, previous: Cut?) -> Cut? {
   proved require levels.size > 0 and every level in levels { is_rising(level) }
   proved require is_cut_or_none(levels, previous)
-  claim if result is some(cut) { is_allowed(levels, cut, wanted, tolerance, previous) }
+  claim if result is some(cut) { is_allowed(levels, cut, window, tolerance, previous) }
 
   // The search misses no place.
   claim every cut: Cut {
-    if is_allowed(levels, cut, wanted, tolerance, previous) { result is not none }
+    if is_allowed(levels, cut, window, tolerance, previous) { result is not none }
   }
 
   var best: (Seconds, Cut)? = none
-  cuts = candidates(levels, wanted, tolerance, previous)
+  cuts = candidates(levels, window, tolerance, previous)
   for done, cut in cuts {
-    invariant if best is some((_, found)) { is_allowed(levels, found, wanted, tolerance, previous) }
+    invariant if best is some((_, found)) { is_allowed(levels, found, window, tolerance, previous) }
     invariant best is not none
-      or every i in 0..done { not fits(levels, cuts[i], wanted, tolerance) }
+      or every i in 0..done { not fits(levels, cuts[i], window, tolerance) }
 
-    if not is_shared(levels, cut, wanted, tolerance) { continue }
-    rank = (cost(levels, cut, wanted), cut)
+    if not is_shared(levels, cut, window, tolerance) { continue }
+    rank = (cost(levels, cut, window.wanted), cut)
     if best is not some(least) or rank < least { best = rank }
   }
 
@@ -67,7 +70,7 @@ pub fn find_cut(levels: [List<Boundary>], wanted: Time, tolerance: Time, previou
 // leaves the cut shared and no worse, so one candidate for each nearby boundary is enough.
 fn candidates(
   levels: [List<Boundary>],
-  wanted: Time,
+  window: Window,
   tolerance: Time,
   previous: Cut?,
 ) -> List<Cut> {
@@ -75,41 +78,41 @@ fn candidates(
   proved require is_cut_or_none(levels, previous)
   claim every cut in result { is_cut(levels, cut) and may_follow(cut, previous) }
   claim every other: Cut {
-    if is_allowed(levels, other, wanted, tolerance, previous) {
-      any cut in result { fits(levels, cut, wanted, tolerance) }
+    if is_allowed(levels, other, window, tolerance, previous) {
+      any cut in result { fits(levels, cut, window, tolerance) }
     }
   }
 
   var cuts = List<Cut>()
   if previous is some(cut) { cuts.push(cut) }
   for at, level in levels {
-    invariant (any cut in cuts { fits(levels, cut, wanted, tolerance) }) or every other: Cut {
-      if is_allowed(levels, other, wanted, tolerance, previous) {
+    invariant (any cut in cuts { fits(levels, cut, window, tolerance) }) or every other: Cut {
+      if is_allowed(levels, other, window, tolerance, previous) {
         every leader in 0..at { not is_led_by(levels, other, leader) }
       }
     }
 
-    first = level.partition_point(boundary => boundary.time < wanted - tolerance)
+    first = level.partition_point(boundary => boundary.time < window.wanted - window.early)
     for number in first..level.size {
-      invariant (any cut in cuts { fits(levels, cut, wanted, tolerance) }) or every other: Cut {
-        if is_allowed(levels, other, wanted, tolerance, previous) {
+      invariant (any cut in cuts { fits(levels, cut, window, tolerance) }) or every other: Cut {
+        if is_allowed(levels, other, window, tolerance, previous) {
           (every leader in 0..at { not is_led_by(levels, other, leader) })
             and (other[at] >= number or not is_led_by(levels, other, at))
         }
       }
 
       earliest = level[number]
-      if earliest.time > wanted + tolerance { break }
+      if earliest.time > window.wanted + window.late { break }
       if cut_from(levels, earliest, previous) is some(cut) { cuts.push(cut) }
     }
   }
 
   prove every other: Cut {
-    if fits(levels, other, wanted, tolerance) {
+    if fits(levels, other, window, tolerance) {
       any leader in 0..levels.size { is_led_by(levels, other, leader) }
     }
   } by {
-    some_level_leads(levels, other, wanted, tolerance)
+    some_level_leads(levels, other, window, tolerance)
   }
 
   cuts
@@ -140,10 +143,10 @@ fn cut_from(levels: [List<Boundary>], earliest: Boundary, previous: Cut?) -> Cut
   cut
 }
 
-fn is_shared(levels: [List<Boundary>], cut: Cut, wanted: Time, tolerance: Time) -> Bool {
+fn is_shared(levels: [List<Boundary>], cut: Cut, window: Window, tolerance: Time) -> Bool {
   chosen = chosen_by(levels, cut)
   chosen.all(
-    one => (one.time - wanted).abs() <= tolerance
+    one => window.wanted - window.early <= one.time <= window.wanted + window.late
       and chosen.all(other => one.stage == other.stage and one.time - other.time <= tolerance)
   )
 }

@@ -1,3 +1,4 @@
+import arrays
 import ./reader
 import ./samples { playlist_text }
 
@@ -6,7 +7,12 @@ fn level(words: Str) -> List<Boundary> {
 }
 
 fn cut(levels: [Str], wanted: Time, tolerance: Time, previous: Cut? = none) -> Cut {
-  find_cut(levels.map(words => level(words)), wanted, tolerance, previous) else []
+  window = Window { wanted, early: tolerance, late: tolerance }
+  find_cut(levels.map(words => level(words)), window, tolerance, previous) else []
+}
+
+fn cut_in(levels: [Str], wanted: Time, early: Time, late: Time) -> Cut {
+  find_cut(levels.map(words => level(words)), Window { wanted, early, late }, 0.1, none) else []
 }
 
 test "a boundary has the time and the stage that its level has reached" {
@@ -46,6 +52,20 @@ test "a second break follows the first directly in every level or in none" {
   expect cut(["6 6", "6 0.05 6"], 6.05, 0.1, [1, 2]) == [1, 2]
 }
 
+test "a window includes its ends, and has to hold every level's boundary" {
+  levels: List<Str> = ["6 6", "6.05 6"]
+  expect cut_in(levels, 5, 0, 1.05) == [1, 1]
+  expect cut_in(levels, 5, 0, 1.049999999) == []
+  expect cut_in(levels, 7, 1, 0) == [1, 1]
+  expect cut_in(levels, 7, 0.999999999, 0) == []
+}
+
+test "a wide window leads to the next shared boundary, and doesn't let the levels part" {
+  expect cut_in(["4 4 4 4", "6 6 4"], 1, 0, 1_000_000_000) == [3, 2]
+  expect cut_in(["4 4 4 4", "6 6 4"], 11, 1_000_000_000, 0) == [0, 0]
+  expect cut_in(["6 6", "6.2 6"], 1, 0, 1_000_000_000) == []
+}
+
 type Tenths = Int where 0 <= it <= 6
 type Wanted = Int where 0 <= it <= 20
 type Steps = List<(Tenths, Bool)> where 1 <= it.size <= 5
@@ -56,14 +76,15 @@ fn generated(steps: Steps) -> List<Boundary> {
   level(steps.map(((length, is_last)) => "0.{length} {if is_last { "|" } else { "" }}").join(" "))
 }
 
-test "the search finds a cut as good as the best of all cuts" (
+test "the search finds the earliest of the best of all cuts" (
   steps: [Steps; 3],
-  wanted_tenths: Wanted,
+  window_tenths: [Wanted; 3],
   tolerance_tenths: Tenths,
   previous: [Tenths; 3]?,
 ) {
   levels = steps.map(one => generated(one))
-  (wanted, tolerance) = (tenths(wanted_tenths), tenths(tolerance_tenths))
+  [wanted, early, late] = arrays.map(window_tenths, count => tenths(count))
+  tolerance = tenths(tolerance_tenths)
   taken: Cut? =
     previous.map(numbers => List.filled_by(3, at => Size(numbers[at] % levels[at].size)))
 
@@ -77,13 +98,14 @@ test "the search finds a cut as good as the best of all cuts" (
 
         (low, high) = (min(a.time, min(b.time, c.time)), max(a.time, max(b.time, c.time)))
         distance = max(wanted - low, high - wanted)
-        if a.stage == b.stage == c.stage and distance <= tolerance and high - low <= tolerance {
+        is_inside = wanted - early <= low and high <= wanted + late
+        if a.stage == b.stage == c.stage and is_inside and high - low <= tolerance {
           allowed[[i, j, k]] = distance + high - low
         }
       }
     }
   }
 
-  found = find_cut(levels, wanted, tolerance, taken)
-  expect found.map(one => allowed[one]) == allowed.values().min()
+  found = find_cut(levels, Window { wanted, early, late }, tolerance, taken)
+  expect found == allowed.map((numbers, price) => (price, numbers)).min()?.1
 }

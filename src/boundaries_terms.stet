@@ -29,12 +29,12 @@ pub spec fn is_cut_or_none(levels: [List<Boundary>], cut: Cut?) -> Bool {
   cut is not some(numbers) or is_cut(levels, numbers)
 }
 
-// Says that every level breaks at the same stage, within the tolerance of the wanted time and of
+// Says that every level breaks at the same stage, inside the window, and within the tolerance of
 // every other level.
-pub spec fn fits(levels: [List<Boundary>], cut: [Size], wanted: Time, tolerance: Time) -> Bool {
+pub spec fn fits(levels: [List<Boundary>], cut: [Size], window: Window, tolerance: Time) -> Bool {
   is_cut(levels, cut) and every i in 0..levels.size {
     one = levels[i][cut[i]]
-    wanted - tolerance <= one.time <= wanted + tolerance and every j in 0..levels.size {
+    -window.early <= one.time - window.wanted <= window.late and every j in 0..levels.size {
       one.time - levels[j][cut[j]].time <= tolerance and one.stage == levels[j][cut[j]].stage
     }
   }
@@ -58,11 +58,11 @@ pub spec fn is_rising(level: [Boundary]) -> Bool {
 pub spec fn is_allowed(
   levels: [List<Boundary>],
   cut: [Size],
-  wanted: Time,
+  window: Window,
   tolerance: Time,
   previous: Cut?,
 ) -> Bool {
-  fits(levels, cut, wanted, tolerance) and may_follow(cut, previous)
+  fits(levels, cut, window, tolerance) and may_follow(cut, previous)
 }
 
 // Says that no level's boundary in the cut is before this one.
@@ -78,8 +78,8 @@ spec fn is_led_by(levels: [List<Boundary>], cut: [Size], leader: Int) -> Bool {
     and starts_from(levels, cut, levels[leader][cut[leader]])
 }
 
-proof fn some_level_leads(levels: [List<Boundary>], cut: [Size], wanted: Time, tolerance: Time) {
-  require levels.size > 0, fits(levels, cut, wanted, tolerance)
+proof fn some_level_leads(levels: [List<Boundary>], cut: [Size], window: Window, tolerance: Time) {
+  require levels.size > 0, fits(levels, cut, window, tolerance)
   claim any leader in 0..levels.size { is_led_by(levels, cut, leader) }
 
   prove is_led_by(levels, cut, earliest_of(levels, cut, levels.size))

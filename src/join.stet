@@ -1,7 +1,7 @@
 // Joins the pieces and breaks of every level, or refuses to if the result wouldn't play correctly.
 part join_terms, join_lemmas
 
-import ./boundaries { Boundary, Cut, stage_at }
+import ./boundaries { Boundary, Cut, Window, stage_at }
 import ./date_ranges
 import ./playlist { Header, Part, Playlist, Segment, Timeline, timelines_in }
 import ./seconds { Seconds, Time, max_seconds }
@@ -11,9 +11,12 @@ import ./writer
 // The playlists of one quality level, in the order of the plan. Every level has the same parts.
 pub data Level { name: Text, pieces: List<Playlist>, breaks: List<Playlist> = [] }
 
+// What the plan asks for one break.
+pub data Request { window: Window }
+
 // What became of the break at `index` in the plan. It was left out if it has no cut. `times` has
 // each level's chosen boundary, or else its nearest.
-pub data Placement { index: Size, wanted: Time, cut: Cut?, times: List<Seconds> }
+pub data Placement { index: Size, request: Request, wanted: Time, cut: Cut?, times: List<Seconds> }
 
 pub data JoinedLevel { name: Text, playlist: Playlist }
 pub data Joined { levels: List<JoinedLevel>, placements: List<Placement> }
@@ -41,11 +44,11 @@ pub fn Refusal.message(self) -> Text {
 }
 
 // A break's time is measured in the program alone, so earlier breaks don't move it.
-pub fn join(levels: [Level], break_times: [Time], tolerance: Time) -> Joined {
+pub fn join(levels: [Level], requests: [Request], tolerance: Time) -> Joined {
   require levels.size > 0
   proved require every level in levels { is_labeled(level) }
   proved require every level in levels {
-    level.pieces.size == levels[0].pieces.size and level.breaks.size == break_times.size
+    level.pieces.size == levels[0].pieces.size and level.breaks.size == requests.size
   }
 
   claim if succeeds {
@@ -66,13 +69,13 @@ pub fn join(levels: [Level], break_times: [Time], tolerance: Time) -> Joined {
   }
 
   // Each break of the plan is placed or left out once.
-  claim if succeeds { covers_plan(result.placements, break_times) }
+  claim if succeeds { covers_plan(result.placements, requests) }
 
-  // A break goes only where all levels have a boundary within the tolerance.
+  // A break goes only where all levels have a boundary in its window, within the tolerance.
   claim if succeeds {
     every placement in result.placements {
       if placement.cut is some(cut) {
-        can_break(levels, cut, placement.wanted, tolerance)
+        can_break(levels, cut, placement.request.window, tolerance)
           and placement.times.size == levels.size
           and every i in 0..levels.size {
             placement.times[i].units == boundaries.time_at(program_of(levels[i]), cut[i])
@@ -85,7 +88,7 @@ pub fn join(levels: [Level], break_times: [Time], tolerance: Time) -> Joined {
   claim if succeeds {
     every at, placement in result.placements {
       every cut: Cut {
-        if can_break(levels, cut, placement.wanted, tolerance)
+        if can_break(levels, cut, placement.request.window, tolerance)
             and may_follow_all(cut, result.placements[..at]) {
           placement.cut is not none
         }
@@ -116,7 +119,7 @@ pub fn join(levels: [Level], break_times: [Time], tolerance: Time) -> Joined {
   programs = levels.map(level => splice.concatenate(level.pieces))
   by_level = programs.map(program => boundaries.list(program))
   proof boundaries_stand_for_levels(by_level, levels, tolerance)
-  placements = place_breaks(by_level, break_times, tolerance)
+  placements = place_breaks(by_level, requests, tolerance)
 
   proof labels_tell_program_from_breaks(levels)
   var joined = List<JoinedLevel>()
@@ -168,12 +171,12 @@ fn order_by_time(break_times: [Time]) -> List<Int> {
   List.filled_by(break_times.size, at => Int(at)).sorted_by(at => break_times[at])
 }
 
-fn place_breaks(levels: [List<Boundary>], break_times: [Time], tolerance: Time) -> List<Placement> {
+fn place_breaks(levels: [List<Boundary>], requests: [Request], tolerance: Time) -> List<Placement> {
   proved require levels.size > 0 and every level in levels { boundaries.is_rising(level) }
-  claim covers_plan(result, break_times)
+  claim covers_plan(result, requests)
   claim every at, placement in result {
     every cut: Cut {
-      if boundaries.fits(levels, cut, placement.wanted, tolerance)
+      if boundaries.fits(levels, cut, placement.request.window, tolerance)
           and may_follow_all(cut, result[..at]) {
         placement.cut is not none
       }
@@ -183,18 +186,21 @@ fn place_breaks(levels: [List<Boundary>], break_times: [Time], tolerance: Time) 
   claim is_in_order(result)
   claim every placement in result {
     if placement.cut is some(cut) {
-      boundaries.fits(levels, cut, placement.wanted, tolerance)
+      boundaries.fits(levels, cut, placement.request.window, tolerance)
         and placement.times.size == levels.size
         and every i in 0..levels.size { placement.times[i] == levels[i][cut[i]].time }
     }
   }
 
+  break_times = requests.map(request => request.window.wanted)
   order = order_by_time(break_times)
   var placements = List<Placement>(), previous: Cut? = none
   for done, index in order {
     invariant placements.size == done
     invariant every a in 0..done {
-      placements[a].index == order[a] and placements[a].wanted == break_times[order[a]]
+      placements[a].index == order[a]
+        and placements[a].request == requests[order[a]]
+        and placements[a].wanted == break_times[order[a]]
     }
 
     invariant every a in 0..done {
@@ -207,14 +213,14 @@ fn place_breaks(levels: [List<Boundary>], break_times: [Time], tolerance: Time) 
 
     invariant previous is none or any a in 0..done { placements[a].cut == previous }
 
-    wanted = break_times[index]
-    cut = boundaries.find_cut(levels, wanted, tolerance, previous)
+    (request, wanted) = (requests[index], break_times[index])
+    cut = boundaries.find_cut(levels, request.window, tolerance, previous)
     times = match cut {
       some(found) => boundaries.chosen_by(levels, found).map(boundary => boundary.time)
       none => levels.map(level => boundaries.nearest_time(level, wanted))
     }
 
-    placements.push(Placement { index, wanted, cut, times })
+    placements.push(Placement { index, request, wanted, cut, times })
     previous = cut else previous
   }
 

@@ -3,12 +3,18 @@ import ./timing { Break, Show, Step, Wobble }
 
 fn join_pieces(levels: [Level]) -> Joined { join(levels, [], 0.1) }
 
+// Each break is optional, and has the tolerance on each side.
+fn join_at(levels: [Level], break_times: [Time], tolerance: Time) -> Joined {
+  windows = break_times.map(wanted => Window { wanted, early: tolerance, late: tolerance })
+  join(levels, windows.map(window => Request { window }), tolerance)
+}
+
 fn uris(joined: Joined, at: Size) -> Text {
   joined.levels[at].playlist.segments.map(segment => segment.uri).join(" ")
 }
 
 fn refusal(levels: [Level], break_times: [Time] = []) -> Text {
-  _ = join(levels, break_times, 0.1) catch e { return e.message() }
+  _ = join_at(levels, break_times, 0.1) catch e { return e.message() }
   "it was joined"
 }
 
@@ -46,13 +52,14 @@ test "pieces that can't play together are refused" {
 }
 
 test "breaks go in by program time, and then in the order of the plan" {
-  joined = join([level("lo", ["6 6", "6"], ["30", "30", "30", "30", "30"])], [18, 6, 0, 6, 12], 0)
+  joined =
+    join_at([level("lo", ["6 6", "6"], ["30", "30", "30", "30", "30"])], [18, 6, 0, 6, 12], 0)
   expect uris(joined, 0) == "b3/0.ts p1/0.ts b2/0.ts b4/0.ts p1/1.ts b5/0.ts p2/0.ts b1/0.ts"
 }
 
 test "a break that one level has no boundary for is left out of all" {
   joined =
-    join([level("lo", ["4 4 4 4"], ["9", "9"]), level("hi", ["8 8"], ["9", "9"])], [4, 8], 0.1)
+    join_at([level("lo", ["4 4 4 4"], ["9", "9"]), level("hi", ["8 8"], ["9", "9"])], [4, 8], 0.1)
   expect uris(joined, 0) == "p1/0.ts p1/1.ts b2/0.ts p1/2.ts p1/3.ts"
   expect uris(joined, 1) == "p1/0.ts b2/0.ts p1/1.ts"
 }
@@ -61,7 +68,7 @@ test "a break that's left out doesn't hide the one before it from the next" {
   // The later two could only share the first one's boundary at lo, and come a segment later at hi.
   ads: List<Str> = ["9", "9", "9"]
   joined =
-    join([level("lo", ["6.1 6"], ads), level("hi", ["6 0.2 5.9"], ads)], [6, 6.15, 6.15], 0.1)
+    join_at([level("lo", ["6.1 6"], ads), level("hi", ["6 0.2 5.9"], ads)], [6, 6.15, 6.15], 0.1)
   expect uris(joined, 0) == "p1/0.ts b1/0.ts p1/1.ts"
   expect uris(joined, 1) == "p1/0.ts b1/0.ts p1/1.ts p1/2.ts"
 }
@@ -102,7 +109,7 @@ test "breaks that crowd one boundary agree with a slow model" {
       for late in middle..=3 {
         breaks = [middle, late, early].map(offset => Break { second: 1, offset, job: [[plain]] })
         times = breaks.map(entry => Time(Seconds.units(entry.at() * 1_000_000)))
-        joined = join(levels, times, 0.1)
+        joined = join_at(levels, times, 0.1)
         show = Show { level_count: 2, pieces: [piece], breaks, tolerance: :usual }
         for at, clips in show.outcome().levels {
           expect joined.levels[at].playlist.segments.map(segment => "{segment.timeline.part}")

@@ -8,8 +8,8 @@ proof fn boundaries_stand_for_levels(by_level: [List<Boundary>], levels: [Level]
   }
 
   claim every cut: Cut {
-    every wanted: Time {
-      can_break(levels, cut, wanted, tolerance) == boundaries.fits(by_level, cut, wanted, tolerance)
+    every window: Window {
+      can_break(levels, cut, window, tolerance) == boundaries.fits(by_level, cut, window, tolerance)
     }
   }
 }
@@ -248,7 +248,7 @@ proof fn joins_match(levels: [Level], i: Int, j: Int, placements: [Placement], t
     are_alike(levels[i].breaks, levels[j].breaks)
   require is_in_order(placements)
   require every placement in placements {
-    if placement.cut is some(cut) { can_break(levels, cut, placement.wanted, tolerance) }
+    if placement.cut is some(cut) { can_break(levels, cut, placement.request.window, tolerance) }
   }
 
   claim have_same_timelines(

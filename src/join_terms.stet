@@ -25,20 +25,23 @@ pub spec fn inserts_for(level: Level, level_index: Int, placements: [Placement])
   earlier + [Insert { position, segments: inserted.segments }]
 }
 
-// Says that there's one placement for each break of the plan, and that it has that break's time.
-pub spec fn covers_plan(placements: [Placement], break_times: [Time]) -> Bool {
-  is_permutation(placements.map(placement => Int(placement.index)), range_list(0, break_times.size))
-    and every placement in placements { break_times.get(placement.index) == placement.wanted }
+// Says that there's one placement for each break of the plan, and that it has that break's request.
+pub spec fn covers_plan(placements: [Placement], requests: [Request]) -> Bool {
+  is_permutation(placements.map(placement => Int(placement.index)), range_list(0, requests.size))
+    and every placement in placements {
+      requests.get(placement.index) == placement.request
+        and placement.wanted == placement.request.window.wanted
+    }
 }
 
-// Says that every level has the cut's boundary, within the tolerance of the wanted time and of
+// Says that every level has the cut's boundary, inside the window, within the tolerance of
 // every other level's, and at the same stage of its timelines.
-pub spec fn can_break(levels: [Level], cut: [Size], wanted: Time, tolerance: Time) -> Bool {
+pub spec fn can_break(levels: [Level], cut: [Size], window: Window, tolerance: Time) -> Bool {
   cut.size == levels.size
     and (every i in 0..levels.size { cut[i] <= program_of(levels[i]).size })
     and every i in 0..levels.size {
       time = boundaries.time_at(program_of(levels[i]), cut[i])
-      wanted.units - tolerance.units <= time <= wanted.units + tolerance.units
+      -window.early.units <= time - window.wanted.units <= window.late.units
         and every j in 0..levels.size {
           time - boundaries.time_at(program_of(levels[j]), cut[j]) <= tolerance.units
             and boundaries.stage_at(program_of(levels[i]), cut[i])

@@ -28,16 +28,16 @@ claim never uses files except [input.read_plan, input.read_playlist, output.loca
 claim never uses input.read_playlist except [input.read_levels]
 
 // The other modules' claims are about their arguments. These say that each gets the plan's own
-// times and tolerance, and what the step before it returned.
+// breaks and tolerance, and what the step before it returned.
 claim before input.read_levels(listed, _) {
   last input.read_plan returned plan and identical(listed, plan)
 }
 
-claim before join.join(levels, break_times, tolerance) {
+claim before join.join(levels, requests, tolerance) {
   last input.read_plan returned plan
     and last input.read_levels returned as_read
     and identical(levels, as_read[..])
-    and break_times == plan.breaks.map(entry => entry.at.time)
+    and requests == plan.requests()
     and tolerance == plan.tolerance.time
 }
 
@@ -70,11 +70,7 @@ fn run(options: Options) -> u8 {
     output: output.locate(options.out),
   }
 
-  joined = join.join(
-    input.read_levels(plan, folders),
-    plan.breaks.map(entry => entry.at.time),
-    plan.tolerance.time,
-  )
+  joined = join.join(input.read_levels(plan, folders), plan.requests(), plan.tolerance.time)
   findings = Report(joined, plan.tolerance.time)
   output.save(options.out.path(), write_levels(joined), findings.text())
 

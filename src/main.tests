@@ -6,7 +6,7 @@ import server/scenarios {
 import ./player { Played }
 import ./samples { playlist_text }
 import ./spellings { Spelling }
-import ./timing { Clip, Show }
+import ./timing { Clip, Reach, Show }
 
 // Two pieces of 12 seconds, at two levels.
 fn with_jobs(scene: fn()) {
@@ -333,6 +333,64 @@ test "a time that's out of range once it's rounded stops the join" with scenario
     }
 
     expect has_no_output()
+  })
+}
+
+// Two pieces of three 6.006-second segments. `more` has the plan's other members, and each of
+// `breaks` has a break's members but for its playlists.
+fn with_schedule(more: Str, breaks: [Str], scene: fn()) {
+  scenarios.run(main, autostart: false, () => {
+    entries = breaks.map(members => `{"playlists": "ad/{level}.m3u8", ` + members + "}")
+    write_plan("{more}, \"breaks\": [{entries.join(", ")}]")
+    for level in ["lo", "hi"] {
+      for piece in 1..=2 { write_job("{piece}/{level}", "6.006 6.006 6.006") }
+      write_job("ad/{level}", "5.005")
+    }
+
+    scene()
+  })
+}
+
+fn written(exit_code: Int, summary: Str) -> CommandResult {
+  CommandResult { exit_code, stdout: "2 levels joined, {summary}. See show/report.txt\n" }
+}
+
+// The rows of the report's table of breaks and the notes below it, with one space between words.
+fn break_rows() -> List<Text> {
+  report_text = read_file("show/report.txt") else panic("it was written")
+  section = report_text.cut_text("Break, in program time").1 else panic("the plan has breaks")
+  section.lines()[1..].filter(line => line != "").map(line => line.words().list().join(" "))
+}
+
+const left_out_note =
+  "A break is left out if the levels share no boundary there. Its row has their nearest."
+
+test "a break moves within its own window, or else the plan's" with scenarios {
+  breaks: List<Str> = [
+    `"at": 7`,
+    `"at": 19, "late": 5`,
+    `"at": 31, "early": 0.9699999999999989, "late": 0`,
+  ]
+  with_schedule(`, "early": 0, "late": 6.1`, breaks, () => {
+    expect stitch() == written(1, "2 of 3 breaks inserted, 0 mismatches")
+    expect break_rows() == [
+      "break 1 at 7 12.012 12.012 0.000 inserted",
+      "break 2 at 19 18.018 18.018 0.000 LEFT OUT",
+      "break 3 at 31 30.030 30.030 0.000 inserted",
+      left_out_note,
+    ]
+  })
+}
+
+test "a wide window doesn't hide a level that's short" with scenarios {
+  with_schedule(`, "early": 3.1, "late": 3.1`, [`"at": 8`, `"at": 35`], () => {
+    write_job("2/hi", "6.006 6.006 3.506")
+    expect stitch() == written(1, "1 of 2 breaks inserted, 2 mismatches")
+    expect break_rows() == [
+      "break 1 at 8 6.006 6.006 0.000 inserted",
+      "break 2 at 35 36.036 33.536 2.500 LEFT OUT",
+      left_out_note,
+    ]
   })
 }
 
@@ -764,8 +822,16 @@ fn add_timed_job(job: timing.Job, part: Str, level_count: Size) -> Text {
   "\"{folder_of(part)}/\{level}/list.m3u8\""
 }
 
-// `spell` writes a time in milliseconds. It's also given the break's number, or 0 for the
-// tolerance.
+// Returns the members for those of a window's sides that are given, with a comma before each.
+fn window_members(early: Reach?, late: Reach?, spell: fn(Int) -> Text) -> Text {
+  var members = ""
+  if early is some(reach) { members.add(", \"early\": {spell(reach.ms)}") }
+  if late is some(reach) { members.add(", \"late\": {spell(reach.ms)}") }
+  members
+}
+
+// `spell` writes a time in milliseconds. It's also given the break's number, or 0 for the plan's
+// own times.
 fn write_show(show: Show, spell: fn(Int, Int) -> Text) {
   levels = List.filled_by(show.level_count, level => "\"{level}\"")
   pieces = List.filled_by(
@@ -773,13 +839,17 @@ fn write_show(show: Show, spell: fn(Int, Int) -> Text) {
     at => add_timed_job(show.pieces[at], "piece {at + 1}", show.level_count),
   )
   breaks = List.filled_by(show.breaks.size, at => {
-    playlists = add_timed_job(show.breaks[at].job, "break {at + 1}", show.level_count)
-    "\{\"at\": {spell(show.breaks[at].at(), at + 1)}, \"playlists\": {playlists}}"
+    entry = show.breaks[at]
+    var members = "\"playlists\": {add_timed_job(entry.job, "break {at + 1}", show.level_count)}"
+    members.add(", \"at\": {spell(entry.at(), at + 1)}")
+    members.add(window_members(entry.early, entry.late, ms => spell(ms, at + 1)))
+    "\{{members}}"
   })
 
   var plan = "\{\"levels\": [{levels.join(",")}], \"pieces\": [{pieces.join(",")}]"
   plan.add(", \"breaks\": [{breaks.join(",")}]")
   if show.tolerance is not :usual { plan.add(", \"tolerance\": {spell(show.tolerance.ms, 0)}") }
+  plan.add(window_members(show.early, show.late, ms => spell(ms, 0)))
 
   write_file("jobs/plan.json", plan + "}")
 }
@@ -793,6 +863,14 @@ fn as_played(clips: [Clip], level: Size) -> List<(Text, Text, Bool)> {
 }
 
 test "breaks, the report and the exit code agree with a slow model" (show: Show) with scenarios {
+  check_against_model(show)
+}
+
+test "a plan with only times and a tolerance agrees with the model" (show: Show) with scenarios {
+  check_against_model(show.unscheduled())
+}
+
+fn check_against_model(show: Show) {
   scenarios.run(main, autostart: false, () => {
     write_show(show, (ms, _) => timing.decimal(ms))
     expected = show.outcome()

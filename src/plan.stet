@@ -1,6 +1,8 @@
 // The plan: a JSON file that lists the quality levels and what to join.
 import format
 import json { Json }
+import ./boundaries { Window }
+import ./join { Request }
 import ./seconds { Time, max_seconds }
 
 // A level's name is also the name of its joined playlist.
@@ -28,7 +30,7 @@ pub Rounded is Json {
   }
 }
 
-pub data Break { at: Rounded, playlists: Playlists }
+pub data Break { at: Rounded, early: Rounded? = none, late: Rounded? = none, playlists: Playlists }
 
 // The default tolerance allows for a frame or two of video or audio.
 pub data Plan {
@@ -36,10 +38,13 @@ pub data Plan {
   pieces: Pieces,
   breaks: List<Break> = [],
   tolerance: Rounded = Rounded { time: 0.1 },
+  early: Rounded? = none,
+  late: Rounded? = none,
 }
 
 pub Playlists is Json { tag = :untagged }
-pub Plan is Json
+pub Break is Json { null_is_none = false }
+pub Plan is Json { null_is_none = false }
 
 pub data Invalid { message: Text }
 
@@ -65,6 +70,17 @@ pub fn parse(source: [u8]) -> Plan {
   for at, piece in plan.pieces { piece.check("piece {at + 1}", plan.levels) }
   for at, entry in plan.breaks { entry.playlists.check("break {at + 1}", plan.levels) }
   plan
+}
+
+// Returns what each break asks for, with the defaults filled in.
+pub fn Plan.requests(self) -> List<Request> {
+  @breaks.map(entry => Request {
+    window: Window {
+      wanted: entry.at.time,
+      early: (entry.early else @early else @tolerance).time,
+      late: (entry.late else @late else @tolerance).time,
+    },
+  })
 }
 
 fn Playlists.check(self, label: Str, levels: [LevelName]) {

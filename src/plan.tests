@@ -1,3 +1,4 @@
+import ./seconds { Seconds }
 import ./spellings { Spelling }
 
 fn message_for(source: Str) -> Text {
@@ -39,6 +40,26 @@ test "a break has a time and playlists, which are checked like a piece's" {
     == [Break { at: Rounded { time: 600.6 }, playlists: :pattern("ad") }]
   expect message_for(start + `[{"at": 1, "playlists": {"hi": "ad"}}]}`)
     == "break 1 names hi, which isn't a level"
+}
+
+// A plan of two pieces and one break. Each argument has more members, with a comma after each.
+fn with_members(of_plan: Str, of_break: Str) -> Text {
+  start = `"levels": ["lo"], "pieces": ["a", "b"], "breaks": [{`
+  "\{" + of_plan + start + of_break + `"playlists": "ad"}]}`
+}
+
+test "each side of a window is the break's, or else the plan's, or else the tolerance" {
+  (of_plan, of_break, early, late) = each(
+    ("", "", 1, 1),
+    (`"early": 2,`, "", 2, 1),
+    (`"late": 3,`, "", 1, 3),
+    (`"early": 2, "late": 3,`, `"early": 0,`, 0, 3),
+    (`"early": 2, "late": 3,`, `"late": 0,`, 2, 0),
+    ("", `"late": 5,`, 1, 5),
+  )
+  plan = parse(with_members(of_plan + `"tolerance": 1,`, of_break + `"at": 9,`))
+  expect plan.requests()[0].window
+    == Window { wanted: 9, early: Seconds(early), late: Seconds(late) }
 }
 
 fn with_times(at: Str, tolerance: Str) -> Text {
@@ -96,4 +117,26 @@ test "a time that rounds to outside the range is refused, with its place" (
     expect message_for(with_times(written, "0")) == `"breaks[0].at": must be 0 to 1000000000`
     expect message_for(with_times("0", written)) == `"tolerance": must be 0 to 1000000000`
   }
+}
+
+test "a window's sides are rounded as other times are" (drawn: Nanoseconds, spelling: Spelling) {
+  (early, late) = (drawn, max_nanoseconds - drawn)
+  sides = "\"early\": {spelling.of(early)}, \"late\": {spelling.of(late)},"
+  for source in [with_members(sides, `"at": 0,`), with_members("", sides + `"at": 0,`)] {
+    window = parse(source).requests()[0].window
+    expect (window.early.units, window.late.units) == (early, late)
+  }
+}
+
+test "a window's sides are limited as other times are" {
+  name = each("early", "late")
+  (value, problem) = each(
+    ("-0.0000000005", "must be 0 to 1000000000"),
+    ("1000000000.0000000005", "must be 0 to 1000000000"),
+    ("null", "must be a number"),
+    ("true", "must be a number"),
+  )
+  member = "\"{name}\": {value},"
+  expect message_for(with_members(member, `"at": 0,`)) == "\"{name}\": {problem}"
+  expect message_for(with_members("", member + `"at": 0,`)) == "\"breaks[0].{name}\": {problem}"
 }

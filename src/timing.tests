@@ -25,6 +25,15 @@ pub table Tolerance | ms: Int {
   whole_segments    | 1500
 }
 
+// One side of a window.
+pub table Reach | ms: Int {
+  zero          | 0
+  slip          | 100
+  segment       | 1000
+  segments      | 2500
+  endless       | 100_000_000
+}
+
 pub const max_levels = 4
 pub type LevelCount = Int where 1 <= it <= max_levels
 pub type Length = Int where 1 <= it <= 2
@@ -37,10 +46,32 @@ pub type Pieces = List<Job> where 1 <= it.size <= 3
 
 pub type Second = Int where 0 <= it <= 5
 pub type Twentieths = Int where -3 <= it <= 3
-pub data Break { second: Second, offset: Twentieths, job: Job }
+
+pub data Break {
+  second: Second,
+  offset: Twentieths,
+  job: Job,
+  early: Reach? = none,
+  late: Reach? = none,
+}
+
 pub type Breaks = List<Break> where it.size <= 4
 
-pub data Show { level_count: LevelCount, pieces: Pieces, breaks: Breaks, tolerance: Tolerance }
+pub data Show {
+  level_count: LevelCount,
+  pieces: Pieces,
+  breaks: Breaks,
+  tolerance: Tolerance,
+  early: Reach? = none,
+  late: Reach? = none,
+}
+
+// The same show, in a plan that has only an `at` for each break, and a tolerance.
+pub fn Show.unscheduled(self) -> Show {
+  breaks =
+    @breaks.map(entry => Break { second: entry.second, offset: entry.offset, job: entry.job })
+  Show { level_count: @level_count, pieces: @pieces, breaks, tolerance: @tolerance }
+}
 
 pub fn Break.at(self) -> Int { max(@second * 1000 + @offset * 50, 0) }
 
@@ -109,14 +140,23 @@ fn choices(clips: [Clip], ad: [Clip]) -> List<Choice> {
   })
 }
 
+fn Show.is_wanted(self, entry: Break, choice: Choice) -> Bool {
+  (own, of_plan) = if choice.time < entry.at() {
+    (entry.early, @early)
+  } else {
+    (entry.late, @late)
+  }
+
+  (choice.time - entry.at()).abs() <= (own?.ms else of_plan?.ms else @tolerance.ms)
+}
+
 // Tries every combination of boundaries, earliest first. Whether the levels still match is judged
 // by the runs that result.
 fn best_choices(by_level: [List<Choice>], wanted: Int, tolerance: Int) -> List<Choice>? {
   var combinations: List<List<Choice>> = [[]]
   for level in by_level {
-    near = level.filter(choice => (choice.time - wanted).abs() <= tolerance)
     combinations = combinations
-      .flat_map(chosen => near.map(choice => chosen + [choice]))
+      .flat_map(chosen => level.map(choice => chosen + [choice]))
       .filter(chosen => chosen.all(choice => choice.runs == chosen[0].runs))
       .filter(chosen => spread(chosen.map(choice => choice.time)) <= tolerance)
   }
@@ -166,7 +206,8 @@ pub fn Show.outcome(self) -> Outcome {
     label = "{part} at {decimal(wanted).without_trailing_zeros()}"
     by_level = List.filled_by(
       @level_count,
-      level => choices(levels[level], clips_of(@breaks[index].job, part, level)),
+      level => choices(levels[level], clips_of(@breaks[index].job, part, level))
+        .filter(choice => @is_wanted(@breaks[index], choice)),
     )
 
     if best_choices(by_level, wanted, @tolerance.ms) is some(chosen) {
