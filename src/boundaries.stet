@@ -37,85 +37,100 @@ pub fn list(segments: [Segment]) -> List<Boundary> {
   boundaries
 }
 
+// The levels' boundaries, made ready for many breaks.
+//
+// A cut's earliest boundary is its leader. Moving the other levels as close after it as they can go
+// leaves a shared cut shared and no worse, so one candidate for each leader is enough. Only the
+// leaders of shared cuts are listed, so a long stretch with none takes no time to cross.
+pub type Search {
+  pub readonly levels: List<List<Boundary>>,
+  pub readonly tolerance: Time,
+  leaders: List<Boundary>,
+}
+  claim @levels.size > 0 and every level in @levels { is_rising(level) }
+  claim are_leaders(@leaders, @levels, @tolerance)
+
+pub fn Search.new(take levels: List<List<Boundary>>, tolerance: Time) -> Search {
+  proved require levels.size > 0 and every level in levels { is_rising(level) }
+
+  var leaders = List<Boundary>()
+  for level in levels { leaders.extend(level) }
+  leaders.sort_by(boundary => boundary.time)
+  leaders.dedup()
+  leaders.retain(boundary => can_lead(levels, boundary, tolerance))
+  Search { levels, tolerance, leaders }
+}
+
+// Says whether every level reaches the leader's stage no more than the tolerance after it.
+fn can_lead(levels: [List<Boundary>], leader: Boundary, tolerance: Time) -> Bool {
+  levels.all(
+    level => level.get(first_from(level, leader)) is some(found)
+      and found.stage == leader.stage
+      and found.time - leader.time <= tolerance
+  )
+}
+
+// Returns the number of the first boundary that isn't before `earliest`.
+fn first_from(level: [Boundary], earliest: Boundary) -> Int {
+  level.partition_point(each => each.time < earliest.time or each.stage < earliest.stage)
+}
+
+// A cut's cost and then the cut, so that the least is the best.
+type Ranked = (Seconds, Cut)
+
 // Returns the best cut for a break, or none if the levels share no boundary in its window.
 //
 // `previous` is the cut of the break before. This one has to follow it directly in all levels or in
 // none, or they would have different numbers of discontinuities.
-pub fn find_cut(levels: [List<Boundary>], window: Window, tolerance: Time, previous: Cut?) -> Cut? {
-  proved require levels.size > 0 and every level in levels { is_rising(level) }
-  proved require is_cut_or_none(levels, previous)
-  claim if result is some(cut) { is_allowed(levels, cut, window, tolerance, previous) }
+pub fn Search.find_cut(self, window: Window, previous: Cut?) -> Cut? {
+  proved require is_cut_or_none(@levels, previous)
+  claim if result is some(cut) { is_allowed(@levels, cut, window, @tolerance, previous) }
 
   // The search misses no place.
   claim every cut: Cut {
-    if is_allowed(levels, cut, window, tolerance, previous) { result is not none }
+    if is_allowed(@levels, cut, window, @tolerance, previous) { result is not none }
   }
 
-  var best: (Seconds, Cut)? = none
-  cuts = candidates(levels, window, tolerance, previous)
-  for done, cut in cuts {
-    invariant if best is some((_, found)) { is_allowed(levels, found, window, tolerance, previous) }
-    invariant best is not none
-      or every i in 0..done { not fits(levels, cuts[i], window, tolerance) }
+  var low = window.wanted - window.early
+  if previous is some(cut) { low = max(low, @earliest_time(cut)) }
+  first = @leaders.partition_point(leader => leader.time < low)
+  middle = @leaders.partition_point(leader => leader.time < window.wanted)
+  end = @leaders.partition_point(leader => leader.time <= window.wanted + window.late)
 
-    if not is_shared(levels, cut, window, tolerance) { continue }
-    rank = (cost(levels, cut, window.wanted), cut)
-    if best is not some(least) or rank < least { best = rank }
+  // This works outward from the wanted time, so that a wide window takes no longer than a narrow
+  // one.
+  var best = @better(none, previous, window)
+  for at in max(first, middle)..end {
+    if is_out_of_reach(@leaders[at], window, best) { break }
+    best = @better(best, cut_from(@levels, @leaders[at], previous), window)
+  }
+
+  for at in reverse first..min(middle, end) {
+    if is_out_of_reach(@leaders[at], window, best) { break }
+    best = @better(best, cut_from(@levels, @leaders[at], previous), window)
+  }
+
+  prove every other: Cut {
+    if is_in_step(@levels, other, @tolerance) {
+      any leader in 0..@levels.size { is_led_by(@levels, other, leader) }
+    }
+  } by {
+    some_level_leads(@levels, other, @tolerance)
   }
 
   best?.1
 }
 
-// Any shared cut has an earliest boundary. Moving the other levels as close after it as they can go
-// leaves the cut shared and no worse, so one candidate for each nearby boundary is enough.
-fn candidates(
-  levels: [List<Boundary>],
-  window: Window,
-  tolerance: Time,
-  previous: Cut?,
-) -> List<Cut> {
-  proved require levels.size > 0 and every level in levels { is_rising(level) }
-  proved require is_cut_or_none(levels, previous)
-  claim every cut in result { is_cut(levels, cut) and may_follow(cut, previous) }
-  claim every other: Cut {
-    if is_allowed(levels, other, window, tolerance, previous) {
-      any cut in result { fits(levels, cut, window, tolerance) }
-    }
-  }
+// A cut costs at least its leader's distance from the wanted time.
+fn is_out_of_reach(leader: Boundary, window: Window, best: Ranked?) -> Bool {
+  best is some((least, _)) and (leader.time - window.wanted).abs() > least
+}
 
-  var cuts = List<Cut>()
-  if previous is some(cut) { cuts.push(cut) }
-  for at, level in levels {
-    invariant (any cut in cuts { fits(levels, cut, window, tolerance) }) or every other: Cut {
-      if is_allowed(levels, other, window, tolerance, previous) {
-        every leader in 0..at { not is_led_by(levels, other, leader) }
-      }
-    }
-
-    first = level.partition_point(boundary => boundary.time < window.wanted - window.early)
-    for number in first..level.size {
-      invariant (any cut in cuts { fits(levels, cut, window, tolerance) }) or every other: Cut {
-        if is_allowed(levels, other, window, tolerance, previous) {
-          (every leader in 0..at { not is_led_by(levels, other, leader) })
-            and (other[at] >= number or not is_led_by(levels, other, at))
-        }
-      }
-
-      earliest = level[number]
-      if earliest.time > window.wanted + window.late { break }
-      if cut_from(levels, earliest, previous) is some(cut) { cuts.push(cut) }
-    }
-  }
-
-  prove every other: Cut {
-    if fits(levels, other, window, tolerance) {
-      any leader in 0..levels.size { is_led_by(levels, other, leader) }
-    }
-  } by {
-    some_level_leads(levels, other, window, tolerance)
-  }
-
-  cuts
+fn Search.better(self, take best: Ranked?, candidate: Cut?, window: Window) -> Ranked? {
+  cut = candidate else return best
+  if not is_shared(@levels, cut, window, @tolerance) { return best }
+  rank = (cost(@times_at(cut), window.wanted), cut)
+  if best is some(least) and least <= rank { best } else { rank }
 }
 
 // Takes each level's first boundary that's after `previous`, and isn't before `earliest`.
@@ -133,8 +148,7 @@ fn cut_from(levels: [List<Boundary>], earliest: Boundary, previous: Cut?) -> Cut
 
   var cut = Cut()
   for at, level in levels {
-    var number =
-      level.partition_point(each => each.time < earliest.time or each.stage < earliest.stage)
+    var number = first_from(level, earliest)
     if previous is some(taken) { number = max(number, taken[at] + 1) }
     if number >= level.size { return none }
     cut.push(number)
@@ -152,14 +166,21 @@ fn is_shared(levels: [List<Boundary>], cut: Cut, window: Window, tolerance: Time
 }
 
 // A cut is better if it's nearer to the wanted time, and if its levels are nearer to each other.
-fn cost(levels: [List<Boundary>], cut: Cut, wanted: Time) -> Seconds {
-  times = chosen_by(levels, cut).map(boundary => boundary.time)
+fn cost(times: [Seconds], wanted: Time) -> Seconds {
   distance = times.map(time => (time - wanted).abs()).max() else panic("there's a level")
   distance + seconds.spread(times)
 }
 
-pub fn chosen_by(levels: [List<Boundary>], cut: Cut) -> List<Boundary> {
+fn chosen_by(levels: [List<Boundary>], cut: Cut) -> List<Boundary> {
   List.filled_by(levels.size, at => levels[at][cut[at]])
+}
+
+pub fn Search.times_at(self, cut: Cut) -> List<Seconds> {
+  chosen_by(@levels, cut).map(boundary => boundary.time)
+}
+
+fn Search.earliest_time(self, cut: Cut) -> Seconds {
+  @times_at(cut).min() else panic("there's a level")
 }
 
 pub fn nearest_time(level: [Boundary], wanted: Time) -> Seconds {

@@ -8,11 +8,12 @@ fn level(words: Str) -> List<Boundary> {
 
 fn cut(levels: [Str], wanted: Time, tolerance: Time, previous: Cut? = none) -> Cut {
   window = Window { wanted, early: tolerance, late: tolerance }
-  find_cut(levels.map(words => level(words)), window, tolerance, previous) else []
+  Search(levels.map(words => level(words)), tolerance).find_cut(window, previous) else []
 }
 
 fn cut_in(levels: [Str], wanted: Time, early: Time, late: Time) -> Cut {
-  find_cut(levels.map(words => level(words)), Window { wanted, early, late }, 0.1, none) else []
+  search = Search(levels.map(words => level(words)), 0.1)
+  search.find_cut(Window { wanted, early, late }, none) else []
 }
 
 test "a boundary has the time and the stage that its level has reached" {
@@ -106,6 +107,6 @@ test "the search finds the earliest of the best of all cuts" (
     }
   }
 
-  found = find_cut(levels, Window { wanted, early, late }, tolerance, taken)
+  found = Search(levels, tolerance).find_cut(Window { wanted, early, late }, taken)
   expect found == allowed.map((numbers, price) => (price, numbers)).min()?.1
 }

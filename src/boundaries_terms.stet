@@ -29,14 +29,20 @@ pub spec fn is_cut_or_none(levels: [List<Boundary>], cut: Cut?) -> Bool {
   cut is not some(numbers) or is_cut(levels, numbers)
 }
 
-// Says that every level breaks at the same stage, inside the window, and within the tolerance of
-// every other level.
-pub spec fn fits(levels: [List<Boundary>], cut: [Size], window: Window, tolerance: Time) -> Bool {
+// Says that every level breaks at the same stage, and within the tolerance of every other level.
+pub spec fn is_in_step(levels: [List<Boundary>], cut: [Size], tolerance: Time) -> Bool {
   is_cut(levels, cut) and every i in 0..levels.size {
-    one = levels[i][cut[i]]
-    -window.early <= one.time - window.wanted <= window.late and every j in 0..levels.size {
-      one.time - levels[j][cut[j]].time <= tolerance and one.stage == levels[j][cut[j]].stage
+    every j in 0..levels.size {
+      (one, other) = (levels[i][cut[i]], levels[j][cut[j]])
+      one.time - other.time <= tolerance and one.stage == other.stage
     }
+  }
+}
+
+// Says that the levels are in step at the cut, and that it's inside the window in each.
+pub spec fn fits(levels: [List<Boundary>], cut: [Size], window: Window, tolerance: Time) -> Bool {
+  is_in_step(levels, cut, tolerance) and every i in 0..levels.size {
+    -window.early <= levels[i][cut[i]].time - window.wanted <= window.late
   }
 }
 
@@ -78,8 +84,23 @@ spec fn is_led_by(levels: [List<Boundary>], cut: [Size], leader: Int) -> Bool {
     and starts_from(levels, cut, levels[leader][cut[leader]])
 }
 
-proof fn some_level_leads(levels: [List<Boundary>], cut: [Size], window: Window, tolerance: Time) {
-  require levels.size > 0, fits(levels, cut, window, tolerance)
+// Says that these boundaries are in order of time, and that every shared cut's leader is among
+// them.
+spec fn are_leaders(leaders: [Boundary], levels: [List<Boundary>], tolerance: Time) -> Bool {
+  (every b in 0..leaders.size {
+    every a in 0..b { leaders[a].time <= leaders[b].time }
+  })
+    and every cut: Cut {
+      every i in 0..levels.size {
+        if is_in_step(levels, cut, tolerance) and is_led_by(levels, cut, i) {
+          leaders.has(levels[i][cut[i]])
+        }
+      }
+    }
+}
+
+proof fn some_level_leads(levels: [List<Boundary>], cut: [Size], tolerance: Time) {
+  require levels.size > 0, is_in_step(levels, cut, tolerance)
   claim any leader in 0..levels.size { is_led_by(levels, cut, leader) }
 
   prove is_led_by(levels, cut, earliest_of(levels, cut, levels.size))

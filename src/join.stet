@@ -1,7 +1,7 @@
 // Joins the pieces and breaks of every level, or refuses to if the result wouldn't play correctly.
 part join_terms, join_lemmas
 
-import ./boundaries { Boundary, Cut, Window, stage_at }
+import ./boundaries { Boundary, Cut, Search, Window, stage_at }
 import ./date_ranges
 import ./playlist { Header, Part, Playlist, Segment, Timeline, timelines_in }
 import ./seconds { Seconds, Time, max_seconds }
@@ -117,9 +117,9 @@ pub fn join(levels: [Level], requests: [Request], tolerance: Time) -> Joined {
   }
 
   programs = levels.map(level => splice.concatenate(level.pieces))
-  by_level = programs.map(program => boundaries.list(program))
-  proof boundaries_stand_for_levels(by_level, levels, tolerance)
-  placements = place_breaks(by_level, requests, tolerance)
+  search = Search(programs.map(program => boundaries.list(program)), tolerance)
+  proof boundaries_stand_for_levels(search.levels, levels, tolerance)
+  placements = place_breaks(search, requests)
 
   proof labels_tell_program_from_breaks(levels)
   var joined = List<JoinedLevel>()
@@ -171,12 +171,11 @@ fn order_by_time(break_times: [Time]) -> List<Int> {
   List.filled_by(break_times.size, at => Int(at)).sorted_by(at => break_times[at])
 }
 
-fn place_breaks(levels: [List<Boundary>], requests: [Request], tolerance: Time) -> List<Placement> {
-  proved require levels.size > 0 and every level in levels { boundaries.is_rising(level) }
+fn place_breaks(search: Search, requests: [Request]) -> List<Placement> {
   claim covers_plan(result, requests)
   claim every at, placement in result {
     every cut: Cut {
-      if boundaries.fits(levels, cut, placement.request.window, tolerance)
+      if boundaries.fits(search.levels, cut, placement.request.window, search.tolerance)
           and may_follow_all(cut, result[..at]) {
         placement.cut is not none
       }
@@ -186,9 +185,9 @@ fn place_breaks(levels: [List<Boundary>], requests: [Request], tolerance: Time) 
   claim is_in_order(result)
   claim every placement in result {
     if placement.cut is some(cut) {
-      boundaries.fits(levels, cut, placement.request.window, tolerance)
-        and placement.times.size == levels.size
-        and every i in 0..levels.size { placement.times[i] == levels[i][cut[i]].time }
+      boundaries.fits(search.levels, cut, placement.request.window, search.tolerance)
+        and placement.times.size == search.levels.size
+        and every i in 0..search.levels.size { placement.times[i] == search.levels[i][cut[i]].time }
     }
   }
 
@@ -214,10 +213,10 @@ fn place_breaks(levels: [List<Boundary>], requests: [Request], tolerance: Time) 
     invariant previous is none or any a in 0..done { placements[a].cut == previous }
 
     (request, wanted) = (requests[index], break_times[index])
-    cut = boundaries.find_cut(levels, request.window, tolerance, previous)
+    cut = search.find_cut(request.window, previous)
     times = match cut {
-      some(found) => boundaries.chosen_by(levels, found).map(boundary => boundary.time)
-      none => levels.map(level => boundaries.nearest_time(level, wanted))
+      some(found) => search.times_at(found)
+      none => search.levels.map(level => boundaries.nearest_time(level, wanted))
     }
 
     placements.push(Placement { index, request, wanted, cut, times })

@@ -30,3 +30,30 @@ echo '10 levels joined, 143 of 143 breaks inserted, 0 mismatches. See show/repor
 test "$(grep -c '^#EXTINF:2.002,$' show/9.m3u8)" = $((48 * 900 + 143 * 15))
 test "$(grep -c '^#EXT-X-DISCONTINUITY$' show/9.m3u8)" = $((143 * 2))
 grep -q '^total  *90780.690 ' show/report.txt
+
+# Runs the same breaks with more members in the plan, and checks the exit code and the summary. It
+# takes about a second. Trying every boundary in a window that spans the day takes about 40.
+schedule() {
+  sed "s/\"tolerance\": 0/$1/" plan.json > scheduled.json
+  code=0
+  (ulimit -t 15; "$PROGRAM" scheduled.json show > out) || code=$?
+  test "$code" = "$2"
+  echo "10 levels joined, $3. See show/report.txt" | diff - out
+}
+
+schedule '"early": 0, "late": 100000' 0 '143 of 143 breaks inserted, 0 mismatches'
+
+# One level now has a boundary with the others only at the start, and at the ends of pieces.
+for piece in $(seq 0 47); do
+  awk '/^#EXTINF/ { n++; if (n == 1) $0 = "#EXTINF:1.002,"; if (n == 900) $0 = "#EXTINF:3.002," } 1' \
+    $piece-9.m3u8 > shifted
+  mv shifted $piece-9.m3u8
+done
+schedule '"early": 0, "late": 100000' 0 '143 of 143 breaks inserted, 0 mismatches'
+grep -q '^break 1 at 600.6  *1801.800 ' show/report.txt
+
+# With a longer first segment, it shares only the start.
+sed 's/^#EXTINF:1.002,/#EXTINF:1.502,/' 0-9.m3u8 > shifted
+mv shifted 0-9.m3u8
+schedule '"early": 0, "late": 100000' 1 '0 of 143 breaks inserted, 49 mismatches'
+schedule '"early": 100000, "late": 100000' 1 '143 of 143 breaks inserted, 49 mismatches'
