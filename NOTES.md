@@ -59,7 +59,7 @@ None.
 - `#EXTINF` is copied as it was written. For comparisons it's rounded to the nanosecond. A level,
   with all the plan's breaks, can last up to 1,000,000,000 seconds.
 - A time in the plan may be in quotes, and is then read like the same JSON number without them.
-- `after` may be any JSON number that's exactly whole, such as `2.0`, but can't be in quotes. No
+- `after` may be written as `2.0` or `2e0`, but it isn't rounded, and can't be in quotes. No
   field of the plan may be `null`.
 - Every segment's byte range is written with its offset, and an IV that the sequence number implied
   is written out, since the joined playlist is numbered from 0. An IV is implied by an `AES-128` key

@@ -34,6 +34,9 @@ The plan is a JSON file:
   boundary may be, ends included. Each defaults to the plan's field of that name, and else to the
   tolerance. `"early": 0, "late": 100000` asks for the next shared boundary. Moving within the window
   doesn't affect the exit code.
+- In place of `at`, `"after": 2` puts a break exactly at the end of piece 2 in every level, if the
+  levels are within the tolerance there. 0 is the very start. It has no window. Breaks play in order
+  of time, and then of the plan, and this one's time is the earliest of the levels' times there.
 - A time may have any number of digits, and an exponent. It's rounded to the nearest nanosecond from
   the digits as written, with a half going away from zero, so a script's `6.005999999999999` is
   6.006. Only the rounded time is used, and it has to be from 0 to 1,000,000,000.

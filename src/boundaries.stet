@@ -14,6 +14,9 @@ pub type Cut = List<Size>
 // The time that a break asks for, and how long before and after it the break may be.
 pub data Window { wanted: Time, early: Time, late: Time }
 
+// Where a break asks to be: near a time, or just after this number of pieces.
+pub type Position = at(Window) | after(Size)
+
 pub fn list(segments: [Segment]) -> List<Boundary> {
   claim are_boundaries_of(result, segments)
   claim is_rising(result)
@@ -44,13 +47,18 @@ pub fn list(segments: [Segment]) -> List<Boundary> {
 // leaders of shared cuts are listed, so a long stretch with none takes no time to cross.
 pub type Search {
   pub readonly levels: List<List<Boundary>>,
+  pub readonly piece_ends: List<Cut>,  // The start, and then the end of each piece.
   pub readonly tolerance: Time,
   leaders: List<Boundary>,
 }
   claim @levels.size > 0 and every level in @levels { is_rising(level) }
   claim are_leaders(@leaders, @levels, @tolerance)
 
-pub fn Search.new(take levels: List<List<Boundary>>, tolerance: Time) -> Search {
+pub fn Search.new(
+  take levels: List<List<Boundary>>,
+  take piece_ends: List<Cut>,
+  tolerance: Time,
+) -> Search {
   proved require levels.size > 0 and every level in levels { is_rising(level) }
 
   var leaders = List<Boundary>()
@@ -58,7 +66,7 @@ pub fn Search.new(take levels: List<List<Boundary>>, tolerance: Time) -> Search 
   leaders.sort_by(boundary => boundary.time)
   leaders.dedup()
   leaders.retain(boundary => can_lead(levels, boundary, tolerance))
-  Search { levels, tolerance, leaders }
+  Search { levels, piece_ends, tolerance, leaders }
 }
 
 // Says whether every level reaches the leader's stage no more than the tolerance after it.
@@ -78,17 +86,31 @@ fn first_from(level: [Boundary], earliest: Boundary) -> Int {
 // A cut's cost and then the cut, so that the least is the best.
 type Ranked = (Seconds, Cut)
 
-// Returns the best cut for a break, or none if the levels share no boundary in its window.
-//
-// `previous` is the cut of the break before. This one has to follow it directly in all levels or in
-// none, or they would have different numbers of discontinuities.
-pub fn Search.find_cut(self, window: Window, previous: Cut?) -> Cut? {
+// Returns the best cut for a break, or none if it has no place. `previous` is the cut of the break
+// before.
+pub fn Search.find_cut(self, position: Position, previous: Cut?) -> Cut? {
   proved require is_cut_or_none(@levels, previous)
-  claim if result is some(cut) { is_allowed(@levels, cut, window, @tolerance, previous) }
+  claim if result is some(cut) { @is_allowed(cut, position, previous) }
 
   // The search misses no place.
   claim every cut: Cut {
-    if is_allowed(@levels, cut, window, @tolerance, previous) { result is not none }
+    if @is_allowed(cut, position, previous) { result is not none }
+  }
+
+  match position {
+    :at(window) => @best_in(window, previous)
+    :after(count) => {
+      cut = @piece_ends[count]
+      if @is_shared(cut) and follows(cut, previous) { cut } else { none }
+    }
+  }
+}
+
+fn Search.best_in(self, window: Window, previous: Cut?) -> Cut? {
+  proved require is_cut_or_none(@levels, previous)
+  claim if result is some(cut) { @is_allowed(cut, :at(window), previous) }
+  claim every cut: Cut {
+    if @is_allowed(cut, :at(window), previous) { result is not none }
   }
 
   var low = window.wanted - window.early
@@ -128,7 +150,7 @@ fn is_out_of_reach(leader: Boundary, window: Window, best: Ranked?) -> Bool {
 
 fn Search.better(self, take best: Ranked?, candidate: Cut?, window: Window) -> Ranked? {
   cut = candidate else return best
-  if not is_shared(@levels, cut, window, @tolerance) { return best }
+  if not (@is_shared(cut) and @is_inside(cut, window)) { return best }
   rank = (cost(@times_at(cut), window.wanted), cut)
   if best is some(least) and least <= rank { best } else { rank }
 }
@@ -157,12 +179,22 @@ fn cut_from(levels: [List<Boundary>], earliest: Boundary, previous: Cut?) -> Cut
   cut
 }
 
-fn is_shared(levels: [List<Boundary>], cut: Cut, window: Window, tolerance: Time) -> Bool {
-  chosen = chosen_by(levels, cut)
+fn Search.is_shared(self, cut: Cut) -> Bool {
+  chosen = chosen_by(@levels, cut)
   chosen.all(
-    one => window.wanted - window.early <= one.time <= window.wanted + window.late
-      and chosen.all(other => one.stage == other.stage and one.time - other.time <= tolerance)
+    one => chosen.all(other => one.stage == other.stage and one.time - other.time <= @tolerance)
   )
+}
+
+fn Search.is_inside(self, cut: Cut, window: Window) -> Bool {
+  @times_at(cut).all(time => window.wanted - window.early <= time <= window.wanted + window.late)
+}
+
+// A break has to follow another directly in all levels or in none, or they would have different
+// numbers of discontinuities.
+fn follows(cut: Cut, previous: Cut?) -> Bool {
+  earlier = previous else return true
+  cut == earlier or every at in 0..cut.size { cut[at] > earlier[at] }
 }
 
 // A cut is better if it's nearer to the wanted time, and if its levels are nearer to each other.
@@ -183,7 +215,23 @@ fn Search.earliest_time(self, cut: Cut) -> Seconds {
   @times_at(cut).min() else panic("there's a level")
 }
 
-pub fn nearest_time(level: [Boundary], wanted: Time) -> Seconds {
+// Returns the time that gives a break its place in the order.
+pub fn Search.time_of(self, position: Position) -> Seconds {
+  match position {
+    :at(window) => window.wanted
+    :after(count) => @earliest_time(@piece_ends[count])
+  }
+}
+
+// Returns the time at which each level would break if it were the only one, and had no window.
+pub fn Search.nearest_times(self, position: Position) -> List<Seconds> {
+  match position {
+    :at(window) => @levels.map(level => nearest_time(level, window.wanted))
+    :after(count) => @times_at(@piece_ends[count])
+  }
+}
+
+fn nearest_time(level: [Boundary], wanted: Time) -> Seconds {
   nearest =
     level.min_by(boundary => (boundary.time - wanted).abs()) else panic("a level has a start")
   nearest.time

@@ -8,12 +8,12 @@ fn level(words: Str) -> List<Boundary> {
 
 fn cut(levels: [Str], wanted: Time, tolerance: Time, previous: Cut? = none) -> Cut {
   window = Window { wanted, early: tolerance, late: tolerance }
-  Search(levels.map(words => level(words)), tolerance).find_cut(window, previous) else []
+  Search(levels.map(words => level(words)), [], tolerance).find_cut(:at(window), previous) else []
 }
 
 fn cut_in(levels: [Str], wanted: Time, early: Time, late: Time) -> Cut {
-  search = Search(levels.map(words => level(words)), 0.1)
-  search.find_cut(Window { wanted, early, late }, none) else []
+  search = Search(levels.map(words => level(words)), [], 0.1)
+  search.find_cut(:at(Window { wanted, early, late }), none) else []
 }
 
 test "a boundary has the time and the stage that its level has reached" {
@@ -107,6 +107,6 @@ test "the search finds the earliest of the best of all cuts" (
     }
   }
 
-  found = Search(levels, tolerance).find_cut(Window { wanted, early, late }, taken)
+  found = Search(levels, [], tolerance).find_cut(:at(Window { wanted, early, late }), taken)
   expect found == allowed.map((numbers, price) => (price, numbers)).min()?.1
 }

@@ -39,10 +39,13 @@ pub spec fn is_in_step(levels: [List<Boundary>], cut: [Size], tolerance: Time) -
   }
 }
 
-// Says that the levels are in step at the cut, and that it's inside the window in each.
-pub spec fn fits(levels: [List<Boundary>], cut: [Size], window: Window, tolerance: Time) -> Bool {
-  is_in_step(levels, cut, tolerance) and every i in 0..levels.size {
-    -window.early <= levels[i][cut[i]].time - window.wanted <= window.late
+// Says that the levels are in step at the cut, and that each is where the break asks to be.
+pub spec fn Search.fits(self, cut: [Size], position: Position) -> Bool {
+  is_in_step(@levels, cut, @tolerance) and match position {
+    :at(window) => every i in 0..@levels.size {
+      -window.early <= @levels[i][cut[i]].time - window.wanted <= window.late
+    }
+    :after(count) => count < @piece_ends.size and cut == @piece_ends[count]
   }
 }
 
@@ -61,14 +64,8 @@ pub spec fn is_rising(level: [Boundary]) -> Bool {
   }
 }
 
-pub spec fn is_allowed(
-  levels: [List<Boundary>],
-  cut: [Size],
-  window: Window,
-  tolerance: Time,
-  previous: Cut?,
-) -> Bool {
-  fits(levels, cut, window, tolerance) and may_follow(cut, previous)
+pub spec fn Search.is_allowed(self, cut: [Size], position: Position, previous: Cut?) -> Bool {
+  @fits(cut, position) and may_follow(cut, previous)
 }
 
 // Says that no level's boundary in the cut is before this one.

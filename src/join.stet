@@ -1,7 +1,7 @@
 // Joins the pieces and breaks of every level, or refuses to if the result wouldn't play correctly.
 part join_terms, join_lemmas
 
-import ./boundaries { Boundary, Cut, Search, Window, stage_at }
+import ./boundaries { Boundary, Cut, Position, Search, stage_at, time_at }
 import ./date_ranges
 import ./playlist { Header, Part, Playlist, Segment, Timeline, timelines_in }
 import ./seconds { Seconds, Time, max_seconds }
@@ -12,11 +12,17 @@ import ./writer
 pub data Level { name: Text, pieces: List<Playlist>, breaks: List<Playlist> = [] }
 
 // What the plan asks for one break.
-pub data Request { window: Window }
+pub data Request { position: Position }
 
 // What became of the break at `index` in the plan. It was left out if it has no cut. `times` has
-// each level's chosen boundary, or else its nearest.
-pub data Placement { index: Size, request: Request, wanted: Time, cut: Cut?, times: List<Seconds> }
+// each level's chosen boundary, or else its nearest. `wanted` is the time that orders the breaks.
+pub data Placement {
+  index: Size,
+  request: Request,
+  wanted: Seconds,
+  cut: Cut?,
+  times: List<Seconds>,
+}
 
 pub data JoinedLevel { name: Text, playlist: Playlist }
 pub data Joined { levels: List<JoinedLevel>, placements: List<Placement> }
@@ -71,11 +77,12 @@ pub fn join(levels: [Level], requests: [Request], tolerance: Time) -> Joined {
   // Each break of the plan is placed or left out once.
   claim if succeeds { covers_plan(result.placements, requests) }
 
-  // A break goes only where all levels have a boundary in its window, within the tolerance.
+  // A break goes only where all levels have a boundary within the tolerance, inside its window or
+  // at its piece's end.
   claim if succeeds {
     every placement in result.placements {
       if placement.cut is some(cut) {
-        can_break(levels, cut, placement.request.window, tolerance)
+        can_break(levels, cut, placement.request.position, tolerance)
           and placement.times.size == levels.size
           and every i in 0..levels.size {
             placement.times[i].units == boundaries.time_at(program_of(levels[i]), cut[i])
@@ -88,7 +95,7 @@ pub fn join(levels: [Level], requests: [Request], tolerance: Time) -> Joined {
   claim if succeeds {
     every at, placement in result.placements {
       every cut: Cut {
-        if can_break(levels, cut, placement.request.window, tolerance)
+        if can_break(levels, cut, placement.request.position, tolerance)
             and may_follow_all(cut, result.placements[..at]) {
           placement.cut is not none
         }
@@ -117,8 +124,8 @@ pub fn join(levels: [Level], requests: [Request], tolerance: Time) -> Joined {
   }
 
   programs = levels.map(level => splice.concatenate(level.pieces))
-  search = Search(programs.map(program => boundaries.list(program)), tolerance)
-  proof boundaries_stand_for_levels(search.levels, levels, tolerance)
+  search = Search(programs.map(program => boundaries.list(program)), piece_ends(levels), tolerance)
+  proof boundaries_stand_for_levels(search, levels)
   placements = place_breaks(search, requests)
 
   proof labels_tell_program_from_breaks(levels)
@@ -156,9 +163,24 @@ fn check_timelines(parts: [Playlist], others: [Playlist], level: Str, other_leve
   }
 }
 
+// Returns the cut at the start of the program, and then the one at the end of each piece.
+fn piece_ends(levels: [Level]) -> List<Cut> {
+  var ends: List<Cut> = [List.filled(levels.size, Size(0))]
+  for piece in 0..levels[0].pieces.size {
+    ends.push(
+      List.filled_by(
+        levels.size,
+        at => Size(ends[piece][at] + levels[at].pieces[piece].segments.size),
+      )
+    )
+  }
+
+  ends
+}
+
 // Returns the breaks' indexes in order of time. Those with the same time stay in the order of the
 // plan.
-fn order_by_time(break_times: [Time]) -> List<Int> {
+fn order_by_time(break_times: [Seconds]) -> List<Int> {
   claim is_permutation(result, range_list(0, break_times.size))
   claim every index in result { 0 <= index < break_times.size }
   claim every b in 0..result.size {
@@ -175,8 +197,7 @@ fn place_breaks(search: Search, requests: [Request]) -> List<Placement> {
   claim covers_plan(result, requests)
   claim every at, placement in result {
     every cut: Cut {
-      if boundaries.fits(search.levels, cut, placement.request.window, search.tolerance)
-          and may_follow_all(cut, result[..at]) {
+      if search.fits(cut, placement.request.position) and may_follow_all(cut, result[..at]) {
         placement.cut is not none
       }
     }
@@ -185,13 +206,13 @@ fn place_breaks(search: Search, requests: [Request]) -> List<Placement> {
   claim is_in_order(result)
   claim every placement in result {
     if placement.cut is some(cut) {
-      boundaries.fits(search.levels, cut, placement.request.window, search.tolerance)
+      search.fits(cut, placement.request.position)
         and placement.times.size == search.levels.size
         and every i in 0..search.levels.size { placement.times[i] == search.levels[i][cut[i]].time }
     }
   }
 
-  break_times = requests.map(request => request.window.wanted)
+  break_times = requests.map(request => search.time_of(request.position))
   order = order_by_time(break_times)
   var placements = List<Placement>(), previous: Cut? = none
   for done, index in order {
@@ -213,10 +234,10 @@ fn place_breaks(search: Search, requests: [Request]) -> List<Placement> {
     invariant previous is none or any a in 0..done { placements[a].cut == previous }
 
     (request, wanted) = (requests[index], break_times[index])
-    cut = search.find_cut(request.window, previous)
+    cut = search.find_cut(request.position, previous)
     times = match cut {
       some(found) => search.times_at(found)
-      none => search.levels.map(level => boundaries.nearest_time(level, wanted))
+      none => search.nearest_times(request.position)
     }
 
     placements.push(Placement { index, request, wanted, cut, times })

@@ -1,3 +1,4 @@
+import ./boundaries { Window }
 import ./samples { level }
 import ./timing { Break, Show, Step, Wobble }
 
@@ -6,7 +7,7 @@ fn join_pieces(levels: [Level]) -> Joined { join(levels, [], 0.1) }
 // Each break is optional, and has the tolerance on each side.
 fn join_at(levels: [Level], break_times: [Time], tolerance: Time) -> Joined {
   windows = break_times.map(wanted => Window { wanted, early: tolerance, late: tolerance })
-  join(levels, windows.map(window => Request { window }), tolerance)
+  join(levels, windows.map(window => Request { position: :at(window) }), tolerance)
 }
 
 fn uris(joined: Joined, at: Size) -> Text {

@@ -1,15 +1,17 @@
 // The lemmas behind the join's claims. Nothing here runs.
 part of join
 
-proof fn boundaries_stand_for_levels(by_level: [List<Boundary>], levels: [Level], tolerance: Time) {
-  require by_level.size == levels.size
+proof fn boundaries_stand_for_levels(search: Search, levels: [Level]) {
+  require search.levels.size == levels.size
   require every i in 0..levels.size {
-    boundaries.are_boundaries_of(by_level[i], program_of(levels[i]))
+    boundaries.are_boundaries_of(search.levels[i], program_of(levels[i]))
   }
 
+  require every level in levels { search.piece_ends.size == level.pieces.size + 1 }
+  require every count, cut in search.piece_ends { is_piece_end(levels, cut, count) }
   claim every cut: Cut {
-    every window: Window {
-      can_break(levels, cut, window, tolerance) == boundaries.fits(by_level, cut, window, tolerance)
+    every position: Position {
+      can_break(levels, cut, position, search.tolerance) == search.fits(cut, position)
     }
   }
 }
@@ -248,7 +250,9 @@ proof fn joins_match(levels: [Level], i: Int, j: Int, placements: [Placement], t
     are_alike(levels[i].breaks, levels[j].breaks)
   require is_in_order(placements)
   require every placement in placements {
-    if placement.cut is some(cut) { can_break(levels, cut, placement.request.window, tolerance) }
+    if placement.cut is some(cut) {
+      can_break(levels, cut, placement.request.position, tolerance)
+    }
   }
 
   claim have_same_timelines(

@@ -28,25 +28,36 @@ pub spec fn inserts_for(level: Level, level_index: Int, placements: [Placement])
 // Says that there's one placement for each break of the plan, and that it has that break's request.
 pub spec fn covers_plan(placements: [Placement], requests: [Request]) -> Bool {
   is_permutation(placements.map(placement => Int(placement.index)), range_list(0, requests.size))
-    and every placement in placements {
-      requests.get(placement.index) == placement.request
-        and placement.wanted == placement.request.window.wanted
-    }
+    and every placement in placements { requests.get(placement.index) == placement.request }
 }
 
-// Says that every level has the cut's boundary, inside the window, within the tolerance of
-// every other level's, and at the same stage of its timelines.
-pub spec fn can_break(levels: [Level], cut: [Size], window: Window, tolerance: Time) -> Bool {
+// Says that in every level, just the segments of the first `count` pieces come before the cut.
+pub spec fn is_piece_end(levels: [Level], cut: [Size], count: Int) -> Bool {
+  cut.size == levels.size and every i, level in levels {
+    0 <= count <= level.pieces.size
+      and cut[i] == level.pieces[..count].sum(piece => piece.segments.size)
+  }
+}
+
+// Says that every level has the cut's boundary, within the tolerance of every other level's and at
+// the same stage of its timelines, and that it's inside the window or at the piece's end.
+pub spec fn can_break(levels: [Level], cut: [Size], position: Position, tolerance: Time) -> Bool {
   cut.size == levels.size
     and (every i in 0..levels.size { cut[i] <= program_of(levels[i]).size })
-    and every i in 0..levels.size {
-      time = boundaries.time_at(program_of(levels[i]), cut[i])
-      -window.early.units <= time - window.wanted.units <= window.late.units
-        and every j in 0..levels.size {
-          time - boundaries.time_at(program_of(levels[j]), cut[j]) <= tolerance.units
-            and boundaries.stage_at(program_of(levels[i]), cut[i])
-              == boundaries.stage_at(program_of(levels[j]), cut[j])
-        }
+    and (every i in 0..levels.size {
+      every j in 0..levels.size {
+        (one, other) = (program_of(levels[i]), program_of(levels[j]))
+        time_at(one, cut[i]) - time_at(other, cut[j]) <= tolerance.units
+          and stage_at(one, cut[i]) == stage_at(other, cut[j])
+      }
+    })
+    and match position {
+      :at(window) => every i in 0..levels.size {
+        -window.early.units
+          <= time_at(program_of(levels[i]), cut[i]) - window.wanted.units
+          <= window.late.units
+      }
+      :after(count) => is_piece_end(levels, cut, count)
     }
 }
 

@@ -394,6 +394,43 @@ test "a wide window doesn't hide a level that's short" with scenarios {
   })
 }
 
+test "breaks go between pieces, and play in order of time with the others" with scenarios {
+  with_schedule(`, "late": 3`, [`"after": 2`, `"after": 0`, `"after": 1`, `"at": 4`], () => {
+    expect stitch() == written(0, "4 of 4 breaks inserted, 0 mismatches")
+    expect break_rows() == [
+      "break 2 after piece 0 0.000 0.000 0.000 inserted",
+      "break 4 at 4 6.006 6.006 0.000 inserted",
+      "break 3 after piece 1 18.018 18.018 0.000 inserted",
+      "break 1 after piece 2 36.036 36.036 0.000 inserted",
+    ]
+  })
+}
+
+test "a piece's end has its earliest level's time, and no window" with scenarios {
+  with_schedule(`, "early": 9, "late": 9`, [`"at": 18`, `"after": 1`, `"after": 2`], () => {
+    write_job("1/hi", "6.006 6.006 5.906")
+    write_job("2/hi", "6.006 6.006 6.005")
+    expect stitch() == written(1, "2 of 3 breaks inserted, 1 mismatch")
+    expect break_rows() == [
+      "break 2 after piece 1 18.018 17.918 0.100 inserted",
+      "break 1 at 18 18.018 17.918 0.100 inserted",
+      "break 3 after piece 2 36.036 35.935 0.101 LEFT OUT",
+      "A break after a piece is left out if the levels are too far apart there.",
+    ]
+  })
+}
+
+test "a break after a piece that isn't there stops the join" with scenarios {
+  with_schedule("", [`"after": 2`, `"after": 3`], () => {
+    expect stitch() == CommandResult {
+      exit_code: 2,
+      stderr: "stitch: jobs/plan.json: \"breaks[1].after\": must be a whole number from 0 to the number of pieces\n",
+    }
+
+    expect has_no_output()
+  })
+}
+
 test "a break's missing playlist stops the join" with scenarios {
   with_jobs(() => {
     write_plan(breaks_at(["6"]))
@@ -841,8 +878,13 @@ fn write_show(show: Show, spell: fn(Int, Int) -> Text) {
   breaks = List.filled_by(show.breaks.size, at => {
     entry = show.breaks[at]
     var members = "\"playlists\": {add_timed_job(entry.job, "break {at + 1}", show.level_count)}"
-    members.add(", \"at\": {spell(entry.at(), at + 1)}")
-    members.add(window_members(entry.early, entry.late, ms => spell(ms, at + 1)))
+    if show.pieces_before(entry) is some(count) {
+      members.add(", \"after\": {count}")
+    } else {
+      members.add(", \"at\": {spell(entry.at(), at + 1)}")
+      members.add(window_members(entry.early, entry.late, ms => spell(ms, at + 1)))
+    }
+
     "\{{members}}"
   })
 

@@ -1,7 +1,8 @@
 // The plan: a JSON file that lists the quality levels and what to join.
+import decimal
 import format
 import json { Json }
-import ./boundaries { Window }
+import ./boundaries { Position, Window }
 import ./join { Request }
 import ./seconds { Time, max_seconds }
 
@@ -30,7 +31,30 @@ pub Rounded is Json {
   }
 }
 
-pub data Break { at: Rounded, early: Rounded? = none, late: Rounded? = none, playlists: Playlists }
+// A number of pieces. A script may write it as 2.0, which a plain Int's reader would refuse.
+pub data Whole { count: Size }
+
+pub Whole is Json {
+  fn put_to(self, edit out: json.Out, _: format.Levels) {
+    out.put_json((edit text) => text.add_int(@count))
+  }
+
+  fn get_from<I: format.Reader of json.In>(edit input: I, _: format.Levels) -> Whole? {
+    text = try input.json(value => some(Text(value)))
+    Whole { count: try input.read_or_unfit(whole_number(text), not_a_piece) }
+  }
+}
+
+fn whole_number(text: Str) -> Size? { Size.of(try decimal.read(text, 0)) }
+
+// A break has either `at` or `after`, which `parse` checks.
+pub data Break {
+  at: Rounded? = none,
+  early: Rounded? = none,
+  late: Rounded? = none,
+  after: Whole? = none,
+  playlists: Playlists,
+}
 
 // The default tolerance allows for a frame or two of video or audio.
 pub data Plan {
@@ -49,6 +73,7 @@ pub Plan is Json { null_is_none = false }
 pub data Invalid { message: Text }
 
 const out_of_range = "must be 0 to {max_seconds}"
+const not_a_piece = "must be a whole number from 0 to the number of pieces"
 const placeholder = "\{level}"
 const name_chars = ascii_set_where(c => c.is_letter() or c.is_digit() or c is '.' | '-' | '_' | '@')
 
@@ -68,19 +93,41 @@ pub fn parse(source: [u8]) -> Plan {
   }
 
   for at, piece in plan.pieces { piece.check("piece {at + 1}", plan.levels) }
-  for at, entry in plan.breaks { entry.playlists.check("break {at + 1}", plan.levels) }
+  for at, entry in plan.breaks {
+    entry.check_position("breaks[{at}]", plan.pieces.size)
+    entry.playlists.check("break {at + 1}", plan.levels)
+  }
+
   plan
 }
 
 // Returns what each break asks for, with the defaults filled in.
 pub fn Plan.requests(self) -> List<Request> {
-  @breaks.map(entry => Request {
-    window: Window {
-      wanted: entry.at.time,
-      early: (entry.early else @early else @tolerance).time,
-      late: (entry.late else @late else @tolerance).time,
-    },
+  @breaks.map(entry => Request { position: @position_of(entry) })
+}
+
+fn Plan.position_of(self, entry: Break) -> Position {
+  if entry.after is some(after) { return :after(after.count) }
+  at = entry.at else panic("a break has `at` or `after`")
+  :at(Window {
+    wanted: at.time,
+    early: (entry.early else @early else @tolerance).time,
+    late: (entry.late else @late else @tolerance).time,
   })
+}
+
+// `place` is the break's path in the plan, as the JSON reader would give it.
+fn Break.check_position(self, place: Str, piece_count: Size) {
+  if (@at is none) == (@after is none) {
+    fail Invalid { message: "\"{place}\": must have exactly one of \"at\" and \"after\"" }
+  }
+
+  after = @after else return
+  if @early is not none or @late is not none {
+    fail Invalid { message: "\"{place}\": can't have \"early\" or \"late\" with \"after\"" }
+  }
+
+  if after.count > piece_count { fail Invalid { message: "\"{place}.after\": {not_a_piece}" } }
 }
 
 fn Playlists.check(self, label: Str, levels: [LevelName]) {

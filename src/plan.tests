@@ -58,8 +58,39 @@ test "each side of a window is the break's, or else the plan's, or else the tole
     ("", `"late": 5,`, 1, 5),
   )
   plan = parse(with_members(of_plan + `"tolerance": 1,`, of_break + `"at": 9,`))
-  expect plan.requests()[0].window
-    == Window { wanted: 9, early: Seconds(early), late: Seconds(late) }
+  expect plan.requests()[0].position
+    == :at(Window { wanted: 9, early: Seconds(early), late: Seconds(late) })
+}
+
+test "a break has either a time or a piece, and only a time has a window" {
+  expect message_for(with_members("", each("", `"at": 0, "after": 0,`, `"late": 1,`)))
+    == `"breaks[0]": must have exactly one of "at" and "after"`
+  side = each(`"early": 0,`, `"late": 0,`)
+  expect message_for(with_members("", side + `"after": 1,`))
+    == `"breaks[0]": can't have "early" or "late" with "after"`
+  expect parse(with_members(side, `"after": 1,`)).requests()[0].position == :after(1)
+}
+
+test "`after` is any whole number from 0 to the number of pieces" {
+  (written, count) = each(("0", 0), ("-0.0", 0), ("1", 1), ("2", 2), ("2.0", 2), ("20E-1", 2))
+  expect parse(with_members("", "\"after\": {written},")).requests()[0].position == :after(count)
+}
+
+test "any other `after` is refused, with its place" {
+  value = each(
+    "3",
+    "-1",
+    "1.5",
+    "1.0000000000000000000001",
+    "1e-99",
+    "1e99",
+    `"1"`,
+    "null",
+    "true",
+    "[1]",
+  )
+  expect message_for(with_members("", "\"after\": {value},"))
+    == `"breaks[0].after": must be a whole number from 0 to the number of pieces`
 }
 
 fn with_times(at: Str, tolerance: Str) -> Text {
@@ -103,7 +134,7 @@ test "a time is read to the nearest nanosecond, however it's written" (
   for nanoseconds in [drawn, max_nanoseconds - drawn, 0, 1, max_nanoseconds] {
     written = spelling.of(nanoseconds)
     plan = parse(with_times(written, written))
-    expect plan.breaks[0].at.time.units == nanoseconds
+    expect plan.breaks[0].at?.time.units == nanoseconds
     expect plan.tolerance.time.units == nanoseconds
   }
 }
@@ -123,7 +154,7 @@ test "a window's sides are rounded as other times are" (drawn: Nanoseconds, spel
   (early, late) = (drawn, max_nanoseconds - drawn)
   sides = "\"early\": {spelling.of(early)}, \"late\": {spelling.of(late)},"
   for source in [with_members(sides, `"at": 0,`), with_members("", sides + `"at": 0,`)] {
-    window = parse(source).requests()[0].window
+    :at(window) = parse(source).requests()[0].position else panic("it has a time")
     expect (window.early.units, window.late.units) == (early, late)
   }
 }

@@ -2,20 +2,22 @@
 part report_terms
 
 import unicode
+import ./boundaries { Position }
 import ./join { Joined, Placement }
 import ./playlist { Part, Segment }
 import ./seconds { Seconds, Time }
 import ./writer
 
 // What a row is about.
-type Subject = part(Part) | total | change(from: Part, to: Part) | place(Part, wanted: Time)
+type Subject = part(Part) | total | change(from: Part, to: Part) | place(Part, Position)
 
 fn Subject.label(self) -> Text {
   match self {
     :part(part) => "{part}"
     :total => "total"
     :change(from, to) => if from == to { "within {to}" } else { "{from} to {to}" }
-    :place(part, wanted) => "{part} at {seconds.show(wanted)}"
+    :place(part, :at(window)) => "{part} at {seconds.show(window.wanted)}"
+    :place(part, :after(count)) => "{part} after piece {count}"
   }
 }
 
@@ -138,7 +140,7 @@ fn changes_in(segments: [Segment]) -> Column {
 
 fn break_row(placement: Placement) -> Row {
   Row {
-    subject: :place(:ad_break(placement.index + 1), placement.wanted),
+    subject: :place(:ad_break(placement.index + 1), placement.request.position),
     times: placement.times,
     verdict: if placement.cut is none { :left_out } else { :inserted },
   }
@@ -146,10 +148,15 @@ fn break_row(placement: Placement) -> Row {
 
 fn notes_on(joined: Joined) -> List<Text> {
   var notes = List<Text>()
-  if joined.placements.any(placement => placement.cut is none) {
+  left_out = joined.placements.filter(placement => placement.cut is none)
+  if left_out.any(placement => placement.request.position is :at(_)) {
     notes.push(
       "A break is left out if the levels share no boundary there. Its row has their nearest."
     )
+  }
+
+  if left_out.any(placement => placement.request.position is :after(_)) {
+    notes.push("A break after a piece is left out if the levels are too far apart there.")
   }
 
   for level in joined.levels {

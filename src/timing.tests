@@ -44,6 +44,7 @@ pub type Run = List<Step> where 1 <= it.size <= 3
 pub type Job = List<Run> where 1 <= it.size <= 2
 pub type Pieces = List<Job> where 1 <= it.size <= 3
 
+pub type PieceCount = Int where 0 <= it <= 3
 pub type Second = Int where 0 <= it <= 5
 pub type Twentieths = Int where -3 <= it <= 3
 
@@ -51,6 +52,7 @@ pub data Break {
   second: Second,
   offset: Twentieths,
   job: Job,
+  after: PieceCount? = none,  // If it's there, the plan has no time or window for the break.
   early: Reach? = none,
   late: Reach? = none,
 }
@@ -74,6 +76,23 @@ pub fn Show.unscheduled(self) -> Show {
 }
 
 pub fn Break.at(self) -> Int { max(@second * 1000 + @offset * 50, 0) }
+
+pub fn Show.pieces_before(self, entry: Break) -> Int? {
+  entry.after.map(count => count % (@pieces.size + 1))
+}
+
+// Each level's time at the end of this many pieces.
+fn Show.times_after(self, count: Int) -> List<Int> {
+  List.filled_by(
+    @level_count,
+    level => @pieces[..count].sum(job => length(clips_of(job, "", level))),
+  )
+}
+
+fn Show.time_of(self, entry: Break) -> Int {
+  count = @pieces_before(entry) else return entry.at()
+  @times_after(count).min() else panic("there's a level")
+}
 
 pub fn decimal(ms: Int) -> Text { "{ms / 1000}.{(ms % 1000).zero_pad(3)}" }
 
@@ -126,8 +145,9 @@ fn program_time(clips: [Clip]) -> Int {
 
 fn spread(times: [Int]) -> Int { (times.max() else 0) - (times.min() else 0) }
 
-// A way to put a break into one level, and the program time that it would be at.
-data Choice { clips: List<Clip>, time: Int, runs: List<(Text, Int)> }
+// A way to put a break into one level, and the program time that it would be at. `start` is
+// the number of clips before it.
+data Choice { clips: List<Clip>, start: Int, time: Int, runs: List<(Text, Int)> }
 
 // A break never goes before one that's already in.
 fn choices(clips: [Clip], ad: [Clip]) -> List<Choice> {
@@ -136,11 +156,18 @@ fn choices(clips: [Clip], ad: [Clip]) -> List<Choice> {
     with_ad = List<Clip>() + clips[..first + step] + ad + clips[first + step..]
     var runs = with_ad.map(clip => (clip.part, clip.run))
     runs.dedup()
-    Choice { clips: with_ad, time: program_time(clips[..first + step]), runs }
+    Choice { clips: with_ad, start: first + step, time: program_time(clips[..first + step]), runs }
   })
 }
 
 fn Show.is_wanted(self, entry: Break, choice: Choice) -> Bool {
+  if @pieces_before(entry) is some(count) {
+    return every at, clip in choice.clips {
+      clip.part.strip_prefix("piece ")?.to_int() is not some(piece)
+        or (at < choice.start) == (piece <= count)
+    }
+  }
+
   (own, of_plan) = if choice.time < entry.at() {
     (entry.early, @early)
   } else {
@@ -201,9 +228,16 @@ pub fn Show.outcome(self) -> Outcome {
   })
 
   var levels = copy programs, break_rows = List<Text>(), inserted = 0
-  for index in List.filled_by(@breaks.size, at => at).sorted_by(at => (@breaks[at].at(), at)) {
-    (part, wanted) = ("break {index + 1}", @breaks[index].at())
-    label = "{part} at {decimal(wanted).without_trailing_zeros()}"
+  for index in List.filled_by(@breaks.size, at => at).sorted_by(at => (@time_of(@breaks[at]), at)) {
+    (part, wanted) = ("break {index + 1}", @time_of(@breaks[index]))
+    (label, own_times) = match @pieces_before(@breaks[index]) {
+      some(count) => ("{part} after piece {count}", @times_after(count))
+      none => (
+        "{part} at {decimal(wanted).without_trailing_zeros()}",
+        programs.map(clips => nearest(clips, wanted)),
+      )
+    }
+
     by_level = List.filled_by(
       @level_count,
       level => choices(levels[level], clips_of(@breaks[index].job, part, level))
@@ -215,7 +249,7 @@ pub fn Show.outcome(self) -> Outcome {
       break_rows.push(row(label, chosen.map(choice => choice.time), "inserted"))
       inserted += 1
     } else {
-      break_rows.push(row(label, programs.map(clips => nearest(clips, wanted)), "LEFT OUT"))
+      break_rows.push(row(label, own_times, "LEFT OUT"))
     }
   }
 
