@@ -41,6 +41,9 @@ The plan is a JSON file:
   the digits as written, with a half going away from zero, so a script's `6.005999999999999` is
   6.006. Only the rounded time is used, and it has to be from 0 to 1,000,000,000.
 
+In the report, a break that didn't go in reads `CROWDED OUT` if it would have had a place as the
+plan's only break, and otherwise `LEFT OUT`.
+
 Relative URIs are rewritten to lead from the output folder to the jobs' files, so publish the
 folders in the same arrangement.
 
@@ -51,7 +54,7 @@ stitch's own files are lost, and nothing else may write there during a run.
 | Exit code | Meaning |
 |-|-|
 | 0 | Written, with nothing to report |
-| 1 | Written, but the report has a mismatch or a break that was left out |
+| 1 | Written, but the report has a mismatch or a break that was left out or crowded out |
 | 2 | Nothing written: a bad plan, or playlists that are missing, unfinished or can't play together |
 | 3 | The output couldn't be saved |
 

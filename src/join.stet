@@ -14,14 +14,14 @@ pub data Level { name: Text, pieces: List<Playlist>, breaks: List<Playlist> = []
 // What the plan asks for one break.
 pub data Request { position: Position }
 
-// What became of the break at `index` in the plan. It was left out if it has no cut. `times` has
-// each level's chosen boundary, or else its nearest. `wanted` is the time that orders the breaks.
+// What became of the break at `index` in the plan.
 pub data Placement {
   index: Size,
   request: Request,
-  wanted: Seconds,
-  cut: Cut?,
-  times: List<Seconds>,
+  wanted: Seconds,       // The time that gives it its place in the order.
+  cut: Cut?,             // It's inserted only if it has one.
+  times: List<Seconds>,  // Each level's chosen boundary, or else its nearest.
+  is_crowded_out: Bool,  // It has no cut, but would have had one as the plan's only break.
 }
 
 pub data JoinedLevel { name: Text, playlist: Playlist }
@@ -100,6 +100,16 @@ pub fn join(levels: [Level], requests: [Request], tolerance: Time) -> Joined {
           placement.cut is not none
         }
       }
+    }
+  }
+
+  // It counts as crowded out exactly if it has no cut, though there's such a place.
+  claim if succeeds {
+    every placement in result.placements {
+      placement.is_crowded_out
+        == (placement.cut is none and any cut: Cut {
+          can_break(levels, cut, placement.request.position, tolerance)
+        })
     }
   }
 
@@ -203,6 +213,11 @@ fn place_breaks(search: Search, requests: [Request]) -> List<Placement> {
     }
   }
 
+  claim every placement in result {
+    placement.is_crowded_out
+      == (placement.cut is none and any cut: Cut { search.fits(cut, placement.request.position) })
+  }
+
   claim is_in_order(result)
   claim every placement in result {
     if placement.cut is some(cut) {
@@ -240,7 +255,8 @@ fn place_breaks(search: Search, requests: [Request]) -> List<Placement> {
       none => search.nearest_times(request.position)
     }
 
-    placements.push(Placement { index, request, wanted, cut, times })
+    is_crowded_out = cut is none and search.find_cut(request.position, none) is not none
+    placements.push(Placement { index, request, wanted, cut, times, is_crowded_out })
     previous = cut else previous
   }
 

@@ -365,6 +365,9 @@ fn break_rows() -> List<Text> {
 const left_out_note =
   "A break is left out if the levels share no boundary there. Its row has their nearest."
 
+const crowded_out_note =
+  "A break is crowded out if none of its places keeps the order and the spacing."
+
 test "a break moves within its own window, or else the plan's" with scenarios {
   breaks: List<Str> = [
     `"at": 7`,
@@ -428,6 +431,20 @@ test "a break after a piece that isn't there stops the join" with scenarios {
     }
 
     expect has_no_output()
+  })
+}
+
+test "a break that lands late crowds out the next, if that one had a place" with scenarios {
+  breaks: List<Str> = [`"at": 7, "late": 6`, `"at": 8, "early": 2`, `"at": 9`]
+  with_schedule("", breaks, () => {
+    expect stitch() == written(1, "1 of 3 breaks inserted, 0 mismatches")
+    expect break_rows() == [
+      "break 1 at 7 12.012 12.012 0.000 inserted",
+      "break 2 at 8 6.006 6.006 0.000 CROWDED OUT",
+      "break 3 at 9 6.006 6.006 0.000 LEFT OUT",
+      left_out_note,
+      crowded_out_note,
+    ]
   })
 }
 

@@ -32,6 +32,7 @@ table Verdict | text: Str {
   mismatch    | "MISMATCH"
   inserted    | "inserted"
   left_out    | "LEFT OUT"
+  crowded_out | "CROWDED OUT"
 }
 
 pub type Report {
@@ -142,13 +143,17 @@ fn break_row(placement: Placement) -> Row {
   Row {
     subject: :place(:ad_break(placement.index + 1), placement.request.position),
     times: placement.times,
-    verdict: if placement.cut is none { :left_out } else { :inserted },
+    verdict: match placement.cut {
+      some(_) => :inserted
+      none => if placement.is_crowded_out { :crowded_out } else { :left_out }
+    },
   }
 }
 
 fn notes_on(joined: Joined) -> List<Text> {
   var notes = List<Text>()
-  left_out = joined.placements.filter(placement => placement.cut is none)
+  left_out =
+    joined.placements.filter(placement => placement.cut is none and not placement.is_crowded_out)
   if left_out.any(placement => placement.request.position is :at(_)) {
     notes.push(
       "A break is left out if the levels share no boundary there. Its row has their nearest."
@@ -157,6 +162,10 @@ fn notes_on(joined: Joined) -> List<Text> {
 
   if left_out.any(placement => placement.request.position is :after(_)) {
     notes.push("A break after a piece is left out if the levels are too far apart there.")
+  }
+
+  if joined.placements.any(placement => placement.is_crowded_out) {
+    notes.push("A break is crowded out if none of its places keeps the order and the spacing.")
   }
 
   for level in joined.levels {
@@ -175,7 +184,7 @@ fn Report.count(self, verdict: Verdict) -> Int {
 pub fn Report.is_clean(self) -> Bool {
   claim result == (has_no_flaw(@durations) and has_no_flaw(@changes) and has_no_flaw(@breaks))
 
-  @count(:mismatch) == 0 and @count(:left_out) == 0
+  @count(:mismatch) == 0 and @count(:left_out) == 0 and @count(:crowded_out) == 0
 }
 
 pub fn Report.summary(self) -> Text {

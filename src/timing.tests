@@ -194,6 +194,16 @@ fn best_choices(by_level: [List<Choice>], wanted: Int, tolerance: Int) -> List<C
   })
 }
 
+fn Show.best_place(self, levels: [List<Clip>], index: Int) -> List<Choice>? {
+  entry = @breaks[index]
+  by_level = List.filled_by(@level_count, level => {
+    ad = clips_of(entry.job, "break {index + 1}", level)
+    choices(levels[level], ad).filter(choice => @is_wanted(entry, choice))
+  })
+
+  best_choices(by_level, @time_of(entry), @tolerance.ms)
+}
+
 // `rows` are the rows of the report's tables, with one space between their cells.
 pub data Outcome { levels: List<List<Clip>>, rows: List<Text>, summary: Text, exit_code: Int }
 
@@ -238,18 +248,13 @@ pub fn Show.outcome(self) -> Outcome {
       )
     }
 
-    by_level = List.filled_by(
-      @level_count,
-      level => choices(levels[level], clips_of(@breaks[index].job, part, level))
-        .filter(choice => @is_wanted(@breaks[index], choice)),
-    )
-
-    if best_choices(by_level, wanted, @tolerance.ms) is some(chosen) {
+    if @best_place(levels, index) is some(chosen) {
       levels = chosen.map(choice => choice.clips)
       break_rows.push(row(label, chosen.map(choice => choice.time), "inserted"))
       inserted += 1
     } else {
-      break_rows.push(row(label, own_times, "LEFT OUT"))
+      verdict = if @best_place(programs, index) is none { "LEFT OUT" } else { "CROWDED OUT" }
+      break_rows.push(row(label, own_times, verdict))
     }
   }
 
