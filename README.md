@@ -37,6 +37,8 @@ The plan is a JSON file:
 - In place of `at`, `"after": 2` puts a break exactly at the end of piece 2 in every level, if the
   levels are within the tolerance there. 0 is the very start. It has no window. Breaks play in order
   of time, and then of the plan, and this one's time is the earliest of the levels' times there.
+- `spacing` is 0 if it's left out. Two inserted breaks either share a boundary in every level, or
+  have at least that many seconds of the program between them in every level.
 - A time may have any number of digits, and an exponent. It's rounded to the nearest nanosecond from
   the digits as written, with a half going away from zero, so a script's `6.005999999999999` is
   6.006. Only the rounded time is used, and it has to be from 0 to 1,000,000,000.

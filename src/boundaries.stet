@@ -49,6 +49,7 @@ pub type Search {
   pub readonly levels: List<List<Boundary>>,
   pub readonly piece_ends: List<Cut>,  // The start, and then the end of each piece.
   pub readonly tolerance: Time,
+  pub readonly spacing: Time,
   leaders: List<Boundary>,
 }
   claim @levels.size > 0 and every level in @levels { is_rising(level) }
@@ -58,6 +59,7 @@ pub fn Search.new(
   take levels: List<List<Boundary>>,
   take piece_ends: List<Cut>,
   tolerance: Time,
+  spacing: Time,
 ) -> Search {
   proved require levels.size > 0 and every level in levels { is_rising(level) }
 
@@ -66,7 +68,7 @@ pub fn Search.new(
   leaders.sort_by(boundary => boundary.time)
   leaders.dedup()
   leaders.retain(boundary => can_lead(levels, boundary, tolerance))
-  Search { levels, piece_ends, tolerance, leaders }
+  Search { levels, piece_ends, tolerance, spacing, leaders }
 }
 
 // Says whether every level reaches the leader's stage no more than the tolerance after it.
@@ -101,7 +103,7 @@ pub fn Search.find_cut(self, position: Position, previous: Cut?) -> Cut? {
     :at(window) => @best_in(window, previous)
     :after(count) => {
       cut = @piece_ends[count]
-      if @is_shared(cut) and follows(cut, previous) { cut } else { none }
+      if @is_shared(cut) and @has_room(previous, cut) { cut } else { none }
     }
   }
 }
@@ -114,7 +116,7 @@ fn Search.best_in(self, window: Window, previous: Cut?) -> Cut? {
   }
 
   var low = window.wanted - window.early
-  if previous is some(cut) { low = max(low, @earliest_time(cut)) }
+  if previous is some(cut) { low = max(low, @earliest_time(cut) + @spacing) }
   first = @leaders.partition_point(leader => leader.time < low)
   middle = @leaders.partition_point(leader => leader.time < window.wanted)
   end = @leaders.partition_point(leader => leader.time <= window.wanted + window.late)
@@ -124,12 +126,12 @@ fn Search.best_in(self, window: Window, previous: Cut?) -> Cut? {
   var best = @better(none, previous, window)
   for at in max(first, middle)..end {
     if is_out_of_reach(@leaders[at], window, best) { break }
-    best = @better(best, cut_from(@levels, @leaders[at], previous), window)
+    best = @better(best, @cut_from(@leaders[at], previous), window)
   }
 
   for at in reverse first..min(middle, end) {
     if is_out_of_reach(@leaders[at], window, best) { break }
-    best = @better(best, cut_from(@levels, @leaders[at], previous), window)
+    best = @better(best, @cut_from(@leaders[at], previous), window)
   }
 
   prove every other: Cut {
@@ -155,23 +157,30 @@ fn Search.better(self, take best: Ranked?, candidate: Cut?, window: Window) -> R
   if best is some(least) and least <= rank { best } else { rank }
 }
 
-// Takes each level's first boundary that's after `previous`, and isn't before `earliest`.
-fn cut_from(levels: [List<Boundary>], earliest: Boundary, previous: Cut?) -> Cut? {
-  proved require is_cut_or_none(levels, previous) and every level in levels { is_rising(level) }
+// Takes each level's first boundary that's far enough after `previous`, and isn't before
+// `earliest`.
+fn Search.cut_from(self, earliest: Boundary, previous: Cut?) -> Cut? {
+  proved require is_cut_or_none(@levels, previous)
   claim if result is some(cut) {
-    starts_from(levels, cut, earliest) and may_follow(cut, previous)
+    starts_from(@levels, cut, earliest) and @are_spaced(previous, cut)
   }
 
   claim every other: Cut {
-    if starts_from(levels, other, earliest) and may_follow(other, previous) and other != previous {
-      result is some(cut) and every i in 0..levels.size { cut[i] <= other[i] }
+    if starts_from(@levels, other, earliest)
+        and @are_spaced(previous, other)
+        and other != previous {
+      result is some(cut) and every i in 0..@levels.size { cut[i] <= other[i] }
     }
   }
 
   var cut = Cut()
-  for at, level in levels {
+  for at, level in @levels {
     var number = first_from(level, earliest)
-    if previous is some(taken) { number = max(number, taken[at] + 1) }
+    if previous is some(taken) {
+      spaced = level.partition_point(each => each.time < level[taken[at]].time + @spacing)
+      number = max(number, max(spaced, taken[at] + 1))
+    }
+
     if number >= level.size { return none }
     cut.push(number)
   }
@@ -190,11 +199,13 @@ fn Search.is_inside(self, cut: Cut, window: Window) -> Bool {
   @times_at(cut).all(time => window.wanted - window.early <= time <= window.wanted + window.late)
 }
 
-// A break has to follow another directly in all levels or in none, or they would have different
-// numbers of discontinuities.
-fn follows(cut: Cut, previous: Cut?) -> Bool {
-  earlier = previous else return true
-  cut == earlier or every at in 0..cut.size { cut[at] > earlier[at] }
+// Says whether two breaks can be at these cuts, in this order. One has to follow the other directly
+// in all levels or in none, or they would have different numbers of discontinuities.
+fn Search.has_room(self, first: Cut?, second: Cut?) -> Bool {
+  (some(earlier), some(later)) = (first, second) else return true
+  earlier == later or every at, level in @levels {
+    earlier[at] < later[at] and level[later[at]].time - level[earlier[at]].time >= @spacing
+  }
 }
 
 // A cut is better if it's nearer to the wanted time, and if its levels are nearer to each other.

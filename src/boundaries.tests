@@ -8,11 +8,12 @@ fn level(words: Str) -> List<Boundary> {
 
 fn cut(levels: [Str], wanted: Time, tolerance: Time, previous: Cut? = none) -> Cut {
   window = Window { wanted, early: tolerance, late: tolerance }
-  Search(levels.map(words => level(words)), [], tolerance).find_cut(:at(window), previous) else []
+  Search(levels.map(words => level(words)), [], tolerance, 0).find_cut(:at(window), previous)
+    else []
 }
 
 fn cut_in(levels: [Str], wanted: Time, early: Time, late: Time) -> Cut {
-  search = Search(levels.map(words => level(words)), [], 0.1)
+  search = Search(levels.map(words => level(words)), [], 0.1, 0)
   search.find_cut(:at(Window { wanted, early, late }), none) else []
 }
 
@@ -67,6 +68,14 @@ test "a wide window leads to the next shared boundary, and doesn't let the level
   expect cut_in(["6 6", "6.2 6"], 1, 0, 1_000_000_000) == []
 }
 
+test "the spacing includes its end, and has to hold in every level" {
+  levels = [level("6 6 6"), level("6.05 5.95 6")]
+  position = Position.at(Window { wanted: 12, early: 0, late: 6 })
+  expect Search(levels, [], 0.1, 5.95).find_cut(position, [1, 1]) == [2, 2]
+  expect Search(levels, [], 0.1, 5.950000001).find_cut(position, [1, 1]) == [3, 3]
+  expect Search(levels, [], 0.1, 1_000_000_000).find_cut(position, [1, 1]) is none
+}
+
 type Tenths = Int where 0 <= it <= 6
 type Wanted = Int where 0 <= it <= 20
 type Steps = List<(Tenths, Bool)> where 1 <= it.size <= 5
@@ -77,15 +86,22 @@ fn generated(steps: Steps) -> List<Boundary> {
   level(steps.map(((length, is_last)) => "0.{length} {if is_last { "|" } else { "" }}").join(" "))
 }
 
+fn keeps_apart(levels: [List<Boundary>], first: Cut, second: Cut, spacing: Time) -> Bool {
+  gaps = List.filled_by(3, at => levels[at][second[at]].time - levels[at][first[at]].time)
+  is_after = second[0] > first[0] and second[1] > first[1] and second[2] > first[2]
+  first == second or (is_after and gaps.all(gap => gap >= spacing))
+}
+
 test "the search finds the earliest of the best of all cuts" (
   steps: [Steps; 3],
   window_tenths: [Wanted; 3],
   tolerance_tenths: Tenths,
+  spacing_tenths: Tenths,
   previous: [Tenths; 3]?,
 ) {
   levels = steps.map(one => generated(one))
   [wanted, early, late] = arrays.map(window_tenths, count => tenths(count))
-  tolerance = tenths(tolerance_tenths)
+  (tolerance, spacing) = (tenths(tolerance_tenths), tenths(spacing_tenths))
   taken: Cut? =
     previous.map(numbers => List.filled_by(3, at => Size(numbers[at] % levels[at].size)))
 
@@ -93,9 +109,7 @@ test "the search finds the earliest of the best of all cuts" (
   for i, a in levels[0] {
     for j, b in levels[1] {
       for k, c in levels[2] {
-        if taken is some(t) and t != [i, j, k] and not (i > t[0] and j > t[1] and k > t[2]) {
-          continue
-        }
+        if taken is some(t) and not keeps_apart(levels, t, [i, j, k], spacing) { continue }
 
         (low, high) = (min(a.time, min(b.time, c.time)), max(a.time, max(b.time, c.time)))
         distance = max(wanted - low, high - wanted)
@@ -107,6 +121,7 @@ test "the search finds the earliest of the best of all cuts" (
     }
   }
 
-  found = Search(levels, [], tolerance).find_cut(:at(Window { wanted, early, late }), taken)
+  found =
+    Search(levels, [], tolerance, spacing).find_cut(:at(Window { wanted, early, late }), taken)
   expect found == allowed.map((numbers, price) => (price, numbers)).min()?.1
 }

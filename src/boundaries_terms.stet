@@ -55,6 +55,16 @@ pub spec fn may_follow(cut: [Size], previous: Cut?) -> Bool {
   cut == earlier or (cut.size == earlier.size and every i in 0..cut.size { cut[i] > earlier[i] })
 }
 
+// Says that two cuts are the same, or else in order and at least the spacing apart in every level.
+pub spec fn Search.are_spaced(self, first: Cut?, second: Cut?) -> Bool {
+  earlier = first else return true
+  later = second else return true
+  earlier == later
+    or (is_cut(@levels, earlier) and is_cut(@levels, later) and every i in 0..@levels.size {
+      earlier[i] < later[i] and @levels[i][earlier[i]].time + @spacing <= @levels[i][later[i]].time
+    })
+}
+
 // Says that the boundaries' times and stages never go down.
 pub spec fn is_rising(level: [Boundary]) -> Bool {
   every b in 0..level.size {
@@ -64,8 +74,8 @@ pub spec fn is_rising(level: [Boundary]) -> Bool {
   }
 }
 
-pub spec fn Search.is_allowed(self, cut: [Size], position: Position, previous: Cut?) -> Bool {
-  @fits(cut, position) and may_follow(cut, previous)
+pub spec fn Search.is_allowed(self, cut: Cut, position: Position, previous: Cut?) -> Bool {
+  @fits(cut, position) and @are_spaced(previous, cut)
 }
 
 // Says that no level's boundary in the cut is before this one.

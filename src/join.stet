@@ -50,7 +50,7 @@ pub fn Refusal.message(self) -> Text {
 }
 
 // A break's time is measured in the program alone, so earlier breaks don't move it.
-pub fn join(levels: [Level], requests: [Request], tolerance: Time) -> Joined {
+pub fn join(levels: [Level], requests: [Request], tolerance: Time, spacing: Time) -> Joined {
   require levels.size > 0
   proved require every level in levels { is_labeled(level) }
   proved require every level in levels {
@@ -96,7 +96,9 @@ pub fn join(levels: [Level], requests: [Request], tolerance: Time) -> Joined {
     every at, placement in result.placements {
       every cut: Cut {
         if can_break(levels, cut, placement.request.position, tolerance)
-            and may_follow_all(cut, result.placements[..at]) {
+            and (every other in result.placements[..at] {
+              are_spaced(levels, other.cut, cut, spacing)
+            }) {
           placement.cut is not none
         }
       }
@@ -114,6 +116,11 @@ pub fn join(levels: [Level], requests: [Request], tolerance: Time) -> Joined {
   }
 
   claim if succeeds { is_in_order(result.placements) }
+  claim if succeeds {
+    every b, second in result.placements {
+      every first in result.placements[..b] { are_spaced(levels, first.cut, second.cut, spacing) }
+    }
+  }
 
   // All levels pass through the same timelines in the same order.
   claim if succeeds {
@@ -134,7 +141,12 @@ pub fn join(levels: [Level], requests: [Request], tolerance: Time) -> Joined {
   }
 
   programs = levels.map(level => splice.concatenate(level.pieces))
-  search = Search(programs.map(program => boundaries.list(program)), piece_ends(levels), tolerance)
+  search = Search(
+    programs.map(program => boundaries.list(program)),
+    piece_ends(levels),
+    tolerance,
+    spacing,
+  )
   proof boundaries_stand_for_levels(search, levels)
   placements = place_breaks(search, requests)
 
@@ -207,7 +219,8 @@ fn place_breaks(search: Search, requests: [Request]) -> List<Placement> {
   claim covers_plan(result, requests)
   claim every at, placement in result {
     every cut: Cut {
-      if search.fits(cut, placement.request.position) and may_follow_all(cut, result[..at]) {
+      if search.fits(cut, placement.request.position)
+          and (every other in result[..at] { search.are_spaced(other.cut, cut) }) {
         placement.cut is not none
       }
     }
@@ -219,6 +232,10 @@ fn place_breaks(search: Search, requests: [Request]) -> List<Placement> {
   }
 
   claim is_in_order(result)
+  claim every b, second in result {
+    every first in result[..b] { search.are_spaced(first.cut, second.cut) }
+  }
+
   claim every placement in result {
     if placement.cut is some(cut) {
       search.fits(cut, placement.request.position)
@@ -240,7 +257,7 @@ fn place_breaks(search: Search, requests: [Request]) -> List<Placement> {
 
     invariant every a in 0..done {
       if previous is some(latest) {
-        boundaries.may_follow(latest, placements[a].cut)
+        search.are_spaced(placements[a].cut, latest)
       } else {
         placements[a].cut is none
       }

@@ -2,12 +2,12 @@ import ./boundaries { Window }
 import ./samples { level }
 import ./timing { Break, Show, Step, Wobble }
 
-fn join_pieces(levels: [Level]) -> Joined { join(levels, [], 0.1) }
+fn join_pieces(levels: [Level]) -> Joined { join(levels, [], 0.1, 0) }
 
 // Each break is optional, and has the tolerance on each side.
 fn join_at(levels: [Level], break_times: [Time], tolerance: Time) -> Joined {
   windows = break_times.map(wanted => Window { wanted, early: tolerance, late: tolerance })
-  join(levels, windows.map(window => Request { position: :at(window) }), tolerance)
+  join(levels, windows.map(window => Request { position: :at(window) }), tolerance, 0)
 }
 
 fn uris(joined: Joined, at: Size) -> Text {

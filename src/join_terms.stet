@@ -61,8 +61,17 @@ pub spec fn can_break(levels: [Level], cut: [Size], position: Position, toleranc
     }
 }
 
-pub spec fn may_follow_all(cut: [Size], earlier: [Placement]) -> Bool {
-  every placement in earlier { boundaries.may_follow(cut, placement.cut) }
+// Says that two cuts are the same, or else in order in every level, with at least `spacing` of the
+// program between them.
+pub spec fn are_spaced(levels: [Level], first: Cut?, second: Cut?, spacing: Time) -> Bool {
+  earlier = first else return true
+  later = second else return true
+  earlier == later
+    or (earlier.size == levels.size and later.size == levels.size and every i in 0..levels.size {
+      program = program_of(levels[i])
+      earlier[i] < later[i] <= program.size
+        and time_at(program, later[i]) - time_at(program, earlier[i]) >= spacing.units
+    })
 }
 
 // Says that the breaks are in order of time and then of the plan, and that any two which have cuts

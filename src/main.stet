@@ -28,17 +28,18 @@ claim never uses files except [input.read_plan, input.read_playlist, output.loca
 claim never uses input.read_playlist except [input.read_levels]
 
 // The other modules' claims are about their arguments. These say that each gets the plan's own
-// breaks and tolerance, and what the step before it returned.
+// breaks, tolerance and spacing, and what the step before it returned.
 claim before input.read_levels(listed, _) {
   last input.read_plan returned plan and identical(listed, plan)
 }
 
-claim before join.join(levels, requests, tolerance) {
+claim before join.join(levels, requests, tolerance, spacing) {
   last input.read_plan returned plan
     and last input.read_levels returned as_read
     and identical(levels, as_read[..])
     and requests == plan.requests()
     and tolerance == plan.tolerance.time
+    and spacing == plan.spacing.time
 }
 
 claim before Report.new(compared, tolerance) {
@@ -70,7 +71,12 @@ fn run(options: Options) -> u8 {
     output: output.locate(options.out),
   }
 
-  joined = join.join(input.read_levels(plan, folders), plan.requests(), plan.tolerance.time)
+  joined = join.join(
+    input.read_levels(plan, folders),
+    plan.requests(),
+    plan.tolerance.time,
+    plan.spacing.time,
+  )
   findings = Report(joined, plan.tolerance.time)
   output.save(options.out.path(), write_levels(joined), findings.text())
 

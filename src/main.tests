@@ -448,6 +448,21 @@ test "a break that lands late crowds out the next, if that one had a place" with
   })
 }
 
+test "breaks share a boundary, or else keep the spacing" with scenarios {
+  breaks: List<Str> = [`"at": 6`, `"at": 6`, `"at": 12`, `"at": 18`, `"at": 24, "late": 7`]
+  with_schedule(`, "spacing": 12.012`, breaks, () => {
+    expect stitch() == written(1, "4 of 5 breaks inserted, 0 mismatches")
+    expect break_rows() == [
+      "break 1 at 6 6.006 6.006 0.000 inserted",
+      "break 2 at 6 6.006 6.006 0.000 inserted",
+      "break 3 at 12 12.012 12.012 0.000 CROWDED OUT",
+      "break 4 at 18 18.018 18.018 0.000 inserted",
+      "break 5 at 24 30.030 30.030 0.000 inserted",
+      crowded_out_note,
+    ]
+  })
+}
+
 test "a break's missing playlist stops the join" with scenarios {
   with_jobs(() => {
     write_plan(breaks_at(["6"]))
@@ -909,6 +924,7 @@ fn write_show(show: Show, spell: fn(Int, Int) -> Text) {
   plan.add(", \"breaks\": [{breaks.join(",")}]")
   if show.tolerance is not :usual { plan.add(", \"tolerance\": {spell(show.tolerance.ms, 0)}") }
   plan.add(window_members(show.early, show.late, ms => spell(ms, 0)))
+  if show.spacing is some(spacing) { plan.add(", \"spacing\": {spell(spacing.ms, 0)}") }
 
   write_file("jobs/plan.json", plan + "}")
 }

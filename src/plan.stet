@@ -64,6 +64,7 @@ pub data Plan {
   tolerance: Rounded = Rounded { time: 0.1 },
   early: Rounded? = none,
   late: Rounded? = none,
+  spacing: Rounded = Rounded { time: 0 },
 }
 
 pub Playlists is Json { tag = :untagged }

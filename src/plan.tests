@@ -171,3 +171,16 @@ test "a window's sides are limited as other times are" {
   expect message_for(with_members(member, `"at": 0,`)) == "\"{name}\": {problem}"
   expect message_for(with_members("", member + `"at": 0,`)) == "\"breaks[0].{name}\": {problem}"
 }
+
+test "the spacing is 0 by default, and is rounded and limited as other times are" (
+  drawn: Nanoseconds,
+  spelling: Spelling,
+) {
+  expect parse(with_members("", `"at": 0,`)).spacing.time == 0
+  expect parse(with_members("\"spacing\": {spelling.of(drawn)},", `"at": 0,`)).spacing.time.units
+    == drawn
+  for nanoseconds in [-1, max_nanoseconds + 1] {
+    expect message_for(with_members("\"spacing\": {spelling.of(nanoseconds)},", `"at": 0,`))
+      == `"spacing": must be 0 to 1000000000`
+  }
+}

@@ -1,7 +1,7 @@
 import ./samples { level }
 
 fn report_on(low: [Str], high: [Str]) -> Report {
-  Report(join.join([level("lo", low), level("hi", high)], [], 0.1), 0.1)
+  Report(join.join([level("lo", low), level("hi", high)], [], 0.1, 0), 0.1)
 }
 
 fn mismatches(low: [Str], high: [Str]) -> List<Text> {
@@ -20,7 +20,7 @@ test "a difference of exactly the tolerance isn't a mismatch" {
 test "a mismatch is found whichever level has it" {
   odd_one = each(0..4)
   levels = List.filled_by(4, at => level("{at}", [if at == odd_one { "6.2" } else { "6" }]))
-  expect Report(join.join(levels, [], 0.1), 0.1).summary() == "4 levels joined, 2 mismatches"
+  expect Report(join.join(levels, [], 0.1, 0), 0.1).summary() == "4 levels joined, 2 mismatches"
 }
 
 test "small differences are reported where they add up" {
@@ -40,7 +40,7 @@ test "dropped bitrates are noted" {
 
 test "a report's levels can be read back from its text" {
   names: List<Text> = each(["lo"], ["apart", "Duration", "720p@2.5"])
-  report = Report(join.join(names.map(name => level(name, ["6", "6"])), [], 0.1), 0.1)
+  report = Report(join.join(names.map(name => level(name, ["6", "6"])), [], 0.1, 0), 0.1)
   expect levels_in(report.text()) == names
   expect levels_in(signature).is_empty()
 }

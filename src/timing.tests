@@ -25,7 +25,7 @@ pub table Tolerance | ms: Int {
   whole_segments    | 1500
 }
 
-// One side of a window.
+// One side of a window, or the spacing.
 pub table Reach | ms: Int {
   zero          | 0
   slip          | 100
@@ -66,6 +66,7 @@ pub data Show {
   tolerance: Tolerance,
   early: Reach? = none,
   late: Reach? = none,
+  spacing: Reach? = none,
 }
 
 // The same show, in a plan that has only an `at` for each break, and a tolerance.
@@ -177,6 +178,15 @@ fn Show.is_wanted(self, entry: Break, choice: Choice) -> Bool {
   (choice.time - entry.at()).abs() <= (own?.ms else of_plan?.ms else @tolerance.ms)
 }
 
+// Says whether each stretch of the program that has a break on both sides is long enough.
+fn Show.keeps_spacing(self, clips: [Clip]) -> Bool {
+  ads = List.filled_by(clips.size, at => at).filter(at => clips[at].part.starts_with("break"))
+  every nth in 1..ads.size {
+    stretch = clips[ads[nth - 1] + 1..ads[nth]]
+    stretch.is_empty() or length(stretch) >= (@spacing?.ms else 0)
+  }
+}
+
 // Tries every combination of boundaries, earliest first. Whether the levels still match is judged
 // by the runs that result.
 fn best_choices(by_level: [List<Choice>], wanted: Int, tolerance: Int) -> List<Choice>? {
@@ -198,7 +208,8 @@ fn Show.best_place(self, levels: [List<Clip>], index: Int) -> List<Choice>? {
   entry = @breaks[index]
   by_level = List.filled_by(@level_count, level => {
     ad = clips_of(entry.job, "break {index + 1}", level)
-    choices(levels[level], ad).filter(choice => @is_wanted(entry, choice))
+    choices(levels[level], ad)
+      .filter(choice => @is_wanted(entry, choice) and @keeps_spacing(choice.clips))
   })
 
   best_choices(by_level, @time_of(entry), @tolerance.ms)

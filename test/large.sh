@@ -42,6 +42,7 @@ schedule() {
 }
 
 schedule '"early": 0, "late": 100000' 0 '143 of 143 breaks inserted, 0 mismatches'
+schedule '"late": 100000, "spacing": 6006' 1 '141 of 143 breaks inserted, 0 mismatches'
 
 # One level now has a boundary with the others only at the start, and at the ends of pieces.
 for piece in $(seq 0 47); do
