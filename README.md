@@ -39,6 +39,10 @@ The plan is a JSON file:
   of time, and then of the plan, and this one's time is the earliest of the levels' times there.
 - `spacing` is 0 if it's left out. Two inserted breaks either share a boundary in every level, or
   have at least that many seconds of the program between them in every level.
+- Breaks with `"required": true` are placed first, in that order, and then the others are. Each takes
+  its best place that keeps the order and the spacing with all that are placed so far. **None is
+  moved later to make room,** so a break can be crowded out, even a required one, though another
+  arrangement would have held them all. If a required break has no place, nothing is written.
 - A time may have any number of digits, and an exponent. It's rounded to the nearest nanosecond from
   the digits as written, with a half going away from zero, so a script's `6.005999999999999` is
   6.006. Only the rounded time is used, and it has to be from 0 to 1,000,000,000.
@@ -57,7 +61,7 @@ stitch's own files are lost, and nothing else may write there during a run.
 |-|-|
 | 0 | Written, with nothing to report |
 | 1 | Written, but the report has a mismatch or a break that was left out or crowded out |
-| 2 | Nothing written: a bad plan, or playlists that are missing, unfinished or can't play together |
+| 2 | Nothing written: a bad plan, a required break with no place, or playlists that are missing, unfinished or can't play together |
 | 3 | The output couldn't be saved |
 
 If the files are saved but the summary can't be printed, the code is 101, or 141 for a closed pipe.

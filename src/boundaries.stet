@@ -88,50 +88,56 @@ fn first_from(level: [Boundary], earliest: Boundary) -> Int {
 // A cut's cost and then the cut, so that the least is the best.
 type Ranked = (Seconds, Cut)
 
-// Returns the best cut for a break, or none if it has no place. `previous` is the cut of the break
-// before.
-pub fn Search.find_cut(self, position: Position, previous: Cut?) -> Cut? {
-  proved require is_cut_or_none(@levels, previous)
-  claim if result is some(cut) { @is_allowed(cut, position, previous) }
+// Returns the best cut for a break, or none if it has no place. `previous` and `next` are the cuts
+// of the nearest breaks that are already placed, before it and after it in the order.
+pub fn Search.find_cut(self, position: Position, previous: Cut?, next: Cut?) -> Cut? {
+  proved require is_cut_or_none(@levels, previous) and is_cut_or_none(@levels, next)
+  proved require @are_spaced(previous, next)
+  claim if result is some(cut) { @is_allowed(cut, position, previous, next) }
 
   // The search misses no place.
   claim every cut: Cut {
-    if @is_allowed(cut, position, previous) { result is not none }
+    if @is_allowed(cut, position, previous, next) { result is not none }
   }
 
   match position {
-    :at(window) => @best_in(window, previous)
+    :at(window) => @best_in(window, previous, next)
     :after(count) => {
       cut = @piece_ends[count]
-      if @is_shared(cut) and @has_room(previous, cut) { cut } else { none }
+      if @is_shared(cut) and @has_room(previous, cut) and @has_room(cut, next) { cut } else { none }
     }
   }
 }
 
-fn Search.best_in(self, window: Window, previous: Cut?) -> Cut? {
-  proved require is_cut_or_none(@levels, previous)
-  claim if result is some(cut) { @is_allowed(cut, :at(window), previous) }
+fn Search.best_in(self, window: Window, previous: Cut?, next: Cut?) -> Cut? {
+  proved require is_cut_or_none(@levels, previous) and is_cut_or_none(@levels, next)
+  proved require @are_spaced(previous, next)
+  claim if result is some(cut) { @is_allowed(cut, :at(window), previous, next) }
   claim every cut: Cut {
-    if @is_allowed(cut, :at(window), previous) { result is not none }
+    if @is_allowed(cut, :at(window), previous, next) { result is not none }
   }
 
-  var low = window.wanted - window.early
+  var low = window.wanted - window.early, high = window.wanted + window.late
   if previous is some(cut) { low = max(low, @earliest_time(cut) + @spacing) }
+  if next is some(cut) { high = min(high, @earliest_time(cut) - @spacing) }
   first = @leaders.partition_point(leader => leader.time < low)
   middle = @leaders.partition_point(leader => leader.time < window.wanted)
-  end = @leaders.partition_point(leader => leader.time <= window.wanted + window.late)
+  end = @leaders.partition_point(leader => leader.time <= high)
+
+  // A break may share a neighbor's cut, whatever the spacing.
+  var best = @better(none, previous, window, next)
+  best = @better(best, next, window, next)
 
   // This works outward from the wanted time, so that a wide window takes no longer than a narrow
   // one.
-  var best = @better(none, previous, window)
   for at in max(first, middle)..end {
     if is_out_of_reach(@leaders[at], window, best) { break }
-    best = @better(best, @cut_from(@leaders[at], previous), window)
+    best = @better(best, @cut_from(@leaders[at], previous), window, next)
   }
 
   for at in reverse first..min(middle, end) {
     if is_out_of_reach(@leaders[at], window, best) { break }
-    best = @better(best, @cut_from(@leaders[at], previous), window)
+    best = @better(best, @cut_from(@leaders[at], previous), window, next)
   }
 
   prove every other: Cut {
@@ -150,9 +156,9 @@ fn is_out_of_reach(leader: Boundary, window: Window, best: Ranked?) -> Bool {
   best is some((least, _)) and (leader.time - window.wanted).abs() > least
 }
 
-fn Search.better(self, take best: Ranked?, candidate: Cut?, window: Window) -> Ranked? {
+fn Search.better(self, take best: Ranked?, candidate: Cut?, window: Window, next: Cut?) -> Ranked? {
   cut = candidate else return best
-  if not (@is_shared(cut) and @is_inside(cut, window)) { return best }
+  if not (@is_shared(cut) and @is_inside(cut, window) and @has_room(cut, next)) { return best }
   rank = (cost(@times_at(cut), window.wanted), cut)
   if best is some(least) and least <= rank { best } else { rank }
 }

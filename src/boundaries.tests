@@ -8,13 +8,13 @@ fn level(words: Str) -> List<Boundary> {
 
 fn cut(levels: [Str], wanted: Time, tolerance: Time, previous: Cut? = none) -> Cut {
   window = Window { wanted, early: tolerance, late: tolerance }
-  Search(levels.map(words => level(words)), [], tolerance, 0).find_cut(:at(window), previous)
+  Search(levels.map(words => level(words)), [], tolerance, 0).find_cut(:at(window), previous, none)
     else []
 }
 
 fn cut_in(levels: [Str], wanted: Time, early: Time, late: Time) -> Cut {
   search = Search(levels.map(words => level(words)), [], 0.1, 0)
-  search.find_cut(:at(Window { wanted, early, late }), none) else []
+  search.find_cut(:at(Window { wanted, early, late }), none, none) else []
 }
 
 test "a boundary has the time and the stage that its level has reached" {
@@ -71,9 +71,18 @@ test "a wide window leads to the next shared boundary, and doesn't let the level
 test "the spacing includes its end, and has to hold in every level" {
   levels = [level("6 6 6"), level("6.05 5.95 6")]
   position = Position.at(Window { wanted: 12, early: 0, late: 6 })
-  expect Search(levels, [], 0.1, 5.95).find_cut(position, [1, 1]) == [2, 2]
-  expect Search(levels, [], 0.1, 5.950000001).find_cut(position, [1, 1]) == [3, 3]
-  expect Search(levels, [], 0.1, 1_000_000_000).find_cut(position, [1, 1]) is none
+  expect Search(levels, [], 0.1, 5.95).find_cut(position, [1, 1], none) == [2, 2]
+  expect Search(levels, [], 0.1, 5.950000001).find_cut(position, [1, 1], none) == [3, 3]
+  expect Search(levels, [], 0.1, 1_000_000_000).find_cut(position, [1, 1], none) is none
+}
+
+test "a break keeps the order and the spacing with one that's placed after it" {
+  levels = [level("6 6 6 6"), level("6 6.05 5.95 6")]
+  position = Position.at(Window { wanted: 13, early: 7, late: 0 })
+  expect Search(levels, [], 0.1, 5.95).find_cut(position, none, [3, 3]) == [2, 2]
+  expect Search(levels, [], 0.1, 5.950000001).find_cut(position, none, [3, 3]) == [1, 1]
+  expect Search(levels, [], 0.1, 100).find_cut(position, none, [1, 1]) == [1, 1]
+  expect Search(levels, [], 0.1, 0).find_cut(position, none, [0, 0]) is none
 }
 
 type Tenths = Int where 0 <= it <= 6
@@ -98,18 +107,29 @@ test "the search finds the earliest of the best of all cuts" (
   tolerance_tenths: Tenths,
   spacing_tenths: Tenths,
   previous: [Tenths; 3]?,
+  next: [Tenths; 3]?,
 ) {
   levels = steps.map(one => generated(one))
   [wanted, early, late] = arrays.map(window_tenths, count => tenths(count))
   (tolerance, spacing) = (tenths(tolerance_tenths), tenths(spacing_tenths))
   taken: Cut? =
     previous.map(numbers => List.filled_by(3, at => Size(numbers[at] % levels[at].size)))
+  var following: Cut? = next.map(
+    numbers => List.filled_by(3, at => Size(levels[at].size - 1 - numbers[at] % levels[at].size))
+  )
+
+  // Two breaks that are placed are always in order and spaced.
+  if (taken, following) is (some(first), some(second))
+      and not keeps_apart(levels, first, second, spacing) {
+    following = none
+  }
 
   var allowed = Map<Cut, Seconds>()
   for i, a in levels[0] {
     for j, b in levels[1] {
       for k, c in levels[2] {
         if taken is some(t) and not keeps_apart(levels, t, [i, j, k], spacing) { continue }
+        if following is some(f) and not keeps_apart(levels, [i, j, k], f, spacing) { continue }
 
         (low, high) = (min(a.time, min(b.time, c.time)), max(a.time, max(b.time, c.time)))
         distance = max(wanted - low, high - wanted)
@@ -121,7 +141,7 @@ test "the search finds the earliest of the best of all cuts" (
     }
   }
 
-  found =
-    Search(levels, [], tolerance, spacing).find_cut(:at(Window { wanted, early, late }), taken)
+  found = Search(levels, [], tolerance, spacing)
+    .find_cut(:at(Window { wanted, early, late }), taken, following)
   expect found == allowed.map((numbers, price) => (price, numbers)).min()?.1
 }

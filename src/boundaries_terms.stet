@@ -74,8 +74,14 @@ pub spec fn is_rising(level: [Boundary]) -> Bool {
   }
 }
 
-pub spec fn Search.is_allowed(self, cut: Cut, position: Position, previous: Cut?) -> Bool {
-  @fits(cut, position) and @are_spaced(previous, cut)
+pub spec fn Search.is_allowed(
+  self,
+  cut: Cut,
+  position: Position,
+  previous: Cut?,
+  next: Cut?,
+) -> Bool {
+  @fits(cut, position) and @are_spaced(previous, cut) and @are_spaced(cut, next)
 }
 
 // Says that no level's boundary in the cut is before this one.

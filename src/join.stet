@@ -12,7 +12,7 @@ import ./writer
 pub data Level { name: Text, pieces: List<Playlist>, breaks: List<Playlist> = [] }
 
 // What the plan asks for one break.
-pub data Request { position: Position }
+pub data Request { position: Position, is_required: Bool }
 
 // What became of the break at `index` in the plan.
 pub data Placement {
@@ -26,6 +26,9 @@ pub data Placement {
 
 pub data JoinedLevel { name: Text, playlist: Playlist }
 pub data Joined { levels: List<JoinedLevel>, placements: List<Placement> }
+
+// Has a line for each required break that has no place.
+pub data Unplaced { problems: List<Text> }
 
 pub type Refusal =
   | too_long(level: Text)
@@ -91,14 +94,18 @@ pub fn join(levels: [Level], requests: [Request], tolerance: Time, spacing: Time
     }
   }
 
-  // It's left out only if there's no such place that may follow the breaks before it.
+  claim if succeeds {
+    every placement in result.placements {
+      not placement.request.is_required or placement.cut is not none
+    }
+  }
+
+  // It's left out only if no such place remains at its turn.
   claim if succeeds {
     every at, placement in result.placements {
       every cut: Cut {
         if can_break(levels, cut, placement.request.position, tolerance)
-            and (every other in result.placements[..at] {
-              are_spaced(levels, other.cut, cut, spacing)
-            }) {
+            and is_free(levels, cut, result.placements, at, spacing) {
           placement.cut is not none
         }
       }
@@ -149,6 +156,7 @@ pub fn join(levels: [Level], requests: [Request], tolerance: Time, spacing: Time
   )
   proof boundaries_stand_for_levels(search, levels)
   placements = place_breaks(search, requests)
+  check_required(placements)
 
   proof labels_tell_program_from_breaks(levels)
   var joined = List<JoinedLevel>()
@@ -220,7 +228,15 @@ fn place_breaks(search: Search, requests: [Request]) -> List<Placement> {
   claim every at, placement in result {
     every cut: Cut {
       if search.fits(cut, placement.request.position)
-          and (every other in result[..at] { search.are_spaced(other.cut, cut) }) {
+          and (every other in 0..result.size {
+            if goes_first(result, other, at) {
+              if other < at {
+                search.are_spaced(result[other].cut, cut)
+              } else {
+                search.are_spaced(cut, result[other].cut)
+              }
+            }
+          }) {
         placement.cut is not none
       }
     }
@@ -246,39 +262,68 @@ fn place_breaks(search: Search, requests: [Request]) -> List<Placement> {
 
   break_times = requests.map(request => search.time_of(request.position))
   order = order_by_time(break_times)
-  var placements = List<Placement>(), previous: Cut? = none
-  for done, index in order {
-    invariant placements.size == done
-    invariant every a in 0..done {
-      placements[a].index == order[a]
-        and placements[a].request == requests[order[a]]
-        and placements[a].wanted == break_times[order[a]]
-    }
+  queue = order.map(index => requests[index])
+  required = take_turns(search, queue, List.filled(queue.size, none), is_required: true)
+  cuts = take_turns(search, queue, required, is_required: false)
 
-    invariant every a in 0..done {
-      if previous is some(latest) {
-        search.are_spaced(placements[a].cut, latest)
+  var placements = List<Placement>()
+  for at, index in order {
+    (request, cut) = (queue[at], cuts[at])
+    placements.push(Placement {
+      index,
+      request,
+      wanted: break_times[index],
+      cut,
+      times: if cut is some(found) {
+        search.times_at(found)
       } else {
-        placements[a].cut is none
-      }
-    }
-
-    invariant previous is none or any a in 0..done { placements[a].cut == previous }
-
-    (request, wanted) = (requests[index], break_times[index])
-    cut = search.find_cut(request.position, previous)
-    times = match cut {
-      some(found) => search.times_at(found)
-      none => search.nearest_times(request.position)
-    }
-
-    is_crowded_out = cut is none and search.find_cut(request.position, none) is not none
-    placements.push(Placement { index, request, wanted, cut, times, is_crowded_out })
-    previous = cut else previous
+        search.nearest_times(request.position)
+      },
+      is_crowded_out: cut is none and search.find_cut(request.position, none, none) is not none,
+    })
   }
 
   prove placements.map(placement => Int(placement.index)) == order
   placements
+}
+
+// Gives a turn to each required break in the queue, or else to each optional one, and returns every
+// break's cut. `placed` has the cuts so far, which stay where they are.
+fn take_turns(search: Search, queue: [Request], placed: [Cut?], is_required: Bool) -> List<Cut?> {
+  var cuts = List<Cut?>(), previous: Cut? = none, ahead = 0
+  for at, request in queue {
+    while ahead < queue.size and (ahead <= at or placed[ahead] is none) { ahead += 1 }
+    next = if ahead < queue.size { placed[ahead] } else { none }
+    cut = if request.is_required == is_required {
+      search.find_cut(request.position, previous, next)
+    } else {
+      placed[at]
+    }
+
+    cuts.push(cut)
+    previous = cut else previous
+  }
+
+  cuts
+}
+
+fn check_required(placements: [Placement]) {
+  claim succeeds == every placement in placements {
+    not placement.request.is_required or placement.cut is not none
+  }
+
+  missing = placements.filter(placement => placement.request.is_required and placement.cut is none)
+  if not missing.is_empty() { fail Unplaced { problems: missing.map(why_unplaced) } }
+}
+
+fn why_unplaced(placement: Placement) -> Text {
+  cause = if placement.is_crowded_out {
+    "another required break crowds it out"
+  } else {
+    "the levels share no boundary there"
+  }
+
+  "{Part.ad_break(placement.index + 1)} is required, but {cause}"
 }
 
 fn join_level(

@@ -7,7 +7,12 @@ fn join_pieces(levels: [Level]) -> Joined { join(levels, [], 0.1, 0) }
 // Each break is optional, and has the tolerance on each side.
 fn join_at(levels: [Level], break_times: [Time], tolerance: Time) -> Joined {
   windows = break_times.map(wanted => Window { wanted, early: tolerance, late: tolerance })
-  join(levels, windows.map(window => Request { position: :at(window) }), tolerance, 0)
+  join(
+    levels,
+    windows.map(window => Request { position: :at(window), is_required: false }),
+    tolerance,
+    0,
+  )
 }
 
 fn uris(joined: Joined, at: Size) -> Text {
@@ -15,7 +20,7 @@ fn uris(joined: Joined, at: Size) -> Text {
 }
 
 fn refusal(levels: [Level], break_times: [Time] = []) -> Text {
-  _ = join_at(levels, break_times, 0.1) catch e { return e.message() }
+  _ = join_at(levels, break_times, 0.1) catch Refusal(e) { return e.message() }
   "it was joined"
 }
 

@@ -74,6 +74,36 @@ pub spec fn are_spaced(levels: [Level], first: Cut?, second: Cut?, spacing: Time
     })
 }
 
+// Says that placement a has its turn before placement b.
+pub spec fn goes_first(placements: [Placement], a: Int, b: Int) -> Bool {
+  require 0 <= a < placements.size, 0 <= b < placements.size
+
+  is_required = placements[a].request.is_required
+  if is_required == placements[b].request.is_required { a < b } else { is_required }
+}
+
+// Says that placement number `at` could take the cut, and keep the order and the spacing with every
+// break that has its turn first.
+pub spec fn is_free(
+  levels: [Level],
+  cut: Cut,
+  placements: [Placement],
+  at: Int,
+  spacing: Time,
+) -> Bool {
+  require 0 <= at < placements.size
+
+  every other, placement in placements {
+    if goes_first(placements, other, at) {
+      if other < at {
+        are_spaced(levels, placement.cut, cut, spacing)
+      } else {
+        are_spaced(levels, cut, placement.cut, spacing)
+      }
+    }
+  }
+}
+
 // Says that the breaks are in order of time and then of the plan, and that any two which have cuts
 // are together in every level or apart in every level.
 pub spec fn is_in_order(placements: [Placement]) -> Bool {

@@ -111,6 +111,7 @@ fn main() -> u8 {
   run(options) catch e {
     match e {
       input.Unusable { problems } => complain(exit_stopped, problems)
+      join.Unplaced { problems } => complain(exit_stopped, problems)
       join.Refusal(refusal) => complain(exit_stopped, [refusal.message()])
       output.NotSaved { message } => complain(exit_not_saved, [message])
     }

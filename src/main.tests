@@ -398,7 +398,8 @@ test "a wide window doesn't hide a level that's short" with scenarios {
 }
 
 test "breaks go between pieces, and play in order of time with the others" with scenarios {
-  with_schedule(`, "late": 3`, [`"after": 2`, `"after": 0`, `"after": 1`, `"at": 4`], () => {
+  breaks: List<Str> = [`"after": 2`, `"after": 0`, `"after": 1, "required": false`, `"at": 4`]
+  with_schedule(`, "late": 3`, breaks, () => {
     expect stitch() == written(0, "4 of 4 breaks inserted, 0 mismatches")
     expect break_rows() == [
       "break 2 after piece 0 0.000 0.000 0.000 inserted",
@@ -460,6 +461,70 @@ test "breaks share a boundary, or else keep the spacing" with scenarios {
       "break 5 at 24 30.030 30.030 0.000 inserted",
       crowded_out_note,
     ]
+  })
+}
+
+test "a required break crowds out optional ones on both sides" with scenarios {
+  with_schedule(`, "spacing": 10`, [`"at": 6`, `"at": 12, "required": true`, `"at": 18`], () => {
+    expect stitch() == written(1, "1 of 3 breaks inserted, 0 mismatches")
+    expect break_rows() == [
+      "break 1 at 6 6.006 6.006 0.000 CROWDED OUT",
+      "break 2 at 12 12.012 12.012 0.000 inserted",
+      "break 3 at 18 18.018 18.018 0.000 CROWDED OUT",
+      crowded_out_note,
+    ]
+  })
+}
+
+test "an optional break moves away from a required one, or joins it" with scenarios {
+  breaks: List<Str> = [
+    `"at": 11, "early": 5, "late": 2`,
+    `"after": 1, "required": true`,
+    `"at": 23, "early": 5, "late": 2`,
+  ]
+  with_schedule(`, "spacing": 10`, breaks, () => {
+    expect stitch() == written(0, "3 of 3 breaks inserted, 0 mismatches")
+    expect break_rows() == [
+      "break 1 at 11 6.006 6.006 0.000 inserted",
+      "break 2 after piece 1 18.018 18.018 0.000 inserted",
+      "break 3 at 23 18.018 18.018 0.000 inserted",
+    ]
+  })
+}
+
+test "a required break with no place stops the join" with scenarios {
+  breaks: List<Str> = [
+    `"at": 6, "required": true`,
+    `"at": 15, "early": 2, "late": 2, "required": true`,
+  ]
+  with_schedule("", breaks, () => {
+    expect stitch() == CommandResult {
+      exit_code: 2,
+      stderr: "stitch: break 2 is required, but the levels share no boundary there\n",
+    }
+
+    expect has_no_output()
+  })
+}
+
+test "no required break is moved to make room, and each without a place is named" with scenarios {
+  breaks: List<Str> = [
+    `"at": 11, "early": 5, "late": 2, "required": true`,
+    `"after": 1, "required": true`,
+    `"at": 24, "required": true`,
+    `"at": 35, "required": true`,
+  ]
+  with_schedule(`, "spacing": 10`, breaks, () => {
+    expect stitch() == CommandResult {
+      exit_code: 2,
+      stderr: """
+        stitch: break 2 is required, but another required break crowds it out
+        stitch: break 4 is required, but the levels share no boundary there
+
+        """,
+    }
+
+    expect has_no_output()
   })
 }
 
@@ -910,6 +975,7 @@ fn write_show(show: Show, spell: fn(Int, Int) -> Text) {
   breaks = List.filled_by(show.breaks.size, at => {
     entry = show.breaks[at]
     var members = "\"playlists\": {add_timed_job(entry.job, "break {at + 1}", show.level_count)}"
+    if entry.is_required { members.add(`, "required": true`) }
     if show.pieces_before(entry) is some(count) {
       members.add(", \"after\": {count}")
     } else {
@@ -938,6 +1004,11 @@ fn as_played(clips: [Clip], level: Size) -> List<(Text, Text, Bool)> {
 }
 
 test "breaks, the report and the exit code agree with a slow model" (show: Show) with scenarios {
+  check_against_model(show.joinable())
+}
+
+test "a join is refused for just the required breaks that the model can't place" (show: Show)
+    with scenarios {
   check_against_model(show)
 }
 
@@ -945,10 +1016,23 @@ test "a plan with only times and a tolerance agrees with the model" (show: Show)
   check_against_model(show.unscheduled())
 }
 
+fn output_paths(show: Show) -> List<Text> {
+  List.filled_by(show.level_count, level => "show/{level}.m3u8") + ["show/report.txt"]
+}
+
 fn check_against_model(show: Show) {
   scenarios.run(main, autostart: false, () => {
     write_show(show, (ms, _) => timing.decimal(ms))
     expected = show.outcome()
+    if not expected.unplaced.is_empty() {
+      refused = stitch()
+      expect (refused.exit_code, refused.stdout) == (2, "")
+      expect refused.stderr.lines().map(line => Text(line.cut_text(" is required, but ").0))
+        == expected.unplaced.map(part => "stitch: {part}")
+      expect output_paths(show).all(path => read_file(path) is none)
+      return
+    }
+
     expect stitch() == CommandResult {
       exit_code: expected.exit_code,
       stdout: "{expected.summary}. See show/report.txt\n",
@@ -969,11 +1053,12 @@ fn check_against_model(show: Show) {
 }
 
 test "a plan gives just what it would with its times rounded by hand" (
-  show: Show,
+  drawn: Show,
   spelled: [Spelling; 5],
 ) with scenarios {
   scenarios.run(main, autostart: false, () => {
-    paths = List.filled_by(show.level_count, level => "show/{level}.m3u8") + ["show/report.txt"]
+    show = drawn.joinable()
+    paths = output_paths(show)
     write_show(show, (ms, _) => timing.decimal(ms))
     expected = stitch()
     expected_files = paths.map(path => read_file(path) else panic("it was written"))
@@ -982,5 +1067,31 @@ test "a plan gives just what it would with its times rounded by hand" (
     write_show(show, (ms, number) => spelled[number].of(ms * 1_000_000))
     expect stitch() == expected
     for at, path in paths { expect read_file(path) == expected_files[at] }
+  })
+}
+
+// Joins the show, and returns each level's URIs but for those of optional breaks. A required break
+// is named by its number among the required ones.
+fn required_schedule(show: Show) -> List<List<Text>> {
+  write_show(show, (ms, _) => timing.decimal(ms))
+  expect stitch().stderr == ""
+  List.filled_by(show.level_count, level => {
+    played = player.play(read_file("show/{level}.m3u8") else panic("it was written"), "show")
+    played.filter_map(segment => {
+      (digits, rest) =
+        (segment.uri.strip_prefix("jobs/break") else return some(segment.uri)).cut('/')
+      number = digits.to_int() else panic("a break's folder has its number")
+      rank = show.breaks[..number].count(entry => entry.is_required)
+      if show.breaks[number - 1].is_required { some("required {rank}/{try rest}") } else { none }
+    })
+  })
+}
+
+test "required breaks are just where they'd be without the optional ones" (drawn: Show)
+    with scenarios {
+  scenarios.run(main, autostart: false, () => {
+    show = drawn.joinable()
+    alone = Show { ..show, breaks: show.breaks.filter(entry => entry.is_required) }
+    expect required_schedule(show) == required_schedule(alone)
   })
 }

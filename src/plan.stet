@@ -53,6 +53,7 @@ pub data Break {
   early: Rounded? = none,
   late: Rounded? = none,
   after: Whole? = none,
+  required: Bool = false,
   playlists: Playlists,
 }
 
@@ -104,7 +105,7 @@ pub fn parse(source: [u8]) -> Plan {
 
 // Returns what each break asks for, with the defaults filled in.
 pub fn Plan.requests(self) -> List<Request> {
-  @breaks.map(entry => Request { position: @position_of(entry) })
+  @breaks.map(entry => Request { position: @position_of(entry), is_required: entry.required })
 }
 
 fn Plan.position_of(self, entry: Break) -> Position {

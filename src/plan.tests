@@ -93,6 +93,16 @@ test "any other `after` is refused, with its place" {
     == `"breaks[0].after": must be a whole number from 0 to the number of pieces`
 }
 
+test "a break is required only if it says true, and can't say anything else but false" {
+  (member, is_required) =
+    each(("", false), (`"required": false,`, false), (`"required": true,`, true))
+  expect parse(with_members("", member + `"at": 0,`)).requests()[0].is_required == is_required
+  for value in ["null", "1", "0", `"true"`] {
+    expect message_for(with_members("", "\"at\": 0, \"required\": {value},"))
+      .starts_with(`"breaks[0].required": `)
+  }
+}
+
 fn with_times(at: Str, tolerance: Str) -> Text {
   start = `{"levels": ["lo"], "pieces": ["a"], "breaks": [{"playlists": "ad", "at": `
   start + at + `}], "tolerance": ` + tolerance + "}"

@@ -53,6 +53,7 @@ pub data Break {
   offset: Twentieths,
   job: Job,
   after: PieceCount? = none,  // If it's there, the plan has no time or window for the break.
+  is_required: Bool = false,
   early: Reach? = none,
   late: Reach? = none,
 }
@@ -74,6 +75,17 @@ pub fn Show.unscheduled(self) -> Show {
   breaks =
     @breaks.map(entry => Break { second: entry.second, offset: entry.offset, job: entry.job })
   Show { level_count: @level_count, pieces: @pieces, breaks, tolerance: @tolerance }
+}
+
+// The same show, but a required break that has no place is optional, so that something is written.
+pub fn Show.joinable(self) -> Show {
+  unplaced = @outcome().unplaced
+  var show = copy self
+  for at, edit entry in show.breaks {
+    if unplaced.has("break {at + 1}") { entry.is_required = false }
+  }
+
+  show
 }
 
 pub fn Break.at(self) -> Int { max(@second * 1000 + @offset * 50, 0) }
@@ -150,10 +162,12 @@ fn spread(times: [Int]) -> Int { (times.max() else 0) - (times.min() else 0) }
 // the number of clips before it.
 data Choice { clips: List<Clip>, start: Int, time: Int, runs: List<(Text, Int)> }
 
-// A break never goes before one that's already in.
-fn choices(clips: [Clip], ad: [Clip]) -> List<Choice> {
-  first = clips.find_last_where(clip => clip.part.starts_with("break")).map(at => at + 1) else 0
-  List.filled_by(clips.size + 1 - first, step => {
+// A break goes after all of the `earlier` breaks that are already in, and before all of the others.
+fn choices(clips: [Clip], ad: [Clip], earlier: [Text]) -> List<Choice> {
+  first = clips.find_last_where(clip => earlier.has(clip.part)).map(at => at + 1) else 0
+  last = clips.find_where(clip => clip.part.starts_with("break") and not earlier.has(clip.part))
+    else clips.size
+  List.filled_by(last + 1 - first, step => {
     with_ad = List<Clip>() + clips[..first + step] + ad + clips[first + step..]
     var runs = with_ad.map(clip => (clip.part, clip.run))
     runs.dedup()
@@ -204,19 +218,32 @@ fn best_choices(by_level: [List<Choice>], wanted: Int, tolerance: Int) -> List<C
   })
 }
 
+// The breaks' indexes, in the order that they play.
+fn Show.order(self) -> List<Int> {
+  List.filled_by(@breaks.size, at => Int(at)).sorted_by(at => (@time_of(@breaks[at]), at))
+}
+
 fn Show.best_place(self, levels: [List<Clip>], index: Int) -> List<Choice>? {
-  entry = @breaks[index]
+  (entry, order) = (@breaks[index], @order())
+  earlier = order[..order.find(index) else panic("it's a break")].map(at => "break {at + 1}")
   by_level = List.filled_by(@level_count, level => {
     ad = clips_of(entry.job, "break {index + 1}", level)
-    choices(levels[level], ad)
+    choices(levels[level], ad, earlier)
       .filter(choice => @is_wanted(entry, choice) and @keeps_spacing(choice.clips))
   })
 
   best_choices(by_level, @time_of(entry), @tolerance.ms)
 }
 
-// `rows` are the rows of the report's tables, with one space between their cells.
-pub data Outcome { levels: List<List<Clip>>, rows: List<Text>, summary: Text, exit_code: Int }
+// `rows` are the rows of the report's tables, with one space between their cells. If any
+// required breaks are `unplaced`, nothing is written.
+pub data Outcome {
+  levels: List<List<Clip>>,
+  rows: List<Text>,
+  summary: Text,
+  exit_code: Int,
+  unplaced: List<Text>,
+}
 
 fn row(label: Str, times: [Int], verdict: Str) -> Text {
   "{label} {times.map(decimal).join(" ")} {decimal(spread(times))} {verdict}"
@@ -248,8 +275,8 @@ pub fn Show.outcome(self) -> Outcome {
       .flat_map(clips => clips)
   })
 
-  var levels = copy programs, break_rows = List<Text>(), inserted = 0
-  for index in List.filled_by(@breaks.size, at => at).sorted_by(at => (@time_of(@breaks[at]), at)) {
+  var levels = copy programs, break_rows = Map<Int, Text>(), inserted = 0, unplaced = List<Text>()
+  for index in @order().sorted_by(at => not @breaks[at].is_required) {
     (part, wanted) = ("break {index + 1}", @time_of(@breaks[index]))
     (label, own_times) = match @pieces_before(@breaks[index]) {
       some(count) => ("{part} after piece {count}", @times_after(count))
@@ -261,11 +288,12 @@ pub fn Show.outcome(self) -> Outcome {
 
     if @best_place(levels, index) is some(chosen) {
       levels = chosen.map(choice => choice.clips)
-      break_rows.push(row(label, chosen.map(choice => choice.time), "inserted"))
+      break_rows[index] = row(label, chosen.map(choice => choice.time), "inserted")
       inserted += 1
     } else {
       verdict = if @best_place(programs, index) is none { "LEFT OUT" } else { "CROWDED OUT" }
-      break_rows.push(row(label, own_times, verdict))
+      break_rows[index] = row(label, own_times, verdict)
+      if @breaks[index].is_required { unplaced.push(part) }
     }
   }
 
@@ -283,9 +311,10 @@ pub fn Show.outcome(self) -> Outcome {
 
   Outcome {
     levels,
-    rows: rows + break_rows,
+    rows: rows + @order().map(index => break_rows[index]),
     summary: summary + mismatches.with_noun("mismatch", "mismatches"),
     exit_code: if mismatches > 0 or inserted < @breaks.size { 1 } else { 0 },
+    unplaced,
   }
 }
 

@@ -44,6 +44,13 @@ schedule() {
 schedule '"early": 0, "late": 100000' 0 '143 of 143 breaks inserted, 0 mismatches'
 schedule '"late": 100000, "spacing": 6006' 1 '141 of 143 breaks inserted, 0 mismatches'
 
+# With one break required, such a spacing leaves the others only its boundary, before it or after.
+cp plan.json optional.json
+sed 's/"at": 42042.0/"required": true, "after": 24/' optional.json > plan.json
+schedule '"early": 100000, "late": 100000, "spacing": 100000' 0 '143 of 143 breaks inserted, 0 mismatches'
+test "$(grep -c ' 43243.200  0.000  inserted$' show/report.txt)" = 143
+mv optional.json plan.json
+
 # One level now has a boundary with the others only at the start, and at the ends of pieces.
 for piece in $(seq 0 47); do
   awk '/^#EXTINF/ { n++; if (n == 1) $0 = "#EXTINF:1.002,"; if (n == 900) $0 = "#EXTINF:3.002," } 1' \
