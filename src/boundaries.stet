@@ -53,6 +53,8 @@ pub type Search {
   leaders: List<Boundary>,
 }
   claim @levels.size > 0 and every level in @levels { is_rising(level) }
+  claim every cut in @piece_ends { is_cut(@levels, cut) }
+  claim is_by_time(@leaders)
   claim are_leaders(@leaders, @levels, @tolerance)
 
 pub fn Search.new(
@@ -62,17 +64,54 @@ pub fn Search.new(
   spacing: Time,
 ) -> Search {
   proved require levels.size > 0 and every level in levels { is_rising(level) }
+  proved require every cut in piece_ends { is_cut(levels, cut) }
 
-  var leaders = List<Boundary>()
-  for level in levels { leaders.extend(level) }
-  leaders.sort_by(boundary => boundary.time)
-  leaders.dedup()
-  leaders.retain(boundary => can_lead(levels, boundary, tolerance))
+  leaders = merged(levels).filter(boundary => can_lead(levels, boundary, tolerance))
+  prove every cut: Cut {
+    if is_in_step(levels, cut, tolerance) {
+      any leader in leaders { leads(levels, leader, cut) }
+    }
+  } by {
+    if is_in_step(levels, cut, tolerance) {
+      i = earliest_of(levels, cut, levels.size)
+      prove leads(levels, levels[i][cut[i]], cut)
+      prove can_lead(levels, levels[i][cut[i]], tolerance)
+      prove leaders.has(levels[i][cut[i]])
+    }
+  }
+
   Search { levels, piece_ends, tolerance, spacing, leaders }
+}
+
+// Returns the boundaries of all levels in one list. Levels mostly agree, so repeats are dropped.
+fn merged(levels: [List<Boundary>]) -> List<Boundary> {
+  claim is_by_time(result)
+  claim every level in levels {
+    every boundary in level { result.has(boundary) }
+  }
+
+  var all = List<Boundary>()
+  for at, level in levels {
+    invariant every done in levels[..at] {
+      every boundary in done { all.has(boundary) }
+    }
+
+    all.extend(level)
+  }
+
+  all.sort_by(boundary => boundary.time)
+  all.dedup()
+  all
 }
 
 // Says whether every level reaches the leader's stage no more than the tolerance after it.
 fn can_lead(levels: [List<Boundary>], leader: Boundary, tolerance: Time) -> Bool {
+  claim if every level in levels { is_rising(level) } {
+    every cut: Cut {
+      if is_in_step(levels, cut, tolerance) and leads(levels, leader, cut) { result }
+    }
+  }
+
   levels.all(
     level => level.get(first_from(level, leader)) is some(found)
       and found.stage == leader.stage
@@ -82,6 +121,13 @@ fn can_lead(levels: [List<Boundary>], leader: Boundary, tolerance: Time) -> Bool
 
 // Returns the number of the first boundary that isn't before `earliest`.
 fn first_from(level: [Boundary], earliest: Boundary) -> Int {
+  claim 0 <= result <= level.size
+  claim if is_rising(level) {
+    every at, boundary in level {
+      (at >= result) == (boundary.time >= earliest.time and boundary.stage >= earliest.stage)
+    }
+  }
+
   level.partition_point(each => each.time < earliest.time or each.stage < earliest.stage)
 }
 
@@ -128,24 +174,33 @@ fn Search.best_in(self, window: Window, previous: Cut?, next: Cut?) -> Cut? {
   var best = @better(none, previous, window, next)
   best = @better(best, next, window, next)
 
-  // This works outward from the wanted time, so that a wide window takes no longer than a narrow
-  // one.
+  prove every at, leader in @leaders {
+    first <= at < end or @is_dead_end(leader, window, previous, next) or best is not none
+  }
+
+  // Working outward from the wanted time makes a wide window as quick as a narrow one.
   for at in max(first, middle)..end {
+    invariant @is_progress(best?.1, window, previous, next)
+    invariant best is not none or every i, leader in @leaders {
+      if i < first or i >= end or middle <= i < at { @is_dead_end(leader, window, previous, next) }
+    }
+
     if is_out_of_reach(@leaders[at], window, best) { break }
-    best = @better(best, @cut_from(@leaders[at], previous), window, next)
+    cut = @cut_from(@leaders[at], previous)
+    proof one_candidate_is_enough(self, @leaders[at], cut, window, previous, next)
+    best = @better(best, cut, window, next)
   }
 
   for at in reverse first..min(middle, end) {
-    if is_out_of_reach(@leaders[at], window, best) { break }
-    best = @better(best, @cut_from(@leaders[at], previous), window, next)
-  }
-
-  prove every other: Cut {
-    if is_in_step(@levels, other, @tolerance) {
-      any leader in 0..@levels.size { is_led_by(@levels, other, leader) }
+    invariant @is_progress(best?.1, window, previous, next)
+    invariant best is not none or every i, leader in @leaders {
+      if i < first or i >= at { @is_dead_end(leader, window, previous, next) }
     }
-  } by {
-    some_level_leads(@levels, other, @tolerance)
+
+    if is_out_of_reach(@leaders[at], window, best) { break }
+    cut = @cut_from(@leaders[at], previous)
+    proof one_candidate_is_enough(self, @leaders[at], cut, window, previous, next)
+    best = @better(best, cut, window, next)
   }
 
   best?.1
@@ -157,6 +212,13 @@ fn is_out_of_reach(leader: Boundary, window: Window, best: Ranked?) -> Bool {
 }
 
 fn Search.better(self, take best: Ranked?, candidate: Cut?, window: Window, next: Cut?) -> Ranked? {
+  proved require is_cut_or_none(@levels, candidate) and is_cut_or_none(@levels, next)
+  claim if candidate is some(cut) and @is_allowed(cut, :at(window), none, next) {
+    result?.1 == cut or (best is not none and result == best)
+  } else {
+    result == best
+  }
+
   cut = candidate else return best
   if not (@is_shared(cut) and @is_inside(cut, window) and @has_room(cut, next)) { return best }
   rank = (cost(@times_at(cut), window.wanted), cut)
@@ -167,23 +229,27 @@ fn Search.better(self, take best: Ranked?, candidate: Cut?, window: Window, next
 // `earliest`.
 fn Search.cut_from(self, earliest: Boundary, previous: Cut?) -> Cut? {
   proved require is_cut_or_none(@levels, previous)
-  claim if result is some(cut) {
-    starts_from(@levels, cut, earliest) and @are_spaced(previous, cut)
-  }
-
-  claim every other: Cut {
-    if starts_from(@levels, other, earliest)
-        and @are_spaced(previous, other)
-        and other != previous {
-      result is some(cut) and every i in 0..@levels.size { cut[i] <= other[i] }
-    }
-  }
+  claim @is_first_from(result, earliest, previous)
 
   var cut = Cut()
   for at, level in @levels {
+    invariant cut.size == at
+    invariant every i in 0..at {
+      cut[i] < @levels[i].size
+        and @levels[i][cut[i]].time >= earliest.time
+        and @levels[i][cut[i]].stage >= earliest.stage
+    }
+
+    invariant if previous is some(taken) {
+      every i in 0..at {
+        taken[i] < cut[i] and @levels[i][taken[i]].time + @spacing <= @levels[i][cut[i]].time
+      }
+    }
+
     var number = first_from(level, earliest)
     if previous is some(taken) {
-      spaced = level.partition_point(each => each.time < level[taken[at]].time + @spacing)
+      last = level[taken[at]]
+      spaced = first_from(level, Boundary { ..last, time: last.time + @spacing })
       number = max(number, max(spaced, taken[at] + 1))
     }
 
@@ -225,15 +291,24 @@ fn chosen_by(levels: [List<Boundary>], cut: Cut) -> List<Boundary> {
 }
 
 pub fn Search.times_at(self, cut: Cut) -> List<Seconds> {
+  claim result.size == @levels.size
+    and every i in 0..@levels.size { result[i] == @levels[i][cut[i]].time }
+
   chosen_by(@levels, cut).map(boundary => boundary.time)
 }
 
 fn Search.earliest_time(self, cut: Cut) -> Seconds {
+  proved require is_cut(@levels, cut)
+  claim every i in 0..@levels.size { result <= @levels[i][cut[i]].time }
+  claim any i in 0..@levels.size { result == @levels[i][cut[i]].time }
+
   @times_at(cut).min() else panic("there's a level")
 }
 
 // Returns the time that gives a break its place in the order.
 pub fn Search.time_of(self, position: Position) -> Seconds {
+  claim @is_time_of(position, result)
+
   match position {
     :at(window) => window.wanted
     :after(count) => @earliest_time(@piece_ends[count])

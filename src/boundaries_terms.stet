@@ -49,6 +49,16 @@ pub spec fn Search.fits(self, cut: [Size], position: Position) -> Bool {
   }
 }
 
+// Says that this is the break's `at`, or the earliest of the levels' times at its piece's end.
+pub spec fn Search.is_time_of(self, position: Position, time: Seconds) -> Bool {
+  match position {
+    :at(window) => time == window.wanted
+    :after(count) => @piece_ends.get(count) is some(cut)
+      and (every i in 0..@levels.size { time <= @levels[i][cut[i]].time })
+      and any i in 0..@levels.size { time == @levels[i][cut[i]].time }
+  }
+}
+
 // Says that a cut is the same as an earlier one, or else comes after it in every level.
 pub spec fn may_follow(cut: [Size], previous: Cut?) -> Bool {
   earlier = previous else return true
@@ -91,32 +101,73 @@ spec fn starts_from(levels: [List<Boundary>], cut: [Size], earliest: Boundary) -
   }
 }
 
-spec fn is_led_by(levels: [List<Boundary>], cut: [Size], leader: Int) -> Bool {
-  0 <= leader < levels.size
-    and is_cut(levels, cut)
-    and starts_from(levels, cut, levels[leader][cut[leader]])
-}
-
-// Says that these boundaries are in order of time, and that every shared cut's leader is among
-// them.
-spec fn are_leaders(leaders: [Boundary], levels: [List<Boundary>], tolerance: Time) -> Bool {
-  (every b in 0..leaders.size {
-    every a in 0..b { leaders[a].time <= leaders[b].time }
-  })
-    and every cut: Cut {
-      every i in 0..levels.size {
-        if is_in_step(levels, cut, tolerance) and is_led_by(levels, cut, i) {
-          leaders.has(levels[i][cut[i]])
-        }
+// Says that `found` is the first cut, in every level, that may follow `previous` without sharing it
+// and isn't before `earliest`, or that there's no such cut.
+spec fn Search.is_first_from(self, found: Cut?, earliest: Boundary, previous: Cut?) -> Bool {
+  (found is not some(cut) or (starts_from(@levels, cut, earliest) and @are_spaced(previous, cut)))
+    and every other: Cut {
+      if starts_from(@levels, other, earliest)
+          and @are_spaced(previous, other)
+          and other != previous {
+        found is some(least) and every i in 0..@levels.size { least[i] <= other[i] }
       }
     }
 }
 
-proof fn some_level_leads(levels: [List<Boundary>], cut: [Size], tolerance: Time) {
-  require levels.size > 0, is_in_step(levels, cut, tolerance)
-  claim any leader in 0..levels.size { is_led_by(levels, cut, leader) }
+// Says that this is the cut's earliest boundary.
+spec fn leads(levels: [List<Boundary>], leader: Boundary, cut: [Size]) -> Bool {
+  starts_from(levels, cut, leader) and any i in 0..levels.size { levels[i][cut[i]] == leader }
+}
 
-  prove is_led_by(levels, cut, earliest_of(levels, cut, levels.size))
+spec fn is_by_time(all: [Boundary]) -> Bool {
+  every b in 0..all.size {
+    every a in 0..b { all[a].time <= all[b].time }
+  }
+}
+
+// Says that every shared cut's leader is among these.
+spec fn are_leaders(leaders: [Boundary], levels: [List<Boundary>], tolerance: Time) -> Bool {
+  every cut: Cut {
+    if is_in_step(levels, cut, tolerance) {
+      any leader in leaders { leads(levels, leader, cut) }
+    }
+  }
+}
+
+// Says that this boundary leads no cut that the break may take.
+spec fn Search.is_dead_end(
+  self,
+  leader: Boundary,
+  window: Window,
+  previous: Cut?,
+  next: Cut?,
+) -> Bool {
+  every cut: Cut {
+    not (leads(@levels, leader, cut) and @is_allowed(cut, :at(window), previous, next))
+  }
+}
+
+// Says that the break may take the cut that's been found, or else that it may take neither
+// neighbor's.
+spec fn Search.is_progress(self, found: Cut?, window: Window, previous: Cut?, next: Cut?) -> Bool {
+  if found is some(cut) { return @is_allowed(cut, :at(window), previous, next) }
+  (previous is not some(earlier) or not @fits(earlier, :at(window)))
+    and (next is not some(later) or not @fits(later, :at(window)))
+}
+
+proof fn one_candidate_is_enough(
+  search: Search,
+  leader: Boundary,
+  candidate: Cut?,
+  window: Window,
+  previous: Cut?,
+  next: Cut?,
+) {
+  require search.is_first_from(candidate, leader, previous)
+  claim if search.is_progress(none, window, previous, next) {
+    search.is_dead_end(leader, window, previous, next)
+      or (candidate is some(cut) and search.is_allowed(cut, :at(window), previous, next))
+  }
 }
 
 // Of the first `count` levels, the one whose boundary in the cut is earliest.

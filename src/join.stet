@@ -80,6 +80,12 @@ pub fn join(levels: [Level], requests: [Request], tolerance: Time, spacing: Time
   // Each break of the plan is placed or left out once.
   claim if succeeds { covers_plan(result.placements, requests) }
 
+  claim if succeeds {
+    every placement in result.placements {
+      is_time_of(levels, placement.request.position, placement.wanted)
+    }
+  }
+
   // A break goes only where all levels have a boundary within the tolerance, inside its window or
   // at its piece's end.
   claim if succeeds {
@@ -148,12 +154,14 @@ pub fn join(levels: [Level], requests: [Request], tolerance: Time, spacing: Time
   }
 
   programs = levels.map(level => splice.concatenate(level.pieces))
-  search = Search(
-    programs.map(program => boundaries.list(program)),
-    piece_ends(levels),
-    tolerance,
-    spacing,
-  )
+  ends = piece_ends(levels)
+  prove every count, cut in ends {
+    every i, level in levels { cut[i] <= program_of(level).size }
+  } by {
+    pieces_are_in_program(level.pieces, count)
+  }
+
+  search = Search(programs.map(program => boundaries.list(program)), ends, tolerance, spacing)
   proof boundaries_stand_for_levels(search, levels)
   placements = place_breaks(search, requests)
   check_required(placements)
@@ -195,8 +203,14 @@ fn check_timelines(parts: [Playlist], others: [Playlist], level: Str, other_leve
 
 // Returns the cut at the start of the program, and then the one at the end of each piece.
 fn piece_ends(levels: [Level]) -> List<Cut> {
+  claim result.size == levels[0].pieces.size + 1
+  claim every count, cut in result { is_piece_end(levels, cut, count) }
+
   var ends: List<Cut> = [List.filled(levels.size, Size(0))]
   for piece in 0..levels[0].pieces.size {
+    invariant ends.size == piece + 1
+      and every count, cut in ends { is_piece_end(levels, cut, count) }
+
     ends.push(
       List.filled_by(
         levels.size,
@@ -225,21 +239,12 @@ fn order_by_time(break_times: [Seconds]) -> List<Int> {
 
 fn place_breaks(search: Search, requests: [Request]) -> List<Placement> {
   claim covers_plan(result, requests)
+  claim every placement in result {
+    search.is_time_of(placement.request.position, placement.wanted)
+  }
+
   claim every at, placement in result {
-    every cut: Cut {
-      if search.fits(cut, placement.request.position)
-          and (every other in 0..result.size {
-            if goes_first(result, other, at) {
-              if other < at {
-                search.are_spaced(result[other].cut, cut)
-              } else {
-                search.are_spaced(cut, result[other].cut)
-              }
-            }
-          }) {
-        placement.cut is not none
-      }
-    }
+    placement.cut is not none or had_no_room(search, result, at)
   }
 
   claim every placement in result {
@@ -268,6 +273,13 @@ fn place_breaks(search: Search, requests: [Request]) -> List<Placement> {
 
   var placements = List<Placement>()
   for at, index in order {
+    invariant placements.size == at and every a, placement in placements {
+      placement.index == order[a]
+        and placement.request == queue[a]
+        and placement.wanted == break_times[order[a]]
+        and placement.cut == cuts[a]
+    }
+
     (request, cut) = (queue[at], cuts[at])
     placements.push(Placement {
       index,
@@ -284,15 +296,57 @@ fn place_breaks(search: Search, requests: [Request]) -> List<Placement> {
   }
 
   prove placements.map(placement => Int(placement.index)) == order
+  prove every at, placement in placements {
+    placement.cut is not none or had_no_room(search, placements, at)
+  } by {
+    if placement.cut is none { had_its_turn(search, placements, required, cuts, at) }
+  }
+
   placements
 }
 
 // Gives a turn to each required break in the queue, or else to each optional one, and returns every
 // break's cut. `placed` has the cuts so far, which stay where they are.
 fn take_turns(search: Search, queue: [Request], placed: [Cut?], is_required: Bool) -> List<Cut?> {
+  proved require placed.size == queue.size and is_schedule(search, queue, placed)
+  proved require every at, request in queue {
+    request.is_required != is_required or placed[at] is none
+  }
+
+  claim result.size == queue.size and is_schedule(search, queue, result)
+  claim every at, request in queue {
+    request.is_required == is_required or result[at] == placed[at]
+  }
+
+  claim every at, request in queue {
+    if request.is_required == is_required and result[at] is none {
+      is_blocked(search, request.position, result, placed, at)
+    }
+  }
+
   var cuts = List<Cut?>(), previous: Cut? = none, ahead = 0
   for at, request in queue {
-    while ahead < queue.size and (ahead <= at or placed[ahead] is none) { ahead += 1 }
+    invariant cuts.size == at and is_schedule(search, queue, cuts)
+    invariant 0 <= ahead <= queue.size and every b in at..ahead { placed[b] is none }
+    invariant previous is none or any a in 0..at { cuts[a] == previous }
+    invariant every a in 0..at {
+      if previous is none { cuts[a] is none } else { search.are_spaced(cuts[a], previous) }
+    }
+
+    invariant every b in at..queue.size { search.are_spaced(previous, placed[b]) }
+    invariant every a in 0..at { queue[a].is_required == is_required or cuts[a] == placed[a] }
+    invariant every a in 0..at {
+      if queue[a].is_required == is_required and cuts[a] is none {
+        is_blocked(search, queue[a].position, cuts, placed, a)
+      }
+    }
+
+    while ahead < queue.size and (ahead <= at or placed[ahead] is none) {
+      invariant 0 <= ahead <= queue.size and every b in at + 1..ahead { placed[b] is none }
+
+      ahead += 1
+    }
+
     next = if ahead < queue.size { placed[ahead] } else { none }
     cut = if request.is_required == is_required {
       search.find_cut(request.position, previous, next)
@@ -300,6 +354,8 @@ fn take_turns(search: Search, queue: [Request], placed: [Cut?], is_required: Boo
       placed[at]
     }
 
+    proof spacing_carries_over(search, previous)
+    proof spacing_carries_over(search, next)
     cuts.push(cut)
     previous = cut else previous
   }

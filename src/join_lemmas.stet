@@ -14,6 +14,110 @@ proof fn boundaries_stand_for_levels(search: Search, levels: [Level]) {
       can_break(levels, cut, position, search.tolerance) == search.fits(cut, position)
     }
   }
+
+  claim every first: Cut? {
+    every second: Cut? {
+      are_spaced(levels, first, second, search.spacing) == search.are_spaced(first, second)
+    }
+  }
+
+  claim every position: Position {
+    every time: Seconds {
+      if search.is_time_of(position, time) { is_time_of(levels, position, time) }
+    }
+  }
+}
+
+proof fn pieces_are_in_program(pieces: [Playlist], count: Int) {
+  require 0 <= count <= pieces.size
+  claim pieces[..count].sum(piece => piece.segments.size)
+    <= pieces.flat_map(piece => piece.segments).size
+
+  if pieces.size > 0 {
+    pieces_are_in_program(pieces[..pieces.size - 1], min(count, pieces.size - 1))
+  }
+}
+
+// Says that each cut suits its break in the queue, and that they keep the order and the spacing.
+spec fn is_schedule(search: Search, queue: [Request], cuts: [Cut?]) -> Bool {
+  cuts.size <= queue.size
+    and (every at in 0..cuts.size {
+      cuts[at] is not some(cut) or search.fits(cut, queue[at].position)
+    })
+    and every b in 0..cuts.size {
+      every a in 0..b { search.are_spaced(cuts[a], cuts[b]) }
+    }
+}
+
+// Says that each of the places of break number `at` clashes with one of the `earlier` cuts before
+// that number, or one of the `later` cuts after it.
+spec fn is_blocked(
+  search: Search,
+  position: Position,
+  earlier: [Cut?],
+  later: [Cut?],
+  at: Int,
+) -> Bool {
+  require 0 <= at < earlier.size
+
+  every cut: Cut {
+    if search.fits(cut, position) {
+      (any a in 0..at { not search.are_spaced(earlier[a], cut) })
+        or any b in at + 1..later.size { not search.are_spaced(cut, later[b]) }
+    }
+  }
+}
+
+spec fn had_no_room(search: Search, placements: [Placement], at: Int) -> Bool {
+  require 0 <= at < placements.size
+
+  every cut: Cut {
+    if search.fits(cut, placements[at].request.position) {
+      any other, placement in placements {
+        goes_first(placements, other, at)
+          and not if other < at {
+            search.are_spaced(placement.cut, cut)
+          } else {
+            search.are_spaced(cut, placement.cut)
+          }
+      }
+    }
+  }
+}
+
+proof fn had_its_turn(
+  search: Search,
+  placements: [Placement],
+  required: [Cut?],
+  cuts: [Cut?],
+  at: Int,
+) {
+  require 0 <= at < placements.size, required.size == placements.size, cuts.size == placements.size
+  require every a, placement in placements {
+    cuts[a] == placement.cut
+      and required[a] == if placement.request.is_required { cuts[a] } else { none }
+  }
+
+  require if placements[at].request.is_required {
+    is_blocked(search, placements[at].request.position, required, [], at)
+  } else {
+    is_blocked(search, placements[at].request.position, cuts, required, at)
+  }
+
+  claim had_no_room(search, placements, at)
+}
+
+// So a break only has to keep its distance from its nearest neighbors.
+proof fn spacing_carries_over(search: Search, middle: Cut?) {
+  claim every first: Cut? {
+    every last: Cut? {
+      if middle is not none
+          and search.are_spaced(first, middle)
+          and search.are_spaced(middle, last) {
+        search.are_spaced(first, last)
+      }
+    }
+  }
 }
 
 proof fn labels_tell_program_from_breaks(levels: [Level]) {

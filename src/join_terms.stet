@@ -61,6 +61,23 @@ pub spec fn can_break(levels: [Level], cut: [Size], position: Position, toleranc
     }
 }
 
+// Says that this is the break's `at`, or the earliest of the levels' times at its piece's end.
+pub spec fn is_time_of(levels: [Level], position: Position, time: Seconds) -> Bool {
+  match position {
+    :at(window) => time == window.wanted
+    :after(count) => (every level in levels {
+      time_after(level, count) is some(end) and time.units <= end
+    }) and any level in levels { time_after(level, count) == time.units }
+  }
+}
+
+// The level's time at the end of its first `count` pieces, if it has that many.
+pub spec fn time_after(level: Level, count: Size) -> Int? {
+  if count > level.pieces.size { return none }
+  number = level.pieces[..count].sum(piece => piece.segments.size)
+  if 0 <= number <= program_of(level).size { time_at(program_of(level), number) } else { none }
+}
+
 // Says that two cuts are the same, or else in order in every level, with at least `spacing` of the
 // program between them.
 pub spec fn are_spaced(levels: [Level], first: Cut?, second: Cut?, spacing: Time) -> Bool {
