@@ -75,8 +75,6 @@ pub fn Search.new(
     if is_in_step(levels, cut, tolerance) {
       i = earliest_of(levels, cut, levels.size)
       prove leads(levels, levels[i][cut[i]], cut)
-      prove can_lead(levels, levels[i][cut[i]], tolerance)
-      prove leaders.has(levels[i][cut[i]])
     }
   }
 
@@ -91,14 +89,7 @@ fn merged(levels: [List<Boundary>]) -> List<Boundary> {
   }
 
   var all = List<Boundary>()
-  for at, level in levels {
-    invariant every done in levels[..at] {
-      every boundary in done { all.has(boundary) }
-    }
-
-    all.extend(level)
-  }
-
+  for level in levels { all.extend(level) }
   all.sort_by(boundary => boundary.time)
   all.dedup()
   all
@@ -174,10 +165,6 @@ fn Search.best_in(self, window: Window, previous: Cut?, next: Cut?) -> Cut? {
   var best = @better(none, previous, window, next)
   best = @better(best, next, window, next)
 
-  prove every at, leader in @leaders {
-    first <= at < end or @is_dead_end(leader, window, previous, next) or best is not none
-  }
-
   // Working outward from the wanted time makes a wide window as quick as a narrow one.
   for at in max(first, middle)..end {
     invariant @is_progress(best?.1, window, previous, next)
@@ -211,6 +198,8 @@ fn is_out_of_reach(leader: Boundary, window: Window, best: Ranked?) -> Bool {
   best is some((least, _)) and (leader.time - window.wanted).abs() > least
 }
 
+// Returns the candidate if the break can go there and it beats `best`. The caller has already made
+// sure that it may follow the break before.
 fn Search.better(self, take best: Ranked?, candidate: Cut?, window: Window, next: Cut?) -> Ranked? {
   proved require is_cut_or_none(@levels, candidate) and is_cut_or_none(@levels, next)
   claim if candidate is some(cut) and @is_allowed(cut, :at(window), none, next) {
@@ -233,13 +222,6 @@ fn Search.cut_from(self, earliest: Boundary, previous: Cut?) -> Cut? {
 
   var cut = Cut()
   for at, level in @levels {
-    invariant cut.size == at
-    invariant every i in 0..at {
-      cut[i] < @levels[i].size
-        and @levels[i][cut[i]].time >= earliest.time
-        and @levels[i][cut[i]].stage >= earliest.stage
-    }
-
     invariant if previous is some(taken) {
       every i in 0..at {
         taken[i] < cut[i] and @levels[i][taken[i]].time + @spacing <= @levels[i][cut[i]].time

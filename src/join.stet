@@ -208,9 +208,6 @@ fn piece_ends(levels: [Level]) -> List<Cut> {
 
   var ends: List<Cut> = [List.filled(levels.size, Size(0))]
   for piece in 0..levels[0].pieces.size {
-    invariant ends.size == piece + 1
-      and every count, cut in ends { is_piece_end(levels, cut, count) }
-
     ends.push(
       List.filled_by(
         levels.size,
@@ -327,20 +324,19 @@ fn take_turns(search: Search, queue: [Request], placed: [Cut?], is_required: Boo
   var cuts = List<Cut?>(), previous: Cut? = none, ahead = 0
   for at, request in queue {
     invariant cuts.size == at and is_schedule(search, queue, cuts)
-    invariant 0 <= ahead <= queue.size and every b in at..ahead { placed[b] is none }
     invariant previous is none or any a in 0..at { cuts[a] == previous }
     invariant every a in 0..at {
       if previous is none { cuts[a] is none } else { search.are_spaced(cuts[a], previous) }
     }
 
     invariant every b in at..queue.size { search.are_spaced(previous, placed[b]) }
-    invariant every a in 0..at { queue[a].is_required == is_required or cuts[a] == placed[a] }
     invariant every a in 0..at {
       if queue[a].is_required == is_required and cuts[a] is none {
         is_blocked(search, queue[a].position, cuts, placed, a)
       }
     }
 
+    // `ahead` only moves forward, so finding every break's next neighbor takes one pass.
     while ahead < queue.size and (ahead <= at or placed[ahead] is none) {
       invariant 0 <= ahead <= queue.size and every b in at + 1..ahead { placed[b] is none }
 
