@@ -171,3 +171,11 @@ test "date ranges stop a join only if two different parts contradict each other"
     expect refusal([jobs], [each(0, 6, 12)]) == "it was joined"
   }
 }
+
+test "if a job corrects its own date range, another part has to match the first value" {
+  range = `#EXT-X-DATERANGE:ID="1",START-DATE="2027-01-07T20:00:00Z",DURATION=`
+  corrected = "{range}4 6 {range}3 6"
+  expect refusal([level("lo", [corrected, "{range}4 6"])]) == "it was joined"
+  expect refusal([level("lo", [corrected, "{range}3 6"])])
+    == `piece 2 at lo gives the #EXT-X-DATERANGE with ID "1" a different DURATION than piece 1 does`
+}
