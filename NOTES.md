@@ -46,9 +46,9 @@ None.
 - A break can't be at a change of timeline in one level and inside a timeline in another.
 - Of several places for a break, it takes the one with the least sum of its furthest level's
   distance from `at` and the distance between its levels. A tie goes to the earlier.
-- Several breaks may share a boundary, and one may be at the very start or end, whatever the spacing.
-  Two that share a boundary in one level share it in all. The two ends of a segment of no length are
-  different boundaries.
+- Several breaks may share a boundary, and one may be at the very start or end, whatever the
+  spacing. Two that share a boundary in one level share it in all. The two ends of a segment of no
+  length are different boundaries.
 - The order of breaks goes by the times that they ask for, and not by where they land. So a break
   that lands late can crowd out the next, even if that one has a free boundary before it.
 - A required break with no place takes no room from those after it. The error has a line for each

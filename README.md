@@ -29,17 +29,17 @@ The plan is a JSON file:
 - Paths start from the plan's folder. In place of a path with `{level}` in it, a piece or a break
   can name each file: `{"360p": "act1/360p.m3u8", "720p": "act1/720p.m3u8"}`.
 - `breaks` is optional. `at` counts seconds of the program, without any breaks.
-- `tolerance` is in seconds, and is 0.1 if it's left out. It's how far levels may be from each other.
+- `tolerance` is how many seconds levels may be from each other, and is 0.1 if it's left out.
 - A break's `early` and `late` are its window: how many seconds before and after `at` every level's
   boundary may be, ends included. Each defaults to the plan's field of that name, and else to the
-  tolerance. `"early": 0, "late": 100000` asks for the next shared boundary. Moving within the window
-  doesn't affect the exit code.
+  tolerance. `"early": 0, "late": 100000` asks for the next shared boundary. Moving within the
+  window doesn't affect the exit code.
 - In place of `at`, `"after": 2` puts a break exactly at the end of piece 2 in every level, if the
   levels are within the tolerance there. 0 is the very start. It has no window. Breaks play in order
   of time, and then of the plan, and this one's time is the earliest of the levels' times there.
 - `spacing` is 0 if it's left out. Two inserted breaks either share a boundary in every level, or
   have at least that many seconds of the program between them in every level.
-- Breaks with `"required": true` are placed first, in that order, and then the others are. Each takes
+- Breaks with `"required": true` are placed first, and then the others, in playing order. Each takes
   its best place that keeps the order and the spacing with all that are placed so far. **None is
   moved later to make room,** so a break can be crowded out, even a required one, though another
   arrangement would have held them all. If a required break has no place, nothing is written.
@@ -66,9 +66,8 @@ stitch's own files are lost, and nothing else may write there during a run.
 
 If the files are saved but the summary can't be printed, the code is 101, or 141 for a closed pipe.
 
-A day of two-second segments at ten levels takes about a second and 450 MB. Each break is tried at
-every boundary within the tolerance, so with 143 breaks that's 2 seconds at a tolerance of 1,000,
-and 40 seconds at one that spans the day.
+A day of two-second segments at ten levels, with 143 breaks, takes under a second and about 450 MB,
+even if every window spans the day and the levels share no boundary in it.
 
 ## What's proved
 These are about runs that get as far as saving. That a valid plan isn't refused is only tested.
@@ -79,10 +78,15 @@ These are about runs that get as far as saving. That a valid plan isn't refused 
   tested.
 - **The program.** With its breaks taken out, each joined level is exactly its pieces' segments, in
   order, with the durations, byte ranges and initialization references that were read.
-- **Breaks.** Each break is in every level or in none, once, whole and unchanged. It's at boundaries
-  within the plan's tolerance of its `at` and of each other, which the search checks on every call.
-  It's left out only if there's no such place that keeps the levels' timelines in step and follows
-  the breaks before it. That it takes the best of several places is only tested.
+- **Breaks.** Each break is in every level or in none, once, whole and unchanged. It's inside its
+  window or at its piece's end, with the levels within the plan's tolerance of each other. The
+  search checks the window and the tolerance on every call. Filling in a window's defaults is only
+  tested.
+- **The schedule.** Inserted breaks keep the order and the spacing, and include every required
+  break, which is checked on every run. A break stays out only if, at its turn, no place remains
+  that keeps the order, the spacing and the levels' timelines in step. It counts as crowded out
+  exactly when it would have had a place alone. That it takes the best of several places is only
+  tested, and so is that optional breaks never affect where a required one goes.
 - **Timelines.** All levels pass through the same timelines in the same order.
 - **Tags.** The tags that are chosen give each segment its own keys and initialization section, and
   give that section its own keys. There's one discontinuity wherever the timeline changes, and none
@@ -98,8 +102,10 @@ These are about runs that get as far as saving. That a valid plan isn't refused 
 ## What's only tested
 - A model of a player gets the same URIs, durations, byte ranges, keys, IVs, initialization
   sections, dates and bitrates from the joined text as from the jobs', on generated jobs and breaks.
-- The places of breaks, the report's rows, the summary and the exit code agree with a slow model, on
-  generated plans of one to four levels, with durations in milliseconds and five tolerances.
+- The places of breaks, the report's rows, the summary, the exit code and the required breaks that
+  an error names agree with a slow model, on generated plans of one to four levels, with durations
+  in milliseconds, and five sizes each of tolerance, window and spacing.
+- Required breaks go to the same places with and without the optional ones, on such plans.
 - A plan's times are rounded to the right nanosecond, on generated numbers across the whole range,
   and generated plans give the same output as they do when they're rounded by hand.
 - Headers, refusals, exit codes 2 and 3, and the wording of the report and the errors, by examples.
