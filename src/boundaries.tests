@@ -1,4 +1,3 @@
-import arrays
 import ./reader
 import ./samples { playlist_text }
 
@@ -103,14 +102,16 @@ fn keeps_apart(levels: [List<Boundary>], first: Cut, second: Cut, spacing: Time)
 
 test "the search finds the earliest of the best of all cuts" (
   steps: [Steps; 3],
-  window_tenths: [Wanted; 3],
+  wanted_tenths: Wanted,
+  early_tenths: Wanted,
+  late_tenths: Wanted,
   tolerance_tenths: Tenths,
   spacing_tenths: Tenths,
   previous: [Tenths; 3]?,
   next: [Tenths; 3]?,
 ) {
   levels = steps.map(one => generated(one))
-  [wanted, early, late] = arrays.map(window_tenths, count => tenths(count))
+  (wanted, early, late) = (tenths(wanted_tenths), tenths(early_tenths), tenths(late_tenths))
   (tolerance, spacing) = (tenths(tolerance_tenths), tenths(spacing_tenths))
   taken: Cut? =
     previous.map(numbers => List.filled_by(3, at => Size(numbers[at] % levels[at].size)))
