@@ -80,13 +80,12 @@ These are about runs that get as far as saving. That a valid plan isn't refused 
   order, with the durations, byte ranges and initialization references that were read.
 - **Breaks.** Each break is in every level or in none, once, whole and unchanged. It's inside its
   window or at its piece's end, with the levels within the plan's tolerance of each other. The
-  search checks the window and the tolerance on every call. Filling in a window's defaults is only
-  tested.
-- **The schedule.** Inserted breaks keep the order and the spacing, and include every required
-  break, which is checked on every run. A break stays out only if, at its turn, no place remains
-  that keeps the order, the spacing and the levels' timelines in step. It counts as crowded out
-  exactly when it would have had a place alone. That it takes the best of several places is only
-  tested, and so is that optional breaks never affect where a required one goes.
+  search checks the window and the tolerance on every call.
+- **The schedule.** Inserted breaks keep the order and the spacing. A break stays out only if, at
+  its turn, no place remains that keeps the order, the spacing and the levels' timelines in step. It
+  then counts as crowded out exactly if it would have had a place alone. Every required break is in,
+  which is checked on every run. That a break takes the best of several places is only tested, and
+  so is that optional breaks never affect where a required one goes.
 - **Timelines.** All levels pass through the same timelines in the same order.
 - **Tags.** The tags that are chosen give each segment its own keys and initialization section, and
   give that section its own keys. There's one discontinuity wherever the timeline changes, and none

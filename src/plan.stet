@@ -105,6 +105,15 @@ pub fn parse(source: [u8]) -> Plan {
 
 // Returns what each break asks for, with the defaults filled in.
 pub fn Plan.requests(self) -> List<Request> {
+  claim result.size == @breaks.size and every at, entry in @breaks {
+    result[at].is_required == entry.required and match result[at].position {
+      :after(count) => entry.after?.count == count
+      :at(window) => entry.at?.time == window.wanted
+        and window.early == (entry.early?.time else @early?.time else @tolerance.time)
+        and window.late == (entry.late?.time else @late?.time else @tolerance.time)
+    }
+  }
+
   @breaks.map(entry => Request { position: @position_of(entry), is_required: entry.required })
 }
 
