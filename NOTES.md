@@ -1,7 +1,10 @@
 # Notes
 
 ## Open questions
-None.
+- What if a slot cuts a reel before one of its discontinuities at one level, and after it at another?
+  Playing it so would break rule 4. For now the join is refused, as it is for any break whose levels
+  have different numbers of discontinuities. The break could instead be left out, or end at that
+  discontinuity in every level.
 
 ## Rules that must always hold
 1. Viewers get every segment of the program, once and in order, with the exact duration and byte
@@ -10,7 +13,7 @@ None.
    the piece or the break before it.
 3. A break is in every level or in none. It's inside its window, or at its piece's end, in every
    level, with the levels within the tolerance of each other and the order and spacing kept. None is
-   left out while such a place remains at its turn.
+   left out while such a place remains at its turn, unless its slot is too short.
 4. Every change of timeline is marked, and all levels have the same changes in the same order.
 5. If a piece is missing at any level, nothing is written for any level.
 6. No difference beyond the tolerance goes unreported, in the duration of a piece, an inserted break
@@ -21,8 +24,11 @@ None.
    rounded to the nanosecond by hand. No time with nine places or fewer is changed, however large.
 9. If anything is written, every required break is in it, at just the place in the program that it
    would have without the optional breaks.
-10. A plan with no `early`, `late`, `after`, `spacing` or `required` gives the same playlists,
-    summary and exit code as it did before there were such fields.
+10. A plan with no `early`, `late`, `after`, `spacing`, `required` or `slot` gives the same
+    playlists, summary and exit code as it did before there were such fields.
+11. No break plays for longer than its slot plus the tolerance.
+12. A plan with no `slot` gives the same files, summary and exit code as it did before there were
+    slots.
 
 ## Other rules
 - An optional break with no place is left out of every level, and a mismatch is only reported.
@@ -53,11 +59,19 @@ None.
   that lands late can crowd out the next, even if that one has a free boundary before it.
 - A required break with no place takes no room from those after it. The error has a line for each
   that has none.
+- A slot that's too short for the first segment at any one level keeps the break out of all. That
+  break takes no room from others and is never crowded out. The slot is given as the reason, even if
+  the break has no boundary either.
+- A break with a slot is checked against other levels and parts as it's cut. So discontinuities, date
+  ranges, bitrates and durations past the cut don't count, and if its slot is too short, its
+  discontinuities aren't compared at all.
+- The segments that a cut keeps have the dates that their job gave them, even by a tag past the cut.
+  A length in a tag that's passed on, such as `#EXT-X-CUE-OUT:180`, isn't changed to suit the slot.
 - The report lists breaks in order of time, and then of the plan. The row of one with `at` that's
   left out or crowded out has each level's boundary nearest to `at`, even outside its window.
 - One fault can show in several rows of the report, and so count as several mismatches.
 - `#EXTINF` is copied as it was written. For comparisons it's rounded to the nanosecond. A level,
-  with all the plan's breaks, can last up to 1,000,000,000 seconds.
+  with all the plan's breaks as they're cut, can last up to 1,000,000,000 seconds.
 - A time in the plan may be in quotes, and is then read like the same JSON number without them.
 - `after` may be written as `2.0` or `2e0`, but it isn't rounded, and can't be in quotes. No
   field of the plan may be `null`.
