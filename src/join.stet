@@ -3,25 +3,27 @@ part join_terms, join_lemmas
 
 import ./boundaries { Boundary, Cut, Position, Search, stage_at, time_at }
 import ./date_ranges
-import ./playlist { Header, Part, Playlist, Segment, Timeline, timelines_in }
+import ./playlist { Header, Part, Playlist, Segment, Timeline, timeline_count, timelines_in }
 import ./seconds { Seconds, Time, max_seconds }
+import ./slots { MaxLength }
 import ./splice { Insert }
 import ./writer
 
 // The playlists of one quality level, in the order of the plan. Every level has the same parts.
 pub data Level { name: Text, pieces: List<Playlist>, breaks: List<Playlist> = [] }
 
-// What the plan asks for one break.
-pub data Request { position: Position, is_required: Bool }
+// What the plan asks for one break. It has a `max_length` if it has a slot.
+pub data Request { position: Position, is_required: Bool, max_length: MaxLength? = none }
 
 // What became of the break at `index` in the plan.
 pub data Placement {
   index: Size,
   request: Request,
-  wanted: Seconds,       // The time that gives it its place in the order.
-  cut: Cut?,             // It's inserted only if it has one.
-  times: List<Seconds>,  // Each level's chosen boundary, or else its nearest.
-  is_crowded_out: Bool,  // It has no cut, but would have had one as the plan's only break.
+  wanted: Seconds,          // The time that gives it its place in the order.
+  cut: Cut?,                // It's inserted only if it has one.
+  times: List<Seconds>,     // Each level's chosen boundary, or else its nearest.
+  is_crowded_out: Bool,     // It has no cut, but would have had one as the plan's only break.
+  is_slot_too_short: Bool,  // In some level, not even its first segment fits.
 }
 
 pub data JoinedLevel { name: Text, playlist: Playlist }
@@ -32,7 +34,7 @@ pub data Unplaced { problems: List<Text> }
 
 pub type Refusal =
   | too_long(level: Text)
-  | unequal_timelines(part: Part, level: Text, other_level: Text)
+  | unequal_timelines(part: Part, level: Text, other_level: Text, has_slot: Bool)
   | mixed_i_frames(part: Part, level: Text)
   | inherited_init(part: Part, level: Text, follows: Part)
   | date_range_conflict(conflict: date_ranges.Conflict, level: Text)
@@ -40,8 +42,10 @@ pub type Refusal =
 pub fn Refusal.message(self) -> Text {
   match self {
     :too_long(level) => "level {level} lasts more than {max_seconds.with_commas()} seconds"
-    :unequal_timelines(part, level, other) =>
-      "{part} has a different number of discontinuities at {level} than at {other}"
+    :unequal_timelines(
+      part, level, other, has_slot,
+    ) => "{part} has a different number of discontinuities at {level} than at {other}"
+      + if has_slot { ", within its slot" } else { "" }
     :mixed_i_frames(part, level) =>
       "{part} at {level}: a playlist of I-frames can't be joined to one of whole segments"
     :inherited_init(part, level, follows) =>
@@ -142,14 +146,17 @@ pub fn join(levels: [Level], requests: [Request], tolerance: Time, spacing: Time
     }
   }
 
+  too_short = List.filled_by(
+    requests.size,
+    at => levels.any(level => played_by(level, requests, at).is_empty()),
+  )
   for at, level in levels {
     invariant every checked in levels[..at] {
       are_alike(checked.pieces, levels[0].pieces) and are_alike(checked.breaks, levels[0].breaks)
     }
 
-    check_length(level)
-    check_timelines(level.pieces, levels[0].pieces, level.name, levels[0].name)
-    check_timelines(level.breaks, levels[0].breaks, level.name, levels[0].name)
+    check_length(level, requests)
+    check_timelines(level, levels[0], requests, too_short)
     proof levels_are_alike(level, levels[0])
   }
 
@@ -163,7 +170,7 @@ pub fn join(levels: [Level], requests: [Request], tolerance: Time, spacing: Time
 
   search = Search(programs.map(program => boundaries.list(program)), ends, tolerance, spacing)
   proof boundaries_stand_for_levels(search, levels)
-  placements = place_breaks(search, requests)
+  placements = place_breaks(search, requests, too_short)
   check_required(placements)
 
   proof labels_tell_program_from_breaks(levels)
@@ -178,25 +185,39 @@ pub fn join(levels: [Level], requests: [Request], tolerance: Time, spacing: Time
   Joined { levels: joined, placements }
 }
 
+// Returns what this level plays of the break at `index` in the plan.
+fn played_by(level: Level, requests: [Request], index: Size) -> [Segment] {
+  segments = level.breaks[index].segments
+  segments[..slots.count_played(segments, requests[index].max_length)]
+}
+
 // Once this has passed, no sum of the level's durations can overflow.
-fn check_length(level: Level) {
-  var total: Seconds = 0
-  for parts in [level.pieces[..], level.breaks[..]] {
-    for part in parts {
-      for segment in part.segments {
-        total += segment.duration
-        if total > Seconds(max_seconds) { fail Refusal.too_long(level.name) }
-      }
+fn check_length(level: Level, requests: [Request]) {
+  var parts = level.pieces.map(piece => piece.segments[..]), total: Seconds = 0
+  for at in 0..requests.size { parts.push(played_by(level, requests, at)) }
+  for segments in parts {
+    for segment in segments {
+      total += segment.duration
+      if total > Seconds(max_seconds) { fail Refusal.too_long(level.name) }
     }
   }
 }
 
 // A player that switches levels finds its place by counting discontinuities, so one extra would
 // misplace it for the rest of the program.
-fn check_timelines(parts: [Playlist], others: [Playlist], level: Str, other_level: Str) {
-  for at, part in parts {
-    if part.timeline_count() != others[at].timeline_count() {
-      fail Refusal.unequal_timelines(part.part(), level, other_level)
+fn check_timelines(level: Level, other: Level, requests: [Request], too_short: [Bool]) {
+  for at, piece in level.pieces {
+    if timeline_count(piece.segments) != timeline_count(other.pieces[at].segments) {
+      fail Refusal.unequal_timelines(piece.part(), level.name, other.name, has_slot: false)
+    }
+  }
+
+  for at, request in requests {
+    if too_short[at] { continue }
+    (mine, theirs) = (played_by(level, requests, at), played_by(other, requests, at))
+    if timeline_count(mine) != timeline_count(theirs) {
+      has_slot = request.max_length is not none
+      fail Refusal.unequal_timelines(level.breaks[at].part(), level.name, other.name, has_slot)
     }
   }
 }
@@ -234,7 +255,8 @@ fn order_by_time(break_times: [Seconds]) -> List<Int> {
   List.filled_by(break_times.size, at => Int(at)).sorted_by(at => break_times[at])
 }
 
-fn place_breaks(search: Search, requests: [Request]) -> List<Placement> {
+// A break whose slot is too short gets no turn, so it takes no room from the others.
+fn place_breaks(search: Search, requests: [Request], too_short: [Bool]) -> List<Placement> {
   claim covers_plan(result, requests)
   claim every placement in result {
     search.is_time_of(placement.request.position, placement.wanted)
@@ -265,8 +287,10 @@ fn place_breaks(search: Search, requests: [Request]) -> List<Placement> {
   break_times = requests.map(request => search.time_of(request.position))
   order = order_by_time(break_times)
   queue = order.map(index => requests[index])
-  required = take_turns(search, queue, List.filled(queue.size, none), is_required: true)
-  cuts = take_turns(search, queue, required, is_required: false)
+  first_round = order.map(index => requests[index].is_required and not too_short[index])
+  second_round = order.map(index => not requests[index].is_required and not too_short[index])
+  required = take_turns(search, queue, List.filled(queue.size, none), first_round)
+  cuts = take_turns(search, queue, required, second_round)
 
   var placements = List<Placement>()
   for at, index in order {
@@ -288,7 +312,10 @@ fn place_breaks(search: Search, requests: [Request]) -> List<Placement> {
       } else {
         search.nearest_times(request.position)
       },
-      is_crowded_out: cut is none and search.find_cut(request.position, none, none) is not none,
+      is_crowded_out: cut is none
+        and not too_short[index]
+        and search.find_cut(request.position, none, none) is not none,
+      is_slot_too_short: too_short[index],
     })
   }
 
@@ -302,21 +329,18 @@ fn place_breaks(search: Search, requests: [Request]) -> List<Placement> {
   placements
 }
 
-// Gives a turn to each required break in the queue, or else to each optional one, and returns every
-// break's cut. `placed` has the cuts so far, which stay where they are.
-fn take_turns(search: Search, queue: [Request], placed: [Cut?], is_required: Bool) -> List<Cut?> {
+// Gives a turn to each break in the queue that `has_turn` marks, and returns every break's cut.
+// `placed` has the cuts so far, which stay where they are.
+fn take_turns(search: Search, queue: [Request], placed: [Cut?], has_turn: [Bool]) -> List<Cut?> {
   proved require placed.size == queue.size and is_schedule(search, queue, placed)
-  proved require every at, request in queue {
-    request.is_required != is_required or placed[at] is none
-  }
+  proved require has_turn.size == queue.size
+  proved require every at in 0..queue.size { not has_turn[at] or placed[at] is none }
 
   claim result.size == queue.size and is_schedule(search, queue, result)
-  claim every at, request in queue {
-    request.is_required == is_required or result[at] == placed[at]
-  }
+  claim every at in 0..queue.size { has_turn[at] or result[at] == placed[at] }
 
   claim every at, request in queue {
-    if request.is_required == is_required and result[at] is none {
+    if has_turn[at] and result[at] is none {
       is_blocked(search, request.position, result, placed, at)
     }
   }
@@ -331,9 +355,7 @@ fn take_turns(search: Search, queue: [Request], placed: [Cut?], is_required: Boo
 
     invariant every b in at..queue.size { search.are_spaced(previous, placed[b]) }
     invariant every a in 0..at {
-      if queue[a].is_required == is_required and cuts[a] is none {
-        is_blocked(search, queue[a].position, cuts, placed, a)
-      }
+      if has_turn[a] and cuts[a] is none { is_blocked(search, queue[a].position, cuts, placed, a) }
     }
 
     // `ahead` only moves forward, so finding every break's next neighbor takes one pass.
@@ -344,11 +366,7 @@ fn take_turns(search: Search, queue: [Request], placed: [Cut?], is_required: Boo
     }
 
     next = if ahead < queue.size { placed[ahead] } else { none }
-    cut = if request.is_required == is_required {
-      search.find_cut(request.position, previous, next)
-    } else {
-      placed[at]
-    }
+    cut = if has_turn[at] { search.find_cut(request.position, previous, next) } else { placed[at] }
 
     proof spacing_carries_over(search, previous)
     proof spacing_carries_over(search, next)
@@ -369,7 +387,9 @@ fn check_required(placements: [Placement]) {
 }
 
 fn why_unplaced(placement: Placement) -> Text {
-  cause = if placement.is_crowded_out {
+  cause = if placement.is_slot_too_short {
+    "its slot is too short for its first segment"
+  } else if placement.is_crowded_out {
     "another required break crowds it out"
   } else {
     "the levels share no boundary there"
@@ -409,7 +429,10 @@ fn join_level(
     cut = placement.cut else continue
     inserted = level.breaks[placement.index]
     header = merge(header, inserted, level.name)
-    inserts.push(Insert { position: cut[level_index], segments: inserted.segments })
+    inserts.push(Insert {
+      position: cut[level_index],
+      segments: slots.played(inserted.segments, placement.request.max_length),
+    })
   }
 
   segments = splice.splice(program, inserts)

@@ -528,6 +528,141 @@ test "no required break is moved to make room, and each without a place is named
   })
 }
 
+// The same pieces, but each break's job is a reel, whose words at lo and at hi are given.
+fn with_reel(more: Str, breaks: [Str], low: Str, high: Str, scene: fn()) {
+  with_schedule(more, breaks, () => {
+    write_job("ad/lo", low)
+    write_job("ad/hi", high)
+    scene()
+  })
+}
+
+// The rows of the report's table of durations that are about breaks.
+fn break_lengths() -> List<Text> {
+  report_text = read_file("show/report.txt") else panic("it was written")
+  report_text.cut_text("Change of timeline").0
+    .lines()
+    .filter(line => line.starts_with("break"))
+    .map(line => line.words().list().join(" "))
+}
+
+const three_segments = "6.006 6.006 6.006"
+
+fn too_short_note(number: Int) -> Text {
+  "Break {number} is left out, since its slot is too short for its first segment."
+}
+
+test "one reel is cut to each break's slot" with scenarios {
+  breaks: List<Str> = [
+    `"at": 6.006, "slot": 30`,
+    `"after": 1, "slot": 12, "required": true`,
+    `"after": 2, "slot": 20`,
+  ]
+  with_reel("", breaks, "6.006 ".repeat(8), "6.006 ".repeat(7) + "3", () => {
+    expect stitch() == written(0, "3 of 3 breaks inserted, 0 mismatches")
+    expect break_lengths() == [
+      "break 1 30.030 30.030 0.000 ok",
+      "break 2 12.012 12.012 0.000 ok",
+      "break 3 18.018 18.018 0.000 ok",
+    ]
+
+    // What's written can be joined again, and matches these timelines exactly.
+    counts = [1, 5, 2, 2, 3, 3]
+    write_file("want.m3u8", playlist_text(counts.map(count => "6.006 ".repeat(count)).join("| ")))
+    piece = `{"lo": "show/lo.m3u8", "hi": "show/hi.m3u8", "want": "want.m3u8"}`
+    write_file(
+      "check.json",
+      `{"levels": ["lo", "hi", "want"], "tolerance": 0, "pieces": [` + piece + "]}",
+    )
+    expect run_command("check.json checked")
+      == CommandResult { stdout: "3 levels joined, 0 mismatches. See checked/report.txt\n" }
+  })
+}
+
+test "a break whose slot is too short is left out, and takes no room" with scenarios {
+  breaks: List<Str> = [
+    `"at": 6.006, "slot": 5.905`,
+    `"at": 12.012, "slot": 5.905999999999999`,
+    `"at": 24.024, "slot": 17.917`,
+    `"after": 2, "slot": 600`,
+  ]
+  with_reel(`, "spacing": 10`, breaks, three_segments, three_segments, () => {
+    expect stitch() == written(1, "3 of 4 breaks inserted, 0 mismatches")
+    expect break_lengths() == [
+      "break 2 6.006 6.006 0.000 ok",
+      "break 3 12.012 12.012 0.000 ok",
+      "break 4 18.018 18.018 0.000 ok",
+    ]
+    expect break_rows() == [
+      "break 1 at 6.006 6.006 6.006 0.000 LEFT OUT",
+      "break 2 at 12.012 12.012 12.012 0.000 inserted",
+      "break 3 at 24.024 24.024 24.024 0.000 inserted",
+      "break 4 after piece 2 36.036 36.036 0.000 inserted",
+      too_short_note(1),
+    ]
+  })
+}
+
+test "a cut break ends with its reel's last tags, and has none of those dropped" with scenarios {
+  low = "#EXT-X-CUE-OUT {"2.002 ".repeat(6)} #EXT-X-GAP {"2.002 ".repeat(4)} #EXT-X-CUE-IN"
+  high = "#EXT-X-CUE-OUT 6.006 6.006 #EXT-X-GAP 6.006 #EXT-X-CUE-IN"
+  with_reel(`, "tolerance": 0`, [`"at": 12.012, "slot": 12.012`], low, high, () => {
+    expect stitch() == written(0, "1 of 1 break inserted, 0 mismatches")
+    expect break_lengths() == ["break 1 12.012 12.012 0.000 ok"]
+    for (level, last) in [("lo", 5), ("hi", 1)] {
+      text = read_file("show/{level}.m3u8") else panic("it was written")
+      expect text.contains("1/1.ts\n#EXT-X-DISCONTINUITY\n#EXT-X-CUE-OUT\n")
+      expect text.contains("ad/{last}.ts\n#EXT-X-CUE-IN\n#EXT-X-DISCONTINUITY\n")
+      expect not text.contains("#EXT-X-GAP")
+    }
+  })
+}
+
+test "each level is cut by itself, and the report compares what plays" with scenarios {
+  with_reel("", [`"after": 1, "slot": 13`], "6 6 6", "6 5.5 6.5", () => {
+    expect stitch() == written(1, "1 of 1 break inserted, 3 mismatches")
+    expect break_lengths() == ["break 1 12.000 11.500 0.500 MISMATCH"]
+    expect read_file("show/hi.m3u8")?.contains("#EXT-X-TARGETDURATION:6\n") == true
+  })
+}
+
+test "a required break whose slot is too short stops the join" with scenarios {
+  breaks: List<Str> = [`"at": 6.006, "slot": 12`, `"after": 1, "slot": 5, "required": true`]
+  with_reel("", breaks, three_segments, three_segments, () => {
+    expect stitch() == CommandResult {
+      exit_code: 2,
+      stderr: "stitch: break 2 is required, but its slot is too short for its first segment\n",
+    }
+
+    expect has_no_output()
+  })
+}
+
+test "a reel has to be finished and well formed past the cut" with scenarios {
+  with_reel("", [`"at": 6.006, "slot": 12`], "6.006 ".repeat(5), three_segments, () => {
+    (text, problem) = each(
+      (
+        playlist_text("6.006 ".repeat(4)).replace("#EXT-X-ENDLIST\n", ""),
+        ": it has no #EXT-X-ENDLIST, so its job hasn't finished",
+      ),
+      (playlist_text("{three_segments} six"), ":8: expected a duration in seconds"),
+    )
+    write_file("jobs/ad/hi.m3u8", text)
+    expect stitch()
+      == CommandResult { exit_code: 2, stderr: "stitch: break 1 at hi: jobs/ad/hi.m3u8{problem}\n" }
+    expect has_no_output()
+  })
+}
+
+test "a slot that's out of range stops the join" with scenarios {
+  with_reel("", [`"at": 6.006, "slot": -1`], three_segments, three_segments, () => {
+    expect stitch() == CommandResult {
+      exit_code: 2,
+      stderr: "stitch: jobs/plan.json: \"breaks[0].slot\": must be 0 to 1000000000\n",
+    }
+  })
+}
+
 test "a break's missing playlist stops the join" with scenarios {
   with_jobs(() => {
     write_plan(breaks_at(["6"]))

@@ -5,6 +5,7 @@ import json { Json }
 import ./boundaries { Position, Window }
 import ./join { Request }
 import ./seconds { Time, max_seconds }
+import ./slots { MaxLength }
 
 // A level's name is also the name of its joined playlist.
 type LevelName = Text where is_level_name(it), "has to be letters, digits, and . - _ or @"
@@ -54,6 +55,7 @@ pub data Break {
   late: Rounded? = none,
   after: Whole? = none,
   required: Bool = false,
+  slot: Rounded? = none,
   playlists: Playlists,
 }
 
@@ -114,7 +116,11 @@ pub fn Plan.requests(self) -> List<Request> {
     }
   }
 
-  @breaks.map(entry => Request { position: @position_of(entry), is_required: entry.required })
+  @breaks.map(entry => Request {
+    position: @position_of(entry),
+    is_required: entry.required,
+    max_length: entry.slot.map(slot => MaxLength(slot.time + @tolerance.time)),
+  })
 }
 
 fn Plan.position_of(self, entry: Break) -> Position {

@@ -194,3 +194,27 @@ test "the spacing is 0 by default, and is rounded and limited as other times are
       == `"spacing": must be 0 to 1000000000`
   }
 }
+
+test "a break may last its slot, rounded as other times are, plus the tolerance" (
+  slot: Nanoseconds,
+  tolerance: Nanoseconds,
+  spelling: Spelling,
+) {
+  (of_plan, position) =
+    ("\"tolerance\": {spelling.of(tolerance)},", each(`"at": 0,`, `"after": 1,`))
+  request = parse(with_members(of_plan, "\"slot\": {spelling.of(slot)}, {position}")).requests()[0]
+  expect request.max_length?.units == slot + tolerance
+  expect parse(with_members(of_plan, position)).requests()[0].max_length is none
+}
+
+test "a slot is limited as other times are" {
+  (value, problem) = each(
+    ("-1", "must be 0 to 1000000000"),
+    ("-0.0000000005", "must be 0 to 1000000000"),
+    ("1000000000.0000000005", "must be 0 to 1000000000"),
+    ("null", "must be a number"),
+    (`"six"`, "must be a number"),
+  )
+  expect message_for(with_members("", "\"at\": 0, \"slot\": {value},"))
+    == "\"breaks[0].slot\": {problem}"
+}

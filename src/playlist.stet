@@ -84,6 +84,9 @@ pub data Header {
 
 pub data Playlist { header: Header, segments: List<Segment> } where segments.size > 0
 
-// These two are for a job's playlist, whose segments are all of one part.
+// These two are for a job's playlist or its first segments, which are all of one part.
 pub fn Playlist.part(self) -> Part { @segments[0].timeline.part }
-pub fn Playlist.timeline_count(self) -> Int { @segments[@segments.size - 1].timeline.index + 1 }
+
+pub fn timeline_count(segments: [Segment]) -> Int {
+  segments.last().map(last => last.timeline.index + 1) else 0
+}

@@ -152,8 +152,11 @@ fn break_row(placement: Placement) -> Row {
 
 fn notes_on(joined: Joined) -> List<Text> {
   var notes = List<Text>()
-  left_out =
-    joined.placements.filter(placement => placement.cut is none and not placement.is_crowded_out)
+  left_out = joined.placements.filter(
+    placement => placement.cut is none
+      and not placement.is_crowded_out
+      and not placement.is_slot_too_short
+  )
   if left_out.any(placement => placement.request.position is :at(_)) {
     notes.push(
       "A break is left out if the levels share no boundary there. Its row has their nearest."
@@ -162,6 +165,14 @@ fn notes_on(joined: Joined) -> List<Text> {
 
   if left_out.any(placement => placement.request.position is :after(_)) {
     notes.push("A break after a piece is left out if the levels are too far apart there.")
+  }
+
+  for placement in joined.placements {
+    if placement.is_slot_too_short {
+      notes.push(
+        "Break {placement.index + 1} is left out, since its slot is too short for its first segment."
+      )
+    }
   }
 
   if joined.placements.any(placement => placement.is_crowded_out) {
