@@ -89,6 +89,39 @@ test "a break has to be able to play with the program" {
   expect refusal([level("lo", ["6"], ["1000000000"])], [6]).starts_with("level lo lasts more")
 }
 
+// Puts one break at the start of the program, and returns each level's URIs or the refusal.
+fn with_slot(reels: [Str], max_length: MaxLength) -> Text {
+  levels = List.filled_by(reels.size, at => level("{at}", ["6"], [reels[at]]))
+  request = Request { position: :after(0), is_required: false, max_length }
+  joined = join(levels, [request], 0.1, 0) catch Refusal(e) { return e.message() }
+  List.filled_by(reels.size, at => uris(joined, at)).join(", ")
+}
+
+test "a slot that's too short at one level keeps the break out of all" {
+  reels: List<Str> = each(["2 2", "6"], ["6", "2 2"])
+  expect with_slot(reels, 5) == "p1/0.ts, p1/0.ts"
+}
+
+test "a break's discontinuities are compared as it's cut" {
+  expect with_slot(["6 | 6", "6 6"], 6) == "b1/0.ts p1/0.ts, b1/0.ts p1/0.ts"
+  expect with_slot(["6 | 6", "6 | 6.5"], 12)
+    == "break 1 has a different number of discontinuities at 1 than at 0, within its slot"
+
+  // None of it plays, so there's nothing to compare.
+  expect with_slot(["2 | 2", each("6 | 2", "6")], 5) == "p1/0.ts, p1/0.ts"
+}
+
+test "what's past the cut can't clash with the program" {
+  range = `#EXT-X-DATERANGE:ID="1",DURATION=`
+  piece = "{range}1 6"
+  reel = each("6 {range}2 6", `6 #EXT-X-MAP:URI="i" 6`, "6 1000000000")
+  jobs = level("lo", [piece], [reel])
+  expect refusal([jobs], [0]) != "it was joined"
+
+  request = Request { position: :after(0), is_required: false, max_length: 6 }
+  expect uris(join([jobs], [request], 0.1, 0), 0) == "b1/0.ts p1/0.ts"
+}
+
 const wobbles: List<Wobble> = [
   :exact,
   :longer(:small),

@@ -950,7 +950,8 @@ type Run = List<Step> where 1 <= it.size <= 3
 // Each level has its own steps. If `second` is there, a discontinuity comes before it.
 data Job { sequence: u8, first: [Run; 2], second: [Run; 2]? }
 type Jobs = List<Job> where 1 <= it.size <= 3
-type Breaks = List<(BreakTime, Job)> where it.size <= 3
+type Slot = Int where 0 <= it <= 12
+type Breaks = List<(BreakTime, Job, Slot?)> where it.size <= 3
 
 fn job_text(job: Job, level: Size, has_maps: Bool) -> Text {
   var lines: List<Text> = ["#EXTM3U", "#EXT-X-MEDIA-SEQUENCE:{job.sequence}"]
@@ -995,12 +996,22 @@ fn add_job(folder: Str, job: Job, level: Size, has_maps: Bool) -> List<Played> {
   played
 }
 
+fn seconds_in(played: [Played]) -> Int {
+  played.sum(segment => Int(segment.extinf["#EXTINF:".size] - '0'))
+}
+
+// Returns what a break plays within its slot.
+fn within(take ad: List<Played>, slot: Slot?) -> List<Played> {
+  while slot is some(limit) and seconds_in(ad) > limit { _ = ad.pop() }
+  ad
+}
+
 // Returns the number of segments before this time, if it's a boundary, and then the number of
 // timelines begun before it, and whether one begins or ends there.
 fn boundary_at(program: [Played], wanted: Int) -> (Int, (Int, Bool))? {
   for count in 0..=program.size {
     before = program[..count]
-    if before.sum(segment => Int(segment.extinf["#EXTINF:".size] - '0')) == wanted {
+    if seconds_in(before) == wanted {
       is_edge = count == program.size or program[count].is_after_discontinuity
       return (count, (before.count(segment => segment.is_after_discontinuity), is_edge))
     }
@@ -1016,10 +1027,11 @@ test "a player gets from the joined playlists just what it got from the jobs'" (
 ) with scenarios {
   scenarios.run(main, autostart: false, () => {
     listed_pieces = List.filled_by(pieces.size, at => "\"p{at}/\{level}.m3u8\"")
-    listed_breaks = List.filled_by(
-      breaks.size,
-      at => "\{\"at\": {breaks[at].0}, \"playlists\": \"b{at}/\{level}.m3u8\"}",
-    )
+    listed_breaks = List.filled_by(breaks.size, at => {
+      slot = breaks[at].2.map(limit => "\"slot\": {limit}, ") else ""
+      "\{\"at\": {breaks[at].0}, {slot}\"playlists\": \"b{at}/\{level}.m3u8\"}"
+    })
+
     write_file(
       "jobs/plan.json",
       "\{\"levels\": [\"0\", \"1\"], \"pieces\": [{listed_pieces.join(",")}], \"breaks\": [{listed_breaks.join(",")}]}",
@@ -1033,10 +1045,14 @@ test "a player gets from the joined playlists just what it got from the jobs'" (
     }
 
     // The last break goes in first, so that the positions of the others stay as they were.
-    var expected = copy programs
+    var expected = copy programs, is_uneven = false
     for at in reverse List.filled_by(breaks.size, at => at).sorted_by(at => breaks[at].0) {
-      (wanted, job) = breaks[at]
-      ads = [0, 1].map(level => add_job("jobs/b{at}", job, level, has_maps))
+      (wanted, job, slot) = breaks[at]
+      ads = [0, 1].map(level => within(add_job("jobs/b{at}", job, level, has_maps), slot))
+      if ads.any(ad => ad.is_empty()) { continue }
+      runs = ads.map(ad => ad.count(segment => segment.is_after_discontinuity))
+      if runs[0] != runs[1] { is_uneven = true }
+
       [some(low), some(high)] =
         programs.map(program => boundary_at(program, wanted))[..] else continue
       if low.1 != high.1 { continue }
@@ -1046,6 +1062,11 @@ test "a player gets from the joined playlists just what it got from the jobs'" (
         if not rest.is_empty() { rest[0].is_after_discontinuity = true }
         expected[level].append(ads[level] + rest)
       }
+    }
+
+    if is_uneven {
+      expect stitch().stderr.ends_with("discontinuities at 1 than at 0, within its slot\n")
+      return
     }
 
     expect stitch().stderr == ""
@@ -1111,6 +1132,7 @@ fn write_show(show: Show, spell: fn(Int, Int) -> Text) {
     entry = show.breaks[at]
     var members = "\"playlists\": {add_timed_job(entry.job, "break {at + 1}", show.level_count)}"
     if entry.is_required { members.add(`, "required": true`) }
+    if entry.slot is some(slot) { members.add(", \"slot\": {spell(slot.ms(), at + 1)}") }
     if show.pieces_before(entry) is some(count) {
       members.add(", \"after\": {count}")
     } else {
@@ -1144,7 +1166,24 @@ test "breaks, the report and the exit code agree with a slow model" (show: Show)
 
 test "a join is refused for just the required breaks that the model can't place" (show: Show)
     with scenarios {
-  check_against_model(show)
+  check_against_model(show.evenly_cut())
+}
+
+test "a join is refused if the model's slots cut the levels at different runs" (show: Show)
+    with scenarios {
+  uneven = show.unevenly_cut()
+  if uneven.is_empty() { return }
+  scenarios.run(main, autostart: false, () => {
+    write_show(show, (ms, _) => timing.decimal(ms))
+    refused = stitch()
+    expect (refused.exit_code, refused.stdout) == (2, "")
+    expect uneven.any(
+      at => refused.stderr.starts_with(
+        "stitch: break {at + 1} has a different number of discontinuities"
+      )
+    )
+    expect output_paths(show).all(path => read_file(path) is none)
+  })
 }
 
 test "a plan with only times and a tolerance agrees with the model" (show: Show) with scenarios {
@@ -1164,6 +1203,11 @@ fn check_against_model(show: Show) {
       expect (refused.exit_code, refused.stdout) == (2, "")
       expect refused.stderr.lines().map(line => Text(line.cut_text(" is required, but ").0))
         == expected.unplaced.map(part => "stitch: {part}")
+      for at, entry in show.breaks {
+        expect refused.stderr.contains("break {at + 1} is required, but its slot is too short")
+          == (entry.is_required and show.is_too_short(at))
+      }
+
       expect output_paths(show).all(path => read_file(path) is none)
       return
     }
@@ -1184,6 +1228,9 @@ fn check_against_model(show: Show) {
       .filter(line => line.cut(' ').0 is "piece" | "break" | "total" | "within")
       .map(line => line.words().list().join(" "))
     expect rows == expected.rows
+    for at in 0..show.breaks.size {
+      expect report_text.contains(too_short_note(at + 1)) == show.is_too_short(at)
+    }
   })
 }
 

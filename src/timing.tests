@@ -48,6 +48,10 @@ pub type PieceCount = Int where 0 <= it <= 3
 pub type Second = Int where 0 <= it <= 5
 pub type Twentieths = Int where -3 <= it <= 3
 
+pub data Slot { second: Second, offset: Twentieths }
+
+pub fn Slot.ms(self) -> Int { max(@second * 1000 + @offset * 50, 0) }
+
 pub data Break {
   second: Second,
   offset: Twentieths,
@@ -56,6 +60,7 @@ pub data Break {
   is_required: Bool = false,
   early: Reach? = none,
   late: Reach? = none,
+  slot: Slot? = none,
 }
 
 pub type Breaks = List<Break> where it.size <= 4
@@ -77,10 +82,17 @@ pub fn Show.unscheduled(self) -> Show {
   Show { level_count: @level_count, pieces: @pieces, breaks, tolerance: @tolerance }
 }
 
+// The same show, but no slot cuts the levels at different runs.
+pub fn Show.evenly_cut(self) -> Show {
+  var show = copy self
+  for index in @unevenly_cut() { show.breaks[index].slot = none }
+  show
+}
+
 // The same show, but a required break that has no place is optional, so that something is written.
 pub fn Show.joinable(self) -> Show {
-  unplaced = @outcome().unplaced
-  var show = copy self
+  var show = @evenly_cut()
+  unplaced = show.outcome().unplaced
   for at, edit entry in show.breaks {
     if unplaced.has("break {at + 1}") { entry.is_required = false }
   }
@@ -158,6 +170,31 @@ fn program_time(clips: [Clip]) -> Int {
 
 fn spread(times: [Int]) -> Int { (times.max() else 0) - (times.min() else 0) }
 
+// What each level plays of a break, or none if its slot is too short.
+fn Show.ads(self, index: Int) -> List<List<Clip>>? {
+  ads = List.filled_by(@level_count, level => {
+    var clips = clips_of(@breaks[index].job, "break {index + 1}", level)
+    while @breaks[index].slot is some(slot) and length(clips) > slot.ms() + @tolerance.ms {
+      _ = clips.pop()
+    }
+
+    clips
+  })
+
+  if ads.any(clips => clips.is_empty()) { none } else { ads }
+}
+
+pub fn Show.is_too_short(self, index: Int) -> Bool { @ads(index) is none }
+
+// The indexes of the breaks that would end in different runs at different levels.
+pub fn Show.unevenly_cut(self) -> List<Int> {
+  List
+    .filled_by(@breaks.size, at => Int(at))
+    .filter(
+      at => @ads(at) is some(ads) and ads.any(clips => clips.last()?.run != ads[0].last()?.run)
+    )
+}
+
 // A way to put a break into one level, and the program time that it would be at. `start` is
 // the number of clips before it.
 data Choice { clips: List<Clip>, start: Int, time: Int, runs: List<(Text, Int)> }
@@ -226,9 +263,9 @@ fn Show.order(self) -> List<Int> {
 fn Show.best_place(self, levels: [List<Clip>], index: Int) -> List<Choice>? {
   (entry, order) = (@breaks[index], @order())
   earlier = order[..order.find(index) else panic("it's a break")].map(at => "break {at + 1}")
+  ads = try @ads(index)
   by_level = List.filled_by(@level_count, level => {
-    ad = clips_of(entry.job, "break {index + 1}", level)
-    choices(levels[level], ad, earlier)
+    choices(levels[level], ads[level], earlier)
       .filter(choice => @is_wanted(entry, choice) and @keeps_spacing(choice.clips))
   })
 
