@@ -51,6 +51,13 @@ schedule '"early": 100000, "late": 100000, "spacing": 100000' 0 '143 of 143 brea
 test "$(grep -c ' 43243.200  0.000  inserted$' show/report.txt)" = 143
 mv optional.json plan.json
 
+# Every break is now cut from a reel of half an hour, which is the first piece.
+cp plan.json whole.json
+sed 's/"playlists": "48-/"slot": 20, "playlists": "0-/g' whole.json > plan.json
+schedule '"tolerance": 0.02' 0 '143 of 143 breaks inserted, 0 mismatches'
+test "$(grep -c '^#EXTINF:2.002,$' show/9.m3u8)" = $((48 * 900 + 143 * 10))
+mv whole.json plan.json
+
 # One level now has a boundary with the others only at the start, and at the ends of pieces.
 for piece in $(seq 0 47); do
   awk '/^#EXTINF/ { n++; if (n == 1) $0 = "#EXTINF:1.002,"; if (n == 900) $0 = "#EXTINF:3.002," } 1' \
