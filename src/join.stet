@@ -69,7 +69,7 @@ pub fn join(levels: [Level], requests: [Request], tolerance: Time, spacing: Time
       and every i in 0..levels.size { keeps_program(levels[i], result.levels[i]) }
   }
 
-  // Each level is its own pieces and the breaks that have a cut, whole and unchanged. One list of
+  // Each level is its own pieces and the breaks that have a cut, each cut to its slot. One list of
   // placements serves every level, so a break is in all of them or in none.
   claim if succeeds {
     every i in 0..levels.size {
@@ -78,6 +78,26 @@ pub fn join(levels: [Level], requests: [Request], tolerance: Time, spacing: Time
           result.levels[i].playlist.segments[..],
           splice.spliced(program_of(levels[i]), inserts_for(levels[i], i, result.placements)),
         )
+    }
+  }
+
+  // No break plays for longer than its slot plus the tolerance.
+  claim if succeeds {
+    every level in result.levels {
+      every index, request in requests {
+        if request.max_length is some(limit) {
+          playlist.length_of(level.playlist.segments, :ad_break(index + 1)) <= limit.units
+        }
+      }
+    }
+  }
+
+  // A slot counts as too short exactly if a first segment doesn't fit, and then the break stays
+  // out.
+  claim if succeeds {
+    every placement in result.placements {
+      placement.is_slot_too_short == is_too_short(levels, placement.index, placement.request)
+        and (placement.cut is none or not placement.is_slot_too_short)
     }
   }
 
@@ -110,11 +130,12 @@ pub fn join(levels: [Level], requests: [Request], tolerance: Time, spacing: Time
     }
   }
 
-  // It's left out only if no such place remains at its turn.
+  // Otherwise it's left out only if no such place remains at its turn.
   claim if succeeds {
     every at, placement in result.placements {
       every cut: Cut {
-        if can_break(levels, cut, placement.request.position, tolerance)
+        if not placement.is_slot_too_short
+            and can_break(levels, cut, placement.request.position, tolerance)
             and is_free(levels, cut, result.placements, at, spacing) {
           placement.cut is not none
         }
@@ -122,11 +143,11 @@ pub fn join(levels: [Level], requests: [Request], tolerance: Time, spacing: Time
     }
   }
 
-  // It counts as crowded out exactly if it has no cut, though there's such a place.
+  // It counts as crowded out exactly if it has no cut, though it fits and there's such a place.
   claim if succeeds {
     every placement in result.placements {
       placement.is_crowded_out
-        == (placement.cut is none and any cut: Cut {
+        == (placement.cut is none and not placement.is_slot_too_short and any cut: Cut {
           can_break(levels, cut, placement.request.position, tolerance)
         })
     }
@@ -150,14 +171,16 @@ pub fn join(levels: [Level], requests: [Request], tolerance: Time, spacing: Time
     requests.size,
     at => levels.any(level => played_by(level, requests, at).is_empty()),
   )
+  prove every at, request in requests { too_short[at] == is_too_short(levels, at, request) }
   for at, level in levels {
     invariant every checked in levels[..at] {
-      are_alike(checked.pieces, levels[0].pieces) and are_alike(checked.breaks, levels[0].breaks)
+      are_alike(checked.pieces, levels[0].pieces)
+        and play_alike(checked, levels[0], requests, too_short)
     }
 
     check_length(level, requests)
     check_timelines(level, levels[0], requests, too_short)
-    proof levels_are_alike(level, levels[0])
+    proof levels_are_alike(level, levels[0], requests, too_short)
   }
 
   programs = levels.map(level => splice.concatenate(level.pieces))
@@ -182,11 +205,23 @@ pub fn join(levels: [Level], requests: [Request], tolerance: Time, spacing: Time
     joins_match(levels, i, 0, placements, tolerance)
   }
 
+  prove every i in 0..levels.size {
+    every index, request in requests {
+      if request.max_length is some(limit) {
+        playlist.length_of(joined[i].playlist.segments, :ad_break(index + 1)) <= limit.units
+      }
+    }
+  } by {
+    break_keeps_to_slot(levels[i], i, placements, requests, index)
+  }
+
   Joined { levels: joined, placements }
 }
 
 // Returns what this level plays of the break at `index` in the plan.
 fn played_by(level: Level, requests: [Request], index: Size) -> [Segment] {
+  claim result.last()?.timeline == ad_of(level, index, requests[index]).last()?.timeline
+
   segments = level.breaks[index].segments
   segments[..slots.count_played(segments, requests[index].max_length)]
 }
@@ -206,6 +241,14 @@ fn check_length(level: Level, requests: [Request]) {
 // A player that switches levels finds its place by counting discontinuities, so one extra would
 // misplace it for the rest of the program.
 fn check_timelines(level: Level, other: Level, requests: [Request], too_short: [Bool]) {
+  claim if succeeds and level.pieces.size == other.pieces.size {
+    end_alike(level.pieces, other.pieces)
+  }
+
+  claim if succeeds {
+    every at, request in requests { too_short[at] or end_in_step(level, other, at, request) }
+  }
+
   for at, piece in level.pieces {
     if timeline_count(piece.segments) != timeline_count(other.pieces[at].segments) {
       fail Refusal.unequal_timelines(piece.part(), level.name, other.name, has_slot: false)
@@ -213,6 +256,10 @@ fn check_timelines(level: Level, other: Level, requests: [Request], too_short: [
   }
 
   for at, request in requests {
+    invariant every done in 0..at {
+      too_short[done] or end_in_step(level, other, done, requests[done])
+    }
+
     if too_short[at] { continue }
     (mine, theirs) = (played_by(level, requests, at), played_by(other, requests, at))
     if timeline_count(mine) != timeline_count(theirs) {
@@ -257,18 +304,26 @@ fn order_by_time(break_times: [Seconds]) -> List<Int> {
 
 // A break whose slot is too short gets no turn, so it takes no room from the others.
 fn place_breaks(search: Search, requests: [Request], too_short: [Bool]) -> List<Placement> {
+  proved require too_short.size == requests.size
   claim covers_plan(result, requests)
+  claim every placement in result {
+    placement.is_slot_too_short == too_short[placement.index]
+      and (placement.cut is none or not placement.is_slot_too_short)
+  }
+
   claim every placement in result {
     search.is_time_of(placement.request.position, placement.wanted)
   }
 
   claim every at, placement in result {
-    placement.cut is not none or had_no_room(search, result, at)
+    placement.cut is not none or placement.is_slot_too_short or had_no_room(search, result, at)
   }
 
   claim every placement in result {
     placement.is_crowded_out
-      == (placement.cut is none and any cut: Cut { search.fits(cut, placement.request.position) })
+      == (placement.cut is none
+        and not placement.is_slot_too_short
+        and any cut: Cut { search.fits(cut, placement.request.position) })
   }
 
   claim is_in_order(result)
@@ -299,6 +354,7 @@ fn place_breaks(search: Search, requests: [Request], too_short: [Bool]) -> List<
         and placement.request == queue[a]
         and placement.wanted == break_times[order[a]]
         and placement.cut == cuts[a]
+        and placement.is_slot_too_short == too_short[order[a]]
     }
 
     (request, cut) = (queue[at], cuts[at])
@@ -321,9 +377,11 @@ fn place_breaks(search: Search, requests: [Request], too_short: [Bool]) -> List<
 
   prove placements.map(placement => Int(placement.index)) == order
   prove every at, placement in placements {
-    placement.cut is not none or had_no_room(search, placements, at)
+    placement.cut is not none or placement.is_slot_too_short or had_no_room(search, placements, at)
   } by {
-    if placement.cut is none { had_its_turn(search, placements, required, cuts, at) }
+    if placement.cut is none and not placement.is_slot_too_short {
+      had_its_turn(search, placements, required, cuts, at)
+    }
   }
 
   placements

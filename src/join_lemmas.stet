@@ -135,6 +135,75 @@ proof fn labels_tell_program_from_breaks(levels: [Level]) {
   }
 }
 
+// The next three prove that no break outlasts its slot.
+
+proof fn lengths_add_up(program: [Segment], inserts: [Insert], part: Part) {
+  claim playlist.length_of(splice.spliced(program, inserts), part)
+    == playlist.length_of(program, part)
+      + inserts.sum(insert => playlist.length_of(insert.segments, part))
+
+  if inserts.last() is some(last) {
+    lengths_add_up(program[..min(last.position, program.size)], inserts[..inserts.size - 1], part)
+  }
+}
+
+proof fn inserts_keep_to_slot(
+  level: Level,
+  level_index: Int,
+  placements: [Placement],
+  index: Size,
+  limit: MaxLength,
+) {
+  require is_labeled(level)
+  require every b in 0..placements.size {
+    every a in 0..b { placements[a].index != placements[b].index }
+  }
+
+  require every placement in placements {
+    placement.index != index or placement.request.max_length == limit
+  }
+
+  claim inserts_for(level, level_index, placements)
+      .sum(insert => playlist.length_of(insert.segments, :ad_break(index + 1)))
+    <= if any placement in placements { placement.index == index } { limit.units } else { 0 }
+
+  if placements.last() is some(last) {
+    inserts_keep_to_slot(level, level_index, placements[..placements.size - 1], index, limit)
+    if level.breaks.get(last.index) is some(inserted) {
+      kept = slots.cut_to(inserted.segments, last.request.max_length)
+      prove every segment in kept { segment.timeline.part == :ad_break(last.index + 1) }
+      prove playlist.length_of(kept, :ad_break(index + 1))
+        <= if last.index == index { limit.units } else { 0 }
+    }
+  }
+}
+
+proof fn break_keeps_to_slot(
+  level: Level,
+  level_index: Int,
+  placements: [Placement],
+  requests: [Request],
+  index: Size,
+) {
+  require is_labeled(level), covers_plan(placements, requests), index < requests.size
+  claim if requests[index].max_length is some(limit) {
+    playlist.length_of(
+      splice.spliced(program_of(level), inserts_for(level, level_index, placements)),
+      :ad_break(index + 1),
+    ) <= limit.units
+  }
+
+  if requests[index].max_length is some(limit) {
+    prove every segment in program_of(level) { segment.timeline.part is :piece(_) }
+    lengths_add_up(
+      program_of(level),
+      inserts_for(level, level_index, placements),
+      :ad_break(index + 1),
+    )
+    inserts_keep_to_slot(level, level_index, placements, index, limit)
+  }
+}
+
 // The rest of this file proves that all levels pass through the same timelines.
 
 spec fn have_same_timelines(a: [Segment], b: [Segment]) -> Bool {
@@ -143,6 +212,28 @@ spec fn have_same_timelines(a: [Segment], b: [Segment]) -> Bool {
 
 spec fn are_alike(a: [Playlist], b: [Playlist]) -> Bool {
   a.size == b.size and every at in 0..a.size { have_same_timelines(a[at].segments, b[at].segments) }
+}
+
+// What a level plays of the break at `index`, if the break goes in.
+spec fn ad_of(level: Level, index: Int, request: Request) -> [Segment] {
+  inserted = level.breaks.get(index) else return []
+  slots.cut_to(inserted.segments, request.max_length)
+}
+
+spec fn play_alike(a: Level, b: Level, requests: [Request], too_short: [Bool]) -> Bool {
+  too_short.size == requests.size and every at, request in requests {
+    too_short[at] or have_same_timelines(ad_of(a, at, request), ad_of(b, at, request))
+  }
+}
+
+spec fn insert_alike(a: Level, b: Level, placements: [Placement]) -> Bool {
+  a.breaks.size == b.breaks.size and every placement in placements {
+    placement.cut is none
+      or have_same_timelines(
+        ad_of(a, placement.index, placement.request),
+        ad_of(b, placement.index, placement.request),
+      )
+  }
 }
 
 // A timeline that runs across the seam is listed once.
@@ -167,14 +258,13 @@ proof fn timelines_of_job(segments: [Segment], part: Part) {
   if segments.size > 0 { timelines_of_job(segments[..segments.size - 1], part) }
 }
 
-proof fn jobs_match(a: Playlist, b: Playlist, part: Part) {
-  require playlist.is_labeled(a.segments, part), playlist.is_labeled(b.segments, part)
-  require a.segments[a.segments.size - 1].timeline.index
-    == b.segments[b.segments.size - 1].timeline.index
-  claim have_same_timelines(a.segments, b.segments)
+proof fn jobs_match(a: [Segment], b: [Segment], part: Part) {
+  require playlist.is_labeled(a, part), playlist.is_labeled(b, part)
+  require last_index(a) == last_index(b)
+  claim have_same_timelines(a, b)
 
-  timelines_of_job(a.segments, part)
-  timelines_of_job(b.segments, part)
+  timelines_of_job(a, part)
+  timelines_of_job(b, part)
 }
 
 spec fn end_alike(a: [Playlist], b: [Playlist]) -> Bool {
@@ -183,20 +273,30 @@ spec fn end_alike(a: [Playlist], b: [Playlist]) -> Bool {
   }
 }
 
-proof fn levels_are_alike(a: Level, b: Level) {
-  require is_labeled(a), is_labeled(b), end_alike(a.pieces, b.pieces), end_alike(a.breaks, b.breaks)
-  claim are_alike(a.pieces, b.pieces) and are_alike(a.breaks, b.breaks)
+spec fn last_index(segments: [Segment]) -> Int { segments.last()?.timeline.index else -1 }
+
+spec fn end_in_step(a: Level, b: Level, index: Int, request: Request) -> Bool {
+  last_index(ad_of(a, index, request)) == last_index(ad_of(b, index, request))
+}
+
+proof fn levels_are_alike(a: Level, b: Level, requests: [Request], too_short: [Bool]) {
+  require is_labeled(a), is_labeled(b), end_alike(a.pieces, b.pieces)
+  require too_short.size == requests.size
+  require every at, request in requests { too_short[at] or end_in_step(a, b, at, request) }
+  claim are_alike(a.pieces, b.pieces) and play_alike(a, b, requests, too_short)
 
   prove every at, piece in a.pieces {
     have_same_timelines(piece.segments, b.pieces[at].segments)
   } by {
-    jobs_match(piece, b.pieces[at], :piece(at + 1))
+    jobs_match(piece.segments, b.pieces[at].segments, :piece(at + 1))
   }
 
-  prove every at, inserted in a.breaks {
-    have_same_timelines(inserted.segments, b.breaks[at].segments)
+  prove every at, request in requests {
+    too_short[at] or have_same_timelines(ad_of(a, at, request), ad_of(b, at, request))
   } by {
-    jobs_match(inserted, b.breaks[at], :ad_break(at + 1))
+    if not too_short[at] {
+      jobs_match(ad_of(a, at, request), ad_of(b, at, request), :ad_break(at + 1))
+    }
   }
 }
 
@@ -293,7 +393,7 @@ proof fn joins_match_up_to(
 ) {
   require 0 <= i < levels.size, 0 <= j < levels.size
   require have_same_timelines(program_of(levels[i]), program_of(levels[j]))
-  require are_alike(levels[i].breaks, levels[j].breaks)
+  require insert_alike(levels[i], levels[j], placements)
   require are_same_stage(program_of(levels[i]), program_of(levels[j]), end_i, end_j)
   require is_in_order(placements)
   require every placement in placements { cut_alike(levels, i, j, placement, end_i, end_j) }
@@ -334,13 +434,20 @@ proof fn last_break_chains(
   claim timelines_in(joined_up_to(levels, i, placements, end)) == chained(
     chained(
       timelines_in(joined_up_to(levels, i, placements[..placements.size - 1], position)),
-      timelines_in(levels[i].breaks[placements[placements.size - 1].index].segments),
+      timelines_in(
+        ad_of(
+          levels[i],
+          placements[placements.size - 1].index,
+          placements[placements.size - 1].request,
+        )
+      ),
     ),
     timelines_in(program_of(levels[i])[position..end]),
   )
 
   before = joined_up_to(levels, i, placements[..placements.size - 1], position)
-  inserted = levels[i].breaks[placements[placements.size - 1].index].segments
+  inserted =
+    ad_of(levels[i], placements[placements.size - 1].index, placements[placements.size - 1].request)
   rest = program_of(levels[i])[position..end]
 
   // The joined level ends with these three, one after another.
@@ -351,7 +458,7 @@ proof fn last_break_chains(
 proof fn joins_match(levels: [Level], i: Int, j: Int, placements: [Placement], tolerance: Time) {
   require 0 <= i < levels.size, 0 <= j < levels.size
   require are_alike(levels[i].pieces, levels[j].pieces),
-    are_alike(levels[i].breaks, levels[j].breaks)
+    insert_alike(levels[i], levels[j], placements)
   require is_in_order(placements)
   require every placement in placements {
     if placement.cut is some(cut) {

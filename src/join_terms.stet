@@ -16,13 +16,23 @@ pub spec fn keeps_program(level: Level, joined: JoinedLevel) -> Bool {
   identical(splice.program_in(joined.playlist.segments), program_of(level))
 }
 
-// This level's own playlist for each break that has a cut, at this level's place in that cut.
+// This level's own playlist for each break that has a cut, as much of it as fits its slot, at this
+// level's place in that cut.
 pub spec fn inserts_for(level: Level, level_index: Int, placements: [Placement]) -> [Insert] {
   last = placements.last() else return []
   earlier = inserts_for(level, level_index, placements[..placements.size - 1])
   position = last.cut?.get(level_index) else return earlier
   inserted = level.breaks.get(last.index) else return earlier
-  earlier + [Insert { position, segments: inserted.segments }]
+  earlier
+    + [Insert { position, segments: slots.cut_to(inserted.segments, last.request.max_length) }]
+}
+
+// Says that in some level, the first segment of the break at `index` is longer than it may play.
+pub spec fn is_too_short(levels: [Level], index: Int, request: Request) -> Bool {
+  limit = request.max_length else return false
+  any level in levels {
+    level.breaks.get(index) is some(inserted) and inserted.segments[0].duration > limit
+  }
 }
 
 // Says that there's one placement for each break of the plan, and that it has that break's request.

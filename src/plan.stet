@@ -116,6 +116,10 @@ pub fn Plan.requests(self) -> List<Request> {
     }
   }
 
+  claim every at, entry in @breaks {
+    result[at].max_length?.units == entry.slot.map(slot => slot.time.units + @tolerance.time.units)
+  }
+
   @breaks.map(entry => Request {
     position: @position_of(entry),
     is_required: entry.required,

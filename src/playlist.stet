@@ -75,6 +75,14 @@ pub spec fn is_labeled(segments: [Segment], part: Part) -> Bool {
   }
 }
 
+// How long a part plays among these segments, in nanoseconds.
+pub spec fn length_of(segments: [Segment], part: Part) -> Int {
+  claim result >= 0
+  claim result == 0 or any segment in segments { segment.timeline.part == part }
+
+  segments.sum(segment => if segment.timeline.part == part { segment.duration.units } else { 0 })
+}
+
 // What a playlist says about all of its segments.
 pub data Header {
   version: u64 = 1,

@@ -4,7 +4,7 @@ part report_terms
 import unicode
 import ./boundaries { Position }
 import ./join { Joined, Placement }
-import ./playlist { Part, Segment }
+import ./playlist { Part, Segment, length_of }
 import ./seconds { Seconds, Time }
 import ./writer
 

@@ -1,13 +1,6 @@
 // What a true report says. Only claims use these terms, and their times are in nanoseconds.
 part of report
 
-spec fn length_of(segments: [Segment], part: Part) -> Int {
-  claim result >= 0
-  claim result == 0 or any segment in segments { segment.timeline.part == part }
-
-  segments.sum(segment => if segment.timeline.part == part { segment.duration.units } else { 0 })
-}
-
 spec fn total_length(segments: [Segment]) -> Int { segments.sum(segment => segment.duration.units) }
 
 // The time at which each timeline after the first begins.

@@ -5,11 +5,42 @@ import ./seconds { Seconds }
 // The longest that a break may play: its slot plus the tolerance.
 pub type MaxLength = Seconds where 0 <= it <= 2_000_000_000
 
+// In nanoseconds.
+pub spec fn total_length(segments: [Segment]) -> Int {
+  segments.sum(segment => segment.duration.units)
+}
+
+// The most segments, from the first on, that last no longer than `max_length`.
+pub spec fn most_that_fit(segments: [Segment], max_length: MaxLength?) -> Int {
+  claim 0 <= result <= segments.size
+  claim if max_length is some(limit) {
+    every count in 0..=segments.size {
+      (count <= result) == (total_length(segments[..count]) <= limit.units)
+    }
+  }
+
+  limit = max_length else return segments.size
+  if total_length(segments) <= limit.units { return segments.size }
+  most_that_fit(segments[..segments.size - 1], max_length)
+}
+
+// Those segments, unchanged but that the last ends with the tags that ended the job.
+pub spec fn cut_to(segments: [Segment], max_length: MaxLength?) -> [Segment] {
+  count = most_that_fit(segments, max_length)
+  if count == 0 { return [] }
+  tags_after = segments[segments.size - 1].tags_after
+  segments[..count - 1] + [Segment { ..segments[count - 1], tags_after }]
+}
+
 // Returns how many of a break's segments play. With no slot, they all do.
 pub fn count_played(segments: [Segment], max_length: MaxLength?) -> Size {
+  claim result == most_that_fit(segments, max_length)
+
   limit = max_length else return segments.size
   var length: Seconds = 0
   for at, segment in segments {
+    invariant length.units == total_length(segments[..at]) and length <= limit
+
     length += segment.duration
     if length > limit { return at }
   }
@@ -19,6 +50,13 @@ pub fn count_played(segments: [Segment], max_length: MaxLength?) -> Size {
 
 // Returns the segments that play. The tags from after the job's last segment still end the break.
 pub fn played(segments: [Segment], max_length: MaxLength?) -> List<Segment> {
+  claim identical(result[..], cut_to(segments, max_length))
+  claim if max_length is some(limit) {
+    total_length(result) <= limit.units
+  } else {
+    identical(result[..], segments)
+  }
+
   var kept = copy segments[..count_played(segments, max_length)]
   if edit kept.last() is some(last) { last.tags_after = segments[segments.size - 1].tags_after }
   kept
