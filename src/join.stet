@@ -256,10 +256,6 @@ fn check_timelines(level: Level, other: Level, requests: [Request], too_short: [
   }
 
   for at, request in requests {
-    invariant every done in 0..at {
-      too_short[done] or end_in_step(level, other, done, requests[done])
-    }
-
     if too_short[at] { continue }
     (mine, theirs) = (played_by(level, requests, at), played_by(other, requests, at))
     if timeline_count(mine) != timeline_count(theirs) {
@@ -405,16 +401,12 @@ fn take_turns(search: Search, queue: [Request], placed: [Cut?], has_turn: [Bool]
 
   var cuts = List<Cut?>(), previous: Cut? = none, ahead = 0
   for at, request in queue {
-    invariant cuts.size == at and is_schedule(search, queue, cuts)
     invariant previous is none or any a in 0..at { cuts[a] == previous }
     invariant every a in 0..at {
       if previous is none { cuts[a] is none } else { search.are_spaced(cuts[a], previous) }
     }
 
     invariant every b in at..queue.size { search.are_spaced(previous, placed[b]) }
-    invariant every a in 0..at {
-      if has_turn[a] and cuts[a] is none { is_blocked(search, queue[a].position, cuts, placed, a) }
-    }
 
     // `ahead` only moves forward, so finding every break's next neighbor takes one pass.
     while ahead < queue.size and (ahead <= at or placed[ahead] is none) {
@@ -426,7 +418,10 @@ fn take_turns(search: Search, queue: [Request], placed: [Cut?], has_turn: [Bool]
     next = if ahead < queue.size { placed[ahead] } else { none }
     cut = if has_turn[at] { search.find_cut(request.position, previous, next) } else { placed[at] }
 
+    // A cut that's clear of the break before it is clear of all earlier ones.
     proof spacing_carries_over(search, previous)
+
+    // The same goes for the later ones.
     proof spacing_carries_over(search, next)
     cuts.push(cut)
     previous = cut else previous

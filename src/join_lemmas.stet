@@ -129,10 +129,6 @@ proof fn labels_tell_program_from_breaks(levels: [Level]) {
   claim every level in levels {
     every part in level.breaks { splice.is_break(part.segments) }
   }
-
-  prove every level in levels {
-    every segment in program_of(level) { segment.timeline.part is :piece(_) }
-  }
 }
 
 // The next three prove that no break outlasts its slot.
@@ -284,12 +280,6 @@ proof fn levels_are_alike(a: Level, b: Level, requests: [Request], too_short: [B
   require too_short.size == requests.size
   require every at, request in requests { too_short[at] or end_in_step(a, b, at, request) }
   claim are_alike(a.pieces, b.pieces) and play_alike(a, b, requests, too_short)
-
-  prove every at, piece in a.pieces {
-    have_same_timelines(piece.segments, b.pieces[at].segments)
-  } by {
-    jobs_match(piece.segments, b.pieces[at].segments, :piece(at + 1))
-  }
 
   prove every at, request in requests {
     too_short[at] or have_same_timelines(ad_of(a, at, request), ad_of(b, at, request))

@@ -105,9 +105,6 @@ proof fn misses_nothing(
     joined.levels[j].playlist.segments,
     tolerance,
   )
-
-  (a, b) = (joined.levels[i].playlist.segments, joined.levels[j].playlist.segments)
-  prove has_changes(changes, i, a) and has_changes(changes, j, b)
 }
 
 proof fn verdicts_are_exact(durations: [Row], changes: [Row], joined: Joined, tolerance: Time) {

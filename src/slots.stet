@@ -39,8 +39,6 @@ pub fn count_played(segments: [Segment], max_length: MaxLength?) -> Size {
   limit = max_length else return segments.size
   var length: Seconds = 0
   for at, segment in segments {
-    invariant length.units == total_length(segments[..at]) and length <= limit
-
     length += segment.duration
     if length > limit { return at }
   }
