@@ -43,6 +43,13 @@ The plan is a JSON file:
   its best place that keeps the order and the spacing with all that are placed so far. **None is
   moved later to make room,** so a break can be crowded out, even a required one, though another
   arrangement would have held them all. If a required break has no place, nothing is written.
+- `"slot": 30` cuts a break, with `at` or `after`, to 30 seconds. Each level plays it from its first
+  segment, and stops before the one that would take it past the slot plus the tolerance. No segment
+  is split, skipped or repeated, and a shorter break plays whole. Dropped segments take their tags
+  with them, but those after the job's last segment, such as `#EXT-X-CUE-IN`, still end the break.
+  The playlist has to be finished and well formed past the cut. The report measures what plays, and
+  being cut doesn't affect the exit code. If the first segment doesn't fit, the break has no place,
+  and the report or the error says that its slot is too short.
 - A time may have any number of digits, and an exponent. It's rounded to the nearest nanosecond from
   the digits as written, with a half going away from zero, so a script's `6.005999999999999` is
   6.006. Only the rounded time is used, and it has to be from 0 to 1,000,000,000.
@@ -67,7 +74,8 @@ stitch's own files are lost, and nothing else may write there during a run.
 If the files are saved but the summary can't be printed, the code is 101, or 141 for a closed pipe.
 
 A day of two-second segments at ten levels, with 143 breaks, takes under a second and about 450 MB,
-even if every window spans the day and the levels share no boundary in it.
+even if every window spans the day and the levels share no boundary in it. A reel is read whole for
+each break, so cutting all 143 from one of half an hour takes about a second and 1.1 GB.
 
 ## What's proved
 These are about runs that get as far as saving. That a valid plan isn't refused is only tested.
@@ -78,14 +86,20 @@ These are about runs that get as far as saving. That a valid plan isn't refused 
   tested.
 - **The program.** With its breaks taken out, each joined level is exactly its pieces' segments, in
   order, with the durations, byte ranges and initialization references that were read.
-- **Breaks.** Each break is in every level or in none, once, whole and unchanged. It's inside its
-  window or at its piece's end, with the levels within the plan's tolerance of each other. The
-  search checks the window and the tolerance on every call.
-- **The schedule.** Inserted breaks keep the order and the spacing. A break stays out only if, at
-  its turn, no place remains that keeps the order, the spacing and the levels' timelines in step. It
-  then counts as crowded out exactly if it would have had a place alone. Every required break is in,
-  which is checked on every run. That a break takes the best of several places is only tested, and
-  so is that optional breaks never affect where a required one goes.
+- **Breaks.** Each break is in every level or in none, once, and with no slot it's whole and
+  unchanged. It's inside its window or at its piece's end, with the levels within the plan's
+  tolerance of each other. The search checks the window and the tolerance on every call.
+- **Slots.** No break plays for longer than its slot plus the plan's tolerance, by the durations that
+  were read. Each level has as many of its first segments as fit, unchanged but that the last takes
+  the job's closing tags. A slot counts as too short exactly if some level's first segment doesn't
+  fit, and then the break stays out. Which tags are a segment's own and which close the job is only
+  tested.
+- **The schedule.** Inserted breaks keep the order and the spacing. Unless its slot is too short, a
+  break stays out only if, at its turn, no place remains that keeps the order, the spacing and the
+  levels' timelines in step. It then counts as crowded out exactly if it would have had a place
+  alone. Every required break is in, which is checked on every run. That a break takes the best of
+  several places is only tested, and so is that optional breaks never affect where a required one
+  goes.
 - **Timelines.** All levels pass through the same timelines in the same order.
 - **Tags.** The tags that are chosen give each segment its own keys and initialization section, and
   give that section its own keys. There's one discontinuity wherever the timeline changes, and none
@@ -100,10 +114,12 @@ These are about runs that get as far as saving. That a valid plan isn't refused 
 
 ## What's only tested
 - A model of a player gets the same URIs, durations, byte ranges, keys, IVs, initialization
-  sections, dates and bitrates from the joined text as from the jobs', on generated jobs and breaks.
+  sections, dates and bitrates from the joined text as from the jobs', on generated jobs and breaks,
+  with and without slots.
 - The places of breaks, the report's rows, the summary, the exit code and the required breaks that
   an error names agree with a slow model, on generated plans of one to four levels, with durations
-  in milliseconds, and five sizes each of tolerance, window and spacing.
+  in milliseconds, five sizes each of tolerance, window and spacing, and slots of up to five seconds.
+  So does refusing a slot that cuts the levels on different sides of a discontinuity.
 - Required breaks go to the same places with and without the optional ones, on such plans.
 - A plan's times are rounded to the right nanosecond, on generated numbers across the whole range,
   and generated plans give the same output as they do when they're rounded by hand.
