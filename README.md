@@ -79,36 +79,41 @@ each break, so cutting all 143 from one of half an hour takes about a second and
 
 ## What's proved
 These are about runs that get as far as saving. That a valid plan isn't refused is only tested.
+
+They're also about the plan and the segments as stitch read them. **Understanding the text that goes
+in, and printing the text that comes out, are only tested.** That includes each segment's duration,
+byte range, keys, IV, initialization section and discontinuity, and noticing that a playlist is
+unfinished or malformed.
 - **Reading.** Nothing is written unless every piece and break was read at every level, each from
-  the path that the plan lists for it. No other input is opened but the plan. Each URI line of a
-  playlist becomes one segment, in order, labeled with its own piece or break. Parsing the plan,
-  finding its folder, filling in `{level}`, rewriting URIs and reading a segment's tags are only
-  tested.
+  the path that the plan lists for it. The plan and those playlists are the only inputs opened. Each
+  URI line of a playlist becomes one segment of that piece or break, in order. Finding the plan's
+  folder, filling in `{level}` and rewriting URIs are only tested.
 - **The program.** With its breaks taken out, each joined level is exactly its pieces' segments, in
-  order, with the durations, byte ranges and initialization references that were read.
+  order, with their durations, byte ranges and initialization references.
 - **Breaks.** Each break is in every level or in none, once, and with no slot it's whole and
   unchanged. It's inside its window or at its piece's end, with the levels within the plan's
   tolerance of each other. The search checks the window and the tolerance on every call.
-- **Slots.** No break plays for longer than its slot plus the plan's tolerance, by the durations that
-  were read. Each level has as many of its first segments as fit, unchanged but that the last takes
-  the job's closing tags. A slot counts as too short exactly if some level's first segment doesn't
-  fit, and then the break stays out. Which tags are a segment's own and which close the job is only
-  tested.
-- **The schedule.** Inserted breaks keep the order and the spacing. Unless its slot is too short, a
-  break stays out only if, at its turn, no place remains that keeps the order, the spacing and the
-  levels' timelines in step. It then counts as crowded out exactly if it would have had a place
-  alone. Every required break is in, which is checked on every run. That a break takes the best of
-  several places is only tested, and so is that optional breaks never affect where a required one
-  goes.
-- **Timelines.** All levels pass through the same timelines in the same order.
+- **Slots.** No break plays for longer than its slot plus the plan's tolerance. Each level has as
+  many of its first segments as fit, and the last of them gains the tags that closed the job. A slot
+  is too short exactly if some level's first segment doesn't fit, and then the break stays out.
+  Which tags are a segment's own and which close the job is only tested.
+- **The schedule.** Inserted breaks keep the order and the spacing. A break stays out only if its
+  slot is too short, or it has no place that keeps the levels' timelines in step, and the order and
+  the spacing with the breaks placed so far. Every required break is in, which is checked on every
+  run. That a break takes the best of several places is only tested, and so is that optional breaks
+  never affect where a required one goes.
+- **Timelines.** All levels pass through the same timelines in the same order. A timeline is a run of
+  one piece or break between its job's own discontinuities.
 - **Tags.** The tags that are chosen give each segment its own keys and initialization section, and
   give that section its own keys. There's one discontinuity wherever the timeline changes, and none
-  elsewhere. Printing those tags and the segments as text is only tested.
+  elsewhere. Dates, bitrates and the playlist's header are only tested.
 - **The report.** It has each level's true length for every piece, every inserted break and the
   total, and its true time for every change of timeline. Such a row is a mismatch exactly when two
-  of its times are further apart than the plan's tolerance. Printing the rows is only tested.
-- **The exit code** is 0 if there's no such difference and every break went in, and otherwise 1.
-  That the process then exits with it is only tested.
+  of its times are further apart than the plan's tolerance. The table of where breaks went is only
+  tested, though the schedule is proved to count a break as crowded out exactly if it stayed out
+  but would have gone in alone.
+- **The exit code** is 0 if there's no mismatch and every break went in, and otherwise 1. That the
+  process then exits with it is only tested.
 - **Saving.** What's handed over to be saved is that report, and for each level the text of its own
   joined segments. No other code can change a file. The saving itself is only tested.
 
