@@ -618,6 +618,47 @@ test "a cut break ends with its reel's last tags, and has none of those dropped"
   })
 }
 
+// Each inserted break's segments and ad markers at one level, with the segments as their numbers.
+fn marked_breaks(level: Str) -> List<Text> {
+  text = read_file("show/{level}.m3u8") else panic("it was written")
+  runs = text.split_text("#EXT-X-DISCONTINUITY\n").filter(run => run.contains("jobs/ad"))
+  runs.map(run => {
+    lines = run.lines().filter(line => line.starts_with("#EXT-X-CUE") or line.ends_with(".ts"))
+    words = lines.map(line => line.trim_prefix("#EXT-X-CUE-").trim_suffix(".ts"))
+    words.map(word => word.cut_last('/').1 else word).join(" ")
+  })
+}
+
+test "a cut closes the ad marker that its reel closed, and makes none up" with scenarios {
+  with_jobs(() => {
+    (out, back) = ("#EXT-X-CUE-OUT:12", "#EXT-X-CUE-IN")
+    for level in ["lo", "hi"] {
+      for piece in 1..=2 { write_job("{piece}/{level}", "6 6 6") }
+      write_job("ad-reel/{level}", "{out} 6 #EXT-X-CUE-OUT-CONT:6 6 {back} 2")
+      write_job("ad-spots/{level}", "{out} 6 6 {back} | {out} 6 6 {back}")
+      write_job("ad-open/{level}", "{out} 6 6")
+    }
+
+    breaks = [(6, "reel"), (12, "reel"), (14, "reel"), (6, "spots"), (6, "open")]
+    entries = List.filled_by(breaks.size, at => {
+      (slot, reel) = breaks[at]
+      "\{\"at\": {6 * at + 6}, \"slot\": {slot}, \"playlists\": \"ad-{reel}/\{level}.m3u8\"}"
+    })
+
+    write_plan(", \"breaks\": [{entries.join(", ")}]")
+    expect stitch() == written(0, "5 of 5 breaks inserted, 0 mismatches")
+    for level in ["lo", "hi"] {
+      expect marked_breaks(level) == [
+        "OUT:12 0 IN",
+        "OUT:12 0 OUT-CONT:6 1 IN",
+        "OUT:12 0 OUT-CONT:6 1 IN 2",
+        "OUT:12 0 IN",
+        "OUT:12 0",
+      ]
+    }
+  })
+}
+
 test "each level is cut by itself, and the report compares what plays" with scenarios {
   with_reel("", [`"after": 1, "slot": 13`], "6 6 6", "6 5.5 6.5", () => {
     expect stitch() == written(1, "1 of 1 break inserted, 3 mismatches")
