@@ -1,4 +1,5 @@
 // Cuts a break to the length of its slot.
+import ./markers
 import ./playlist { Segment }
 import ./seconds { Seconds }
 
@@ -32,6 +33,15 @@ pub spec fn cut_to(segments: [Segment], max_length: MaxLength?) -> [Segment] {
   segments[..count - 1] + [Segment { ..segments[count - 1], tags_after }]
 }
 
+// The tags that come before each of these segments, in order.
+spec fn own_tags(segments: [Segment]) -> [Text] { segments.flat_map(segment => segment.tags) }
+
+// Those, and then the ones that follow the last segment.
+spec fn all_tags(segments: [Segment]) -> [Text] {
+  last = segments.last() else return []
+  own_tags(segments) + last.tags_after
+}
+
 // Returns how many of a break's segments play. With no slot, they all do.
 pub fn count_played(segments: [Segment], max_length: MaxLength?) -> Size {
   claim result == most_that_fit(segments, max_length)
@@ -53,6 +63,13 @@ pub fn played(segments: [Segment], max_length: MaxLength?) -> List<Segment> {
     total_length(result) <= limit.units
   } else {
     identical(result[..], segments)
+  }
+
+  // A cut never leaves open a CUE-OUT that the reel closed.
+  claim every at, tag in own_tags(result) {
+    if markers.is_cue_out(tag) and markers.is_closed(all_tags(segments), at) {
+      markers.is_closed(all_tags(result), at)
+    }
   }
 
   var kept = copy segments[..count_played(segments, max_length)]

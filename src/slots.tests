@@ -33,3 +33,45 @@ test "dropped segments take their tags, but those after the last still end the b
   expect played(segments, 12) == reel("#EXT-X-CUE-OUT 6 #EXT-X-A 6 #EXT-X-CUE-IN")
   expect played(segments, 5).is_empty()
 }
+
+table Tag      | text: Str {
+  out          | "#EXT-X-CUE-OUT"
+  timed_out    | "#EXT-X-CUE-OUT:12"
+  continued    | "#EXT-X-CUE-OUT-CONT:6/12"
+  back         | "#EXT-X-CUE-IN"
+  back_with_id | "#EXT-X-CUE-IN:ID=1"
+}
+
+type Tags = List<Tag> where it.size <= 3
+
+// The tags before each one-second segment, and those that close the job.
+data Marked { before: List<Tags>, closing: Tags } where 1 <= before.size <= 4
+
+fn Marked.segments(self) -> List<Segment> {
+  groups = (List<Tags>() + @before + [@closing]).map(tags => tags.map(tag => tag.text).join(" "))
+  reel(groups.join(" 1 "))
+}
+
+// What an ad server would believe after these tags.
+fn is_in_ad(tags: [Text]) -> Bool {
+  var in_ad = false
+  for tag in tags {
+    if tag == Tag.out.text or tag == Tag.timed_out.text { in_ad = true }
+    if tag == Tag.back.text or tag == Tag.back_with_id.text { in_ad = false }
+  }
+
+  in_ad
+}
+
+fn tags_of(segments: [Segment]) -> List<Text> {
+  segments.flat_map(segment => segment.tags + segment.tags_after)
+}
+
+test "no slot leaves viewers in an ad that the whole reel would have ended" (marked: Marked) {
+  whole = marked.segments()
+  for slot in 1..=whole.size {
+    if is_in_ad(tags_of(played(whole, MaxLength(Seconds(slot))))) {
+      expect is_in_ad(tags_of(whole))
+    }
+  }
+}
