@@ -29,6 +29,7 @@
 11. No break plays for longer than its slot plus the tolerance.
 12. A plan with no `slot` gives the same files, summary and exit code as it did before there were
     slots.
+13. A cut never leaves open a `CUE-OUT` that the reel closed.
 
 ## Other rules
 - An optional break with no place is left out of every level, and a mismatch is only reported.
@@ -67,6 +68,8 @@
   discontinuities aren't compared at all.
 - The segments that a cut keeps have the dates that their job gave them, even by a tag past the cut.
   A length in a tag that's passed on, such as `#EXT-X-CUE-OUT:180`, isn't changed to suit the slot.
+- A `#EXT-X-CUE-IN` with a value is a marker too. One that a cut keeps goes before the tags that
+  close the job, as it did in the reel. A `CUE-OUT` among those tags doesn't call for one.
 - The report lists breaks in order of time, and then of the plan. The row of one with `at` that's
   left out or crowded out has each level's boundary nearest to `at`, even outside its window.
 - One fault can show in several rows of the report, and so count as several mismatches.

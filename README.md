@@ -50,6 +50,11 @@ The plan is a JSON file:
   The playlist has to be finished and well formed past the cut. The report measures what plays, and
   being cut doesn't affect the exit code. If the first segment doesn't fit, the break has no place,
   and the report or the error says that its slot is too short.
+- If the last ad marker that a level plays of a break is `#EXT-X-CUE-OUT`, with or without a value,
+  the first `#EXT-X-CUE-IN` that the cut drops follows the break's last segment, unless the tags
+  that close the job have one already. Markers don't nest, and `#EXT-X-CUE-OUT-CONT` isn't one. None
+  is made up, and lengths in tags stay as written. **Other kinds of marker aren't closed,** such as
+  an `#EXT-X-DATERANGE` with `SCTE35-OUT`.
 - A time may have any number of digits, and an exponent. It's rounded to the nearest nanosecond from
   the digits as written, with a half going away from zero, so a script's `6.005999999999999` is
   6.006. Only the rounded time is used, and it has to be from 0 to 1,000,000,000.

@@ -25,11 +25,11 @@ pub spec fn most_that_fit(segments: [Segment], max_length: MaxLength?) -> Int {
   most_that_fit(segments[..segments.size - 1], max_length)
 }
 
-// Those segments, unchanged but that the last ends with the tags that ended the job.
+// Those segments, unchanged but that the last ends with the break's closing tags.
 pub spec fn cut_to(segments: [Segment], max_length: MaxLength?) -> [Segment] {
   count = most_that_fit(segments, max_length)
   if count == 0 { return [] }
-  tags_after = segments[segments.size - 1].tags_after
+  tags_after = closing_tags(segments, count)
   segments[..count - 1] + [Segment { ..segments[count - 1], tags_after }]
 }
 
@@ -56,7 +56,27 @@ pub fn count_played(segments: [Segment], max_length: MaxLength?) -> Size {
   segments.size
 }
 
-// Returns the segments that play. The tags from after the job's last segment still end the break.
+// Returns the tags that end a break of the first `count` segments. Those from after the job's last
+// segment still do, and so does a dropped CUE-IN if nothing else would end the ad.
+fn closing_tags(segments: [Segment], count: Size) -> List<Text> {
+  require 0 < count <= segments.size
+
+  // None of the job's is lost, and none is made up.
+  claim result == segments[segments.size - 1].tags_after or any tag in own_tags(segments[count..]) {
+    markers.is_cue_in(tag) and result == [tag] + segments[segments.size - 1].tags_after
+  }
+
+  closing = segments[segments.size - 1].tags_after
+  is_left_open = markers.ends_in_ad(segments[..count].flat_map(segment => segment.tags))
+    and not closing.any(markers.is_cue_in)
+  if not is_left_open { return closing }
+
+  dropped = segments[count..].flat_map(segment => segment.tags)
+  cue_in = dropped.first_where(markers.is_cue_in) else return closing
+  [cue_in] + closing
+}
+
+// Returns the segments that play.
 pub fn played(segments: [Segment], max_length: MaxLength?) -> List<Segment> {
   claim identical(result[..], cut_to(segments, max_length))
   claim if max_length is some(limit) {
@@ -72,7 +92,8 @@ pub fn played(segments: [Segment], max_length: MaxLength?) -> List<Segment> {
     }
   }
 
-  var kept = copy segments[..count_played(segments, max_length)]
-  if edit kept.last() is some(last) { last.tags_after = segments[segments.size - 1].tags_after }
+  count = count_played(segments, max_length)
+  var kept = copy segments[..count]
+  if edit kept.last() is some(last) { last.tags_after = closing_tags(segments, count) }
   kept
 }

@@ -34,6 +34,21 @@ test "dropped segments take their tags, but those after the last still end the b
   expect played(segments, 5).is_empty()
 }
 
+test "a cut keeps just the first CUE-IN that it drops, and only if an ad is left open" {
+  (out, back) = ("#EXT-X-CUE-OUT", "#EXT-X-CUE-IN")
+  (whole, cut) = each(
+    ("{out} 6 #EXT-X-A {back}:1 6 {out} 6 {back}:2 6 #EXT-X-B", "{out} 6 {back}:1 #EXT-X-B"),
+    ("{out} 3 {back} {out}:9 3 {back} 6", "{out} 3 {back} {out}:9 3 {back}"),
+    ("{out} 6 {back} 6 {out}", "{out} 6 {back} {out}"),
+    ("{out} 6 {back}:1 6 {back}:2", "{out} 6 {back}:2"),
+    ("{out} 3 {back} 3 {out} 6 {back} 6", "{out} 3 {back} 3"),
+    ("{out}-CONT:6/12 6 {back} 6", "{out}-CONT:6/12 6"),
+    ("6 {out} 6 {back} 6 {out}", "6 {out}"),
+    ("{out} 6 {back}SIDE 6", "{out} 6"),
+  )
+  expect played(reel(whole), 6) == reel(cut)
+}
+
 table Tag      | text: Str {
   out          | "#EXT-X-CUE-OUT"
   timed_out    | "#EXT-X-CUE-OUT:12"
