@@ -792,6 +792,31 @@ test "a playlist with a block of zeros in it stops the join" with scenarios {
   })
 }
 
+test "two playlists in one file stop the join, even with no newline between them" with scenarios {
+  with_jobs(() => {
+    write_plan(breaks_at(["6"]))
+    write_job("ad/lo", "6 6 6")
+
+    keyed = playlist_text(`#EXT-X-KEY:METHOD=AES-128,URI="a.key" 6`).trim_end()
+    write_file("jobs/2/lo.m3u8", keyed + playlist_text("6").trim_end())
+
+    // This job was cut off in its second URI, and its retry was appended.
+    retry = playlist_text("6 6 6").replace("\n", "\r\n")
+    write_file("jobs/ad/hi.m3u8", retry.cut_text("1.ts").0 + "1" + retry)
+
+    expect stitch() == CommandResult {
+      exit_code: 2,
+      stderr: """
+        stitch: piece 2 at lo: jobs/2/lo.m3u8:5: another playlist begins here
+        stitch: break 1 at hi: jobs/ad/hi.m3u8:5: another playlist begins here
+
+        """,
+    }
+
+    expect has_no_output()
+  })
+}
+
 test "two jobs that give one ID to different date ranges stop the join" with scenarios {
   with_jobs(() => {
     for piece in 1..=2 {
