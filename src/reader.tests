@@ -237,3 +237,26 @@ test "a playlist with zeros over any stretch of it is refused" (from: u16, lengt
 
   expect parse(text, :piece(1), "../") fails Invalid { .. }
 }
+
+test "wherever a playlist stops, one that's appended to it is refused" {
+  ending = each("\n", "\r\n")
+  whole = every_tag.replace("#EXT-X-BITRATE", "# a note\n#EXT-X-BITRATE") + "\n"
+  first = whole.replace("\n", ending)
+  second = each("", "\u{feff}") + "#EXTM3U\n#EXTINF:6,\nb.ts\n#EXT-X-ENDLIST".replace("\n", ending)
+  for size in 1..=first.size {
+    start = first.first_bytes(size)
+    line = start.count("\n") + 1
+    refusal = if line == 1 {
+      Invalid { line: none, problem: :not_a_playlist }
+    } else {
+      Invalid { line, problem: :second_playlist }
+    }
+
+    expect parse(start + second, :piece(1), "") fails Invalid(found) and found == refusal
+  }
+}
+
+test "in the middle of a line, #EXTM3U means nothing" {
+  segment = read_body("# an #EXTM3U file\n#EXTINF:6,#EXTM3U 1\na#EXTM3U.ts").segments[0]
+  expect (segment.info, segment.uri) == ("6,#EXTM3U 1", "a#EXTM3U.ts")
+}
