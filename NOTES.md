@@ -40,6 +40,8 @@
   finished. One run names every playlist that's missing or malformed.
 - A playlist with a zero byte anywhere is refused as damaged. Media that's named by mistake, as a
   playlist or as the plan, is refused by how it begins, and isn't loaded unless it comes by a pipe.
+- Any line after the first that ends in `#EXTM3U`, even a comment, is refused as the start of another
+  playlist. In the middle of a line it means nothing.
 - Every piece and break begins a new timeline, since only the media could show that its timestamps
   continue from the one before.
 - The join is refused if a piece or a break has more discontinuities at one level than at another,

@@ -105,6 +105,9 @@ fn Reader.read_line(edit self, line: Str) {
   // A crash can leave a block of zeros, which hides the segments that were there in one line.
   if line.has(0) { fail Problem.zero_byte }
 
+  // If a playlist stops in the middle of a line, one that's appended begins on that line.
+  if line.ends_with("#EXTM3U") { fail Problem.second_playlist }
+
   if line.starts_with("#EXT") {
     @read_tag(line)
   } else if not line.is_empty() and not line.starts_with("#") {
