@@ -552,6 +552,17 @@ fn too_short_note(number: Int) -> Text {
   "Break {number} is left out, since its slot is too short for its first segment."
 }
 
+// Joins the output again with no tolerance, beside a third level of these words.
+fn join_again_with(words: Str) -> CommandResult {
+  write_file("want.m3u8", playlist_text(words))
+  piece = `{"lo": "show/lo.m3u8", "hi": "show/hi.m3u8", "want": "want.m3u8"}`
+  write_file(
+    "check.json",
+    `{"levels": ["lo", "hi", "want"], "tolerance": 0, "pieces": [` + piece + "]}",
+  )
+  run_command("check.json checked")
+}
+
 test "one reel is cut to each break's slot" with scenarios {
   breaks: List<Str> = [
     `"at": 6.006, "slot": 30`,
@@ -568,13 +579,7 @@ test "one reel is cut to each break's slot" with scenarios {
 
     // What's written can be joined again, and matches these timelines exactly.
     counts = [1, 5, 2, 2, 3, 3]
-    write_file("want.m3u8", playlist_text(counts.map(count => "6.006 ".repeat(count)).join("| ")))
-    piece = `{"lo": "show/lo.m3u8", "hi": "show/hi.m3u8", "want": "want.m3u8"}`
-    write_file(
-      "check.json",
-      `{"levels": ["lo", "hi", "want"], "tolerance": 0, "pieces": [` + piece + "]}",
-    )
-    expect run_command("check.json checked")
+    expect join_again_with(counts.map(count => "6.006 ".repeat(count)).join("| "))
       == CommandResult { stdout: "3 levels joined, 0 mismatches. See checked/report.txt\n" }
   })
 }
@@ -656,6 +661,47 @@ test "a cut closes the ad marker that its reel closed, and makes none up" with s
         "OUT:12 0",
       ]
     }
+  })
+}
+
+test "a slot that cuts on both sides of a discontinuity stops every level there" with scenarios {
+  breaks: List<Str> = [
+    `"at": 6, "slot": 9, "required": true`,
+    `"at": 12, "slot": 12`,
+    `"at": 18, "slot": 17`,
+    `"after": 2, "slot": 18`,
+    `"at": 27, "slot": 9`,
+  ]
+  (out, back) = ("#EXT-X-CUE-OUT:6", "#EXT-X-CUE-IN")
+  (low, high) = ("| {out} 2 2 2 {back} ".repeat(2), "| {out} 6 {back} ".repeat(2))
+  with_reel("", breaks, "{out} 6 {back} {low}", "{out} 6 {back} {high}", () => {
+    expect stitch() == written(1, "4 of 5 breaks inserted, 0 mismatches")
+    expect break_lengths() == [
+      "break 1 6.000 6.000 0.000 ok",
+      "break 2 12.000 12.000 0.000 ok",
+      "break 3 12.000 12.000 0.000 ok",
+      "break 4 18.000 18.000 0.000 ok",
+    ]
+    for level in ["lo", "hi"] {
+      text = read_file("show/{level}.m3u8") else panic("it was written")
+      expect (text.count(out), text.count(back)) == (8, 8)
+    }
+
+    // What's written can be joined again, and matches these timelines exactly.
+    want = "6.006 | 6 | 6.006 | 6 | 6 | 6.006 | 6 | 6 | {three_segments} | 6 | 6 | 6"
+    expect join_again_with(want)
+      == CommandResult { stdout: "3 levels joined, 0 mismatches. See checked/report.txt\n" }
+  })
+}
+
+test "a slot can't stop a level before a discontinuity that its reel lacks" with scenarios {
+  with_reel("", [`"at": 6, "slot": 9`], "6 | 2 2 2", "6 6", () => {
+    expect stitch() == CommandResult {
+      exit_code: 2,
+      stderr: "stitch: break 1 has a different number of discontinuities at hi than at lo, within its slot\n",
+    }
+
+    expect has_no_output()
   })
 }
 
