@@ -101,6 +101,11 @@ pub fn join(levels: [Level], requests: [Request], tolerance: Time, spacing: Time
     }
   }
 
+  // If a reel has equally many discontinuities at every level, no slot makes them differ.
+  claim if fails Refusal(:unequal_timelines(part, _, _, _)) {
+    part is not :ad_break(number) or not is_even_reel(levels, number - 1)
+  }
+
   // Each break of the plan is placed or left out once.
   claim if succeeds { covers_plan(result.placements, requests) }
 

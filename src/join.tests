@@ -111,6 +111,17 @@ test "a break's discontinuities are compared as it's cut" {
   expect with_slot(["2 | 2", each("6 | 2", "6")], 5) == "p1/0.ts, p1/0.ts"
 }
 
+test "no slot gets a reel refused that has as many discontinuities at every level" (
+  job: timing.Job,
+) {
+  reels = List.filled_by(timing.max_levels, at => timing.words_of(job, at))
+  for halves in 0..=26 {
+    outcome =
+      with_slot(reels.map(words => words[..]), MaxLength(Seconds.units(halves * 500_000_000)))
+    expect outcome.ends_with("p1/0.ts")
+  }
+}
+
 test "what's past the cut can't clash with the program" {
   range = `#EXT-X-DATERANGE:ID="1",DURATION=`
   piece = "{range}1 6"

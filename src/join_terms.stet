@@ -35,6 +35,16 @@ pub spec fn is_too_short(levels: [Level], index: Int, request: Request) -> Bool 
   }
 }
 
+// Says that the whole reel of the break at `index` has equally many discontinuities at every level.
+pub spec fn is_even_reel(levels: [Level], index: Int) -> Bool {
+  every level in levels {
+    every other in levels {
+      level.breaks.get(index)?.segments.last()?.timeline.index
+        == other.breaks.get(index)?.segments.last()?.timeline.index
+    }
+  }
+}
+
 // Says that there's one placement for each break of the plan, and that it has that break's request.
 pub spec fn covers_plan(placements: [Placement], requests: [Request]) -> Bool {
   is_permutation(placements.map(placement => Int(placement.index)), range_list(0, requests.size))
