@@ -1,10 +1,7 @@
 # Notes
 
 ## Open questions
-- What if a slot cuts a reel before one of its discontinuities at one level, and after it at another?
-  Playing it so would break rule 4. For now the join is refused, as it is for any break whose levels
-  have different numbers of discontinuities. The break could instead be left out, or end at that
-  discontinuity in every level.
+None.
 
 ## Rules that must always hold
 1. Viewers get every segment of the program, once and in order, with the exact duration and byte
@@ -30,6 +27,7 @@
 12. A plan with no `slot` gives the same files, summary and exit code as it did before there were
     slots.
 13. A cut never leaves open a `CUE-OUT` that the reel closed.
+14. If a reel has equally many discontinuities at every level, no slot makes them differ.
 
 ## Other rules
 - An optional break with no place is left out of every level, and a mismatch is only reported.
@@ -68,6 +66,8 @@
 - A break with a slot is checked against other levels and parts as it's cut. So discontinuities, date
   ranges, bitrates and durations past the cut don't count, and if its slot is too short, its
   discontinuities aren't compared at all.
+- Only a discontinuity between two segments counts, so one after a reel's last segment gives a cut
+  nowhere to stop.
 - The segments that a cut keeps have the dates that their job gave them, even by a tag past the cut.
   A length in a tag that's passed on, such as `#EXT-X-CUE-OUT:180`, isn't changed to suit the slot.
 - A `#EXT-X-CUE-IN` with a value is a marker too. One that a cut keeps goes before the tags that

@@ -50,6 +50,9 @@ The plan is a JSON file:
   The playlist has to be finished and well formed past the cut. The report measures what plays, and
   being cut doesn't affect the exit code. If the first segment doesn't fit, the break has no place,
   and the report or the error says that its slot is too short.
+- If a slot would stop one level before its nth discontinuity while another plays past its own, every
+  level stops before its nth, for the least such n. If some level's whole reel has no nth, the join
+  is refused.
 - If the last ad marker that a level plays of a break is `#EXT-X-CUE-OUT`, with or without a value,
   the first `#EXT-X-CUE-IN` that the cut drops follows the break's last segment, unless the tags
   that close the job have one already. Markers don't nest, and `#EXT-X-CUE-OUT-CONT` isn't one. None
@@ -83,7 +86,8 @@ even if every window spans the day and the levels share no boundary in it. A ree
 each break, so cutting all 143 from one of half an hour takes about a second and 1.1 GB.
 
 ## What's proved
-These are about runs that get as far as saving. That a valid plan isn't refused is only tested.
+These are about runs that get as far as saving. That a valid plan isn't refused is only tested, but
+for the one refusal under Slots.
 
 They're also about the plan and the segments as stitch read them. **Understanding the text that goes
 in, and printing the text that comes out, are only tested.** That includes each segment's duration,
@@ -99,9 +103,15 @@ unfinished or malformed.
   unchanged. It's inside its window or at its piece's end, with the levels within the plan's
   tolerance of each other. The search checks the window and the tolerance on every call.
 - **Slots.** No break plays for longer than its slot plus the plan's tolerance. Each level has as
-  many of its first segments as fit, and the last of them gains the tags that closed the job. A slot
-  is too short exactly if some level's first segment doesn't fit, and then the break stays out.
-  Which tags are a segment's own and which close the job is only tested.
+  many of its first segments as fit, up to the first discontinuity that some level doesn't get past,
+  if every level's reel has that one. The last of them gains the tags that closed the job. A reel
+  with equally many discontinuities at every level is never refused for their number, whatever the
+  slot. A slot is too short exactly if some level's first segment doesn't fit, and then the break
+  stays out. Which tags are a segment's own and which close the job is only tested.
+- **Ad markers.** A `CUE-OUT` that plays has a `CUE-IN` after it in its break, if it had one in the
+  reel. A cut adds at most one tag to the job's closing ones, and that's a `CUE-IN` that it dropped.
+  Telling which tags are markers is only tested. So is that it's the first one dropped, and that it's
+  kept only where it's needed.
 - **The schedule.** Inserted breaks keep the order and the spacing. A break stays out only if its
   slot is too short, or it has no place that keeps the levels' timelines in step, and the order and
   the spacing with the breaks placed so far. Every required break is in, which is checked on every
@@ -129,7 +139,6 @@ unfinished or malformed.
 - The places of breaks, the report's rows, the summary, the exit code and the required breaks that
   an error names agree with a slow model, on generated plans of one to four levels, with durations
   in milliseconds, five sizes each of tolerance, window and spacing, and slots of up to five seconds.
-  So does refusing a slot that cuts the levels on different sides of a discontinuity.
 - Required breaks go to the same places with and without the optional ones, on such plans.
 - A plan's times are rounded to the right nanosecond, on generated numbers across the whole range,
   and generated plans give the same output as they do when they're rounded by hand.

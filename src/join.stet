@@ -5,7 +5,7 @@ import ./boundaries { Boundary, Cut, Position, Search, stage_at, time_at }
 import ./date_ranges
 import ./playlist { Header, Part, Playlist, Segment, Timeline, timeline_count, timelines_in }
 import ./seconds { Seconds, Time, max_seconds }
-import ./slots { MaxLength }
+import ./slots { Extent, MaxLength }
 import ./splice { Insert }
 import ./writer
 
@@ -19,6 +19,7 @@ pub data Request { position: Position, is_required: Bool, max_length: MaxLength?
 pub data Placement {
   index: Size,
   request: Request,
+  extent: Extent,           // How much of it plays, if it's inserted.
   wanted: Seconds,          // The time that gives it its place in the order.
   cut: Cut?,                // It's inserted only if it has one.
   times: List<Seconds>,     // Each level's chosen boundary, or else its nearest.
@@ -69,8 +70,8 @@ pub fn join(levels: [Level], requests: [Request], tolerance: Time, spacing: Time
       and every i in 0..levels.size { keeps_program(levels[i], result.levels[i]) }
   }
 
-  // Each level is its own pieces and the breaks that have a cut, each cut to its slot. One list of
-  // placements serves every level, so a break is in all of them or in none.
+  // Each level is its own pieces and the breaks that have a cut, each cut to its extent. One list
+  // of placements serves every level, so a break is in all of them or in none.
   claim if succeeds {
     every i in 0..levels.size {
       result.levels[i].name == levels[i].name
@@ -78,6 +79,13 @@ pub fn join(levels: [Level], requests: [Request], tolerance: Time, spacing: Time
           result.levels[i].playlist.segments[..],
           splice.spliced(program_of(levels[i]), inserts_for(levels[i], i, result.placements)),
         )
+    }
+  }
+
+  // A break is cut only by its slot, and where the levels have to stop to stay in step.
+  claim if succeeds {
+    every placement in result.placements {
+      is_extent_of(levels, placement.index, placement.request, placement.extent)
     }
   }
 
@@ -172,20 +180,30 @@ pub fn join(levels: [Level], requests: [Request], tolerance: Time, spacing: Time
     }
   }
 
+  extents = List.filled_by(requests.size, at => extent_of(levels, at, requests[at]))
   too_short = List.filled_by(
     requests.size,
-    at => levels.any(level => played_by(level, requests, at).is_empty()),
+    at => levels.any(level => played_by(level, extents, at).is_empty()),
   )
-  prove every at, request in requests { too_short[at] == is_too_short(levels, at, request) }
+  prove every at, request in requests { too_short[at] == is_too_short(levels, at, request) } by {
+    only_slot_cuts_all(levels, at, request, extents[at])
+  }
+
+  prove every at, extent in extents {
+    too_short[at] or not is_even_reel(levels, at) or stays_in_step(levels, at, extent)
+  } by {
+    even_reel_stays_in_step(levels, at, requests[at], extent)
+  }
+
   for at, level in levels {
     invariant every checked in levels[..at] {
       are_alike(checked.pieces, levels[0].pieces)
-        and play_alike(checked, levels[0], requests, too_short)
+        and play_alike(checked, levels[0], extents, too_short)
     }
 
-    check_length(level, requests)
-    check_timelines(level, levels[0], requests, too_short)
-    proof levels_are_alike(level, levels[0], requests, too_short)
+    check_length(level, extents)
+    check_timelines(level, levels[0], extents, too_short)
+    proof levels_are_alike(level, levels[0], extents, too_short)
   }
 
   programs = levels.map(level => splice.concatenate(level.pieces))
@@ -198,8 +216,11 @@ pub fn join(levels: [Level], requests: [Request], tolerance: Time, spacing: Time
 
   search = Search(programs.map(program => boundaries.list(program)), ends, tolerance, spacing)
   proof boundaries_stand_for_levels(search, levels)
-  placements = place_breaks(search, requests, too_short)
+  placements = place_breaks(search, requests, extents, too_short)
   check_required(placements)
+  prove every placement in placements {
+    placement.extent.max_length == placement.request.max_length
+  }
 
   proof labels_tell_program_from_breaks(levels)
   var joined = List<JoinedLevel>()
@@ -223,18 +244,47 @@ pub fn join(levels: [Level], requests: [Request], tolerance: Time, spacing: Time
   Joined { levels: joined, placements }
 }
 
+// A slot may stop one level before a discontinuity that another would play past. Every level then
+// stops before the first such one, unless some level's reel doesn't have it.
+fn extent_of(levels: [Level], index: Size, request: Request) -> Extent {
+  proved require every level in levels { is_labeled(level) }
+  claim is_extent_of(levels, index, request, result)
+
+  max_length = request.max_length
+  reels = levels.map(level => level.breaks[index].segments[..])
+  reached = reels.map(reel => timeline_count(reel[..slots.count_fitting(reel, max_length)]))
+  fewest = reached.min() else panic("there's a level")
+
+  prove every at, level in levels {
+    timeline_count(reels[at]) == passed_alone(level, index, none) + 1
+      and if reached[at] > 0 {
+        reached[at] == passed_alone(level, index, max_length) + 1
+      } else {
+        reached[at] == 0 and is_too_short(levels, index, request)
+      }
+  } by {
+    timelines_ascend(level.breaks[index].segments, :ad_break(index + 1))
+  }
+
+  // With none, the slot is too short, and the break stays out.
+  can_stop = fewest > 0 and reels.all(reel => timeline_count(reel) > fewest)
+  Extent { max_length, last_timeline: if can_stop { fewest - 1 } else { none } }
+}
+
 // Returns what this level plays of the break at `index` in the plan.
-fn played_by(level: Level, requests: [Request], index: Size) -> [Segment] {
-  claim result.last()?.timeline == ad_of(level, index, requests[index]).last()?.timeline
+fn played_by(level: Level, extents: [Extent], index: Size) -> [Segment] {
+  claim result.last()?.timeline == ad_of(level, index, extents[index]).last()?.timeline
 
   segments = level.breaks[index].segments
-  segments[..slots.count_played(segments, requests[index].max_length)]
+  segments[..slots.count_played(segments, extents[index])]
 }
 
 // Once this has passed, no sum of the level's durations can overflow.
-fn check_length(level: Level, requests: [Request]) {
+fn check_length(level: Level, extents: [Extent]) {
+  claim succeeds or fails Refusal(:too_long(_))
+
   var parts = level.pieces.map(piece => piece.segments[..]), total: Seconds = 0
-  for at in 0..requests.size { parts.push(played_by(level, requests, at)) }
+  for at in 0..extents.size { parts.push(played_by(level, extents, at)) }
   for segments in parts {
     for segment in segments {
       total += segment.duration
@@ -245,13 +295,19 @@ fn check_length(level: Level, requests: [Request]) {
 
 // A player that switches levels finds its place by counting discontinuities, so one extra would
 // misplace it for the rest of the program.
-fn check_timelines(level: Level, other: Level, requests: [Request], too_short: [Bool]) {
+fn check_timelines(level: Level, other: Level, extents: [Extent], too_short: [Bool]) {
   claim if succeeds and level.pieces.size == other.pieces.size {
     end_alike(level.pieces, other.pieces)
   }
 
   claim if succeeds {
-    every at, request in requests { too_short[at] or end_in_step(level, other, at, request) }
+    every at, extent in extents { too_short[at] or end_in_step(level, other, at, extent) }
+  }
+
+  claim if fails Refusal(:unequal_timelines(:ad_break(number), _, _, _)) and is_labeled(level) {
+    any at, extent in extents {
+      number == at + 1 and not too_short[at] and not end_in_step(level, other, at, extent)
+    }
   }
 
   for at, piece in level.pieces {
@@ -260,11 +316,11 @@ fn check_timelines(level: Level, other: Level, requests: [Request], too_short: [
     }
   }
 
-  for at, request in requests {
+  for at, extent in extents {
     if too_short[at] { continue }
-    (mine, theirs) = (played_by(level, requests, at), played_by(other, requests, at))
+    (mine, theirs) = (played_by(level, extents, at), played_by(other, extents, at))
     if timeline_count(mine) != timeline_count(theirs) {
-      has_slot = request.max_length is not none
+      has_slot = extent.max_length is not none
       fail Refusal.unequal_timelines(level.breaks[at].part(), level.name, other.name, has_slot)
     }
   }
@@ -304,9 +360,15 @@ fn order_by_time(break_times: [Seconds]) -> List<Int> {
 }
 
 // A break whose slot is too short gets no turn, so it takes no room from the others.
-fn place_breaks(search: Search, requests: [Request], too_short: [Bool]) -> List<Placement> {
-  proved require too_short.size == requests.size
+fn place_breaks(
+  search: Search,
+  requests: [Request],
+  extents: [Extent],
+  too_short: [Bool],
+) -> List<Placement> {
+  proved require extents.size == requests.size and too_short.size == requests.size
   claim covers_plan(result, requests)
+  claim every placement in result { placement.extent == extents[placement.index] }
   claim every placement in result {
     placement.is_slot_too_short == too_short[placement.index]
       and (placement.cut is none or not placement.is_slot_too_short)
@@ -353,6 +415,7 @@ fn place_breaks(search: Search, requests: [Request], too_short: [Bool]) -> List<
     invariant placements.size == at and every a, placement in placements {
       placement.index == order[a]
         and placement.request == queue[a]
+        and placement.extent == extents[order[a]]
         and placement.wanted == break_times[order[a]]
         and placement.cut == cuts[a]
         and placement.is_slot_too_short == too_short[order[a]]
@@ -362,6 +425,7 @@ fn place_breaks(search: Search, requests: [Request], too_short: [Bool]) -> List<
     placements.push(Placement {
       index,
       request,
+      extent: extents[index],
       wanted: break_times[index],
       cut,
       times: if cut is some(found) {
@@ -462,6 +526,7 @@ fn join_level(
   program: [Segment],
   placements: [Placement],
 ) -> JoinedLevel {
+  claim never fails Refusal(:unequal_timelines(_, _, _, _))
   claim if succeeds and every part in level.breaks { splice.is_break(part.segments) } {
     identical(splice.program_in(result.playlist.segments), splice.program_in(program))
   }
@@ -489,7 +554,7 @@ fn join_level(
     header = merge(header, inserted, level.name)
     inserts.push(Insert {
       position: cut[level_index],
-      segments: slots.played(inserted.segments, placement.request.max_length),
+      segments: slots.played(inserted.segments, placement.extent),
     })
   }
 

@@ -104,11 +104,22 @@ test "a slot that's too short at one level keeps the break out of all" {
 
 test "a break's discontinuities are compared as it's cut" {
   expect with_slot(["6 | 6", "6 6"], 6) == "b1/0.ts p1/0.ts, b1/0.ts p1/0.ts"
-  expect with_slot(["6 | 6", "6 | 6.5"], 12)
+  expect with_slot(["6 | 6", "6 6"], 12)
     == "break 1 has a different number of discontinuities at 1 than at 0, within its slot"
 
   // None of it plays, so there's nothing to compare.
   expect with_slot(["2 | 2", each("6 | 2", "6")], 5) == "p1/0.ts, p1/0.ts"
+}
+
+test "levels that a slot would part all stop before the first discontinuity between them" {
+  expect with_slot(["6 | 6", "6 | 6.5"], 12) == "b1/0.ts p1/0.ts, b1/0.ts p1/0.ts"
+  expect with_slot(["1 | 1 | 1", "1 | 1 | 9", "1 1 9 | 1 | 1"], 3)
+    == "b1/0.ts p1/0.ts, b1/0.ts p1/0.ts, b1/0.ts b1/1.ts p1/0.ts"
+
+  // Every reel needs that discontinuity, but they may differ after it.
+  expect with_slot(["1 | 1 | 1", "1 | 9"], 3) == "b1/0.ts p1/0.ts, b1/0.ts p1/0.ts"
+  expect with_slot(["1 | 1 | 1", "1 | 9", "1 9"], 3)
+    == "break 1 has a different number of discontinuities at 1 than at 0, within its slot"
 }
 
 test "no slot gets a reel refused that has as many discontinuities at every level" (

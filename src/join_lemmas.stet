@@ -131,6 +131,67 @@ proof fn labels_tell_program_from_breaks(levels: [Level]) {
   }
 }
 
+// The next five are about where a break's extent stops it.
+
+spec fn stays_in_step(levels: [Level], index: Int, extent: Extent) -> Bool {
+  every level in levels {
+    every other in levels { end_in_step(level, other, index, extent) }
+  }
+}
+
+proof fn timelines_ascend(segments: [Segment], part: Part) {
+  require playlist.is_labeled(segments, part)
+  claim every segment in segments { 0 <= segment.timeline.index <= last_index(segments) }
+
+  if segments.size > 0 { timelines_ascend(segments[..segments.size - 1], part) }
+}
+
+proof fn stops_in_last_timeline(segments: [Segment], part: Part, extent: Extent) {
+  require playlist.is_labeled(segments, part)
+  claim if extent.last_timeline is some(last)
+      and 0 <= last <= last_index(segments[..slots.most_that_fit(segments, extent.max_length)]) {
+    last_index(slots.cut_to(segments, extent)) == last
+  }
+}
+
+proof fn only_slot_cuts_all(levels: [Level], index: Size, request: Request, extent: Extent) {
+  require every level in levels { is_labeled(level) and index < level.breaks.size }
+  require is_extent_of(levels, index, request, extent)
+  claim is_too_short(levels, index, request)
+    == any level in levels { ad_of(level, index, extent).size == 0 }
+
+  prove every level in levels { passed_alone(level, index, request.max_length) >= 0 } by {
+    timelines_ascend(level.breaks[index].segments, :ad_break(index + 1))
+  }
+}
+
+proof fn even_reel_stays_in_step(levels: [Level], index: Size, request: Request, extent: Extent) {
+  require every level in levels { is_labeled(level) and index < level.breaks.size }
+  require is_extent_of(levels, index, request, extent)
+  claim if is_even_reel(levels, index) and not is_too_short(levels, index, request) {
+    stays_in_step(levels, index, extent)
+  }
+
+  if is_even_reel(levels, index) and not is_too_short(levels, index, request) {
+    if extent.last_timeline is some(last) {
+      prove every level in levels { last_index(ad_of(level, index, extent)) == last } by {
+        prove every other in levels { passed_alone(other, index, request.max_length) >= 0 } by {
+          timelines_ascend(other.breaks[index].segments, :ad_break(index + 1))
+        }
+
+        stops_in_last_timeline(level.breaks[index].segments, :ad_break(index + 1), extent)
+      }
+    } else {
+      prove every level in levels {
+        last_index(ad_of(level, index, extent)) == passed_alone(level, index, none)
+      } by {
+        timelines_ascend(level.breaks[index].segments, :ad_break(index + 1))
+        prove passed_alone(level, index, request.max_length) == passed_alone(level, index, none)
+      }
+    }
+  }
+}
+
 // The next three prove that no break outlasts its slot.
 
 proof fn lengths_add_up(program: [Segment], inserts: [Insert], part: Part) {
@@ -156,7 +217,7 @@ proof fn inserts_keep_to_slot(
   }
 
   require every placement in placements {
-    placement.index != index or placement.request.max_length == limit
+    placement.index != index or placement.extent.max_length == limit
   }
 
   claim inserts_for(level, level_index, placements)
@@ -166,7 +227,7 @@ proof fn inserts_keep_to_slot(
   if placements.last() is some(last) {
     inserts_keep_to_slot(level, level_index, placements[..placements.size - 1], index, limit)
     if level.breaks.get(last.index) is some(inserted) {
-      kept = slots.cut_to(inserted.segments, last.request.max_length)
+      kept = slots.cut_to(inserted.segments, last.extent)
       prove every segment in kept { segment.timeline.part == :ad_break(last.index + 1) }
       prove playlist.length_of(kept, :ad_break(index + 1))
         <= if last.index == index { limit.units } else { 0 }
@@ -182,6 +243,10 @@ proof fn break_keeps_to_slot(
   index: Size,
 ) {
   require is_labeled(level), covers_plan(placements, requests), index < requests.size
+  require every placement in placements {
+    placement.extent.max_length == placement.request.max_length
+  }
+
   claim if requests[index].max_length is some(limit) {
     playlist.length_of(
       splice.spliced(program_of(level), inserts_for(level, level_index, placements)),
@@ -211,14 +276,14 @@ spec fn are_alike(a: [Playlist], b: [Playlist]) -> Bool {
 }
 
 // What a level plays of the break at `index`, if the break goes in.
-spec fn ad_of(level: Level, index: Int, request: Request) -> [Segment] {
+spec fn ad_of(level: Level, index: Int, extent: Extent) -> [Segment] {
   inserted = level.breaks.get(index) else return []
-  slots.cut_to(inserted.segments, request.max_length)
+  slots.cut_to(inserted.segments, extent)
 }
 
-spec fn play_alike(a: Level, b: Level, requests: [Request], too_short: [Bool]) -> Bool {
-  too_short.size == requests.size and every at, request in requests {
-    too_short[at] or have_same_timelines(ad_of(a, at, request), ad_of(b, at, request))
+spec fn play_alike(a: Level, b: Level, extents: [Extent], too_short: [Bool]) -> Bool {
+  too_short.size == extents.size and every at, extent in extents {
+    too_short[at] or have_same_timelines(ad_of(a, at, extent), ad_of(b, at, extent))
   }
 }
 
@@ -226,8 +291,8 @@ spec fn insert_alike(a: Level, b: Level, placements: [Placement]) -> Bool {
   a.breaks.size == b.breaks.size and every placement in placements {
     placement.cut is none
       or have_same_timelines(
-        ad_of(a, placement.index, placement.request),
-        ad_of(b, placement.index, placement.request),
+        ad_of(a, placement.index, placement.extent),
+        ad_of(b, placement.index, placement.extent),
       )
   }
 }
@@ -271,21 +336,21 @@ spec fn end_alike(a: [Playlist], b: [Playlist]) -> Bool {
 
 spec fn last_index(segments: [Segment]) -> Int { segments.last()?.timeline.index else -1 }
 
-spec fn end_in_step(a: Level, b: Level, index: Int, request: Request) -> Bool {
-  last_index(ad_of(a, index, request)) == last_index(ad_of(b, index, request))
+spec fn end_in_step(a: Level, b: Level, index: Int, extent: Extent) -> Bool {
+  last_index(ad_of(a, index, extent)) == last_index(ad_of(b, index, extent))
 }
 
-proof fn levels_are_alike(a: Level, b: Level, requests: [Request], too_short: [Bool]) {
+proof fn levels_are_alike(a: Level, b: Level, extents: [Extent], too_short: [Bool]) {
   require is_labeled(a), is_labeled(b), end_alike(a.pieces, b.pieces)
-  require too_short.size == requests.size
-  require every at, request in requests { too_short[at] or end_in_step(a, b, at, request) }
-  claim are_alike(a.pieces, b.pieces) and play_alike(a, b, requests, too_short)
+  require too_short.size == extents.size
+  require every at, extent in extents { too_short[at] or end_in_step(a, b, at, extent) }
+  claim are_alike(a.pieces, b.pieces) and play_alike(a, b, extents, too_short)
 
-  prove every at, request in requests {
-    too_short[at] or have_same_timelines(ad_of(a, at, request), ad_of(b, at, request))
+  prove every at, extent in extents {
+    too_short[at] or have_same_timelines(ad_of(a, at, extent), ad_of(b, at, extent))
   } by {
     if not too_short[at] {
-      jobs_match(ad_of(a, at, request), ad_of(b, at, request), :ad_break(at + 1))
+      jobs_match(ad_of(a, at, extent), ad_of(b, at, extent), :ad_break(at + 1))
     }
   }
 }
@@ -428,7 +493,7 @@ proof fn last_break_chains(
         ad_of(
           levels[i],
           placements[placements.size - 1].index,
-          placements[placements.size - 1].request,
+          placements[placements.size - 1].extent,
         )
       ),
     ),
@@ -437,7 +502,7 @@ proof fn last_break_chains(
 
   before = joined_up_to(levels, i, placements[..placements.size - 1], position)
   inserted =
-    ad_of(levels[i], placements[placements.size - 1].index, placements[placements.size - 1].request)
+    ad_of(levels[i], placements[placements.size - 1].index, placements[placements.size - 1].extent)
   rest = program_of(levels[i])[position..end]
 
   // The joined level ends with these three, one after another.

@@ -16,15 +16,39 @@ pub spec fn keeps_program(level: Level, joined: JoinedLevel) -> Bool {
   identical(splice.program_in(joined.playlist.segments), program_of(level))
 }
 
-// This level's own playlist for each break that has a cut, as much of it as fits its slot, at this
-// level's place in that cut.
+// This level's own playlist for each break that has a cut, as much of it as its extent allows, at
+// this level's place in that cut.
 pub spec fn inserts_for(level: Level, level_index: Int, placements: [Placement]) -> [Insert] {
   last = placements.last() else return []
   earlier = inserts_for(level, level_index, placements[..placements.size - 1])
   position = last.cut?.get(level_index) else return earlier
   inserted = level.breaks.get(last.index) else return earlier
-  earlier
-    + [Insert { position, segments: slots.cut_to(inserted.segments, last.request.max_length) }]
+  earlier + [Insert { position, segments: slots.cut_to(inserted.segments, last.extent) }]
+}
+
+// How many of its discontinuities this level would play past, if it were cut by itself.
+pub spec fn passed_alone(level: Level, index: Int, max_length: MaxLength?) -> Int {
+  reel = level.breaks.get(index) else return 0
+  reel.segments[..slots.most_that_fit(reel.segments, max_length)].last()?.timeline.index else 0
+}
+
+// Says that the break at `index` is cut to its slot, and stops before the first discontinuity that
+// some level wouldn't play past by itself, unless its slot is too short or some reel lacks that
+// one.
+pub spec fn is_extent_of(levels: [Level], index: Int, request: Request, extent: Extent) -> Bool {
+  slot = request.max_length
+  extent.max_length == slot
+    and if extent.last_timeline is some(last) {
+      (any level in levels { passed_alone(level, index, slot) == last }) and every level in levels {
+        passed_alone(level, index, slot) >= last and passed_alone(level, index, none) > last
+      }
+    } else {
+      is_too_short(levels, index, request) or any lacking in levels {
+        every level in levels {
+          passed_alone(level, index, slot) >= passed_alone(lacking, index, none)
+        }
+      }
+    }
 }
 
 // Says that in some level, the first segment of the break at `index` is longer than it may play.
@@ -39,8 +63,7 @@ pub spec fn is_too_short(levels: [Level], index: Int, request: Request) -> Bool 
 pub spec fn is_even_reel(levels: [Level], index: Int) -> Bool {
   every level in levels {
     every other in levels {
-      level.breaks.get(index)?.segments.last()?.timeline.index
-        == other.breaks.get(index)?.segments.last()?.timeline.index
+      passed_alone(level, index, none) == passed_alone(other, index, none)
     }
   }
 }

@@ -1112,6 +1112,8 @@ fn seconds_in(played: [Played]) -> Int {
   played.sum(segment => Int(segment.extinf["#EXTINF:".size] - '0'))
 }
 
+fn runs_in(played: [Played]) -> Int { played.count(segment => segment.is_after_discontinuity) }
+
 // Returns what a break plays within its slot.
 fn within(take ad: List<Played>, slot: Slot?) -> List<Played> {
   while slot is some(limit) and seconds_in(ad) > limit { _ = ad.pop() }
@@ -1125,7 +1127,7 @@ fn boundary_at(program: [Played], wanted: Int) -> (Int, (Int, Bool))? {
     before = program[..count]
     if seconds_in(before) == wanted {
       is_edge = count == program.size or program[count].is_after_discontinuity
-      return (count, (before.count(segment => segment.is_after_discontinuity), is_edge))
+      return (count, (runs_in(before), is_edge))
     }
   }
 
@@ -1157,13 +1159,14 @@ test "a player gets from the joined playlists just what it got from the jobs'" (
     }
 
     // The last break goes in first, so that the positions of the others stay as they were.
-    var expected = copy programs, is_uneven = false
+    var expected = copy programs
     for at in reverse List.filled_by(breaks.size, at => at).sorted_by(at => breaks[at].0) {
       (wanted, job, slot) = breaks[at]
-      ads = [0, 1].map(level => within(add_job("jobs/b{at}", job, level, has_maps), slot))
+      var ads = [0, 1].map(level => within(add_job("jobs/b{at}", job, level, has_maps), slot))
       if ads.any(ad => ad.is_empty()) { continue }
-      runs = ads.map(ad => ad.count(segment => segment.is_after_discontinuity))
-      if runs[0] != runs[1] { is_uneven = true }
+      for level in 0..2 {
+        while runs_in(ads[level]) > runs_in(ads[1 - level]) { _ = ads[level].pop() }
+      }
 
       [some(low), some(high)] =
         programs.map(program => boundary_at(program, wanted))[..] else continue
@@ -1174,11 +1177,6 @@ test "a player gets from the joined playlists just what it got from the jobs'" (
         if not rest.is_empty() { rest[0].is_after_discontinuity = true }
         expected[level].append(ads[level] + rest)
       }
-    }
-
-    if is_uneven {
-      expect stitch().stderr.ends_with("discontinuities at 1 than at 0, within its slot\n")
-      return
     }
 
     expect stitch().stderr == ""
@@ -1278,24 +1276,7 @@ test "breaks, the report and the exit code agree with a slow model" (show: Show)
 
 test "a join is refused for just the required breaks that the model can't place" (show: Show)
     with scenarios {
-  check_against_model(show.evenly_cut())
-}
-
-test "a join is refused if the model's slots cut the levels at different runs" (show: Show)
-    with scenarios {
-  uneven = show.unevenly_cut()
-  if uneven.is_empty() { return }
-  scenarios.run(main, autostart: false, () => {
-    write_show(show, (ms, _) => timing.decimal(ms))
-    refused = stitch()
-    expect (refused.exit_code, refused.stdout) == (2, "")
-    expect uneven.any(
-      at => refused.stderr.starts_with(
-        "stitch: break {at + 1} has a different number of discontinuities"
-      )
-    )
-    expect output_paths(show).all(path => read_file(path) is none)
-  })
+  check_against_model(show)
 }
 
 test "a plan with only times and a tolerance agrees with the model" (show: Show) with scenarios {

@@ -6,6 +6,10 @@ import ./seconds { Seconds }
 // The longest that a break may play: its slot plus the tolerance.
 pub type MaxLength = Seconds where 0 <= it <= 2_000_000_000
 
+// How much of a break plays, which is the same for every level. If it has a `last_timeline`, it
+// stops before the discontinuity that ends the timeline with that index.
+pub data Extent { max_length: MaxLength? = none, last_timeline: Int? = none }
+
 // In nanoseconds.
 pub spec fn total_length(segments: [Segment]) -> Int {
   segments.sum(segment => segment.duration.units)
@@ -25,9 +29,16 @@ pub spec fn most_that_fit(segments: [Segment], max_length: MaxLength?) -> Int {
   most_that_fit(segments[..segments.size - 1], max_length)
 }
 
+// The most segments, from the first on, that fit and don't go past the last timeline.
+pub spec fn most_within(segments: [Segment], extent: Extent) -> Int {
+  fitting = most_that_fit(segments, extent.max_length)
+  last = extent.last_timeline else return fitting
+  min(fitting, segments.find_where(segment => segment.timeline.index > last) else segments.size)
+}
+
 // Those segments, unchanged but that the last ends with the break's closing tags.
-pub spec fn cut_to(segments: [Segment], max_length: MaxLength?) -> [Segment] {
-  count = most_that_fit(segments, max_length)
+pub spec fn cut_to(segments: [Segment], extent: Extent) -> [Segment] {
+  count = most_within(segments, extent)
   if count == 0 { return [] }
   tags_after = closing_tags(segments, count)
   segments[..count - 1] + [Segment { ..segments[count - 1], tags_after }]
@@ -42,8 +53,8 @@ spec fn all_tags(segments: [Segment]) -> [Text] {
   own_tags(segments) + last.tags_after
 }
 
-// Returns how many of a break's segments play. With no slot, they all do.
-pub fn count_played(segments: [Segment], max_length: MaxLength?) -> Size {
+// Returns how many of a break's segments fit its slot. With no slot, they all do.
+pub fn count_fitting(segments: [Segment], max_length: MaxLength?) -> Size {
   claim result == most_that_fit(segments, max_length)
 
   limit = max_length else return segments.size
@@ -54,6 +65,15 @@ pub fn count_played(segments: [Segment], max_length: MaxLength?) -> Size {
   }
 
   segments.size
+}
+
+// Returns how many of a break's segments play.
+pub fn count_played(segments: [Segment], extent: Extent) -> Size {
+  claim result == most_within(segments, extent)
+
+  fitting = count_fitting(segments, extent.max_length)
+  last = extent.last_timeline else return fitting
+  segments[..fitting].find_where(segment => segment.timeline.index > last) else fitting
 }
 
 // Returns the tags that end a break of the first `count` segments. Those from after the job's last
@@ -77,13 +97,10 @@ fn closing_tags(segments: [Segment], count: Size) -> List<Text> {
 }
 
 // Returns the segments that play.
-pub fn played(segments: [Segment], max_length: MaxLength?) -> List<Segment> {
-  claim identical(result[..], cut_to(segments, max_length))
-  claim if max_length is some(limit) {
-    total_length(result) <= limit.units
-  } else {
-    identical(result[..], segments)
-  }
+pub fn played(segments: [Segment], extent: Extent) -> List<Segment> {
+  claim identical(result[..], cut_to(segments, extent))
+  claim if extent.max_length is some(limit) { total_length(result) <= limit.units }
+  claim if extent == Extent {} { identical(result[..], segments) }
 
   // A cut never leaves open a CUE-OUT that the reel closed.
   claim every at, tag in own_tags(result) {
@@ -92,7 +109,7 @@ pub fn played(segments: [Segment], max_length: MaxLength?) -> List<Segment> {
     }
   }
 
-  count = count_played(segments, max_length)
+  count = count_played(segments, extent)
   var kept = copy segments[..count]
   if edit kept.last() is some(last) { last.tags_after = closing_tags(segments, count) }
   kept

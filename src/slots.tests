@@ -3,35 +3,36 @@ import ./samples
 fn reel(words: Str) -> List<Segment> { samples.level("lo", ["6"], [words]).breaks[0].segments }
 
 test "a break stops before the segment that would take it too far" {
-  expect count_played(reel("6 6 6"), 12) == 2
-  expect count_played(reel("6 6 6"), 11.999999999) == 1
-  expect count_played(reel("6 6 6"), 5.999999999) == 0
+  expect count_fitting(reel("6 6 6"), 12) == 2
+  expect count_fitting(reel("6 6 6"), 11.999999999) == 1
+  expect count_fitting(reel("6 6 6"), 5.999999999) == 0
 }
 
 test "a segment that's too long isn't skipped for a shorter one" {
-  expect count_played(reel("6 9 1 0"), 8) == 1
-  expect count_played(reel("9 1"), 8) == 0
+  expect count_fitting(reel("6 9 1 0"), 8) == 1
+  expect count_fitting(reel("9 1"), 8) == 0
 }
 
 test "a segment of no length fits a full slot" {
-  expect count_played(reel("6 0 0 1"), 6) == 3
-  expect count_played(reel("0 1"), 0) == 1
+  expect count_fitting(reel("6 0 0 1"), 6) == 3
+  expect count_fitting(reel("0 1"), 0) == 1
 }
 
 test "a break plays whole and once if it's shorter than its slot, or has none" {
   segments = reel("#EXT-X-CUE-OUT 6 | 6 #EXT-X-CUE-IN")
-  expect played(segments, 600) == segments
-  expect played(segments, none) == segments
+  expect played(segments, Extent { max_length: 600 }) == segments
+  expect played(segments, Extent {}) == segments
 }
 
 test "the longest segments don't overflow the longest slot" {
-  expect count_played(reel("1000000000 ".repeat(20)), 2_000_000_000) == 2
+  expect count_fitting(reel("1000000000 ".repeat(20)), 2_000_000_000) == 2
 }
 
 test "dropped segments take their tags, but those after the last still end the break" {
   segments = reel("#EXT-X-CUE-OUT 6 #EXT-X-A 6 #EXT-X-GAP 6 #EXT-X-B 6 #EXT-X-GAP #EXT-X-CUE-IN")
-  expect played(segments, 12) == reel("#EXT-X-CUE-OUT 6 #EXT-X-A 6 #EXT-X-CUE-IN")
-  expect played(segments, 5).is_empty()
+  expect played(segments, Extent { max_length: 12 })
+    == reel("#EXT-X-CUE-OUT 6 #EXT-X-A 6 #EXT-X-CUE-IN")
+  expect played(segments, Extent { max_length: 5 }).is_empty()
 }
 
 test "a cut keeps just the first CUE-IN that it drops, and only if an ad is left open" {
@@ -46,7 +47,13 @@ test "a cut keeps just the first CUE-IN that it drops, and only if an ad is left
     ("6 {out} 6 {back} 6 {out}", "6 {out}"),
     ("{out} 6 {back}SIDE 6", "{out} 6"),
   )
-  expect played(reel(whole), 6) == reel(cut)
+  expect played(reel(whole), Extent { max_length: 6 }) == reel(cut)
+}
+
+test "a break that stops at a discontinuity has its ad closed too" {
+  segments = reel("6 | #EXT-X-CUE-OUT 6 | 2 #EXT-X-CUE-IN 2")
+  expect played(segments, Extent { max_length: 16, last_timeline: 1 })
+    == reel("6 | #EXT-X-CUE-OUT 6 #EXT-X-CUE-IN")
 }
 
 table Tag      | text: Str {
@@ -85,8 +92,7 @@ fn tags_of(segments: [Segment]) -> List<Text> {
 test "no slot leaves viewers in an ad that the whole reel would have ended" (marked: Marked) {
   whole = marked.segments()
   for slot in 1..=whole.size {
-    if is_in_ad(tags_of(played(whole, MaxLength(Seconds(slot))))) {
-      expect is_in_ad(tags_of(whole))
-    }
+    cut = played(whole, Extent { max_length: MaxLength(Seconds(slot)) })
+    if is_in_ad(tags_of(cut)) { expect is_in_ad(tags_of(whole)) }
   }
 }

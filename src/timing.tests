@@ -82,16 +82,9 @@ pub fn Show.unscheduled(self) -> Show {
   Show { level_count: @level_count, pieces: @pieces, breaks, tolerance: @tolerance }
 }
 
-// The same show, but no slot cuts the levels at different runs.
-pub fn Show.evenly_cut(self) -> Show {
-  var show = copy self
-  for index in @unevenly_cut() { show.breaks[index].slot = none }
-  show
-}
-
 // The same show, but a required break that has no place is optional, so that something is written.
 pub fn Show.joinable(self) -> Show {
-  var show = @evenly_cut()
+  var show = copy self
   unplaced = show.outcome().unplaced
   for at, edit entry in show.breaks {
     if unplaced.has("break {at + 1}") { entry.is_required = false }
@@ -172,7 +165,7 @@ fn spread(times: [Int]) -> Int { (times.max() else 0) - (times.min() else 0) }
 
 // What each level plays of a break, or none if its slot is too short.
 fn Show.ads(self, index: Int) -> List<List<Clip>>? {
-  ads = List.filled_by(@level_count, level => {
+  var ads = List.filled_by(@level_count, level => {
     var clips = clips_of(@breaks[index].job, "break {index + 1}", level)
     while @breaks[index].slot is some(slot) and length(clips) > slot.ms() + @tolerance.ms {
       _ = clips.pop()
@@ -181,19 +174,20 @@ fn Show.ads(self, index: Int) -> List<List<Clip>>? {
     clips
   })
 
-  if ads.any(clips => clips.is_empty()) { none } else { ads }
+  if ads.any(clips => clips.is_empty()) { return none }
+
+  // Run n follows the nth discontinuity.
+  for n in 1..@breaks[index].job.size {
+    plays_past = ads.map(clips => clips.any(clip => clip.run == n))
+    if plays_past.has(true) and plays_past.has(false) {
+      for edit clips in ads { clips.retain(clip => clip.run < n) }
+    }
+  }
+
+  ads
 }
 
 pub fn Show.is_too_short(self, index: Int) -> Bool { @ads(index) is none }
-
-// The indexes of the breaks that would end in different runs at different levels.
-pub fn Show.unevenly_cut(self) -> List<Int> {
-  List
-    .filled_by(@breaks.size, at => Int(at))
-    .filter(
-      at => @ads(at) is some(ads) and ads.any(clips => clips.last()?.run != ads[0].last()?.run)
-    )
-}
 
 // A way to put a break into one level, and the program time that it would be at. `start` is
 // the number of clips before it.
