@@ -93,6 +93,34 @@ test "every unusable playlist is named in one run" with scenarios {
   })
 }
 
+test "a piece that's all gaps is named with the others that are missing" with scenarios {
+  with_jobs(() => {
+    write_job("2/hi", "#EXT-X-GAP 6 #EXT-X-GAP 6")
+    gaps =
+      "stitch: piece 2 at hi: jobs/2/hi.m3u8: all of its segments are gaps, so it has no media\n"
+    expect stitch() == CommandResult { exit_code: 2, stderr: gaps }
+
+    remove_file("jobs/1/lo.m3u8")
+    expect stitch() == CommandResult {
+      exit_code: 2,
+      stderr: "stitch: piece 1 at lo: jobs/1/lo.m3u8: no such file or folder\n{gaps}",
+    }
+
+    expect has_no_output()
+  })
+}
+
+test "a piece needs only one segment that isn't a gap, and a break needs none" with scenarios {
+  with_jobs(() => {
+    write_plan(breaks_at(["12"]))
+    write_job("2/hi", "#EXT-X-GAP 4 4 #EXT-X-GAP 4")
+    write_job("ad/lo", "6")
+    write_job("ad/hi", "#EXT-X-GAP 6")
+    expect stitch() == written(0, "1 of 1 break inserted, 0 mismatches")
+    expect read_file("show/hi.m3u8")?.count("#EXT-X-GAP") == 3
+  })
+}
+
 test "a refusal at one level stops them all" with scenarios {
   with_jobs(() => {
     write_job("1/hi", `#EXT-X-MAP:URI="i" 6 6`)
