@@ -105,6 +105,13 @@ pub fn read_levels(listed: Plan, folders: Folders) -> List<Level> {
     every level in result { join.is_labeled(level) }
   }
 
+  // Every piece has something to play at every level.
+  claim if succeeds {
+    every level in result {
+      every piece in level.pieces { any segment in piece.segments { not segment.is_gap() } }
+    }
+  }
+
   // Each is in its own place, and comes from the file that the plan lists for it.
   claim if succeeds {
     every at, level in result { is_as_listed(level, at, listed, folders) }

@@ -45,6 +45,9 @@ pub data Segment {
   tags_after: List<Text> = [],
 }
 
+// A gap takes up its time, but has no media.
+pub fn Segment.is_gap(self) -> Bool { @tags.any(tag => tag.cut(':').0 == "#EXT-X-GAP") }
+
 // The timelines that these segments pass through, in order.
 pub spec fn timelines_in(segments: [Segment]) -> [Timeline] {
   claim (result.size == 0) == (segments.size == 0)

@@ -260,3 +260,22 @@ test "in the middle of a line, #EXTM3U means nothing" {
   segment = read_body("# an #EXTM3U file\n#EXTINF:6,#EXTM3U 1\na#EXTM3U.ts").segments[0]
   expect (segment.info, segment.uri) == ("6,#EXTM3U 1", "a#EXTM3U.ts")
 }
+
+test "a job is refused for its gaps exactly if it's a piece and has nothing else" (
+  gaps: [Bool; 3],
+) {
+  (part, count) = (each(Part.piece(1), Part.ad_break(1)), each(1..=3))
+  gap_segment = each("#EXT-X-GAP\n#EXTINF:6,\na.ts\n", "#EXTINF:6,\n#EXT-X-GAP\na.ts\n")
+  var text = "#EXTM3U\n"
+  for is_gap in gaps[..count] {
+    text.add(if is_gap { gap_segment } else { "#EXTINF:6,\na.ts\n" })
+  }
+
+  // One after the last segment marks nothing.
+  text.add(each("", "#EXT-X-GAP\n") + "#EXT-X-ENDLIST\n")
+  if part is :piece(_) and not gaps[..count].has(false) {
+    expect parse(text, part, "") fails Invalid { line: none, .. }
+  } else {
+    expect parse(text, part, "").segments.size == count
+  }
+}
