@@ -35,7 +35,8 @@ None.
 - A stretch between two changes of timeline isn't compared by itself, so it can differ by up to twice
   the tolerance. Timelines of 6, 6 and 6 seconds pass against 5.9, 6.2 and 5.9.
 - A playlist with no `#EXT-X-ENDLIST` or no segments counts as missing, since its job may not have
-  finished. One run names every playlist that's missing or malformed.
+  finished. So does a piece whose segments are all `#EXT-X-GAP`. One run names every playlist that's
+  missing or malformed.
 - A playlist with a zero byte anywhere is refused as damaged. Media that's named by mistake, as a
   playlist or as the plan, is refused by how it begins, and isn't loaded unless it comes by a pipe.
 - Any line after the first that ends in `#EXTM3U`, even a comment, is refused as the start of another

@@ -65,6 +65,10 @@ The plan is a JSON file:
 In the report, a break that didn't go in reads `CROWDED OUT` if it would have had a place as the
 plan's only break, and otherwise `LEFT OUT`.
 
+A piece whose segments are all `#EXT-X-GAP` at some level is missing, and stops the join. One segment
+that isn't a gap is enough, and a break may be all gaps. **A finished playlist that lost its first
+segments can't be told from a short one,** so it shows only if the levels' lengths differ.
+
 Relative URIs are rewritten to lead from the output folder to the jobs' files, so publish the
 folders in the same arrangement.
 
@@ -95,8 +99,9 @@ byte range, keys, IV, initialization section and discontinuity, and noticing tha
 unfinished or malformed.
 - **Reading.** Nothing is written unless every piece and break was read at every level, each from
   the path that the plan lists for it. The plan and those playlists are the only inputs opened. Each
-  URI line of a playlist becomes one segment of that piece or break, in order. Finding the plan's
-  folder, filling in `{level}` and rewriting URIs are only tested.
+  URI line of a playlist becomes one segment of that piece or break, in order. Every piece has a
+  segment that isn't a gap, at every level. Telling which are gaps, finding the plan's folder,
+  filling in `{level}` and rewriting URIs are only tested.
 - **The program.** With its breaks taken out, each joined level is exactly its pieces' segments, in
   order, with their durations, byte ranges and initialization references.
 - **Breaks.** Each break is in every level or in none, once, and with no slot it's whole and

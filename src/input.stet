@@ -108,7 +108,7 @@ pub fn read_levels(listed: Plan, folders: Folders) -> List<Level> {
   // Every piece has something to play at every level.
   claim if succeeds {
     every level in result {
-      every piece in level.pieces { any segment in piece.segments { not segment.is_gap() } }
+      every piece in level.pieces { playlist.has_media(piece.segments) }
     }
   }
 
@@ -154,6 +154,7 @@ fn read_parts(
   claim if result.size == listed.size {
     every at, found in result {
       playlist.is_labeled(found.segments, part_of(at + 1))
+        and (part_of(at + 1) is :ad_break(_) or playlist.has_media(found.segments))
         and comes_from(found, listed[at], level, folders)
     }
   }
@@ -173,6 +174,8 @@ fn read_part(playlists: Playlists, part: Part, level: Str, folders: Folders) -> 
   claim if succeeds {
     playlist.is_labeled(result.segments, part) and comes_from(result, playlists, level, folders)
   }
+
+  claim if succeeds and part is :piece(_) { playlist.has_media(result.segments) }
 
   label = "{part} at {level}"
   listed = playlists.path_for(level)

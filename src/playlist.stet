@@ -48,6 +48,10 @@ pub data Segment {
 // A gap takes up its time, but has no media.
 pub fn Segment.is_gap(self) -> Bool { @tags.any(tag => tag.cut(':').0 == "#EXT-X-GAP") }
 
+pub spec fn has_media(segments: [Segment]) -> Bool {
+  any segment in segments { not segment.is_gap() }
+}
+
 // The timelines that these segments pass through, in order.
 pub spec fn timelines_in(segments: [Segment]) -> [Timeline] {
   claim (result.size == 0) == (segments.size == 0)

@@ -28,6 +28,7 @@ pub table Problem      | message: Str {
   no_uri               | "the last segment has no URI"
   unfinished           | "it has no #EXT-X-ENDLIST, so its job hasn't finished"
   empty                | "it has no segments"
+  only_gaps            | "all of its segments are gaps, so it has no media"
 }
 
 // `line` is none if the problem is with the playlist as a whole.
@@ -62,6 +63,7 @@ type Reader {
 // `folder` is the route from the joined playlist to this one, which goes before relative URIs.
 pub fn parse(text: Str, part: Part, folder: Str) -> Playlist {
   claim if succeeds { playlist.is_labeled(result.segments, part) }
+  claim if succeeds and part is :piece(_) { playlist.has_media(result.segments) }
 
   // Every line that's a URI becomes one segment, in order.
   claim if succeeds {
@@ -289,6 +291,11 @@ fn Reader.finish(take self) -> Playlist {
 
   edit last = @segments.last() else fail Problem.empty
   last.tags_after = @pending.tags.filter(tag => not describes_next_segment(tag))
+
+  // A break may be all gaps, but such a piece is missing.
+  is_piece = @timeline.part is :piece(_)
+  if is_piece and @segments.all(segment => segment.is_gap()) { fail Problem.only_gaps }
+
   Playlist { header: @header, segments: @segments }
 }
 
