@@ -71,6 +71,30 @@ done
 expect_exit 3 "$PROGRAM" jobs/plan.json jobs/1/lo.ts
 test -f jobs/1/lo.ts
 
+# The link to a job's folder is switched while its playlist is read. A named pipe fixes the timing.
+ranged() { printf '#EXTM3U\n#EXTINF:6,\n#EXT-X-BYTERANGE:%s@0\nm.ts\n#EXT-X-ENDLIST\n' "$1"; }
+switch_while_read() {
+  ln -sfn v1 cur
+  { ranged 100; ln -sfn v2 cur; } > v1/a.m3u8 &
+}
+
+mkdir v1 v2
+mkfifo v1/a.m3u8
+ranged 200 > v2/a.m3u8
+echo '{"levels": ["a"], "pieces": ["cur/a.m3u8"]}' > switched.json
+switch_while_read
+expect_exit 0 "$PROGRAM" switched.json switched
+wait
+expect_text switched/a.m3u8 100@0
+expect_text switched/a.m3u8 ../v1/m.ts
+
+# If the output is behind that link too, its URIs would lead to the other job's media.
+switch_while_read
+expect_exit 2 "$PROGRAM" switched.json cur/show
+wait
+test ! -e v1/show
+test ! -e v2/show
+
 rm jobs/2/hi.m3u8
 expect_exit 2 "$PROGRAM" jobs/plan.json other
 expect_text err 'piece 2 at hi'
