@@ -28,6 +28,7 @@ None.
     slots.
 13. A cut never leaves open a `CUE-OUT` that the reel closed.
 14. If a reel has equally many discontinuities at every level, no slot makes them differ.
+15. Switching a folder's link never gives one job's byte ranges to another's media.
 
 ## Other rules
 - An optional break with no place is left out of every level, and a mismatch is only reported.
@@ -100,6 +101,8 @@ None.
 - URIs are rewritten between the folders' real locations, with symbolic links resolved. One that has
   a scheme or begins with a slash is left alone. If a playlist is itself a link, its URIs start from
   the link's folder.
+- A switched link stops the join, with exit code 2, only if the output's path then leads elsewhere,
+  or if it's switched while a playlist behind it is read that's itself a link out of its folder.
 - A level's name has only ASCII letters, digits and `. - _ @`, and no two may differ only in case.
 - A playlist in the output folder counts as an earlier run's if it begins with stitch's own comment,
   and is named for a level of this plan or of the report beside it. Its replacement's permissions

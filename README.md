@@ -72,6 +72,11 @@ segments can't be told from a short one,** so it shows only if the levels' lengt
 Relative URIs are rewritten to lead from the output folder to the jobs' files, so publish the
 folders in the same arrangement.
 
+A link to a job's folder may be switched during a run. Each playlist's URIs lead to the folder that
+it was read from, or else nothing is written. But **different playlists may come from either side of
+a switch, and folders mustn't be renamed during a run.** Nor may a link be switched and then switched
+back, if the output is behind it, or a playlist that's itself a link leads through it a second time.
+
 The output folder belongs to stitch. It's replaced as a whole, and only if it holds nothing but an
 earlier run's files. So keep your multivariant playlist beside it, and not in it. Edits by hand to
 stitch's own files are lost, and nothing else may write there during a run.
@@ -80,7 +85,7 @@ stitch's own files are lost, and nothing else may write there during a run.
 |-|-|
 | 0 | Written, with nothing to report |
 | 1 | Written, but the report has a mismatch or a break that was left out or crowded out |
-| 2 | Nothing written: a bad plan, a required break with no place, or playlists that are missing, unfinished or can't play together |
+| 2 | Nothing written: a bad plan, a required break with no place, a link that was switched, or playlists that are missing, unfinished or can't play together |
 | 3 | The output couldn't be saved |
 
 If the files are saved but the summary can't be printed, the code is 101, or 141 for a closed pipe.
@@ -100,8 +105,9 @@ unfinished or malformed.
 - **Reading.** Nothing is written unless every piece and break was read at every level, each from
   the path that the plan lists for it. The plan and those playlists are the only inputs opened. Each
   URI line of a playlist becomes one segment of that piece or break, in order. Every piece has a
-  segment that isn't a gap, at every level. Telling which are gaps, finding the plan's folder,
-  filling in `{level}` and rewriting URIs are only tested.
+  segment that isn't a gap, at every level. A playlist's folder is resolved before it's read, and
+  its URIs are rewritten for that same folder. Telling which segments are gaps, finding the plan's
+  folder, filling in `{level}`, splitting a path and the rewriting itself are only tested.
 - **The program.** With its breaks taken out, each joined level is exactly its pieces' segments, in
   order, with their durations, byte ranges and initialization references.
 - **Breaks.** Each break is in every level or in none, once, and with no slot it's whole and
@@ -156,6 +162,9 @@ unfinished or malformed.
   about 50 ms, and longer on a slow disk.
 - That clashing date ranges, zeroed playlists and media named by mistake are refused, on generated
   cases, and that a job which contradicts only its own date range isn't.
+- That a playlist which is appended to another is refused, wherever the first one stops.
+- That a byte range stays with its own job's media if a link is switched once, before any file
+  operation of a run, whether the link leads to a piece or to the output.
 - That no input crashes it, on damaged plans and playlists.
 
 It hasn't been tried with a real player.

@@ -12,6 +12,7 @@ pub data Unusable { problems: List<Text> }
 
 data BadPart { problem: Text }
 data InOutputFolder {}
+data Switched {}
 
 const block_bytes = 4096
 
@@ -188,7 +189,8 @@ fn read_part(playlists: Playlists, part: Part, level: Str, folders: Folders) -> 
 
   read_playlist(path, part, folders.output) catch e {
     problem = match e {
-      io.Error(failure) => "{label}: {failure.unquoted()}"
+      io.Error(failure) => "{label}: {io.error(system.any_path(path), failure.reason).unquoted()}"
+      Switched(_) => "{label}: {path}: a link on its path was switched while it was read"
       InOutputFolder(_) => "{label}: {path} is in the output folder, which would be replaced"
       reader.Invalid { line: some(line), problem: cause } =>
         "{label}: {path}:{line}: {cause.message}"
@@ -203,30 +205,55 @@ fn read_part(playlists: Playlists, part: Part, level: Str, folders: Folders) -> 
 // could.
 fn read_playlist(path: Str, part: Part, output: Str) -> Playlist {
   claim never uses files except [is_other_data, io.read_text, io.is_within, io.real_path]
-  claim before is_other_data(file, _) { file == system.any_path(path) }
-  claim before io.read_text(file, _) { file == system.any_path(path) }
+  claim before is_other_data(file, _) { is_found_by(file, path) }
+  claim before io.read_text(file, _) { is_found_by(file, path) }
 
-  // The result is the text of the file at `path`, as the reader takes it.
+  // The result is the text of the file at `path`, as the reader takes it. Its URIs lead to the very
+  // folder that it was read from.
   claim if succeeds {
-    any io.read_text(file, _) returned text {
-      file == system.any_path(path) and any reader.parse(source, _, _) returned parsed {
-        source == text and identical(parsed, result)
+    any io.real_path(listed) returned folder {
+      listed == system.any_path(folder_of(path)) and any io.read_text(file, _) returned text {
+        file == file_in(folder, path) and any reader.parse(source, _, route) returned parsed {
+          source == text and route == route_between(output, folder) and identical(parsed, result)
+        }
       }
     }
   }
 
-  file = system.any_path(path)
+  // A link on the way may be switched at any time, so it's followed once, for both text and URIs.
+  listed_folder = system.any_path(folder_of(path))
+  folder = io.real_path(listed_folder)
+  file = file_in(folder, path)
   if is_other_data(file, '#') { fail reader.Invalid { line: none, problem: :other_data } }
 
   text = io.read_text(file)
   if io.is_within(file, system.any_path(output)) { fail InOutputFolder {} }
 
-  folder = io.real_path(system.any_path(folder_of(path)))
-  route = uris.route(system.raw_name_bytes(output), system.raw_name_bytes(folder))
-  reader.parse(text, part, route)
+  // A playlist that's itself a link may have led back through the one that was switched.
+  if io.real_path(listed_folder) != folder and not io.is_within(file, system.any_path(folder)) {
+    fail Switched {}
+  }
+
+  reader.parse(text, part, route_between(output, folder))
+}
+
+// Says that this is the file at `path`, with the links to its folder resolved.
+spec fn is_found_by(file: Path, path: Str) -> Bool {
+  any io.real_path(listed) returned folder {
+    listed == system.any_path(folder_of(path)) and file == file_in(folder, path)
+  }
 }
 
 fn folder_of(path: Str) -> Str {
   slash = path.find_last('/') else return "."
   path[..=slash]
+}
+
+// Returns the file in `folder` that has the last name of `path`.
+fn file_in(folder: Str, path: Str) -> Path {
+  system.any_path("{folder}/{path.cut_last('/').1 else path}")
+}
+
+fn route_between(from: Str, to: Str) -> Text {
+  uris.route(system.raw_name_bytes(from), system.raw_name_bytes(to))
 }

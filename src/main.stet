@@ -20,7 +20,7 @@ const exit_stopped = 2
 const exit_not_saved = 3
 
 // Nothing is written until every playlist has been read, and every level has been joined.
-claim before output.save(_, _, _) { input.read_levels returned _ and join.join returned _ }
+claim before output.save(_, _, _, _) { input.read_levels returned _ and join.join returned _ }
 claim never uses files except [files.read, output.save]
 
 // No media is opened: these are the only ways to a file, and the two that read inputs have claims.
@@ -49,7 +49,7 @@ claim before Report.new(compared, tolerance) {
     and tolerance == plan.tolerance.time
 }
 
-claim before output.save(_, playlists, report_text) {
+claim before output.save(_, _, playlists, report_text) {
   last join.join returned joined
     and last Report.new returned findings
     and identical(playlists, write_levels(joined)[..])
@@ -78,7 +78,7 @@ fn run(options: Options) -> u8 {
     plan.spacing.time,
   )
   findings = Report(joined, plan.tolerance.time)
-  output.save(options.out.path(), write_levels(joined), findings.text())
+  output.save(options.out, folders.output, write_levels(joined), findings.text())
 
   Console.print(
     "{findings.summary()}. See {options.out.text().trim_suffix("/")}/{output.report_name}"
@@ -113,6 +113,7 @@ fn main() -> u8 {
       input.Unusable { problems } => complain(exit_stopped, problems)
       join.Unplaced { problems } => complain(exit_stopped, problems)
       join.Refusal(refusal) => complain(exit_stopped, [refusal.message()])
+      output.Moved { message } => complain(exit_stopped, [message])
       output.NotSaved { message } => complain(exit_not_saved, [message])
     }
   }

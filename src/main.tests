@@ -1062,14 +1062,14 @@ test "whenever a link is switched, each byte range stays with its own job's medi
   piece = each("cur/own.m3u8", "cur/linked.m3u8", "v1/own.m3u8")
   out = each("show", "cur/show")
   with_two_versions(piece, () => {
-    operation = each(1..=60)
+    operation = each(1..=150)
     (outcome, switch) = sim.pause_at_file_operation(
       operation,
       1m,
       () => run_command("plan.json {out}"),
       _ => point_link_to("v2"),
     )
-    if operation == 60 { expect switch is none }  // So no operation was left out.
+    if operation == 150 { expect switch is none }  // So no operation was left out.
 
     played = ["show", "v1/show", "v2/show"]
       .flat_map(folder => player.play(read_file("{folder}/a.m3u8") else "", folder))

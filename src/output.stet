@@ -13,6 +13,9 @@ const extension = ".m3u8"
 pub data Playlist { level: Text, text: Text }
 pub data NotSaved { message: Text }
 
+// The output's path no longer leads to the folder that its URIs start from.
+pub data Moved { message: Text }
+
 // Returns the absolute path that the folder will have, though it may not exist yet.
 pub fn locate(folder: cli.File) -> Text {
   claim never uses files except [io.real_path, io.is_within]
@@ -29,11 +32,14 @@ pub fn locate(folder: cli.File) -> Text {
   "{parent}/{system.decode_file_name(name.bytes)}"
 }
 
-// Replaces the folder only if it's empty or holds an earlier run's output.
-pub fn save(folder: Path, playlists: [Playlist], report_text: Str) {
+// Replaces the folder only if it's empty or holds an earlier run's output. `location` is what
+// `locate` gave for it.
+pub fn save(out: cli.File, location: Str, playlists: [Playlist], report_text: Str) {
   // That the check is right, and that the folder is left alone if it fails, is only tested.
-  claim if succeeds { check_replaceable(folder) returned _ }
+  claim if succeeds { check_replaceable(folder: out.path()) returned _ }
 
+  check_location(out, location)
+  folder = out.path()
   options = system.TreeOptions {
     max_total_bytes: system.no_limit,
     mode: 0o666,
@@ -47,14 +53,22 @@ pub fn save(folder: Path, playlists: [Playlist], report_text: Str) {
 
     tree.add_file(report_name, add => add(report_text))
 
-    // This comes last, to leave the least time for the folder to change before it's replaced.
+    // These come last, to leave the least time for the folder to change before it's replaced.
     check_replaceable(folder, playlists.map(playlist => playlist.level))
+    check_location(out, location)
   }) catch e {
-    fail match e {
-      NotSaved(refusal) => refusal
-      io.Error(failure) => NotSaved { message: failure.unquoted() }
-      error.Error(failure) => NotSaved { message: failure.operator_message() }
+    match e {
+      Moved(refusal) => fail refusal
+      NotSaved(refusal) => fail refusal
+      io.Error(failure) => fail NotSaved { message: failure.unquoted() }
+      error.Error(failure) => fail NotSaved { message: failure.operator_message() }
     }
+  }
+}
+
+fn check_location(out: cli.File, location: Str) {
+  if locate(out) != location {
+    fail Moved { message: "{out.text()}: a link on its path was switched during the run" }
   }
 }
 
