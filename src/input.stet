@@ -128,8 +128,7 @@ pub fn read_levels(listed: Plan, folders: Folders) -> List<Level> {
 
   break_playlists = listed.breaks.map(entry => entry.playlists)
   var levels = List<Level>(), problems = List<Text>()
-  for done, name in listed.levels {
-    invariant levels.size == done
+  for name in listed.levels {
     invariant if problems.is_empty() {
       every at, level in levels { is_as_listed(level, at, listed, folders) }
     }

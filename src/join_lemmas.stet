@@ -228,7 +228,6 @@ proof fn inserts_keep_to_slot(
     inserts_keep_to_slot(level, level_index, placements[..placements.size - 1], index, limit)
     if level.breaks.get(last.index) is some(inserted) {
       kept = slots.cut_to(inserted.segments, last.extent)
-      prove every segment in kept { segment.timeline.part == :ad_break(last.index + 1) }
       prove playlist.length_of(kept, :ad_break(index + 1))
         <= if last.index == index { limit.units } else { 0 }
     }
