@@ -1,7 +1,8 @@
 # Notes
 
 ## Open questions
-None.
+- Do rules 10 and 12 bind only what those fields brought? They're read so. Word for word, they'd
+  forbid mending any fault in a plan that lacks the fields, such as by refusing a piece of gaps.
 
 ## Rules that must always hold
 1. Viewers get every segment of the program, once and in order, with the exact duration and byte

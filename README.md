@@ -95,8 +95,8 @@ even if every window spans the day and the levels share no boundary in it. A ree
 each break, so cutting all 143 from one of half an hour takes about a second and 1.1 GB.
 
 ## What's proved
-These are about runs that get as far as saving. That a valid plan isn't refused is only tested, but
-for the one refusal under Slots.
+These are about runs that get as far as saving. That a valid plan isn't refused is only tested,
+except as Slots says below.
 
 They're also about the plan and the segments as stitch read them. **Understanding the text that goes
 in, and printing the text that comes out, are only tested.** That includes each segment's duration,

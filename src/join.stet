@@ -266,7 +266,7 @@ fn extent_of(levels: [Level], index: Size, request: Request) -> Extent {
     timelines_ascend(level.breaks[index].segments, :ad_break(index + 1))
   }
 
-  // With none, the slot is too short, and the break stays out.
+  // If a level reaches no timeline, the slot is too short, and the break stays out.
   can_stop = fewest > 0 and reels.all(reel => timeline_count(reel) > fewest)
   Extent { max_length, last_timeline: if can_stop { fewest - 1 } else { none } }
 }
