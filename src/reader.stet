@@ -107,8 +107,7 @@ fn Reader.read_line(edit self, line: Str) {
   // A crash can leave a block of zeros, which hides the segments that were there in one line.
   if line.has(0) { fail Problem.zero_byte }
 
-  // If a playlist stops in the middle of a line, one that's appended begins on that line.
-  if line.ends_with("#EXTM3U") { fail Problem.second_playlist }
+  if begins_playlist(line) { fail Problem.second_playlist }
 
   if line.starts_with("#EXT") {
     @read_tag(line)
@@ -116,6 +115,10 @@ fn Reader.read_line(edit self, line: Str) {
     @add_segment(uris.rebase(line, @folder))
   }
 }
+
+// Says whether a line is the tag #EXTM3U, with or without a value, or ends with it. If a playlist
+// stops in the middle of a line, one that's appended begins on that line.
+fn begins_playlist(line: Str) -> Bool { line.starts_with("#EXTM3U:") or line.ends_with("#EXTM3U") }
 
 fn Reader.read_tag(edit self, line: Str) {
   claim identical(@segments, old @segments)
@@ -159,7 +162,6 @@ fn Reader.read_tag(edit self, line: Str) {
     "#EXT-X-PART" | "#EXT-X-PART-INF" | "#EXT-X-PRELOAD-HINT" => {}
     "#EXT-X-SERVER-CONTROL" | "#EXT-X-RENDITION-REPORT" => {}
 
-    "#EXTM3U" => fail Problem.second_playlist
     "#EXT-X-STREAM-INF" | "#EXT-X-I-FRAME-STREAM-INF" | "#EXT-X-MEDIA" => fail Problem.multivariant
     "#EXT-X-DEFINE" | "#EXT-X-SKIP" => fail Problem.unsupported
     else => @pending.tags.push(line)

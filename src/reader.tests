@@ -256,6 +256,11 @@ test "wherever a playlist stops, one that's appended to it is refused" {
   }
 }
 
+test "#EXTM3U with a value begins another playlist, but a longer name doesn't" {
+  expect problem_in(each("#EXTM3U:1", "#EXTM3U:")) == :second_playlist
+  expect read_body("#EXTM3U8:1\n#EXTINF:6,\na.ts").segments[0].tags == ["#EXTM3U8:1"]
+}
+
 test "in the middle of a line, #EXTM3U means nothing" {
   segment = read_body("# an #EXTM3U file\n#EXTINF:6,#EXTM3U 1\na#EXTM3U.ts").segments[0]
   expect (segment.info, segment.uri) == ("6,#EXTM3U 1", "a#EXTM3U.ts")
