@@ -38,7 +38,10 @@ pub fn save(out: cli.File, location: Str, playlists: [Playlist], report_text: St
   // That the check is right, and that the folder is left alone if it fails, is only tested.
   claim if succeeds { check_replaceable(folder: out.path()) returned _ }
 
+  // The new files are first written beside the folder. If a link has been switched already, that
+  // would be in someone else's, and a failure there would hide the switch.
   check_location(out, location)
+
   folder = out.path()
   options = system.TreeOptions {
     max_total_bytes: system.no_limit,
@@ -53,7 +56,8 @@ pub fn save(out: cli.File, location: Str, playlists: [Playlist], report_text: St
 
     tree.add_file(report_name, add => add(report_text))
 
-    // These come last, to leave the least time for the folder to change before it's replaced.
+    // These come last, to leave the least time for the folder to change, or for a link to be
+    // switched, before it's replaced.
     check_replaceable(folder, playlists.map(playlist => playlist.level))
     check_location(out, location)
   }) catch e {
@@ -66,6 +70,7 @@ pub fn save(out: cli.File, location: Str, playlists: [Playlist], report_text: St
   }
 }
 
+// The URIs start from `location`, so they would be wrong in any other folder.
 fn check_location(out: cli.File, location: Str) {
   if locate(out) != location {
     fail Moved { message: "{out.text()}: a link on its path was switched during the run" }
