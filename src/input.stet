@@ -2,6 +2,7 @@
 import io
 import system
 import ./join { Level }
+import ./links
 import ./plan { Plan, Playlists }
 import ./playlist { Part, Playlist }
 import ./reader
@@ -12,7 +13,6 @@ pub data Unusable { problems: List<Text> }
 
 data BadPart { problem: Text }
 data InOutputFolder {}
-data Switched {}
 
 const block_bytes = 4096
 
@@ -189,7 +189,7 @@ fn read_part(playlists: Playlists, part: Part, level: Str, folders: Folders) -> 
   read_playlist(path, part, folders.output) catch e {
     problem = match e {
       io.Error(failure) => "{label}: {io.error(system.any_path(path), failure.reason).unquoted()}"
-      Switched(_) => "{label}: {path}: a link on its path was switched while it was read"
+      links.Switched(switched) => "{label}: {switched.message()}"
       InOutputFolder(_) => "{label}: {path} is in the output folder, which would be replaced"
       reader.Invalid { line: some(line), problem: cause } =>
         "{label}: {path}:{line}: {cause.message}"
@@ -220,20 +220,34 @@ fn read_playlist(path: Str, part: Part, output: Str) -> Playlist {
   }
 
   // A link on the way may be switched at any time, so it's followed once, for both text and URIs.
-  listed_folder = system.any_path(folder_of(path))
-  folder = io.real_path(listed_folder)
+  folder = resolve_folder(path)
   file = file_in(folder, path)
-  if is_other_data(file, '#') { fail reader.Invalid { line: none, problem: :other_data } }
-
-  text = io.read_text(file)
-  if io.is_within(file, system.any_path(output)) { fail InOutputFolder {} }
-
-  // A playlist that's itself a link may have led back through the one that was switched.
-  if io.real_path(listed_folder) != folder and not io.is_within(file, system.any_path(folder)) {
-    fail Switched {}
-  }
-
+  text = read_unless_media(file)
+  check_outside_output(file, output)
+  check_not_switched(path, folder)
   reader.parse(text, part, route_between(output, folder))
+}
+
+// Returns the absolute path of the folder that holds `path`, with no links in it.
+fn resolve_folder(path: Str) -> Text { io.real_path(system.any_path(folder_of(path))) }
+
+fn read_unless_media(file: Path) -> Text {
+  if is_other_data(file, '#') { fail reader.Invalid { line: none, problem: :other_data } }
+  io.read_text(file)
+}
+
+// The output folder is replaced as a whole, so a playlist that's in it would be lost.
+fn check_outside_output(file: Path, output: Str) {
+  if io.is_within(file, system.any_path(output)) { fail InOutputFolder {} }
+}
+
+// `folder` is where the path led before the playlist was read. A switch since then does no harm,
+// unless the playlist is itself a link out of that folder, and so may have led through the switch.
+fn check_not_switched(path: Str, folder: Str) {
+  if resolve_folder(path) == folder { return }
+  if not io.is_within(file_in(folder, path), system.any_path(folder)) {
+    fail links.Switched.playlist(path)
+  }
 }
 
 // Says that this is the file at `path`, with the links to its folder resolved.

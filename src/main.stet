@@ -3,6 +3,7 @@ import cli
 import system
 import ./input
 import ./join { Joined }
+import ./links
 import ./output
 import ./report { Report }
 import ./writer
@@ -113,7 +114,7 @@ fn main() -> u8 {
       input.Unusable { problems } => complain(exit_stopped, problems)
       join.Unplaced { problems } => complain(exit_stopped, problems)
       join.Refusal(refusal) => complain(exit_stopped, [refusal.message()])
-      output.Moved { message } => complain(exit_stopped, [message])
+      links.Switched(switched) => complain(exit_stopped, [switched.message()])
       output.NotSaved { message } => complain(exit_not_saved, [message])
     }
   }

@@ -4,6 +4,7 @@ import error
 import file_trees
 import io
 import system
+import ./links
 import ./report
 import ./writer
 
@@ -12,9 +13,6 @@ const extension = ".m3u8"
 
 pub data Playlist { level: Text, text: Text }
 pub data NotSaved { message: Text }
-
-// The output's path no longer leads to the folder that its URIs start from.
-pub data Moved { message: Text }
 
 // Returns the absolute path that the folder will have, though it may not exist yet.
 pub fn locate(folder: cli.File) -> Text {
@@ -39,7 +37,7 @@ pub fn save(out: cli.File, location: Str, playlists: [Playlist], report_text: St
   claim if succeeds { check_replaceable(folder: out.path()) returned _ }
 
   // The new files are first written beside the folder. If a link has been switched already, that
-  // would be in someone else's, and a failure there would hide the switch.
+  // would be in the wrong place, and a failure there would hide the switch.
   check_location(out, location)
 
   folder = out.path()
@@ -62,7 +60,7 @@ pub fn save(out: cli.File, location: Str, playlists: [Playlist], report_text: St
     check_location(out, location)
   }) catch e {
     match e {
-      Moved(refusal) => fail refusal
+      links.Switched(switched) => fail switched
       NotSaved(refusal) => fail refusal
       io.Error(failure) => fail NotSaved { message: failure.unquoted() }
       error.Error(failure) => fail NotSaved { message: failure.operator_message() }
@@ -72,9 +70,7 @@ pub fn save(out: cli.File, location: Str, playlists: [Playlist], report_text: St
 
 // The URIs start from `location`, so they would be wrong in any other folder.
 fn check_location(out: cli.File, location: Str) {
-  if locate(out) != location {
-    fail Moved { message: "{out.text()}: a link on its path was switched during the run" }
-  }
+  if locate(out) != location { fail links.Switched.output(out.text()) }
 }
 
 fn check_replaceable(folder: Path, levels: [Text]) {

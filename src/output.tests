@@ -18,6 +18,6 @@ test "after a link is switched, a save doesn't touch the folder that it now lead
   io.remove("cur")
   file_details.make_symlink("v2", "cur")
   changes_before = Fs.changes_tried
-  expect save(out, location, [], "") fails Moved { .. }
+  expect save(out, location, [], "") fails links.Switched(:output("cur/show"))
   expect Fs.changes_tried == changes_before
 }
