@@ -8,8 +8,8 @@ import ./seconds { Seconds, Time }
 // timeline and again on leaving it, so it's even at the edge of a timeline and odd inside one.
 pub data Boundary { time: Seconds, stage: Int }
 
-// The number of a boundary in each level.
-pub type Cut = List<Size>
+// Where a break might go: the number of a boundary in each level.
+pub type Place = List<Size>
 
 // The time that a break asks for, and how long before and after it the break may be.
 pub data Window { wanted: Time, early: Time, late: Time }
@@ -42,39 +42,39 @@ pub fn list(segments: [Segment]) -> List<Boundary> {
 
 // The levels' boundaries, made ready for many breaks.
 //
-// A cut's earliest boundary is its leader. Moving the other levels as close after it as they can go
-// leaves a shared cut shared and no worse, so one candidate for each leader is enough. Only the
-// leaders of shared cuts are listed, so a long stretch with none takes no time to cross.
+// A place's earliest boundary is its leader. Moving the other levels as close after it as they can
+// go leaves a shared place shared and no worse, so one candidate for each leader is enough. Only
+// the leaders of shared places are listed, so a long stretch with none takes no time to cross.
 pub type Search {
   pub readonly levels: List<List<Boundary>>,
-  pub readonly piece_ends: List<Cut>,  // The start, and then the end of each piece.
+  pub readonly piece_ends: List<Place>,  // The start, and then the end of each piece.
   pub readonly tolerance: Time,
   pub readonly spacing: Time,
   leaders: List<Boundary>,
 }
   claim @levels.size > 0 and every level in @levels { is_rising(level) }
-  claim every cut in @piece_ends { is_cut(@levels, cut) }
+  claim every place in @piece_ends { is_place(@levels, place) }
   claim is_by_time(@leaders)
   claim are_leaders(@leaders, @levels, @tolerance)
 
 pub fn Search.new(
   take levels: List<List<Boundary>>,
-  take piece_ends: List<Cut>,
+  take piece_ends: List<Place>,
   tolerance: Time,
   spacing: Time,
 ) -> Search {
   proved require levels.size > 0 and every level in levels { is_rising(level) }
-  proved require every cut in piece_ends { is_cut(levels, cut) }
+  proved require every place in piece_ends { is_place(levels, place) }
 
   leaders = merged(levels).filter(boundary => can_lead(levels, boundary, tolerance))
-  prove every cut: Cut {
-    if is_in_step(levels, cut, tolerance) {
-      any leader in leaders { leads(levels, leader, cut) }
+  prove every place: Place {
+    if is_in_step(levels, place, tolerance) {
+      any leader in leaders { leads(levels, leader, place) }
     }
   } by {
-    if is_in_step(levels, cut, tolerance) {
-      i = earliest_of(levels, cut, levels.size)
-      prove leads(levels, levels[i][cut[i]], cut)
+    if is_in_step(levels, place, tolerance) {
+      i = earliest_of(levels, place, levels.size)
+      prove leads(levels, levels[i][place[i]], place)
     }
   }
 
@@ -98,8 +98,8 @@ fn merged(levels: [List<Boundary>]) -> List<Boundary> {
 // Says whether every level reaches the leader's stage no more than the tolerance after it.
 fn can_lead(levels: [List<Boundary>], leader: Boundary, tolerance: Time) -> Bool {
   claim if every level in levels { is_rising(level) } {
-    every cut: Cut {
-      if is_in_step(levels, cut, tolerance) and leads(levels, leader, cut) { result }
+    every place: Place {
+      if is_in_step(levels, place, tolerance) and leads(levels, leader, place) { result }
     }
   }
 
@@ -122,46 +122,50 @@ fn first_from(level: [Boundary], earliest: Boundary) -> Int {
   level.partition_point(each => each.time < earliest.time or each.stage < earliest.stage)
 }
 
-// A cut's cost and then the cut, so that the least is the best.
-type Ranked = (Seconds, Cut)
+// A place's cost and then the place, so that the least is the best.
+type Ranked = (Seconds, Place)
 
-// Returns the best cut for a break, or none if it has no place. `previous` and `next` are the cuts
-// of the nearest breaks that are already placed, before it and after it in the order.
-pub fn Search.find_cut(self, position: Position, previous: Cut?, next: Cut?) -> Cut? {
-  proved require is_cut_or_none(@levels, previous) and is_cut_or_none(@levels, next)
+// Returns the best place for a break, if it has any. `previous` and `next` are the places of the
+// nearest breaks that are already placed, before it and after it in the order.
+pub fn Search.find_place(self, position: Position, previous: Place?, next: Place?) -> Place? {
+  proved require is_place_or_none(@levels, previous) and is_place_or_none(@levels, next)
   proved require @are_spaced(previous, next)
-  claim if result is some(cut) { @is_allowed(cut, position, previous, next) }
+  claim if result is some(place) { @is_allowed(place, position, previous, next) }
 
   // The search misses no place.
-  claim every cut: Cut {
-    if @is_allowed(cut, position, previous, next) { result is not none }
+  claim every place: Place {
+    if @is_allowed(place, position, previous, next) { result is not none }
   }
 
   match position {
     :at(window) => @best_in(window, previous, next)
     :after(count) => {
-      cut = @piece_ends[count]
-      if @is_shared(cut) and @has_room(previous, cut) and @has_room(cut, next) { cut } else { none }
+      place = @piece_ends[count]
+      if @is_shared(place) and @has_room(previous, place) and @has_room(place, next) {
+        place
+      } else {
+        none
+      }
     }
   }
 }
 
-fn Search.best_in(self, window: Window, previous: Cut?, next: Cut?) -> Cut? {
-  proved require is_cut_or_none(@levels, previous) and is_cut_or_none(@levels, next)
+fn Search.best_in(self, window: Window, previous: Place?, next: Place?) -> Place? {
+  proved require is_place_or_none(@levels, previous) and is_place_or_none(@levels, next)
   proved require @are_spaced(previous, next)
-  claim if result is some(cut) { @is_allowed(cut, :at(window), previous, next) }
-  claim every cut: Cut {
-    if @is_allowed(cut, :at(window), previous, next) { result is not none }
+  claim if result is some(place) { @is_allowed(place, :at(window), previous, next) }
+  claim every place: Place {
+    if @is_allowed(place, :at(window), previous, next) { result is not none }
   }
 
   var low = window.wanted - window.early, high = window.wanted + window.late
-  if previous is some(cut) { low = max(low, @earliest_time(cut) + @spacing) }
-  if next is some(cut) { high = min(high, @earliest_time(cut) - @spacing) }
+  if previous is some(place) { low = max(low, @earliest_time(place) + @spacing) }
+  if next is some(place) { high = min(high, @earliest_time(place) - @spacing) }
   first = @leaders.partition_point(leader => leader.time < low)
   middle = @leaders.partition_point(leader => leader.time < window.wanted)
   end = @leaders.partition_point(leader => leader.time <= high)
 
-  // A break may share a neighbor's cut, whatever the spacing.
+  // A break may share a neighbor's place, whatever the spacing.
   var best = @better(none, previous, window, next)
   best = @better(best, next, window, next)
 
@@ -173,9 +177,9 @@ fn Search.best_in(self, window: Window, previous: Cut?, next: Cut?) -> Cut? {
     }
 
     if is_out_of_reach(@leaders[at], window, best) { break }
-    cut = @cut_from(@leaders[at], previous)
-    proof one_candidate_is_enough(self, @leaders[at], cut, window, previous, next)
-    best = @better(best, cut, window, next)
+    place = @place_from(@leaders[at], previous)
+    proof one_candidate_is_enough(self, @leaders[at], place, window, previous, next)
+    best = @better(best, place, window, next)
   }
 
   for at in reverse first..min(middle, end) {
@@ -185,46 +189,55 @@ fn Search.best_in(self, window: Window, previous: Cut?, next: Cut?) -> Cut? {
     }
 
     if is_out_of_reach(@leaders[at], window, best) { break }
-    cut = @cut_from(@leaders[at], previous)
-    proof one_candidate_is_enough(self, @leaders[at], cut, window, previous, next)
-    best = @better(best, cut, window, next)
+    place = @place_from(@leaders[at], previous)
+    proof one_candidate_is_enough(self, @leaders[at], place, window, previous, next)
+    best = @better(best, place, window, next)
   }
 
   best?.1
 }
 
-// A cut costs at least its leader's distance from the wanted time.
+// A place costs at least its leader's distance from the wanted time.
 fn is_out_of_reach(leader: Boundary, window: Window, best: Ranked?) -> Bool {
   best is some((least, _)) and (leader.time - window.wanted).abs() > least
 }
 
 // Returns the candidate if the break can go there and it beats `best`. The caller has already made
 // sure that it may follow the break before.
-fn Search.better(self, take best: Ranked?, candidate: Cut?, window: Window, next: Cut?) -> Ranked? {
-  proved require is_cut_or_none(@levels, candidate) and is_cut_or_none(@levels, next)
-  claim if candidate is some(cut) and @is_allowed(cut, :at(window), none, next) {
-    result?.1 == cut or (best is not none and result == best)
+fn Search.better(
+  self,
+  take best: Ranked?,
+  candidate: Place?,
+  window: Window,
+  next: Place?,
+) -> Ranked? {
+  proved require is_place_or_none(@levels, candidate) and is_place_or_none(@levels, next)
+  claim if candidate is some(place) and @is_allowed(place, :at(window), none, next) {
+    result?.1 == place or (best is not none and result == best)
   } else {
     result == best
   }
 
-  cut = candidate else return best
-  if not (@is_shared(cut) and @is_inside(cut, window) and @has_room(cut, next)) { return best }
-  rank = (cost(@times_at(cut), window.wanted), cut)
+  place = candidate else return best
+  if not (@is_shared(place) and @is_inside(place, window) and @has_room(place, next)) {
+    return best
+  }
+
+  rank = (cost(@times_at(place), window.wanted), place)
   if best is some(least) and least <= rank { best } else { rank }
 }
 
 // Takes each level's first boundary that's far enough after `previous`, and isn't before
 // `earliest`.
-fn Search.cut_from(self, earliest: Boundary, previous: Cut?) -> Cut? {
-  proved require is_cut_or_none(@levels, previous)
+fn Search.place_from(self, earliest: Boundary, previous: Place?) -> Place? {
+  proved require is_place_or_none(@levels, previous)
   claim @is_first_from(result, earliest, previous)
 
-  var cut = Cut()
+  var place = Place()
   for at, level in @levels {
     invariant if previous is some(taken) {
       every i in 0..at {
-        taken[i] < cut[i] and @levels[i][taken[i]].time + @spacing <= @levels[i][cut[i]].time
+        taken[i] < place[i] and @levels[i][taken[i]].time + @spacing <= @levels[i][place[i]].time
       }
     }
 
@@ -236,55 +249,55 @@ fn Search.cut_from(self, earliest: Boundary, previous: Cut?) -> Cut? {
     }
 
     if number >= level.size { return none }
-    cut.push(number)
+    place.push(number)
   }
 
-  cut
+  place
 }
 
-fn Search.is_shared(self, cut: Cut) -> Bool {
-  chosen = chosen_by(@levels, cut)
+fn Search.is_shared(self, place: Place) -> Bool {
+  chosen = chosen_by(@levels, place)
   chosen.all(
     one => chosen.all(other => one.stage == other.stage and one.time - other.time <= @tolerance)
   )
 }
 
-fn Search.is_inside(self, cut: Cut, window: Window) -> Bool {
-  @times_at(cut).all(time => window.wanted - window.early <= time <= window.wanted + window.late)
+fn Search.is_inside(self, place: Place, window: Window) -> Bool {
+  @times_at(place).all(time => window.wanted - window.early <= time <= window.wanted + window.late)
 }
 
-// Says whether two breaks can be at these cuts, in this order. One has to follow the other directly
-// in all levels or in none, or they would have different numbers of discontinuities.
-fn Search.has_room(self, first: Cut?, second: Cut?) -> Bool {
+// Says whether two breaks can be at these places, in this order. One has to follow the other
+// directly in all levels or in none, or they would have different numbers of discontinuities.
+fn Search.has_room(self, first: Place?, second: Place?) -> Bool {
   (some(earlier), some(later)) = (first, second) else return true
   earlier == later or every at, level in @levels {
     earlier[at] < later[at] and level[later[at]].time - level[earlier[at]].time >= @spacing
   }
 }
 
-// A cut is better if it's nearer to the wanted time, and if its levels are nearer to each other.
+// A place is better if it's nearer to the wanted time, and if its levels are nearer to each other.
 fn cost(times: [Seconds], wanted: Time) -> Seconds {
   distance = times.map(time => (time - wanted).abs()).max() else panic("there's a level")
   distance + seconds.spread(times)
 }
 
-fn chosen_by(levels: [List<Boundary>], cut: Cut) -> List<Boundary> {
-  List.filled_by(levels.size, at => levels[at][cut[at]])
+fn chosen_by(levels: [List<Boundary>], place: Place) -> List<Boundary> {
+  List.filled_by(levels.size, at => levels[at][place[at]])
 }
 
-pub fn Search.times_at(self, cut: Cut) -> List<Seconds> {
+pub fn Search.times_at(self, place: Place) -> List<Seconds> {
   claim result.size == @levels.size
-    and every i in 0..@levels.size { result[i] == @levels[i][cut[i]].time }
+    and every i in 0..@levels.size { result[i] == @levels[i][place[i]].time }
 
-  chosen_by(@levels, cut).map(boundary => boundary.time)
+  chosen_by(@levels, place).map(boundary => boundary.time)
 }
 
-fn Search.earliest_time(self, cut: Cut) -> Seconds {
-  proved require is_cut(@levels, cut)
-  claim every i in 0..@levels.size { result <= @levels[i][cut[i]].time }
-  claim any i in 0..@levels.size { result == @levels[i][cut[i]].time }
+fn Search.earliest_time(self, place: Place) -> Seconds {
+  proved require is_place(@levels, place)
+  claim every i in 0..@levels.size { result <= @levels[i][place[i]].time }
+  claim any i in 0..@levels.size { result == @levels[i][place[i]].time }
 
-  @times_at(cut).min() else panic("there's a level")
+  @times_at(place).min() else panic("there's a level")
 }
 
 // Returns the time that gives a break its place in the order.

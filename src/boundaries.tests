@@ -5,15 +5,16 @@ fn level(words: Str) -> List<Boundary> {
   list(reader.parse(playlist_text(words), :piece(1), "").segments)
 }
 
-fn cut(levels: [Str], wanted: Time, tolerance: Time, previous: Cut? = none) -> Cut {
+fn place(levels: [Str], wanted: Time, tolerance: Time, previous: Place? = none) -> Place {
   window = Window { wanted, early: tolerance, late: tolerance }
-  Search(levels.map(words => level(words)), [], tolerance, 0).find_cut(:at(window), previous, none)
+  Search(levels.map(words => level(words)), [], tolerance, 0)
+      .find_place(:at(window), previous, none)
     else []
 }
 
-fn cut_in(levels: [Str], wanted: Time, early: Time, late: Time) -> Cut {
+fn place_in(levels: [Str], wanted: Time, early: Time, late: Time) -> Place {
   search = Search(levels.map(words => level(words)), [], 0.1, 0)
-  search.find_cut(:at(Window { wanted, early, late }), none, none) else []
+  search.find_place(:at(Window { wanted, early, late }), none, none) else []
 }
 
 test "a boundary has the time and the stage that its level has reached" {
@@ -22,66 +23,66 @@ test "a boundary has the time and the stage that its level has reached" {
 }
 
 test "levels with different segments share some boundaries" {
-  expect cut(["4 4 4 4", "6 6 4"], 12, 0) == [3, 2]
-  expect cut(["4 4 4 4", "6 6 4"], each(4, 6, 8), 0.1) == []
+  expect place(["4 4 4 4", "6 6 4"], 12, 0) == [3, 2]
+  expect place(["4 4 4 4", "6 6 4"], each(4, 6, 8), 0.1) == []
 }
 
 test "the start and the end are boundaries" {
-  expect cut(["6 6", "12"], 0, 0) == [0, 0]
-  expect cut(["6 6", "12"], 12, 0) == [2, 1]
-  expect cut(["6 6", "12"], 1_000_000_000, 0.1) == []
+  expect place(["6 6", "12"], 0, 0) == [0, 0]
+  expect place(["6 6", "12"], 12, 0) == [2, 1]
+  expect place(["6 6", "12"], 1_000_000_000, 0.1) == []
 }
 
 test "the tolerance is inclusive, and holds from the wanted time and between levels" {
-  expect cut(["6 6", "6.1 5.9"], 6, 0.1) == [1, 1]
-  expect cut(["6 6", "6.100000001 6"], 6, 0.1) == []
-  expect cut(["5.94 6", "6.06 6"], 6, 0.1) == []
-  expect cut(["6.11 6", "6.11 6"], 6, 0.1) == []
+  expect place(["6 6", "6.1 5.9"], 6, 0.1) == [1, 1]
+  expect place(["6 6", "6.100000001 6"], 6, 0.1) == []
+  expect place(["5.94 6", "6.06 6"], 6, 0.1) == []
+  expect place(["6.11 6", "6.11 6"], 6, 0.1) == []
 }
 
 test "a wide tolerance still pairs boundaries that match, and a tie goes to the earlier" {
-  expect cut(["10.001 2 9", "9.999 2 9"], 11, 3) == [1, 1]
+  expect place(["10.001 2 9", "9.999 2 9"], 11, 3) == [1, 1]
 }
 
 test "a break isn't between pieces at one level and inside a piece at another" {
-  expect cut(["6 | 6", "6 0.2 | 6"], 6, 0.1) == []
-  expect cut(["6 | 6", "6 0.05 | 6"], 6, 0.1) == [1, 2]
+  expect place(["6 | 6", "6 0.2 | 6"], 6, 0.1) == []
+  expect place(["6 | 6", "6 0.05 | 6"], 6, 0.1) == [1, 2]
 }
 
 test "a second break follows the first directly in every level or in none" {
-  expect cut(["6 6", "6 0.05 6"], 6.05, 0.1, [1, 1]) == [1, 1]
-  expect cut(["6 6", "6 0.05 6"], 6.05, 0.1, [1, 2]) == [1, 2]
+  expect place(["6 6", "6 0.05 6"], 6.05, 0.1, [1, 1]) == [1, 1]
+  expect place(["6 6", "6 0.05 6"], 6.05, 0.1, [1, 2]) == [1, 2]
 }
 
 test "a window includes its ends, and has to hold every level's boundary" {
   levels: List<Str> = ["6 6", "6.05 6"]
-  expect cut_in(levels, 5, 0, 1.05) == [1, 1]
-  expect cut_in(levels, 5, 0, 1.049999999) == []
-  expect cut_in(levels, 7, 1, 0) == [1, 1]
-  expect cut_in(levels, 7, 0.999999999, 0) == []
+  expect place_in(levels, 5, 0, 1.05) == [1, 1]
+  expect place_in(levels, 5, 0, 1.049999999) == []
+  expect place_in(levels, 7, 1, 0) == [1, 1]
+  expect place_in(levels, 7, 0.999999999, 0) == []
 }
 
 test "a wide window leads to the next shared boundary, and doesn't let the levels part" {
-  expect cut_in(["4 4 4 4", "6 6 4"], 1, 0, 1_000_000_000) == [3, 2]
-  expect cut_in(["4 4 4 4", "6 6 4"], 11, 1_000_000_000, 0) == [0, 0]
-  expect cut_in(["6 6", "6.2 6"], 1, 0, 1_000_000_000) == []
+  expect place_in(["4 4 4 4", "6 6 4"], 1, 0, 1_000_000_000) == [3, 2]
+  expect place_in(["4 4 4 4", "6 6 4"], 11, 1_000_000_000, 0) == [0, 0]
+  expect place_in(["6 6", "6.2 6"], 1, 0, 1_000_000_000) == []
 }
 
 test "the spacing includes its end, and has to hold in every level" {
   levels = [level("6 6 6"), level("6.05 5.95 6")]
   position = Position.at(Window { wanted: 12, early: 0, late: 6 })
-  expect Search(levels, [], 0.1, 5.95).find_cut(position, [1, 1], none) == [2, 2]
-  expect Search(levels, [], 0.1, 5.950000001).find_cut(position, [1, 1], none) == [3, 3]
-  expect Search(levels, [], 0.1, 1_000_000_000).find_cut(position, [1, 1], none) is none
+  expect Search(levels, [], 0.1, 5.95).find_place(position, [1, 1], none) == [2, 2]
+  expect Search(levels, [], 0.1, 5.950000001).find_place(position, [1, 1], none) == [3, 3]
+  expect Search(levels, [], 0.1, 1_000_000_000).find_place(position, [1, 1], none) is none
 }
 
 test "a break keeps the order and the spacing with one that's placed after it" {
   levels = [level("6 6 6 6"), level("6 6.05 5.95 6")]
   position = Position.at(Window { wanted: 13, early: 7, late: 0 })
-  expect Search(levels, [], 0.1, 5.95).find_cut(position, none, [3, 3]) == [2, 2]
-  expect Search(levels, [], 0.1, 5.950000001).find_cut(position, none, [3, 3]) == [1, 1]
-  expect Search(levels, [], 0.1, 100).find_cut(position, none, [1, 1]) == [1, 1]
-  expect Search(levels, [], 0.1, 0).find_cut(position, none, [0, 0]) is none
+  expect Search(levels, [], 0.1, 5.95).find_place(position, none, [3, 3]) == [2, 2]
+  expect Search(levels, [], 0.1, 5.950000001).find_place(position, none, [3, 3]) == [1, 1]
+  expect Search(levels, [], 0.1, 100).find_place(position, none, [1, 1]) == [1, 1]
+  expect Search(levels, [], 0.1, 0).find_place(position, none, [0, 0]) is none
 }
 
 type Tenths = Int where 0 <= it <= 6
@@ -94,13 +95,13 @@ fn generated(steps: Steps) -> List<Boundary> {
   level(steps.map(((length, is_last)) => "0.{length} {if is_last { "|" } else { "" }}").join(" "))
 }
 
-fn keeps_apart(levels: [List<Boundary>], first: Cut, second: Cut, spacing: Time) -> Bool {
+fn keeps_apart(levels: [List<Boundary>], first: Place, second: Place, spacing: Time) -> Bool {
   gaps = List.filled_by(3, at => levels[at][second[at]].time - levels[at][first[at]].time)
   is_after = second[0] > first[0] and second[1] > first[1] and second[2] > first[2]
   first == second or (is_after and gaps.all(gap => gap >= spacing))
 }
 
-test "the search finds the earliest of the best of all cuts" (
+test "the search finds the earliest of the best of all places" (
   steps: [Steps; 3],
   wanted_tenths: Wanted,
   early_tenths: Wanted,
@@ -113,9 +114,9 @@ test "the search finds the earliest of the best of all cuts" (
   levels = steps.map(one => generated(one))
   (wanted, early, late) = (tenths(wanted_tenths), tenths(early_tenths), tenths(late_tenths))
   (tolerance, spacing) = (tenths(tolerance_tenths), tenths(spacing_tenths))
-  taken: Cut? =
+  taken: Place? =
     previous.map(numbers => List.filled_by(3, at => Size(numbers[at] % levels[at].size)))
-  var following: Cut? = next.map(
+  var following: Place? = next.map(
     numbers => List.filled_by(3, at => Size(levels[at].size - 1 - numbers[at] % levels[at].size))
   )
 
@@ -125,7 +126,7 @@ test "the search finds the earliest of the best of all cuts" (
     following = none
   }
 
-  var allowed = Map<Cut, Seconds>()
+  var allowed = Map<Place, Seconds>()
   for i, a in levels[0] {
     for j, b in levels[1] {
       for k, c in levels[2] {
@@ -143,6 +144,6 @@ test "the search finds the earliest of the best of all cuts" (
   }
 
   found = Search(levels, [], tolerance, spacing)
-    .find_cut(:at(Window { wanted, early, late }), taken, following)
+    .find_place(:at(Window { wanted, early, late }), taken, following)
   expect found == allowed.map((numbers, price) => (price, numbers)).min()?.1
 }

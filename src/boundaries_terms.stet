@@ -1,4 +1,4 @@
-// What makes a cut a place for a break. Only claims use these terms.
+// What makes a place right for a break. Only claims use these terms.
 part of boundaries
 
 // The time of boundary number n, in nanoseconds.
@@ -21,31 +21,31 @@ pub spec fn are_boundaries_of(level: [Boundary], segments: [Segment]) -> Bool {
   }
 }
 
-pub spec fn is_cut(levels: [List<Boundary>], cut: [Size]) -> Bool {
-  cut.size == levels.size and every i in 0..levels.size { cut[i] < levels[i].size }
+pub spec fn is_place(levels: [List<Boundary>], place: [Size]) -> Bool {
+  place.size == levels.size and every i in 0..levels.size { place[i] < levels[i].size }
 }
 
-pub spec fn is_cut_or_none(levels: [List<Boundary>], cut: Cut?) -> Bool {
-  cut is not some(numbers) or is_cut(levels, numbers)
+pub spec fn is_place_or_none(levels: [List<Boundary>], place: Place?) -> Bool {
+  place is not some(numbers) or is_place(levels, numbers)
 }
 
 // Says that every level breaks at the same stage, and within the tolerance of every other level.
-pub spec fn is_in_step(levels: [List<Boundary>], cut: [Size], tolerance: Time) -> Bool {
-  is_cut(levels, cut) and every i in 0..levels.size {
+pub spec fn is_in_step(levels: [List<Boundary>], place: [Size], tolerance: Time) -> Bool {
+  is_place(levels, place) and every i in 0..levels.size {
     every j in 0..levels.size {
-      (one, other) = (levels[i][cut[i]], levels[j][cut[j]])
+      (one, other) = (levels[i][place[i]], levels[j][place[j]])
       one.time - other.time <= tolerance and one.stage == other.stage
     }
   }
 }
 
-// Says that the levels are in step at the cut, and that each is where the break asks to be.
-pub spec fn Search.fits(self, cut: [Size], position: Position) -> Bool {
-  is_in_step(@levels, cut, @tolerance) and match position {
+// Says that the levels are in step at the place, and that each is where the break asks to be.
+pub spec fn Search.fits(self, place: [Size], position: Position) -> Bool {
+  is_in_step(@levels, place, @tolerance) and match position {
     :at(window) => every i in 0..@levels.size {
-      -window.early <= @levels[i][cut[i]].time - window.wanted <= window.late
+      -window.early <= @levels[i][place[i]].time - window.wanted <= window.late
     }
-    :after(count) => count < @piece_ends.size and cut == @piece_ends[count]
+    :after(count) => count < @piece_ends.size and place == @piece_ends[count]
   }
 }
 
@@ -53,24 +53,26 @@ pub spec fn Search.fits(self, cut: [Size], position: Position) -> Bool {
 pub spec fn Search.is_time_of(self, position: Position, time: Seconds) -> Bool {
   match position {
     :at(window) => time == window.wanted
-    :after(count) => @piece_ends.get(count) is some(cut)
-      and (every i in 0..@levels.size { time <= @levels[i][cut[i]].time })
-      and any i in 0..@levels.size { time == @levels[i][cut[i]].time }
+    :after(count) => @piece_ends.get(count) is some(place)
+      and (every i in 0..@levels.size { time <= @levels[i][place[i]].time })
+      and any i in 0..@levels.size { time == @levels[i][place[i]].time }
   }
 }
 
-// Says that a cut is the same as an earlier one, or else comes after it in every level.
-pub spec fn may_follow(cut: [Size], previous: Cut?) -> Bool {
+// Says that a place is the same as an earlier one, or else comes after it in every level.
+pub spec fn may_follow(place: [Size], previous: Place?) -> Bool {
   earlier = previous else return true
-  cut == earlier or (cut.size == earlier.size and every i in 0..cut.size { cut[i] > earlier[i] })
+  place == earlier
+    or (place.size == earlier.size and every i in 0..place.size { place[i] > earlier[i] })
 }
 
-// Says that two cuts are the same, or else in order and at least the spacing apart in every level.
-pub spec fn Search.are_spaced(self, first: Cut?, second: Cut?) -> Bool {
+// Says that two places are the same, or else in order and at least the spacing apart in every
+// level.
+pub spec fn Search.are_spaced(self, first: Place?, second: Place?) -> Bool {
   earlier = first else return true
   later = second else return true
   earlier == later
-    or (is_cut(@levels, earlier) and is_cut(@levels, later) and every i in 0..@levels.size {
+    or (is_place(@levels, earlier) and is_place(@levels, later) and every i in 0..@levels.size {
       earlier[i] < later[i] and @levels[i][earlier[i]].time + @spacing <= @levels[i][later[i]].time
     })
 }
@@ -86,26 +88,27 @@ pub spec fn is_rising(level: [Boundary]) -> Bool {
 
 pub spec fn Search.is_allowed(
   self,
-  cut: Cut,
+  place: Place,
   position: Position,
-  previous: Cut?,
-  next: Cut?,
+  previous: Place?,
+  next: Place?,
 ) -> Bool {
-  @fits(cut, position) and @are_spaced(previous, cut) and @are_spaced(cut, next)
+  @fits(place, position) and @are_spaced(previous, place) and @are_spaced(place, next)
 }
 
-// Says that no level's boundary in the cut is before this one.
-spec fn starts_from(levels: [List<Boundary>], cut: [Size], earliest: Boundary) -> Bool {
-  is_cut(levels, cut) and every i in 0..levels.size {
-    levels[i][cut[i]].time >= earliest.time and levels[i][cut[i]].stage >= earliest.stage
+// Says that no level's boundary in the place is before this one.
+spec fn starts_from(levels: [List<Boundary>], place: [Size], earliest: Boundary) -> Bool {
+  is_place(levels, place) and every i in 0..levels.size {
+    levels[i][place[i]].time >= earliest.time and levels[i][place[i]].stage >= earliest.stage
   }
 }
 
-// Says that `found` is the first cut, in every level, that may follow `previous` without sharing it
-// and isn't before `earliest`, or that there's no such cut.
-spec fn Search.is_first_from(self, found: Cut?, earliest: Boundary, previous: Cut?) -> Bool {
-  (found is not some(cut) or (starts_from(@levels, cut, earliest) and @are_spaced(previous, cut)))
-    and every other: Cut {
+// Says that `found` is the first place, in every level, that may follow `previous` without sharing
+// it and isn't before `earliest`, or that there's no such place.
+spec fn Search.is_first_from(self, found: Place?, earliest: Boundary, previous: Place?) -> Bool {
+  (found is not some(place)
+      or (starts_from(@levels, place, earliest) and @are_spaced(previous, place)))
+    and every other: Place {
       if starts_from(@levels, other, earliest)
           and @are_spaced(previous, other)
           and other != previous {
@@ -114,9 +117,9 @@ spec fn Search.is_first_from(self, found: Cut?, earliest: Boundary, previous: Cu
     }
 }
 
-// Says that this is the cut's earliest boundary.
-spec fn leads(levels: [List<Boundary>], leader: Boundary, cut: [Size]) -> Bool {
-  starts_from(levels, cut, leader) and any i in 0..levels.size { levels[i][cut[i]] == leader }
+// Says that this is the place's earliest boundary.
+spec fn leads(levels: [List<Boundary>], leader: Boundary, place: [Size]) -> Bool {
+  starts_from(levels, place, leader) and any i in 0..levels.size { levels[i][place[i]] == leader }
 }
 
 spec fn is_by_time(all: [Boundary]) -> Bool {
@@ -125,32 +128,38 @@ spec fn is_by_time(all: [Boundary]) -> Bool {
   }
 }
 
-// Says that every shared cut's leader is among these.
+// Says that every shared place's leader is among these.
 spec fn are_leaders(leaders: [Boundary], levels: [List<Boundary>], tolerance: Time) -> Bool {
-  every cut: Cut {
-    if is_in_step(levels, cut, tolerance) {
-      any leader in leaders { leads(levels, leader, cut) }
+  every place: Place {
+    if is_in_step(levels, place, tolerance) {
+      any leader in leaders { leads(levels, leader, place) }
     }
   }
 }
 
-// Says that this boundary leads no cut that the break may take.
+// Says that this boundary leads no place that the break may take.
 spec fn Search.is_dead_end(
   self,
   leader: Boundary,
   window: Window,
-  previous: Cut?,
-  next: Cut?,
+  previous: Place?,
+  next: Place?,
 ) -> Bool {
-  every cut: Cut {
-    not (leads(@levels, leader, cut) and @is_allowed(cut, :at(window), previous, next))
+  every place: Place {
+    not (leads(@levels, leader, place) and @is_allowed(place, :at(window), previous, next))
   }
 }
 
-// Says that the break may take the cut that's been found, or else that it may take neither
+// Says that the break may take the place that's been found, or else that it may take neither
 // neighbor's.
-spec fn Search.is_progress(self, found: Cut?, window: Window, previous: Cut?, next: Cut?) -> Bool {
-  if found is some(cut) { return @is_allowed(cut, :at(window), previous, next) }
+spec fn Search.is_progress(
+  self,
+  found: Place?,
+  window: Window,
+  previous: Place?,
+  next: Place?,
+) -> Bool {
+  if found is some(place) { return @is_allowed(place, :at(window), previous, next) }
   (previous is not some(earlier) or not @fits(earlier, :at(window)))
     and (next is not some(later) or not @fits(later, :at(window)))
 }
@@ -158,25 +167,27 @@ spec fn Search.is_progress(self, found: Cut?, window: Window, previous: Cut?, ne
 proof fn one_candidate_is_enough(
   search: Search,
   leader: Boundary,
-  candidate: Cut?,
+  candidate: Place?,
   window: Window,
-  previous: Cut?,
-  next: Cut?,
+  previous: Place?,
+  next: Place?,
 ) {
   require search.is_first_from(candidate, leader, previous)
   claim if search.is_progress(none, window, previous, next) {
     search.is_dead_end(leader, window, previous, next)
-      or (candidate is some(cut) and search.is_allowed(cut, :at(window), previous, next))
+      or (candidate is some(place) and search.is_allowed(place, :at(window), previous, next))
   }
 }
 
-// Of the first `count` levels, the one whose boundary in the cut is earliest.
-spec fn earliest_of(levels: [List<Boundary>], cut: [Size], count: Int) -> Int {
-  require is_cut(levels, cut), 1 <= count <= levels.size
+// Of the first `count` levels, the one whose boundary in the place is earliest.
+spec fn earliest_of(levels: [List<Boundary>], place: [Size], count: Int) -> Int {
+  require is_place(levels, place), 1 <= count <= levels.size
   claim 0 <= result < count
-  claim every i in 0..count { levels[result][cut[result]].time <= levels[i][cut[i]].time }
+  claim every i in 0..count {
+    levels[result][place[result]].time <= levels[i][place[i]].time
+  }
 
   if count == 1 { return 0 }
-  (best, last) = (earliest_of(levels, cut, count - 1), count - 1)
-  if levels[last][cut[last]].time < levels[best][cut[best]].time { last } else { best }
+  (best, last) = (earliest_of(levels, place, count - 1), count - 1)
+  if levels[last][place[last]].time < levels[best][place[best]].time { last } else { best }
 }

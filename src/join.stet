@@ -1,7 +1,7 @@
 // Joins the pieces and breaks of every level, or refuses to if the result wouldn't play correctly.
 part join_terms, join_lemmas
 
-import ./boundaries { Boundary, Cut, Position, Search, stage_at, time_at }
+import ./boundaries { Boundary, Place, Position, Search, stage_at, time_at }
 import ./date_ranges
 import ./playlist { Header, Part, Playlist, Segment, Timeline, timeline_count, timelines_in }
 import ./seconds { Seconds, Time, max_seconds }
@@ -21,9 +21,9 @@ pub data Placement {
   request: Request,
   extent: Extent,           // How much of it plays, if it's inserted.
   wanted: Seconds,          // The time that gives it its place in the order.
-  cut: Cut?,                // It's inserted only if it has one.
+  place: Place?,            // It's inserted only if it has one.
   times: List<Seconds>,     // Each level's chosen boundary, or else its nearest.
-  is_crowded_out: Bool,     // It has no cut, but would have had one as the plan's only break.
+  is_crowded_out: Bool,     // It has no place, but would have had one as the plan's only break.
   is_slot_too_short: Bool,  // In some level, not even its first segment fits.
 }
 
@@ -70,7 +70,7 @@ pub fn join(levels: [Level], requests: [Request], tolerance: Time, spacing: Time
       and every i in 0..levels.size { keeps_program(levels[i], result.levels[i]) }
   }
 
-  // Each level is its own pieces and the breaks that have a cut, each cut to its extent. One list
+  // Each level is its own pieces, with what plays of each inserted break's reel. One list
   // of placements serves every level, so a break is in all of them or in none.
   claim if succeeds {
     every i in 0..levels.size {
@@ -105,7 +105,7 @@ pub fn join(levels: [Level], requests: [Request], tolerance: Time, spacing: Time
   claim if succeeds {
     every placement in result.placements {
       placement.is_slot_too_short == is_too_short(levels, placement.index, placement.request)
-        and (placement.cut is none or not placement.is_slot_too_short)
+        and (placement.place is none or not placement.is_slot_too_short)
     }
   }
 
@@ -127,11 +127,11 @@ pub fn join(levels: [Level], requests: [Request], tolerance: Time, spacing: Time
   // at its piece's end.
   claim if succeeds {
     every placement in result.placements {
-      if placement.cut is some(cut) {
-        can_break(levels, cut, placement.request.position, tolerance)
+      if placement.place is some(place) {
+        can_break(levels, place, placement.request.position, tolerance)
           and placement.times.size == levels.size
           and every i in 0..levels.size {
-            placement.times[i].units == boundaries.time_at(program_of(levels[i]), cut[i])
+            placement.times[i].units == boundaries.time_at(program_of(levels[i]), place[i])
           }
       }
     }
@@ -139,29 +139,29 @@ pub fn join(levels: [Level], requests: [Request], tolerance: Time, spacing: Time
 
   claim if succeeds {
     every placement in result.placements {
-      not placement.request.is_required or placement.cut is not none
+      not placement.request.is_required or placement.place is not none
     }
   }
 
   // Otherwise it's left out only if no such place remains at its turn.
   claim if succeeds {
     every at, placement in result.placements {
-      every cut: Cut {
+      every place: Place {
         if not placement.is_slot_too_short
-            and can_break(levels, cut, placement.request.position, tolerance)
-            and is_free(levels, cut, result.placements, at, spacing) {
-          placement.cut is not none
+            and can_break(levels, place, placement.request.position, tolerance)
+            and is_free(levels, place, result.placements, at, spacing) {
+          placement.place is not none
         }
       }
     }
   }
 
-  // It counts as crowded out exactly if it has no cut, though it fits and there's such a place.
+  // It counts as crowded out exactly if it has no place, though it fits and there's such a place.
   claim if succeeds {
     every placement in result.placements {
       placement.is_crowded_out
-        == (placement.cut is none and not placement.is_slot_too_short and any cut: Cut {
-          can_break(levels, cut, placement.request.position, tolerance)
+        == (placement.place is none and not placement.is_slot_too_short and any place: Place {
+          can_break(levels, place, placement.request.position, tolerance)
         })
     }
   }
@@ -169,7 +169,9 @@ pub fn join(levels: [Level], requests: [Request], tolerance: Time, spacing: Time
   claim if succeeds { is_in_order(result.placements) }
   claim if succeeds {
     every b, second in result.placements {
-      every first in result.placements[..b] { are_spaced(levels, first.cut, second.cut, spacing) }
+      every first in result.placements[..b] {
+        are_spaced(levels, first.place, second.place, spacing)
+      }
     }
   }
 
@@ -208,8 +210,8 @@ pub fn join(levels: [Level], requests: [Request], tolerance: Time, spacing: Time
 
   programs = levels.map(level => splice.concatenate(level.pieces))
   ends = piece_ends(levels)
-  prove every count, cut in ends {
-    every i, level in levels { cut[i] <= program_of(level).size }
+  prove every count, place in ends {
+    every i, level in levels { place[i] <= program_of(level).size }
   } by {
     pieces_are_in_program(level.pieces, count)
   }
@@ -326,12 +328,12 @@ fn check_timelines(level: Level, other: Level, extents: [Extent], too_short: [Bo
   }
 }
 
-// Returns the cut at the start of the program, and then the one at the end of each piece.
-fn piece_ends(levels: [Level]) -> List<Cut> {
+// Returns the place at the start of the program, and then the one at the end of each piece.
+fn piece_ends(levels: [Level]) -> List<Place> {
   claim result.size == levels[0].pieces.size + 1
-  claim every count, cut in result { is_piece_end(levels, cut, count) }
+  claim every count, place in result { is_piece_end(levels, place, count) }
 
-  var ends: List<Cut> = [List.filled(levels.size, Size(0))]
+  var ends: List<Place> = [List.filled(levels.size, Size(0))]
   for piece in 0..levels[0].pieces.size {
     ends.push(
       List.filled_by(
@@ -371,7 +373,7 @@ fn place_breaks(
   claim every placement in result { placement.extent == extents[placement.index] }
   claim every placement in result {
     placement.is_slot_too_short == too_short[placement.index]
-      and (placement.cut is none or not placement.is_slot_too_short)
+      and (placement.place is none or not placement.is_slot_too_short)
   }
 
   claim every placement in result {
@@ -379,26 +381,28 @@ fn place_breaks(
   }
 
   claim every at, placement in result {
-    placement.cut is not none or placement.is_slot_too_short or had_no_room(search, result, at)
+    placement.place is not none or placement.is_slot_too_short or had_no_room(search, result, at)
   }
 
   claim every placement in result {
     placement.is_crowded_out
-      == (placement.cut is none
+      == (placement.place is none
         and not placement.is_slot_too_short
-        and any cut: Cut { search.fits(cut, placement.request.position) })
+        and any place: Place { search.fits(place, placement.request.position) })
   }
 
   claim is_in_order(result)
   claim every b, second in result {
-    every first in result[..b] { search.are_spaced(first.cut, second.cut) }
+    every first in result[..b] { search.are_spaced(first.place, second.place) }
   }
 
   claim every placement in result {
-    if placement.cut is some(cut) {
-      search.fits(cut, placement.request.position)
+    if placement.place is some(place) {
+      search.fits(place, placement.request.position)
         and placement.times.size == search.levels.size
-        and every i in 0..search.levels.size { placement.times[i] == search.levels[i][cut[i]].time }
+        and every i in 0..search.levels.size {
+          placement.times[i] == search.levels[i][place[i]].time
+        }
     }
   }
 
@@ -408,7 +412,7 @@ fn place_breaks(
   first_round = order.map(index => requests[index].is_required and not too_short[index])
   second_round = order.map(index => not requests[index].is_required and not too_short[index])
   required = take_turns(search, queue, List.filled(queue.size, none), first_round)
-  cuts = take_turns(search, queue, required, second_round)
+  places = take_turns(search, queue, required, second_round)
 
   var placements = List<Placement>()
   for at, index in order {
@@ -417,44 +421,51 @@ fn place_breaks(
         and placement.request == queue[a]
         and placement.extent == extents[order[a]]
         and placement.wanted == break_times[order[a]]
-        and placement.cut == cuts[a]
+        and placement.place == places[a]
         and placement.is_slot_too_short == too_short[order[a]]
     }
 
-    (request, cut) = (queue[at], cuts[at])
+    (request, place) = (queue[at], places[at])
     placements.push(Placement {
       index,
       request,
       extent: extents[index],
       wanted: break_times[index],
-      cut,
-      times: if cut is some(found) {
+      place,
+      times: if place is some(found) {
         search.times_at(found)
       } else {
         search.nearest_times(request.position)
       },
-      is_crowded_out: cut is none
+      is_crowded_out: place is none
         and not too_short[index]
-        and search.find_cut(request.position, none, none) is not none,
+        and search.find_place(request.position, none, none) is not none,
       is_slot_too_short: too_short[index],
     })
   }
 
   prove placements.map(placement => Int(placement.index)) == order
   prove every at, placement in placements {
-    placement.cut is not none or placement.is_slot_too_short or had_no_room(search, placements, at)
+    placement.place is not none
+      or placement.is_slot_too_short
+      or had_no_room(search, placements, at)
   } by {
-    if placement.cut is none and not placement.is_slot_too_short {
-      had_its_turn(search, placements, required, cuts, at)
+    if placement.place is none and not placement.is_slot_too_short {
+      had_its_turn(search, placements, required, places, at)
     }
   }
 
   placements
 }
 
-// Gives a turn to each break in the queue that `has_turn` marks, and returns every break's cut.
-// `placed` has the cuts so far, which stay where they are.
-fn take_turns(search: Search, queue: [Request], placed: [Cut?], has_turn: [Bool]) -> List<Cut?> {
+// Gives a turn to each break in the queue that `has_turn` marks, and returns every break's place.
+// `placed` has the places so far, which stay where they are.
+fn take_turns(
+  search: Search,
+  queue: [Request],
+  placed: [Place?],
+  has_turn: [Bool],
+) -> List<Place?> {
   proved require placed.size == queue.size and is_schedule(search, queue, placed)
   proved require has_turn.size == queue.size
   proved require every at in 0..queue.size { not has_turn[at] or placed[at] is none }
@@ -468,11 +479,11 @@ fn take_turns(search: Search, queue: [Request], placed: [Cut?], has_turn: [Bool]
     }
   }
 
-  var cuts = List<Cut?>(), previous: Cut? = none, ahead = 0
+  var places = List<Place?>(), previous: Place? = none, ahead = 0
   for at, request in queue {
-    invariant previous is none or any a in 0..at { cuts[a] == previous }
+    invariant previous is none or any a in 0..at { places[a] == previous }
     invariant every a in 0..at {
-      if previous is none { cuts[a] is none } else { search.are_spaced(cuts[a], previous) }
+      if previous is none { places[a] is none } else { search.are_spaced(places[a], previous) }
     }
 
     invariant every b in at..queue.size { search.are_spaced(previous, placed[b]) }
@@ -485,26 +496,31 @@ fn take_turns(search: Search, queue: [Request], placed: [Cut?], has_turn: [Bool]
     }
 
     next = if ahead < queue.size { placed[ahead] } else { none }
-    cut = if has_turn[at] { search.find_cut(request.position, previous, next) } else { placed[at] }
+    place = if has_turn[at] {
+      search.find_place(request.position, previous, next)
+    } else {
+      placed[at]
+    }
 
-    // A cut that's clear of the break before it is clear of all earlier ones.
+    // A place that's clear of the break before it is clear of all earlier ones.
     proof spacing_carries_over(search, previous)
 
     // The same goes for the later ones.
     proof spacing_carries_over(search, next)
-    cuts.push(cut)
-    previous = cut else previous
+    places.push(place)
+    previous = place else previous
   }
 
-  cuts
+  places
 }
 
 fn check_required(placements: [Placement]) {
   claim succeeds == every placement in placements {
-    not placement.request.is_required or placement.cut is not none
+    not placement.request.is_required or placement.place is not none
   }
 
-  missing = placements.filter(placement => placement.request.is_required and placement.cut is none)
+  missing =
+    placements.filter(placement => placement.request.is_required and placement.place is none)
   if not missing.is_empty() { fail Unplaced { problems: missing.map(why_unplaced) } }
 }
 
@@ -549,11 +565,11 @@ fn join_level(
       every insert in inserts { splice.is_break(insert.segments) }
     }
 
-    cut = placement.cut else continue
+    place = placement.place else continue
     inserted = level.breaks[placement.index]
     header = merge(header, inserted, level.name)
     inserts.push(Insert {
-      position: cut[level_index],
+      position: place[level_index],
       segments: slots.played(inserted.segments, placement.extent),
     })
   }

@@ -8,15 +8,15 @@ proof fn boundaries_stand_for_levels(search: Search, levels: [Level]) {
   }
 
   require every level in levels { search.piece_ends.size == level.pieces.size + 1 }
-  require every count, cut in search.piece_ends { is_piece_end(levels, cut, count) }
-  claim every cut: Cut {
+  require every count, place in search.piece_ends { is_piece_end(levels, place, count) }
+  claim every place: Place {
     every position: Position {
-      can_break(levels, cut, position, search.tolerance) == search.fits(cut, position)
+      can_break(levels, place, position, search.tolerance) == search.fits(place, position)
     }
   }
 
-  claim every first: Cut? {
-    every second: Cut? {
+  claim every first: Place? {
+    every second: Place? {
       are_spaced(levels, first, second, search.spacing) == search.are_spaced(first, second)
     }
   }
@@ -38,32 +38,32 @@ proof fn pieces_are_in_program(pieces: [Playlist], count: Int) {
   }
 }
 
-// Says that each cut suits its break in the queue, and that they keep the order and the spacing.
-spec fn is_schedule(search: Search, queue: [Request], cuts: [Cut?]) -> Bool {
-  cuts.size <= queue.size
-    and (every at in 0..cuts.size {
-      cuts[at] is not some(cut) or search.fits(cut, queue[at].position)
+// Says that each place suits its break in the queue, and that they keep the order and the spacing.
+spec fn is_schedule(search: Search, queue: [Request], places: [Place?]) -> Bool {
+  places.size <= queue.size
+    and (every at in 0..places.size {
+      places[at] is not some(place) or search.fits(place, queue[at].position)
     })
-    and every b in 0..cuts.size {
-      every a in 0..b { search.are_spaced(cuts[a], cuts[b]) }
+    and every b in 0..places.size {
+      every a in 0..b { search.are_spaced(places[a], places[b]) }
     }
 }
 
-// Says that each of the places of break number `at` clashes with one of the `earlier` cuts before
-// that number, or one of the `later` cuts after it.
+// Says that each of the places of break number `at` clashes with one of the `earlier` places before
+// that number, or one of the `later` places after it.
 spec fn is_blocked(
   search: Search,
   position: Position,
-  earlier: [Cut?],
-  later: [Cut?],
+  earlier: [Place?],
+  later: [Place?],
   at: Int,
 ) -> Bool {
   require 0 <= at < earlier.size
 
-  every cut: Cut {
-    if search.fits(cut, position) {
-      (any a in 0..at { not search.are_spaced(earlier[a], cut) })
-        or any b in at + 1..later.size { not search.are_spaced(cut, later[b]) }
+  every place: Place {
+    if search.fits(place, position) {
+      (any a in 0..at { not search.are_spaced(earlier[a], place) })
+        or any b in at + 1..later.size { not search.are_spaced(place, later[b]) }
     }
   }
 }
@@ -71,14 +71,14 @@ spec fn is_blocked(
 spec fn had_no_room(search: Search, placements: [Placement], at: Int) -> Bool {
   require 0 <= at < placements.size
 
-  every cut: Cut {
-    if search.fits(cut, placements[at].request.position) {
+  every place: Place {
+    if search.fits(place, placements[at].request.position) {
       any other, placement in placements {
         goes_first(placements, other, at)
           and not if other < at {
-            search.are_spaced(placement.cut, cut)
+            search.are_spaced(placement.place, place)
           } else {
-            search.are_spaced(cut, placement.cut)
+            search.are_spaced(place, placement.place)
           }
       }
     }
@@ -88,29 +88,31 @@ spec fn had_no_room(search: Search, placements: [Placement], at: Int) -> Bool {
 proof fn had_its_turn(
   search: Search,
   placements: [Placement],
-  required: [Cut?],
-  cuts: [Cut?],
+  required: [Place?],
+  places: [Place?],
   at: Int,
 ) {
-  require 0 <= at < placements.size, required.size == placements.size, cuts.size == placements.size
+  require 0 <= at < placements.size,
+    required.size == placements.size,
+    places.size == placements.size
   require every a, placement in placements {
-    cuts[a] == placement.cut
-      and required[a] == if placement.request.is_required { cuts[a] } else { none }
+    places[a] == placement.place
+      and required[a] == if placement.request.is_required { places[a] } else { none }
   }
 
   require if placements[at].request.is_required {
     is_blocked(search, placements[at].request.position, required, [], at)
   } else {
-    is_blocked(search, placements[at].request.position, cuts, required, at)
+    is_blocked(search, placements[at].request.position, places, required, at)
   }
 
   claim had_no_room(search, placements, at)
 }
 
 // So a break only has to keep its distance from its nearest neighbors.
-proof fn spacing_carries_over(search: Search, middle: Cut?) {
-  claim every first: Cut? {
-    every last: Cut? {
+proof fn spacing_carries_over(search: Search, middle: Place?) {
+  claim every first: Place? {
+    every last: Place? {
       if middle is not none
           and search.are_spaced(first, middle)
           and search.are_spaced(middle, last) {
@@ -288,7 +290,7 @@ spec fn play_alike(a: Level, b: Level, extents: [Extent], too_short: [Bool]) -> 
 
 spec fn insert_alike(a: Level, b: Level, placements: [Placement]) -> Bool {
   a.breaks.size == b.breaks.size and every placement in placements {
-    placement.cut is none
+    placement.place is none
       or have_same_timelines(
         ad_of(a, placement.index, placement.extent),
         ad_of(b, placement.index, placement.extent),
@@ -413,9 +415,9 @@ proof fn stretches_match(
   }
 }
 
-// Says that levels i and j take each cut at the same stage, and that both or neither have some of
+// Says that levels i and j take each place at the same stage, and that both or neither have some of
 // the program between it and the given ends.
-spec fn cut_alike(
+spec fn break_at_same_stage(
   levels: [Level],
   i: Int,
   j: Int,
@@ -425,10 +427,10 @@ spec fn cut_alike(
 ) -> Bool {
   require 0 <= i < levels.size, 0 <= j < levels.size
 
-  cut = placement.cut else return true
-  cut.size == levels.size
-    and are_same_stage(program_of(levels[i]), program_of(levels[j]), cut[i], cut[j])
-    and ((cut[i] == end_i and cut[j] == end_j) or (cut[i] < end_i and cut[j] < end_j))
+  place = placement.place else return true
+  place.size == levels.size
+    and are_same_stage(program_of(levels[i]), program_of(levels[j]), place[i], place[j])
+    and ((place[i] == end_i and place[j] == end_j) or (place[i] < end_i and place[j] < end_j))
 }
 
 spec fn joined_up_to(levels: [Level], i: Int, placements: [Placement], end: Int) -> [Segment] {
@@ -450,7 +452,10 @@ proof fn joins_match_up_to(
   require insert_alike(levels[i], levels[j], placements)
   require are_same_stage(program_of(levels[i]), program_of(levels[j]), end_i, end_j)
   require is_in_order(placements)
-  require every placement in placements { cut_alike(levels, i, j, placement, end_i, end_j) }
+  require every placement in placements {
+    break_at_same_stage(levels, i, j, placement, end_i, end_j)
+  }
+
   claim have_same_timelines(
     joined_up_to(levels, i, placements, end_i),
     joined_up_to(levels, j, placements, end_j),
@@ -460,11 +465,11 @@ proof fn joins_match_up_to(
   (a, b) = (program_of(levels[i]), program_of(levels[j]))
   if placements.last() is some(last) {
     earlier = placements[..placements.size - 1]
-    if last.cut is some(cut) and last.index < levels[i].breaks.size {
-      joins_match_up_to(levels, i, j, earlier, cut[i], cut[j])
-      stretches_match(a, b, cut[i], cut[j], end_i, end_j)
-      last_break_chains(levels, i, placements, end_i, cut[i])
-      last_break_chains(levels, j, placements, end_j, cut[j])
+    if last.place is some(place) and last.index < levels[i].breaks.size {
+      joins_match_up_to(levels, i, j, earlier, place[i], place[j])
+      stretches_match(a, b, place[i], place[j], end_i, end_j)
+      last_break_chains(levels, i, placements, end_i, place[i])
+      last_break_chains(levels, j, placements, end_j, place[j])
     } else {
       joins_match_up_to(levels, i, j, earlier, end_i, end_j)
     }
@@ -483,7 +488,9 @@ proof fn last_break_chains(
   require 0 <= i < levels.size,
     0 <= position <= end <= program_of(levels[i]).size,
     placements.size > 0
-  require placements[placements.size - 1].cut is some(cut) and i < cut.size and cut[i] == position
+  require placements[placements.size - 1].place is some(place)
+    and i < place.size
+    and place[i] == position
   require placements[placements.size - 1].index < levels[i].breaks.size
   claim timelines_in(joined_up_to(levels, i, placements, end)) == chained(
     chained(
@@ -515,8 +522,8 @@ proof fn joins_match(levels: [Level], i: Int, j: Int, placements: [Placement], t
     insert_alike(levels[i], levels[j], placements)
   require is_in_order(placements)
   require every placement in placements {
-    if placement.cut is some(cut) {
-      can_break(levels, cut, placement.request.position, tolerance)
+    if placement.place is some(place) {
+      can_break(levels, place, placement.request.position, tolerance)
     }
   }
 
@@ -527,10 +534,12 @@ proof fn joins_match(levels: [Level], i: Int, j: Int, placements: [Placement], t
 
   (a, b) = (program_of(levels[i]), program_of(levels[j]))
   programs_match(levels[i].pieces, levels[j].pieces)
-  prove every placement in placements { cut_alike(levels, i, j, placement, a.size, b.size) } by {
-    if placement.cut is some(cut) {
-      stage_shows_edges(a, cut[i])
-      stage_shows_edges(b, cut[j])
+  prove every placement in placements {
+    break_at_same_stage(levels, i, j, placement, a.size, b.size)
+  } by {
+    if placement.place is some(place) {
+      stage_shows_edges(a, place[i])
+      stage_shows_edges(b, place[j])
     }
   }
 

@@ -16,12 +16,12 @@ pub spec fn keeps_program(level: Level, joined: JoinedLevel) -> Bool {
   identical(splice.program_in(joined.playlist.segments), program_of(level))
 }
 
-// This level's own playlist for each break that has a cut, as much of it as its extent allows, at
-// this level's place in that cut.
+// This level's own playlist for each break that has a place, as much of it as its extent allows, at
+// this level's boundary in that place.
 pub spec fn inserts_for(level: Level, level_index: Int, placements: [Placement]) -> [Insert] {
   last = placements.last() else return []
   earlier = inserts_for(level, level_index, placements[..placements.size - 1])
-  position = last.cut?.get(level_index) else return earlier
+  position = last.place?.get(level_index) else return earlier
   inserted = level.breaks.get(last.index) else return earlier
   earlier + [Insert { position, segments: slots.cut_to(inserted.segments, last.extent) }]
 }
@@ -74,33 +74,33 @@ pub spec fn covers_plan(placements: [Placement], requests: [Request]) -> Bool {
     and every placement in placements { requests.get(placement.index) == placement.request }
 }
 
-// Says that in every level, just the segments of the first `count` pieces come before the cut.
-pub spec fn is_piece_end(levels: [Level], cut: [Size], count: Int) -> Bool {
-  cut.size == levels.size and every i, level in levels {
+// Says that in every level, just the segments of the first `count` pieces come before the place.
+pub spec fn is_piece_end(levels: [Level], place: [Size], count: Int) -> Bool {
+  place.size == levels.size and every i, level in levels {
     0 <= count <= level.pieces.size
-      and cut[i] == level.pieces[..count].sum(piece => piece.segments.size)
+      and place[i] == level.pieces[..count].sum(piece => piece.segments.size)
   }
 }
 
-// Says that every level has the cut's boundary, within the tolerance of every other level's and at
-// the same stage of its timelines, and that it's inside the window or at the piece's end.
-pub spec fn can_break(levels: [Level], cut: [Size], position: Position, tolerance: Time) -> Bool {
-  cut.size == levels.size
-    and (every i in 0..levels.size { cut[i] <= program_of(levels[i]).size })
+// Says that every level has the place's boundary, within the tolerance of every other level's and
+// at the same stage of its timelines, and that it's inside the window or at the piece's end.
+pub spec fn can_break(levels: [Level], place: [Size], position: Position, tolerance: Time) -> Bool {
+  place.size == levels.size
+    and (every i in 0..levels.size { place[i] <= program_of(levels[i]).size })
     and (every i in 0..levels.size {
       every j in 0..levels.size {
         (one, other) = (program_of(levels[i]), program_of(levels[j]))
-        time_at(one, cut[i]) - time_at(other, cut[j]) <= tolerance.units
-          and stage_at(one, cut[i]) == stage_at(other, cut[j])
+        time_at(one, place[i]) - time_at(other, place[j]) <= tolerance.units
+          and stage_at(one, place[i]) == stage_at(other, place[j])
       }
     })
     and match position {
       :at(window) => every i in 0..levels.size {
         -window.early.units
-          <= time_at(program_of(levels[i]), cut[i]) - window.wanted.units
+          <= time_at(program_of(levels[i]), place[i]) - window.wanted.units
           <= window.late.units
       }
-      :after(count) => is_piece_end(levels, cut, count)
+      :after(count) => is_piece_end(levels, place, count)
     }
 }
 
@@ -121,9 +121,9 @@ pub spec fn time_after(level: Level, count: Size) -> Int? {
   if 0 <= number <= program_of(level).size { time_at(program_of(level), number) } else { none }
 }
 
-// Says that two cuts are the same, or else in order in every level, with at least `spacing` of the
-// program between them.
-pub spec fn are_spaced(levels: [Level], first: Cut?, second: Cut?, spacing: Time) -> Bool {
+// Says that two places are the same, or else in order in every level, with at least `spacing` of
+// the program between them.
+pub spec fn are_spaced(levels: [Level], first: Place?, second: Place?, spacing: Time) -> Bool {
   earlier = first else return true
   later = second else return true
   earlier == later
@@ -142,11 +142,11 @@ pub spec fn goes_first(placements: [Placement], a: Int, b: Int) -> Bool {
   if is_required == placements[b].request.is_required { a < b } else { is_required }
 }
 
-// Says that placement number `at` could take the cut, and keep the order and the spacing with every
-// break that has its turn first.
+// Says that placement number `at` could take the place, and keep the order and the spacing with
+// every break that has its turn first.
 pub spec fn is_free(
   levels: [Level],
-  cut: Cut,
+  place: Place,
   placements: [Placement],
   at: Int,
   spacing: Time,
@@ -156,23 +156,23 @@ pub spec fn is_free(
   every other, placement in placements {
     if goes_first(placements, other, at) {
       if other < at {
-        are_spaced(levels, placement.cut, cut, spacing)
+        are_spaced(levels, placement.place, place, spacing)
       } else {
-        are_spaced(levels, cut, placement.cut, spacing)
+        are_spaced(levels, place, placement.place, spacing)
       }
     }
   }
 }
 
-// Says that the breaks are in order of time and then of the plan, and that any two which have cuts
-// are together in every level or apart in every level.
+// Says that the breaks are in order of time and then of the plan, and that any two which have
+// places are together in every level or apart in every level.
 pub spec fn is_in_order(placements: [Placement]) -> Bool {
   every b in 0..placements.size {
     every a in 0..b {
       (first, second) = (placements[a], placements[b])
       (first.wanted < second.wanted
           or (first.wanted == second.wanted and first.index < second.index))
-        and (second.cut is not some(cut) or boundaries.may_follow(cut, first.cut))
+        and (second.place is not some(place) or boundaries.may_follow(place, first.place))
     }
   }
 }

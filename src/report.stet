@@ -143,7 +143,7 @@ fn break_row(placement: Placement) -> Row {
   Row {
     subject: :place(:ad_break(placement.index + 1), placement.request.position),
     times: placement.times,
-    verdict: match placement.cut {
+    verdict: match placement.place {
       some(_) => :inserted
       none => if placement.is_crowded_out { :crowded_out } else { :left_out }
     },
@@ -153,7 +153,7 @@ fn break_row(placement: Placement) -> Row {
 fn notes_on(joined: Joined) -> List<Text> {
   var notes = List<Text>()
   left_out = joined.placements.filter(
-    placement => placement.cut is none
+    placement => placement.place is none
       and not placement.is_crowded_out
       and not placement.is_slot_too_short
   )
