@@ -85,10 +85,10 @@ spec fn is_as_listed(level: Level, level_index: Int, listed: Plan, folders: Fold
   listed.levels.get(level_index) is some(name)
     and level.name == name
     and level.pieces.size == listed.pieces.size
-    and level.breaks.size == listed.breaks.size
+    and level.reels.size == listed.breaks.size
     and (every at, piece in level.pieces { comes_from(piece, listed.pieces[at], name, folders) })
-    and every at, inserted in level.breaks {
-      comes_from(inserted, listed.breaks[at].playlists, name, folders)
+    and every at, reel in level.reels {
+      comes_from(reel, listed.breaks[at].playlists, name, folders)
     }
 }
 
@@ -98,7 +98,7 @@ pub fn read_levels(listed: Plan, folders: Folders) -> List<Level> {
   claim if succeeds { result.size == listed.levels.size }
   claim if succeeds {
     every level in result {
-      level.pieces.size == listed.pieces.size and level.breaks.size == listed.breaks.size
+      level.pieces.size == listed.pieces.size and level.reels.size == listed.breaks.size
     }
   }
 
@@ -126,7 +126,7 @@ pub fn read_levels(listed: Plan, folders: Folders) -> List<Level> {
     }
   }
 
-  break_playlists = listed.breaks.map(entry => entry.playlists)
+  listed_reels = listed.breaks.map(entry => entry.playlists)
   var levels = List<Level>(), problems = List<Text>()
   for name in listed.levels {
     invariant if problems.is_empty() {
@@ -134,8 +134,8 @@ pub fn read_levels(listed: Plan, folders: Folders) -> List<Level> {
     }
 
     pieces = read_parts(listed.pieces, number => :piece(number), name, folders, edit problems)
-    breaks = read_parts(break_playlists, number => :ad_break(number), name, folders, edit problems)
-    levels.push(Level { name, pieces, breaks })
+    reels = read_parts(listed_reels, number => :ad_break(number), name, folders, edit problems)
+    levels.push(Level { name, pieces, reels })
   }
 
   if not problems.is_empty() { fail Unusable { problems } }

@@ -9,8 +9,9 @@ import ./slots { Extent, MaxLength }
 import ./splice { Insert }
 import ./writer
 
-// The playlists of one quality level, in the order of the plan. Every level has the same parts.
-pub data Level { name: Text, pieces: List<Playlist>, breaks: List<Playlist> = [] }
+// The playlists of one quality level, in the order of the plan. A reel is a break's whole playlist,
+// before any cut. Every level has the same parts.
+pub data Level { name: Text, pieces: List<Playlist>, reels: List<Playlist> = [] }
 
 // What the plan asks for one break. It has a `max_length` if it has a slot.
 pub data Request { position: Position, is_required: Bool, max_length: MaxLength? = none }
@@ -62,7 +63,7 @@ pub fn join(levels: [Level], requests: [Request], tolerance: Time, spacing: Time
   require levels.size > 0
   proved require every level in levels { is_labeled(level) }
   proved require every level in levels {
-    level.pieces.size == levels[0].pieces.size and level.breaks.size == requests.size
+    level.pieces.size == levels[0].pieces.size and level.reels.size == requests.size
   }
 
   claim if succeeds {
@@ -185,7 +186,7 @@ pub fn join(levels: [Level], requests: [Request], tolerance: Time, spacing: Time
   extents = List.filled_by(requests.size, at => extent_of(levels, at, requests[at]))
   too_short = List.filled_by(
     requests.size,
-    at => levels.any(level => played_by(level, extents, at).is_empty()),
+    at => levels.any(level => kept_by_cut(level, extents, at).is_empty()),
   )
   prove every at, request in requests { too_short[at] == is_too_short(levels, at, request) } by {
     only_slot_cuts_all(levels, at, request, extents[at])
@@ -253,7 +254,7 @@ fn extent_of(levels: [Level], index: Size, request: Request) -> Extent {
   claim is_extent_of(levels, index, request, result)
 
   max_length = request.max_length
-  reels = levels.map(level => level.breaks[index].segments[..])
+  reels = levels.map(level => level.reels[index].segments[..])
   reached = reels.map(reel => timeline_count(reel[..slots.count_fitting(reel, max_length)]))
   fewest = reached.min() else panic("there's a level")
 
@@ -265,7 +266,7 @@ fn extent_of(levels: [Level], index: Size, request: Request) -> Extent {
         reached[at] == 0 and is_too_short(levels, index, request)
       }
   } by {
-    timelines_ascend(level.breaks[index].segments, :ad_break(index + 1))
+    timelines_ascend(level.reels[index].segments, :ad_break(index + 1))
   }
 
   // If a level reaches no timeline, the slot is too short, and the break stays out.
@@ -273,11 +274,12 @@ fn extent_of(levels: [Level], index: Size, request: Request) -> Extent {
   Extent { max_length, last_timeline: if can_stop { fewest - 1 } else { none } }
 }
 
-// Returns what this level plays of the break at `index` in the plan.
-fn played_by(level: Level, extents: [Extent], index: Size) -> [Segment] {
-  claim result.last()?.timeline == ad_of(level, index, extents[index]).last()?.timeline
+// Returns the segments that the cut keeps of this level's reel for the break at `index` in the
+// plan. Unlike `slots.played`, it doesn't copy them, and so doesn't give them the closing tags.
+fn kept_by_cut(level: Level, extents: [Extent], index: Size) -> [Segment] {
+  claim result.last()?.timeline == cut_reel(level, index, extents[index]).last()?.timeline
 
-  segments = level.breaks[index].segments
+  segments = level.reels[index].segments
   segments[..slots.count_played(segments, extents[index])]
 }
 
@@ -286,7 +288,7 @@ fn check_length(level: Level, extents: [Extent]) {
   claim succeeds or fails Refusal(:too_long(_))
 
   var parts = level.pieces.map(piece => piece.segments[..]), total: Seconds = 0
-  for at in 0..extents.size { parts.push(played_by(level, extents, at)) }
+  for at in 0..extents.size { parts.push(kept_by_cut(level, extents, at)) }
   for segments in parts {
     for segment in segments {
       total += segment.duration
@@ -320,10 +322,10 @@ fn check_timelines(level: Level, other: Level, extents: [Extent], too_short: [Bo
 
   for at, extent in extents {
     if too_short[at] { continue }
-    (mine, theirs) = (played_by(level, extents, at), played_by(other, extents, at))
+    (mine, theirs) = (kept_by_cut(level, extents, at), kept_by_cut(other, extents, at))
     if timeline_count(mine) != timeline_count(theirs) {
       has_slot = extent.max_length is not none
-      fail Refusal.unequal_timelines(level.breaks[at].part(), level.name, other.name, has_slot)
+      fail Refusal.unequal_timelines(level.reels[at].part(), level.name, other.name, has_slot)
     }
   }
 }
@@ -543,7 +545,7 @@ fn join_level(
   placements: [Placement],
 ) -> JoinedLevel {
   claim never fails Refusal(:unequal_timelines(_, _, _, _))
-  claim if succeeds and every part in level.breaks { splice.is_break(part.segments) } {
+  claim if succeeds and every reel in level.reels { splice.is_break(reel.segments) } {
     identical(splice.program_in(result.playlist.segments), splice.program_in(program))
   }
 
@@ -561,16 +563,16 @@ fn join_level(
   var inserts = List<Insert>()
   for at, placement in placements {
     invariant identical(inserts[..], inserts_for(level, level_index, placements[..at]))
-    invariant if every part in level.breaks { splice.is_break(part.segments) } {
+    invariant if every reel in level.reels { splice.is_break(reel.segments) } {
       every insert in inserts { splice.is_break(insert.segments) }
     }
 
     place = placement.place else continue
-    inserted = level.breaks[placement.index]
-    header = merge(header, inserted, level.name)
+    reel = level.reels[placement.index]
+    header = merge(header, reel, level.name)
     inserts.push(Insert {
       position: place[level_index],
-      segments: slots.played(inserted.segments, placement.extent),
+      segments: slots.played(reel.segments, placement.extent),
     })
   }
 

@@ -72,9 +72,12 @@ test "a break that one level has no boundary for is left out of all" {
 
 test "a break that's left out doesn't hide the one before it from the next" {
   // The later two could only share the first one's boundary at lo, and come a segment later at hi.
-  ads: List<Str> = ["9", "9", "9"]
-  joined =
-    join_at([level("lo", ["6.1 6"], ads), level("hi", ["6 0.2 5.9"], ads)], [6, 6.15, 6.15], 0.1)
+  reels: List<Str> = ["9", "9", "9"]
+  joined = join_at(
+    [level("lo", ["6.1 6"], reels), level("hi", ["6 0.2 5.9"], reels)],
+    [6, 6.15, 6.15],
+    0.1,
+  )
   expect uris(joined, 0) == "p1/0.ts b1/0.ts p1/1.ts"
   expect uris(joined, 1) == "p1/0.ts b1/0.ts p1/1.ts p1/2.ts"
 }
@@ -199,30 +202,31 @@ fn Cue.contradicts(self, other: Cue) -> Bool {
 
 test "a join is refused exactly when date ranges in it would contradict each other" (
   pieces: [Cue; 2],
-  ad: Cue,
+  reel: Cue,
   has_place: Bool,
 ) {
-  jobs = level("lo", [pieces[0].job(), pieces[1].job()], [ad.job()])
+  jobs = level("lo", [pieces[0].job(), pieces[1].job()], [reel.job()])
   outcome = refusal([jobs], [if has_place { 6 } else { 3 }])
 
   var joined = List<Cue>() + pieces
-  if has_place { joined.push(ad) }
+  if has_place { joined.push(reel) }
   is_valid = joined.all(one => not joined.any(other => one.contradicts(other)))
   expect (outcome == "it was joined") == is_valid
 }
 
 test "date ranges stop a join only if two different parts contradict each other" (
   piece: [Cue; 2],
-  ad: [Cue; 2],
+  reel: [Cue; 2],
 ) {
-  (piece_job, ad_job) = (piece.map(cue => cue.job()).join(" "), ad.map(cue => cue.job()).join(" "))
-  jobs = level("lo", [piece_job], [ad_job])
+  (piece_job, reel_job) =
+    (piece.map(cue => cue.job()).join(" "), reel.map(cue => cue.job()).join(" "))
+  jobs = level("lo", [piece_job], [reel_job])
 
   // There's no boundary at 3, so the piece is alone.
   expect refusal([jobs], [3]) == "it was joined"
 
   // A piece is still one part when the break splits it in two.
-  if not piece.any(one => ad.any(other => one.contradicts(other))) {
+  if not piece.any(one => reel.any(other => one.contradicts(other))) {
     expect refusal([jobs], [each(0, 6, 12)]) == "it was joined"
   }
 }

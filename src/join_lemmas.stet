@@ -129,7 +129,7 @@ proof fn labels_tell_program_from_breaks(levels: [Level]) {
   }
 
   claim every level in levels {
-    every part in level.breaks { splice.is_break(part.segments) }
+    every reel in level.reels { splice.is_break(reel.segments) }
   }
 }
 
@@ -157,18 +157,18 @@ proof fn stops_in_last_timeline(segments: [Segment], part: Part, extent: Extent)
 }
 
 proof fn only_slot_cuts_all(levels: [Level], index: Size, request: Request, extent: Extent) {
-  require every level in levels { is_labeled(level) and index < level.breaks.size }
+  require every level in levels { is_labeled(level) and index < level.reels.size }
   require is_extent_of(levels, index, request, extent)
   claim is_too_short(levels, index, request)
-    == any level in levels { ad_of(level, index, extent).size == 0 }
+    == any level in levels { cut_reel(level, index, extent).size == 0 }
 
   prove every level in levels { passed_alone(level, index, request.max_length) >= 0 } by {
-    timelines_ascend(level.breaks[index].segments, :ad_break(index + 1))
+    timelines_ascend(level.reels[index].segments, :ad_break(index + 1))
   }
 }
 
 proof fn even_reel_stays_in_step(levels: [Level], index: Size, request: Request, extent: Extent) {
-  require every level in levels { is_labeled(level) and index < level.breaks.size }
+  require every level in levels { is_labeled(level) and index < level.reels.size }
   require is_extent_of(levels, index, request, extent)
   claim if is_even_reel(levels, index) and not is_too_short(levels, index, request) {
     stays_in_step(levels, index, extent)
@@ -176,18 +176,18 @@ proof fn even_reel_stays_in_step(levels: [Level], index: Size, request: Request,
 
   if is_even_reel(levels, index) and not is_too_short(levels, index, request) {
     if extent.last_timeline is some(last) {
-      prove every level in levels { last_index(ad_of(level, index, extent)) == last } by {
+      prove every level in levels { last_index(cut_reel(level, index, extent)) == last } by {
         prove every other in levels { passed_alone(other, index, request.max_length) >= 0 } by {
-          timelines_ascend(other.breaks[index].segments, :ad_break(index + 1))
+          timelines_ascend(other.reels[index].segments, :ad_break(index + 1))
         }
 
-        stops_in_last_timeline(level.breaks[index].segments, :ad_break(index + 1), extent)
+        stops_in_last_timeline(level.reels[index].segments, :ad_break(index + 1), extent)
       }
     } else {
       prove every level in levels {
-        last_index(ad_of(level, index, extent)) == passed_alone(level, index, none)
+        last_index(cut_reel(level, index, extent)) == passed_alone(level, index, none)
       } by {
-        timelines_ascend(level.breaks[index].segments, :ad_break(index + 1))
+        timelines_ascend(level.reels[index].segments, :ad_break(index + 1))
         prove passed_alone(level, index, request.max_length) == passed_alone(level, index, none)
       }
     }
@@ -228,8 +228,8 @@ proof fn inserts_keep_to_slot(
 
   if placements.last() is some(last) {
     inserts_keep_to_slot(level, level_index, placements[..placements.size - 1], index, limit)
-    if level.breaks.get(last.index) is some(inserted) {
-      kept = slots.cut_to(inserted.segments, last.extent)
+    if level.reels.get(last.index) is some(reel) {
+      kept = slots.cut_to(reel.segments, last.extent)
       prove playlist.length_of(kept, :ad_break(index + 1))
         <= if last.index == index { limit.units } else { 0 }
     }
@@ -277,23 +277,23 @@ spec fn are_alike(a: [Playlist], b: [Playlist]) -> Bool {
 }
 
 // What a level plays of the break at `index`, if the break goes in.
-spec fn ad_of(level: Level, index: Int, extent: Extent) -> [Segment] {
-  inserted = level.breaks.get(index) else return []
-  slots.cut_to(inserted.segments, extent)
+spec fn cut_reel(level: Level, index: Int, extent: Extent) -> [Segment] {
+  played = level.reels.get(index) else return []
+  slots.cut_to(played.segments, extent)
 }
 
 spec fn play_alike(a: Level, b: Level, extents: [Extent], too_short: [Bool]) -> Bool {
   too_short.size == extents.size and every at, extent in extents {
-    too_short[at] or have_same_timelines(ad_of(a, at, extent), ad_of(b, at, extent))
+    too_short[at] or have_same_timelines(cut_reel(a, at, extent), cut_reel(b, at, extent))
   }
 }
 
 spec fn insert_alike(a: Level, b: Level, placements: [Placement]) -> Bool {
-  a.breaks.size == b.breaks.size and every placement in placements {
+  a.reels.size == b.reels.size and every placement in placements {
     placement.place is none
       or have_same_timelines(
-        ad_of(a, placement.index, placement.extent),
-        ad_of(b, placement.index, placement.extent),
+        cut_reel(a, placement.index, placement.extent),
+        cut_reel(b, placement.index, placement.extent),
       )
   }
 }
@@ -338,7 +338,7 @@ spec fn end_alike(a: [Playlist], b: [Playlist]) -> Bool {
 spec fn last_index(segments: [Segment]) -> Int { segments.last()?.timeline.index else -1 }
 
 spec fn end_in_step(a: Level, b: Level, index: Int, extent: Extent) -> Bool {
-  last_index(ad_of(a, index, extent)) == last_index(ad_of(b, index, extent))
+  last_index(cut_reel(a, index, extent)) == last_index(cut_reel(b, index, extent))
 }
 
 proof fn levels_are_alike(a: Level, b: Level, extents: [Extent], too_short: [Bool]) {
@@ -348,10 +348,10 @@ proof fn levels_are_alike(a: Level, b: Level, extents: [Extent], too_short: [Boo
   claim are_alike(a.pieces, b.pieces) and play_alike(a, b, extents, too_short)
 
   prove every at, extent in extents {
-    too_short[at] or have_same_timelines(ad_of(a, at, extent), ad_of(b, at, extent))
+    too_short[at] or have_same_timelines(cut_reel(a, at, extent), cut_reel(b, at, extent))
   } by {
     if not too_short[at] {
-      jobs_match(ad_of(a, at, extent), ad_of(b, at, extent), :ad_break(at + 1))
+      jobs_match(cut_reel(a, at, extent), cut_reel(b, at, extent), :ad_break(at + 1))
     }
   }
 }
@@ -465,7 +465,7 @@ proof fn joins_match_up_to(
   (a, b) = (program_of(levels[i]), program_of(levels[j]))
   if placements.last() is some(last) {
     earlier = placements[..placements.size - 1]
-    if last.place is some(place) and last.index < levels[i].breaks.size {
+    if last.place is some(place) and last.index < levels[i].reels.size {
       joins_match_up_to(levels, i, j, earlier, place[i], place[j])
       stretches_match(a, b, place[i], place[j], end_i, end_j)
       last_break_chains(levels, i, placements, end_i, place[i])
@@ -491,12 +491,12 @@ proof fn last_break_chains(
   require placements[placements.size - 1].place is some(place)
     and i < place.size
     and place[i] == position
-  require placements[placements.size - 1].index < levels[i].breaks.size
+  require placements[placements.size - 1].index < levels[i].reels.size
   claim timelines_in(joined_up_to(levels, i, placements, end)) == chained(
     chained(
       timelines_in(joined_up_to(levels, i, placements[..placements.size - 1], position)),
       timelines_in(
-        ad_of(
+        cut_reel(
           levels[i],
           placements[placements.size - 1].index,
           placements[placements.size - 1].extent,
@@ -507,13 +507,16 @@ proof fn last_break_chains(
   )
 
   before = joined_up_to(levels, i, placements[..placements.size - 1], position)
-  inserted =
-    ad_of(levels[i], placements[placements.size - 1].index, placements[placements.size - 1].extent)
+  played = cut_reel(
+    levels[i],
+    placements[placements.size - 1].index,
+    placements[placements.size - 1].extent,
+  )
   rest = program_of(levels[i])[position..end]
 
   // The joined level ends with these three, one after another.
-  prove identical(joined_up_to(levels, i, placements, end), before + inserted + rest)
-  timelines_of_both(before + inserted, rest)
+  prove identical(joined_up_to(levels, i, placements, end), before + played + rest)
+  timelines_of_both(before + played, rest)
 }
 
 proof fn joins_match(levels: [Level], i: Int, j: Int, placements: [Placement], tolerance: Time) {

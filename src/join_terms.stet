@@ -6,9 +6,7 @@ pub spec fn program_of(level: Level) -> [Segment] { level.pieces.flat_map(piece 
 // Says that each playlist is labeled with its own place in the plan.
 pub spec fn is_labeled(level: Level) -> Bool {
   (every at, piece in level.pieces { playlist.is_labeled(piece.segments, :piece(at + 1)) })
-    and every at, inserted in level.breaks {
-      playlist.is_labeled(inserted.segments, :ad_break(at + 1))
-    }
+    and every at, reel in level.reels { playlist.is_labeled(reel.segments, :ad_break(at + 1)) }
 }
 
 // Says that the joined level, less its breaks, is the pieces' segments in order and unchanged.
@@ -22,13 +20,13 @@ pub spec fn inserts_for(level: Level, level_index: Int, placements: [Placement])
   last = placements.last() else return []
   earlier = inserts_for(level, level_index, placements[..placements.size - 1])
   position = last.place?.get(level_index) else return earlier
-  inserted = level.breaks.get(last.index) else return earlier
-  earlier + [Insert { position, segments: slots.cut_to(inserted.segments, last.extent) }]
+  reel = level.reels.get(last.index) else return earlier
+  earlier + [Insert { position, segments: slots.cut_to(reel.segments, last.extent) }]
 }
 
 // How many of its discontinuities this level would play past, if it were cut by itself.
 pub spec fn passed_alone(level: Level, index: Int, max_length: MaxLength?) -> Int {
-  reel = level.breaks.get(index) else return 0
+  reel = level.reels.get(index) else return 0
   reel.segments[..slots.most_that_fit(reel.segments, max_length)].last()?.timeline.index else 0
 }
 
@@ -55,7 +53,7 @@ pub spec fn is_extent_of(levels: [Level], index: Int, request: Request, extent: 
 pub spec fn is_too_short(levels: [Level], index: Int, request: Request) -> Bool {
   limit = request.max_length else return false
   any level in levels {
-    level.breaks.get(index) is some(inserted) and inserted.segments[0].duration > limit
+    level.reels.get(index) is some(reel) and reel.segments[0].duration > limit
   }
 }
 

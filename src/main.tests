@@ -1193,9 +1193,9 @@ fn seconds_in(played: [Played]) -> Int {
 fn runs_in(played: [Played]) -> Int { played.count(segment => segment.is_after_discontinuity) }
 
 // Returns what a break plays within its slot.
-fn within(take ad: List<Played>, slot: Slot?) -> List<Played> {
-  while slot is some(limit) and seconds_in(ad) > limit { _ = ad.pop() }
-  ad
+fn within(take reel: List<Played>, slot: Slot?) -> List<Played> {
+  while slot is some(limit) and seconds_in(reel) > limit { _ = reel.pop() }
+  reel
 }
 
 // Returns the number of segments before this time, if it's a boundary, and then the number of
@@ -1240,10 +1240,10 @@ test "a player gets from the joined playlists just what it got from the jobs'" (
     var expected = copy programs
     for at in reverse List.filled_by(breaks.size, at => at).sorted_by(at => breaks[at].0) {
       (wanted, job, slot) = breaks[at]
-      var ads = [0, 1].map(level => within(add_job("jobs/b{at}", job, level, has_maps), slot))
-      if ads.any(ad => ad.is_empty()) { continue }
+      var reels = [0, 1].map(level => within(add_job("jobs/b{at}", job, level, has_maps), slot))
+      if reels.any(reel => reel.is_empty()) { continue }
       for level in 0..2 {
-        while runs_in(ads[level]) > runs_in(ads[1 - level]) { _ = ads[level].pop() }
+        while runs_in(reels[level]) > runs_in(reels[1 - level]) { _ = reels[level].pop() }
       }
 
       [some(low), some(high)] =
@@ -1253,7 +1253,7 @@ test "a player gets from the joined playlists just what it got from the jobs'" (
       for level, count in [low.0, high.0] {
         var rest = expected[level].split_off(count)
         if not rest.is_empty() { rest[0].is_after_discontinuity = true }
-        expected[level].append(ads[level] + rest)
+        expected[level].append(reels[level] + rest)
       }
     }
 

@@ -40,8 +40,11 @@ pub data Segment {
   init: Frozen<Init>?,
   bitrate: u64?,
   implied_date: Moment?,  // Set if it has no date among its tags, but its playlist has one.
-  tags: List<Text> = [],  // Other tags before the segment, which are passed on unread.
-  // Such tags at the end of the playlist, if this segment is its last.
+  // The other tags before the segment. They're passed on as written, and are read only for gaps, ad
+  // markers and date ranges.
+  tags: List<Text> = [],
+  // Such tags that close a piece or a break, if this segment is its last. In a break that was cut,
+  // they may begin with a CUE-IN that was kept from a dropped segment.
   tags_after: List<Text> = [],
 }
 

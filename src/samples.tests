@@ -21,12 +21,12 @@ pub fn playlist_text(words: Str) -> Text {
   text + "#EXT-X-ENDLIST\n"
 }
 
-// Each part is given as words. Pieces are in the folders p1, p2 and so on, and breaks in b1, b2.
-pub fn level(name: Str, pieces: [Str], breaks: [Str] = []) -> Level {
+// Each part is given as words. Pieces are in the folders p1, p2 and so on, and reels in b1, b2.
+pub fn level(name: Str, pieces: [Str], reels: [Str] = []) -> Level {
   Level {
     name,
     pieces: List.filled_by(pieces.size, at => parsed(pieces[at], :piece(at + 1), "p{at + 1}/")),
-    breaks: List.filled_by(breaks.size, at => parsed(breaks[at], :ad_break(at + 1), "b{at + 1}/")),
+    reels: List.filled_by(reels.size, at => parsed(reels[at], :ad_break(at + 1), "b{at + 1}/")),
   }
 }
 

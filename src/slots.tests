@@ -1,6 +1,6 @@
 import ./samples
 
-fn reel(words: Str) -> List<Segment> { samples.level("lo", ["6"], [words]).breaks[0].segments }
+fn reel(words: Str) -> List<Segment> { samples.level("lo", ["6"], [words]).reels[0].segments }
 
 test "a break stops before the segment that would take it too far" {
   expect count_fitting(reel("6 6 6"), 12) == 2

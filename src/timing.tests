@@ -164,8 +164,8 @@ fn program_time(clips: [Clip]) -> Int {
 fn spread(times: [Int]) -> Int { (times.max() else 0) - (times.min() else 0) }
 
 // What each level plays of a break, or none if its slot is too short.
-fn Show.ads(self, index: Int) -> List<List<Clip>>? {
-  var ads = List.filled_by(@level_count, level => {
+fn Show.cut_reels(self, index: Int) -> List<List<Clip>>? {
+  var reels = List.filled_by(@level_count, level => {
     var clips = clips_of(@breaks[index].job, "break {index + 1}", level)
     while @breaks[index].slot is some(slot) and length(clips) > slot.ms() + @tolerance.ms {
       _ = clips.pop()
@@ -174,35 +174,40 @@ fn Show.ads(self, index: Int) -> List<List<Clip>>? {
     clips
   })
 
-  if ads.any(clips => clips.is_empty()) { return none }
+  if reels.any(clips => clips.is_empty()) { return none }
 
   // Run n follows the nth discontinuity.
   for n in 1..@breaks[index].job.size {
-    plays_past = ads.map(clips => clips.any(clip => clip.run == n))
+    plays_past = reels.map(clips => clips.any(clip => clip.run == n))
     if plays_past.has(true) and plays_past.has(false) {
-      for edit clips in ads { clips.retain(clip => clip.run < n) }
+      for edit clips in reels { clips.retain(clip => clip.run < n) }
     }
   }
 
-  ads
+  reels
 }
 
-pub fn Show.is_too_short(self, index: Int) -> Bool { @ads(index) is none }
+pub fn Show.is_too_short(self, index: Int) -> Bool { @cut_reels(index) is none }
 
 // A way to put a break into one level, and the program time that it would be at. `start` is
 // the number of clips before it.
 data Choice { clips: List<Clip>, start: Int, time: Int, runs: List<(Text, Int)> }
 
 // A break goes after all of the `earlier` breaks that are already in, and before all of the others.
-fn choices(clips: [Clip], ad: [Clip], earlier: [Text]) -> List<Choice> {
+fn choices(clips: [Clip], reel: [Clip], earlier: [Text]) -> List<Choice> {
   first = clips.find_last_where(clip => earlier.has(clip.part)).map(at => at + 1) else 0
   last = clips.find_where(clip => clip.part.starts_with("break") and not earlier.has(clip.part))
     else clips.size
   List.filled_by(last + 1 - first, step => {
-    with_ad = List<Clip>() + clips[..first + step] + ad + clips[first + step..]
-    var runs = with_ad.map(clip => (clip.part, clip.run))
+    with_break = List<Clip>() + clips[..first + step] + reel + clips[first + step..]
+    var runs = with_break.map(clip => (clip.part, clip.run))
     runs.dedup()
-    Choice { clips: with_ad, start: first + step, time: program_time(clips[..first + step]), runs }
+    Choice {
+      clips: with_break,
+      start: first + step,
+      time: program_time(clips[..first + step]),
+      runs,
+    }
   })
 }
 
@@ -225,9 +230,9 @@ fn Show.is_wanted(self, entry: Break, choice: Choice) -> Bool {
 
 // Says whether each stretch of the program that has a break on both sides is long enough.
 fn Show.keeps_spacing(self, clips: [Clip]) -> Bool {
-  ads = List.filled_by(clips.size, at => at).filter(at => clips[at].part.starts_with("break"))
-  every nth in 1..ads.size {
-    stretch = clips[ads[nth - 1] + 1..ads[nth]]
+  in_breaks = List.filled_by(clips.size, at => at).filter(at => clips[at].part.starts_with("break"))
+  every nth in 1..in_breaks.size {
+    stretch = clips[in_breaks[nth - 1] + 1..in_breaks[nth]]
     stretch.is_empty() or length(stretch) >= (@spacing?.ms else 0)
   }
 }
@@ -257,9 +262,9 @@ fn Show.order(self) -> List<Int> {
 fn Show.best_place(self, levels: [List<Clip>], index: Int) -> List<Choice>? {
   (entry, order) = (@breaks[index], @order())
   earlier = order[..order.find(index) else panic("it's a break")].map(at => "break {at + 1}")
-  ads = try @ads(index)
+  reels = try @cut_reels(index)
   by_level = List.filled_by(@level_count, level => {
-    choices(levels[level], ads[level], earlier)
+    choices(levels[level], reels[level], earlier)
       .filter(choice => @is_wanted(entry, choice) and @keeps_spacing(choice.clips))
   })
 
