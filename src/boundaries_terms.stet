@@ -59,13 +59,6 @@ pub spec fn Search.is_time_of(self, position: Position, time: Seconds) -> Bool {
   }
 }
 
-// Says that a place is the same as an earlier one, or else comes after it in every level.
-pub spec fn may_follow(place: [Size], previous: Place?) -> Bool {
-  earlier = previous else return true
-  place == earlier
-    or (place.size == earlier.size and every i in 0..place.size { place[i] > earlier[i] })
-}
-
 // Says that two places are the same, or else in order and at least the spacing apart in every
 // level.
 pub spec fn Search.are_spaced(self, first: Place?, second: Place?) -> Bool {

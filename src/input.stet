@@ -81,6 +81,7 @@ spec fn names_path(playlists: Playlists, level: Str, folders: Folders, path: [u8
   }
 }
 
+// Says that the level has just the parts that the plan lists, in order, each from its own file.
 spec fn is_as_listed(level: Level, level_index: Int, listed: Plan, folders: Folders) -> Bool {
   listed.levels.get(level_index) is some(name)
     and level.name == name
@@ -94,12 +95,10 @@ spec fn is_as_listed(level: Level, level_index: Int, listed: Plan, folders: Fold
 
 // Fails unless every part can be read at every level.
 pub fn read_levels(listed: Plan, folders: Folders) -> List<Level> {
-  // No level and no part is ever skipped.
+  // No level and no part is ever skipped, and each comes from the file that the plan lists for it.
   claim if succeeds { result.size == listed.levels.size }
   claim if succeeds {
-    every level in result {
-      level.pieces.size == listed.pieces.size and level.reels.size == listed.breaks.size
-    }
+    every at, level in result { is_as_listed(level, at, listed, folders) }
   }
 
   claim if succeeds {
@@ -111,11 +110,6 @@ pub fn read_levels(listed: Plan, folders: Folders) -> List<Level> {
     every level in result {
       every piece in level.pieces { playlist.has_media(piece.segments) }
     }
-  }
-
-  // Each is in its own place, and comes from the file that the plan lists for it.
-  claim if succeeds {
-    every at, level in result { is_as_listed(level, at, listed, folders) }
   }
 
   // It opens nothing but the playlists that the plan lists.

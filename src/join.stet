@@ -168,13 +168,7 @@ pub fn join(levels: [Level], requests: [Request], tolerance: Time, spacing: Time
   }
 
   claim if succeeds { is_in_order(result.placements) }
-  claim if succeeds {
-    every b, second in result.placements {
-      every first in result.placements[..b] {
-        are_spaced(levels, first.place, second.place, spacing)
-      }
-    }
-  }
+  claim if succeeds { keeps_spacing(levels, result.placements, spacing) }
 
   // All levels pass through the same timelines in the same order.
   claim if succeeds {

@@ -451,7 +451,7 @@ proof fn joins_match_up_to(
   require have_same_timelines(program_of(levels[i]), program_of(levels[j]))
   require insert_alike(levels[i], levels[j], placements)
   require are_same_stage(program_of(levels[i]), program_of(levels[j]), end_i, end_j)
-  require is_in_order(placements)
+  require keeps_spacing(levels, placements, 0)
   require every placement in placements {
     break_at_same_stage(levels, i, j, placement, end_i, end_j)
   }
@@ -523,7 +523,7 @@ proof fn joins_match(levels: [Level], i: Int, j: Int, placements: [Placement], t
   require 0 <= i < levels.size, 0 <= j < levels.size
   require are_alike(levels[i].pieces, levels[j].pieces),
     insert_alike(levels[i], levels[j], placements)
-  require is_in_order(placements)
+  require keeps_spacing(levels, placements, 0)
   require every placement in placements {
     if placement.place is some(place) {
       can_break(levels, place, placement.request.position, tolerance)

@@ -162,15 +162,19 @@ pub spec fn is_free(
   }
 }
 
-// Says that the breaks are in order of time and then of the plan, and that any two which have
-// places are together in every level or apart in every level.
+// Says that the breaks are in order of time, and then of the plan.
 pub spec fn is_in_order(placements: [Placement]) -> Bool {
   every b in 0..placements.size {
     every a in 0..b {
       (first, second) = (placements[a], placements[b])
-      (first.wanted < second.wanted
-          or (first.wanted == second.wanted and first.index < second.index))
-        and (second.place is not some(place) or boundaries.may_follow(place, first.place))
+      first.wanted < second.wanted or (first.wanted == second.wanted and first.index < second.index)
     }
+  }
+}
+
+// Says that every two inserted breaks are spaced, in the order that they have here.
+pub spec fn keeps_spacing(levels: [Level], placements: [Placement], spacing: Time) -> Bool {
+  every b, second in placements {
+    every first in placements[..b] { are_spaced(levels, first.place, second.place, spacing) }
   }
 }

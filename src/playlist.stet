@@ -85,6 +85,11 @@ pub spec fn is_labeled(segments: [Segment], part: Part) -> Bool {
   }
 }
 
+// How long these segments play, in nanoseconds.
+pub spec fn total_length(segments: [Segment]) -> Int {
+  segments.sum(segment => segment.duration.units)
+}
+
 // How long a part plays among these segments, in nanoseconds.
 pub spec fn length_of(segments: [Segment], part: Part) -> Int {
   claim result >= 0

@@ -4,7 +4,7 @@ part report_terms
 import unicode
 import ./boundaries { Position }
 import ./join { Joined, Placement }
-import ./playlist { Part, Segment, length_of }
+import ./playlist { Part, Segment, length_of, total_length }
 import ./seconds { Seconds, Time }
 import ./writer
 

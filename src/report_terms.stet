@@ -1,8 +1,6 @@
 // What a true report says. Only claims use these terms, and their times are in nanoseconds.
 part of report
 
-spec fn total_length(segments: [Segment]) -> Int { segments.sum(segment => segment.duration.units) }
-
 // The time at which each timeline after the first begins.
 spec fn change_times(segments: [Segment]) -> [Int] {
   if segments.size < 2 { return [] }

@@ -1,6 +1,6 @@
 // Cuts a break to the length of its slot.
 import ./markers
-import ./playlist { Segment }
+import ./playlist { Segment, total_length }
 import ./seconds { Seconds }
 
 // The longest that a break may play: its slot plus the tolerance.
@@ -9,11 +9,6 @@ pub type MaxLength = Seconds where 0 <= it <= 2_000_000_000
 // How much of a break plays, which is the same for every level. If it has a `last_timeline`, it
 // stops before the discontinuity that ends the timeline with that index.
 pub data Extent { max_length: MaxLength? = none, last_timeline: Int? = none }
-
-// In nanoseconds.
-pub spec fn total_length(segments: [Segment]) -> Int {
-  segments.sum(segment => segment.duration.units)
-}
 
 // The most segments, from the first on, that last no longer than `max_length`.
 pub spec fn most_that_fit(segments: [Segment], max_length: MaxLength?) -> Int {
