@@ -1,6 +1,7 @@
 // Joins the pieces and breaks of every level, or refuses to if the result wouldn't play correctly.
 part join_terms, join_lemmas
 
+import ./ad_breaks { Outcome, Placement, Request }
 import ./boundaries { Boundary, Place, Position, Search, stage_at, time_at }
 import ./date_ranges
 import ./playlist { Header, Part, Playlist, Segment, Timeline, timeline_count, timelines_in }
@@ -12,21 +13,6 @@ import ./writer
 // The playlists of one quality level, in the order of the plan. A reel is a break's whole playlist,
 // before any cut. Every level has the same parts.
 pub data Level { name: Text, pieces: List<Playlist>, reels: List<Playlist> = [] }
-
-// What the plan asks for one break. It has a `max_length` if it has a slot.
-pub data Request { position: Position, is_required: Bool, max_length: MaxLength? = none }
-
-// What became of the break at `index` in the plan.
-pub data Placement {
-  index: Size,
-  request: Request,
-  extent: Extent,           // How much of it plays, if it's inserted.
-  wanted: Seconds,          // The time that gives it its place in the order.
-  place: Place?,            // It's inserted only if it has one.
-  times: List<Seconds>,     // Each level's chosen boundary, or else its nearest.
-  is_crowded_out: Bool,     // It has no place, but would have had one as the plan's only break.
-  is_slot_too_short: Bool,  // In some level, not even its first segment fits.
-}
 
 pub data JoinedLevel { name: Text, playlist: Playlist }
 pub data Joined { levels: List<JoinedLevel>, placements: List<Placement> }
@@ -105,8 +91,8 @@ pub fn join(levels: [Level], requests: [Request], tolerance: Time, spacing: Time
   // out.
   claim if succeeds {
     every placement in result.placements {
-      placement.is_slot_too_short == is_too_short(levels, placement.index, placement.request)
-        and (placement.place is none or not placement.is_slot_too_short)
+      (placement.outcome is :slot_too_short)
+        == is_too_short(levels, placement.index, placement.request)
     }
   }
 
@@ -128,7 +114,7 @@ pub fn join(levels: [Level], requests: [Request], tolerance: Time, spacing: Time
   // at its piece's end.
   claim if succeeds {
     every placement in result.placements {
-      if placement.place is some(place) {
+      if placement.outcome is :inserted(place) {
         can_break(levels, place, placement.request.position, tolerance)
           and placement.times.size == levels.size
           and every i in 0..levels.size {
@@ -140,7 +126,7 @@ pub fn join(levels: [Level], requests: [Request], tolerance: Time, spacing: Time
 
   claim if succeeds {
     every placement in result.placements {
-      not placement.request.is_required or placement.place is not none
+      not placement.request.is_required or placement.outcome is :inserted(_)
     }
   }
 
@@ -148,10 +134,10 @@ pub fn join(levels: [Level], requests: [Request], tolerance: Time, spacing: Time
   claim if succeeds {
     every at, placement in result.placements {
       every place: Place {
-        if not placement.is_slot_too_short
+        if placement.outcome is not :slot_too_short
             and can_break(levels, place, placement.request.position, tolerance)
             and is_free(levels, place, result.placements, at, spacing) {
-          placement.place is not none
+          placement.outcome is :inserted(_)
         }
       }
     }
@@ -160,10 +146,12 @@ pub fn join(levels: [Level], requests: [Request], tolerance: Time, spacing: Time
   // It counts as crowded out exactly if it has no place, though it fits and there's such a place.
   claim if succeeds {
     every placement in result.placements {
-      placement.is_crowded_out
-        == (placement.place is none and not placement.is_slot_too_short and any place: Place {
-          can_break(levels, place, placement.request.position, tolerance)
-        })
+      (placement.outcome is :crowded_out)
+        == (placement.outcome is not :inserted(_)
+          and placement.outcome is not :slot_too_short
+          and any place: Place {
+            can_break(levels, place, placement.request.position, tolerance)
+          })
     }
   }
 
@@ -368,8 +356,7 @@ fn place_breaks(
   claim covers_plan(result, requests)
   claim every placement in result { placement.extent == extents[placement.index] }
   claim every placement in result {
-    placement.is_slot_too_short == too_short[placement.index]
-      and (placement.place is none or not placement.is_slot_too_short)
+    (placement.outcome is :slot_too_short) == too_short[placement.index]
   }
 
   claim every placement in result {
@@ -377,23 +364,23 @@ fn place_breaks(
   }
 
   claim every at, placement in result {
-    placement.place is not none or placement.is_slot_too_short or had_no_room(search, result, at)
+    placement.outcome is :inserted(_) | :slot_too_short or had_no_room(search, result, at)
   }
 
   claim every placement in result {
-    placement.is_crowded_out
-      == (placement.place is none
-        and not placement.is_slot_too_short
+    (placement.outcome is :crowded_out)
+      == (placement.outcome is not :inserted(_)
+        and placement.outcome is not :slot_too_short
         and any place: Place { search.fits(place, placement.request.position) })
   }
 
   claim is_in_order(result)
   claim every b, second in result {
-    every first in result[..b] { search.are_spaced(first.place, second.place) }
+    every first in result[..b] { search.are_spaced(first.place(), second.place()) }
   }
 
   claim every placement in result {
-    if placement.place is some(place) {
+    if placement.outcome is :inserted(place) {
       search.fits(place, placement.request.position)
         and placement.times.size == search.levels.size
         and every i in 0..search.levels.size {
@@ -417,8 +404,8 @@ fn place_breaks(
         and placement.request == queue[a]
         and placement.extent == extents[order[a]]
         and placement.wanted == break_times[order[a]]
-        and placement.place == places[a]
-        and placement.is_slot_too_short == too_short[order[a]]
+        and placement.place() == places[a]
+        and (placement.outcome is :slot_too_short) == too_short[order[a]]
     }
 
     (request, place) = (queue[at], places[at])
@@ -427,31 +414,34 @@ fn place_breaks(
       request,
       extent: extents[index],
       wanted: break_times[index],
-      place,
       times: if place is some(found) {
         search.times_at(found)
       } else {
         search.nearest_times(request.position)
       },
-      is_crowded_out: place is none
-        and not too_short[index]
-        and search.find_place(request.position, none, none) is not none,
-      is_slot_too_short: too_short[index],
+      outcome: outcome_of(search, request, too_short[index], place),
     })
   }
 
   prove placements.map(placement => Int(placement.index)) == order
   prove every at, placement in placements {
-    placement.place is not none
-      or placement.is_slot_too_short
+    placement.outcome is :inserted(_)
+      or placement.outcome is :slot_too_short
       or had_no_room(search, placements, at)
   } by {
-    if placement.place is none and not placement.is_slot_too_short {
+    if placement.outcome is not :inserted(_) and placement.outcome is not :slot_too_short {
       had_its_turn(search, placements, required, places, at)
     }
   }
 
   placements
+}
+
+// `place` is what the break got at its turn, if it had one.
+fn outcome_of(search: Search, request: Request, too_short: Bool, place: Place?) -> Outcome {
+  if place is some(found) { return :inserted(found) }
+  if too_short { return :slot_too_short }
+  if search.find_place(request.position, none, none) is none { :no_boundary } else { :crowded_out }
 }
 
 // Gives a turn to each break in the queue that `has_turn` marks, and returns every break's place.
@@ -512,21 +502,22 @@ fn take_turns(
 
 fn check_required(placements: [Placement]) {
   claim succeeds == every placement in placements {
-    not placement.request.is_required or placement.place is not none
+    not placement.request.is_required or placement.outcome is :inserted(_)
   }
 
-  missing =
-    placements.filter(placement => placement.request.is_required and placement.place is none)
-  if not missing.is_empty() { fail Unplaced { problems: missing.map(why_unplaced) } }
+  problems = placements.filter_map(why_unplaced)
+  if not problems.is_empty() { fail Unplaced { problems } }
 }
 
-fn why_unplaced(placement: Placement) -> Text {
-  cause = if placement.is_slot_too_short {
-    "its slot is too short for its first segment"
-  } else if placement.is_crowded_out {
-    "another required break crowds it out"
-  } else {
-    "the levels share no boundary there"
+// Returns none unless the break is required, and didn't go in.
+fn why_unplaced(placement: Placement) -> Text? {
+  if not placement.request.is_required { return none }
+
+  cause = match placement.outcome {
+    :inserted(_) => return none
+    :no_boundary => "the levels share no boundary there"
+    :crowded_out => "another required break crowds it out"
+    :slot_too_short => "its slot is too short for its first segment"
   }
 
   "{Part.ad_break(placement.index + 1)} is required, but {cause}"
@@ -561,7 +552,7 @@ fn join_level(
       every insert in inserts { splice.is_break(insert.segments) }
     }
 
-    place = placement.place else continue
+    :inserted(place) = placement.outcome else continue
     reel = level.reels[placement.index]
     header = merge(header, reel, level.name)
     inserts.push(Insert {

@@ -76,9 +76,9 @@ spec fn had_no_room(search: Search, placements: [Placement], at: Int) -> Bool {
       any other, placement in placements {
         goes_first(placements, other, at)
           and not if other < at {
-            search.are_spaced(placement.place, place)
+            search.are_spaced(placement.place(), place)
           } else {
-            search.are_spaced(place, placement.place)
+            search.are_spaced(place, placement.place())
           }
       }
     }
@@ -96,7 +96,7 @@ proof fn had_its_turn(
     required.size == placements.size,
     places.size == placements.size
   require every a, placement in placements {
-    places[a] == placement.place
+    places[a] == placement.place()
       and required[a] == if placement.request.is_required { places[a] } else { none }
   }
 
@@ -290,7 +290,7 @@ spec fn play_alike(a: Level, b: Level, extents: [Extent], too_short: [Bool]) -> 
 
 spec fn insert_alike(a: Level, b: Level, placements: [Placement]) -> Bool {
   a.reels.size == b.reels.size and every placement in placements {
-    placement.place is none
+    placement.outcome is not :inserted(_)
       or have_same_timelines(
         cut_reel(a, placement.index, placement.extent),
         cut_reel(b, placement.index, placement.extent),
@@ -427,7 +427,7 @@ spec fn break_at_same_stage(
 ) -> Bool {
   require 0 <= i < levels.size, 0 <= j < levels.size
 
-  place = placement.place else return true
+  place = placement.place() else return true
   place.size == levels.size
     and are_same_stage(program_of(levels[i]), program_of(levels[j]), place[i], place[j])
     and ((place[i] == end_i and place[j] == end_j) or (place[i] < end_i and place[j] < end_j))
@@ -465,7 +465,7 @@ proof fn joins_match_up_to(
   (a, b) = (program_of(levels[i]), program_of(levels[j]))
   if placements.last() is some(last) {
     earlier = placements[..placements.size - 1]
-    if last.place is some(place) and last.index < levels[i].reels.size {
+    if last.outcome is :inserted(place) and last.index < levels[i].reels.size {
       joins_match_up_to(levels, i, j, earlier, place[i], place[j])
       stretches_match(a, b, place[i], place[j], end_i, end_j)
       last_break_chains(levels, i, placements, end_i, place[i])
@@ -488,7 +488,7 @@ proof fn last_break_chains(
   require 0 <= i < levels.size,
     0 <= position <= end <= program_of(levels[i]).size,
     placements.size > 0
-  require placements[placements.size - 1].place is some(place)
+  require placements[placements.size - 1].outcome is :inserted(place)
     and i < place.size
     and place[i] == position
   require placements[placements.size - 1].index < levels[i].reels.size
@@ -525,7 +525,7 @@ proof fn joins_match(levels: [Level], i: Int, j: Int, placements: [Placement], t
     insert_alike(levels[i], levels[j], placements)
   require keeps_spacing(levels, placements, 0)
   require every placement in placements {
-    if placement.place is some(place) {
+    if placement.outcome is :inserted(place) {
       can_break(levels, place, placement.request.position, tolerance)
     }
   }
@@ -540,7 +540,7 @@ proof fn joins_match(levels: [Level], i: Int, j: Int, placements: [Placement], t
   prove every placement in placements {
     break_at_same_stage(levels, i, j, placement, a.size, b.size)
   } by {
-    if placement.place is some(place) {
+    if placement.outcome is :inserted(place) {
       stage_shows_edges(a, place[i])
       stage_shows_edges(b, place[j])
     }

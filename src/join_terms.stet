@@ -19,7 +19,7 @@ pub spec fn keeps_program(level: Level, joined: JoinedLevel) -> Bool {
 pub spec fn inserts_for(level: Level, level_index: Int, placements: [Placement]) -> [Insert] {
   last = placements.last() else return []
   earlier = inserts_for(level, level_index, placements[..placements.size - 1])
-  position = last.place?.get(level_index) else return earlier
+  position = last.place()?.get(level_index) else return earlier
   reel = level.reels.get(last.index) else return earlier
   earlier + [Insert { position, segments: slots.cut_to(reel.segments, last.extent) }]
 }
@@ -154,9 +154,9 @@ pub spec fn is_free(
   every other, placement in placements {
     if goes_first(placements, other, at) {
       if other < at {
-        are_spaced(levels, placement.place, place, spacing)
+        are_spaced(levels, placement.place(), place, spacing)
       } else {
-        are_spaced(levels, place, placement.place, spacing)
+        are_spaced(levels, place, placement.place(), spacing)
       }
     }
   }
@@ -175,6 +175,6 @@ pub spec fn is_in_order(placements: [Placement]) -> Bool {
 // Says that every two inserted breaks are spaced, in the order that they have here.
 pub spec fn keeps_spacing(levels: [Level], placements: [Placement], spacing: Time) -> Bool {
   every b, second in placements {
-    every first in placements[..b] { are_spaced(levels, first.place, second.place, spacing) }
+    every first in placements[..b] { are_spaced(levels, first.place(), second.place(), spacing) }
   }
 }

@@ -2,8 +2,8 @@
 import decimal
 import format
 import json { Json }
+import ./ad_breaks { Request }
 import ./boundaries { Position, Window }
-import ./join { Request }
 import ./seconds { Time, max_seconds }
 import ./slots { MaxLength }
 

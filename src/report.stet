@@ -2,8 +2,9 @@
 part report_terms
 
 import unicode
+import ./ad_breaks { Placement }
 import ./boundaries { Position }
-import ./join { Joined, Placement }
+import ./join { Joined }
 import ./playlist { Part, Segment, length_of, total_length }
 import ./seconds { Seconds, Time }
 import ./writer
@@ -143,20 +144,17 @@ fn break_row(placement: Placement) -> Row {
   Row {
     subject: :place(:ad_break(placement.index + 1), placement.request.position),
     times: placement.times,
-    verdict: match placement.place {
-      some(_) => :inserted
-      none => if placement.is_crowded_out { :crowded_out } else { :left_out }
+    verdict: match placement.outcome {
+      :inserted(_) => :inserted
+      :no_boundary | :slot_too_short => :left_out
+      :crowded_out => :crowded_out
     },
   }
 }
 
 fn notes_on(joined: Joined) -> List<Text> {
   var notes = List<Text>()
-  left_out = joined.placements.filter(
-    placement => placement.place is none
-      and not placement.is_crowded_out
-      and not placement.is_slot_too_short
-  )
+  left_out = joined.placements.filter(placement => placement.outcome is :no_boundary)
   if left_out.any(placement => placement.request.position is :at(_)) {
     notes.push(
       "A break is left out if the levels share no boundary there. Its row has their nearest."
@@ -168,14 +166,14 @@ fn notes_on(joined: Joined) -> List<Text> {
   }
 
   for placement in joined.placements {
-    if placement.is_slot_too_short {
+    if placement.outcome is :slot_too_short {
       notes.push(
         "Break {placement.index + 1} is left out, since its slot is too short for its first segment."
       )
     }
   }
 
-  if joined.placements.any(placement => placement.is_crowded_out) {
+  if joined.placements.any(placement => placement.outcome is :crowded_out) {
     notes.push("A break is crowded out if none of its places keeps the order and the spacing.")
   }
 

@@ -85,7 +85,7 @@ pub spec fn levels_match(joined: Joined, tolerance: Time) -> Bool {
 // Says that every break went in, and that no two levels differ by more than the tolerance.
 pub spec fn is_flawless(joined: Joined, tolerance: Time) -> Bool {
   levels_match(joined, tolerance)
-    and every placement in joined.placements { placement.place is not none }
+    and every placement in joined.placements { placement.outcome is :inserted(_) }
 }
 
 proof fn misses_nothing(
