@@ -1,10 +1,34 @@
 // A break on its way through the join, from what the plan asks for to what became of it.
 import ./boundaries { Place, Position }
+import ./join { Level }
+import ./playlist { Part }
 import ./seconds { Seconds }
-import ./slots { Extent, MaxLength }
+import ./slots { Extent, Fit, MaxLength }
 
 // What the plan asks for one break. It has a `max_length` if it has a slot.
 pub data Request { position: Position, is_required: Bool, max_length: MaxLength? = none }
+
+// The break at `index` in the plan, once its reel has been measured against its slot.
+pub data FittedBreak { index: Size, request: Request, fit: Fit }
+
+pub fn FittedBreak.part(self) -> Part { :ad_break(@index + 1) }
+
+pub fn FittedBreak.extent(self) -> Extent {
+  // The join's claims about what plays go by this function, so it has its own.
+  claim result.max_length == @request.max_length
+  claim every last: Int {
+    (result.last_timeline == last) == (@fit == :through_timeline(last))
+  }
+
+  Extent {
+    max_length: @request.max_length,
+    last_timeline: if @fit is :through_timeline(last) { last } else { none },
+  }
+}
+
+pub spec fn FittedBreak.is_fitted_to(self, levels: [Level]) -> Bool {
+  join.is_fit_of(levels, @index, @request.max_length, @fit)
+}
 
 pub type Outcome =
   | inserted(Place)
@@ -12,11 +36,9 @@ pub type Outcome =
   | crowded_out     // It has no place, but would have had one as the plan's only break.
   | slot_too_short  // No place was looked for.
 
-// What became of the break at `index` in the plan.
+// What became of a break.
 pub data Placement {
-  index: Size,
-  request: Request,
-  extent: Extent,        // How much of it plays, if it's inserted.
+  fitted: FittedBreak,
   wanted: Seconds,       // The time that puts it in order with the others.
   times: List<Seconds>,  // Each level's chosen boundary, or else its nearest.
   outcome: Outcome,

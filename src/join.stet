@@ -1,12 +1,12 @@
 // Joins the pieces and breaks of every level, or refuses to if the result wouldn't play correctly.
 part join_terms, join_lemmas
 
-import ./ad_breaks { Outcome, Placement, Request }
+import ./ad_breaks { FittedBreak, Outcome, Placement, Request }
 import ./boundaries { Boundary, Place, Position, Search, stage_at, time_at }
 import ./date_ranges
 import ./playlist { Header, Part, Playlist, Segment, Timeline, timeline_count, timelines_in }
 import ./seconds { Seconds, Time, max_seconds }
-import ./slots { Extent, MaxLength }
+import ./slots { Extent, Fit, MaxLength }
 import ./splice { Insert }
 import ./writer
 
@@ -71,9 +71,7 @@ pub fn join(levels: [Level], requests: [Request], tolerance: Time, spacing: Time
 
   // A break is cut only by its slot, and where the levels have to stop to stay in step.
   claim if succeeds {
-    every placement in result.placements {
-      is_extent_of(levels, placement.index, placement.request, placement.extent)
-    }
+    every placement in result.placements { placement.fitted.is_fitted_to(levels) }
   }
 
   // No break plays for longer than its slot plus the tolerance.
@@ -92,7 +90,7 @@ pub fn join(levels: [Level], requests: [Request], tolerance: Time, spacing: Time
   claim if succeeds {
     every placement in result.placements {
       (placement.outcome is :slot_too_short)
-        == is_too_short(levels, placement.index, placement.request)
+        == is_too_short(levels, placement.fitted.index, placement.fitted.request.max_length)
     }
   }
 
@@ -106,7 +104,7 @@ pub fn join(levels: [Level], requests: [Request], tolerance: Time, spacing: Time
 
   claim if succeeds {
     every placement in result.placements {
-      is_time_of(levels, placement.request.position, placement.wanted)
+      is_time_of(levels, placement.fitted.request.position, placement.wanted)
     }
   }
 
@@ -115,7 +113,7 @@ pub fn join(levels: [Level], requests: [Request], tolerance: Time, spacing: Time
   claim if succeeds {
     every placement in result.placements {
       if placement.outcome is :inserted(place) {
-        can_break(levels, place, placement.request.position, tolerance)
+        can_break(levels, place, placement.fitted.request.position, tolerance)
           and placement.times.size == levels.size
           and every i in 0..levels.size {
             placement.times[i].units == boundaries.time_at(program_of(levels[i]), place[i])
@@ -126,7 +124,7 @@ pub fn join(levels: [Level], requests: [Request], tolerance: Time, spacing: Time
 
   claim if succeeds {
     every placement in result.placements {
-      not placement.request.is_required or placement.outcome is :inserted(_)
+      not placement.fitted.request.is_required or placement.outcome is :inserted(_)
     }
   }
 
@@ -135,7 +133,7 @@ pub fn join(levels: [Level], requests: [Request], tolerance: Time, spacing: Time
     every at, placement in result.placements {
       every place: Place {
         if placement.outcome is not :slot_too_short
-            and can_break(levels, place, placement.request.position, tolerance)
+            and can_break(levels, place, placement.fitted.request.position, tolerance)
             and is_free(levels, place, result.placements, at, spacing) {
           placement.outcome is :inserted(_)
         }
@@ -150,7 +148,7 @@ pub fn join(levels: [Level], requests: [Request], tolerance: Time, spacing: Time
         == (placement.outcome is not :inserted(_)
           and placement.outcome is not :slot_too_short
           and any place: Place {
-            can_break(levels, place, placement.request.position, tolerance)
+            can_break(levels, place, placement.fitted.request.position, tolerance)
           })
     }
   }
@@ -165,32 +163,8 @@ pub fn join(levels: [Level], requests: [Request], tolerance: Time, spacing: Time
     }
   }
 
-  extents = List.filled_by(requests.size, at => extent_of(levels, at, requests[at]))
-  too_short = List.filled_by(
-    requests.size,
-    at => levels.any(level => kept_by_cut(level, extents, at).is_empty()),
-  )
-  prove every at, request in requests { too_short[at] == is_too_short(levels, at, request) } by {
-    only_slot_cuts_all(levels, at, request, extents[at])
-  }
-
-  prove every at, extent in extents {
-    too_short[at] or not is_even_reel(levels, at) or stays_in_step(levels, at, extent)
-  } by {
-    even_reel_stays_in_step(levels, at, requests[at], extent)
-  }
-
-  for at, level in levels {
-    invariant every checked in levels[..at] {
-      are_alike(checked.pieces, levels[0].pieces)
-        and play_alike(checked, levels[0], extents, too_short)
-    }
-
-    check_length(level, extents)
-    check_timelines(level, levels[0], extents, too_short)
-    proof levels_are_alike(level, levels[0], extents, too_short)
-  }
-
+  breaks = fit_breaks(levels, requests)
+  check_levels(levels, breaks)
   programs = levels.map(level => splice.concatenate(level.pieces))
   ends = piece_ends(levels)
   prove every count, place in ends {
@@ -201,11 +175,8 @@ pub fn join(levels: [Level], requests: [Request], tolerance: Time, spacing: Time
 
   search = Search(programs.map(program => boundaries.list(program)), ends, tolerance, spacing)
   proof boundaries_stand_for_levels(search, levels)
-  placements = place_breaks(search, requests, extents, too_short)
+  placements = place_breaks(search, breaks)
   check_required(placements)
-  prove every placement in placements {
-    placement.extent.max_length == placement.request.max_length
-  }
 
   proof labels_tell_program_from_breaks(levels)
   var joined = List<JoinedLevel>()
@@ -229,48 +200,99 @@ pub fn join(levels: [Level], requests: [Request], tolerance: Time, spacing: Time
   Joined { levels: joined, placements }
 }
 
-// A slot may stop one level before a discontinuity that another would play past. Every level then
-// stops before the first such one, unless some level's reel doesn't have it.
-fn extent_of(levels: [Level], index: Size, request: Request) -> Extent {
+fn fit_breaks(levels: [Level], requests: [Request]) -> List<FittedBreak> {
   proved require every level in levels { is_labeled(level) }
-  claim is_extent_of(levels, index, request, result)
+  claim result.size == requests.size and every at, fitted in result {
+    fitted.index == at and fitted.request == requests[at] and fitted.is_fitted_to(levels)
+  }
 
-  max_length = request.max_length
+  List.filled_by(requests.size, index => FittedBreak {
+    index,
+    request: requests[index],
+    fit: fit_of(levels, index, requests[index].max_length),
+  })
+}
+
+// Measures the reel of the break at `index` in the plan. A slot may stop one level before a
+// discontinuity that another would play past. Every level then stops before the first such one,
+// unless some level's reel doesn't have it.
+fn fit_of(levels: [Level], index: Size, max_length: MaxLength?) -> Fit {
+  proved require every level in levels { is_labeled(level) }
+  claim is_fit_of(levels, index, max_length, result)
+
   reels = levels.map(level => level.reels[index].segments[..])
   reached = reels.map(reel => timeline_count(reel[..slots.count_fitting(reel, max_length)]))
   fewest = reached.min() else panic("there's a level")
 
   prove every at, level in levels {
-    timeline_count(reels[at]) == passed_alone(level, index, none) + 1
+    timeline_count(reels[at]) == discontinuities_in_reel(level, index) + 1
       and if reached[at] > 0 {
-        reached[at] == passed_alone(level, index, max_length) + 1
+        reached[at] == discontinuities_in_slot(level, index, max_length) + 1
       } else {
-        reached[at] == 0 and is_too_short(levels, index, request)
+        reached[at] == 0 and is_too_short(levels, index, max_length)
       }
   } by {
     timelines_ascend(level.reels[index].segments, :ad_break(index + 1))
   }
 
-  // If a level reaches no timeline, the slot is too short, and the break stays out.
-  can_stop = fewest > 0 and reels.all(reel => timeline_count(reel) > fewest)
-  Extent { max_length, last_timeline: if can_stop { fewest - 1 } else { none } }
+  if fewest == 0 { return :too_short }
+  can_stop = reels.all(reel => timeline_count(reel) > fewest)
+  if can_stop { :through_timeline(fewest - 1) } else { :by_length }
 }
 
-// Returns the segments that the cut keeps of this level's reel for the break at `index` in the
-// plan. Unlike `slots.played`, it doesn't copy them, and so doesn't give them the closing tags.
-fn kept_by_cut(level: Level, extents: [Extent], index: Size) -> [Segment] {
-  claim result.last()?.timeline == cut_reel(level, index, extents[index]).last()?.timeline
+// Returns the segments that the cut keeps of this level's reel. Unlike `slots.played`, it doesn't
+// copy them, and so doesn't give them the closing tags.
+fn kept_by_cut(level: Level, fitted: FittedBreak) -> [Segment] {
+  claim result.last()?.timeline == cut_reel(level, fitted).last()?.timeline
 
-  segments = level.reels[index].segments
-  segments[..slots.count_played(segments, extents[index])]
+  reel = level.reels[fitted.index].segments
+  reel[..slots.count_played(reel, fitted.extent())]
+}
+
+fn check_levels(levels: [Level], breaks: [FittedBreak]) {
+  proved require every level in levels {
+    is_labeled(level) and level.pieces.size == levels[0].pieces.size
+  }
+
+  proved require every fitted in breaks {
+    fitted.is_fitted_to(levels) and every level in levels { fitted.index < level.reels.size }
+  }
+
+  claim if succeeds {
+    every level in levels {
+      are_alike(level.pieces, levels[0].pieces) and play_alike(level, levels[0], breaks)
+    }
+  }
+
+  claim if fails Refusal(:unequal_timelines(:ad_break(number), _, _, _)) {
+    not is_even_reel(levels, number - 1)
+  }
+
+  prove every fitted in breaks {
+    fitted.fit is :too_short
+      or not is_even_reel(levels, fitted.index)
+      or stays_in_step(levels, fitted)
+  } by {
+    even_reel_stays_in_step(levels, fitted)
+  }
+
+  for at, level in levels {
+    invariant every checked in levels[..at] {
+      are_alike(checked.pieces, levels[0].pieces) and play_alike(checked, levels[0], breaks)
+    }
+
+    check_length(level, breaks)
+    check_timelines(level, levels[0], breaks)
+    proof levels_are_alike(level, levels[0], breaks)
+  }
 }
 
 // Once this has passed, no sum of the level's durations can overflow.
-fn check_length(level: Level, extents: [Extent]) {
+fn check_length(level: Level, breaks: [FittedBreak]) {
   claim succeeds or fails Refusal(:too_long(_))
 
   var parts = level.pieces.map(piece => piece.segments[..]), total: Seconds = 0
-  for at in 0..extents.size { parts.push(kept_by_cut(level, extents, at)) }
+  for fitted in breaks { parts.push(kept_by_cut(level, fitted)) }
   for segments in parts {
     for segment in segments {
       total += segment.duration
@@ -281,18 +303,22 @@ fn check_length(level: Level, extents: [Extent]) {
 
 // A player that switches levels finds its place by counting discontinuities, so one extra would
 // misplace it for the rest of the program.
-fn check_timelines(level: Level, other: Level, extents: [Extent], too_short: [Bool]) {
+fn check_timelines(level: Level, other: Level, breaks: [FittedBreak]) {
   claim if succeeds and level.pieces.size == other.pieces.size {
     end_alike(level.pieces, other.pieces)
   }
 
   claim if succeeds {
-    every at, extent in extents { too_short[at] or end_in_step(level, other, at, extent) }
+    every fitted in breaks {
+      fitted.fit is :too_short or end_in_step(level, other, fitted)
+    }
   }
 
   claim if fails Refusal(:unequal_timelines(:ad_break(number), _, _, _)) and is_labeled(level) {
-    any at, extent in extents {
-      number == at + 1 and not too_short[at] and not end_in_step(level, other, at, extent)
+    any fitted in breaks {
+      number == fitted.index + 1
+        and fitted.fit is not :too_short
+        and not end_in_step(level, other, fitted)
     }
   }
 
@@ -302,12 +328,11 @@ fn check_timelines(level: Level, other: Level, extents: [Extent], too_short: [Bo
     }
   }
 
-  for at, extent in extents {
-    if too_short[at] { continue }
-    (mine, theirs) = (kept_by_cut(level, extents, at), kept_by_cut(other, extents, at))
-    if timeline_count(mine) != timeline_count(theirs) {
-      has_slot = extent.max_length is not none
-      fail Refusal.unequal_timelines(level.reels[at].part(), level.name, other.name, has_slot)
+  for fitted in breaks {
+    if fitted.fit is :too_short { continue }
+    if timeline_count(kept_by_cut(level, fitted)) != timeline_count(kept_by_cut(other, fitted)) {
+      has_slot = fitted.request.max_length is not none
+      fail Refusal.unequal_timelines(fitted.part(), level.name, other.name, has_slot)
     }
   }
 }
@@ -346,21 +371,16 @@ fn order_by_time(break_times: [Seconds]) -> List<Int> {
 }
 
 // A break whose slot is too short gets no turn, so it takes no room from the others.
-fn place_breaks(
-  search: Search,
-  requests: [Request],
-  extents: [Extent],
-  too_short: [Bool],
-) -> List<Placement> {
-  proved require extents.size == requests.size and too_short.size == requests.size
-  claim covers_plan(result, requests)
-  claim every placement in result { placement.extent == extents[placement.index] }
+fn place_breaks(search: Search, breaks: [FittedBreak]) -> List<Placement> {
+  proved require every at, fitted in breaks { fitted.index == at }
+  claim has_each_index(result, breaks.size)
   claim every placement in result {
-    (placement.outcome is :slot_too_short) == too_short[placement.index]
+    breaks.get(placement.fitted.index) == placement.fitted
+      and (placement.outcome is :slot_too_short) == (placement.fitted.fit is :too_short)
   }
 
   claim every placement in result {
-    search.is_time_of(placement.request.position, placement.wanted)
+    search.is_time_of(placement.fitted.request.position, placement.wanted)
   }
 
   claim every at, placement in result {
@@ -371,7 +391,7 @@ fn place_breaks(
     (placement.outcome is :crowded_out)
       == (placement.outcome is not :inserted(_)
         and placement.outcome is not :slot_too_short
-        and any place: Place { search.fits(place, placement.request.position) })
+        and any place: Place { search.fits(place, placement.fitted.request.position) })
   }
 
   claim is_in_order(result)
@@ -381,7 +401,7 @@ fn place_breaks(
 
   claim every placement in result {
     if placement.outcome is :inserted(place) {
-      search.fits(place, placement.request.position)
+      search.fits(place, placement.fitted.request.position)
         and placement.times.size == search.levels.size
         and every i in 0..search.levels.size {
           placement.times[i] == search.levels[i][place[i]].time
@@ -389,41 +409,37 @@ fn place_breaks(
     }
   }
 
-  break_times = requests.map(request => search.time_of(request.position))
+  break_times = breaks.map(fitted => search.time_of(fitted.request.position))
   order = order_by_time(break_times)
-  queue = order.map(index => requests[index])
-  first_round = order.map(index => requests[index].is_required and not too_short[index])
-  second_round = order.map(index => not requests[index].is_required and not too_short[index])
+  queue = order.map(index => breaks[index])
+  first_round = queue.map(fitted => fitted.request.is_required and fitted.fit is not :too_short)
+  second_round =
+    queue.map(fitted => not fitted.request.is_required and fitted.fit is not :too_short)
   required = take_turns(search, queue, List.filled(queue.size, none), first_round)
   places = take_turns(search, queue, required, second_round)
 
   var placements = List<Placement>()
-  for at, index in order {
+  for at, fitted in queue {
     invariant placements.size == at and every a, placement in placements {
-      placement.index == order[a]
-        and placement.request == queue[a]
-        and placement.extent == extents[order[a]]
+      placement.fitted == queue[a]
         and placement.wanted == break_times[order[a]]
         and placement.place() == places[a]
-        and (placement.outcome is :slot_too_short) == too_short[order[a]]
+        and (placement.outcome is :slot_too_short) == (queue[a].fit is :too_short)
     }
 
-    (request, place) = (queue[at], places[at])
     placements.push(Placement {
-      index,
-      request,
-      extent: extents[index],
-      wanted: break_times[index],
-      times: if place is some(found) {
-        search.times_at(found)
+      fitted,
+      wanted: break_times[fitted.index],
+      times: if places[at] is some(place) {
+        search.times_at(place)
       } else {
-        search.nearest_times(request.position)
+        search.nearest_times(fitted.request.position)
       },
-      outcome: outcome_of(search, request, too_short[index], place),
+      outcome: outcome_of(search, fitted, places[at]),
     })
   }
 
-  prove placements.map(placement => Int(placement.index)) == order
+  prove placements.map(placement => Int(placement.fitted.index)) == order
   prove every at, placement in placements {
     placement.outcome is :inserted(_)
       or placement.outcome is :slot_too_short
@@ -438,17 +454,18 @@ fn place_breaks(
 }
 
 // `place` is what the break got at its turn, if it had one.
-fn outcome_of(search: Search, request: Request, too_short: Bool, place: Place?) -> Outcome {
+fn outcome_of(search: Search, fitted: FittedBreak, place: Place?) -> Outcome {
   if place is some(found) { return :inserted(found) }
-  if too_short { return :slot_too_short }
-  if search.find_place(request.position, none, none) is none { :no_boundary } else { :crowded_out }
+  if fitted.fit is :too_short { return :slot_too_short }
+  place_if_alone = search.find_place(fitted.request.position, none, none)
+  if place_if_alone is none { :no_boundary } else { :crowded_out }
 }
 
 // Gives a turn to each break in the queue that `has_turn` marks, and returns every break's place.
 // `placed` has the places so far, which stay where they are.
 fn take_turns(
   search: Search,
-  queue: [Request],
+  queue: [FittedBreak],
   placed: [Place?],
   has_turn: [Bool],
 ) -> List<Place?> {
@@ -459,14 +476,14 @@ fn take_turns(
   claim result.size == queue.size and is_schedule(search, queue, result)
   claim every at in 0..queue.size { has_turn[at] or result[at] == placed[at] }
 
-  claim every at, request in queue {
+  claim every at, fitted in queue {
     if has_turn[at] and result[at] is none {
-      is_blocked(search, request.position, result, placed, at)
+      is_blocked(search, fitted.request.position, result, placed, at)
     }
   }
 
   var places = List<Place?>(), previous: Place? = none, ahead = 0
-  for at, request in queue {
+  for at, fitted in queue {
     invariant previous is none or any a in 0..at { places[a] == previous }
     invariant every a in 0..at {
       if previous is none { places[a] is none } else { search.are_spaced(places[a], previous) }
@@ -483,7 +500,7 @@ fn take_turns(
 
     next = if ahead < queue.size { placed[ahead] } else { none }
     place = if has_turn[at] {
-      search.find_place(request.position, previous, next)
+      search.find_place(fitted.request.position, previous, next)
     } else {
       placed[at]
     }
@@ -502,7 +519,7 @@ fn take_turns(
 
 fn check_required(placements: [Placement]) {
   claim succeeds == every placement in placements {
-    not placement.request.is_required or placement.outcome is :inserted(_)
+    not placement.fitted.request.is_required or placement.outcome is :inserted(_)
   }
 
   problems = placements.filter_map(why_unplaced)
@@ -511,7 +528,7 @@ fn check_required(placements: [Placement]) {
 
 // Returns none unless the break is required, and didn't go in.
 fn why_unplaced(placement: Placement) -> Text? {
-  if not placement.request.is_required { return none }
+  if not placement.fitted.request.is_required { return none }
 
   cause = match placement.outcome {
     :inserted(_) => return none
@@ -520,7 +537,7 @@ fn why_unplaced(placement: Placement) -> Text? {
     :slot_too_short => "its slot is too short for its first segment"
   }
 
-  "{Part.ad_break(placement.index + 1)} is required, but {cause}"
+  "{placement.fitted.part()} is required, but {cause}"
 }
 
 fn join_level(
@@ -553,11 +570,11 @@ fn join_level(
     }
 
     :inserted(place) = placement.outcome else continue
-    reel = level.reels[placement.index]
+    reel = level.reels[placement.fitted.index]
     header = merge(header, reel, level.name)
     inserts.push(Insert {
       position: place[level_index],
-      segments: slots.played(reel.segments, placement.extent),
+      segments: slots.played(reel.segments, placement.fitted.extent()),
     })
   }
 

@@ -39,10 +39,10 @@ proof fn pieces_are_in_program(pieces: [Playlist], count: Int) {
 }
 
 // Says that each place suits its break in the queue, and that they keep the order and the spacing.
-spec fn is_schedule(search: Search, queue: [Request], places: [Place?]) -> Bool {
+spec fn is_schedule(search: Search, queue: [FittedBreak], places: [Place?]) -> Bool {
   places.size <= queue.size
     and (every at in 0..places.size {
-      places[at] is not some(place) or search.fits(place, queue[at].position)
+      places[at] is not some(place) or search.fits(place, queue[at].request.position)
     })
     and every b in 0..places.size {
       every a in 0..b { search.are_spaced(places[a], places[b]) }
@@ -72,7 +72,7 @@ spec fn had_no_room(search: Search, placements: [Placement], at: Int) -> Bool {
   require 0 <= at < placements.size
 
   every place: Place {
-    if search.fits(place, placements[at].request.position) {
+    if search.fits(place, placements[at].fitted.request.position) {
       any other, placement in placements {
         goes_first(placements, other, at)
           and not if other < at {
@@ -97,13 +97,13 @@ proof fn had_its_turn(
     places.size == placements.size
   require every a, placement in placements {
     places[a] == placement.place()
-      and required[a] == if placement.request.is_required { places[a] } else { none }
+      and required[a] == if placement.fitted.request.is_required { places[a] } else { none }
   }
 
-  require if placements[at].request.is_required {
-    is_blocked(search, placements[at].request.position, required, [], at)
+  require if placements[at].fitted.request.is_required {
+    is_blocked(search, placements[at].fitted.request.position, required, [], at)
   } else {
-    is_blocked(search, placements[at].request.position, places, required, at)
+    is_blocked(search, placements[at].fitted.request.position, places, required, at)
   }
 
   claim had_no_room(search, placements, at)
@@ -135,9 +135,9 @@ proof fn labels_tell_program_from_breaks(levels: [Level]) {
 
 // The next five are about where a break's extent stops it.
 
-spec fn stays_in_step(levels: [Level], index: Int, extent: Extent) -> Bool {
+spec fn stays_in_step(levels: [Level], fitted: FittedBreak) -> Bool {
   every level in levels {
-    every other in levels { end_in_step(level, other, index, extent) }
+    every other in levels { end_in_step(level, other, fitted) }
   }
 }
 
@@ -156,39 +156,30 @@ proof fn stops_in_last_timeline(segments: [Segment], part: Part, extent: Extent)
   }
 }
 
-proof fn only_slot_cuts_all(levels: [Level], index: Size, request: Request, extent: Extent) {
-  require every level in levels { is_labeled(level) and index < level.reels.size }
-  require is_extent_of(levels, index, request, extent)
-  claim is_too_short(levels, index, request)
-    == any level in levels { cut_reel(level, index, extent).size == 0 }
-
-  prove every level in levels { passed_alone(level, index, request.max_length) >= 0 } by {
-    timelines_ascend(level.reels[index].segments, :ad_break(index + 1))
-  }
-}
-
-proof fn even_reel_stays_in_step(levels: [Level], index: Size, request: Request, extent: Extent) {
-  require every level in levels { is_labeled(level) and index < level.reels.size }
-  require is_extent_of(levels, index, request, extent)
-  claim if is_even_reel(levels, index) and not is_too_short(levels, index, request) {
-    stays_in_step(levels, index, extent)
+proof fn even_reel_stays_in_step(levels: [Level], fitted: FittedBreak) {
+  require every level in levels { is_labeled(level) and fitted.index < level.reels.size }
+  require fitted.is_fitted_to(levels)
+  claim if is_even_reel(levels, fitted.index) and fitted.fit is not :too_short {
+    stays_in_step(levels, fitted)
   }
 
-  if is_even_reel(levels, index) and not is_too_short(levels, index, request) {
-    if extent.last_timeline is some(last) {
-      prove every level in levels { last_index(cut_reel(level, index, extent)) == last } by {
-        prove every other in levels { passed_alone(other, index, request.max_length) >= 0 } by {
+  (index, max_length) = (fitted.index, fitted.request.max_length)
+  if is_even_reel(levels, index) and fitted.fit is not :too_short {
+    if fitted.fit is :through_timeline(last) {
+      prove every level in levels { last_index(cut_reel(level, fitted)) == last } by {
+        prove every other in levels { discontinuities_in_slot(other, index, max_length) >= 0 } by {
           timelines_ascend(other.reels[index].segments, :ad_break(index + 1))
         }
 
-        stops_in_last_timeline(level.reels[index].segments, :ad_break(index + 1), extent)
+        stops_in_last_timeline(level.reels[index].segments, fitted.part(), fitted.extent())
       }
     } else {
       prove every level in levels {
-        last_index(cut_reel(level, index, extent)) == passed_alone(level, index, none)
+        last_index(cut_reel(level, fitted)) == discontinuities_in_reel(level, index)
       } by {
         timelines_ascend(level.reels[index].segments, :ad_break(index + 1))
-        prove passed_alone(level, index, request.max_length) == passed_alone(level, index, none)
+        prove discontinuities_in_slot(level, index, max_length)
+          == discontinuities_in_reel(level, index)
       }
     }
   }
@@ -215,23 +206,23 @@ proof fn inserts_keep_to_slot(
 ) {
   require is_labeled(level)
   require every b in 0..placements.size {
-    every a in 0..b { placements[a].index != placements[b].index }
+    every a in 0..b { placements[a].fitted.index != placements[b].fitted.index }
   }
 
   require every placement in placements {
-    placement.index != index or placement.extent.max_length == limit
+    placement.fitted.index != index or placement.fitted.extent().max_length == limit
   }
 
   claim inserts_for(level, level_index, placements)
       .sum(insert => playlist.length_of(insert.segments, :ad_break(index + 1)))
-    <= if any placement in placements { placement.index == index } { limit.units } else { 0 }
+    <= if any placement in placements { placement.fitted.index == index } { limit.units } else { 0 }
 
   if placements.last() is some(last) {
     inserts_keep_to_slot(level, level_index, placements[..placements.size - 1], index, limit)
-    if level.reels.get(last.index) is some(reel) {
-      kept = slots.cut_to(reel.segments, last.extent)
+    if level.reels.get(last.fitted.index) is some(reel) {
+      kept = slots.cut_to(reel.segments, last.fitted.extent())
       prove playlist.length_of(kept, :ad_break(index + 1))
-        <= if last.index == index { limit.units } else { 0 }
+        <= if last.fitted.index == index { limit.units } else { 0 }
     }
   }
 }
@@ -245,7 +236,7 @@ proof fn break_keeps_to_slot(
 ) {
   require is_labeled(level), covers_plan(placements, requests), index < requests.size
   require every placement in placements {
-    placement.extent.max_length == placement.request.max_length
+    placement.fitted.extent().max_length == placement.fitted.request.max_length
   }
 
   claim if requests[index].max_length is some(limit) {
@@ -276,25 +267,22 @@ spec fn are_alike(a: [Playlist], b: [Playlist]) -> Bool {
   a.size == b.size and every at in 0..a.size { have_same_timelines(a[at].segments, b[at].segments) }
 }
 
-// What a level plays of the break at `index`, if the break goes in.
-spec fn cut_reel(level: Level, index: Int, extent: Extent) -> [Segment] {
-  played = level.reels.get(index) else return []
-  slots.cut_to(played.segments, extent)
+// What a level plays of a break, if the break goes in.
+spec fn cut_reel(level: Level, fitted: FittedBreak) -> [Segment] {
+  reel = level.reels.get(fitted.index) else return []
+  slots.cut_to(reel.segments, fitted.extent())
 }
 
-spec fn play_alike(a: Level, b: Level, extents: [Extent], too_short: [Bool]) -> Bool {
-  too_short.size == extents.size and every at, extent in extents {
-    too_short[at] or have_same_timelines(cut_reel(a, at, extent), cut_reel(b, at, extent))
+spec fn play_alike(a: Level, b: Level, breaks: [FittedBreak]) -> Bool {
+  every fitted in breaks {
+    fitted.fit is :too_short or have_same_timelines(cut_reel(a, fitted), cut_reel(b, fitted))
   }
 }
 
 spec fn insert_alike(a: Level, b: Level, placements: [Placement]) -> Bool {
   a.reels.size == b.reels.size and every placement in placements {
     placement.outcome is not :inserted(_)
-      or have_same_timelines(
-        cut_reel(a, placement.index, placement.extent),
-        cut_reel(b, placement.index, placement.extent),
-      )
+      or have_same_timelines(cut_reel(a, placement.fitted), cut_reel(b, placement.fitted))
   }
 }
 
@@ -337,21 +325,20 @@ spec fn end_alike(a: [Playlist], b: [Playlist]) -> Bool {
 
 spec fn last_index(segments: [Segment]) -> Int { segments.last()?.timeline.index else -1 }
 
-spec fn end_in_step(a: Level, b: Level, index: Int, extent: Extent) -> Bool {
-  last_index(cut_reel(a, index, extent)) == last_index(cut_reel(b, index, extent))
+spec fn end_in_step(a: Level, b: Level, fitted: FittedBreak) -> Bool {
+  last_index(cut_reel(a, fitted)) == last_index(cut_reel(b, fitted))
 }
 
-proof fn levels_are_alike(a: Level, b: Level, extents: [Extent], too_short: [Bool]) {
+proof fn levels_are_alike(a: Level, b: Level, breaks: [FittedBreak]) {
   require is_labeled(a), is_labeled(b), end_alike(a.pieces, b.pieces)
-  require too_short.size == extents.size
-  require every at, extent in extents { too_short[at] or end_in_step(a, b, at, extent) }
-  claim are_alike(a.pieces, b.pieces) and play_alike(a, b, extents, too_short)
+  require every fitted in breaks { fitted.fit is :too_short or end_in_step(a, b, fitted) }
+  claim are_alike(a.pieces, b.pieces) and play_alike(a, b, breaks)
 
-  prove every at, extent in extents {
-    too_short[at] or have_same_timelines(cut_reel(a, at, extent), cut_reel(b, at, extent))
+  prove every fitted in breaks {
+    fitted.fit is :too_short or have_same_timelines(cut_reel(a, fitted), cut_reel(b, fitted))
   } by {
-    if not too_short[at] {
-      jobs_match(cut_reel(a, at, extent), cut_reel(b, at, extent), :ad_break(at + 1))
+    if fitted.fit is not :too_short {
+      jobs_match(cut_reel(a, fitted), cut_reel(b, fitted), fitted.part())
     }
   }
 }
@@ -465,7 +452,7 @@ proof fn joins_match_up_to(
   (a, b) = (program_of(levels[i]), program_of(levels[j]))
   if placements.last() is some(last) {
     earlier = placements[..placements.size - 1]
-    if last.outcome is :inserted(place) and last.index < levels[i].reels.size {
+    if last.outcome is :inserted(place) and last.fitted.index < levels[i].reels.size {
       joins_match_up_to(levels, i, j, earlier, place[i], place[j])
       stretches_match(a, b, place[i], place[j], end_i, end_j)
       last_break_chains(levels, i, placements, end_i, place[i])
@@ -491,27 +478,17 @@ proof fn last_break_chains(
   require placements[placements.size - 1].outcome is :inserted(place)
     and i < place.size
     and place[i] == position
-  require placements[placements.size - 1].index < levels[i].reels.size
+  require placements[placements.size - 1].fitted.index < levels[i].reels.size
   claim timelines_in(joined_up_to(levels, i, placements, end)) == chained(
     chained(
       timelines_in(joined_up_to(levels, i, placements[..placements.size - 1], position)),
-      timelines_in(
-        cut_reel(
-          levels[i],
-          placements[placements.size - 1].index,
-          placements[placements.size - 1].extent,
-        )
-      ),
+      timelines_in(cut_reel(levels[i], placements[placements.size - 1].fitted)),
     ),
     timelines_in(program_of(levels[i])[position..end]),
   )
 
   before = joined_up_to(levels, i, placements[..placements.size - 1], position)
-  played = cut_reel(
-    levels[i],
-    placements[placements.size - 1].index,
-    placements[placements.size - 1].extent,
-  )
+  played = cut_reel(levels[i], placements[placements.size - 1].fitted)
   rest = program_of(levels[i])[position..end]
 
   // The joined level ends with these three, one after another.
@@ -526,7 +503,7 @@ proof fn joins_match(levels: [Level], i: Int, j: Int, placements: [Placement], t
   require keeps_spacing(levels, placements, 0)
   require every placement in placements {
     if placement.outcome is :inserted(place) {
-      can_break(levels, place, placement.request.position, tolerance)
+      can_break(levels, place, placement.fitted.request.position, tolerance)
     }
   }
 

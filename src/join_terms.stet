@@ -20,38 +20,46 @@ pub spec fn inserts_for(level: Level, level_index: Int, placements: [Placement])
   last = placements.last() else return []
   earlier = inserts_for(level, level_index, placements[..placements.size - 1])
   position = last.place()?.get(level_index) else return earlier
-  reel = level.reels.get(last.index) else return earlier
-  earlier + [Insert { position, segments: slots.cut_to(reel.segments, last.extent) }]
+  reel = level.reels.get(last.fitted.index) else return earlier
+  earlier + [Insert { position, segments: slots.cut_to(reel.segments, last.fitted.extent()) }]
 }
 
-// How many of its discontinuities this level would play past, if it were cut by itself.
-pub spec fn passed_alone(level: Level, index: Int, max_length: MaxLength?) -> Int {
+// How many discontinuities this level has in the whole reel of the break at `index`.
+pub spec fn discontinuities_in_reel(level: Level, index: Int) -> Int {
+  reel = level.reels.get(index) else return 0
+  reel.segments.last()?.timeline.index else 0
+}
+
+// How many of those it would play past, if it were cut with no regard to the other levels.
+pub spec fn discontinuities_in_slot(level: Level, index: Int, max_length: MaxLength?) -> Int {
   reel = level.reels.get(index) else return 0
   reel.segments[..slots.most_that_fit(reel.segments, max_length)].last()?.timeline.index else 0
 }
 
-// Says that the break at `index` is cut to its slot, and stops before the first discontinuity that
-// some level wouldn't play past by itself, unless its slot is too short or some reel lacks that
-// one.
-pub spec fn is_extent_of(levels: [Level], index: Int, request: Request, extent: Extent) -> Bool {
-  slot = request.max_length
-  extent.max_length == slot
-    and if extent.last_timeline is some(last) {
-      (any level in levels { passed_alone(level, index, slot) == last }) and every level in levels {
-        passed_alone(level, index, slot) >= last and passed_alone(level, index, none) > last
+// Says that the break at `index` stops before the first discontinuity that some level wouldn't play
+// past by itself, unless its slot is too short or some level's reel lacks that one.
+pub spec fn is_fit_of(levels: [Level], index: Int, max_length: MaxLength?, fit: Fit) -> Bool {
+  if is_too_short(levels, index, max_length) { return fit is :too_short }
+  match fit {
+    :too_short => false
+    :through_timeline(last) => (any level in levels {
+      discontinuities_in_slot(level, index, max_length) == last
+    })
+      and every level in levels {
+        discontinuities_in_slot(level, index, max_length) >= last
+          and discontinuities_in_reel(level, index) > last
       }
-    } else {
-      is_too_short(levels, index, request) or any lacking in levels {
-        every level in levels {
-          passed_alone(level, index, slot) >= passed_alone(lacking, index, none)
-        }
+    :by_length => any lacking in levels {
+      every level in levels {
+        discontinuities_in_slot(level, index, max_length) >= discontinuities_in_reel(lacking, index)
       }
     }
+  }
 }
 
 // Says that in some level, the first segment of the break at `index` is longer than it may play.
-pub spec fn is_too_short(levels: [Level], index: Int, request: Request) -> Bool {
-  limit = request.max_length else return false
+pub spec fn is_too_short(levels: [Level], index: Int, max_length: MaxLength?) -> Bool {
+  limit = max_length else return false
   any level in levels {
     level.reels.get(index) is some(reel) and reel.segments[0].duration > limit
   }
@@ -61,15 +69,21 @@ pub spec fn is_too_short(levels: [Level], index: Int, request: Request) -> Bool 
 pub spec fn is_even_reel(levels: [Level], index: Int) -> Bool {
   every level in levels {
     every other in levels {
-      passed_alone(level, index, none) == passed_alone(other, index, none)
+      discontinuities_in_reel(level, index) == discontinuities_in_reel(other, index)
     }
   }
 }
 
+// Says that each index below `count` has just one placement, and that there are no others.
+pub spec fn has_each_index(placements: [Placement], count: Int) -> Bool {
+  is_permutation(placements.map(placement => Int(placement.fitted.index)), range_list(0, count))
+}
+
 // Says that there's one placement for each break of the plan, and that it has that break's request.
 pub spec fn covers_plan(placements: [Placement], requests: [Request]) -> Bool {
-  is_permutation(placements.map(placement => Int(placement.index)), range_list(0, requests.size))
-    and every placement in placements { requests.get(placement.index) == placement.request }
+  has_each_index(placements, requests.size) and every placement in placements {
+    requests.get(placement.fitted.index) == placement.fitted.request
+  }
 }
 
 // Says that in every level, just the segments of the first `count` pieces come before the place.
@@ -136,8 +150,8 @@ pub spec fn are_spaced(levels: [Level], first: Place?, second: Place?, spacing: 
 pub spec fn goes_first(placements: [Placement], a: Int, b: Int) -> Bool {
   require 0 <= a < placements.size, 0 <= b < placements.size
 
-  is_required = placements[a].request.is_required
-  if is_required == placements[b].request.is_required { a < b } else { is_required }
+  is_required = placements[a].fitted.request.is_required
+  if is_required == placements[b].fitted.request.is_required { a < b } else { is_required }
 }
 
 // Says that placement number `at` could take the place, and keep the order and the spacing with
@@ -167,7 +181,8 @@ pub spec fn is_in_order(placements: [Placement]) -> Bool {
   every b in 0..placements.size {
     every a in 0..b {
       (first, second) = (placements[a], placements[b])
-      first.wanted < second.wanted or (first.wanted == second.wanted and first.index < second.index)
+      first.wanted < second.wanted
+        or (first.wanted == second.wanted and first.fitted.index < second.fitted.index)
     }
   }
 }

@@ -142,7 +142,7 @@ fn changes_in(segments: [Segment]) -> Column {
 
 fn break_row(placement: Placement) -> Row {
   Row {
-    subject: :place(:ad_break(placement.index + 1), placement.request.position),
+    subject: :place(placement.fitted.part(), placement.fitted.request.position),
     times: placement.times,
     verdict: match placement.outcome {
       :inserted(_) => :inserted
@@ -155,20 +155,20 @@ fn break_row(placement: Placement) -> Row {
 fn notes_on(joined: Joined) -> List<Text> {
   var notes = List<Text>()
   left_out = joined.placements.filter(placement => placement.outcome is :no_boundary)
-  if left_out.any(placement => placement.request.position is :at(_)) {
+  if left_out.any(placement => placement.fitted.request.position is :at(_)) {
     notes.push(
       "A break is left out if the levels share no boundary there. Its row has their nearest."
     )
   }
 
-  if left_out.any(placement => placement.request.position is :after(_)) {
+  if left_out.any(placement => placement.fitted.request.position is :after(_)) {
     notes.push("A break after a piece is left out if the levels are too far apart there.")
   }
 
   for placement in joined.placements {
     if placement.outcome is :slot_too_short {
       notes.push(
-        "Break {placement.index + 1} is left out, since its slot is too short for its first segment."
+        "Break {placement.fitted.index + 1} is left out, since its slot is too short for its first segment."
       )
     }
   }

@@ -6,6 +6,12 @@ import ./seconds { Seconds }
 // The longest that a break may play: its slot plus the tolerance.
 pub type MaxLength = Seconds where 0 <= it <= 2_000_000_000
 
+// How a break's reel fits its slot, with all the levels taken together.
+pub type Fit =
+  | by_length              // Each level plays the segments that fit, or with no slot, all of them.
+  | through_timeline(Int)  // The same, but no level plays past the timeline with this index.
+  | too_short              // In some level, not even the first segment fits.
+
 // How much of a break plays, which is the same for every level. If it has a `last_timeline`, it
 // stops before the discontinuity that ends the timeline with that index.
 pub data Extent { max_length: MaxLength? = none, last_timeline: Int? = none }
