@@ -27,7 +27,8 @@ pub fn FittedBreak.extent(self) -> Extent {
 }
 
 pub spec fn FittedBreak.is_fitted_to(self, levels: [Level]) -> Bool {
-  join.is_fit_of(levels, @index, @request.max_length, @fit)
+  (every level in levels { @index < level.reels.size })
+    and join.is_fit_of(levels, @index, @request.max_length, @fit)
 }
 
 pub type Outcome =

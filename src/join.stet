@@ -201,7 +201,7 @@ pub fn join(levels: [Level], requests: [Request], tolerance: Time, spacing: Time
 }
 
 fn fit_breaks(levels: [Level], requests: [Request]) -> List<FittedBreak> {
-  proved require every level in levels { is_labeled(level) }
+  proved require every level in levels { is_labeled(level) and level.reels.size == requests.size }
   claim result.size == requests.size and every at, fitted in result {
     fitted.index == at and fitted.request == requests[at] and fitted.is_fitted_to(levels)
   }
@@ -254,36 +254,37 @@ fn check_levels(levels: [Level], breaks: [FittedBreak]) {
     is_labeled(level) and level.pieces.size == levels[0].pieces.size
   }
 
-  proved require every fitted in breaks {
-    fitted.is_fitted_to(levels) and every level in levels { fitted.index < level.reels.size }
-  }
+  proved require every fitted in breaks { fitted.is_fitted_to(levels) }
 
   claim if succeeds {
-    every level in levels {
-      are_alike(level.pieces, levels[0].pieces) and play_alike(level, levels[0], breaks)
-    }
+    every level in levels { can_switch_between(level, levels[0], breaks) }
   }
 
+  // If a reel has equally many discontinuities at every level, no slot gets it refused.
   claim if fails Refusal(:unequal_timelines(:ad_break(number), _, _, _)) {
     not is_even_reel(levels, number - 1)
   }
 
-  prove every fitted in breaks {
-    fitted.fit is :too_short
-      or not is_even_reel(levels, fitted.index)
-      or stays_in_step(levels, fitted)
-  } by {
-    even_reel_stays_in_step(levels, fitted)
-  }
-
   for at, level in levels {
-    invariant every checked in levels[..at] {
-      are_alike(checked.pieces, levels[0].pieces) and play_alike(checked, levels[0], breaks)
+    invariant every checked in levels[..at] { can_switch_between(checked, levels[0], breaks) }
+
+    prove every fitted in breaks {
+      if is_even_reel(levels, fitted.index) and fitted.fit is not :too_short {
+        cuts_have_same_timelines(level, levels[0], fitted)
+      }
+    } by {
+      even_reel_is_cut_evenly(levels, fitted)
     }
 
     check_length(level, breaks)
     check_timelines(level, levels[0], breaks)
-    proof levels_are_alike(level, levels[0], breaks)
+  }
+}
+
+// Says that two levels have the same timelines in each piece, and in each break that could go in.
+spec fn can_switch_between(a: Level, b: Level, breaks: [FittedBreak]) -> Bool {
+  pieces_have_same_timelines(a.pieces, b.pieces) and every fitted in breaks {
+    fitted.fit is :too_short or cuts_have_same_timelines(a, b, fitted)
   }
 }
 
@@ -304,25 +305,18 @@ fn check_length(level: Level, breaks: [FittedBreak]) {
 // A player that switches levels finds its place by counting discontinuities, so one extra would
 // misplace it for the rest of the program.
 fn check_timelines(level: Level, other: Level, breaks: [FittedBreak]) {
-  claim if succeeds and level.pieces.size == other.pieces.size {
-    end_alike(level.pieces, other.pieces)
-  }
-
-  claim if succeeds {
-    every fitted in breaks {
-      fitted.fit is :too_short or end_in_step(level, other, fitted)
-    }
-  }
-
-  claim if fails Refusal(:unequal_timelines(:ad_break(number), _, _, _)) and is_labeled(level) {
+  proved require is_labeled(level) and is_labeled(other) and level.pieces.size == other.pieces.size
+  claim if succeeds { can_switch_between(level, other, breaks) }
+  claim if fails Refusal(:unequal_timelines(:ad_break(number), _, _, _)) {
     any fitted in breaks {
       number == fitted.index + 1
         and fitted.fit is not :too_short
-        and not end_in_step(level, other, fitted)
+        and not cuts_have_same_timelines(level, other, fitted)
     }
   }
 
   for at, piece in level.pieces {
+    proof count_tells_timelines(piece.segments, other.pieces[at].segments, :piece(at + 1))
     if timeline_count(piece.segments) != timeline_count(other.pieces[at].segments) {
       fail Refusal.unequal_timelines(piece.part(), level.name, other.name, has_slot: false)
     }
@@ -330,6 +324,7 @@ fn check_timelines(level: Level, other: Level, breaks: [FittedBreak]) {
 
   for fitted in breaks {
     if fitted.fit is :too_short { continue }
+    proof count_tells_timelines(cut_reel(level, fitted), cut_reel(other, fitted), fitted.part())
     if timeline_count(kept_by_cut(level, fitted)) != timeline_count(kept_by_cut(other, fitted)) {
       has_slot = fitted.request.max_length is not none
       fail Refusal.unequal_timelines(fitted.part(), level.name, other.name, has_slot)

@@ -133,17 +133,11 @@ proof fn labels_tell_program_from_breaks(levels: [Level]) {
   }
 }
 
-// The next five are about where a break's extent stops it.
-
-spec fn stays_in_step(levels: [Level], fitted: FittedBreak) -> Bool {
-  every level in levels {
-    every other in levels { end_in_step(level, other, fitted) }
-  }
-}
+// The next three are about where a break's extent stops it.
 
 proof fn timelines_ascend(segments: [Segment], part: Part) {
   require playlist.is_labeled(segments, part)
-  claim every segment in segments { 0 <= segment.timeline.index <= last_index(segments) }
+  claim every segment in segments { 0 <= segment.timeline.index <= last_timeline_index(segments) }
 
   if segments.size > 0 { timelines_ascend(segments[..segments.size - 1], part) }
 }
@@ -151,22 +145,26 @@ proof fn timelines_ascend(segments: [Segment], part: Part) {
 proof fn stops_in_last_timeline(segments: [Segment], part: Part, extent: Extent) {
   require playlist.is_labeled(segments, part)
   claim if extent.last_timeline is some(last)
-      and 0 <= last <= last_index(segments[..slots.most_that_fit(segments, extent.max_length)]) {
-    last_index(slots.cut_to(segments, extent)) == last
+      and 0
+        <= last
+        <= last_timeline_index(segments[..slots.most_that_fit(segments, extent.max_length)]) {
+    last_timeline_index(slots.cut_to(segments, extent)) == last
   }
 }
 
-proof fn even_reel_stays_in_step(levels: [Level], fitted: FittedBreak) {
+proof fn even_reel_is_cut_evenly(levels: [Level], fitted: FittedBreak) {
   require every level in levels { is_labeled(level) and fitted.index < level.reels.size }
   require fitted.is_fitted_to(levels)
   claim if is_even_reel(levels, fitted.index) and fitted.fit is not :too_short {
-    stays_in_step(levels, fitted)
+    every level in levels {
+      every other in levels { cuts_have_same_timelines(level, other, fitted) }
+    }
   }
 
   (index, max_length) = (fitted.index, fitted.request.max_length)
   if is_even_reel(levels, index) and fitted.fit is not :too_short {
     if fitted.fit is :through_timeline(last) {
-      prove every level in levels { last_index(cut_reel(level, fitted)) == last } by {
+      prove every level in levels { last_timeline_index(cut_reel(level, fitted)) == last } by {
         prove every other in levels { discontinuities_in_slot(other, index, max_length) >= 0 } by {
           timelines_ascend(other.reels[index].segments, :ad_break(index + 1))
         }
@@ -175,12 +173,18 @@ proof fn even_reel_stays_in_step(levels: [Level], fitted: FittedBreak) {
       }
     } else {
       prove every level in levels {
-        last_index(cut_reel(level, fitted)) == discontinuities_in_reel(level, index)
+        last_timeline_index(cut_reel(level, fitted)) == discontinuities_in_reel(level, index)
       } by {
         timelines_ascend(level.reels[index].segments, :ad_break(index + 1))
         prove discontinuities_in_slot(level, index, max_length)
           == discontinuities_in_reel(level, index)
       }
+    }
+
+    prove every level in levels {
+      every other in levels { cuts_have_same_timelines(level, other, fitted) }
+    } by {
+      count_tells_timelines(cut_reel(level, fitted), cut_reel(other, fitted), fitted.part())
     }
   }
 }
@@ -263,7 +267,7 @@ spec fn have_same_timelines(a: [Segment], b: [Segment]) -> Bool {
   timelines_in(a) == timelines_in(b)
 }
 
-spec fn are_alike(a: [Playlist], b: [Playlist]) -> Bool {
+spec fn pieces_have_same_timelines(a: [Playlist], b: [Playlist]) -> Bool {
   a.size == b.size and every at in 0..a.size { have_same_timelines(a[at].segments, b[at].segments) }
 }
 
@@ -273,16 +277,15 @@ spec fn cut_reel(level: Level, fitted: FittedBreak) -> [Segment] {
   slots.cut_to(reel.segments, fitted.extent())
 }
 
-spec fn play_alike(a: Level, b: Level, breaks: [FittedBreak]) -> Bool {
-  every fitted in breaks {
-    fitted.fit is :too_short or have_same_timelines(cut_reel(a, fitted), cut_reel(b, fitted))
-  }
+// Says that what two levels play of a break passes through the same timelines.
+spec fn cuts_have_same_timelines(a: Level, b: Level, fitted: FittedBreak) -> Bool {
+  have_same_timelines(cut_reel(a, fitted), cut_reel(b, fitted))
 }
 
-spec fn insert_alike(a: Level, b: Level, placements: [Placement]) -> Bool {
+// The same, for every break that's inserted.
+spec fn inserts_have_same_timelines(a: Level, b: Level, placements: [Placement]) -> Bool {
   a.reels.size == b.reels.size and every placement in placements {
-    placement.outcome is not :inserted(_)
-      or have_same_timelines(cut_reel(a, placement.fitted), cut_reel(b, placement.fitted))
+    placement.outcome is not :inserted(_) or cuts_have_same_timelines(a, b, placement.fitted)
   }
 }
 
@@ -308,43 +311,19 @@ proof fn timelines_of_job(segments: [Segment], part: Part) {
   if segments.size > 0 { timelines_of_job(segments[..segments.size - 1], part) }
 }
 
-proof fn jobs_match(a: [Segment], b: [Segment], part: Part) {
+// So to compare two levels' timelines in a part, it's enough to count them.
+proof fn count_tells_timelines(a: [Segment], b: [Segment], part: Part) {
   require playlist.is_labeled(a, part), playlist.is_labeled(b, part)
-  require last_index(a) == last_index(b)
-  claim have_same_timelines(a, b)
+  claim have_same_timelines(a, b) == (last_timeline_index(a) == last_timeline_index(b))
 
   timelines_of_job(a, part)
   timelines_of_job(b, part)
 }
 
-spec fn end_alike(a: [Playlist], b: [Playlist]) -> Bool {
-  a.size == b.size and every at in 0..a.size {
-    a[at].segments.last()?.timeline.index == b[at].segments.last()?.timeline.index
-  }
-}
-
-spec fn last_index(segments: [Segment]) -> Int { segments.last()?.timeline.index else -1 }
-
-spec fn end_in_step(a: Level, b: Level, fitted: FittedBreak) -> Bool {
-  last_index(cut_reel(a, fitted)) == last_index(cut_reel(b, fitted))
-}
-
-proof fn levels_are_alike(a: Level, b: Level, breaks: [FittedBreak]) {
-  require is_labeled(a), is_labeled(b), end_alike(a.pieces, b.pieces)
-  require every fitted in breaks { fitted.fit is :too_short or end_in_step(a, b, fitted) }
-  claim are_alike(a.pieces, b.pieces) and play_alike(a, b, breaks)
-
-  prove every fitted in breaks {
-    fitted.fit is :too_short or have_same_timelines(cut_reel(a, fitted), cut_reel(b, fitted))
-  } by {
-    if fitted.fit is not :too_short {
-      jobs_match(cut_reel(a, fitted), cut_reel(b, fitted), fitted.part())
-    }
-  }
-}
+spec fn last_timeline_index(segments: [Segment]) -> Int { segments.last()?.timeline.index else -1 }
 
 proof fn programs_match(a: [Playlist], b: [Playlist]) {
-  require are_alike(a, b)
+  require pieces_have_same_timelines(a, b)
   claim have_same_timelines(
     a.flat_map(piece => piece.segments),
     b.flat_map(piece => piece.segments),
@@ -436,7 +415,7 @@ proof fn joins_match_up_to(
 ) {
   require 0 <= i < levels.size, 0 <= j < levels.size
   require have_same_timelines(program_of(levels[i]), program_of(levels[j]))
-  require insert_alike(levels[i], levels[j], placements)
+  require inserts_have_same_timelines(levels[i], levels[j], placements)
   require are_same_stage(program_of(levels[i]), program_of(levels[j]), end_i, end_j)
   require keeps_spacing(levels, placements, 0)
   require every placement in placements {
@@ -498,8 +477,8 @@ proof fn last_break_chains(
 
 proof fn joins_match(levels: [Level], i: Int, j: Int, placements: [Placement], tolerance: Time) {
   require 0 <= i < levels.size, 0 <= j < levels.size
-  require are_alike(levels[i].pieces, levels[j].pieces),
-    insert_alike(levels[i], levels[j], placements)
+  require pieces_have_same_timelines(levels[i].pieces, levels[j].pieces),
+    inserts_have_same_timelines(levels[i], levels[j], placements)
   require keeps_spacing(levels, placements, 0)
   require every placement in placements {
     if placement.outcome is :inserted(place) {
