@@ -1,7 +1,8 @@
 // A break on its way through the join, from what the plan asks for to what became of it.
 import ./boundaries { Place, Position }
-import ./join { Level }
+import ./join
 import ./playlist { Part }
+import ./quality { Level }
 import ./seconds { Seconds }
 import ./slots { Extent, Fit, MaxLength }
 

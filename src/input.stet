@@ -1,10 +1,10 @@
 // Reads the plan and the playlists that it names. No other input is ever opened.
 import io
 import system
-import ./join { Level }
 import ./links
 import ./plan { Plan, Playlists }
 import ./playlist { Part, Playlist }
+import ./quality { Level }
 import ./reader
 import ./uris
 
@@ -102,7 +102,7 @@ pub fn read_levels(listed: Plan, folders: Folders) -> List<Level> {
   }
 
   claim if succeeds {
-    every level in result { join.is_labeled(level) }
+    every level in result { quality.is_labeled(level) }
   }
 
   // Every piece has something to play at every level.

@@ -2,17 +2,18 @@
 part join_terms, join_lemmas
 
 import ./ad_breaks { FittedBreak, Outcome, Placement, Request }
-import ./boundaries { Boundary, Place, Position, Search, stage_at, time_at }
+import ./boundaries { Place, Position, Search, stage_at, time_at }
 import ./date_ranges
-import ./playlist { Header, Part, Playlist, Segment, Timeline, timeline_count, timelines_in }
+import ./playlist { Header, Part, Playlist, Segment, timeline_count, timelines_in }
+import ./quality { Level, is_labeled, program_of }
 import ./seconds { Seconds, Time, max_seconds }
 import ./slots { Extent, Fit, MaxLength }
 import ./splice { Insert }
+import ./timelines {
+  chained, count_tells_timelines, have_same_timelines, last_timeline_index,
+  pieces_have_same_timelines, programs_match, timelines_ascend, timelines_of_both,
+}
 import ./writer
-
-// The playlists of one quality level, in the order of the plan. A reel is a break's whole playlist,
-// before any cut. Every level has the same parts.
-pub data Level { name: Text, pieces: List<Playlist>, reels: List<Playlist> = [] }
 
 pub data JoinedLevel { name: Text, playlist: Playlist }
 pub data Joined { levels: List<JoinedLevel>, placements: List<Placement> }

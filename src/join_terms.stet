@@ -1,14 +1,6 @@
 // What a correct join is. Only claims use these terms.
 part of join
 
-pub spec fn program_of(level: Level) -> [Segment] { level.pieces.flat_map(piece => piece.segments) }
-
-// Says that each playlist is labeled with its own place in the plan.
-pub spec fn is_labeled(level: Level) -> Bool {
-  (every at, piece in level.pieces { playlist.is_labeled(piece.segments, :piece(at + 1)) })
-    and every at, reel in level.reels { playlist.is_labeled(reel.segments, :ad_break(at + 1)) }
-}
-
 // Says that the joined level, less its breaks, is the pieces' segments in order and unchanged.
 pub spec fn keeps_program(level: Level, joined: JoinedLevel) -> Bool {
   identical(splice.program_in(joined.playlist.segments), program_of(level))

@@ -1,6 +1,6 @@
 // Small playlists for the tests of other modules.
-import ./join { Level }
 import ./playlist { Part, Playlist }
+import ./quality { Level }
 import ./reader
 
 // Builds a playlist from words. A number is a segment of that duration, named after its position,
