@@ -1,10 +1,10 @@
 // A break on its way through the join, from what the plan asks for to what became of it.
 import ./boundaries { Place, Position }
-import ./join
-import ./playlist { Part }
-import ./quality { Level }
+import ./playlist { Part, Segment }
+import ./quality { Level, is_labeled }
 import ./seconds { Seconds }
-import ./slots { Extent, Fit, MaxLength }
+import ./slots { Extent, Fit, MaxLength, fit_of }
+import ./timelines { have_same_timelines }
 
 // What the plan asks for one break. It has a `max_length` if it has a slot.
 pub data Request { position: Position, is_required: Bool, max_length: MaxLength? = none }
@@ -27,9 +27,34 @@ pub fn FittedBreak.extent(self) -> Extent {
   }
 }
 
+// Says that every level has this break's reel, and that the fit is the right one for them.
 pub spec fn FittedBreak.is_fitted_to(self, levels: [Level]) -> Bool {
   (every level in levels { @index < level.reels.size })
-    and join.is_fit_of(levels, @index, @request.max_length, @fit)
+    and slots.is_fit_of(levels, @index, @request.max_length, @fit)
+}
+
+pub fn fit_breaks(levels: [Level], requests: [Request]) -> List<FittedBreak> {
+  proved require every level in levels { is_labeled(level) and level.reels.size == requests.size }
+  claim result.size == requests.size and every at, fitted in result {
+    fitted.index == at and fitted.request == requests[at] and fitted.is_fitted_to(levels)
+  }
+
+  List.filled_by(requests.size, index => FittedBreak {
+    index,
+    request: requests[index],
+    fit: fit_of(levels, index, requests[index].max_length),
+  })
+}
+
+// What a level plays of a break, if the break goes in.
+pub spec fn cut_reel(level: Level, fitted: FittedBreak) -> [Segment] {
+  reel = level.reels.get(fitted.index) else return []
+  slots.cut_to(reel.segments, fitted.extent())
+}
+
+// Says that what two levels play of a break passes through the same timelines.
+pub spec fn cuts_have_same_timelines(a: Level, b: Level, fitted: FittedBreak) -> Bool {
+  have_same_timelines(cut_reel(a, fitted), cut_reel(b, fitted))
 }
 
 pub type Outcome =

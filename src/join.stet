@@ -1,13 +1,17 @@
 // Joins the pieces and breaks of every level, or refuses to if the result wouldn't play correctly.
 part join_terms, join_lemmas
 
-import ./ad_breaks { FittedBreak, Outcome, Placement, Request }
+import ./ad_breaks {
+  FittedBreak, Outcome, Placement, Request, cut_reel, cuts_have_same_timelines, fit_breaks,
+}
 import ./boundaries { Place, Position, Search, stage_at, time_at }
 import ./date_ranges
 import ./playlist { Header, Part, Playlist, Segment, timeline_count, timelines_in }
 import ./quality { Level, is_labeled, program_of }
 import ./seconds { Seconds, Time, max_seconds }
-import ./slots { Extent, Fit, MaxLength }
+import ./slots {
+  Extent, MaxLength, discontinuities_in_reel, discontinuities_in_slot, is_even_reel, is_too_short,
+}
 import ./splice { Insert }
 import ./timelines {
   chained, count_tells_timelines, have_same_timelines, last_timeline_index,
@@ -199,46 +203,6 @@ pub fn join(levels: [Level], requests: [Request], tolerance: Time, spacing: Time
   }
 
   Joined { levels: joined, placements }
-}
-
-fn fit_breaks(levels: [Level], requests: [Request]) -> List<FittedBreak> {
-  proved require every level in levels { is_labeled(level) and level.reels.size == requests.size }
-  claim result.size == requests.size and every at, fitted in result {
-    fitted.index == at and fitted.request == requests[at] and fitted.is_fitted_to(levels)
-  }
-
-  List.filled_by(requests.size, index => FittedBreak {
-    index,
-    request: requests[index],
-    fit: fit_of(levels, index, requests[index].max_length),
-  })
-}
-
-// Measures the reel of the break at `index` in the plan. A slot may stop one level before a
-// discontinuity that another would play past. Every level then stops before the first such one,
-// unless some level's reel doesn't have it.
-fn fit_of(levels: [Level], index: Size, max_length: MaxLength?) -> Fit {
-  proved require every level in levels { is_labeled(level) }
-  claim is_fit_of(levels, index, max_length, result)
-
-  reels = levels.map(level => level.reels[index].segments[..])
-  reached = reels.map(reel => timeline_count(reel[..slots.count_fitting(reel, max_length)]))
-  fewest = reached.min() else panic("there's a level")
-
-  prove every at, level in levels {
-    timeline_count(reels[at]) == discontinuities_in_reel(level, index) + 1
-      and if reached[at] > 0 {
-        reached[at] == discontinuities_in_slot(level, index, max_length) + 1
-      } else {
-        reached[at] == 0 and is_too_short(levels, index, max_length)
-      }
-  } by {
-    timelines_ascend(level.reels[index].segments, :ad_break(index + 1))
-  }
-
-  if fewest == 0 { return :too_short }
-  can_stop = reels.all(reel => timeline_count(reel) > fewest)
-  if can_stop { :through_timeline(fewest - 1) } else { :by_length }
 }
 
 // Returns the segments that the cut keeps of this level's reel. Unlike `slots.played`, it doesn't

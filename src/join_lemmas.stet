@@ -256,17 +256,6 @@ proof fn break_keeps_to_slot(
 
 // The rest of this file proves that all levels pass through the same timelines.
 
-// What a level plays of a break, if the break goes in.
-spec fn cut_reel(level: Level, fitted: FittedBreak) -> [Segment] {
-  reel = level.reels.get(fitted.index) else return []
-  slots.cut_to(reel.segments, fitted.extent())
-}
-
-// Says that what two levels play of a break passes through the same timelines.
-spec fn cuts_have_same_timelines(a: Level, b: Level, fitted: FittedBreak) -> Bool {
-  have_same_timelines(cut_reel(a, fitted), cut_reel(b, fitted))
-}
-
 // The same, for every break that's inserted.
 spec fn inserts_have_same_timelines(a: Level, b: Level, placements: [Placement]) -> Bool {
   a.reels.size == b.reels.size and every placement in placements {

@@ -16,56 +16,6 @@ pub spec fn inserts_for(level: Level, level_index: Int, placements: [Placement])
   earlier + [Insert { position, segments: slots.cut_to(reel.segments, last.fitted.extent()) }]
 }
 
-// How many discontinuities this level has in the whole reel of the break at `index`.
-pub spec fn discontinuities_in_reel(level: Level, index: Int) -> Int {
-  reel = level.reels.get(index) else return 0
-  reel.segments.last()?.timeline.index else 0
-}
-
-// How many of those it would play past, if it were cut with no regard to the other levels.
-pub spec fn discontinuities_in_slot(level: Level, index: Int, max_length: MaxLength?) -> Int {
-  reel = level.reels.get(index) else return 0
-  reel.segments[..slots.most_that_fit(reel.segments, max_length)].last()?.timeline.index else 0
-}
-
-// Says that the break at `index` stops before the first discontinuity that some level wouldn't play
-// past by itself, unless its slot is too short or some level's reel lacks that one.
-pub spec fn is_fit_of(levels: [Level], index: Int, max_length: MaxLength?, fit: Fit) -> Bool {
-  if is_too_short(levels, index, max_length) { return fit is :too_short }
-  match fit {
-    :too_short => false
-    :through_timeline(last) => (any level in levels {
-      discontinuities_in_slot(level, index, max_length) == last
-    })
-      and every level in levels {
-        discontinuities_in_slot(level, index, max_length) >= last
-          and discontinuities_in_reel(level, index) > last
-      }
-    :by_length => any lacking in levels {
-      every level in levels {
-        discontinuities_in_slot(level, index, max_length) >= discontinuities_in_reel(lacking, index)
-      }
-    }
-  }
-}
-
-// Says that in some level, the first segment of the break at `index` is longer than it may play.
-pub spec fn is_too_short(levels: [Level], index: Int, max_length: MaxLength?) -> Bool {
-  limit = max_length else return false
-  any level in levels {
-    level.reels.get(index) is some(reel) and reel.segments[0].duration > limit
-  }
-}
-
-// Says that the whole reel of the break at `index` has equally many discontinuities at every level.
-pub spec fn is_even_reel(levels: [Level], index: Int) -> Bool {
-  every level in levels {
-    every other in levels {
-      discontinuities_in_reel(level, index) == discontinuities_in_reel(other, index)
-    }
-  }
-}
-
 // Says that each index below `count` has just one placement, and that there are no others.
 pub spec fn has_each_index(placements: [Placement], count: Int) -> Bool {
   is_permutation(placements.map(placement => Int(placement.fitted.index)), range_list(0, count))

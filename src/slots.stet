@@ -1,7 +1,11 @@
-// Cuts a break to the length of its slot.
+// Cuts a break's reel to its slot: decides where the levels stop, and which tags close the break.
+part slots_terms
+
 import ./markers
-import ./playlist { Segment, total_length }
+import ./playlist { Segment, timeline_count, total_length }
+import ./quality { Level, is_labeled }
 import ./seconds { Seconds }
+import ./timelines { timelines_ascend }
 
 // The longest that a break may play: its slot plus the tolerance.
 pub type MaxLength = Seconds where 0 <= it <= 2_000_000_000
@@ -16,42 +20,31 @@ pub type Fit =
 // stops before the discontinuity that ends the timeline with that index.
 pub data Extent { max_length: MaxLength? = none, last_timeline: Int? = none }
 
-// The most segments, from the first on, that last no longer than `max_length`.
-pub spec fn most_that_fit(segments: [Segment], max_length: MaxLength?) -> Int {
-  claim 0 <= result <= segments.size
-  claim if max_length is some(limit) {
-    every count in 0..=segments.size {
-      (count <= result) == (total_length(segments[..count]) <= limit.units)
-    }
+// Measures the reel of the break at `index` in the plan. A slot may stop one level before a
+// discontinuity that another would play past. Every level then stops before the first such one,
+// unless some level's reel doesn't have it.
+pub fn fit_of(levels: [Level], index: Size, max_length: MaxLength?) -> Fit {
+  proved require every level in levels { is_labeled(level) }
+  claim is_fit_of(levels, index, max_length, result)
+
+  reels = levels.map(level => level.reels[index].segments[..])
+  reached = reels.map(reel => timeline_count(reel[..count_fitting(reel, max_length)]))
+  fewest = reached.min() else panic("there's a level")
+
+  prove every at, level in levels {
+    timeline_count(reels[at]) == discontinuities_in_reel(level, index) + 1
+      and if reached[at] > 0 {
+        reached[at] == discontinuities_in_slot(level, index, max_length) + 1
+      } else {
+        reached[at] == 0 and is_too_short(levels, index, max_length)
+      }
+  } by {
+    timelines_ascend(level.reels[index].segments, :ad_break(index + 1))
   }
 
-  limit = max_length else return segments.size
-  if total_length(segments) <= limit.units { return segments.size }
-  most_that_fit(segments[..segments.size - 1], max_length)
-}
-
-// The most segments, from the first on, that fit and don't go past the last timeline.
-pub spec fn most_within(segments: [Segment], extent: Extent) -> Int {
-  fitting = most_that_fit(segments, extent.max_length)
-  last = extent.last_timeline else return fitting
-  min(fitting, segments.find_where(segment => segment.timeline.index > last) else segments.size)
-}
-
-// Those segments, unchanged but that the last ends with the break's closing tags.
-pub spec fn cut_to(segments: [Segment], extent: Extent) -> [Segment] {
-  count = most_within(segments, extent)
-  if count == 0 { return [] }
-  tags_after = closing_tags(segments, count)
-  segments[..count - 1] + [Segment { ..segments[count - 1], tags_after }]
-}
-
-// The tags that come before each of these segments, in order.
-spec fn own_tags(segments: [Segment]) -> [Text] { segments.flat_map(segment => segment.tags) }
-
-// Those, and then the ones that follow the last segment.
-spec fn all_tags(segments: [Segment]) -> [Text] {
-  last = segments.last() else return []
-  own_tags(segments) + last.tags_after
+  if fewest == 0 { return :too_short }
+  can_stop = reels.all(reel => timeline_count(reel) > fewest)
+  if can_stop { :through_timeline(fewest - 1) } else { :by_length }
 }
 
 // Returns how many of a break's segments fit its slot. With no slot, they all do.
