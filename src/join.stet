@@ -1,53 +1,23 @@
 // Joins the pieces and breaks of every level, or refuses to if the result wouldn't play correctly.
 part join_terms, join_lemmas
 
-import ./ad_breaks {
-  FittedBreak, Outcome, Placement, Request, cut_reel, cuts_have_same_timelines, fit_breaks,
-}
+import ./ad_breaks { FittedBreak, Outcome, Placement, Request, cut_reel, cuts_have_same_timelines }
 import ./boundaries { Place, Position, Search, stage_at, time_at }
 import ./date_ranges
-import ./playlist { Header, Part, Playlist, Segment, timeline_count, timelines_in }
+import ./level_checks
+import ./playlist { Header, Part, Playlist, Segment, timelines_in }
 import ./quality { Level, is_labeled, program_of }
-import ./seconds { Seconds, Time, max_seconds }
-import ./slots {
-  Extent, MaxLength, discontinuities_in_reel, discontinuities_in_slot, is_even_reel, is_too_short,
-}
+import ./refusals { Refusal }
+import ./seconds { Seconds, Time }
+import ./slots { MaxLength, is_even_reel, is_too_short }
 import ./splice { Insert }
 import ./timelines {
-  chained, count_tells_timelines, have_same_timelines, last_timeline_index,
-  pieces_have_same_timelines, programs_match, timelines_ascend, timelines_of_both,
+  chained, have_same_timelines, pieces_have_same_timelines, programs_match, timelines_of_both,
 }
 import ./writer
 
 pub data JoinedLevel { name: Text, playlist: Playlist }
 pub data Joined { levels: List<JoinedLevel>, placements: List<Placement> }
-
-// Has a line for each required break that has no place.
-pub data Unplaced { problems: List<Text> }
-
-pub type Refusal =
-  | too_long(level: Text)
-  | unequal_timelines(part: Part, level: Text, other_level: Text, has_slot: Bool)
-  | mixed_i_frames(part: Part, level: Text)
-  | inherited_init(part: Part, level: Text, follows: Part)
-  | date_range_conflict(conflict: date_ranges.Conflict, level: Text)
-
-pub fn Refusal.message(self) -> Text {
-  match self {
-    :too_long(level) => "level {level} lasts more than {max_seconds.with_commas()} seconds"
-    :unequal_timelines(
-      part, level, other, has_slot,
-    ) => "{part} has a different number of discontinuities at {level} than at {other}"
-      + if has_slot { ", within its slot" } else { "" }
-    :mixed_i_frames(part, level) =>
-      "{part} at {level}: a playlist of I-frames can't be joined to one of whole segments"
-    :inherited_init(part, level, follows) =>
-      "{part} at {level} has no #EXT-X-MAP, so it would be played with that of {follows}"
-    :date_range_conflict(conflict, level) =>
-      "{conflict.part} at {level} gives the #EXT-X-DATERANGE with ID \"{conflict.id}\""
-        + " a different {conflict.attribute} than {conflict.earlier_part} does"
-  }
-}
 
 // A break's time is measured in the program alone, so earlier breaks don't move it.
 pub fn join(levels: [Level], requests: [Request], tolerance: Time, spacing: Time) -> Joined {
@@ -168,8 +138,8 @@ pub fn join(levels: [Level], requests: [Request], tolerance: Time, spacing: Time
     }
   }
 
-  breaks = fit_breaks(levels, requests)
-  check_levels(levels, breaks)
+  breaks = ad_breaks.fit_breaks(levels, requests)
+  level_checks.check_levels(levels, breaks)
   programs = levels.map(level => splice.concatenate(level.pieces))
   ends = piece_ends(levels)
   prove every count, place in ends {
@@ -181,7 +151,7 @@ pub fn join(levels: [Level], requests: [Request], tolerance: Time, spacing: Time
   search = Search(programs.map(program => boundaries.list(program)), ends, tolerance, spacing)
   proof boundaries_stand_for_levels(search, levels)
   placements = place_breaks(search, breaks)
-  check_required(placements)
+  refusals.check_required(placements)
 
   proof labels_tell_program_from_breaks(levels)
   var joined = List<JoinedLevel>()
@@ -203,98 +173,6 @@ pub fn join(levels: [Level], requests: [Request], tolerance: Time, spacing: Time
   }
 
   Joined { levels: joined, placements }
-}
-
-// Returns the segments that the cut keeps of this level's reel. Unlike `slots.played`, it doesn't
-// copy them, and so doesn't give them the closing tags.
-fn kept_by_cut(level: Level, fitted: FittedBreak) -> [Segment] {
-  claim result.last()?.timeline == cut_reel(level, fitted).last()?.timeline
-
-  reel = level.reels[fitted.index].segments
-  reel[..slots.count_played(reel, fitted.extent())]
-}
-
-fn check_levels(levels: [Level], breaks: [FittedBreak]) {
-  proved require every level in levels {
-    is_labeled(level) and level.pieces.size == levels[0].pieces.size
-  }
-
-  proved require every fitted in breaks { fitted.is_fitted_to(levels) }
-
-  claim if succeeds {
-    every level in levels { can_switch_between(level, levels[0], breaks) }
-  }
-
-  // If a reel has equally many discontinuities at every level, no slot gets it refused.
-  claim if fails Refusal(:unequal_timelines(:ad_break(number), _, _, _)) {
-    not is_even_reel(levels, number - 1)
-  }
-
-  for at, level in levels {
-    invariant every checked in levels[..at] { can_switch_between(checked, levels[0], breaks) }
-
-    prove every fitted in breaks {
-      if is_even_reel(levels, fitted.index) and fitted.fit is not :too_short {
-        cuts_have_same_timelines(level, levels[0], fitted)
-      }
-    } by {
-      even_reel_is_cut_evenly(levels, fitted)
-    }
-
-    check_length(level, breaks)
-    check_timelines(level, levels[0], breaks)
-  }
-}
-
-// Says that two levels have the same timelines in each piece, and in each break that could go in.
-spec fn can_switch_between(a: Level, b: Level, breaks: [FittedBreak]) -> Bool {
-  pieces_have_same_timelines(a.pieces, b.pieces) and every fitted in breaks {
-    fitted.fit is :too_short or cuts_have_same_timelines(a, b, fitted)
-  }
-}
-
-// Once this has passed, no sum of the level's durations can overflow.
-fn check_length(level: Level, breaks: [FittedBreak]) {
-  claim succeeds or fails Refusal(:too_long(_))
-
-  var parts = level.pieces.map(piece => piece.segments[..]), total: Seconds = 0
-  for fitted in breaks { parts.push(kept_by_cut(level, fitted)) }
-  for segments in parts {
-    for segment in segments {
-      total += segment.duration
-      if total > Seconds(max_seconds) { fail Refusal.too_long(level.name) }
-    }
-  }
-}
-
-// A player that switches levels finds its place by counting discontinuities, so one extra would
-// misplace it for the rest of the program.
-fn check_timelines(level: Level, other: Level, breaks: [FittedBreak]) {
-  proved require is_labeled(level) and is_labeled(other) and level.pieces.size == other.pieces.size
-  claim if succeeds { can_switch_between(level, other, breaks) }
-  claim if fails Refusal(:unequal_timelines(:ad_break(number), _, _, _)) {
-    any fitted in breaks {
-      number == fitted.index + 1
-        and fitted.fit is not :too_short
-        and not cuts_have_same_timelines(level, other, fitted)
-    }
-  }
-
-  for at, piece in level.pieces {
-    proof count_tells_timelines(piece.segments, other.pieces[at].segments, :piece(at + 1))
-    if timeline_count(piece.segments) != timeline_count(other.pieces[at].segments) {
-      fail Refusal.unequal_timelines(piece.part(), level.name, other.name, has_slot: false)
-    }
-  }
-
-  for fitted in breaks {
-    if fitted.fit is :too_short { continue }
-    proof count_tells_timelines(cut_reel(level, fitted), cut_reel(other, fitted), fitted.part())
-    if timeline_count(kept_by_cut(level, fitted)) != timeline_count(kept_by_cut(other, fitted)) {
-      has_slot = fitted.request.max_length is not none
-      fail Refusal.unequal_timelines(fitted.part(), level.name, other.name, has_slot)
-    }
-  }
 }
 
 // Returns the place at the start of the program, and then the one at the end of each piece.
@@ -475,29 +353,6 @@ fn take_turns(
   }
 
   places
-}
-
-fn check_required(placements: [Placement]) {
-  claim succeeds == every placement in placements {
-    not placement.fitted.request.is_required or placement.outcome is :inserted(_)
-  }
-
-  problems = placements.filter_map(why_unplaced)
-  if not problems.is_empty() { fail Unplaced { problems } }
-}
-
-// Returns none unless the break is required, and didn't go in.
-fn why_unplaced(placement: Placement) -> Text? {
-  if not placement.fitted.request.is_required { return none }
-
-  cause = match placement.outcome {
-    :inserted(_) => return none
-    :no_boundary => "the levels share no boundary there"
-    :crowded_out => "another required break crowds it out"
-    :slot_too_short => "its slot is too short for its first segment"
-  }
-
-  "{placement.fitted.part()} is required, but {cause}"
 }
 
 fn join_level(

@@ -5,6 +5,7 @@ import ./input
 import ./join { Joined }
 import ./links
 import ./output
+import ./refusals
 import ./report { Report }
 import ./writer
 
@@ -112,8 +113,8 @@ fn main() -> u8 {
   run(options) catch e {
     match e {
       input.Unusable { problems } => complain(exit_stopped, problems)
-      join.Unplaced { problems } => complain(exit_stopped, problems)
-      join.Refusal(refusal) => complain(exit_stopped, [refusal.message()])
+      refusals.Unplaced { problems } => complain(exit_stopped, problems)
+      refusals.Refusal(refusal) => complain(exit_stopped, [refusal.message()])
       links.Switched(switched) => complain(exit_stopped, [switched.message()])
       output.NotSaved { message } => complain(exit_not_saved, [message])
     }
