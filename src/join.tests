@@ -130,8 +130,10 @@ test "no slot gets a reel refused that has as many discontinuities at every leve
 ) {
   reels = List.filled_by(timing.max_levels, at => timing.words_of(job, at))
   for halves in 0..=26 {
-    outcome =
-      with_slot(reels.map(words => words[..]), MaxLength(Seconds.units(halves * 500_000_000)))
+    outcome = with_slot(
+      reels.map(words => words[..]),
+      MaxLength(seconds.Seconds.units(halves * 500_000_000)),
+    )
     expect outcome.ends_with("p1/0.ts")
   }
 }
@@ -172,7 +174,7 @@ test "breaks that crowd one boundary agree with a slow model" {
     for middle in early..=3 {
       for late in middle..=3 {
         breaks = [middle, late, early].map(offset => Break { second: 1, offset, job: [[plain]] })
-        times = breaks.map(entry => Time(Seconds.units(entry.at() * 1_000_000)))
+        times = breaks.map(entry => Time(seconds.Seconds.units(entry.at() * 1_000_000)))
         joined = join_at(levels, times, 0.1)
         show = Show { level_count: 2, pieces: [piece], breaks, tolerance: :usual }
         for at, clips in show.outcome().levels {

@@ -7,6 +7,11 @@ pub data Level { name: Text, pieces: List<Playlist>, reels: List<Playlist> = [] 
 
 pub spec fn program_of(level: Level) -> [Segment] { level.pieces.flat_map(piece => piece.segments) }
 
+pub spec fn are_programs_of(programs: [List<Segment>], levels: [Level]) -> Bool {
+  programs.size == levels.size
+    and every at, level in levels { identical(programs[at][..], program_of(level)) }
+}
+
 // Says that each playlist is labeled with its own place in the plan.
 pub spec fn is_labeled(level: Level) -> Bool {
   (every at, piece in level.pieces { playlist.is_labeled(piece.segments, :piece(at + 1)) })
