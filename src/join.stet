@@ -1,11 +1,11 @@
 // Joins the pieces and breaks of every level, or refuses to if the result wouldn't play correctly.
-part join_terms, join_lemmas
+part join_slot_lemmas, join_timeline_lemmas
 
 import ./ad_breaks { Placement, Request, cut_reel, cuts_have_same_timelines }
+import ./assembly { JoinedLevel, inserts_for, keeps_program }
 import ./boundaries { Place, stage_at }
-import ./date_ranges
 import ./level_checks
-import ./playlist { Header, Part, Playlist, Segment, timelines_in }
+import ./playlist { Part, Segment, timelines_in }
 import ./quality { Level, is_labeled, program_of }
 import ./refusals { Refusal }
 import ./schedule { can_break, covers_plan, is_free, is_in_order, is_time_of, keeps_spacing }
@@ -15,9 +15,7 @@ import ./splice { Insert }
 import ./timelines {
   chained, have_same_timelines, pieces_have_same_timelines, programs_match, timelines_of_both,
 }
-import ./writer
 
-pub data JoinedLevel { name: Text, playlist: Playlist }
 pub data Joined { levels: List<JoinedLevel>, placements: List<Placement> }
 
 // A break's time is measured in the program alone, so earlier breaks don't move it.
@@ -33,8 +31,8 @@ pub fn join(levels: [Level], requests: [Request], tolerance: Time, spacing: Time
       and every i in 0..levels.size { keeps_program(levels[i], result.levels[i]) }
   }
 
-  // Each level is its own pieces, with what plays of each inserted break's reel. One list
-  // of placements serves every level, so a break is in all of them or in none.
+  // Each level is its own pieces, with what plays of each inserted break's reel. One list of
+  // placements serves every level, so a break is in all of them or in none.
   claim if succeeds {
     every i in 0..levels.size {
       result.levels[i].name == levels[i].name
@@ -52,13 +50,15 @@ pub fn join(levels: [Level], requests: [Request], tolerance: Time, spacing: Time
 
   // No break plays for longer than its slot plus the tolerance.
   claim if succeeds {
-    every level in result.levels {
+    every i, level in result.levels {
       every index, request in requests {
         if request.max_length is some(limit) {
           playlist.length_of(level.playlist.segments, :ad_break(index + 1)) <= limit.units
         }
       }
     }
+  } by {
+    break_keeps_to_slot(levels[i], i, result.placements, requests, index)
   }
 
   // A slot counts as too short exactly if a first segment doesn't fit, and then the break stays
@@ -134,9 +134,11 @@ pub fn join(levels: [Level], requests: [Request], tolerance: Time, spacing: Time
 
   // All levels pass through the same timelines in the same order.
   claim if succeeds {
-    every level in result.levels {
+    every i, level in result.levels {
       timelines_in(level.playlist.segments) == timelines_in(result.levels[0].playlist.segments)
     }
+  } by {
+    joins_match(levels, i, 0, result.placements, tolerance)
   }
 
   breaks = ad_breaks.fit_breaks(levels, requests)
@@ -146,94 +148,12 @@ pub fn join(levels: [Level], requests: [Request], tolerance: Time, spacing: Time
   placements = schedule.place_breaks(search, breaks)
   refusals.check_required(placements)
 
-  proof labels_tell_program_from_breaks(levels)
   var joined = List<JoinedLevel>()
-  for at, level in levels { joined.push(join_level(level, at, programs[at], placements)) }
-  prove every i in 0..levels.size {
-    have_same_timelines(joined[i].playlist.segments, joined[0].playlist.segments)
-  } by {
-    joins_match(levels, i, 0, placements, tolerance)
-  }
-
-  prove every i in 0..levels.size {
-    every index, request in requests {
-      if request.max_length is some(limit) {
-        playlist.length_of(joined[i].playlist.segments, :ad_break(index + 1)) <= limit.units
-      }
-    }
-  } by {
-    break_keeps_to_slot(levels[i], i, placements, requests, index)
+  for at, level in levels {
+    joined.push(assembly.assemble(level, at, programs[at], placements))
   }
 
   Joined { levels: joined, placements }
-}
-
-fn join_level(
-  level: Level,
-  level_index: Size,
-  program: [Segment],
-  placements: [Placement],
-) -> JoinedLevel {
-  claim never fails Refusal(:unequal_timelines(_, _, _, _))
-  claim if succeeds and every reel in level.reels { splice.is_break(reel.segments) } {
-    identical(splice.program_in(result.playlist.segments), splice.program_in(program))
-  }
-
-  claim if succeeds {
-    result.name == level.name
-      and identical(
-        result.playlist.segments[..],
-        splice.spliced(program, inserts_for(level, level_index, placements)),
-      )
-  }
-
-  var header = level.pieces[0].header
-  for piece in level.pieces { header = merge(header, piece, level.name) }
-
-  var inserts = List<Insert>()
-  for at, placement in placements {
-    invariant identical(inserts[..], inserts_for(level, level_index, placements[..at]))
-    invariant if every reel in level.reels { splice.is_break(reel.segments) } {
-      every insert in inserts { splice.is_break(insert.segments) }
-    }
-
-    :inserted(place) = placement.outcome else continue
-    reel = level.reels[placement.fitted.index]
-    header = merge(header, reel, level.name)
-    inserts.push(Insert {
-      position: place[level_index],
-      segments: slots.played(reel.segments, placement.fitted.extent()),
-    })
-  }
-
-  segments = splice.splice(program, inserts)
-  if writer.find_inherited_init(segments) is some(at) {
-    fail Refusal.inherited_init(
-      segments[at].timeline.part,
-      level.name,
-      segments[at - 1].timeline.part,
-    )
-  }
-
-  if date_ranges.find_conflict(segments) is some(conflict) {
-    fail Refusal.date_range_conflict(conflict, level.name)
-  }
-
-  JoinedLevel { name: level.name, playlist: Playlist { header, segments } }
-}
-
-// Returns a header that's also true of `part`.
-fn merge(header: Header, part: Playlist, level: Str) -> Header {
-  if part.header.is_i_frames_only != header.is_i_frames_only {
-    fail Refusal.mixed_i_frames(part.part(), level)
-  }
-
-  Header {
-    ..header,
-    version: max(header.version, part.header.version),
-    has_independent_segments: header.has_independent_segments
-      and part.header.has_independent_segments,
-  }
 }
 
 // RFC 8216 asks for one target duration in all levels, which no rounded duration exceeds.

@@ -1,5 +1,7 @@
 import ./boundaries { Window }
+import ./playlist { Header }
 import ./samples { level }
+import ./seconds { Seconds }
 import ./timing { Break, Show, Step, Wobble }
 
 fn join_pieces(levels: [Level]) -> Joined { join(levels, [], 0.1, 0) }
