@@ -8,6 +8,10 @@ import server/scenarios {
 }
 import ./player { Played }
 import ./samples { playlist_text }
+import ./scenes/runs {
+  crowded_out_note, expect_stopped, left_out_note, saved, saved_report, stitch, too_short_note,
+  written,
+}
 import ./spellings { Spelling }
 import ./timing { Clip, Reach, Show }
 
@@ -29,17 +33,10 @@ fn write_plan(more: Str) {
 
 fn write_job(path: Str, words: Str) { write_file("jobs/{path}.m3u8", playlist_text(words)) }
 
-fn stitch() -> CommandResult { run_command("jobs/plan.json show") }
-
-fn has_no_output() -> Bool {
-  read_file("show/lo.m3u8") is none and read_file("show/hi.m3u8") is none
-}
-
 test "each level gets a playlist whose URIs lead back to its jobs" with scenarios {
   with_jobs(() => {
     write_job("2/hi", "12.0")
-    expect stitch()
-      == CommandResult { stdout: "2 levels joined, 0 mismatches. See show/report.txt\n" }
+    expect stitch() == written(0, "0 mismatches")
     expect read_file("show/hi.m3u8") == """
       #EXTM3U
       # Joined by stitch
@@ -57,7 +54,7 @@ test "each level gets a playlist whose URIs lead back to its jobs" with scenario
       #EXT-X-ENDLIST
 
       """
-    expect read_file("show/lo.m3u8")?.count("#EXTINF") == 4
+    expect saved("lo.m3u8").count("#EXTINF") == 4
   })
 }
 
@@ -65,12 +62,7 @@ test "a missing piece stops the join for every level" with scenarios {
   with_jobs(() => {
     (piece, level) = (each(1, 2), each("lo", "hi"))
     remove_file("jobs/{piece}/{level}.m3u8")
-    expect stitch() == CommandResult {
-      exit_code: 2,
-      stderr: "stitch: piece {piece} at {level}: jobs/{piece}/{level}.m3u8: no such file or folder\n",
-    }
-
-    expect has_no_output()
+    expect_stopped(["piece {piece} at {level}: jobs/{piece}/{level}.m3u8: no such file or folder"])
   })
 }
 
@@ -82,34 +74,22 @@ test "every unusable playlist is named in one run" with scenarios {
     )
     write_file("jobs/1/lo.m3u8", "#EXTM3U\n#EXTINF:6,\n0.ts\n")
     write_job("1/hi", "6 six")
-    expect stitch() == CommandResult {
-      exit_code: 2,
-      stderr: """
-        stitch: piece 1 at lo: jobs/1/lo.m3u8: it has no #EXT-X-ENDLIST, so its job hasn't finished
-        stitch: piece 1 at hi: jobs/1/hi.m3u8:4: expected a duration in seconds
-        stitch: piece 2 at hi: the plan has no playlist for it
-
-        """,
-    }
-
-    expect has_no_output()
+    expect_stopped([
+      "piece 1 at lo: jobs/1/lo.m3u8: it has no #EXT-X-ENDLIST, so its job hasn't finished",
+      "piece 1 at hi: jobs/1/hi.m3u8:4: expected a duration in seconds",
+      "piece 2 at hi: the plan has no playlist for it",
+    ])
   })
 }
 
 test "a piece that's all gaps is named with the others that are missing" with scenarios {
   with_jobs(() => {
     write_job("2/hi", "#EXT-X-GAP 6 #EXT-X-GAP 6")
-    gaps =
-      "stitch: piece 2 at hi: jobs/2/hi.m3u8: all of its segments are gaps, so it has no media\n"
-    expect stitch() == CommandResult { exit_code: 2, stderr: gaps }
+    gaps = "piece 2 at hi: jobs/2/hi.m3u8: all of its segments are gaps, so it has no media"
+    expect_stopped([gaps])
 
     remove_file("jobs/1/lo.m3u8")
-    expect stitch() == CommandResult {
-      exit_code: 2,
-      stderr: "stitch: piece 1 at lo: jobs/1/lo.m3u8: no such file or folder\n{gaps}",
-    }
-
-    expect has_no_output()
+    expect_stopped(["piece 1 at lo: jobs/1/lo.m3u8: no such file or folder", gaps])
   })
 }
 
@@ -120,15 +100,14 @@ test "a piece needs only one segment that isn't a gap, and a break needs none" w
     write_job("ad/lo", "6")
     write_job("ad/hi", "#EXT-X-GAP 6")
     expect stitch() == written(0, "1 of 1 break inserted, 0 mismatches")
-    expect read_file("show/hi.m3u8")?.count("#EXT-X-GAP") == 3
+    expect saved("hi.m3u8").count("#EXT-X-GAP") == 3
   })
 }
 
 test "a refusal at one level stops them all" with scenarios {
   with_jobs(() => {
     write_job("1/hi", `#EXT-X-MAP:URI="i" 6 6`)
-    expect stitch().exit_code == 2
-    expect has_no_output()
+    expect_stopped(["piece 2 at hi has no #EXT-X-MAP, so it would be played with that of piece 1"])
   })
 }
 
@@ -142,10 +121,7 @@ test "a bad plan or output folder is reported" with scenarios {
     expect run_command("jobs/plan.json .")
       == CommandResult { exit_code: 3, stderr: "stitch: .: name a folder for the output alone\n" }
     write_file("jobs/plan.json", `{"levels": []}`)
-    expect stitch() == CommandResult {
-      exit_code: 2,
-      stderr: "stitch: jobs/plan.json: \"levels\": can't be empty\n",
-    }
+    expect_stopped(["jobs/plan.json: \"levels\": can't be empty"])
   })
 }
 
@@ -153,10 +129,7 @@ test "a mismatch is reported, and the playlists are still written" with scenario
   with_jobs(() => {
     write_job("1/hi", "6 6.25")
     write_job("2/hi", "6 5.75")
-    expect stitch() == CommandResult {
-      exit_code: 1,
-      stdout: "2 levels joined, 3 mismatches. See show/report.txt\n",
-    }
+    expect stitch() == written(1, "3 mismatches")
 
     expect read_file("show/hi.m3u8") is not none
     expect read_file("show/report.txt") == """
@@ -206,7 +179,7 @@ test "a piece resumes after a break with its own range, section and key" with sc
     }
 
     expect stitch().exit_code == 0
-    expect read_file("show/lo.m3u8")?.cut_text("VOD\n").1 == """
+    expect saved("lo.m3u8").cut_text("VOD\n").1 == """
       #EXT-X-MAP:URI="../jobs/1/all.mp4",BYTERANGE="700@0"
       #EXT-X-KEY:METHOD=AES-128,URI="https://keys.example/1",IV=0x00000000000000000000000000000007
       #EXTINF:6.000,
@@ -274,7 +247,7 @@ test "the report goes by the plan's tolerance" with scenarios {
     write_plan(", \"tolerance\": {tolerance}")
     write_job("2/hi", "6 {length}")
     expect stitch().exit_code == exit_code
-    expect read_file("show/report.txt")?.contains("the tolerance is {tolerance}.\n") == true
+    expect saved("report.txt").contains("the tolerance is {tolerance}.\n")
   })
 }
 
@@ -284,9 +257,7 @@ test "breaks are placed by the plan's tolerance" with scenarios {
     write_plan("{breaks_at([wanted])}, \"tolerance\": {tolerance}")
     for level in ["lo", "hi"] { write_job("ad/{level}", "15") }
     expect stitch().exit_code == 1 - inserted
-    for level in ["lo", "hi"] {
-      expect read_file("show/{level}.m3u8")?.count("ad/0.ts") == inserted
-    }
+    for level in ["lo", "hi"] { expect saved("{level}.m3u8").count("ad/0.ts") == inserted }
   })
 }
 
@@ -306,21 +277,18 @@ fn with_script_plan(times: [Str], tolerance: Str, scene: fn()) {
 
 test "a break goes in at the time that a script's float stands for" with scenarios {
   with_script_plan(["6.005999999999999"], "0", () => {
-    expect stitch() == CommandResult {
-      stdout: "2 levels joined, 1 of 1 break inserted, 0 mismatches. See show/report.txt\n",
-    }
+    expect stitch() == written(0, "1 of 1 break inserted, 0 mismatches")
 
-    text = read_file("show/lo.m3u8") else panic("it was written")
+    text = saved("lo.m3u8")
     expect text.contains("act/2.ts\n#EXT-X-DISCONTINUITY\n#EXTINF:5,\n../jobs/ad/0.ts")
-    expect read_file("show/report.txt")?.contains("\nbreak 1 at 6.006 ") == true
+    expect saved("report.txt").contains("\nbreak 1 at 6.006 ")
   })
 }
 
 test "levels are compared by the rounded tolerance" with scenarios {
   with_script_plan([], "0.03336666666666667", () => {
     write_job("act/hi", "2.002 2.002 2.002 2.035366667")
-    expect stitch()
-      == CommandResult { stdout: "2 levels joined, 0 mismatches. See show/report.txt\n" }
+    expect stitch() == written(0, "0 mismatches")
     write_job("act/hi", "2.002 2.002 2.002 2.035366668")
     expect stitch().exit_code == 1
   })
@@ -328,29 +296,22 @@ test "levels are compared by the rounded tolerance" with scenarios {
 
 test "half a nanosecond rounds up, and anything less rounds down" with scenarios {
   with_script_plan(["2.0019999995", "4.0040000004999999999999"], "0", () => {
-    expect stitch() == CommandResult {
-      stdout: "2 levels joined, 2 of 2 breaks inserted, 0 mismatches. See show/report.txt\n",
-    }
+    expect stitch() == written(0, "2 of 2 breaks inserted, 0 mismatches")
   })
 }
 
 test "a break that rounds to a nanosecond past its boundary is left out" with scenarios {
   with_script_plan(["2.0020000005"], "0", () => {
-    expect stitch() == CommandResult {
-      exit_code: 1,
-      stdout: "2 levels joined, 0 of 1 break inserted, 0 mismatches. See show/report.txt\n",
-    }
+    expect stitch() == written(1, "0 of 1 break inserted, 0 mismatches")
   })
 }
 
 test "breaks that round to the same time go in the plan's order" with scenarios {
   times: List<Str> = ["5.551115123125783e-17", "-2.7755575615628914e-17", "200.20000000000002E-2"]
   with_script_plan(times, "1e-10", () => {
-    expect stitch() == CommandResult {
-      stdout: "2 levels joined, 3 of 3 breaks inserted, 0 mismatches. See show/report.txt\n",
-    }
+    expect stitch() == written(0, "3 of 3 breaks inserted, 0 mismatches")
 
-    expect read_file("show/report.txt")?.contains("\nbreak 1 to break 2 ") == true
+    expect saved("report.txt").contains("\nbreak 1 to break 2 ")
   })
 }
 
@@ -358,12 +319,7 @@ test "a time that's out of range once it's rounded stops the join" with scenario
   (at, tolerance, place) =
     each(("-0.0000000005", "0", "breaks[1].at"), ("0", "1000000000.0000000005", "tolerance"))
   with_script_plan(["6.005999999999999", at], tolerance, () => {
-    expect stitch() == CommandResult {
-      exit_code: 2,
-      stderr: "stitch: jobs/plan.json: \"{place}\": must be 0 to 1000000000\n",
-    }
-
-    expect has_no_output()
+    expect_stopped(["jobs/plan.json: \"{place}\": must be 0 to 1000000000"])
   })
 }
 
@@ -382,23 +338,6 @@ fn with_schedule(more: Str, breaks: [Str], scene: fn()) {
   })
 }
 
-fn written(exit_code: Int, summary: Str) -> CommandResult {
-  CommandResult { exit_code, stdout: "2 levels joined, {summary}. See show/report.txt\n" }
-}
-
-// The rows of the report's table of breaks and the notes below it, with one space between words.
-fn break_rows() -> List<Text> {
-  report_text = read_file("show/report.txt") else panic("it was written")
-  section = report_text.cut_text("Break, in program time").1 else panic("the plan has breaks")
-  section.lines()[1..].filter(line => line != "").map(line => line.words().list().join(" "))
-}
-
-const left_out_note =
-  "A break is left out if the levels share no boundary there. Its row has their nearest."
-
-const crowded_out_note =
-  "A break is crowded out if none of its places keeps the order and the spacing."
-
 test "a break moves within its own window, or else the plan's" with scenarios {
   breaks: List<Str> = [
     `"at": 7`,
@@ -407,12 +346,12 @@ test "a break moves within its own window, or else the plan's" with scenarios {
   ]
   with_schedule(`, "early": 0, "late": 6.1`, breaks, () => {
     expect stitch() == written(1, "2 of 3 breaks inserted, 0 mismatches")
-    expect break_rows() == [
+    expect saved_report().breaks == [
       "break 1 at 7 12.012 12.012 0.000 inserted",
       "break 2 at 19 18.018 18.018 0.000 LEFT OUT",
       "break 3 at 31 30.030 30.030 0.000 inserted",
-      left_out_note,
     ]
+    expect saved_report().notes == [left_out_note]
   })
 }
 
@@ -420,11 +359,9 @@ test "a wide window doesn't hide a level that's short" with scenarios {
   with_schedule(`, "early": 3.1, "late": 3.1`, [`"at": 8`, `"at": 35`], () => {
     write_job("2/hi", "6.006 6.006 3.506")
     expect stitch() == written(1, "1 of 2 breaks inserted, 2 mismatches")
-    expect break_rows() == [
-      "break 1 at 8 6.006 6.006 0.000 inserted",
-      "break 2 at 35 36.036 33.536 2.500 LEFT OUT",
-      left_out_note,
-    ]
+    expect saved_report().breaks
+      == ["break 1 at 8 6.006 6.006 0.000 inserted", "break 2 at 35 36.036 33.536 2.500 LEFT OUT"]
+    expect saved_report().notes == [left_out_note]
   })
 }
 
@@ -432,12 +369,13 @@ test "breaks go between pieces, and play in order of time with the others" with 
   breaks: List<Str> = [`"after": 2`, `"after": 0`, `"after": 1, "required": false`, `"at": 4`]
   with_schedule(`, "late": 3`, breaks, () => {
     expect stitch() == written(0, "4 of 4 breaks inserted, 0 mismatches")
-    expect break_rows() == [
+    expect saved_report().breaks == [
       "break 2 after piece 0 0.000 0.000 0.000 inserted",
       "break 4 at 4 6.006 6.006 0.000 inserted",
       "break 3 after piece 1 18.018 18.018 0.000 inserted",
       "break 1 after piece 2 36.036 36.036 0.000 inserted",
     ]
+    expect saved_report().notes.is_empty()
   })
 }
 
@@ -446,23 +384,21 @@ test "a piece's end has its earliest level's time, and no window" with scenarios
     write_job("1/hi", "6.006 6.006 5.906")
     write_job("2/hi", "6.006 6.006 6.005")
     expect stitch() == written(1, "2 of 3 breaks inserted, 1 mismatch")
-    expect break_rows() == [
+    expect saved_report().breaks == [
       "break 2 after piece 1 18.018 17.918 0.100 inserted",
       "break 1 at 18 18.018 17.918 0.100 inserted",
       "break 3 after piece 2 36.036 35.935 0.101 LEFT OUT",
-      "A break after a piece is left out if the levels are too far apart there.",
     ]
+    expect saved_report().notes
+      == ["A break after a piece is left out if the levels are too far apart there."]
   })
 }
 
 test "a break after a piece that isn't there stops the join" with scenarios {
   with_schedule("", [`"after": 2`, `"after": 3`], () => {
-    expect stitch() == CommandResult {
-      exit_code: 2,
-      stderr: "stitch: jobs/plan.json: \"breaks[1].after\": must be a whole number from 0 to the number of pieces\n",
-    }
-
-    expect has_no_output()
+    expect_stopped([
+      "jobs/plan.json: \"breaks[1].after\": must be a whole number from 0 to the number of pieces",
+    ])
   })
 }
 
@@ -470,13 +406,12 @@ test "a break that lands late crowds out the next, if that one had a place" with
   breaks: List<Str> = [`"at": 7, "late": 6`, `"at": 8, "early": 2`, `"at": 9`]
   with_schedule("", breaks, () => {
     expect stitch() == written(1, "1 of 3 breaks inserted, 0 mismatches")
-    expect break_rows() == [
+    expect saved_report().breaks == [
       "break 1 at 7 12.012 12.012 0.000 inserted",
       "break 2 at 8 6.006 6.006 0.000 CROWDED OUT",
       "break 3 at 9 6.006 6.006 0.000 LEFT OUT",
-      left_out_note,
-      crowded_out_note,
     ]
+    expect saved_report().notes == [left_out_note, crowded_out_note]
   })
 }
 
@@ -484,26 +419,26 @@ test "breaks share a boundary, or else keep the spacing" with scenarios {
   breaks: List<Str> = [`"at": 6`, `"at": 6`, `"at": 12`, `"at": 18`, `"at": 24, "late": 7`]
   with_schedule(`, "spacing": 12.012`, breaks, () => {
     expect stitch() == written(1, "4 of 5 breaks inserted, 0 mismatches")
-    expect break_rows() == [
+    expect saved_report().breaks == [
       "break 1 at 6 6.006 6.006 0.000 inserted",
       "break 2 at 6 6.006 6.006 0.000 inserted",
       "break 3 at 12 12.012 12.012 0.000 CROWDED OUT",
       "break 4 at 18 18.018 18.018 0.000 inserted",
       "break 5 at 24 30.030 30.030 0.000 inserted",
-      crowded_out_note,
     ]
+    expect saved_report().notes == [crowded_out_note]
   })
 }
 
 test "a required break crowds out optional ones on both sides" with scenarios {
   with_schedule(`, "spacing": 10`, [`"at": 6`, `"at": 12, "required": true`, `"at": 18`], () => {
     expect stitch() == written(1, "1 of 3 breaks inserted, 0 mismatches")
-    expect break_rows() == [
+    expect saved_report().breaks == [
       "break 1 at 6 6.006 6.006 0.000 CROWDED OUT",
       "break 2 at 12 12.012 12.012 0.000 inserted",
       "break 3 at 18 18.018 18.018 0.000 CROWDED OUT",
-      crowded_out_note,
     ]
+    expect saved_report().notes == [crowded_out_note]
   })
 }
 
@@ -515,11 +450,12 @@ test "an optional break moves away from a required one, or joins it" with scenar
   ]
   with_schedule(`, "spacing": 10`, breaks, () => {
     expect stitch() == written(0, "3 of 3 breaks inserted, 0 mismatches")
-    expect break_rows() == [
+    expect saved_report().breaks == [
       "break 1 at 11 6.006 6.006 0.000 inserted",
       "break 2 after piece 1 18.018 18.018 0.000 inserted",
       "break 3 at 23 18.018 18.018 0.000 inserted",
     ]
+    expect saved_report().notes.is_empty()
   })
 }
 
@@ -529,12 +465,7 @@ test "a required break with no place stops the join" with scenarios {
     `"at": 15, "early": 2, "late": 2, "required": true`,
   ]
   with_schedule("", breaks, () => {
-    expect stitch() == CommandResult {
-      exit_code: 2,
-      stderr: "stitch: break 2 is required, but the levels share no boundary there\n",
-    }
-
-    expect has_no_output()
+    expect_stopped(["break 2 is required, but the levels share no boundary there"])
   })
 }
 
@@ -546,16 +477,10 @@ test "no required break is moved to make room, and each without a place is named
     `"at": 35, "required": true`,
   ]
   with_schedule(`, "spacing": 10`, breaks, () => {
-    expect stitch() == CommandResult {
-      exit_code: 2,
-      stderr: """
-        stitch: break 2 is required, but another required break crowds it out
-        stitch: break 4 is required, but the levels share no boundary there
-
-        """,
-    }
-
-    expect has_no_output()
+    expect_stopped([
+      "break 2 is required, but another required break crowds it out",
+      "break 4 is required, but the levels share no boundary there",
+    ])
   })
 }
 
@@ -570,18 +495,10 @@ fn with_reel(more: Str, breaks: [Str], low: Str, high: Str, scene: fn()) {
 
 // The rows of the report's table of durations that are about breaks.
 fn break_lengths() -> List<Text> {
-  report_text = read_file("show/report.txt") else panic("it was written")
-  report_text.cut_text("Change of timeline").0
-    .lines()
-    .filter(line => line.starts_with("break"))
-    .map(line => line.words().list().join(" "))
+  saved_report().durations.filter(row => row.starts_with("break"))
 }
 
 const three_segments = "6.006 6.006 6.006"
-
-fn too_short_note(number: Int) -> Text {
-  "Break {number} is left out, since its slot is too short for its first segment."
-}
 
 // Joins the output again with no tolerance, beside a third level of these words.
 fn join_again_with(words: Str) -> CommandResult {
@@ -629,13 +546,13 @@ test "a break whose slot is too short is left out, and takes no room" with scena
       "break 3 12.012 12.012 0.000 ok",
       "break 4 18.018 18.018 0.000 ok",
     ]
-    expect break_rows() == [
+    expect saved_report().breaks == [
       "break 1 at 6.006 6.006 6.006 0.000 LEFT OUT",
       "break 2 at 12.012 12.012 12.012 0.000 inserted",
       "break 3 at 24.024 24.024 24.024 0.000 inserted",
       "break 4 after piece 2 36.036 36.036 0.000 inserted",
-      too_short_note(1),
     ]
+    expect saved_report().notes == [too_short_note(1)]
   })
 }
 
@@ -646,7 +563,7 @@ test "a cut break ends with its reel's last tags, and has none of those dropped"
     expect stitch() == written(0, "1 of 1 break inserted, 0 mismatches")
     expect break_lengths() == ["break 1 12.012 12.012 0.000 ok"]
     for (level, last) in [("lo", 5), ("hi", 1)] {
-      text = read_file("show/{level}.m3u8") else panic("it was written")
+      text = saved("{level}.m3u8")
       expect text.contains("1/1.ts\n#EXT-X-DISCONTINUITY\n#EXT-X-CUE-OUT\n")
       expect text.contains("ad/{last}.ts\n#EXT-X-CUE-IN\n#EXT-X-DISCONTINUITY\n")
       expect not text.contains("#EXT-X-GAP")
@@ -656,7 +573,7 @@ test "a cut break ends with its reel's last tags, and has none of those dropped"
 
 // Each inserted break's segments and ad markers at one level, with the segments as their numbers.
 fn marked_breaks(level: Str) -> List<Text> {
-  text = read_file("show/{level}.m3u8") else panic("it was written")
+  text = saved("{level}.m3u8")
   runs = text.split_text("#EXT-X-DISCONTINUITY\n").filter(run => run.contains("jobs/ad"))
   runs.map(run => {
     lines = run.lines().filter(line => line.starts_with("#EXT-X-CUE") or line.ends_with(".ts"))
@@ -714,7 +631,7 @@ test "a slot that cuts on both sides of a discontinuity stops every level there"
       "break 4 18.000 18.000 0.000 ok",
     ]
     for level in ["lo", "hi"] {
-      text = read_file("show/{level}.m3u8") else panic("it was written")
+      text = saved("{level}.m3u8")
       expect (text.count(out), text.count(back)) == (8, 8)
     }
 
@@ -727,12 +644,9 @@ test "a slot that cuts on both sides of a discontinuity stops every level there"
 
 test "a slot can't stop a level before a discontinuity that its reel lacks" with scenarios {
   with_reel("", [`"at": 6, "slot": 9`], "6 | 2 2 2", "6 6", () => {
-    expect stitch() == CommandResult {
-      exit_code: 2,
-      stderr: "stitch: break 1 has a different number of discontinuities at hi than at lo, within its slot\n",
-    }
-
-    expect has_no_output()
+    expect_stopped([
+      "break 1 has a different number of discontinuities at hi than at lo, within its slot",
+    ])
   })
 }
 
@@ -740,19 +654,14 @@ test "each level is cut by itself, and the report compares what plays" with scen
   with_reel("", [`"after": 1, "slot": 13`], "6 6 6", "6 5.5 6.5", () => {
     expect stitch() == written(1, "1 of 1 break inserted, 3 mismatches")
     expect break_lengths() == ["break 1 12.000 11.500 0.500 MISMATCH"]
-    expect read_file("show/hi.m3u8")?.contains("#EXT-X-TARGETDURATION:6\n") == true
+    expect saved("hi.m3u8").contains("#EXT-X-TARGETDURATION:6\n")
   })
 }
 
 test "a required break whose slot is too short stops the join" with scenarios {
   breaks: List<Str> = [`"at": 6.006, "slot": 12`, `"after": 1, "slot": 5, "required": true`]
   with_reel("", breaks, three_segments, three_segments, () => {
-    expect stitch() == CommandResult {
-      exit_code: 2,
-      stderr: "stitch: break 2 is required, but its slot is too short for its first segment\n",
-    }
-
-    expect has_no_output()
+    expect_stopped(["break 2 is required, but its slot is too short for its first segment"])
   })
 }
 
@@ -766,18 +675,13 @@ test "a reel has to be finished and well formed past the cut" with scenarios {
       (playlist_text("{three_segments} six"), ":8: expected a duration in seconds"),
     )
     write_file("jobs/ad/hi.m3u8", text)
-    expect stitch()
-      == CommandResult { exit_code: 2, stderr: "stitch: break 1 at hi: jobs/ad/hi.m3u8{problem}\n" }
-    expect has_no_output()
+    expect_stopped(["break 1 at hi: jobs/ad/hi.m3u8{problem}"])
   })
 }
 
 test "a slot that's out of range stops the join" with scenarios {
   with_reel("", [`"at": 6.006, "slot": -1`], three_segments, three_segments, () => {
-    expect stitch() == CommandResult {
-      exit_code: 2,
-      stderr: "stitch: jobs/plan.json: \"breaks[0].slot\": must be 0 to 1000000000\n",
-    }
+    expect_stopped(["jobs/plan.json: \"breaks[0].slot\": must be 0 to 1000000000"])
   })
 }
 
@@ -785,12 +689,7 @@ test "a break's missing playlist stops the join" with scenarios {
   with_jobs(() => {
     write_plan(breaks_at(["6"]))
     write_job("ad/lo", "15")
-    expect stitch() == CommandResult {
-      exit_code: 2,
-      stderr: "stitch: break 1 at hi: jobs/ad/hi.m3u8: no such file or folder\n",
-    }
-
-    expect has_no_output()
+    expect_stopped(["break 1 at hi: jobs/ad/hi.m3u8: no such file or folder"])
   })
 }
 
@@ -803,7 +702,7 @@ test "a piece resumes after a break with its own date" with scenarios {
     }
 
     expect stitch().exit_code == 0
-    text = read_file("show/lo.m3u8") else panic("it was written")
+    text = saved("lo.m3u8")
     expect text.contains("DATE-TIME:2027-01-07T20:00:00+01:00\n#EXTINF:6,\n../jobs/1/0.ts")
     expect text.contains("DATE-TIME:2027-01-07T19:00:06.000Z\n#EXTINF:3,\n../jobs/1/1.ts")
     expect text.count("DATE-TIME") == 2
@@ -814,7 +713,7 @@ test "a gap or a date after a job's last segment doesn't fall on the next piece"
   with_jobs(() => {
     write_job("1/lo", "6 6 #EXT-X-PROGRAM-DATE-TIME:2027-01-07T20:00:00Z #EXT-X-GAP #EXT-X-CUE-IN")
     expect stitch().exit_code == 0
-    text = read_file("show/lo.m3u8") else panic("it was written")
+    text = saved("lo.m3u8")
     expect text.contains("1/1.ts\n#EXT-X-CUE-IN\n#EXT-X-DISCONTINUITY\n#EXTINF:6,\n../jobs/2/0.ts")
   })
 }
@@ -824,7 +723,7 @@ test "an AES-128 key of another format keeps the IV that its job implied" with s
     key = `#EXT-X-KEY:METHOD=AES-128,URI="/k",KEYFORMAT="com.example"`
     write_job("2/lo", "{key} 6 6")
     expect stitch().exit_code == 0
-    text = read_file("show/lo.m3u8") else panic("it was written")
+    text = saved("lo.m3u8")
     for number in 0..2 {
       expect text.contains("{key},IV=0x{number.hex(32)}\n#EXTINF:6,\n../jobs/2/{number}.ts")
     }
@@ -836,7 +735,7 @@ test "a segment before its job's first date isn't dated from the piece before" w
     write_job("1/lo", "#EXT-X-PROGRAM-DATE-TIME:2027-01-07T10:00:00Z 6 6")
     write_job("2/lo", "6 #EXT-X-PROGRAM-DATE-TIME:2027-01-07T20:00:06Z 6")
     expect stitch().exit_code == 0
-    text = read_file("show/lo.m3u8") else panic("it was written")
+    text = saved("lo.m3u8")
     expect text.contains("DATE-TIME:2027-01-07T20:00:00.000Z\n#EXTINF:6,\n../jobs/2/0.ts")
   })
 }
@@ -850,7 +749,7 @@ test "a break doesn't shift the dates after a job's own discontinuity" with scen
     }
 
     expect stitch().exit_code == 0
-    text = read_file("show/lo.m3u8") else panic("it was written")
+    text = saved("lo.m3u8")
     expect text.contains("DATE-TIME:2027-01-07T20:00:09.000Z\n#EXTINF:3,\n../jobs/1/2.ts")
   })
 }
@@ -860,12 +759,9 @@ test "a playlist with a block of zeros in it stops the join" with scenarios {
     text = playlist_text("4 4 4")
     lost = "ts\n#EXTINF:4,\n1."
     write_file("jobs/2/lo.m3u8", text.replace(lost, "\u{0}".repeat(lost.size)))
-    expect stitch() == CommandResult {
-      exit_code: 2,
-      stderr: "stitch: piece 2 at lo: jobs/2/lo.m3u8:3: it has a zero byte, so it's damaged or isn't a playlist\n",
-    }
-
-    expect has_no_output()
+    expect_stopped([
+      "piece 2 at lo: jobs/2/lo.m3u8:3: it has a zero byte, so it's damaged or isn't a playlist",
+    ])
   })
 }
 
@@ -881,16 +777,10 @@ test "two playlists in one file stop the join, even with no newline between them
     retry = playlist_text("6 6 6").replace("\n", "\r\n")
     write_file("jobs/ad/hi.m3u8", retry.cut_text("1.ts").0 + "1" + retry)
 
-    expect stitch() == CommandResult {
-      exit_code: 2,
-      stderr: """
-        stitch: piece 2 at lo: jobs/2/lo.m3u8:5: another playlist begins here
-        stitch: break 1 at hi: jobs/ad/hi.m3u8:5: another playlist begins here
-
-        """,
-    }
-
-    expect has_no_output()
+    expect_stopped([
+      "piece 2 at lo: jobs/2/lo.m3u8:5: another playlist begins here",
+      "break 1 at hi: jobs/ad/hi.m3u8:5: another playlist begins here",
+    ])
   })
 }
 
@@ -902,12 +792,9 @@ test "two jobs that give one ID to different date ranges stop the join" with sce
       write_job("{piece}/hi", "#EXT-X-PROGRAM-DATE-TIME:{date} {range} 6 6")
     }
 
-    expect stitch() == CommandResult {
-      exit_code: 2,
-      stderr: "stitch: piece 2 at hi gives the #EXT-X-DATERANGE with ID \"1\" a different START-DATE than piece 1 does\n",
-    }
-
-    expect has_no_output()
+    expect_stopped([
+      "piece 2 at hi gives the #EXT-X-DATERANGE with ID \"1\" a different START-DATE than piece 1 does",
+    ])
   })
 }
 
@@ -921,7 +808,7 @@ test "a job that contradicts only its own date range is joined with both tags" w
 
     expect stitch()
       == CommandResult { stdout: "1 level joined, 0 mismatches. See show/report.txt\n" }
-    expect read_file("show/lo.m3u8")?.cut_text("VOD\n").1 == """
+    expect saved("lo.m3u8").cut_text("VOD\n").1 == """
       {date}
       {range},DURATION=4
       #EXTINF:2,
@@ -945,7 +832,7 @@ test "a second run replaces the first, and leaves no level of it behind" with sc
     expect stitch().exit_code == 0
     write_file("jobs/plan.json", one_level)
     expect stitch().exit_code == 0
-    expect read_file("show/lo.m3u8")?.count("#EXTINF") == 2
+    expect saved("lo.m3u8").count("#EXTINF") == 2
     expect read_file("show/hi.m3u8") is none
   })
 }
@@ -978,7 +865,7 @@ test "a folder with anyone else's file isn't replaced" with scenarios {
 test "someone's copy of an earlier playlist isn't removed" with scenarios {
   with_jobs(() => {
     expect stitch().exit_code == 0
-    kept = read_file("show/lo.m3u8") else panic("it was written")
+    kept = saved("lo.m3u8")
     write_file("show/kept.m3u8", kept)
     expect stitch() == CommandResult {
       exit_code: 3,
@@ -1258,7 +1145,7 @@ test "a player gets from the joined playlists just what it got from the jobs'" (
     }
 
     expect stitch().stderr == ""
-    report_text = read_file("show/report.txt") else panic("it was written")
+    report_text = saved("report.txt")
     for level in 0..2 {
       expected[level][0].is_after_discontinuity = false
 
@@ -1361,8 +1248,8 @@ test "a plan with only times and a tolerance agrees with the model" (show: Show)
   check_against_model(show.unscheduled())
 }
 
-fn output_paths(show: Show) -> List<Text> {
-  List.filled_by(show.level_count, level => "show/{level}.m3u8") + ["show/report.txt"]
+fn output_names(show: Show) -> List<Text> {
+  List.filled_by(show.level_count, level => "{level}.m3u8") + ["report.txt"]
 }
 
 fn check_against_model(show: Show) {
@@ -1379,7 +1266,7 @@ fn check_against_model(show: Show) {
           == (entry.is_required and show.is_too_short(at))
       }
 
-      expect output_paths(show).all(path => read_file(path) is none)
+      expect output_names(show).all(name => read_file("show/{name}") is none)
       return
     }
 
@@ -1389,18 +1276,15 @@ fn check_against_model(show: Show) {
     }
 
     for level, clips in expected.levels {
-      played = player.play(read_file("show/{level}.m3u8") else panic("it was written"), "show")
+      played = player.play(saved("{level}.m3u8"), "show")
       expect played.map(segment => (segment.uri, segment.extinf, segment.is_after_discontinuity))
         == as_played(clips, level)
     }
 
-    report_text = read_file("show/report.txt") else panic("it was written")
-    rows = report_text.lines()
-      .filter(line => line.cut(' ').0 is "piece" | "break" | "total" | "within")
-      .map(line => line.words().list().join(" "))
-    expect rows == expected.rows
+    findings = saved_report()
+    expect findings.durations + findings.changes + findings.breaks == expected.rows
     for at in 0..show.breaks.size {
-      expect report_text.contains(too_short_note(at + 1)) == show.is_too_short(at)
+      expect findings.notes.has(too_short_note(at + 1)) == show.is_too_short(at)
     }
   })
 }
@@ -1411,15 +1295,15 @@ test "a plan gives just what it would with its times rounded by hand" (
 ) with scenarios {
   scenarios.run(main, autostart: false, () => {
     show = drawn.joinable()
-    paths = output_paths(show)
+    names = output_names(show)
     write_show(show, (ms, _) => timing.decimal(ms))
     expected = stitch()
-    expected_files = paths.map(path => read_file(path) else panic("it was written"))
-    for path in paths { remove_file(path) }
+    expected_files = names.map(name => saved(name))
+    for name in names { remove_file("show/{name}") }
 
     write_show(show, (ms, number) => spelled[number].of(ms * 1_000_000))
     expect stitch() == expected
-    for at, path in paths { expect read_file(path) == expected_files[at] }
+    for at, name in names { expect saved(name) == expected_files[at] }
   })
 }
 
@@ -1429,7 +1313,7 @@ fn required_schedule(show: Show) -> List<List<Text>> {
   write_show(show, (ms, _) => timing.decimal(ms))
   expect stitch().stderr == ""
   List.filled_by(show.level_count, level => {
-    played = player.play(read_file("show/{level}.m3u8") else panic("it was written"), "show")
+    played = player.play(saved("{level}.m3u8"), "show")
     played.filter_map(segment => {
       (digits, rest) =
         (segment.uri.strip_prefix("jobs/break") else return some(segment.uri)).cut('/')
