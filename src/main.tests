@@ -8,30 +8,13 @@ import server/scenarios {
 }
 import ./player { Played }
 import ./samples { playlist_text }
+import ./scenes/jobs { JobWords, TestBreak, TestPlan, breaks_at, with_jobs, write_job, write_plan }
 import ./scenes/runs {
   crowded_out_note, expect_stopped, left_out_note, saved, saved_report, stitch, too_short_note,
   written,
 }
 import ./spellings { Spelling }
 import ./timing { Clip, Reach, Show }
-
-// Two pieces of 12 seconds, at two levels.
-fn with_jobs(scene: fn()) {
-  scenarios.run(main, autostart: false, () => {
-    write_plan("")
-    for path in ["1/lo", "1/hi", "2/lo", "2/hi"] { write_job(path, "6 6") }
-    scene()
-  })
-}
-
-fn write_plan(more: Str) {
-  write_file(
-    "jobs/plan.json",
-    `{"levels": ["lo", "hi"], "pieces": ["1/{level}.m3u8", "2/{level}.m3u8"]` + more + "}",
-  )
-}
-
-fn write_job(path: Str, words: Str) { write_file("jobs/{path}.m3u8", playlist_text(words)) }
 
 test "each level gets a playlist whose URIs lead back to its jobs" with scenarios {
   with_jobs(() => {
@@ -94,8 +77,7 @@ test "a piece that's all gaps is named with the others that are missing" with sc
 }
 
 test "a piece needs only one segment that isn't a gap, and a break needs none" with scenarios {
-  with_jobs(() => {
-    write_plan(breaks_at(["12"]))
+  with_jobs(TestPlan { breaks: breaks_at(["12"]) }, () => {
     write_job("2/hi", "#EXT-X-GAP 4 4 #EXT-X-GAP 4")
     write_job("ad/lo", "6")
     write_job("ad/hi", "#EXT-X-GAP 6")
@@ -149,14 +131,8 @@ test "a mismatch is reported, and the playlists are still written" with scenario
   })
 }
 
-fn breaks_at(times: [Str]) -> Text {
-  entries = times.map(time => `{"playlists": "ad/{level}.m3u8", "at": ` + time + "}")
-  ", \"breaks\": [{entries.join(", ")}]"
-}
-
 test "a piece resumes after a break with its own range, section and key" with scenarios {
-  with_jobs(() => {
-    write_plan(breaks_at(["6"]))
+  with_jobs(TestPlan { breaks: breaks_at(["6"]) }, () => {
     for level in ["lo", "hi"] {
       write_file(
         "jobs/1/{level}.m3u8",
@@ -208,11 +184,9 @@ test "a piece resumes after a break with its own range, section and key" with sc
 }
 
 test "the report says where each break went, or how near it came" with scenarios {
-  with_jobs(() => {
-    write_plan(breaks_at(["18", "6"]))
+  with_jobs(TestPlan { breaks: breaks_at(["18", "6"]) }, () => {
     write_job("1/hi", "6.02 5.98")
     write_job("2/hi", "5 7")
-    for level in ["lo", "hi"] { write_job("ad/{level}", "15") }
 
     expect stitch().exit_code == 1
     expect read_file("show/report.txt") == """
@@ -242,9 +216,8 @@ test "the report says where each break went, or how near it came" with scenarios
 }
 
 test "the report goes by the plan's tolerance" with scenarios {
-  with_jobs(() => {
-    (tolerance, length, exit_code) = each(("0.01", "6.05", 1), ("0.5", "6.3", 0))
-    write_plan(", \"tolerance\": {tolerance}")
+  (tolerance, length, exit_code) = each(("0.01", "6.05", 1), ("0.5", "6.3", 0))
+  with_jobs(TestPlan { tolerance }, () => {
     write_job("2/hi", "6 {length}")
     expect stitch().exit_code == exit_code
     expect saved("report.txt").contains("the tolerance is {tolerance}.\n")
@@ -252,31 +225,21 @@ test "the report goes by the plan's tolerance" with scenarios {
 }
 
 test "breaks are placed by the plan's tolerance" with scenarios {
-  with_jobs(() => {
-    (tolerance, wanted, inserted) = each(("0.01", "6.05", 0), ("0.5", "6.3", 1))
-    write_plan("{breaks_at([wanted])}, \"tolerance\": {tolerance}")
-    for level in ["lo", "hi"] { write_job("ad/{level}", "15") }
+  (tolerance, wanted, inserted) = each(("0.01", "6.05", 0), ("0.5", "6.3", 1))
+  with_jobs(TestPlan { breaks: breaks_at([wanted]), tolerance }, () => {
     expect stitch().exit_code == 1 - inserted
     for level in ["lo", "hi"] { expect saved("{level}.m3u8").count("ad/0.ts") == inserted }
   })
 }
 
-// One piece of four 2.002-second segments, which no float holds exactly, and a break's job.
-fn with_script_plan(times: [Str], tolerance: Str, scene: fn()) {
-  scenarios.run(main, autostart: false, () => {
-    start = `{"levels": ["lo", "hi"], "pieces": ["act/{level}.m3u8"], "tolerance": `
-    write_file("jobs/plan.json", start + tolerance + breaks_at(times) + "}")
-    for level in ["lo", "hi"] {
-      write_job("act/{level}", "2.002 2.002 2.002 2.002")
-      write_job("ad/{level}", "5")
-    }
+// No float holds 2.002 exactly.
+const inexact_jobs = JobWords { piece: "2.002 2.002 2.002 2.002", reel: "5" }
 
-    scene()
-  })
-}
+const one_piece = TestPlan { pieces: [`act/{level}.m3u8`] }
 
 test "a break goes in at the time that a script's float stands for" with scenarios {
-  with_script_plan(["6.005999999999999"], "0", () => {
+  plan = TestPlan { ..one_piece, breaks: breaks_at(["6.005999999999999"]), tolerance: "0" }
+  with_jobs(plan, inexact_jobs, () => {
     expect stitch() == written(0, "1 of 1 break inserted, 0 mismatches")
 
     text = saved("lo.m3u8")
@@ -286,7 +249,8 @@ test "a break goes in at the time that a script's float stands for" with scenari
 }
 
 test "levels are compared by the rounded tolerance" with scenarios {
-  with_script_plan([], "0.03336666666666667", () => {
+  plan = TestPlan { ..one_piece, tolerance: "0.03336666666666667" }
+  with_jobs(plan, inexact_jobs, () => {
     write_job("act/hi", "2.002 2.002 2.002 2.035366667")
     expect stitch() == written(0, "0 mismatches")
     write_job("act/hi", "2.002 2.002 2.002 2.035366668")
@@ -295,20 +259,28 @@ test "levels are compared by the rounded tolerance" with scenarios {
 }
 
 test "half a nanosecond rounds up, and anything less rounds down" with scenarios {
-  with_script_plan(["2.0019999995", "4.0040000004999999999999"], "0", () => {
+  plan = TestPlan {
+    ..one_piece,
+    breaks: breaks_at(["2.0019999995", "4.0040000004999999999999"]),
+    tolerance: "0",
+  }
+
+  with_jobs(plan, inexact_jobs, () => {
     expect stitch() == written(0, "2 of 2 breaks inserted, 0 mismatches")
   })
 }
 
 test "a break that rounds to a nanosecond past its boundary is left out" with scenarios {
-  with_script_plan(["2.0020000005"], "0", () => {
+  plan = TestPlan { ..one_piece, breaks: breaks_at(["2.0020000005"]), tolerance: "0" }
+  with_jobs(plan, inexact_jobs, () => {
     expect stitch() == written(1, "0 of 1 break inserted, 0 mismatches")
   })
 }
 
 test "breaks that round to the same time go in the plan's order" with scenarios {
   times: List<Str> = ["5.551115123125783e-17", "-2.7755575615628914e-17", "200.20000000000002E-2"]
-  with_script_plan(times, "1e-10", () => {
+  plan = TestPlan { ..one_piece, breaks: breaks_at(times), tolerance: "1e-10" }
+  with_jobs(plan, inexact_jobs, () => {
     expect stitch() == written(0, "3 of 3 breaks inserted, 0 mismatches")
 
     expect saved("report.txt").contains("\nbreak 1 to break 2 ")
@@ -318,33 +290,28 @@ test "breaks that round to the same time go in the plan's order" with scenarios 
 test "a time that's out of range once it's rounded stops the join" with scenarios {
   (at, tolerance, place) =
     each(("-0.0000000005", "0", "breaks[1].at"), ("0", "1000000000.0000000005", "tolerance"))
-  with_script_plan(["6.005999999999999", at], tolerance, () => {
+  plan = TestPlan { ..one_piece, breaks: breaks_at(["6.005999999999999", at]), tolerance }
+  with_jobs(plan, inexact_jobs, () => {
     expect_stopped(["jobs/plan.json: \"{place}\": must be 0 to 1000000000"])
   })
 }
 
-// Two pieces of three 6.006-second segments. `more` has the plan's other members, and each of
-// `breaks` has a break's members but for its playlists.
-fn with_schedule(more: Str, breaks: [Str], scene: fn()) {
-  scenarios.run(main, autostart: false, () => {
-    entries = breaks.map(members => `{"playlists": "ad/{level}.m3u8", ` + members + "}")
-    write_plan("{more}, \"breaks\": [{entries.join(", ")}]")
-    for level in ["lo", "hi"] {
-      for piece in 1..=2 { write_job("{piece}/{level}", "6.006 6.006 6.006") }
-      write_job("ad/{level}", "5.005")
-    }
+const three_segments = "6.006 6.006 6.006"
 
-    scene()
-  })
+const long_jobs = JobWords { piece: three_segments, reel: "5.005" }
+
+fn write_reels(low: Str, high: Str) {
+  write_job("ad/lo", low)
+  write_job("ad/hi", high)
 }
 
 test "a break moves within its own window, or else the plan's" with scenarios {
-  breaks: List<Str> = [
-    `"at": 7`,
-    `"at": 19, "late": 5`,
-    `"at": 31, "early": 0.9699999999999989, "late": 0`,
+  breaks: List<TestBreak> = [
+    TestBreak { at: "7" },
+    TestBreak { at: "19", late: "5" },
+    TestBreak { at: "31", early: "0.9699999999999989", late: "0" },
   ]
-  with_schedule(`, "early": 0, "late": 6.1`, breaks, () => {
+  with_jobs(TestPlan { breaks, early: "0", late: "6.1" }, long_jobs, () => {
     expect stitch() == written(1, "2 of 3 breaks inserted, 0 mismatches")
     expect saved_report().breaks == [
       "break 1 at 7 12.012 12.012 0.000 inserted",
@@ -356,7 +323,13 @@ test "a break moves within its own window, or else the plan's" with scenarios {
 }
 
 test "a wide window doesn't hide a level that's short" with scenarios {
-  with_schedule(`, "early": 3.1, "late": 3.1`, [`"at": 8`, `"at": 35`], () => {
+  plan = TestPlan {
+    breaks: [TestBreak { at: "8" }, TestBreak { at: "35" }],
+    early: "3.1",
+    late: "3.1",
+  }
+
+  with_jobs(plan, long_jobs, () => {
     write_job("2/hi", "6.006 6.006 3.506")
     expect stitch() == written(1, "1 of 2 breaks inserted, 2 mismatches")
     expect saved_report().breaks
@@ -366,8 +339,13 @@ test "a wide window doesn't hide a level that's short" with scenarios {
 }
 
 test "breaks go between pieces, and play in order of time with the others" with scenarios {
-  breaks: List<Str> = [`"after": 2`, `"after": 0`, `"after": 1, "required": false`, `"at": 4`]
-  with_schedule(`, "late": 3`, breaks, () => {
+  breaks: List<TestBreak> = [
+    TestBreak { after: 2 },
+    TestBreak { after: 0 },
+    TestBreak { after: 1, required: false },
+    TestBreak { at: "4" },
+  ]
+  with_jobs(TestPlan { breaks, late: "3" }, long_jobs, () => {
     expect stitch() == written(0, "4 of 4 breaks inserted, 0 mismatches")
     expect saved_report().breaks == [
       "break 2 after piece 0 0.000 0.000 0.000 inserted",
@@ -380,7 +358,13 @@ test "breaks go between pieces, and play in order of time with the others" with 
 }
 
 test "a piece's end has its earliest level's time, and no window" with scenarios {
-  with_schedule(`, "early": 9, "late": 9`, [`"at": 18`, `"after": 1`, `"after": 2`], () => {
+  plan = TestPlan {
+    breaks: [TestBreak { at: "18" }, TestBreak { after: 1 }, TestBreak { after: 2 }],
+    early: "9",
+    late: "9",
+  }
+
+  with_jobs(plan, long_jobs, () => {
     write_job("1/hi", "6.006 6.006 5.906")
     write_job("2/hi", "6.006 6.006 6.005")
     expect stitch() == written(1, "2 of 3 breaks inserted, 1 mismatch")
@@ -395,7 +379,8 @@ test "a piece's end has its earliest level's time, and no window" with scenarios
 }
 
 test "a break after a piece that isn't there stops the join" with scenarios {
-  with_schedule("", [`"after": 2`, `"after": 3`], () => {
+  plan = TestPlan { breaks: [TestBreak { after: 2 }, TestBreak { after: 3 }] }
+  with_jobs(plan, long_jobs, () => {
     expect_stopped([
       "jobs/plan.json: \"breaks[1].after\": must be a whole number from 0 to the number of pieces",
     ])
@@ -403,8 +388,12 @@ test "a break after a piece that isn't there stops the join" with scenarios {
 }
 
 test "a break that lands late crowds out the next, if that one had a place" with scenarios {
-  breaks: List<Str> = [`"at": 7, "late": 6`, `"at": 8, "early": 2`, `"at": 9`]
-  with_schedule("", breaks, () => {
+  breaks: List<TestBreak> = [
+    TestBreak { at: "7", late: "6" },
+    TestBreak { at: "8", early: "2" },
+    TestBreak { at: "9" },
+  ]
+  with_jobs(TestPlan { breaks }, long_jobs, () => {
     expect stitch() == written(1, "1 of 3 breaks inserted, 0 mismatches")
     expect saved_report().breaks == [
       "break 1 at 7 12.012 12.012 0.000 inserted",
@@ -416,8 +405,14 @@ test "a break that lands late crowds out the next, if that one had a place" with
 }
 
 test "breaks share a boundary, or else keep the spacing" with scenarios {
-  breaks: List<Str> = [`"at": 6`, `"at": 6`, `"at": 12`, `"at": 18`, `"at": 24, "late": 7`]
-  with_schedule(`, "spacing": 12.012`, breaks, () => {
+  breaks: List<TestBreak> = [
+    TestBreak { at: "6" },
+    TestBreak { at: "6" },
+    TestBreak { at: "12" },
+    TestBreak { at: "18" },
+    TestBreak { at: "24", late: "7" },
+  ]
+  with_jobs(TestPlan { breaks, spacing: "12.012" }, long_jobs, () => {
     expect stitch() == written(1, "4 of 5 breaks inserted, 0 mismatches")
     expect saved_report().breaks == [
       "break 1 at 6 6.006 6.006 0.000 inserted",
@@ -431,7 +426,12 @@ test "breaks share a boundary, or else keep the spacing" with scenarios {
 }
 
 test "a required break crowds out optional ones on both sides" with scenarios {
-  with_schedule(`, "spacing": 10`, [`"at": 6`, `"at": 12, "required": true`, `"at": 18`], () => {
+  plan = TestPlan {
+    breaks: [TestBreak { at: "6" }, TestBreak { at: "12", required: true }, TestBreak { at: "18" }],
+    spacing: "10",
+  }
+
+  with_jobs(plan, long_jobs, () => {
     expect stitch() == written(1, "1 of 3 breaks inserted, 0 mismatches")
     expect saved_report().breaks == [
       "break 1 at 6 6.006 6.006 0.000 CROWDED OUT",
@@ -443,12 +443,12 @@ test "a required break crowds out optional ones on both sides" with scenarios {
 }
 
 test "an optional break moves away from a required one, or joins it" with scenarios {
-  breaks: List<Str> = [
-    `"at": 11, "early": 5, "late": 2`,
-    `"after": 1, "required": true`,
-    `"at": 23, "early": 5, "late": 2`,
+  breaks: List<TestBreak> = [
+    TestBreak { at: "11", early: "5", late: "2" },
+    TestBreak { after: 1, required: true },
+    TestBreak { at: "23", early: "5", late: "2" },
   ]
-  with_schedule(`, "spacing": 10`, breaks, () => {
+  with_jobs(TestPlan { breaks, spacing: "10" }, long_jobs, () => {
     expect stitch() == written(0, "3 of 3 breaks inserted, 0 mismatches")
     expect saved_report().breaks == [
       "break 1 at 11 6.006 6.006 0.000 inserted",
@@ -460,23 +460,23 @@ test "an optional break moves away from a required one, or joins it" with scenar
 }
 
 test "a required break with no place stops the join" with scenarios {
-  breaks: List<Str> = [
-    `"at": 6, "required": true`,
-    `"at": 15, "early": 2, "late": 2, "required": true`,
+  breaks: List<TestBreak> = [
+    TestBreak { at: "6", required: true },
+    TestBreak { at: "15", early: "2", late: "2", required: true },
   ]
-  with_schedule("", breaks, () => {
+  with_jobs(TestPlan { breaks }, long_jobs, () => {
     expect_stopped(["break 2 is required, but the levels share no boundary there"])
   })
 }
 
 test "no required break is moved to make room, and each without a place is named" with scenarios {
-  breaks: List<Str> = [
-    `"at": 11, "early": 5, "late": 2, "required": true`,
-    `"after": 1, "required": true`,
-    `"at": 24, "required": true`,
-    `"at": 35, "required": true`,
+  breaks: List<TestBreak> = [
+    TestBreak { at: "11", early: "5", late: "2", required: true },
+    TestBreak { after: 1, required: true },
+    TestBreak { at: "24", required: true },
+    TestBreak { at: "35", required: true },
   ]
-  with_schedule(`, "spacing": 10`, breaks, () => {
+  with_jobs(TestPlan { breaks, spacing: "10" }, long_jobs, () => {
     expect_stopped([
       "break 2 is required, but another required break crowds it out",
       "break 4 is required, but the levels share no boundary there",
@@ -484,21 +484,10 @@ test "no required break is moved to make room, and each without a place is named
   })
 }
 
-// The same pieces, but each break's job is a reel, whose words at lo and at hi are given.
-fn with_reel(more: Str, breaks: [Str], low: Str, high: Str, scene: fn()) {
-  with_schedule(more, breaks, () => {
-    write_job("ad/lo", low)
-    write_job("ad/hi", high)
-    scene()
-  })
-}
-
 // The rows of the report's table of durations that are about breaks.
 fn break_lengths() -> List<Text> {
   saved_report().durations.filter(row => row.starts_with("break"))
 }
-
-const three_segments = "6.006 6.006 6.006"
 
 // Joins the output again with no tolerance, beside a third level of these words.
 fn join_again_with(words: Str) -> CommandResult {
@@ -512,12 +501,13 @@ fn join_again_with(words: Str) -> CommandResult {
 }
 
 test "one reel is cut to each break's slot" with scenarios {
-  breaks: List<Str> = [
-    `"at": 6.006, "slot": 30`,
-    `"after": 1, "slot": 12, "required": true`,
-    `"after": 2, "slot": 20`,
+  breaks: List<TestBreak> = [
+    TestBreak { at: "6.006", slot: "30" },
+    TestBreak { after: 1, slot: "12", required: true },
+    TestBreak { after: 2, slot: "20" },
   ]
-  with_reel("", breaks, "6.006 ".repeat(8), "6.006 ".repeat(7) + "3", () => {
+  with_jobs(TestPlan { breaks }, long_jobs, () => {
+    write_reels("6.006 ".repeat(8), "6.006 ".repeat(7) + "3")
     expect stitch() == written(0, "3 of 3 breaks inserted, 0 mismatches")
     expect break_lengths() == [
       "break 1 30.030 30.030 0.000 ok",
@@ -533,13 +523,14 @@ test "one reel is cut to each break's slot" with scenarios {
 }
 
 test "a break whose slot is too short is left out, and takes no room" with scenarios {
-  breaks: List<Str> = [
-    `"at": 6.006, "slot": 5.905`,
-    `"at": 12.012, "slot": 5.905999999999999`,
-    `"at": 24.024, "slot": 17.917`,
-    `"after": 2, "slot": 600`,
+  breaks: List<TestBreak> = [
+    TestBreak { at: "6.006", slot: "5.905" },
+    TestBreak { at: "12.012", slot: "5.905999999999999" },
+    TestBreak { at: "24.024", slot: "17.917" },
+    TestBreak { after: 2, slot: "600" },
   ]
-  with_reel(`, "spacing": 10`, breaks, three_segments, three_segments, () => {
+  with_jobs(TestPlan { breaks, spacing: "10" }, long_jobs, () => {
+    write_reels(three_segments, three_segments)
     expect stitch() == written(1, "3 of 4 breaks inserted, 0 mismatches")
     expect break_lengths() == [
       "break 2 6.006 6.006 0.000 ok",
@@ -559,7 +550,9 @@ test "a break whose slot is too short is left out, and takes no room" with scena
 test "a cut break ends with its reel's last tags, and has none of those dropped" with scenarios {
   low = "#EXT-X-CUE-OUT {"2.002 ".repeat(6)} #EXT-X-GAP {"2.002 ".repeat(4)} #EXT-X-CUE-IN"
   high = "#EXT-X-CUE-OUT 6.006 6.006 #EXT-X-GAP 6.006 #EXT-X-CUE-IN"
-  with_reel(`, "tolerance": 0`, [`"at": 12.012, "slot": 12.012`], low, high, () => {
+  plan = TestPlan { breaks: [TestBreak { at: "12.012", slot: "12.012" }], tolerance: "0" }
+  with_jobs(plan, long_jobs, () => {
+    write_reels(low, high)
     expect stitch() == written(0, "1 of 1 break inserted, 0 mismatches")
     expect break_lengths() == ["break 1 12.012 12.012 0.000 ok"]
     for (level, last) in [("lo", 5), ("hi", 1)] {
@@ -583,22 +576,20 @@ fn marked_breaks(level: Str) -> List<Text> {
 }
 
 test "a cut closes the ad marker that its reel closed, and makes none up" with scenarios {
-  with_jobs(() => {
+  slots_and_reels = [(6, "reel"), (12, "reel"), (14, "reel"), (6, "spots"), (6, "open")]
+  breaks = List.filled_by(slots_and_reels.size, at => {
+    (slot, reel) = slots_and_reels[at]
+    TestBreak { at: "{6 * at + 6}", slot: "{slot}", playlists: "ad-{reel}/\{level}.m3u8" }
+  })
+
+  with_jobs(TestPlan { breaks }, JobWords { piece: "6 6 6" }, () => {
     (out, back) = ("#EXT-X-CUE-OUT:12", "#EXT-X-CUE-IN")
     for level in ["lo", "hi"] {
-      for piece in 1..=2 { write_job("{piece}/{level}", "6 6 6") }
       write_job("ad-reel/{level}", "{out} 6 #EXT-X-CUE-OUT-CONT:6 6 {back} 2")
       write_job("ad-spots/{level}", "{out} 6 6 {back} | {out} 6 6 {back}")
       write_job("ad-open/{level}", "{out} 6 6")
     }
 
-    breaks = [(6, "reel"), (12, "reel"), (14, "reel"), (6, "spots"), (6, "open")]
-    entries = List.filled_by(breaks.size, at => {
-      (slot, reel) = breaks[at]
-      "\{\"at\": {6 * at + 6}, \"slot\": {slot}, \"playlists\": \"ad-{reel}/\{level}.m3u8\"}"
-    })
-
-    write_plan(", \"breaks\": [{entries.join(", ")}]")
     expect stitch() == written(0, "5 of 5 breaks inserted, 0 mismatches")
     for level in ["lo", "hi"] {
       expect marked_breaks(level) == [
@@ -613,16 +604,17 @@ test "a cut closes the ad marker that its reel closed, and makes none up" with s
 }
 
 test "a slot that cuts on both sides of a discontinuity stops every level there" with scenarios {
-  breaks: List<Str> = [
-    `"at": 6, "slot": 9, "required": true`,
-    `"at": 12, "slot": 12`,
-    `"at": 18, "slot": 17`,
-    `"after": 2, "slot": 18`,
-    `"at": 27, "slot": 9`,
+  breaks: List<TestBreak> = [
+    TestBreak { at: "6", slot: "9", required: true },
+    TestBreak { at: "12", slot: "12" },
+    TestBreak { at: "18", slot: "17" },
+    TestBreak { after: 2, slot: "18" },
+    TestBreak { at: "27", slot: "9" },
   ]
   (out, back) = ("#EXT-X-CUE-OUT:6", "#EXT-X-CUE-IN")
   (low, high) = ("| {out} 2 2 2 {back} ".repeat(2), "| {out} 6 {back} ".repeat(2))
-  with_reel("", breaks, "{out} 6 {back} {low}", "{out} 6 {back} {high}", () => {
+  with_jobs(TestPlan { breaks }, long_jobs, () => {
+    write_reels("{out} 6 {back} {low}", "{out} 6 {back} {high}")
     expect stitch() == written(1, "4 of 5 breaks inserted, 0 mismatches")
     expect break_lengths() == [
       "break 1 6.000 6.000 0.000 ok",
@@ -643,7 +635,8 @@ test "a slot that cuts on both sides of a discontinuity stops every level there"
 }
 
 test "a slot can't stop a level before a discontinuity that its reel lacks" with scenarios {
-  with_reel("", [`"at": 6, "slot": 9`], "6 | 2 2 2", "6 6", () => {
+  with_jobs(TestPlan { breaks: [TestBreak { at: "6", slot: "9" }] }, long_jobs, () => {
+    write_reels("6 | 2 2 2", "6 6")
     expect_stopped([
       "break 1 has a different number of discontinuities at hi than at lo, within its slot",
     ])
@@ -651,7 +644,8 @@ test "a slot can't stop a level before a discontinuity that its reel lacks" with
 }
 
 test "each level is cut by itself, and the report compares what plays" with scenarios {
-  with_reel("", [`"after": 1, "slot": 13`], "6 6 6", "6 5.5 6.5", () => {
+  with_jobs(TestPlan { breaks: [TestBreak { after: 1, slot: "13" }] }, long_jobs, () => {
+    write_reels("6 6 6", "6 5.5 6.5")
     expect stitch() == written(1, "1 of 1 break inserted, 3 mismatches")
     expect break_lengths() == ["break 1 12.000 11.500 0.500 MISMATCH"]
     expect saved("hi.m3u8").contains("#EXT-X-TARGETDURATION:6\n")
@@ -659,14 +653,19 @@ test "each level is cut by itself, and the report compares what plays" with scen
 }
 
 test "a required break whose slot is too short stops the join" with scenarios {
-  breaks: List<Str> = [`"at": 6.006, "slot": 12`, `"after": 1, "slot": 5, "required": true`]
-  with_reel("", breaks, three_segments, three_segments, () => {
+  breaks: List<TestBreak> = [
+    TestBreak { at: "6.006", slot: "12" },
+    TestBreak { after: 1, slot: "5", required: true },
+  ]
+  with_jobs(TestPlan { breaks }, long_jobs, () => {
+    write_reels(three_segments, three_segments)
     expect_stopped(["break 2 is required, but its slot is too short for its first segment"])
   })
 }
 
 test "a reel has to be finished and well formed past the cut" with scenarios {
-  with_reel("", [`"at": 6.006, "slot": 12`], "6.006 ".repeat(5), three_segments, () => {
+  with_jobs(TestPlan { breaks: [TestBreak { at: "6.006", slot: "12" }] }, long_jobs, () => {
+    write_reels("6.006 ".repeat(5), three_segments)
     (text, problem) = each(
       (
         playlist_text("6.006 ".repeat(4)).replace("#EXT-X-ENDLIST\n", ""),
@@ -680,25 +679,23 @@ test "a reel has to be finished and well formed past the cut" with scenarios {
 }
 
 test "a slot that's out of range stops the join" with scenarios {
-  with_reel("", [`"at": 6.006, "slot": -1`], three_segments, three_segments, () => {
+  with_jobs(TestPlan { breaks: [TestBreak { at: "6.006", slot: "-1" }] }, long_jobs, () => {
+    write_reels(three_segments, three_segments)
     expect_stopped(["jobs/plan.json: \"breaks[0].slot\": must be 0 to 1000000000"])
   })
 }
 
 test "a break's missing playlist stops the join" with scenarios {
-  with_jobs(() => {
-    write_plan(breaks_at(["6"]))
-    write_job("ad/lo", "15")
+  with_jobs(TestPlan { breaks: breaks_at(["6"]) }, () => {
+    remove_file("jobs/ad/hi.m3u8")
     expect_stopped(["break 1 at hi: jobs/ad/hi.m3u8: no such file or folder"])
   })
 }
 
 test "a piece resumes after a break with its own date" with scenarios {
-  with_jobs(() => {
-    write_plan(breaks_at(["6"]))
+  with_jobs(TestPlan { breaks: breaks_at(["6"]) }, () => {
     for level in ["lo", "hi"] {
       write_job("1/{level}", "#EXT-X-PROGRAM-DATE-TIME:2027-01-07T20:00:00+01:00 6 3 3")
-      write_job("ad/{level}", "15")
     }
 
     expect stitch().exit_code == 0
@@ -741,11 +738,9 @@ test "a segment before its job's first date isn't dated from the piece before" w
 }
 
 test "a break doesn't shift the dates after a job's own discontinuity" with scenarios {
-  with_jobs(() => {
-    write_plan(breaks_at(["9"]))
+  with_jobs(TestPlan { breaks: breaks_at(["9"]) }, () => {
     for level in ["lo", "hi"] {
       write_job("1/{level}", "#EXT-X-PROGRAM-DATE-TIME:2027-01-07T20:00:00Z 6 | 3 3")
-      write_job("ad/{level}", "15")
     }
 
     expect stitch().exit_code == 0
@@ -766,8 +761,7 @@ test "a playlist with a block of zeros in it stops the join" with scenarios {
 }
 
 test "two playlists in one file stop the join, even with no newline between them" with scenarios {
-  with_jobs(() => {
-    write_plan(breaks_at(["6"]))
+  with_jobs(TestPlan { breaks: breaks_at(["6"]) }, () => {
     write_job("ad/lo", "6 6 6")
 
     keyed = playlist_text(`#EXT-X-KEY:METHOD=AES-128,URI="a.key" 6`).trim_end()
@@ -800,7 +794,7 @@ test "two jobs that give one ID to different date ranges stop the join" with sce
 
 test "a job that contradicts only its own date range is joined with both tags" with scenarios {
   with_jobs(() => {
-    write_file("jobs/plan.json", `{"levels": ["lo"], "pieces": ["1/lo.m3u8", "2/lo.m3u8"]}`)
+    write_plan(TestPlan { levels: ["lo"], pieces: ["1/lo.m3u8", "2/lo.m3u8"] })
     date = "#EXT-X-PROGRAM-DATE-TIME:2026-01-01T00:00:00Z"
     range = `#EXT-X-DATERANGE:ID="1",START-DATE="2026-01-01T00:00:00Z"`
     write_job("1/lo", "{date} {range},DURATION=4 2 {range},DURATION=3 2")
@@ -825,12 +819,12 @@ test "a job that contradicts only its own date range is joined with both tags" w
   })
 }
 
-const one_level = `{"levels": ["lo"], "pieces": ["2/lo.m3u8"]}`
+const one_level = TestPlan { levels: ["lo"], pieces: ["2/lo.m3u8"] }
 
 test "a second run replaces the first, and leaves no level of it behind" with scenarios {
   with_jobs(() => {
     expect stitch().exit_code == 0
-    write_file("jobs/plan.json", one_level)
+    write_plan(one_level)
     expect stitch().exit_code == 0
     expect saved("lo.m3u8").count("#EXTINF") == 2
     expect read_file("show/hi.m3u8") is none
@@ -891,7 +885,7 @@ test "without its report, an earlier output is replaced only by the same levels"
     remove_file("show/report.txt")
     expect stitch().exit_code == 0
     remove_file("show/report.txt")
-    write_file("jobs/plan.json", one_level)
+    write_plan(one_level)
     expect stitch().exit_code == 3
     expect read_file("show/hi.m3u8") is not none
   })
@@ -900,7 +894,7 @@ test "without its report, an earlier output is replaced only by the same levels"
 test "an earlier output that's a piece isn't replaced" with scenarios {
   with_jobs(() => {
     expect stitch().exit_code == 0
-    write_file("jobs/plan.json", `{"levels": ["lo"], "pieces": ["../show/lo.m3u8"]}`)
+    write_plan(TestPlan { levels: ["lo"], pieces: ["../show/lo.m3u8"] })
     expect stitch() == CommandResult {
       exit_code: 2,
       stderr: "stitch: piece 1 at lo: jobs/../show/lo.m3u8 is in the output folder, which would be replaced\n",
@@ -920,7 +914,7 @@ test "whatever fails, the levels are all old or all new" with scenarios {
 
 test "two runs at once act as if one ran after the other" with scenarios {
   with_jobs(() => {
-    write_file("jobs/other.json", one_level)
+    write_file("jobs/other.json", one_level.json())
     if each(false, true) { expect stitch().exit_code == 0 }
     check_concurrent("jobs/plan.json show", "jobs/other.json show", busy: ["it's busy"])
   })
@@ -934,7 +928,7 @@ fn point_link_to(folder: Path) {
 // In each job's folder, own.m3u8 is its playlist, and linked.m3u8 leads to that by way of `cur`.
 fn with_two_versions(piece: Str, scene: fn()) {
   scenarios.run(main, autostart: false, () => {
-    write_file("plan.json", `{"levels": ["a"], "pieces": ["` + piece + `"]}`)
+    write_file("plan.json", TestPlan { levels: ["a"], pieces: [piece] }.json())
     for version in 1..=2 {
       write_file("v{version}/own.m3u8", playlist_text("#EXT-X-BYTERANGE:{version}00@0 6"))
       file_details.make_symlink("../cur/own.m3u8", "v{version}/linked.m3u8")
@@ -1105,16 +1099,15 @@ test "a player gets from the joined playlists just what it got from the jobs'" (
   has_maps: Bool,
 ) with scenarios {
   scenarios.run(main, autostart: false, () => {
-    listed_pieces = List.filled_by(pieces.size, at => "\"p{at}/\{level}.m3u8\"")
-    listed_breaks = List.filled_by(breaks.size, at => {
-      slot = breaks[at].2.map(limit => "\"slot\": {limit}, ") else ""
-      "\{\"at\": {breaks[at].0}, {slot}\"playlists\": \"b{at}/\{level}.m3u8\"}"
+    write_plan(TestPlan {
+      levels: ["0", "1"],
+      pieces: List.filled_by(pieces.size, at => "p{at}/\{level}.m3u8"),
+      breaks: List.filled_by(breaks.size, at => TestBreak {
+        playlists: "b{at}/\{level}.m3u8",
+        at: "{breaks[at].0}",
+        slot: breaks[at].2.map(limit => "{limit}"),
+      }),
     })
-
-    write_file(
-      "jobs/plan.json",
-      "\{\"levels\": [\"0\", \"1\"], \"pieces\": [{listed_pieces.join(",")}], \"breaks\": [{listed_breaks.join(",")}]}",
-    )
 
     var programs: [List<Played>; 2] = [[], []]
     for level in 0..2 {
@@ -1184,47 +1177,42 @@ fn add_timed_job(job: timing.Job, part: Str, level_count: Size) -> Text {
     write_job("{folder_of(part)}/{level}/list", timing.words_of(job, level))
   }
 
-  "\"{folder_of(part)}/\{level}/list.m3u8\""
-}
-
-// Returns the members for those of a window's sides that are given, with a comma before each.
-fn window_members(early: Reach?, late: Reach?, spell: fn(Int) -> Text) -> Text {
-  var members = ""
-  if early is some(reach) { members.add(", \"early\": {spell(reach.ms)}") }
-  if late is some(reach) { members.add(", \"late\": {spell(reach.ms)}") }
-  members
+  "{folder_of(part)}/\{level}/list.m3u8"
 }
 
 // `spell` writes a time in milliseconds. It's also given the break's number, or 0 for the plan's
 // own times.
 fn write_show(show: Show, spell: fn(Int, Int) -> Text) {
-  levels = List.filled_by(show.level_count, level => "\"{level}\"")
-  pieces = List.filled_by(
-    show.pieces.size,
-    at => add_timed_job(show.pieces[at], "piece {at + 1}", show.level_count),
-  )
   breaks = List.filled_by(show.breaks.size, at => {
-    entry = show.breaks[at]
-    var members = "\"playlists\": {add_timed_job(entry.job, "break {at + 1}", show.level_count)}"
-    if entry.is_required { members.add(`, "required": true`) }
-    if entry.slot is some(slot) { members.add(", \"slot\": {spell(slot.ms(), at + 1)}") }
-    if show.pieces_before(entry) is some(count) {
-      members.add(", \"after\": {count}")
-    } else {
-      members.add(", \"at\": {spell(entry.at(), at + 1)}")
-      members.add(window_members(entry.early, entry.late, ms => spell(ms, at + 1)))
+    (entry, number) = (show.breaks[at], at + 1)
+    var listed = TestBreak {
+      playlists: add_timed_job(entry.job, "break {number}", show.level_count),
+      after: show.pieces_before(entry),
+      slot: entry.slot.map(slot => spell(slot.ms(), number)),
     }
 
-    "\{{members}}"
+    if entry.is_required { listed.required = true }
+    if listed.after is none {
+      listed.at = spell(entry.at(), number)
+      listed.early = entry.early.map(reach => spell(reach.ms, number))
+      listed.late = entry.late.map(reach => spell(reach.ms, number))
+    }
+
+    listed
   })
 
-  var plan = "\{\"levels\": [{levels.join(",")}], \"pieces\": [{pieces.join(",")}]"
-  plan.add(", \"breaks\": [{breaks.join(",")}]")
-  if show.tolerance is not :usual { plan.add(", \"tolerance\": {spell(show.tolerance.ms, 0)}") }
-  plan.add(window_members(show.early, show.late, ms => spell(ms, 0)))
-  if show.spacing is some(spacing) { plan.add(", \"spacing\": {spell(spacing.ms, 0)}") }
-
-  write_file("jobs/plan.json", plan + "}")
+  write_plan(TestPlan {
+    levels: List.filled_by(show.level_count, level => "{level}"),
+    pieces: List.filled_by(
+      show.pieces.size,
+      at => add_timed_job(show.pieces[at], "piece {at + 1}", show.level_count),
+    ),
+    breaks,
+    tolerance: if show.tolerance is :usual { none } else { spell(show.tolerance.ms, 0) },
+    early: show.early.map(reach => spell(reach.ms, 0)),
+    late: show.late.map(reach => spell(reach.ms, 0)),
+    spacing: show.spacing.map(reach => spell(reach.ms, 0)),
+  })
 }
 
 // Returns each segment's URI and duration, and whether a discontinuity comes before it.
