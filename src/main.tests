@@ -1,4 +1,5 @@
-// These tests run the real main on a simulated machine, which has no media files at all.
+// A whole run, from the plan to the saved files. The folder scenes/ has such tests for each
+// subject.
 import file_details
 import io
 import sim
@@ -6,15 +7,13 @@ import server/scenarios {
   CommandResult, check_all_or_nothing, check_concurrent, read_file, remove_file, run_command,
   write_file,
 }
-import ./player { Played }
+import ./player
 import ./samples { playlist_text }
 import ./scenes/jobs { JobWords, TestBreak, TestPlan, breaks_at, with_jobs, write_job, write_plan }
 import ./scenes/runs {
   crowded_out_note, expect_stopped, left_out_note, saved, saved_report, stitch, too_short_note,
   written,
 }
-import ./spellings { Spelling }
-import ./timing { Clip, Reach, Show }
 
 test "each level gets a playlist whose URIs lead back to its jobs" with scenarios {
   with_jobs(() => {
@@ -964,359 +963,5 @@ test "whenever a link is switched, each byte range stays with its own job's medi
       // An ordinary playlist is never refused for it.
       expect piece == "cur/linked.m3u8" or out == "cur/show"
     }
-  })
-}
-
-table Method | text: Str {
-  whole      | "AES-128"
-  samples    | "SAMPLE-AES"
-  counter    | "SAMPLE-AES-CTR"
-}
-
-table KeySource | attributes: Str {
-  unnamed       | `URI="../a.key"`
-  identity      | `URI="b.key",KEYFORMAT="identity"`
-  fairplay      | `URI="skd://c",KEYFORMAT="fairplay"`
-  widevine      | `URI="d.key",KEYFORMAT="widevine"`
-}
-
-data NewKey { method: Method, source: KeySource, has_iv: Bool }
-type KeyChange = same | clear | set(NewKey)
-
-fn KeyChange.tag(self) -> Text {
-  match self {
-    :same => ""
-    :clear => "#EXT-X-KEY:METHOD=NONE"
-    :set(key) => {
-      iv = if key.has_iv { ",IV=0x0b" } else { "" }
-      "#EXT-X-KEY:METHOD={key.method.text},{key.source.attributes}{iv}"
-    }
-  }
-}
-
-table MapChange | tag: Str {
-  same          | ""
-  whole         | `#EXT-X-MAP:URI="init.mp4"`
-  ranged        | `#EXT-X-MAP:URI="init.mp4",BYTERANGE="9@1"`
-  shared        | `#EXT-X-MAP:URI="../init.mp4"`
-}
-
-// The lengths are whole seconds and the tolerance is less, so a boundary is shared or it isn't.
-type Length = Int where 1 <= it <= 3
-type BreakTime = Int where 0 <= it <= 12
-type Minute = Int where 0 <= it <= 59
-type Bitrate = Int where 1 <= it <= 3
-
-data Step {
-  keys: [KeyChange; 2],
-  map: MapChange,
-  length: Length,
-  bytes: u8?,
-  date: Minute?,
-  bitrate: Bitrate?,
-}
-
-type Run = List<Step> where 1 <= it.size <= 3
-
-// Each level has its own steps. If `second` is there, a discontinuity comes before it.
-data Job { sequence: u8, first: [Run; 2], second: [Run; 2]? }
-type Jobs = List<Job> where 1 <= it.size <= 3
-type Slot = Int where 0 <= it <= 12
-type Breaks = List<(BreakTime, Job, Slot?)> where it.size <= 3
-
-fn job_text(job: Job, level: Size, has_maps: Bool) -> Text {
-  var lines: List<Text> = ["#EXTM3U", "#EXT-X-MEDIA-SEQUENCE:{job.sequence}"]
-  if has_maps { lines.push(`#EXT-X-MAP:URI="first.mp4"`) }
-
-  var follows_range = false, lacks_iv = false
-  for at, step in job.first[level] + (job.second.map(runs => List<Step>() + runs[level]) else []) {
-    if at == job.first[level].size { lines.push("#EXT-X-DISCONTINUITY") }
-    for index, key in step.keys {
-      // A map goes between the two keys. RFC 8216 forbids one under a key that has no IV.
-      if index == 1 and has_maps and not lacks_iv { lines.push(step.map.tag) }
-      lines.push(key.tag())
-      if key is :clear { lacks_iv = false }
-      if key is :set(new) and new.source is :unnamed | :identity {
-        lacks_iv = new.method is :whole and not new.has_iv
-      }
-    }
-
-    if step.date is some(minute) {
-      lines.push("#EXT-X-PROGRAM-DATE-TIME:2027-01-07T23:{minute.zero_pad(2)}:58.250+01:00")
-    }
-
-    if step.bitrate is some(bitrate) { lines.push("#EXT-X-BITRATE:{bitrate}") }
-    lines.push("#EXTINF:{step.length}.0,step {at}")
-    if step.bytes is some(size) {
-      lines.push("#EXT-X-BYTERANGE:{size}{if follows_range { "" } else { "@5" }}")
-    }
-
-    follows_range = step.bytes is not none
-    lines.push(if follows_range { "{level}.mp4" } else { "{level}-{at}.mp4" })
-  }
-
-  lines.filter(line => not line.is_empty()).join("\n") + "\n#EXT-X-ENDLIST\n"
-}
-
-// Saves a job's playlist, and returns what it plays by itself, as a new timeline.
-fn add_job(folder: Str, job: Job, level: Size, has_maps: Bool) -> List<Played> {
-  text = job_text(job, level, has_maps)
-  write_file("{folder}/{level}.m3u8", text)
-  var played = player.play(text, folder)
-  played[0].is_after_discontinuity = true
-  played
-}
-
-fn seconds_in(played: [Played]) -> Int {
-  played.sum(segment => Int(segment.extinf["#EXTINF:".size] - '0'))
-}
-
-fn runs_in(played: [Played]) -> Int { played.count(segment => segment.is_after_discontinuity) }
-
-// Returns what a break plays within its slot.
-fn within(take reel: List<Played>, slot: Slot?) -> List<Played> {
-  while slot is some(limit) and seconds_in(reel) > limit { _ = reel.pop() }
-  reel
-}
-
-// Returns the number of segments before this time, if it's a boundary, and then the number of
-// timelines begun before it, and whether one begins or ends there.
-fn boundary_at(program: [Played], wanted: Int) -> (Int, (Int, Bool))? {
-  for count in 0..=program.size {
-    before = program[..count]
-    if seconds_in(before) == wanted {
-      is_edge = count == program.size or program[count].is_after_discontinuity
-      return (count, (runs_in(before), is_edge))
-    }
-  }
-
-  none
-}
-
-test "a player gets from the joined playlists just what it got from the jobs'" (
-  pieces: Jobs,
-  breaks: Breaks,
-  has_maps: Bool,
-) with scenarios {
-  scenarios.run(main, autostart: false, () => {
-    write_plan(TestPlan {
-      levels: ["0", "1"],
-      pieces: List.filled_by(pieces.size, at => "p{at}/\{level}.m3u8"),
-      breaks: List.filled_by(breaks.size, at => TestBreak {
-        playlists: "b{at}/\{level}.m3u8",
-        at: "{breaks[at].0}",
-        slot: breaks[at].2.map(limit => "{limit}"),
-      }),
-    })
-
-    var programs: [List<Played>; 2] = [[], []]
-    for level in 0..2 {
-      for at, job in pieces {
-        programs[level].append(add_job("jobs/p{at}", job, level, has_maps))
-      }
-    }
-
-    // The last break goes in first, so that the positions of the others stay as they were.
-    var expected = copy programs
-    for at in reverse List.filled_by(breaks.size, at => at).sorted_by(at => breaks[at].0) {
-      (wanted, job, slot) = breaks[at]
-      var reels = [0, 1].map(level => within(add_job("jobs/b{at}", job, level, has_maps), slot))
-      if reels.any(reel => reel.is_empty()) { continue }
-      for level in 0..2 {
-        while runs_in(reels[level]) > runs_in(reels[1 - level]) { _ = reels[level].pop() }
-      }
-
-      [some(low), some(high)] =
-        programs.map(program => boundary_at(program, wanted))[..] else continue
-      if low.1 != high.1 { continue }
-
-      for level, count in [low.0, high.0] {
-        var rest = expected[level].split_off(count)
-        if not rest.is_empty() { rest[0].is_after_discontinuity = true }
-        expected[level].append(reels[level] + rest)
-      }
-    }
-
-    expect stitch().stderr == ""
-    report_text = saved("report.txt")
-    for level in 0..2 {
-      expected[level][0].is_after_discontinuity = false
-
-      // No tag ends a bitrate, so a level in which one would have to end has none.
-      rates = expected[level].map(segment => segment.bitrate)
-      loses_rates = any at in 1..rates.size { rates[at] is none and rates[at - 1] is not none }
-      if loses_rates {
-        for edit segment in expected[level] { segment.bitrate = none }
-      }
-
-      expect report_text.contains("\n{level} has no #EXT-X-BITRATE tags") == loses_rates
-
-      var played = player.play(read_file("show/{level}.m3u8") else "", "show")
-      expect played.size == expected[level].size
-
-      // A dated job's segment may have its date restated. An undated job's mustn't be given a tag,
-      // though nothing can stop a player from counting on into it.
-      for at, wanted in expected[level] {
-        if wanted.date is none {
-          played[at].date = none
-        } else if not wanted.has_date_tag {
-          played[at].has_date_tag = false
-        }
-      }
-
-      expect played == expected[level]
-    }
-  })
-}
-
-fn folder_of(part: Str) -> Text { part.replace(" ", "") }
-
-// Saves a job's playlist at each level, and returns how the plan lists them.
-fn add_timed_job(job: timing.Job, part: Str, level_count: Size) -> Text {
-  for level in 0..level_count {
-    write_job("{folder_of(part)}/{level}/list", timing.words_of(job, level))
-  }
-
-  "{folder_of(part)}/\{level}/list.m3u8"
-}
-
-// `spell` writes a time in milliseconds. It's also given the break's number, or 0 for the plan's
-// own times.
-fn write_show(show: Show, spell: fn(Int, Int) -> Text) {
-  breaks = List.filled_by(show.breaks.size, at => {
-    (entry, number) = (show.breaks[at], at + 1)
-    var listed = TestBreak {
-      playlists: add_timed_job(entry.job, "break {number}", show.level_count),
-      after: show.pieces_before(entry),
-      slot: entry.slot.map(slot => spell(slot.ms(), number)),
-    }
-
-    if entry.is_required { listed.required = true }
-    if listed.after is none {
-      listed.at = spell(entry.at(), number)
-      listed.early = entry.early.map(reach => spell(reach.ms, number))
-      listed.late = entry.late.map(reach => spell(reach.ms, number))
-    }
-
-    listed
-  })
-
-  write_plan(TestPlan {
-    levels: List.filled_by(show.level_count, level => "{level}"),
-    pieces: List.filled_by(
-      show.pieces.size,
-      at => add_timed_job(show.pieces[at], "piece {at + 1}", show.level_count),
-    ),
-    breaks,
-    tolerance: if show.tolerance is :usual { none } else { spell(show.tolerance.ms, 0) },
-    early: show.early.map(reach => spell(reach.ms, 0)),
-    late: show.late.map(reach => spell(reach.ms, 0)),
-    spacing: show.spacing.map(reach => spell(reach.ms, 0)),
-  })
-}
-
-// Returns each segment's URI and duration, and whether a discontinuity comes before it.
-fn as_played(clips: [Clip], level: Size) -> List<(Text, Text, Bool)> {
-  List.filled_by(clips.size, at => {
-    uri = "jobs/{folder_of(clips[at].part)}/{level}/{clips[at].number}.ts"
-    (uri, "#EXTINF:{timing.decimal(clips[at].ms)},", timing.begins_run(clips, at))
-  })
-}
-
-test "breaks, the report and the exit code agree with a slow model" (show: Show) with scenarios {
-  check_against_model(show.joinable())
-}
-
-test "a join is refused for just the required breaks that the model can't place" (show: Show)
-    with scenarios {
-  check_against_model(show)
-}
-
-test "a plan with only times and a tolerance agrees with the model" (show: Show) with scenarios {
-  check_against_model(show.unscheduled())
-}
-
-fn output_names(show: Show) -> List<Text> {
-  List.filled_by(show.level_count, level => "{level}.m3u8") + ["report.txt"]
-}
-
-fn check_against_model(show: Show) {
-  scenarios.run(main, autostart: false, () => {
-    write_show(show, (ms, _) => timing.decimal(ms))
-    expected = show.outcome()
-    if not expected.unplaced.is_empty() {
-      refused = stitch()
-      expect (refused.exit_code, refused.stdout) == (2, "")
-      expect refused.stderr.lines().map(line => Text(line.cut_text(" is required, but ").0))
-        == expected.unplaced.map(part => "stitch: {part}")
-      for at, entry in show.breaks {
-        expect refused.stderr.contains("break {at + 1} is required, but its slot is too short")
-          == (entry.is_required and show.is_too_short(at))
-      }
-
-      expect output_names(show).all(name => read_file("show/{name}") is none)
-      return
-    }
-
-    expect stitch() == CommandResult {
-      exit_code: expected.exit_code,
-      stdout: "{expected.summary}. See show/report.txt\n",
-    }
-
-    for level, clips in expected.levels {
-      played = player.play(saved("{level}.m3u8"), "show")
-      expect played.map(segment => (segment.uri, segment.extinf, segment.is_after_discontinuity))
-        == as_played(clips, level)
-    }
-
-    findings = saved_report()
-    expect findings.durations + findings.changes + findings.breaks == expected.rows
-    for at in 0..show.breaks.size {
-      expect findings.notes.has(too_short_note(at + 1)) == show.is_too_short(at)
-    }
-  })
-}
-
-test "a plan gives just what it would with its times rounded by hand" (
-  drawn: Show,
-  spelled: [Spelling; 5],
-) with scenarios {
-  scenarios.run(main, autostart: false, () => {
-    show = drawn.joinable()
-    names = output_names(show)
-    write_show(show, (ms, _) => timing.decimal(ms))
-    expected = stitch()
-    expected_files = names.map(name => saved(name))
-    for name in names { remove_file("show/{name}") }
-
-    write_show(show, (ms, number) => spelled[number].of(ms * 1_000_000))
-    expect stitch() == expected
-    for at, name in names { expect saved(name) == expected_files[at] }
-  })
-}
-
-// Joins the show, and returns each level's URIs but for those of optional breaks. A required break
-// is named by its number among the required ones.
-fn required_schedule(show: Show) -> List<List<Text>> {
-  write_show(show, (ms, _) => timing.decimal(ms))
-  expect stitch().stderr == ""
-  List.filled_by(show.level_count, level => {
-    played = player.play(saved("{level}.m3u8"), "show")
-    played.filter_map(segment => {
-      (digits, rest) =
-        (segment.uri.strip_prefix("jobs/break") else return some(segment.uri)).cut('/')
-      number = digits.to_int() else panic("a break's folder has its number")
-      rank = show.breaks[..number].count(entry => entry.is_required)
-      if show.breaks[number - 1].is_required { some("required {rank}/{try rest}") } else { none }
-    })
-  })
-}
-
-test "required breaks are just where they'd be without the optional ones" (drawn: Show)
-    with scenarios {
-  scenarios.run(main, autostart: false, () => {
-    show = drawn.joinable()
-    alone = Show { ..show, breaks: show.breaks.filter(entry => entry.is_required) }
-    expect required_schedule(show) == required_schedule(alone)
   })
 }
