@@ -65,8 +65,18 @@ pub fn write_plan(plan: TestPlan) { write_file("jobs/plan.json", plan.json()) }
 // `words` are as `playlist_text` takes them.
 pub fn write_job(path: Str, words: Str) { write_file("jobs/{path}.m3u8", playlist_text(words)) }
 
+// Gives the usual break a different reel at each level.
+pub fn write_reels(low: Str, high: Str) {
+  write_job("ad/lo", low)
+  write_job("ad/hi", high)
+}
+
 // The words of every piece, and of every break's reel.
 pub data JobWords { piece: Text = "6 6", reel: Text = "15" }
+
+pub const three_segments = "6.006 6.006 6.006"
+
+pub const long_jobs = JobWords { piece: three_segments, reel: "5.005" }
 
 // Runs a scene on a machine that has the plan, and each playlist that it lists.
 pub fn with_jobs(plan: TestPlan = TestPlan {}, words: JobWords = JobWords {}, scene: fn()) {
