@@ -1,7 +1,17 @@
 // Where breaks go: windows, the ends of pieces, spacing and required breaks.
 import server/scenarios
-import ./jobs { TestBreak, TestPlan, long_jobs, with_jobs, write_job }
-import ./runs { crowded_out_note, expect_stopped, left_out_note, saved_report, stitch, written }
+import ./jobs { TestBreak, TestPlan, breaks_at, long_jobs, with_jobs, write_job }
+import ./runs {
+  crowded_out_note, expect_stopped, left_out_note, saved, saved_report, stitch, written,
+}
+
+test "breaks are placed by the plan's tolerance" with scenarios {
+  (tolerance, wanted, inserted) = each(("0.01", "6.05", 0), ("0.5", "6.3", 1))
+  with_jobs(TestPlan { breaks: breaks_at([wanted]), tolerance }, () => {
+    expect stitch().exit_code == 1 - inserted
+    for level in ["lo", "hi"] { expect saved("{level}.m3u8").count("ad/0.ts") == inserted }
+  })
+}
 
 test "a break moves within its own window, or else the plan's" with scenarios {
   breaks: List<TestBreak> = [
