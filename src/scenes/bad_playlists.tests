@@ -84,3 +84,10 @@ test "two playlists in one file stop the join, even with no newline between them
     ])
   })
 }
+
+test "a later #EXTM3U with a value stops the join" with scenarios {
+  with_jobs(() => {
+    write_job("1/hi", "#EXT-X-VERSION:6 #EXT-X-TARGETDURATION:6 6 #EXTM3U:1 6")
+    expect_stopped(["piece 1 at hi: jobs/1/hi.m3u8:6: another playlist begins here"])
+  })
+}

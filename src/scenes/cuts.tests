@@ -2,7 +2,8 @@
 import server/scenarios { CommandResult, run_command, write_file }
 import ../samples { playlist_text }
 import ./jobs {
-  JobWords, TestBreak, TestPlan, long_jobs, three_segments, with_jobs, write_job, write_reels,
+  JobWords, TestBreak, TestPlan, long_jobs, three_segments, with_jobs, write_job, write_plan,
+  write_reels,
 }
 import ./runs { expect_stopped, saved, saved_report, stitch, too_short_note, written }
 
@@ -182,6 +183,33 @@ test "a required break whose slot is too short stops the join" with scenarios {
   with_jobs(TestPlan { breaks }, long_jobs, () => {
     write_reels(three_segments, three_segments)
     expect_stopped(["break 2 is required, but its slot is too short for its first segment"])
+  })
+}
+
+test "a slot that's too short is the reason given, even if there's no boundary" with scenarios {
+  plan = TestPlan {
+    pieces: [`1/{level}.m3u8`],
+    breaks: [TestBreak { at: "9", slot: "5", required: true }],
+  }
+
+  with_jobs(plan, JobWords { piece: "6 6 6" }, () => {
+    write_reels("2 2 2", "6")
+    expect_stopped(["break 1 is required, but its slot is too short for its first segment"])
+  })
+}
+
+test "a reel's date range clashes with a piece's only if the cut keeps it" with scenarios {
+  date = "2027-01-01T00:00:00Z"
+  range = "#EXT-X-PROGRAM-DATE-TIME:{date} #EXT-X-DATERANGE:ID=\"x\",START-DATE=\"{date}\""
+  words = JobWords { piece: "{range},DURATION=4 6 6", reel: "6 {range},DURATION=3 6" }
+  plan = TestPlan { pieces: [`1/{level}.m3u8`], breaks: [TestBreak { at: "6", slot: "12" }] }
+  with_jobs(plan, words, () => {
+    expect_stopped([
+      `break 1 at lo gives the #EXT-X-DATERANGE with ID "x" a different DURATION than piece 1 does`,
+    ])
+
+    write_plan(TestPlan { ..plan, breaks: [TestBreak { at: "6", slot: "6" }] })
+    expect stitch() == written(0, "1 of 1 break inserted, 0 mismatches")
   })
 }
 

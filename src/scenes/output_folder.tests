@@ -31,7 +31,7 @@ test "a run that's stopped leaves the earlier output alone" with scenarios {
 
 test "a folder with anyone else's file isn't replaced" with scenarios {
   with_jobs(() => {
-    expect stitch().exit_code == 0
+    if each(false, true) { expect stitch().exit_code == 0 }
     path = each("master.m3u8", "lo.m3u8", "report.txt", "0.ts", "more.m3u8/a")
     write_file("show/{path}", playlist_text("6"))
     expect stitch() == CommandResult {

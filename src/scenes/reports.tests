@@ -1,7 +1,9 @@
 // What the report says, and the exit code that goes with it.
 import server/scenarios { read_file }
-import ./jobs { TestPlan, breaks_at, with_jobs, write_job }
-import ./runs { saved, stitch, written }
+import ./jobs { JobWords, TestBreak, TestPlan, breaks_at, with_jobs, write_job }
+import ./runs {
+  crowded_out_note, left_out_note, saved, saved_report, stitch, too_short_note, written,
+}
 
 test "a mismatch is reported, and the playlists are still written" with scenarios {
   with_jobs(() => {
@@ -56,6 +58,28 @@ test "the report says where each break went, or how near it came" with scenarios
       A break is left out if the levels share no boundary there. Its row has their nearest.
 
       """
+  })
+}
+
+test "the report has a note for each reason that a break stayed out" with scenarios {
+  breaks: List<TestBreak> = [
+    TestBreak { at: "21" },
+    TestBreak { at: "18" },
+    TestBreak { at: "12", slot: "6" },
+    TestBreak { at: "6", slot: "5", playlists: `uneven/{level}.m3u8` },
+  ]
+  plan = TestPlan { pieces: [`1/{level}.m3u8`], breaks, spacing: "10" }
+  with_jobs(plan, JobWords { piece: "6 6 6 6 6", reel: "6 6" }, () => {
+    write_job("uneven/lo", "2 | 2 2")
+    write_job("uneven/hi", "6")
+    expect stitch() == written(1, "1 of 4 breaks inserted, 0 mismatches")
+    expect saved_report().breaks == [
+      "break 4 at 6 6.000 6.000 0.000 LEFT OUT",
+      "break 3 at 12 12.000 12.000 0.000 inserted",
+      "break 2 at 18 18.000 18.000 0.000 CROWDED OUT",
+      "break 1 at 21 18.000 18.000 0.000 LEFT OUT",
+    ]
+    expect saved_report().notes == [left_out_note, too_short_note(4), crowded_out_note]
   })
 }
 

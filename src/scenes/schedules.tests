@@ -1,6 +1,6 @@
 // Where breaks go: windows, the ends of pieces, spacing and required breaks.
 import server/scenarios
-import ./jobs { TestBreak, TestPlan, breaks_at, long_jobs, with_jobs, write_job }
+import ./jobs { JobWords, TestBreak, TestPlan, breaks_at, long_jobs, with_jobs, write_job }
 import ./runs {
   crowded_out_note, expect_stopped, left_out_note, saved, saved_report, stitch, written,
 }
@@ -174,6 +174,17 @@ test "a required break with no place stops the join" with scenarios {
   ]
   with_jobs(TestPlan { breaks }, long_jobs, () => {
     expect_stopped(["break 2 is required, but the levels share no boundary there"])
+  })
+}
+
+test "required breaks have their turns in order of time, and not of the plan" with scenarios {
+  breaks: List<TestBreak> = [
+    TestBreak { at: "12", required: true },
+    TestBreak { at: "6", required: true },
+  ]
+  plan = TestPlan { pieces: [`1/{level}.m3u8`], breaks, spacing: "10" }
+  with_jobs(plan, JobWords { piece: "6 6 6", reel: "6" }, () => {
+    expect_stopped(["break 1 is required, but another required break crowds it out"])
   })
 }
 

@@ -1,6 +1,6 @@
 // Each segment keeps the keys, dates and other tags that its own job gave it.
 import server/scenarios { CommandResult, write_file }
-import ./jobs { TestPlan, breaks_at, with_jobs, write_job, write_plan }
+import ./jobs { JobWords, TestPlan, breaks_at, with_jobs, write_job, write_plan }
 import ./runs { expect_stopped, saved, stitch }
 
 test "a piece resumes after a break with its own range, section and key" with scenarios {
@@ -52,6 +52,14 @@ test "a piece resumes after a break with its own range, section and key" with sc
       #EXT-X-ENDLIST
 
       """
+  })
+}
+
+test "a break with no initialization section can't follow a piece that has one" with scenarios {
+  words = JobWords { piece: `#EXT-X-MAP:URI="a.init" 6 6`, reel: `#EXT-X-MAP:URI="ad.init" 6` }
+  with_jobs(TestPlan { pieces: [`1/{level}.m3u8`], breaks: breaks_at(["6"]) }, words, () => {
+    write_job("ad/hi", "6")
+    expect_stopped(["break 1 at hi has no #EXT-X-MAP, so it would be played with that of piece 1"])
   })
 }
 
