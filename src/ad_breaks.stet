@@ -3,7 +3,7 @@ import ./boundaries { Place, Position }
 import ./playlist { Part, Segment }
 import ./quality { Level, is_labeled }
 import ./seconds { Seconds }
-import ./slots { Extent, Fit, MaxLength, fit_of }
+import ./slots { Extent, Fit, MaxLength }
 import ./timelines { have_same_timelines }
 
 // What the plan asks for one break. It has a `max_length` if it has a slot.
@@ -11,6 +11,20 @@ pub data Request { position: Position, is_required: Bool, max_length: MaxLength?
 
 // The break at `index` in the plan, once its reel has been measured against its slot.
 pub data FittedBreak { index: Size, request: Request, fit: Fit }
+
+// What became of a break.
+pub data Placement {
+  fitted: FittedBreak,
+  wanted: Seconds,       // The time that puts it in order with the others.
+  times: List<Seconds>,  // Each level's chosen boundary, or else its nearest.
+  outcome: Outcome,
+}
+
+pub type Outcome =
+  | inserted(Place)
+  | no_boundary     // It would have had no place even as the plan's only break.
+  | crowded_out     // It has no place, but would have had one as the plan's only break.
+  | slot_too_short  // No place was looked for.
 
 pub fn FittedBreak.part(self) -> Part { :ad_break(@index + 1) }
 
@@ -27,12 +41,6 @@ pub fn FittedBreak.extent(self) -> Extent {
   }
 }
 
-// Says that every level has this break's reel, and that the fit is the right one for them.
-pub spec fn FittedBreak.is_fitted_to(self, levels: [Level]) -> Bool {
-  (every level in levels { @index < level.reels.size })
-    and slots.is_fit_of(levels, @index, @request.max_length, @fit)
-}
-
 pub fn fit_breaks(levels: [Level], requests: [Request]) -> List<FittedBreak> {
   proved require every level in levels { is_labeled(level) and level.reels.size == requests.size }
   claim result.size == requests.size and every at, fitted in result {
@@ -42,8 +50,14 @@ pub fn fit_breaks(levels: [Level], requests: [Request]) -> List<FittedBreak> {
   List.filled_by(requests.size, index => FittedBreak {
     index,
     request: requests[index],
-    fit: fit_of(levels, index, requests[index].max_length),
+    fit: slots.fit_of(levels, index, requests[index].max_length),
   })
+}
+
+// Says that every level has this break's reel, and that the fit is the right one for them.
+pub spec fn FittedBreak.is_fitted_to(self, levels: [Level]) -> Bool {
+  (every level in levels { @index < level.reels.size })
+    and slots.is_fit_of(levels, @index, @request.max_length, @fit)
 }
 
 // What a level plays of a break, if the break goes in.
@@ -55,20 +69,6 @@ pub spec fn cut_reel(level: Level, fitted: FittedBreak) -> [Segment] {
 // Says that what two levels play of a break passes through the same timelines.
 pub spec fn cuts_have_same_timelines(a: Level, b: Level, fitted: FittedBreak) -> Bool {
   have_same_timelines(cut_reel(a, fitted), cut_reel(b, fitted))
-}
-
-pub type Outcome =
-  | inserted(Place)
-  | no_boundary     // It would have had no place even as the plan's only break.
-  | crowded_out     // It has no place, but would have had one as the plan's only break.
-  | slot_too_short  // No place was looked for.
-
-// What became of a break.
-pub data Placement {
-  fitted: FittedBreak,
-  wanted: Seconds,       // The time that puts it in order with the others.
-  times: List<Seconds>,  // Each level's chosen boundary, or else its nearest.
-  outcome: Outcome,
 }
 
 pub spec fn Placement.place(self) -> Place? {

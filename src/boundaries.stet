@@ -300,7 +300,7 @@ fn Search.earliest_time(self, place: Place) -> Seconds {
   @times_at(place).min() else panic("there's a level")
 }
 
-// Returns the time that gives a break its place in the order.
+// Returns the time that puts a break in order with the others.
 pub fn Search.time_of(self, position: Position) -> Seconds {
   claim @is_time_of(position, result)
 

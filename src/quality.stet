@@ -12,7 +12,7 @@ pub spec fn are_programs_of(programs: [List<Segment>], levels: [Level]) -> Bool 
     and every at, level in levels { identical(programs[at][..], program_of(level)) }
 }
 
-// Says that each playlist is labeled with its own place in the plan.
+// Says that each playlist is labeled with its own number in the plan.
 pub spec fn is_labeled(level: Level) -> Bool {
   (every at, piece in level.pieces { playlist.is_labeled(piece.segments, :piece(at + 1)) })
     and every at, reel in level.reels { playlist.is_labeled(reel.segments, :ad_break(at + 1)) }

@@ -120,11 +120,9 @@ pub fn place_breaks(search: Search, breaks: [FittedBreak]) -> List<Placement> {
 
   prove placements.map(placement => Int(placement.fitted.index)) == order
   prove every at, placement in placements {
-    placement.outcome is :inserted(_)
-      or placement.outcome is :slot_too_short
-      or had_no_room(search, placements, at)
+    placement.outcome is :inserted(_) | :slot_too_short or had_no_room(search, placements, at)
   } by {
-    if placement.outcome is not :inserted(_) and placement.outcome is not :slot_too_short {
+    if placement.outcome is :no_boundary | :crowded_out {
       had_its_turn(search, placements, required, places, at)
     }
   }

@@ -16,8 +16,8 @@ pub type Fit =
   | through_timeline(Int)  // The same, but no level plays past the timeline with this index.
   | too_short              // In some level, not even the first segment fits.
 
-// How much of a break plays, which is the same for every level. If it has a `last_timeline`, it
-// stops before the discontinuity that ends the timeline with that index.
+// The limits that every level's reel is cut to. If there's a `last_timeline`, the break stops
+// before the discontinuity that ends the timeline with that index.
 pub data Extent { max_length: MaxLength? = none, last_timeline: Int? = none }
 
 // Measures the reel of the break at `index` in the plan. A slot may stop one level before a
@@ -47,8 +47,8 @@ pub fn fit_of(levels: [Level], index: Size, max_length: MaxLength?) -> Fit {
   if can_stop { :through_timeline(fewest - 1) } else { :by_length }
 }
 
-// Returns how many of a break's segments fit its slot. With no slot, they all do.
-pub fn count_fitting(segments: [Segment], max_length: MaxLength?) -> Size {
+// Returns how many of a reel's segments fit its slot. With no slot, they all do.
+fn count_fitting(segments: [Segment], max_length: MaxLength?) -> Size {
   claim result == most_that_fit(segments, max_length)
 
   limit = max_length else return segments.size
@@ -61,7 +61,7 @@ pub fn count_fitting(segments: [Segment], max_length: MaxLength?) -> Size {
   segments.size
 }
 
-// Returns how many of a break's segments play.
+// Returns how many of a reel's segments play.
 pub fn count_played(segments: [Segment], extent: Extent) -> Size {
   claim result == most_within(segments, extent)
 
@@ -90,7 +90,7 @@ fn closing_tags(segments: [Segment], count: Size) -> List<Text> {
   [cue_in] + closing
 }
 
-// Returns the segments that play.
+// Returns the segments that play, with the break's closing tags on the last of them.
 pub fn played(segments: [Segment], extent: Extent) -> List<Segment> {
   claim identical(result[..], cut_to(segments, extent))
   claim if extent.max_length is some(limit) { total_length(result) <= limit.units }
