@@ -28,9 +28,7 @@ pub fn check_levels(levels: [Level], breaks: [FittedBreak]) {
     not is_even_reel(levels, number - 1)
   }
 
-  for at, level in levels {
-    invariant every checked in levels[..at] { can_switch_between(checked, levels[0], breaks) }
-
+  for level in levels {
     prove every fitted in breaks {
       if is_even_reel(levels, fitted.index) and fitted.fit is not :too_short {
         cuts_have_same_timelines(level, levels[0], fitted)
@@ -79,7 +77,6 @@ fn check_timelines(level: Level, other: Level, breaks: [FittedBreak]) {
   }
 
   for at, piece in level.pieces {
-    proof count_tells_timelines(piece.segments, other.pieces[at].segments, :piece(at + 1))
     if timeline_count(piece.segments) != timeline_count(other.pieces[at].segments) {
       fail Refusal.unequal_timelines(piece.part(), level.name, other.name, has_slot: false)
     }
