@@ -38,8 +38,8 @@
   playlist that's missing or malformed.
 - A playlist with a zero byte anywhere is refused as damaged. Media that's named by mistake, as a
   playlist or as the plan, is refused by how it begins, and isn't loaded unless it comes by a pipe.
-- A line after the first is refused as the start of another playlist if it ends in `#EXTM3U`, even as
-  a comment, or begins with `#EXTM3U:`. Anywhere else, `#EXTM3U` means nothing.
+- A line after the first is refused as the start of another playlist if it ends in `#EXTM3U`, even
+  as a comment, or begins with `#EXTM3U:`. Anywhere else, `#EXTM3U` means nothing.
 - `#EXTINF` is copied as it was written. For comparisons it's rounded to the nanosecond. A level,
   with all the plan's breaks as they're cut, can last up to 1,000,000,000 seconds.
 
@@ -49,9 +49,9 @@
 - The join is refused if a piece or a break has more discontinuities at one level than at another,
   if a segment with no `#EXT-X-MAP` would follow one that has one, or if a level mixes I-frame
   playlists with others. HLS can't express these so that they play correctly.
-- The join is also refused if two of a level's parts have an `#EXT-X-DATERANGE` with the same ID, and
-  one writes an attribute differently from its first value, which the other gave. Those that agree
-  are kept, so a range can span pieces. An ID is never renamed.
+- The join is also refused if two of a level's parts have an `#EXT-X-DATERANGE` with the same ID,
+  and one writes an attribute differently from its first value, which the other gave. Those that
+  agree are kept, so a range can span pieces. An ID is never renamed.
 - A job that contradicts only its own date range is joined, and both tags are kept as written.
   Its first value counts: after `DURATION=4` and then 3, another part may give 4, and not 3.
 
@@ -71,14 +71,15 @@
 - A slot is too short if the reel's first segment doesn't fit at some level. Its break takes no room
   from others and is never crowded out, and its discontinuities aren't compared. The report or the
   error gives the slot as the reason, even if the break has no boundary either.
-- If a slot would stop one level before its nth discontinuity while another plays past its own, every
-  level stops before its nth, for the least such n. If some level's whole reel has no nth, the join
-  is refused. Only a discontinuity between two segments counts.
+- If a slot would stop one level before its nth discontinuity while another plays past its own,
+  every level stops before its nth, for the least such n. If some level's whole reel has no nth, the
+  join is refused. Only a discontinuity between two segments counts.
 - A reel has to be finished and well formed past the cut. But it's checked against other levels and
-  parts as it's cut, so discontinuities, date ranges, bitrates and durations past the cut don't count.
-- The segments that a cut drops take their tags with them, but the tags after the reel's last segment
-  still close the break. The segments that it keeps have the dates that their job gave them, even by
-  a tag past the cut.
+  parts as it's cut, so discontinuities, date ranges, bitrates and durations past the cut don't
+  count.
+- The segments that a cut drops take their tags with them, but the tags after the reel's last
+  segment still close the break. The segments that it keeps have the dates that their job gave them,
+  even by a tag past the cut.
 - If the last ad marker that a level plays of a break is `#EXT-X-CUE-OUT`, the first `#EXT-X-CUE-IN`
   that the cut drops goes after the break's last segment, and before the reel's closing tags. That
   isn't done if those tags have a `CUE-IN` already, and a `CUE-OUT` among them doesn't call for one.
@@ -106,8 +107,8 @@
   start from the link's folder.
 
 ### The report
-- A stretch between two changes of timeline isn't compared by itself, so it can differ by up to twice
-  the tolerance. Timelines of 6, 6 and 6 seconds pass against 5.9, 6.2 and 5.9.
+- A stretch between two changes of timeline isn't compared by itself, so it can differ by up to
+  twice the tolerance. Timelines of 6, 6 and 6 seconds pass against 5.9, 6.2 and 5.9.
 - Breaks are listed in order of time, and then of the plan. The row of one with `at` that's left out
   or crowded out has each level's boundary nearest to `at`, even outside its window.
 - One fault can show in several rows, and so count as several mismatches.

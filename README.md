@@ -58,8 +58,10 @@ break 2 is left out of both.
 
 ## The words used here
 - A **level** is one quality of the stream, such as 360p.
-- A **piece** is a stretch of the program that was encoded by itself. It has a playlist at each level.
-- A **reel** is the playlist that a break plays, such as a run of ads. It too has one for each level.
+- A **piece** is a stretch of the program that was encoded by itself. It has a playlist at each
+  level.
+- A **reel** is the playlist that a break plays, such as a run of ads. It too has one for each
+  level.
 - A **slot** is the time that a break may take. A reel that's longer is **cut** to fit it.
 - A **boundary** is the start or the end of a segment.
 - A **timeline** is a run of segments with no discontinuity in it. A new one begins wherever a piece
@@ -112,7 +114,7 @@ tolerance. No segment is split, skipped or repeated, and a shorter reel plays wh
 first segment doesn't fit at some level, the slot is too short, and the break can't go in.
 
 If one level has to stop before a discontinuity in the reel, the others stop before it too. If a cut
-drops the `#EXT-X-CUE-IN` that ends an ad, that tag moves to the end of the break.
+falls inside an ad, the `#EXT-X-CUE-IN` that ended that ad moves to the end of the break.
 
 ## Reading the result
 
@@ -143,8 +145,8 @@ earlier run's files. So keep your multivariant playlist beside it, and not in it
 ## Limits
 
 **Breaks**
-- No break is moved to make room for a later one. So a break can be crowded out, even a required one,
-  though another arrangement would have held them all.
+- No break is moved to make room for a later one. So a break can be crowded out, even a required
+  one, though another arrangement would have held them all.
 - A break can land inside the program's own ad markers, between a `CUE-OUT` and its `CUE-IN`.
 - A dated reel that's used in several breaks repeats its dates and its date ranges' IDs. RFC 8216
   forbids the repeated dates, and a player may take the ranges for a single ad.
@@ -158,18 +160,18 @@ earlier run's files. So keep your multivariant playlist beside it, and not in it
 
 **Playlists**
 - A persistent tag that stitch doesn't know, such as `#EXT-X-FAXS-CM`, spills onto later pieces and
-  breaks. A URI in it isn't rewritten, since only those of segments, keys and initialization sections
-  are.
+  breaks. A URI in it isn't rewritten, since only those of segments, keys and initialization
+  sections are.
 - A finished playlist that lost its first segments can't be told from a short one, so it shows only
   if the levels' lengths differ.
 
 **Links and folders**
 - Symbolic links are resolved before URIs are rewritten, which can give URIs that don't work once
-  they're published. If `www/jobs` is a link to `store`, the playlists in `www/show` get URIs such as
-  `../../store/job/b.ts`, which lead out of `www`.
-- A link to a job's folder may be switched during a run. Each playlist's URIs then lead to the folder
-  that it was read from, or else nothing is written. But different playlists may come from either
-  side of the switch.
+  they're published. If `www/jobs` is a link to `store`, the playlists in `www/show` get URIs such
+  as `../../store/job/b.ts`, which lead out of `www`.
+- A link to a job's folder may be switched during a run. Each playlist's URIs then lead to the
+  folder that it was read from, or else nothing is written. But different playlists may come from
+  either side of the switch.
 - Folders mustn't be renamed during a run. Nor may a link be switched and then switched back, if the
   output is behind it, or if a playlist that's itself a link leads through it a second time.
 - Edits by hand to stitch's own files are lost at the next run. Nothing else may write to the output
@@ -177,8 +179,8 @@ earlier run's files. So keep your multivariant playlist beside it, and not in it
   For a day's program that gap is about 50 ms, and it's longer on a slow disk.
 
 **Time and memory**
-- A day of two-second segments at ten levels, with 143 breaks, takes under a second and about 450 MB,
-  even if every window spans the day and the levels share no boundary in it.
+- A day of two-second segments at ten levels, with 143 breaks, takes under a second and about 450
+  MB, even if every window spans the day and the levels share no boundary in it.
 - A reel is read whole for each break, so cutting all 143 from one of half an hour takes about a
   second and 1.1 GB.
 
@@ -210,8 +212,8 @@ playlist is unfinished or malformed.
   stays out. Which tags are a segment's own and which close the job is only tested.
 - **Ad markers.** A `CUE-OUT` that plays has a `CUE-IN` after it in its break, if it had one in the
   reel. A cut adds at most one tag to the job's closing ones, and that's a `CUE-IN` that it dropped.
-  Telling which tags are markers is only tested. So is that it's the first one dropped, and that it's
-  kept only where it's needed.
+  Telling which tags are markers is only tested. So is that it's the first one dropped, and that
+  it's kept only where it's needed.
 - **The schedule.** Inserted breaks keep the order and the spacing. A break stays out only if its
   slot is too short, or it has no place that keeps the levels' timelines in step, and the order and
   the spacing with the breaks placed so far. Every required break is in, which is checked on every
@@ -237,7 +239,8 @@ playlist is unfinished or malformed.
   with and without slots.
 - The places of breaks, the report's rows, the summary, the exit code and the required breaks that
   an error names agree with a slow model, on generated plans of one to four levels, with durations
-  in milliseconds, five sizes each of tolerance, window and spacing, and slots of up to five seconds.
+  in milliseconds, five sizes each of tolerance, window and spacing, and slots of up to five
+  seconds.
 - Required breaks go to the same places with and without the optional ones, on such plans.
 - A plan's times are rounded to the right nanosecond, on generated numbers across the whole range,
   and generated plans give the same output as they do when they're rounded by hand.
